@@ -1,0 +1,191 @@
+// The messages that are waiting on one channel.
+//
+// Each message has a row in a few flat lists, and a row is reused once its message has left. An
+// index threads the rows that share a key onto a doubly linked list, oldest first, so a message
+// joins or leaves each index in constant time and without an allocation of its own.
+
+// How many fields a key can have. Two make a key of 16 bytes, which is the fastest to hash.
+pub const key_width = 2
+
+// The values of an index's fields, padded with zeros.
+pub type Key = [Int; key_width]
+pub const no_key: Key = [0; key_width]
+
+// Every queue has this index. It has no fields, so it lists all the messages under `no_key`.
+pub const by_arrival = 0
+
+pub type Row = u32
+
+// A message's place in the order of arrival, over all channels. The first is 1.
+pub type Serial = Int
+
+const vacant: Serial = 0
+
+// Refers to one message. The serial tells it from later messages that reuse its row.
+pub data Handle { row: Row, serial: Serial }
+
+// The first and last of the messages that share a key.
+pub data Bucket { oldest: Row, newest: Row }
+
+// At either end of a bucket, a row links to itself.
+data Link { older: Row, newer: Row }
+
+type Index {
+  fields: List<Size>,
+  links: List<Link> = [],
+  buckets: Map<Key, Bucket> = Map(),
+  // An index with no fields keeps its one bucket here, which saves hashing.
+  only_bucket: Bucket? = none,
+}
+
+pub type Queue {
+  pub readonly width: Size,
+  serials: List<Serial> = [],
+  values: List<Int> = [],
+  vacant_rows: List<Row> = [],
+  indexes: List<Index>,
+}
+
+pub fn Queue.new(width: Size) -> Queue { Queue { width, indexes: [Index { fields: [] }] } }
+
+pub fn Queue.size(self) -> Size { @serials.size - @vacant_rows.size }
+
+pub fn Queue.has(self, message: Handle) -> Bool {
+  message.serial != vacant and @serials.get(message.row) == message.serial
+}
+
+pub fn Queue.serial(self, row: Row) -> Serial { @serials[row] }
+
+pub fn Queue.handle(self, row: Row) -> Handle { Handle { row, serial: @serials[row] } }
+
+pub fn Queue.fields(self, row: Row) -> [Int] { fields_at(@values, @width, row) }
+
+// Returns none if no waiting message has this key.
+pub fn Queue.bucket(self, index: Size, key: Key) -> Bucket? { @indexes[index].bucket(key) }
+
+// Returns the next message with the same key.
+pub fn Queue.newer(self, index: Size, row: Row) -> Row? {
+  next = @indexes[index].links[row].newer
+  if next == row { none } else { next }
+}
+
+// Returns the previous message with the same key.
+pub fn Queue.older(self, index: Size, row: Row) -> Row? {
+  previous = @indexes[index].links[row].older
+  if previous == row { none } else { previous }
+}
+
+// Returns the messages that have this key, oldest first.
+pub fn Queue.rows(self, index: Size, key: Key) -> List<Row> {
+  var rows = List<Row>(), next = @bucket(index, key)?.oldest
+  while next is some(row) {
+    rows.push(row)
+    next = @newer(index, row)
+  }
+
+  rows
+}
+
+// Returns the number of the index on these fields, and builds it if no rule has asked for it yet.
+pub fn Queue.index_on(edit self, fields: [Size]) -> Size {
+  require fields.size <= key_width, fields.all(field => field < @width)
+
+  if @indexes.find_where(index => index.fields == fields) is some(known) { return known }
+  var index = Index { fields, links: List.filled(@serials.size, Link { older: 0, newer: 0 }) }
+  for row in @rows(by_arrival, no_key) { index.link(row, @fields(row)) }
+  @indexes.push(index)
+  @indexes.size - 1
+}
+
+// Adds a message, whose serial has to be higher than any before it.
+pub fn Queue.push(edit self, serial: Serial, fields: [Int]) -> Handle {
+  require serial > vacant, fields.size == @width
+
+  row = @vacant_rows.pop() else { @add_row() }
+  @serials[row] = serial
+  start = Int(row) * @width
+  for offset, value in fields { @values[start + offset] = value }
+  for edit index in @indexes { index.link(row, fields) }
+  Handle { row, serial }
+}
+
+pub fn Queue.remove(edit self, message: Handle) {
+  require @has(message)
+
+  fields = fields_at(@values, @width, message.row)
+  for edit index in @indexes { index.unlink(message.row, fields) }
+  @serials[message.row] = vacant
+  @vacant_rows.push(message.row)
+}
+
+fn Queue.add_row(edit self) -> Row {
+  row = u32.of(@serials.size) else panic("2^32 messages are waiting on one channel")
+  @serials.push(vacant)
+  @values.grow_by(@width, 0)
+  for edit index in @indexes { index.links.push(Link { older: row, newer: row }) }
+  row
+}
+
+fn fields_at(values: [Int], width: Size, row: Row) -> [Int] {
+  start = Int(row) * width
+  values[start..start + width]
+}
+
+fn Index.key_of(self, values: [Int]) -> Key {
+  var key = no_key
+  for part in 0..key_width {
+    if part < @fields.size { key[part] = values[@fields[part]] }
+  }
+
+  key
+}
+
+fn Index.bucket(self, key: Key) -> Bucket? {
+  if @fields.is_empty() { @only_bucket } else { try @buckets.get(key) }
+}
+
+// Puts a row at the newest end of its bucket.
+fn Index.link(edit self, row: Row, values: [Int]) {
+  alone = Bucket { oldest: row, newest: row }
+  var older = row
+  if not @fields.is_empty() {
+    edit bucket = @buckets.get_or_insert(@key_of(values), alone)
+    older = replace(edit bucket.newest, row)
+  } else if edit @only_bucket is some(bucket) {
+    older = replace(edit bucket.newest, row)
+  } else {
+    @only_bucket = alone
+  }
+
+  @links[older].newer = row
+  @links[row] = Link { older, newer: row }
+}
+
+fn Index.unlink(edit self, row: Row, values: [Int]) {
+  Link { older, newer } = @links[row]
+  is_oldest = older == row
+  is_newest = newer == row
+  if not is_oldest {
+    @links[older].newer = if is_newest { older } else { newer }
+  }
+
+  if not is_newest {
+    @links[newer].older = if is_oldest { newer } else { older }
+  }
+
+  if is_oldest and is_newest {
+    if @fields.is_empty() { @only_bucket = none } else { @buckets.swap_remove(@key_of(values)) }
+  } else if is_oldest {
+    @bucket_of(values).oldest = newer
+  } else if is_newest {
+    @bucket_of(values).newest = older
+  }
+}
+
+fn Index.bucket_of(self, values: [Int]) -> edit Bucket {
+  if @fields.is_empty() {
+    @only_bucket else panic("a linked row has a bucket")
+  } else {
+    @buckets.get(@key_of(values)) else panic("a linked row has a bucket")
+  }
+}

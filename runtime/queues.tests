@@ -1,0 +1,65 @@
+test "a message that has left isn't mistaken for the one that reuses its row" {
+  var queue = Queue.new(1)
+  first = queue.push(1, [7])
+  queue.remove(first)
+  second = queue.push(2, [7])
+  expect second.row == first.row
+  expect queue.has(second) and not queue.has(first)
+}
+
+test "a steady turnover of keys needs no more memory" {
+  var queue = Queue.new(1)
+  index = queue.index_on([0])
+  for serial in 1..1000 { queue.remove(queue.push(serial, [serial])) }
+  expect queue.serials.size == 1 and queue.indexes[index].buckets.is_empty()
+}
+
+test "an index is built once" {
+  var queue = Queue.new(2)
+  expect queue.index_on([]) == by_arrival
+  expect queue.index_on([1]) == 1 and queue.index_on([0, 1]) == 2 and queue.index_on([1]) == 1
+}
+
+type Bit = Int where 0 <= it <= 1
+type Step = push(Bit, Bit) | remove(u8) | index_first | index_both
+data Waiting { handle: Handle, fields: List<Int> }
+
+fn rows_backward(queue: Queue, index: Size, key: Key) -> List<Row> {
+  var rows = List<Row>(), next = queue.bucket(index, key)?.newest
+  while next is some(row) {
+    rows.push(row)
+    next = queue.older(index, row)
+  }
+
+  rows
+}
+
+test "each bucket lists its messages in order, as filtering a plain list does" (steps: List<Step>) {
+  var queue = Queue.new(2), model = List<Waiting>()
+  for turn, step in steps {
+    match step {
+      :push(a, b) => model.push(Waiting { handle: queue.push(turn + 1, [a, b]), fields: [a, b] })
+      :remove(pick) => if not model.is_empty() {
+        queue.remove(model.remove(Int(pick) % model.size).handle)
+      }
+      :index_first => _ = queue.index_on([0])
+      :index_both => _ = queue.index_on([1, 0])
+    }
+
+    expect queue.size() == model.size
+    expect model.all(
+      each => queue.has(each.handle) and queue.fields(each.handle.row) == each.fields
+    )
+    for number, index in queue.indexes {
+      for message in model {
+        rows = model
+          .filter(other => index.fields.all(field => other.fields[field] == message.fields[field]))
+          .map(other => other.handle.row)
+
+        key = index.key_of(message.fields)
+        expect queue.rows(number, key) == rows
+        expect rows_backward(queue, number, key) == rows.reversed()
+      }
+    }
+  }
+}
