@@ -1,0 +1,70 @@
+// The channels and the kinds of action that rules can refer to.
+
+// A kind of message. Use it only with the rulebook that declared it, and that book's machines.
+pub type Channel { pub readonly number: u32 }
+pub Channel is Equal
+
+// A kind of action, which a routine hands to the caller. It too belongs to one rulebook.
+pub type ActionKind { pub readonly number: u32 }
+pub ActionKind is Equal
+
+// The name of a channel or a kind of action, and the names of its values.
+pub data Signature { name: Text, fields: List<Text> }
+
+pub type BuildError =
+  | duplicate_name(Text)
+  // The name of a channel, and the field that it doesn't have.
+  | unknown_field(Text, Text)
+  // The name of a channel or an action, how many values it has, and how many it was given.
+  | wrong_value_count(Text, Size, Size)
+  | foreign_handle
+  | no_slots
+  | too_wide
+
+BuildError is Shown {
+  fn text(self) -> Text {
+    match self {
+      :duplicate_name(name) => "the name {name} is used twice"
+      :unknown_field(channel, field) => "{channel} has no field named {field}"
+      :wrong_value_count(name, wanted, given) =>
+        "{name} has {wanted.with_noun("field", "fields")}, but was given {given}"
+      :foreign_handle => "a channel, an action or a slot comes from another rulebook or rule"
+      :no_slots => "a rule has to wait for at least one message"
+      :too_wide => "an expression could need more than 128 bits"
+    }
+  }
+}
+
+pub type Declarations {
+  pub readonly channels: List<Signature> = [],
+  pub readonly actions: List<Signature> = [],
+}
+
+pub fn Declarations.new() -> Declarations { Declarations {} }
+
+pub fn Declarations.add_channel(edit self, name: Str, fields: [Str]) -> Channel fails BuildError {
+  Channel { number: declare(edit @channels, name, fields) }
+}
+
+pub fn Declarations.add_action(edit self, name: Str, fields: [Str]) -> ActionKind fails BuildError {
+  ActionKind { number: declare(edit @actions, name, fields) }
+}
+
+pub fn Declarations.channel(self, channel: Channel) -> read Signature fails BuildError {
+  @channels.get(channel.number) else fail :foreign_handle
+}
+
+pub fn Declarations.action(self, kind: ActionKind) -> read Signature fails BuildError {
+  @actions.get(kind.number) else fail :foreign_handle
+}
+
+fn declare(edit known: List<Signature>, name: Str, fields: [Str]) -> u32 fails BuildError {
+  if known.any(other => other.name == name) { fail :duplicate_name(name) }
+  for at, field in fields {
+    if fields[..at].has(field) { fail :duplicate_name(field) }
+  }
+
+  number = u32(known.size)
+  known.push(Signature { name, fields: fields.map(field => copy field) })
+  number
+}
