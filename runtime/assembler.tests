@@ -1,0 +1,91 @@
+import random { Rng }
+import ../tests/drawing { Scope, draw_condition, draw_fields, draw_routine }
+import ../tests/meaning { Effect, effects_of, fits_ints, holds }
+import ./bytecode { Outbox, execute }
+import ./rules { Rule }
+
+fn two_slots() -> (Declarations, Scope) {
+  var known = Declarations.new(), rule = Rule.new("pair")
+  channels = ["x", "y"].map(name => known.add_channel(name, ["a", "b", "c"]))
+  actions = ["p", "q"].map(name => known.add_action(name, ["a", "b", "c"]))
+  (known, Scope { slots: channels.map(channel => rule.wait_for(channel)), channels, actions })
+}
+
+fn loaded(assembler: Assembler, messages: [List<Int>]) -> List<i128> {
+  var registers = copy assembler.registers
+  for slot, layout in assembler.layouts {
+    for offset, value in messages[slot] { registers[layout.first + offset] = value }
+  }
+
+  registers
+}
+
+test "a filter rejects just the messages that don't meet its condition" (seed: u64) {
+  (known, scope) = two_slots()
+  var rng = random.new(seed), outbox = Outbox {}
+  for _ in 0..20 {
+    var assembler = Assembler.new(known, scope.slots)
+    condition = draw_condition(edit rng, scope.slots, 3)
+    filter = assembler.filter(condition) catch :too_wide { continue }
+    messages = [draw_fields(edit rng), draw_fields(edit rng)]
+    var registers = loaded(assembler, messages)
+    ending = execute(filter.code, edit registers, edit outbox)
+    expect ending == if holds(condition, messages) { :finished } else { :rejected }
+  }
+}
+
+fn effects_in(outbox: Outbox) -> List<Effect> {
+  var effects = List<Effect>(), start = 0
+  for output in outbox.outputs {
+    values = outbox.values[start..output.end].map(value => i128(value))
+    effects.push(match output.destination {
+      :action(number) => Effect { is_action: true, number, values }
+      :channel(number) => Effect { is_action: false, number, values }
+    })
+
+    start = output.end
+  }
+
+  effects
+}
+
+test "a routine's bytecode does what its statements say" (seed: u64) {
+  (known, scope) = two_slots()
+  var rng = random.new(seed)
+  for _ in 0..20 {
+    var assembler = Assembler.new(known, scope.slots), outbox = Outbox {}
+    routine = draw_routine(edit rng, scope, 2)
+    code = assembler.routine(routine) catch :too_wide { continue }
+    messages = [draw_fields(edit rng), draw_fields(edit rng)]
+    var registers = loaded(assembler, messages)
+    ending = execute(code, edit registers, edit outbox)
+    effects = effects_of(routine, messages)
+    expect ending == if fits_ints(effects) { :finished } else { :out_of_range }
+    if ending == :finished { expect effects_in(outbox) == effects }
+  }
+}
+
+test "comparing two fields takes one instruction" {
+  (known, scope) = two_slots()
+  var assembler = Assembler.new(known, scope.slots)
+  expect assembler.filter(scope.slots[1].field("a").at_least(scope.slots[0].field("c")))
+    == Filter { slots: [0, 1], code: [:skip_if_at_most(2, 3, 1), :reject] }
+}
+
+test "arithmetic is refused only if it could overflow a register" {
+  (known, scope) = two_slots()
+  var assembler = Assembler.new(known, scope.slots)
+  field = scope.slots[0].field("a")
+  square = field.times(field)
+  expect assembler.evaluate(square.plus(field.times(:constant(Int.max_value() - 1)))) succeeds
+  expect assembler.evaluate(square.plus(square)) fails :too_wide
+  expect assembler.evaluate(square.times(:constant(-2))) fails :too_wide
+}
+
+test "a wrong name, slot or number of values is refused" {
+  (known, scope) = two_slots()
+  var assembler = Assembler.new(known, scope.slots), other = Rule.new("other")
+  expect assembler.evaluate(scope.slots[1].field("d")) fails :unknown_field("y", "d")
+  expect assembler.evaluate(other.wait_for(scope.channels[1]).field("a")) fails :foreign_handle
+  expect assembler.routine([:act(scope.actions[0], [])]) fails :wrong_value_count("p", 3, 0)
+}

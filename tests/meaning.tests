@@ -1,0 +1,61 @@
+// What expressions, conditions and statements mean, worked out straight from their trees. It shares
+// nothing with the assembler or the interpreter.
+
+import ../runtime/rules { Condition, Expr, Slot, Statement }
+
+// Every channel in the generated tests has these fields.
+pub const field_names: List<Text> = ["a", "b", "c"]
+
+// `messages` has the fields of each slot's message.
+pub fn value_of(expr: Expr, messages: [List<Int>]) -> i128 {
+  match expr {
+    :constant(value) => value
+    :field(slot, name) =>
+      messages[slot.position][field_names.find(name) else panic("no such field")]
+    :apply(operator, left, right) => {
+      a = value_of(left, messages)
+      b = value_of(right, messages)
+      match operator {
+        :add => a + b
+        :subtract => a - b
+        :multiply => a * b
+        :minimum => if a < b { a } else { b }
+        :maximum => if a < b { b } else { a }
+        :bit_and => a & b
+      }
+    }
+  }
+}
+
+pub fn holds(condition: Condition, messages: [List<Int>]) -> Bool {
+  match condition {
+    :compare(:equal, left, right) => value_of(left, messages) == value_of(right, messages)
+    :compare(:less, left, right) => value_of(left, messages) < value_of(right, messages)
+    :compare(:at_most, left, right) => value_of(left, messages) <= value_of(right, messages)
+    :all_of(parts) => parts.all(part => holds(part, messages))
+    :any_of(parts) => parts.any(part => holds(part, messages))
+    :opposite(inner) => not holds(inner, messages)
+  }
+}
+
+pub data Effect { is_action: Bool, number: Int, values: List<i128> }
+
+pub fn effects_of(routine: [Statement], messages: [List<Int>]) -> List<Effect> {
+  routine.flat_map(statement => match statement {
+    :act(kind, values) => [effect(true, kind.number, values, messages)]
+    :send(channel, values) => [effect(false, channel.number, values, messages)]
+    :branch(condition, then, otherwise) => if holds(condition, messages) {
+      effects_of(then, messages)
+    } else {
+      effects_of(otherwise, messages)
+    }
+  })
+}
+
+fn effect(is_action: Bool, number: Int, values: [Expr], messages: [List<Int>]) -> Effect {
+  Effect { is_action, number, values: values.map(value => value_of(value, messages)) }
+}
+
+pub fn fits_ints(effects: [Effect]) -> Bool {
+  effects.all(effect => effect.values.all(value => Int.of(value) is not none))
+}
