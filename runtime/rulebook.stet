@@ -1,0 +1,111 @@
+// The channels, actions and rules of one program. A rule is checked and compiled as it's added.
+
+import ./assembler { Assembler, Filter, SlotLayout }
+import ./bytecode { Instruction, Register }
+import ./declarations { ActionKind, BuildError, Channel, Declarations }
+import ./rules { Condition, Expr, Rule }
+
+// Rules are numbered from 0, in the order in which they were added.
+pub type RuleId { pub readonly number: u32 }
+pub RuleId is Equal
+
+// A field of the message in some slot, or a constant, which has no slot.
+pub data Term { register: Register, slot: Size? }
+
+pub data CompiledRule {
+  id: RuleId,
+  name: Text,
+  priority: Int,
+  slots: List<SlotLayout>,
+  registers: List<i128>,
+  // Groups of terms that have to be equal. No term is in two groups. They aren't bytecode yet,
+  // since which of them can be looked up in an index depends on the order in which the slots are
+  // filled.
+  equalities: List<List<Term>>,
+  // All the other conditions.
+  filters: List<Filter>,
+  routine: List<Instruction>,
+}
+
+pub type Rulebook { known: Declarations, compiled: List<CompiledRule> }
+
+pub fn Rulebook.new() -> Rulebook { Rulebook { known: Declarations.new(), compiled: [] } }
+
+// Declares a kind of message, each of which has an Int for each field.
+pub fn Rulebook.channel(edit self, name: Str, fields: [Str]) -> Channel fails BuildError {
+  @known.add_channel(name, fields)
+}
+
+// Declares a kind of action, each of which has an Int for each field.
+pub fn Rulebook.action(edit self, name: Str, fields: [Str]) -> ActionKind fails BuildError {
+  @known.add_action(name, fields)
+}
+
+// Checks a rule and adds it. Among rules of equal priority, the one that was added first wins.
+pub fn Rulebook.add(edit self, rule: Rule) -> ignorable RuleId fails BuildError {
+  if @compiled.any(other => other.name == rule.name) { fail :duplicate_name(rule.name) }
+  id = RuleId { number: u32(@compiled.size) }
+  @compiled.push(compile(id, rule, @known))
+  id
+}
+
+pub fn declarations_of(book: Rulebook) -> read Declarations { book.known }
+
+pub fn rules_of(book: Rulebook) -> [CompiledRule] { book.compiled }
+
+fn compile(id: RuleId, rule: Rule, known: Declarations) -> CompiledRule fails BuildError {
+  // It would always match, and so fire forever.
+  if rule.slots.is_empty() { fail :no_slots }
+
+  var assembler = Assembler.new(known, rule.slots)
+  var equalities = List<List<Term>>(), filters = List<Filter>()
+  for condition in conjuncts(rule.conditions) {
+    if condition is :compare(:equal, left, right) and is_term(left) and is_term(right) {
+      a = term(edit assembler, left)
+      b = term(edit assembler, right)
+      equate(edit equalities, a, b)
+    } else {
+      filters.push(assembler.filter(condition))
+    }
+  }
+
+  routine = assembler.routine(rule.routine)
+  CompiledRule {
+    id,
+    name: rule.name,
+    priority: rule.priority,
+    slots: assembler.layouts,
+    registers: assembler.registers,
+    equalities,
+    filters,
+    routine,
+  }
+}
+
+// Splits each `all_of`, so that every part is tried as soon as its own slots are filled.
+fn conjuncts(conditions: [Condition]) -> List<Condition> {
+  conditions.flat_map(condition => {
+    if condition is :all_of(parts) { conjuncts(parts) } else { [condition] }
+  })
+}
+
+fn is_term(expr: Expr) -> Bool { expr is :constant(_) | :field(_, _) }
+
+fn term(edit assembler: Assembler, expr: Expr) -> Term fails BuildError {
+  slot = if expr is :field(owner, _) { some(owner.position) } else { none }
+  Term { register: assembler.evaluate(expr), slot }
+}
+
+fn equate(edit groups: List<List<Term>>, a: Term, b: Term) {
+  first = group_of(edit groups, a)
+  second = group_of(edit groups, b)
+  if first == second { return }
+  later = groups.remove(max(first, second))
+  groups[min(first, second)].append(later)
+}
+
+fn group_of(edit groups: List<List<Term>>, member: Term) -> Size {
+  if groups.find_where(group => group.has(member)) is some(known) { return known }
+  groups.push([member])
+  groups.size - 1
+}
