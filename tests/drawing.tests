@@ -2,7 +2,7 @@
 
 import random { Rng }
 import ../runtime/declarations { ActionKind, Channel }
-import ../runtime/rules { Comparison, Condition, Expr, Operator, Slot, Statement }
+import ../runtime/rules { Comparison, Condition, Expr, Operator, Rule, Slot, Statement }
 import ./meaning { field_names }
 
 pub fn pick<T: Copy>(edit rng: Rng, choices: [T]) -> T { choices[rng.below(choices.size)] }
@@ -62,4 +62,23 @@ fn draw_statement(edit rng: Rng, scope: Scope, depth: Int) -> Statement {
       draw_routine(edit rng, scope, depth - 1),
     )
   }
+}
+
+// A rule with no routine yet. Most of its conditions are of the kinds that a plan treats specially.
+pub fn draw_pattern(edit rng: Rng, name: Str, channels: [Channel]) -> Rule {
+  var rule = Rule.new(name, priority: rng.below(3) - 1)
+  for _ in 0..pick(edit rng, [1, 2, 2, 3, 3, 3, 4]) { rule.wait_for(pick(edit rng, channels)) }
+  for _ in 0..rng.below(rule.slots.size + 3) {
+    field = draw_field(edit rng, rule.slots)
+    condition = match rng.below(8) {
+      0..=3 => field.equals(draw_field(edit rng, rule.slots))
+      4 => field.equals(:constant(rng.below(3)))
+      5..=6 => field.at_most(draw_field(edit rng, rule.slots))
+      else => draw_condition(edit rng, rule.slots, 1)
+    }
+
+    rule.only_if(condition)
+  }
+
+  rule
 }

@@ -1,7 +1,7 @@
-// What expressions, conditions and statements mean, worked out straight from their trees. It shares
-// nothing with the assembler or the interpreter.
+// What expressions, conditions, statements and patterns mean, worked out in the slow and obvious
+// way. It shares nothing with the assembler, the interpreter or the search.
 
-import ../runtime/rules { Condition, Expr, Slot, Statement }
+import ../runtime/rules { Condition, Expr, Rule, Statement }
 
 // Every channel in the generated tests has these fields.
 pub const field_names: List<Text> = ["a", "b", "c"]
@@ -58,4 +58,22 @@ fn effect(is_action: Bool, number: Int, values: [Expr], messages: [List<Int>]) -
 
 pub fn fits_ints(effects: [Effect]) -> Bool {
   effects.all(effect => effect.values.all(value => Int.of(value) is not none))
+}
+
+// A waiting message. In a list of them, the oldest comes first.
+pub data Message { serial: Int, channel: Int, fields: List<Int> }
+
+// Tries every way to give each slot a different message from its channel, oldest first.
+pub fn oldest_match(rule: Rule, waiting: [Message], chosen: [Message] = []) -> List<Message>? {
+  slot = rule.slots.get(chosen.size) else {
+    messages = chosen.map(message => message.fields)
+    return if rule.conditions.all(each => holds(each, messages)) { copy chosen } else { none }
+  }
+
+  for message in waiting {
+    if message.channel != slot.channel.number or chosen.has(message) { continue }
+    if oldest_match(rule, waiting, chosen + [message]) is some(found) { return found }
+  }
+
+  none
 }

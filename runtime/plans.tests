@@ -1,0 +1,39 @@
+import ./queues { by_arrival }
+import ./rulebook { Rulebook, rules_of }
+import ./rules { Condition, Rule, Slot }
+
+// Plans a rule with three slots on different channels, in their own order.
+fn plan_of(conditions: fn([Slot]) -> List<Condition>) -> List<Step> {
+  var book = Rulebook.new(), rule = Rule.new("rule"), queues = List.filled(3, Queue.new(3))
+  for name in ["x", "y", "z"] { rule.wait_for(book.channel(name, ["a", "b", "c"])) }
+  rule.only_if(:all_of(conditions(rule.slots)))
+  book.add(rule)
+  plan(rules_of(book)[0], [0, 1, 2], edit queues)
+}
+
+test "partners that only have to suit the first message are looked up apart from each other" {
+  steps = plan_of(slots => [
+    slots[1].field("a").equals(slots[0].field("b")),
+    slots[2].field("a").equals(slots[1].field("a")),
+  ])
+
+  expect steps.map(step => step.children) == [[1, 2], [], []]
+  expect steps.map(step => step.key) == [[], [1], [1]]
+  expect steps.all(step => step.filter.is_empty())
+}
+
+test "a partner that has to suit another partner is its child" {
+  steps = plan_of(slots => [slots[2].field("a").below(slots[1].field("a"))])
+  expect steps.map(step => step.children) == [[1], [2], []]
+  expect steps.all(step => step.index == by_arrival)
+}
+
+test "a constant that doesn't fit in the key is checked instead" {
+  steps = plan_of(slots => [
+    slots[1].field("a").equals(:constant(1)),
+    slots[1].field("c").equals(slots[0].field("c")),
+    slots[1].field("b").equals(slots[0].field("b")),
+  ])
+
+  expect steps[1].key == [1, 2] and steps[1].filter == [:skip_if_equal(3, 9, 1), :reject]
+}

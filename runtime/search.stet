@@ -1,0 +1,60 @@
+// Follows a plan through the queues, to find the oldest messages that fill its steps.
+
+import ./bytecode { Outbox, execute }
+import ./plans { Step }
+import ./queues { Key, Queue, Row, key_width, no_key }
+import ./rulebook { CompiledRule }
+
+// The messages that are in a rule's slots so far.
+pub data Frame {
+  registers: List<i128>,
+  rows: List<Row>,
+  // Filters leave this empty.
+  outbox: Outbox = Outbox {},
+}
+
+pub fn Frame.new(rule: CompiledRule) -> Frame {
+  Frame { registers: rule.registers, rows: List.filled(rule.slots.size, u32(0)) }
+}
+
+// Returns the key that a step looks up. Its ancestors have to be filled.
+pub fn Frame.key_for(self, step: Step) -> Key {
+  var key = no_key
+  for part in 0..key_width {
+    if part < step.key.size { key[part] = Int(@registers[step.key[part]]) }
+  }
+
+  key
+}
+
+// Puts a message in a step's slot, and returns whether it suits the step's ancestors. Unless this
+// is the first step, the message has to have the step's key.
+pub fn Frame.try_message(edit self, step: Step, queue: Queue, row: Row) -> Bool {
+  if step.rivals.any(rival => @rows[rival] == row) { return false }
+  @rows[step.slot] = row
+  for offset, value in queue.fields(row) { @registers[step.first + offset] = value }
+  step.filter.is_empty() or execute(step.filter, edit @registers, edit @outbox) == :finished
+}
+
+// Fills a step and its descendants, and returns false if that can't be done.
+//
+// Each step takes its oldest message that leaves a way to fill the rest. Siblings don't affect each
+// other, so this is also the combination that's oldest when compared in the order of the steps.
+pub fn Frame.fill(edit self, steps: [Step], at: Size, queues: [Queue]) -> Bool {
+  step = steps[at]
+  queue = queues[step.channel]
+  var row = (queue.bucket(step.index, @key_for(step)) else return false).oldest
+  while not (@try_message(step, queue, row) and @fill_children(steps, at, queues)) {
+    row = queue.newer(step.index, row) else return false
+  }
+
+  true
+}
+
+pub fn Frame.fill_children(edit self, steps: [Step], at: Size, queues: [Queue]) -> Bool {
+  for child in steps[at].children {
+    if not @fill(steps, child, queues) { return false }
+  }
+
+  true
+}
