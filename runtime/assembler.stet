@@ -2,11 +2,11 @@
 // handles and sizes in them on the way.
 
 import ./bytecode { Distance, Instruction, Register }
-import ./declarations { BuildError, Declarations, Signature }
+import ./declarations { BuildError, Channel, Declarations, Signature }
 import ./rules { Comparison, Condition, Expr, Operator, Slot, Statement }
 
 // A slot's message is copied to consecutive registers, from `first` on.
-pub data SlotLayout { channel: Size, first: Register }
+pub data SlotLayout { channel: Channel, first: Register }
 
 // A condition as bytecode, and the positions of the slots that it reads.
 pub data Filter { slots: List<Size>, code: List<Instruction> }
@@ -30,7 +30,7 @@ pub fn Assembler.new(known: Declarations, slots: [Slot]) -> Assembler fails Buil
   var assembler = Assembler { known, slots }
   for slot in slots {
     first = u32(assembler.registers.size)
-    assembler.layouts.push(SlotLayout { channel: slot.channel.number, first })
+    assembler.layouts.push(SlotLayout { channel: slot.channel, first })
     for _ in known.channel(slot.channel).fields { _ = assembler.add_register(0, int_magnitude) }
   }
 
@@ -91,8 +91,8 @@ fn Assembler.field(edit self, slot: Slot, name: Str) -> Register fails BuildErro
 fn Assembler.block(edit self, statements: [Statement]) fails BuildError {
   for statement in statements {
     match statement {
-      :act(kind, values) => @output(@known.action(kind), values, :act(kind.number))
-      :send(channel, values) => @output(@known.channel(channel), values, :send(channel.number))
+      :act(kind, values) => @output(@known.action(kind), values, :act(kind))
+      :send(channel, values) => @output(@known.channel(channel), values, :send(channel))
       :branch(condition, then, otherwise) => {
         to_otherwise = @jump_when(condition, false)
         @block(then)

@@ -39,8 +39,8 @@ fn effects_in(outbox: Outbox) -> List<Effect> {
   for output in outbox.outputs {
     values = outbox.values[start..output.end].map(value => i128(value))
     effects.push(match output.destination {
-      :action(number) => Effect { is_action: true, number, values }
-      :channel(number) => Effect { is_action: false, number, values }
+      :action(kind) => Effect { is_action: true, number: kind.number, values }
+      :channel(channel) => Effect { is_action: false, number: channel.number, values }
     })
 
     start = output.end

@@ -4,6 +4,8 @@
 // intermediate results, so no instruction has to load anything. Registers have 128 bits, and the
 // compiler accepts only arithmetic that fits them. A jump can only go forward, so all code ends.
 
+import ./declarations { ActionKind, Channel }
+
 pub type Register = u32
 
 // How many of the following instructions to leave out.
@@ -27,13 +29,12 @@ pub type Instruction =
   // Adds a value to the next output.
   | push(Register)
   // These make an output of the values that were pushed since the last one.
-  | act(u32)
-  | send(u32)
+  | act(ActionKind)
+  | send(Channel)
 
 pub type Ending = finished | rejected | out_of_range
 
-// The number of a kind of action, or of a channel.
-pub type Destination = action(u32) | channel(u32)
+pub type Destination = action(ActionKind) | channel(Channel)
 
 // Its values run from the end of the previous output to `end`.
 pub data Output { destination: Destination, end: Size }

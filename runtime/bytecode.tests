@@ -1,3 +1,5 @@
+import ./declarations { Declarations }
+
 fn outcome(code: [Instruction], a: Int, b: Int) -> (Ending, List<Int>) {
   var registers: List<i128> = [a, b, 0], outbox = Outbox {}
   ending = execute(code, edit registers, edit outbox)
@@ -20,13 +22,16 @@ test "a result may be too large for an Int along the way, but not when it's push
 }
 
 test "each output has the values that were pushed since the one before" {
-  var registers: List<i128> = [5, 7], outbox = Outbox {}
+  var known = Declarations.new(), registers: List<i128> = [5, 7], outbox = Outbox {}
+  wash = known.add_action("wash", ["bus", "bay"])
+  bells = known.add_channel("bell", [])
+  buses = known.add_channel("bus", ["fleet"])
   _ = execute(
-    [:push(0), :push(1), :act(3), :send(1), :push(0), :send(0)],
+    [:push(0), :push(1), :act(wash), :send(bells), :push(0), :send(buses)],
     edit registers,
     edit outbox,
   )
   expect outbox.values == [5, 7, 5]
   expect outbox.outputs.map(output => (output.destination, output.end))
-    == [(:action(3), 2), (:channel(1), 2), (:channel(0), 3)]
+    == [(:action(wash), 2), (:channel(bells), 2), (:channel(buses), 3)]
 }

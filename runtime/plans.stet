@@ -36,9 +36,11 @@ pub fn plan(rule: CompiledRule, order: [Size], edit queues: [Queue]) -> List<Ste
     keyed = choose_key(bindings, slot)
     var step = Step {
       slot,
-      channel: layout.channel,
+      channel: layout.channel.number,
       first: layout.first,
-      index: queues[layout.channel].index_on(keyed.map(part => Int(part.register - layout.first))),
+      index: queues[layout.channel.number].index_on(
+        keyed.map(part => Int(part.register - layout.first))
+      ),
       key: keyed.map(part => part.source.register),
       rivals: earlier.filter(other => rule.slots[other].channel == layout.channel),
       filter: if at == 0 { constant_checks(rule) } else { [] },

@@ -1,0 +1,150 @@
+// Holds the messages that have been posted, and fires the rules that they complete.
+
+import ./agenda { Agenda }
+import ./bytecode { execute }
+import ./declarations { ActionKind, Channel, Declarations }
+import ./mailbox { Mailbox, Ticket }
+import ./matcher { Matcher }
+import ./rulebook { CompiledRule, RuleId, Rulebook, declarations_of, rules_of }
+import ./search { Frame }
+
+pub data Action { kind: ActionKind, values: List<Int> }
+
+// One run of a rule's routine.
+pub data Firing {
+  rule: RuleId,
+  // The messages that it took, in the order of the rule's slots.
+  taken: List<Ticket>,
+  actions: List<Action> = [],
+  sent: List<Ticket> = [],
+}
+
+// A routine that worked out a value too large for an Int. It did nothing, and its messages are
+// still waiting, so each run stops at it again until one of them has gone.
+pub data Fault { rule: RuleId, messages: List<Ticket> }
+
+pub type Stop =
+  // No rule has a complete match.
+  | idle
+  // The run used up its firings, and a complete match is waiting.
+  | paused
+  | faulted(Fault)
+
+pub data Report { firings: List<Firing>, stop: Stop }
+
+pub type PostError =
+  | foreign_channel
+  // The channel's name, how many fields it has, and how many it was given.
+  | wrong_field_count(Text, Size, Size)
+
+PostError is Shown {
+  fn text(self) -> Text {
+    match self {
+      :foreign_channel => "the channel comes from another rulebook"
+      :wrong_field_count(name, wanted, given) =>
+        "{name} has {wanted.with_noun("field", "fields")}, but was given {given}"
+    }
+  }
+}
+
+pub type Machine {
+  known: Declarations,
+  mailbox: Mailbox,
+  agenda: Agenda,
+  // These three go by rank, so the highest priority is first.
+  rules: List<CompiledRule>,
+  matchers: List<Matcher>,
+  frames: List<Frame>,
+}
+
+// Starts a machine with no messages. It keeps a copy of the book's rules as they are now.
+pub fn Machine.new(book: Rulebook) -> Machine {
+  known = declarations_of(book)
+  var rules = copy rules_of(book), mailbox = Mailbox.new(known)
+  rules.sort_with((a, b) => a.priority > b.priority)
+  matchers = rules.map(rule => Matcher.new(rule, edit mailbox))
+  frames = rules.map(rule => Frame.new(rule))
+  agenda = Agenda.new(rules, known.channels.size)
+  Machine { known, mailbox, agenda, rules, matchers, frames }
+}
+
+// Adds a message, with a value for each of the channel's fields. No rule fires until `run`.
+pub fn Machine.post(edit self, channel: Channel, fields: [Int]) -> ignorable Ticket
+    fails PostError {
+  signature = @known.channels.get(channel.number) else fail :foreign_channel
+  if fields.size != signature.fields.size {
+    fail :wrong_field_count(signature.name, signature.fields.size, fields.size)
+  }
+
+  deliver(edit @mailbox, edit @agenda, channel, fields)
+}
+
+// Takes a message back, as when a driver signs out. Returns false if it was no longer waiting.
+pub fn Machine.withdraw(edit self, ticket: Ticket) -> Bool {
+  if not @mailbox.has(ticket) { return false }
+  @mailbox.remove(ticket)
+  true
+}
+
+// Returns a message's fields, or none if it has been taken or withdrawn.
+pub fn Machine.fields(self, ticket: Ticket) -> [Int]? { @mailbox.fields(ticket) }
+
+// Fires rules until none has a complete match. Rules that send each other messages can go on
+// forever, so give those a limit, and a later run carries on from there.
+pub fn Machine.run(edit self, max_firings: Size? = none) -> Report {
+  var firings = List<Firing>()
+  while @next_match() is some(rank) {
+    if max_firings == firings.size { return Report { firings, stop: :paused } }
+    firing = @fire(rank) catch fault { return Report { firings, stop: :faulted(fault) } }
+    firings.push(firing)
+  }
+
+  Report { firings, stop: :idle }
+}
+
+// Returns the actions of all the firings, in order.
+pub fn Report.actions(self) -> List<Action> { @firings.flat_map(firing => copy firing.actions) }
+
+// Returns the rank of the best rule that has a match, which is then in its frame.
+fn Machine.next_match(edit self) -> Size? {
+  while @agenda.next(@mailbox.nonempty) is some(rank) {
+    if @matchers[rank].find(@mailbox, edit @frames[rank]) { return rank }
+    @agenda.put_to_sleep(rank)
+  }
+
+  none
+}
+
+// The routine runs before any message is taken, so that a fault leaves nothing to undo.
+fn Machine.fire(edit self, rank: Size) -> Firing fails Fault {
+  rule = @rules[rank]
+  edit frame = @frames[rank]
+  taken = List.filled_by(
+    rule.slots.size,
+    slot => @mailbox.ticket(rule.slots[slot].channel, frame.rows[slot]),
+  )
+
+  frame.outbox.clear()
+  if execute(rule.routine, edit frame.registers, edit frame.outbox) == :out_of_range {
+    fail Fault { rule: rule.id, messages: taken }
+  }
+
+  for ticket in taken { @mailbox.remove(ticket) }
+  var firing = Firing { rule: rule.id, taken }, start = 0
+  for output in frame.outbox.outputs {
+    values = frame.outbox.values[start..output.end]
+    match output.destination {
+      :action(kind) => firing.actions.push(Action { kind, values })
+      :channel(channel) => firing.sent.push(deliver(edit @mailbox, edit @agenda, channel, values))
+    }
+
+    start = output.end
+  }
+
+  firing
+}
+
+fn deliver(edit mailbox: Mailbox, edit agenda: Agenda, channel: Channel, fields: [Int]) -> Ticket {
+  agenda.wake_listeners(channel.number)
+  mailbox.post(channel, fields)
+}

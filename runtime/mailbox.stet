@@ -1,0 +1,56 @@
+// All of a machine's waiting messages, and a bitmask of the channels that have any.
+
+import bitset { BitSet }
+import ./declarations { Channel, Declarations }
+import ./plans { Step, plan }
+import ./queues { Handle, Queue, Row, Serial }
+import ./rulebook { CompiledRule }
+
+// Refers to one message, in the machine that it was posted to. A later message has a higher serial.
+pub type Ticket { pub readonly channel: Channel, row: Row, pub readonly serial: Serial }
+pub Ticket is Equal
+
+pub type Mailbox {
+  pub readonly queues: List<Queue>,
+  pub readonly nonempty: BitSet = BitSet.new(),
+  // The serial that the next message will get.
+  pub readonly next_serial: Serial = 1,
+}
+
+pub fn Mailbox.new(known: Declarations) -> Mailbox {
+  Mailbox { queues: known.channels.map(channel => Queue.new(channel.fields.size)) }
+}
+
+// Plans a search, and builds the indexes that it needs.
+pub fn Mailbox.prepare(edit self, rule: CompiledRule, order: [Size]) -> List<Step> {
+  plan(rule, order, edit @queues)
+}
+
+pub fn Mailbox.ticket(self, channel: Channel, row: Row) -> Ticket {
+  Ticket { channel, row, serial: @queues[channel.number].serial(row) }
+}
+
+pub fn Mailbox.has(self, ticket: Ticket) -> Bool {
+  @queues.get(ticket.channel.number) is some(queue) and queue.has(handle_of(ticket))
+}
+
+pub fn Mailbox.fields(self, ticket: Ticket) -> [Int]? {
+  if @has(ticket) { @queues[ticket.channel.number].fields(ticket.row) } else { none }
+}
+
+pub fn Mailbox.post(edit self, channel: Channel, fields: [Int]) -> Ticket {
+  Handle { row, serial } = @queues[channel.number].push(@next_serial, fields)
+  @next_serial += 1
+  @nonempty.add(channel.number)
+  Ticket { channel, row, serial }
+}
+
+pub fn Mailbox.remove(edit self, ticket: Ticket) {
+  require @has(ticket)
+
+  edit queue = @queues[ticket.channel.number]
+  queue.remove(handle_of(ticket))
+  if queue.size() == 0 { @nonempty.remove(ticket.channel.number) }
+}
+
+fn handle_of(ticket: Ticket) -> Handle { Handle { row: ticket.row, serial: ticket.serial } }
