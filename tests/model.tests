@@ -1,0 +1,135 @@
+// Runs random rules on a machine, and on a model that keeps one list of messages and tries every
+// combination for every rule before each firing.
+
+import joins { Channel, Machine, Report, Rule, Rulebook, Ticket }
+import random { Rng }
+import ./drawing { Scope, draw_fields, draw_pattern, draw_routine, pick }
+import ./meaning { Effect, Message, effects_of, fits_ints, oldest_match }
+
+type Model { rules: List<Rule>, waiting: List<Message> = [], posted: Int = 0 }
+
+// What a run did, in terms that a machine and the model share.
+type Event =
+  | took(Int, List<Int>)
+  | acted(Effect)
+  | sent(Int)
+  | idle
+  | paused
+  | fault(Int, List<Int>)
+
+fn Model.post(edit self, channel: Int, fields: [Int]) -> Int {
+  @posted += 1
+  @waiting.push(Message { serial: @posted, channel, fields })
+  @posted
+}
+
+fn Model.winner(self) -> (Int, List<Message>)? {
+  var best: (Int, List<Message>)? = none
+  for number, rule in @rules {
+    if best is some((other, _)) and @rules[other].priority >= rule.priority { continue }
+    if oldest_match(rule, @waiting) is some(messages) { best = (number, messages) }
+  }
+
+  best
+}
+
+fn Model.run(edit self, limit: Int) -> List<Event> {
+  var events = List<Event>(), fired = 0
+  while @winner() is some((number, messages)) {
+    if fired == limit { return events + [:paused] }
+    serials = messages.map(message => message.serial)
+    effects = effects_of(@rules[number].routine, messages.map(message => message.fields))
+    if not fits_ints(effects) { return events + [:fault(number, serials)] }
+
+    fired += 1
+    @waiting.retain(message => not messages.has(message))
+    events.push(:took(number, serials))
+    for effect in effects.filter(each => each.is_action) { events.push(:acted(effect)) }
+    for effect in effects.filter(each => not each.is_action) {
+      events.push(:sent(@post(effect.number, effect.values.map(value => Int(value)))))
+    }
+  }
+
+  events + [:idle]
+}
+
+fn events_in(report: Report) -> List<Event> {
+  var events = List<Event>()
+  for firing in report.firings {
+    events.push(:took(firing.rule.number, firing.taken.map(ticket => ticket.serial)))
+    for action in firing.actions {
+      values = action.values.map(value => i128(value))
+      events.push(:acted(Effect { is_action: true, number: action.kind.number, values }))
+    }
+
+    for ticket in firing.sent { events.push(:sent(ticket.serial)) }
+  }
+
+  events.push(match report.stop {
+    :idle => :idle
+    :paused => :paused
+    :faulted(fault) => :fault(fault.rule.number, fault.messages.map(ticket => ticket.serial))
+  })
+
+  events
+}
+
+// A machine and its model. `tickets` has every message that was ever posted or sent, in order.
+type Twins { machine: Machine, model: Model, channels: List<Channel>, tickets: List<Ticket> = [] }
+
+fn draw_twins(edit rng: Rng) -> Twins {
+  var book = Rulebook.new(), rules = List<Rule>()
+  channels = ["x", "y", "z"].map(name => book.channel(name, ["a", "b", "c"]))
+  actions = ["p", "q"].map(name => book.action(name, ["a", "b", "c"]))
+  for number in 0..=rng.below(4) {
+    var rule = draw_pattern(edit rng, "rule {number}", channels)
+    routine = draw_routine(edit rng, Scope { slots: rule.slots, channels, actions }, 1)
+    rule.branch(:all_of([]), routine)
+    _ = book.add(rule) catch :too_wide { continue }
+    rules.push(rule)
+  }
+
+  Twins { machine: Machine.new(book), model: Model { rules }, channels }
+}
+
+fn Twins.post(edit self, channel: Channel, fields: [Int]) {
+  ticket = @machine.post(channel, fields)
+  expect ticket.serial == @model.post(channel.number, fields)
+  @tickets.push(ticket)
+}
+
+fn Twins.withdraw(edit self, serial: Int) {
+  expect @machine.withdraw(@tickets[serial - 1])
+    == @model.waiting.any(each => each.serial == serial)
+  @model.waiting.retain(message => message.serial != serial)
+}
+
+fn Twins.run(edit self, limit: Size) {
+  report = @machine.run(limit)
+  expect events_in(report) == @model.run(limit)
+  for firing in report.firings { @tickets.extend(firing.sent) }
+}
+
+// The model's search is exponential, so a message is withdrawn whenever more than this are waiting.
+const crowd = 14
+
+// Posts come in batches of any size, and short runs leave matches waiting for the next batch.
+fn Twins.take_a_turn(edit self, edit rng: Rng) {
+  for _ in 0..pick(edit rng, [0, 1, 1, 1, 2, 3, 6]) {
+    @post(pick(edit rng, @channels), draw_fields(edit rng))
+  }
+
+  if rng.below(4) == 0 and not @tickets.is_empty() { @withdraw(pick(edit rng, @tickets).serial) }
+  while @model.waiting.size > crowd { @withdraw(pick(edit rng, @model.waiting).serial) }
+  @run(pick(edit rng, [0, 1, 1, 2, 6, 6]))
+}
+
+test "a machine fires what the model fires, and keeps what it keeps" (seed: u64) {
+  set_time_limit(120s)
+  var rng = random.new(seed), twins = draw_twins(edit rng)
+  for _ in 0..40 { twins.take_a_turn(edit rng) }
+  for ticket in twins.tickets {
+    message = twins.model.waiting.first_where(each => each.serial == ticket.serial)
+    expect twins.machine.fields(ticket) == message?.fields
+  }
+}
