@@ -10,6 +10,7 @@ import ./runtime/machine
 import ./runtime/mailbox
 import ./runtime/rulebook
 import ./runtime/rules
+import ./runtime/shortfalls
 
 // Building rules.
 pub type Rulebook = rulebook.Rulebook
@@ -34,3 +35,8 @@ pub type Firing = machine.Firing
 pub type Action = machine.Action
 pub type Stop = machine.Stop
 pub type Fault = machine.Fault
+
+// Asking what's still needed.
+pub type Waiting = shortfalls.Waiting
+pub type Shortfall = shortfalls.Shortfall
+pub type Missing = shortfalls.Missing

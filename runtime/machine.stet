@@ -7,6 +7,7 @@ import ./mailbox { Mailbox, Ticket }
 import ./matcher { Matcher }
 import ./rulebook { CompiledRule, RuleId, Rulebook, declarations_of, rules_of }
 import ./search { Frame }
+import ./shortfalls { Waiting, explain }
 
 pub data Action { kind: ActionKind, values: List<Int> }
 
@@ -100,6 +101,14 @@ pub fn Machine.run(edit self, max_firings: Size? = none) -> Report {
   }
 
   Report { firings, stop: :idle }
+}
+
+// Lists the messages on a channel, oldest first, with what each of them still lacks. It copies the
+// queues and searches for every message, so it's for a display, and not for after each post.
+pub fn Machine.waiting(self, channel: Channel) -> List<Waiting> {
+  require channel.number < @known.channels.size
+
+  explain(channel, @mailbox, @rules, @known)
 }
 
 // Returns the actions of all the firings, in order.

@@ -23,7 +23,7 @@ pub data Step {
 }
 
 // A field of the slot that's being filled, and a term that's known by then, which it has to equal.
-data Binding { register: Register, source: Term }
+pub data Binding { register: Register, source: Term }
 
 // `order` has the positions of some or all of the rule's slots. A condition that reads any other
 // slot is left out. The indexes that the steps need are added to the queues.
@@ -73,7 +73,7 @@ pub fn plan(rule: CompiledRule, order: [Size], edit queues: [Queue]) -> List<Ste
 }
 
 // Each field in a group of equal terms is bound to the member that's known soonest.
-fn bindings_of(rule: CompiledRule, slot: Size, earlier: [Size]) -> List<Binding> {
+pub fn bindings_of(rule: CompiledRule, slot: Size, earlier: [Size]) -> List<Binding> {
   var bindings = List<Binding>()
   for group in rule.equalities {
     own = group.filter(term => term.slot == slot)

@@ -90,6 +90,25 @@ test "a driver who has signed out isn't sent, and one who has left can't sign ou
   expect not machine.withdraw(second)
 }
 
+fn lacks(machine: Machine, channel: Channel) -> List<Text> {
+  machine.waiting(channel).map(waiting => {
+    waiting.shortfalls.flat_map(each => each.missing.map(missing => "{missing}")).join(", ")
+  })
+}
+
+test "each waiting duty says what it still lacks" {
+  depot = new_depot()
+  var machine = Machine.new(depot.book)
+  for duty in [[1, 7, 2, 900], [2, 8, 1, 900], [3, 7, 2, 950]] { machine.post(depot.duties, duty) }
+  machine.post(depot.drivers, [40, 7, 900])
+  machine.post(depot.buses, [500, 1])
+  expect machine.run().firings.is_empty()
+  expect lacks(machine, depot.duties)
+    == ["bus with type 2", "driver with route 8", "driver with route 7, bus with type 2"]
+
+  expect lacks(machine, depot.drivers) == ["bus"]
+}
+
 test "a post that doesn't fit its channel is refused" {
   depot = new_depot()
   expect Machine.new(depot.book).post(depot.buses, [500]) fails :wrong_field_count("bus", 2, 1)
@@ -105,6 +124,7 @@ test "two slots on one channel need two messages" {
   var machine = Machine.new(book)
   first = machine.post(drivers, [])
   expect machine.run().firings.is_empty()
+  expect lacks(machine, drivers) == ["driver, driver"]  // It could fill either slot.
   second = machine.post(drivers, [])
   expect machine.run().firings.map(firing => firing.taken) == [[first, second]]
 }

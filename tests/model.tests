@@ -1,9 +1,10 @@
 // Runs random rules on a machine, and on a model that keeps one list of messages and tries every
 // combination for every rule before each firing.
 
-import joins { Channel, Machine, Report, Rule, Rulebook, Ticket }
+import joins { Channel, Machine, Report, Rule, RuleId, Rulebook, Ticket }
 import random { Rng }
 import ./drawing { Scope, draw_fields, draw_pattern, draw_routine, pick }
+import ./partial { expected_shortfalls }
 import ./meaning { Effect, Message, effects_of, fits_ints, oldest_match }
 
 type Model { rules: List<Rule>, waiting: List<Message> = [], posted: Int = 0 }
@@ -75,21 +76,28 @@ fn events_in(report: Report) -> List<Event> {
 }
 
 // A machine and its model. `tickets` has every message that was ever posted or sent, in order.
-type Twins { machine: Machine, model: Model, channels: List<Channel>, tickets: List<Ticket> = [] }
+type Twins {
+  machine: Machine,
+  model: Model,
+  channels: List<Channel>,
+  ids: List<RuleId>,
+  tickets: List<Ticket> = [],
+}
 
 fn draw_twins(edit rng: Rng) -> Twins {
-  var book = Rulebook.new(), rules = List<Rule>()
+  var book = Rulebook.new(), rules = List<Rule>(), ids = List<RuleId>()
   channels = ["x", "y", "z"].map(name => book.channel(name, ["a", "b", "c"]))
   actions = ["p", "q"].map(name => book.action(name, ["a", "b", "c"]))
   for number in 0..=rng.below(4) {
     var rule = draw_pattern(edit rng, "rule {number}", channels)
     routine = draw_routine(edit rng, Scope { slots: rule.slots, channels, actions }, 1)
     rule.branch(:all_of([]), routine)
-    _ = book.add(rule) catch :too_wide { continue }
+    id = book.add(rule) catch :too_wide { continue }
+    ids.push(id)
     rules.push(rule)
   }
 
-  Twins { machine: Machine.new(book), model: Model { rules }, channels }
+  Twins { machine: Machine.new(book), model: Model { rules }, channels, ids }
 }
 
 fn Twins.post(edit self, channel: Channel, fields: [Int]) {
@@ -131,5 +139,26 @@ test "a machine fires what the model fires, and keeps what it keeps" (seed: u64)
   for ticket in twins.tickets {
     message = twins.model.waiting.first_where(each => each.serial == ticket.serial)
     expect twins.machine.fields(ticket) == message?.fields
+  }
+}
+
+test "a waiting message lacks what trying every partial combination says it does" (seed: u64) {
+  set_time_limit(120s)
+  var rng = random.new(seed), twins = draw_twins(edit rng)
+  for _ in 0..=rng.below(12) { twins.take_a_turn(edit rng) }
+
+  model = twins.model
+  ranked = twins.ids.sorted_by(id => -model.rules[id.number].priority)
+  for channel in twins.channels {
+    listed = twins.machine.waiting(channel)
+    messages = model.waiting.filter(message => message.channel == channel.number)
+    expect listed.map(each => (each.ticket.serial, each.fields))
+      == messages.map(each => (each.serial, each.fields))
+
+    for at, message in messages {
+      expect listed[at].shortfalls == ranked.flat_map(
+        id => expected_shortfalls(id, model.rules[id.number], message, model.waiting)
+      )
+    }
   }
 }
