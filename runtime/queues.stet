@@ -27,6 +27,16 @@ pub data Handle { row: Row, serial: Serial }
 // The first and last of the messages that share a key.
 pub data Bucket { oldest: Row, newest: Row }
 
+// A place in a bucket, which stays good while messages come and go. It's at the oldest message
+// whose serial is at least `from`.
+pub data Cursor {
+  index: Size,
+  key: Key,
+  from: Serial = 1,
+  // The message just before that place, unless there's none. It may since have left.
+  previous: Handle? = none,
+}
+
 // At either end of a bucket, a row links to itself.
 data Link { older: Row, newer: Row }
 
@@ -84,6 +94,37 @@ pub fn Queue.rows(self, index: Size, key: Key) -> List<Row> {
   }
 
   rows
+}
+
+// Returns the message that the cursor is at, or none if it has passed them all.
+pub fn Queue.seek(self, edit cursor: Cursor) -> Row? {
+  if cursor.previous is some(previous) and not @has(previous) {
+    cursor.previous = @last_before(cursor).map(row => @handle(row))
+  }
+
+  if cursor.previous is some(previous) {
+    @newer(cursor.index, previous.row)
+  } else {
+    @bucket(cursor.index, cursor.key)?.oldest
+  }
+}
+
+// Moves a cursor past the message that it's at, and returns the next.
+pub fn Queue.pass(self, edit cursor: Cursor, row: Row) -> Row? {
+  cursor.previous = @handle(row)
+  cursor.from = @serials[row] + 1
+  @newer(cursor.index, row)
+}
+
+// Walks in from both ends of the bucket, since a cursor is usually near one of them.
+fn Queue.last_before(self, cursor: Cursor) -> Row? {
+  var ends = try @bucket(cursor.index, cursor.key)
+  links = @indexes[cursor.index].links
+  loop {
+    if @serials[ends.newest] < cursor.from { return ends.newest }
+    if @serials[ends.oldest] >= cursor.from { return @older(cursor.index, ends.oldest) }
+    ends = Bucket { oldest: links[ends.oldest].newer, newest: links[ends.newest].older }
+  }
 }
 
 // Returns the number of the index on these fields, and builds it if no rule has asked for it yet.

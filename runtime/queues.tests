@@ -63,3 +63,25 @@ test "each bucket lists its messages in order, as filtering a plain list does" (
     }
   }
 }
+
+type Move = push | remove(u8) | pass
+
+test "a cursor is at the oldest message that it hasn't passed" (moves: List<Move>) {
+  var queue = Queue.new(0), model = List<Handle>(), passed = 0
+  var cursor = Cursor { index: by_arrival, key: no_key }
+  for serial in 1..=8 { model.push(queue.push(serial, [])) }
+  for turn, move in moves {
+    match move {
+      :push => model.push(queue.push(turn + 9, []))
+      :remove(pick) => if not model.is_empty() {
+        queue.remove(model.remove(Int(pick) % model.size))
+      }
+      :pass => {
+        expect queue.seek(edit cursor) == model.first_where(each => each.serial > passed)?.row
+        row = queue.seek(edit cursor) else continue
+        passed = queue.serial(row)
+        expect queue.pass(edit cursor, row) == model.first_where(each => each.serial > passed)?.row
+      }
+    }
+  }
+}
