@@ -12,7 +12,8 @@ pub data Step {
   // Where the candidate's fields go.
   first: Register,
   index: Size,
-  // The registers that hold the key to look up, one for each of the index's fields.
+  // The registers of the index's fields, and those that hold the values to look up in it.
+  key_fields: List<Register>,
   key: List<Register>,
   // Earlier slots on the same channel, whose messages this one can't have.
   rivals: List<Size>,
@@ -41,6 +42,7 @@ pub fn plan(rule: CompiledRule, order: [Size], edit queues: [Queue]) -> List<Ste
       index: queues[layout.channel.number].index_on(
         keyed.map(part => Int(part.register - layout.first))
       ),
+      key_fields: keyed.map(part => part.register),
       key: keyed.map(part => part.source.register),
       rivals: earlier.filter(other => rule.slots[other].channel == layout.channel),
       filter: if at == 0 { constant_checks(rule) } else { [] },

@@ -11,6 +11,8 @@ pub data Frame {
   rows: List<Row>,
   // Filters leave this empty.
   outbox: Outbox = Outbox {},
+  // How many messages have been tried. Tests use it to measure work without a clock.
+  tries: Int = 0,
 }
 
 pub fn Frame.new(rule: CompiledRule) -> Frame {
@@ -30,6 +32,7 @@ pub fn Frame.key_for(self, step: Step) -> Key {
 // Puts a message in a step's slot, and returns whether it suits the step's ancestors. Unless this
 // is the first step, the message has to have the step's key.
 pub fn Frame.try_message(edit self, step: Step, queue: Queue, row: Row) -> Bool {
+  @tries += 1
   if step.rivals.any(rival => @rows[rival] == row) { return false }
   @rows[step.slot] = row
   for offset, value in queue.fields(row) { @registers[step.first + offset] = value }

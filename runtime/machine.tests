@@ -1,0 +1,81 @@
+// These count the messages that a machine tries, to catch a search that has become quadratic.
+
+import ./rules { Rule }
+
+data Depot { machine: Machine, duties: Channel, drivers: Channel, buses: Channel }
+
+// Each message has a key and a time. The driver's time can't be less than the duty's.
+fn new_depot(drivers_return: Bool = false) -> Depot {
+  var book = Rulebook.new(), rule = Rule.new("departure")
+  channels = ["duty", "driver", "bus"].map(name => book.channel(name, ["key", "time"]))
+  [duty, driver, bus] = channels.map(channel => rule.wait_for(channel)) else panic("there are 3")
+  rule.only_if(driver.field("key").equals(duty.field("key")))
+  rule.only_if(bus.field("key").equals(duty.field("key")))
+  rule.only_if(driver.field("time").at_least(duty.field("time")))
+  if drivers_return {
+    rule.send(driver.channel, [driver.field("key"), driver.field("time")])
+  }
+
+  book.add(rule)
+  Depot {
+    machine: Machine.new(book),
+    duties: duty.channel,
+    drivers: driver.channel,
+    buses: bus.channel,
+  }
+}
+
+fn Depot.run(edit self) -> Size { @machine.run().firings.size }
+
+fn Depot.tries(self) -> Int { @machine.frames.sum(frame => frame.tries) }
+
+// With these waiting, the bitmask doesn't dismiss the rule.
+fn Depot.post_misfits(edit self) {
+  @machine.post(@drivers, [-1, 0])
+  @machine.post(@buses, [-2, 0])
+}
+
+const many = 1000
+
+test "a rule with an empty channel is dismissed without trying a message" {
+  var depot = new_depot()
+  for _ in 0..many {
+    depot.machine.post(depot.duties, [0, 0])
+    depot.machine.post(depot.drivers, [0, 0])
+    expect depot.run() == 0
+  }
+
+  expect depot.tries() == 0
+}
+
+test "a backlog of duties isn't searched again for each arrival" {
+  key_count = each(1, 10, many)
+  batch = each(1, 5, many)
+  var depot = new_depot(), fired = 0
+  depot.post_misfits()
+  for number in 0..many { depot.machine.post(depot.duties, [number % key_count, 0]) }
+  expect depot.run() == 0
+
+  for first in 0..many by batch {
+    for channel in [depot.drivers, depot.buses] {
+      for number in first..first + batch {
+        depot.machine.post(channel, [(many - 1 - number) % key_count, 0])
+      }
+
+      fired += depot.run()
+    }
+  }
+
+  expect fired == many and depot.tries() <= 10 * many
+}
+
+test "drivers who keep coming back don't pile up sweeps" {
+  var depot = new_depot(drivers_return: true)
+  depot.post_misfits()
+  for _ in 0..many { depot.machine.post(depot.duties, [0, 0]) }
+  expect depot.run() == 0
+
+  for _ in 0..100 { depot.machine.post(depot.drivers, [0, 0]) }
+  for _ in 0..many / 2 { depot.machine.post(depot.buses, [0, 0]) }
+  expect depot.run() == many / 2 and depot.tries() <= 10 * many
+}
