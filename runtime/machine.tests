@@ -79,3 +79,20 @@ test "drivers who keep coming back don't pile up sweeps" {
   for _ in 0..many / 2 { depot.machine.post(depot.buses, [0, 0]) }
   expect depot.run() == many / 2 and depot.tries() <= 10 * many
 }
+
+test "a duty doesn't try the same unsuitable drivers again" {
+  var depot = new_depot()
+  for _ in 0..50 {
+    depot.machine.post(depot.duties, [0, 2300])
+    depot.machine.post(depot.drivers, [0, 900])
+  }
+
+  depot.machine.post(depot.buses, [0, 0])
+  expect depot.run() == 0
+  before = depot.tries()
+  depot.machine.post(depot.drivers, [0, 1000])
+  expect depot.run() == 0 and depot.tries() - before <= 2 * 50 + 1
+
+  depot.machine.post(depot.drivers, [0, 2300])
+  expect depot.run() == 1
+}

@@ -28,6 +28,10 @@ data Sweep {
   cause: Handle?,
 }
 
+// A step that a lead couldn't fill with any message older than `tried_below`. That's later than the
+// lead itself, which tells this from a gap that was left by an earlier lead in the same row.
+data Gap { step: Size, tried_below: Serial }
+
 pub type Matcher {
   steps: List<Step>,
   wakers: List<Waker>,
@@ -35,6 +39,8 @@ pub type Matcher {
   // Partners with this serial or a higher one haven't started their sweeps yet.
   new_from: Serial = 1,
   sweeps: Heap<Sweep> = Heap(),
+  // By the lead's row.
+  gaps: List<Gap> = [],
 }
 
 pub fn Matcher.new(rule: CompiledRule, edit mailbox: Mailbox) -> Matcher {
@@ -72,9 +78,32 @@ pub fn Matcher.find(edit self, mailbox: Mailbox, edit frame: Frame) -> Bool {
   false
 }
 
+// Puts a lead's oldest match in the frame, or returns false if it has none.
 fn Matcher.visit(edit self, row: Row, mailbox: Mailbox, edit frame: Frame) -> Bool {
-  frame.try_message(@steps[0], mailbox.queues[@steps[0].channel], row)
-    and frame.fill_children(@steps, 0, mailbox.queues)
+  queues = mailbox.queues
+  leads = queues[@steps[0].channel]
+  if not frame.try_message(@steps[0], leads, row) { return false }
+
+  if edit @gaps.get(row) is some(gap) and leads.serial(row) < gap.tried_below {
+    if not frame.suits_any_since(@steps[gap.step], queues, gap.tried_below) {
+      gap.tried_below = mailbox.next_serial
+      return false
+    }
+  }
+
+  for step in @steps[0].children {
+    if frame.fill(@steps, step, queues) { continue }
+
+    // A step with children might be filled by an old message, once a child has a new one.
+    if @steps[step].children.is_empty() {
+      @gaps.grow_to(Int(row) + 1, Gap { step: 0, tried_below: 0 })
+      @gaps[row] = Gap { step, tried_below: mailbox.next_serial }
+    }
+
+    return false
+  }
+
+  true
 }
 
 fn Matcher.start_sweeps(edit self, queues: [Queue], edit frame: Frame) {

@@ -2,7 +2,7 @@
 
 import ./bytecode { Outbox, execute }
 import ./plans { Step }
-import ./queues { Key, Queue, Row, key_width, no_key }
+import ./queues { Key, Queue, Row, Serial, key_width, no_key }
 import ./rulebook { CompiledRule }
 
 // The messages that are in a rule's slots so far.
@@ -37,6 +37,18 @@ pub fn Frame.try_message(edit self, step: Step, queue: Queue, row: Row) -> Bool 
   @rows[step.slot] = row
   for offset, value in queue.fields(row) { @registers[step.first + offset] = value }
   step.filter.is_empty() or execute(step.filter, edit @registers, edit @outbox) == :finished
+}
+
+// Whether a message with this serial or a higher one suits the step's ancestors.
+pub fn Frame.suits_any_since(edit self, step: Step, queues: [Queue], since: Serial) -> Bool {
+  queue = queues[step.channel]
+  var next = queue.bucket(step.index, @key_for(step))?.newest
+  while next is some(row) and queue.serial(row) >= since {
+    if @try_message(step, queue, row) { return true }
+    next = queue.older(step.index, row)
+  }
+
+  false
 }
 
 // Fills a step and its descendants, and returns false if that can't be done.
