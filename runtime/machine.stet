@@ -154,6 +154,6 @@ fn Machine.fire(edit self, rank: Size) -> Firing fails Fault {
 }
 
 fn deliver(edit mailbox: Mailbox, edit agenda: Agenda, channel: Channel, fields: [Int]) -> Ticket {
-  agenda.wake_listeners(channel.number)
+  agenda.wake_watchers(channel.number)
   mailbox.post(channel, fields)
 }
