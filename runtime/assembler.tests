@@ -89,3 +89,30 @@ test "a wrong name, slot or number of values is refused" {
   expect assembler.evaluate(other.wait_for(scope.channels[1]).field("a")) fails :foreign_handle
   expect assembler.routine([:act(scope.actions[0], [])]) fails :wrong_value_count("p", 3, 0)
 }
+
+test "each of an expression's methods does what its name says" {
+  (known, scope) = two_slots()
+  a = each(-1, 5, 6, 7)
+  x = scope.slots[0].field("a")
+  six: Expr = :constant(6)
+  cases = [
+    (x.below(six), a < 6),
+    (x.above(six), a > 6),
+    (x.at_most(six), a <= 6),
+    (x.at_least(six), a >= 6),
+    (x.differs_from(six), a != 6),
+    (x.has_bits(six), a != 5),
+    (x.plus(six).equals(:constant(a + 6)), true),
+    (x.minus(six).equals(:constant(a - 6)), true),
+    (x.times(six).equals(:constant(a * 6)), true),
+    (x.min(six).equals(:constant(min(a, 6))), true),
+    (x.max(six).equals(:constant(max(a, 6))), true),
+  ]
+
+  for (condition, expected) in cases {
+    var assembler = Assembler.new(known, scope.slots), outbox = Outbox {}
+    filter = assembler.filter(condition)
+    var registers = loaded(assembler, [[a, 0, 0], [0, 0, 0]])
+    expect (execute(filter.code, edit registers, edit outbox) == :finished) == expected
+  }
+}

@@ -1,0 +1,42 @@
+import random
+import ../tests/drawing { draw_fields, draw_pattern, pick }
+import ./mailbox { Ticket }
+import ./rulebook { Rulebook, declarations_of, rules_of }
+
+// The search from scratch is itself tested against trying every combination. It's quick enough for
+// queues in which many sweeps overlap, and a channel that's scarce for a while lets leads pile up.
+test "a matcher finds what a search from scratch does, in long queues" (seed: u64) {
+  set_time_limit(120s)
+  var rng = random.new(seed), book = Rulebook.new(), waiting = List<Ticket>()
+  channels = ["x", "y", "z"].map(name => book.channel(name, ["a", "b", "c"]))
+  _ = book.add(draw_pattern(edit rng, "rule", channels)) catch :too_wide { return }
+
+  rule = rules_of(book)[0]
+  var mailbox = Mailbox.new(declarations_of(book)), frame = Frame.new(rule), plain = Frame.new(rule)
+  var matcher = Matcher.new(rule, edit mailbox), busy = copy channels
+  for turn in 0..150 {
+    if turn % 10 == 0 { busy = channels.map(_ => pick(edit rng, channels)) }
+    for _ in 0..pick(edit rng, [1, 1, 2, 3, 8]) {
+      waiting.push(mailbox.post(pick(edit rng, busy), draw_fields(edit rng)))
+    }
+
+    // Other rules and the caller take messages too.
+    while waiting.size > 20 + rng.below(60) {
+      mailbox.remove(waiting.swap_remove(rng.below(waiting.size)))
+    }
+
+    for _ in 0..pick(edit rng, [1, 2, 100, 100]) {
+      is_found = matcher.find(mailbox, edit frame)
+      expect is_found == plain.fill(matcher.steps, 0, mailbox.queues)
+      if not is_found { break }
+      expect frame.rows == plain.rows
+      if rng.below(8) == 0 { continue }
+
+      for slot, layout in rule.slots {
+        mailbox.remove(mailbox.ticket(layout.channel, frame.rows[slot]))
+      }
+
+      waiting.retain(ticket => mailbox.has(ticket))
+    }
+  }
+}
