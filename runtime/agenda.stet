@@ -39,8 +39,26 @@ pub fn Agenda.put_to_sleep(edit self, rank: Size) {
 // Returns the best rule that's awake and has a message on each of its channels. The better ones are
 // dismissed without a search.
 pub fn Agenda.next(edit self, nonempty: BitSet) -> Size? {
+  claim if result is some(rank) {
+    (old @awake).has(rank) and nonempty.has_all(@needs[rank].mask)
+  }
+
+  claim every rank, needs in @needs {
+    if (old @awake).has(rank) and nonempty.has_all(needs.mask) {
+      @awake.has(rank) and result is some(best) and best <= rank
+    }
+  }
+
   var from = 0
   while @awake.first_from(from) is some(rank) {
+    invariant every other: Int {
+      if other >= from { @awake.has(other) == (old @awake).has(other) }
+    }
+
+    invariant every other, needs in @needs {
+      if (old @awake).has(other) and nonempty.has_all(needs.mask) { other >= from }
+    }
+
     if nonempty.has_all(@needs[rank].mask) { return rank }
     @dismiss(rank, nonempty)
     from = rank + 1

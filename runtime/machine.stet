@@ -72,6 +72,16 @@ pub fn Machine.new(book: Rulebook) -> Machine {
 // Adds a message, with a value for each of the channel's fields. No rule fires until `run`.
 pub fn Machine.post(edit self, channel: Channel, fields: [Int]) -> ignorable Ticket
     fails PostError {
+  claim succeeds == (@known.channels.get(channel.number)?.fields.size == fields.size)
+  claim if fails { identical(self, old self) }
+  claim if succeeds {
+    every ticket: Ticket {
+      @is_waiting(ticket) == ((old self).is_waiting(ticket) or ticket == result)
+    }
+  }
+
+  claim only_new_messages_came(old @mailbox, @mailbox)
+
   signature = @known.channels.get(channel.number) else fail :foreign_channel
   if fields.size != signature.fields.size {
     fail :wrong_field_count(signature.name, signature.fields.size, fields.size)
@@ -82,10 +92,19 @@ pub fn Machine.post(edit self, channel: Channel, fields: [Int]) -> ignorable Tic
 
 // Takes a message back, as when a driver signs out. Returns false if it was no longer waiting.
 pub fn Machine.withdraw(edit self, ticket: Ticket) -> Bool {
+  claim result == (old self).is_waiting(ticket)
+  claim every other: Ticket {
+    @is_waiting(other) == ((old self).is_waiting(other) and other != ticket)
+  }
+
+  claim only_new_messages_came(old @mailbox, @mailbox)
+
   if not @mailbox.has(ticket) { return false }
   @mailbox.remove(ticket)
   true
 }
+
+pub fn Machine.is_waiting(self, ticket: Ticket) -> Bool { @mailbox.has(ticket) }
 
 // Returns a message's fields, or none if it has been taken or withdrawn.
 pub fn Machine.fields(self, ticket: Ticket) -> [Int]? { @mailbox.fields(ticket) }
@@ -93,10 +112,20 @@ pub fn Machine.fields(self, ticket: Ticket) -> [Int]? { @mailbox.fields(ticket) 
 // Fires rules until none has a complete match. Rules that send each other messages can go on
 // forever, so give those a limit, and a later run carries on from there.
 pub fn Machine.run(edit self, max_firings: Size? = none) -> Report {
+  claim none_used_twice(old @mailbox, result.firings, @mailbox)
+  claim none_lost(old @mailbox, result.firings, @mailbox)
+  claim only_new_messages_came(old @mailbox, @mailbox)
+
   var firings = List<Firing>()
   while @next_match() is some(rank) {
+    invariant none_used_twice(old @mailbox, firings, @mailbox)
+    invariant none_lost(old @mailbox, firings, @mailbox)
+    invariant only_new_messages_came(old @mailbox, @mailbox)
+
     if max_firings == firings.size { return Report { firings, stop: :paused } }
+    spec before = @mailbox
     firing = @fire(rank) catch fault { return Report { firings, stop: :faulted(fault) } }
+    proof still_none_lost(old @mailbox, firings, before, firing, @mailbox)
     firings.push(firing)
   }
 
@@ -126,6 +155,23 @@ fn Machine.next_match(edit self) -> Size? {
 
 // The routine runs before any message is taken, so that a fault leaves nothing to undo.
 fn Machine.fire(edit self, rank: Size) -> Firing fails Fault {
+  claim if fails { identical(@mailbox, old @mailbox) }
+  claim if succeeds {
+    result.rule == @rules[rank].id and result.taken.size == @rules[rank].slots.size
+  }
+
+  claim if succeeds {
+    every ticket in result.taken { (old self).is_waiting(ticket) }
+  }
+
+  claim if succeeds {
+    every ticket: Ticket {
+      if (old self).is_waiting(ticket) { @is_waiting(ticket) == not result.taken.has(ticket) }
+    }
+  }
+
+  claim only_new_messages_came(old @mailbox, @mailbox)
+
   rule = @rules[rank]
   edit frame = @frames[rank]
   taken = List.filled_by(
@@ -156,4 +202,74 @@ fn Machine.fire(edit self, rank: Size) -> Firing fails Fault {
 fn deliver(edit mailbox: Mailbox, edit agenda: Agenda, channel: Channel, fields: [Int]) -> Ticket {
   agenda.wake_watchers(channel.number)
   mailbox.post(channel, fields)
+}
+
+// The claims above are written in terms of these definitions.
+
+// Whether a message was posted, and has since been taken or withdrawn.
+spec fn is_gone(mailbox: Mailbox, ticket: Ticket) -> Bool {
+  ticket.serial < mailbox.next_serial and not mailbox.has(ticket)
+}
+
+// If this holds across a change, a message that had gone is still gone.
+spec fn only_new_messages_came(before: Mailbox, after: Mailbox) -> Bool {
+  after.next_serial >= before.next_serial and every ticket: Ticket {
+    if is_gone(before, ticket) { not after.has(ticket) }
+  }
+}
+
+// A firing takes nothing that had already gone or that an earlier one took, and what it takes goes.
+spec fn none_used_twice(before: Mailbox, firings: [Firing], after: Mailbox) -> Bool {
+  every at, firing in firings {
+    every ticket in firing.taken {
+      not is_gone(before, ticket)
+        and is_gone(after, ticket)
+        and every earlier in 0..at { not firings[earlier].taken.has(ticket) }
+    }
+  }
+}
+
+// A message that was waiting, or was sent along the way, is still waiting unless a firing took it.
+spec fn none_lost(before: Mailbox, firings: [Firing], after: Mailbox) -> Bool {
+  (every ticket: Ticket {
+    if before.has(ticket) { after.has(ticket) or was_taken(ticket, firings) }
+  })
+    and every firing in firings {
+      every ticket in firing.sent { after.has(ticket) or was_taken(ticket, firings) }
+    }
+}
+
+spec fn was_taken(ticket: Ticket, firings: [Firing]) -> Bool {
+  any firing in firings { firing.taken.has(ticket) }
+}
+
+proof fn still_none_lost(
+  start: Mailbox,
+  firings: [Firing],
+  before: Mailbox,
+  last: Firing,
+  after: Mailbox,
+) {
+  require none_lost(start, firings, before)
+  require every ticket: Ticket {
+    if before.has(ticket) { after.has(ticket) or last.taken.has(ticket) }
+  }
+
+  require every ticket in last.sent { after.has(ticket) }
+  claim none_lost(start, firings + [last], after)
+
+  all = firings + [last]
+  prove identical(all[firings.size], last)
+  prove every at, firing in firings { identical(all[at], firing) }
+  prove every ticket: Ticket {
+    if was_taken(ticket, firings) or last.taken.has(ticket) { was_taken(ticket, all) }
+  }
+
+  prove every ticket: Ticket {
+    if start.has(ticket) { after.has(ticket) or was_taken(ticket, all) }
+  }
+
+  prove every firing in firings {
+    every ticket in firing.sent { after.has(ticket) or was_taken(ticket, all) }
+  }
 }

@@ -16,6 +16,9 @@ pub type Mailbox {
   // The serial that the next message will get.
   pub readonly next_serial: Serial = 1,
 }
+  claim every ticket: Ticket {
+    if @has(ticket) { ticket.serial < @next_serial }
+  }
 
 pub fn Mailbox.new(known: Declarations) -> Mailbox {
   Mailbox { queues: known.channels.map(channel => Queue.new(channel.fields.size)) }
@@ -39,6 +42,10 @@ pub fn Mailbox.fields(self, ticket: Ticket) -> [Int]? {
 }
 
 pub fn Mailbox.post(edit self, channel: Channel, fields: [Int]) -> Ticket {
+  claim result.channel == channel and result.serial == old @next_serial
+  claim @next_serial == old @next_serial + 1
+  claim every ticket: Ticket { @has(ticket) == ((old self).has(ticket) or ticket == result) }
+
   Handle { row, serial } = @queues[channel.number].push(@next_serial, fields)
   @next_serial += 1
   @nonempty.add(channel.number)
@@ -47,6 +54,8 @@ pub fn Mailbox.post(edit self, channel: Channel, fields: [Int]) -> Ticket {
 
 pub fn Mailbox.remove(edit self, ticket: Ticket) {
   require @has(ticket)
+  claim @next_serial == old @next_serial
+  claim every other: Ticket { @has(other) == ((old self).has(other) and other != ticket) }
 
   edit queue = @queues[ticket.channel.number]
   queue.remove(handle_of(ticket))

@@ -55,8 +55,17 @@ pub type Queue {
   vacant_rows: List<Row> = [],
   indexes: List<Index>,
 }
+  // A row that's handed out is really vacant.
+  claim every row in @vacant_rows { row < @serials.size and @serials[row] == vacant }
+  claim every i in 0..@vacant_rows.size {
+    every j in 0..i { @vacant_rows[i] != @vacant_rows[j] }
+  }
 
-pub fn Queue.new(width: Size) -> Queue { Queue { width, indexes: [Index { fields: [] }] } }
+pub fn Queue.new(width: Size) -> Queue {
+  claim every message: Handle { not result.has(message) }
+
+  Queue { width, indexes: [Index { fields: [] }] }
+}
 
 pub fn Queue.size(self) -> Size { @serials.size - @vacant_rows.size }
 
@@ -141,6 +150,10 @@ pub fn Queue.index_on(edit self, fields: [Size]) -> Size {
 // Adds a message, whose serial has to be higher than any before it.
 pub fn Queue.push(edit self, serial: Serial, fields: [Int]) -> Handle {
   require serial > vacant, fields.size == @width
+  claim result.serial == serial
+  claim every message: Handle {
+    @has(message) == ((old self).has(message) or message == result)
+  }
 
   row = @vacant_rows.pop() else { @add_row() }
   @serials[row] = serial
@@ -152,6 +165,7 @@ pub fn Queue.push(edit self, serial: Serial, fields: [Int]) -> Handle {
 
 pub fn Queue.remove(edit self, message: Handle) {
   require @has(message)
+  claim every other: Handle { @has(other) == ((old self).has(other) and other != message) }
 
   fields = fields_at(@values, @width, message.row)
   for edit index in @indexes { index.unlink(message.row, fields) }

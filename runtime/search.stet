@@ -55,6 +55,7 @@ pub fn Frame.suits_any_since(edit self, step: Step, queues: [Queue], since: Seri
 //
 // Each step takes its oldest message that leaves a way to fill the rest. Siblings don't affect each
 // other, so this is also the combination that's oldest when compared in the order of the steps.
+// allow(may-not-terminate): a child comes after its parent, so this is no deeper than the plan.
 pub fn Frame.fill(edit self, steps: [Step], at: Size, queues: [Queue]) -> Bool {
   step = steps[at]
   queue = queues[step.channel]
