@@ -257,19 +257,4 @@ proof fn still_none_lost(
 
   require every ticket in last.sent { after.has(ticket) }
   claim none_lost(start, firings + [last], after)
-
-  all = firings + [last]
-  prove identical(all[firings.size], last)
-  prove every at, firing in firings { identical(all[at], firing) }
-  prove every ticket: Ticket {
-    if was_taken(ticket, firings) or last.taken.has(ticket) { was_taken(ticket, all) }
-  }
-
-  prove every ticket: Ticket {
-    if start.has(ticket) { after.has(ticket) or was_taken(ticket, all) }
-  }
-
-  prove every firing in firings {
-    every ticket in firing.sent { after.has(ticket) or was_taken(ticket, all) }
-  }
 }
