@@ -96,3 +96,29 @@ test "a duty doesn't try the same unsuitable drivers again" {
   depot.machine.post(depot.drivers, [0, 2300])
   expect depot.run() == 1
 }
+
+test "a convoy that's one bus short doesn't try every order of the others" {
+  size = 12
+  var book = Rulebook.new(), rule = Rule.new("convoy")
+  duties = book.channel("duty", ["type", "seats"])
+  buses = book.channel("bus", ["type", "seats"])
+  duty = rule.wait_for(duties)
+  for place in 0..size {
+    bus = rule.wait_for(buses)
+    rule.only_if(bus.field("type").equals(duty.field("type")))
+    rule.only_if(bus.field("seats").at_least(duty.field("seats").plus(:constant(place))))
+  }
+
+  book.add(rule)
+  var machine = Machine.new(book)
+  machine.post(duties, [1, 50])
+  for _ in 1..size { machine.post(buses, [1, 80]) }
+  for misfit in [[2, 80], [1, 49]] { machine.post(buses, misfit) }
+  expect machine.run().firings.is_empty()
+  expect machine.waiting(duties)[0].shortfalls[0].missing.map(missing => missing.slot) == [size]
+
+  // The last bus only suits the first place, so the older ones all have to move down.
+  last = machine.post(buses, [1, 50])
+  expect machine.run().firings.map(firing => firing.taken[1]) == [last]
+  expect machine.frames[0].tries <= size.pow(5)
+}

@@ -17,6 +17,9 @@ pub data Step {
   key: List<Register>,
   // Earlier slots on the same channel, whose messages this one can't have.
   rivals: List<Size>,
+  // Later steps on the same channel whose conditions read only steps before this one. They and this
+  // step have nothing to agree on but who gets which message.
+  peers: List<Size> = [],
   filter: List<Instruction>,
   // The steps form a tree, whose root is the first. No condition links the subtrees of two
   // children, so if one can't be filled, there's no use in trying other messages in its siblings.
@@ -48,7 +51,7 @@ pub fn plan(rule: CompiledRule, order: [Size], edit queues: [Queue]) -> List<Ste
       filter: if at == 0 { constant_checks(rule) } else { [] },
     }
 
-    var slots_read = copy step.rivals
+    var slots_read = List<Size>()
     for binding in bindings {
       // The first step can be handed a message that didn't come from its own index.
       if at == 0 or not keyed.has(binding) {
@@ -66,8 +69,14 @@ pub fn plan(rule: CompiledRule, order: [Size], edit queues: [Queue]) -> List<Ste
       }
     }
 
+    steps_read: List<Size> = slots_read.filter_map(other => earlier.find(other))
+    rival_steps: List<Size> = step.rivals.filter_map(other => earlier.find(other))
+    for rival in rival_steps {
+      if steps_read.all(other => other < rival) { steps[rival].peers.push(at) }
+    }
+
     steps.push(step)
-    needs.push(slots_read.filter_map(other => earlier.find(other)))
+    needs.push(steps_read + rival_steps)
   }
 
   arrange_as_tree(edit steps, needs)

@@ -4,6 +4,7 @@ import ./bytecode { Outbox, execute }
 import ./plans { Step }
 import ./queues { Key, Queue, Row, Serial, key_width, no_key }
 import ./rulebook { CompiledRule }
+import ./seating { can_seat_all }
 
 // The messages that are in a rule's slots so far.
 pub data Frame {
@@ -32,8 +33,13 @@ pub fn Frame.key_for(self, step: Step) -> Key {
 // Puts a message in a step's slot, and returns whether it suits the step's ancestors. Unless this
 // is the first step, the message has to have the step's key.
 pub fn Frame.try_message(edit self, step: Step, queue: Queue, row: Row) -> Bool {
+  not @is_held(row, step.rivals) and @meets_conditions(step, queue, row)
+}
+
+fn Frame.is_held(self, row: Row, slots: [Size]) -> Bool { slots.any(slot => @rows[slot] == row) }
+
+fn Frame.meets_conditions(edit self, step: Step, queue: Queue, row: Row) -> Bool {
   @tries += 1
-  if step.rivals.any(rival => @rows[rival] == row) { return false }
   @rows[step.slot] = row
   for offset, value in queue.fields(row) { @registers[step.first + offset] = value }
   step.filter.is_empty() or execute(step.filter, edit @registers, edit @outbox) == :finished
@@ -60,11 +66,40 @@ pub fn Frame.fill(edit self, steps: [Step], at: Size, queues: [Queue]) -> Bool {
   step = steps[at]
   queue = queues[step.channel]
   var row = (queue.bucket(step.index, @key_for(step)) else return false).oldest
-  while not (@try_message(step, queue, row) and @fill_children(steps, at, queues)) {
+  var is_known_enough = step.peers.is_empty()
+  loop {
+    if @try_message(step, queue, row) {
+      if @fill_children(steps, at, queues) { return true }
+
+      // With 11 messages for 12 peers, the search would otherwise try all 11! orders of them.
+      if not is_known_enough and not @has_enough_for_peers(steps, at, queue) { return false }
+      is_known_enough = true
+    }
+
     row = queue.newer(step.index, row) else return false
   }
+}
 
-  true
+// Whether a step and its peers can each have a message of their own, given the steps before them.
+fn Frame.has_enough_for_peers(edit self, steps: [Step], at: Size, queue: Queue) -> Bool {
+  rivals = steps[at].rivals
+  group = steps[at].peers + [at]
+  if queue.size() < rivals.size + group.size { return false }
+
+  choices = group.map(member => {
+    step = steps[member]
+    var rows = List<Row>(), next = queue.bucket(step.index, @key_for(step))?.oldest
+
+    // With as many choices as the group has members, a step can always be seated last.
+    while next is some(row) and rows.size < group.size {
+      if not @is_held(row, rivals) and @meets_conditions(step, queue, row) { rows.push(row) }
+      next = queue.newer(step.index, row)
+    }
+
+    rows
+  })
+
+  can_seat_all(choices)
 }
 
 pub fn Frame.fill_children(edit self, steps: [Step], at: Size, queues: [Queue]) -> Bool {

@@ -9,7 +9,9 @@ test "a search finds the combination that trying them all finds first" (seed: u6
   for _ in 0..10 {
     var book = Rulebook.new(), queues = List.filled(3, Queue.new(3)), waiting = List<Message>()
     channels = ["x", "y", "z"].map(name => book.channel(name, ["a", "b", "c"]))
-    rule = draw_pattern(edit rng, "rule", channels)
+
+    // With fewer channels to choose from, more slots compete for the same messages.
+    rule = draw_pattern(edit rng, "rule", channels[..1 + rng.below(3)])
     _ = book.add(rule) catch :too_wide { continue }
     for serial in 1..=12 {
       message = Message { serial, channel: rng.below(3), fields: draw_fields(edit rng) }
