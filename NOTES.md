@@ -13,3 +13,11 @@
 4. When rules compete, the highest priority wins, and takes its oldest suitable combination.
 5. The machine never says that it's idle while a complete match is waiting.
 6. What a waiting duty is said to lack really is missing, and a duty that lacks nothing has a complete match.
+
+## Other rules that a user would notice
+- What a message lacks is judged as if it were the only one asking. If one driver suits two waiting duties, neither is said to lack a driver.
+- If two partners are each available but don't suit each other, the later slot is the one that's reported missing.
+- A rule that could never take a message, because the message breaks one of its conditions by itself, isn't listed among that message's shortfalls.
+- A message's age is its place in the order of posts and sends. One that a routine sends back is new, and joins the end of its queue.
+- Channels, actions and rules each need distinct names, and so do the fields of one channel or action. A rule has to wait for at least one message.
+- A machine keeps the rules that its book had when it was made.
