@@ -1,9 +1,10 @@
 // All of a machine's waiting messages, and a bitmask of the channels that have any.
 
 import bitset { BitSet }
+import ./buckets { Row }
 import ./declarations { Channel, Declarations }
 import ./plans { Step, plan }
-import ./queues { Handle, Queue, Row, Serial }
+import ./queues { Handle, Queue, Serial }
 import ./rulebook { CompiledRule }
 
 // Refers to one message, in the machine that it was posted to. A later message has a higher serial.

@@ -7,9 +7,10 @@
 //
 // What makes this right: every lead that has a match is either unvisited, or ahead of a sweep.
 
+import ./buckets { Row }
 import ./mailbox { Mailbox }
 import ./plans { Step }
-import ./queues { Cursor, Handle, Queue, Row, Serial }
+import ./queues { Cursor, Handle, Queue, Serial }
 import ./rulebook { CompiledRule }
 import ./search { Frame }
 

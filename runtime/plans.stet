@@ -1,8 +1,9 @@
 // Works out how to fill a rule's slots in a given order: which index each step looks in, which
 // conditions it tries, and which earlier step to go back to if it finds nothing.
 
+import ./buckets { key_width }
 import ./bytecode { Instruction, Register }
-import ./queues { Queue, key_width }
+import ./queues { Queue }
 import ./rulebook { CompiledRule, Term }
 
 // Fills one slot.

@@ -4,17 +4,10 @@
 // index threads the rows that share a key onto a doubly linked list, oldest first, so a message
 // joins or leaves each index in constant time and without an allocation of its own.
 
-// How many fields a key can have. Two make a key of 16 bytes, which is the fastest to hash.
-pub const key_width = 2
-
-// The values of an index's fields, padded with zeros.
-pub type Key = [Int; key_width]
-pub const no_key: Key = [0; key_width]
+import ./buckets { Bucket, Buckets, Key, Row, key_width, no_key }
 
 // Every queue has this index. It has no fields, so it lists all the messages under `no_key`.
 pub const by_arrival = 0
-
-pub type Row = u32
 
 // A message's place in the order of arrival, over all channels. The first is 1.
 pub type Serial = Int
@@ -23,9 +16,6 @@ const vacant: Serial = 0
 
 // Refers to one message. The serial tells it from later messages that reuse its row.
 pub data Handle { row: Row, serial: Serial }
-
-// The first and last of the messages that share a key.
-pub data Bucket { oldest: Row, newest: Row }
 
 // A place in a bucket, which stays good while messages come and go. It's at the oldest message
 // whose serial is at least `from`.
@@ -40,13 +30,7 @@ pub data Cursor {
 // At either end of a bucket, a row links to itself.
 data Link { older: Row, newer: Row }
 
-type Index {
-  fields: List<Size>,
-  links: List<Link> = [],
-  buckets: Map<Key, Bucket> = Map(),
-  // An index with no fields keeps its one bucket here, which saves hashing.
-  only_bucket: Bucket? = none,
-}
+type Index { fields: List<Size>, links: List<Link> = [], buckets: Buckets = Buckets.new() }
 
 pub type Queue {
   pub readonly width: Size,
@@ -80,7 +64,9 @@ pub fn Queue.handle(self, row: Row) -> Handle { Handle { row, serial: @serials[r
 pub fn Queue.fields(self, row: Row) -> [Int] { fields_at(@values, @width, row) }
 
 // Returns none if no waiting message has this key.
-pub fn Queue.bucket(self, index: Size, key: Key) -> Bucket? { @indexes[index].bucket(key) }
+pub inline fn Queue.bucket(self, index: Size, key: Key) -> Bucket? {
+  @indexes[index].buckets.get(key)
+}
 
 // Returns the next message with the same key.
 pub fn Queue.newer(self, index: Size, row: Row) -> Row? {
@@ -195,23 +181,9 @@ fn Index.key_of(self, values: [Int]) -> Key {
   key
 }
 
-fn Index.bucket(self, key: Key) -> Bucket? {
-  if @fields.is_empty() { @only_bucket } else { try @buckets.get(key) }
-}
-
 // Puts a row at the newest end of its bucket.
 fn Index.link(edit self, row: Row, values: [Int]) {
-  alone = Bucket { oldest: row, newest: row }
-  var older = row
-  if not @fields.is_empty() {
-    edit bucket = @buckets.get_or_insert(@key_of(values), alone)
-    older = replace(edit bucket.newest, row)
-  } else if edit @only_bucket is some(bucket) {
-    older = replace(edit bucket.newest, row)
-  } else {
-    @only_bucket = alone
-  }
-
+  older = @buckets.append(@key_of(values), row)
   @links[older].newer = row
   @links[row] = Link { older, newer: row }
 }
@@ -229,18 +201,10 @@ fn Index.unlink(edit self, row: Row, values: [Int]) {
   }
 
   if is_oldest and is_newest {
-    if @fields.is_empty() { @only_bucket = none } else { @buckets.swap_remove(@key_of(values)) }
+    @buckets.remove(@key_of(values))
   } else if is_oldest {
-    @bucket_of(values).oldest = newer
+    @buckets.ends(@key_of(values)).oldest = newer
   } else if is_newest {
-    @bucket_of(values).newest = older
-  }
-}
-
-fn Index.bucket_of(self, values: [Int]) -> edit Bucket {
-  if @fields.is_empty() {
-    @only_bucket else panic("a linked row has a bucket")
-  } else {
-    @buckets.get(@key_of(values)) else panic("a linked row has a bucket")
+    @buckets.ends(@key_of(values)).newest = older
   }
 }

@@ -1,8 +1,9 @@
 // Follows a plan through the queues, to find the oldest messages that fill its steps.
 
+import ./buckets { Key, Row, key_width, no_key }
 import ./bytecode { Outbox, execute }
 import ./plans { Step }
-import ./queues { Key, Queue, Row, Serial, key_width, no_key }
+import ./queues { Queue, Serial }
 import ./rulebook { CompiledRule }
 import ./seating { can_seat_all }
 

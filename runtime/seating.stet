@@ -1,6 +1,6 @@
 // Decides whether several slots can each have a different message, by bipartite matching.
 
-import ./queues { Row }
+import ./buckets { Row }
 
 // `choices` has the messages that would suit each slot.
 pub fn can_seat_all(choices: [List<Row>]) -> Bool {

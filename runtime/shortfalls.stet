@@ -1,9 +1,10 @@
 // Explains why messages are still waiting.
 
+import ./buckets { Row, no_key }
 import ./declarations { Channel, Declarations }
 import ./mailbox { Mailbox, Ticket }
 import ./plans { Step, bindings_of }
-import ./queues { Row, by_arrival, no_key }
+import ./queues { by_arrival }
 import ./rulebook { CompiledRule, RuleId }
 import ./search { Frame }
 
