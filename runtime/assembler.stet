@@ -4,12 +4,14 @@
 import ./bytecode { Distance, Instruction, Register }
 import ./declarations { BuildError, Channel, Declarations, Signature }
 import ./rules { Comparison, Condition, Expr, Operator, Slot, Statement }
+import ./shapes { Field, Shape, shape_of }
 
-// A slot's message is copied to consecutive registers, from `first` on.
-pub data SlotLayout { channel: Channel, first: Register }
+// A slot's fields have consecutive registers, from `first` on.
+pub data SlotLayout { channel: Channel, first: Register, width: Size }
 
-// A condition as bytecode, and the positions of the slots that it reads.
-pub data Filter { slots: List<Size>, code: List<Instruction> }
+// A condition as bytecode, and the positions of the slots that it reads. If it has a shape, a
+// search tests that instead.
+pub data Filter { slots: List<Size>, code: List<Instruction>, shape: Shape? }
 
 const int_magnitude: i128 = i128(Int.max_value()) + 1
 
@@ -30,8 +32,9 @@ pub fn Assembler.new(known: Declarations, slots: [Slot]) -> Assembler fails Buil
   var assembler = Assembler { known, slots }
   for slot in slots {
     first = u32(assembler.registers.size)
-    assembler.layouts.push(SlotLayout { channel: slot.channel, first })
-    for _ in known.channel(slot.channel).fields { _ = assembler.add_register(0, int_magnitude) }
+    width = known.channel(slot.channel).fields.size
+    assembler.layouts.push(SlotLayout { channel: slot.channel, first, width })
+    for _ in 0..width { _ = assembler.add_register(0, int_magnitude) }
   }
 
   assembler
@@ -43,7 +46,13 @@ pub fn Assembler.filter(edit self, condition: Condition) -> Filter fails BuildEr
   passes = @jump_when(condition, true)
   @code.push(:reject)
   @land(passes)
-  Filter { slots: @slots_read, code: replace(edit @code, []) }
+  shape = shape_of(condition, (slot, name) => @locate(slot, name))
+  Filter { slots: @slots_read, code: replace(edit @code, []), shape }
+}
+
+fn Assembler.locate(self, slot: Slot, name: Str) -> Field {
+  offset = @known.channels[slot.channel.number].fields.find(name) else panic("it was checked")
+  Field { slot: slot.position, offset }
 }
 
 pub fn Assembler.routine(edit self, statements: [Statement]) -> List<Instruction> fails BuildError {

@@ -68,8 +68,8 @@ test "a routine's bytecode does what its statements say" (seed: u64) {
 test "comparing two fields takes one instruction" {
   (known, scope) = two_slots()
   var assembler = Assembler.new(known, scope.slots)
-  expect assembler.filter(scope.slots[1].field("a").at_least(scope.slots[0].field("c")))
-    == Filter { slots: [0, 1], code: [:skip_if_at_most(2, 3, 1), :reject] }
+  filter = assembler.filter(scope.slots[1].field("a").at_least(scope.slots[0].field("c")))
+  expect filter.slots == [0, 1] and filter.code == [:skip_if_at_most(2, 3, 1), :reject]
 }
 
 test "arithmetic is refused only if it could overflow a register" {

@@ -1,7 +1,6 @@
 // Holds the messages that have been posted, and fires the rules that they complete.
 
 import ./agenda { Agenda }
-import ./bytecode { execute }
 import ./declarations { ActionKind, Channel, Declarations }
 import ./mailbox { Mailbox, Ticket }
 import ./matcher { Matcher }
@@ -52,10 +51,10 @@ pub type Machine {
   known: Declarations,
   mailbox: Mailbox,
   agenda: Agenda,
-  // These three go by rank, so the highest priority is first.
+  frame: Frame,
+  // These two go by rank, so the highest priority is first.
   rules: List<CompiledRule>,
   matchers: List<Matcher>,
-  frames: List<Frame>,
 }
 
 // Starts a machine with no messages. It keeps a copy of the book's rules as they are now.
@@ -63,10 +62,14 @@ pub fn Machine.new(book: Rulebook) -> Machine {
   known = declarations_of(book)
   var rules = copy rules_of(book), mailbox = Mailbox.new(known)
   rules.sort_with((a, b) => a.priority > b.priority)
-  matchers = rules.map(rule => Matcher.new(rule, edit mailbox))
-  frames = rules.map(rule => Frame.new(rule))
+  var matchers = List<Matcher>(), tables = 0
+  for rule in rules {
+    matchers.push(Matcher.new(rule, tables, edit mailbox))
+    tables += rule.slots.size
+  }
+
   agenda = Agenda.new(rules, known.channels.size)
-  Machine { known, mailbox, agenda, rules, matchers, frames }
+  Machine { known, mailbox, agenda, frame: Frame.new(rules), rules, matchers }
 }
 
 // Adds a message, with a value for each of the channel's fields. No rule fires until `run`.
@@ -146,7 +149,7 @@ pub fn Report.actions(self) -> List<Action> { @firings.flat_map(firing => copy f
 // Returns the rank of the best rule that has a match, which is then in its frame.
 fn Machine.next_match(edit self) -> Size? {
   while @agenda.next(@mailbox.nonempty) is some(rank) {
-    if @matchers[rank].find(@mailbox, edit @frames[rank]) { return rank }
+    if @matchers[rank].find(@mailbox, edit @frame) { return rank }
     @agenda.put_to_sleep(rank)
   }
 
@@ -173,14 +176,14 @@ fn Machine.fire(edit self, rank: Size) -> Firing fails Fault {
   claim only_new_messages_came(old @mailbox, @mailbox)
 
   rule = @rules[rank]
-  edit frame = @frames[rank]
+  edit frame = @frame
   taken = List.filled_by(
     rule.slots.size,
     slot => @mailbox.ticket(rule.slots[slot].channel, frame.rows[slot]),
   )
 
   frame.outbox.clear()
-  if execute(rule.routine, edit frame.registers, edit frame.outbox) == :out_of_range {
+  if frame.run(rule.routine, @mailbox.queues) == :out_of_range {
     fail Fault { rule: rule.id, messages: taken }
   }
 

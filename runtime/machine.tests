@@ -27,7 +27,7 @@ fn new_depot(drivers_return: Bool = false) -> Depot {
 
 fn Depot.run(edit self) -> Size { @machine.run().firings.size }
 
-fn Depot.tries(self) -> Int { @machine.frames.sum(frame => frame.tries) }
+fn Depot.tries(self) -> Int { @machine.frame.tries }
 
 // With these waiting, the bitmask doesn't dismiss the rule.
 fn Depot.post_misfits(edit self) {
@@ -120,5 +120,5 @@ test "a convoy that's one bus short doesn't try every order of the others" {
   // The last bus only suits the first place, so the older ones all have to move down.
   last = machine.post(buses, [1, 50])
   expect machine.run().firings.map(firing => firing.taken[1]) == [last]
-  expect machine.frames[0].tries <= size.pow(5)
+  expect machine.frame.tries <= size.pow(5)
 }

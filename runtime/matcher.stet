@@ -9,7 +9,7 @@
 
 import ./buckets { Row }
 import ./mailbox { Mailbox }
-import ./plans { Step }
+import ./plans { MemoTable, Step, root }
 import ./queues { Cursor, Handle, Queue, Serial }
 import ./rulebook { CompiledRule }
 import ./search { Frame }
@@ -29,10 +29,6 @@ data Sweep {
   cause: Handle?,
 }
 
-// A step that a lead couldn't fill with any message older than `tried_below`. That's later than the
-// lead itself, which tells this from a gap that was left by an earlier lead in the same row.
-data Gap { step: Size, tried_below: Serial }
-
 pub type Matcher {
   steps: List<Step>,
   wakers: List<Waker>,
@@ -40,22 +36,29 @@ pub type Matcher {
   // Partners with this serial or a higher one haven't started their sweeps yet.
   new_from: Serial = 1,
   sweeps: Heap<Sweep> = Heap(),
-  // By the lead's row.
-  gaps: List<Gap> = [],
 }
 
-pub fn Matcher.new(rule: CompiledRule, edit mailbox: Mailbox) -> Matcher {
-  steps = mailbox.prepare(rule, List.filled_by(rule.slots.size, slot => slot))
+// The rule can use a table of memos for each of its slots, from `first_table` on.
+pub fn Matcher.new(rule: CompiledRule, first_table: Size, edit mailbox: Mailbox) -> Matcher {
+  var steps = mailbox.prepare(rule, List.filled_by(rule.slots.size, slot => slot))
+  lead_channel = steps[0].lookup.channel
+  for child in copy steps[0].children {
+    // A step with children might be filled by an old message, once a child has a new one.
+    if steps[child].children.is_empty() {
+      steps[child].memo = MemoTable { number: u32(first_table + child), lead_channel }
+    }
+  }
+
   var wakers = List<Waker>()
   for slot in 1..rule.slots.size {
     backward = mailbox.prepare(rule, [slot, 0])
     lead = backward[1]
-    width = mailbox.queues[lead.channel].width
-    common_steps = steps[0].children.filter(child => has_one_key(steps[child], lead, width))
+    common_steps = steps[0].children.filter(child => has_one_key(steps[child], lead))
     wakers.push(Waker { partner: backward[0], lead, common_steps })
   }
 
-  Matcher { steps, wakers, unvisited: start_of(steps[0], Frame.new(rule)) }
+  unvisited = Cursor { index: steps[0].lookup.index, key: steps[0].lookup.constants }
+  Matcher { steps, wakers, unvisited }
 }
 
 // Puts the rule's oldest match in the frame, or returns false if it has none. The search stays at
@@ -69,7 +72,7 @@ pub fn Matcher.find(edit self, mailbox: Mailbox, edit frame: Frame) -> Bool {
     if @resume(sweep, mailbox, edit frame) { return true }
   }
 
-  leads = mailbox.queues[@steps[0].channel]
+  leads = mailbox.queues[@steps[0].lookup.channel]
   var next = leads.seek(edit @unvisited)
   while next is some(row) {
     if @visit(row, mailbox, edit frame) { return true }
@@ -80,44 +83,22 @@ pub fn Matcher.find(edit self, mailbox: Mailbox, edit frame: Frame) -> Bool {
 }
 
 // Puts a lead's oldest match in the frame, or returns false if it has none.
-fn Matcher.visit(edit self, row: Row, mailbox: Mailbox, edit frame: Frame) -> Bool {
-  queues = mailbox.queues
-  leads = queues[@steps[0].channel]
-  if not frame.try_message(@steps[0], leads, row) { return false }
-
-  if edit @gaps.get(row) is some(gap) and leads.serial(row) < gap.tried_below {
-    if not frame.suits_any_since(@steps[gap.step], queues, gap.tried_below) {
-      gap.tried_below = mailbox.next_serial
-      return false
-    }
-  }
-
-  for step in @steps[0].children {
-    if frame.fill(@steps, step, queues) { continue }
-
-    // A step with children might be filled by an old message, once a child has a new one.
-    if @steps[step].children.is_empty() {
-      @gaps.grow_to(Int(row) + 1, Gap { step: 0, tried_below: 0 })
-      @gaps[row] = Gap { step, tried_below: mailbox.next_serial }
-    }
-
-    return false
-  }
-
-  true
+fn Matcher.visit(self, row: Row, mailbox: Mailbox, edit frame: Frame) -> Bool {
+  frame.try_first(@steps[0], mailbox.queues, row) and frame.fill_children(@steps, 0, mailbox.queues)
 }
 
 fn Matcher.start_sweeps(edit self, queues: [Queue], edit frame: Frame) {
-  leads = queues[@steps[0].channel]
+  leads = queues[@steps[0].lookup.channel]
   oldest_lead = (leads.bucket(@unvisited.index, @unvisited.key) else return).oldest
   if leads.serial(oldest_lead) >= @unvisited.from { return }
 
   for number, waker in @wakers {
-    partners = queues[waker.partner.channel]
-    var next = partners.bucket(waker.partner.index, frame.key_for(waker.partner))?.newest
+    partners = queues[waker.partner.lookup.channel]
+    var next =
+      partners.bucket(waker.partner.lookup.index, frame.key_for(waker.partner.lookup))?.newest
     while next is some(row) and partners.serial(row) >= @new_from {
-      next = partners.older(waker.partner.index, row)
-      if not frame.try_message(waker.partner, partners, row) { continue }
+      next = partners.older(waker.partner.lookup.index, row)
+      if not frame.try_first(waker.partner, queues, row) { continue }
       var cursor = start_of(waker.lead, frame)
       cursor.from = leads.serial(leads.seek(edit cursor) else continue)
       if cursor.from >= @unvisited.from { continue }
@@ -139,7 +120,7 @@ fn Matcher.next_sweep(edit self, queues: [Queue]) -> Sweep? {
   while @sweeps.peek() is some(top) {
     if chosen is some(sweep) and is_before(sweep, top) { break }
     has_cause = if top.cause is some(cause) {
-      queues[@wakers[top.waker].partner.channel].has(cause)
+      queues[@wakers[top.waker].partner.lookup.channel].has(cause)
     } else {
       true
     }
@@ -157,7 +138,7 @@ fn Matcher.next_sweep(edit self, queues: [Queue]) -> Sweep? {
 // Visits a sweep's leads until one has a match or another sweep is at an older one. Either way, the
 // sweep goes back in the heap.
 fn Matcher.resume(edit self, take sweep: Sweep, mailbox: Mailbox, edit frame: Frame) -> Bool {
-  leads = mailbox.queues[@steps[0].channel]
+  leads = mailbox.queues[@steps[0].lookup.channel]
   var next = leads.seek(edit sweep.cursor), is_first = true
   while next is some(row) and leads.serial(row) < @unvisited.from {
     sweep.cursor.from = leads.serial(row)
@@ -178,10 +159,7 @@ fn Matcher.resume(edit self, take sweep: Sweep, mailbox: Mailbox, edit frame: Fr
 // Whether all of a sweep's leads need a key that no partner has. One of them has to be in the
 // frame.
 fn Matcher.is_hopeless(self, sweep: Sweep, queues: [Queue], frame: Frame) -> Bool {
-  @wakers[sweep.waker].common_steps.any(at => {
-    step = @steps[at]
-    queues[step.channel].bucket(step.index, frame.key_for(step)) is none
-  })
+  @wakers[sweep.waker].common_steps.any(at => not frame.has_bucket(@steps[at].lookup, queues))
 }
 
 // A sweep's `from` is always the serial of a lead that was in its bucket, and a lead is in one
@@ -191,12 +169,10 @@ fn is_before(a: Sweep, b: Sweep) -> Bool {
 }
 
 fn start_of(step: Step, frame: Frame) -> Cursor {
-  Cursor { index: step.index, key: frame.key_for(step) }
+  Cursor { index: step.lookup.index, key: frame.key_for(step.lookup) }
 }
 
 // Whether a step's key reads none of the lead's fields but those that `lead` looks it up by.
-fn has_one_key(step: Step, lead: Step, lead_width: Size) -> Bool {
-  step.key.all(source => {
-    not lead.first <= source < lead.first + lead_width or lead.key_fields.has(source)
-  })
+fn has_one_key(step: Step, lead: Step) -> Bool {
+  step.lookup.sources.all(source => source < root or lead.key_fields.has(source - root))
 }

@@ -12,8 +12,12 @@ test "a matcher finds what a search from scratch does, in long queues" (seed: u6
   _ = book.add(draw_pattern(edit rng, "rule", channels)) catch :too_wide { return }
 
   rule = rules_of(book)[0]
-  var mailbox = Mailbox.new(declarations_of(book)), frame = Frame.new(rule), plain = Frame.new(rule)
-  var matcher = Matcher.new(rule, edit mailbox), busy = copy channels
+  var mailbox = Mailbox.new(declarations_of(book))
+  var frame = Frame.new([rule])
+  var plain = Frame.new([rule])
+  var matcher = Matcher.new(rule, 0, edit mailbox), busy = copy channels
+  frame.long_scan = pick(edit rng, [1, 3, frame.long_scan])
+  plain_steps = mailbox.prepare(rule, List.filled_by(rule.slots.size, slot => slot))
   for turn in 0..150 {
     if turn % 10 == 0 { busy = channels.map(_ => pick(edit rng, channels)) }
     for _ in 0..pick(edit rng, [1, 1, 2, 3, 8]) {
@@ -27,7 +31,7 @@ test "a matcher finds what a search from scratch does, in long queues" (seed: u6
 
     for _ in 0..pick(edit rng, [1, 2, 100, 100]) {
       is_found = matcher.find(mailbox, edit frame)
-      expect is_found == plain.fill(matcher.steps, 0, mailbox.queues)
+      expect is_found == plain.fill(plain_steps, 0, mailbox.queues)
       if not is_found { break }
       expect frame.rows == plain.rows
       if rng.below(8) == 0 { continue }

@@ -1,87 +1,181 @@
 // Works out how to fill a rule's slots in a given order: which index each step looks in, which
 // conditions it tries, and which earlier step to go back to if it finds nothing.
 
-import ./buckets { key_width }
+import ./buckets { Key, key_width }
 import ./bytecode { Instruction, Register }
+import ./programs { Program, field_in }
 import ./queues { Queue }
 import ./rulebook { CompiledRule, Term }
+import ./shapes { Field }
+import ./sieves { Sieve, Source, add_test, zero }
 
-// Fills one slot.
-pub data Step {
-  slot: Size,
-  channel: Size,
-  // Where the candidate's fields go.
-  first: Register,
-  index: Size,
-  // The registers of the index's fields, and those that hold the values to look up in it.
-  key_fields: List<Register>,
-  key: List<Register>,
+// Picks a bucket. Each part of the key comes from a source or a constant, and the other is zero.
+pub data Lookup {
+  channel: u32,
+  index: u32 = 0,
+  sources: [Source; key_width] = [zero; key_width],
+  constants: Key = [0; key_width],
+}
+
+pub inline fn Lookup.key(self, known: fn(Source) -> Int) -> Key {
+  [known(@sources[0]) | @constants[0], known(@sources[1]) | @constants[1]]
+}
+
+// The parts of a step that most steps don't have.
+pub data Extras {
+  sieves: List<Sieve>,
+  filter: Program,
   // Earlier slots on the same channel, whose messages this one can't have.
   rivals: List<Size>,
   // Later steps on the same channel whose conditions read only steps before this one. They and this
   // step have nothing to agree on but who gets which message.
-  peers: List<Size> = [],
-  filter: List<Instruction>,
+  peers: List<Size>,
+}
+
+// Where a search remembers the messages that a step has turned down for each message in slot 0.
+pub data MemoTable { number: u32, lead_channel: u32 }
+
+// Fills one slot.
+pub data Step {
+  slot: Size,
+  // Where the candidate's fields go.
+  first: Source,
+  lookup: Lookup,
+  // The fields of the lookup's index.
+  key_fields: List<Size>,
+  sieve: Sieve?,
+  extras: Box<Extras>?,
+  memo: MemoTable? = none,
   // The steps form a tree, whose root is the first. No condition links the subtrees of two
   // children, so if one can't be filled, there's no use in trying other messages in its siblings.
   children: List<Size> = [],
 }
 
+// The fields of a plan's first message start here.
+pub const root: Source = 1
+
 // A field of the slot that's being filled, and a term that's known by then, which it has to equal.
 pub data Binding { register: Register, source: Term }
 
 // `order` has the positions of some or all of the rule's slots. A condition that reads any other
-// slot is left out. The indexes that the steps need are added to the queues.
-pub fn plan(rule: CompiledRule, order: [Size], edit queues: [Queue]) -> List<Step> {
-  var steps = List<Step>(), needs = List<List<Size>>()
-  for at, slot in order {
-    earlier = order[..at]
-    layout = rule.slots[slot]
-    bindings = bindings_of(rule, slot, earlier)
-    keyed = choose_key(bindings, slot)
-    var step = Step {
-      slot,
-      channel: layout.channel.number,
-      first: layout.first,
-      index: queues[layout.channel.number].index_on(
-        keyed.map(part => Int(part.register - layout.first))
-      ),
-      key_fields: keyed.map(part => part.register),
-      key: keyed.map(part => part.source.register),
-      rivals: earlier.filter(other => rule.slots[other].channel == layout.channel),
-      filter: if at == 0 { constant_checks(rule) } else { [] },
-    }
-
-    var slots_read = List<Size>()
-    for binding in bindings {
-      // The first step can be handed a message that didn't come from its own index.
-      if at == 0 or not keyed.has(binding) {
-        step.filter.extend(equality_check(binding.register, binding.source.register))
-      }
-
-      if binding.source.slot is some(other) { slots_read.push(other) }
-    }
-
-    for filter in rule.filters {
-      is_ready = filter.slots.all(other => other == slot or earlier.has(other))
-      if is_ready and (at == 0 or filter.slots.has(slot)) {
-        step.filter.extend(filter.code)
-        slots_read.extend(filter.slots)
-      }
-    }
-
-    steps_read: List<Size> = slots_read.filter_map(other => earlier.find(other))
-    rival_steps: List<Size> = step.rivals.filter_map(other => earlier.find(other))
-    for rival in rival_steps {
-      if steps_read.all(other => other < rival) { steps[rival].peers.push(at) }
-    }
-
-    steps.push(step)
-    needs.push(steps_read + rival_steps)
+// slot is left out. The steps can't be used until they've been given their indexes.
+pub fn draft(rule: CompiledRule, order: [Size]) -> List<Step> {
+  var firsts = List.filled(rule.slots.size, zero), next = root
+  for slot in order {
+    firsts[slot] = next
+    next += u32(rule.slots[slot].width)
   }
 
+  needs = List.filled_by(order.size, at => steps_read(rule, order[at], order[..at]))
+  var steps = List.filled_by(order.size, at => draft_step(rule, order, at, firsts, needs))
   arrange_as_tree(edit steps, needs)
   steps
+}
+
+// Drafts a plan, and adds the indexes that it needs to the queues.
+pub fn plan(rule: CompiledRule, order: [Size], edit queues: [Queue]) -> List<Step> {
+  var steps = draft(rule, order)
+  for edit step in steps {
+    step.lookup.index = u32(queues[step.lookup.channel].index_on(step.key_fields))
+  }
+
+  steps
+}
+
+fn draft_step(
+  rule: CompiledRule,
+  order: [Size],
+  at: Size,
+  firsts: [Source],
+  needs: [List<Size>],
+) -> Step {
+  slot = order[at]
+  layout = rule.slots[slot]
+  bindings = bindings_of(rule, slot, order[..at])
+  keyed = choose_key(bindings, slot)
+  var lookup = Lookup { channel: layout.channel.number }
+  for part, binding in keyed {
+    lookup.sources[part] = source_of(field_in(binding.source.register, rule.slots), firsts)
+    lookup.constants[part] = Int(rule.registers[binding.source.register])
+  }
+
+  // The first step can be handed a message that didn't come from its own index.
+  unkeyed = bindings.filter(binding => at == 0 or not keyed.has(binding))
+  var sieves = List<Sieve>()
+  code = add_conditions(edit sieves, rule, order[..at + 1], unkeyed, firsts)
+  sieve = if sieves.is_empty() { none } else { some(sieves.remove(0)) }
+
+  var rivals = List<Size>(), peers = List<Size>()
+  for other, other_slot in order {
+    if rule.slots[other_slot].channel != layout.channel { continue }
+    if other < at { rivals.push(other_slot) }
+    if other > at and needs[other].all(need => need < at) { peers.push(other) }
+  }
+
+  var extras: Box<Extras>? = none
+  if sieves.size + code.size + rivals.size + peers.size > 0 {
+    filter = Program.new(code, rule.slots, rule.registers)
+    extras = Box.of(Extras { sieves, filter, rivals, peers })
+  }
+
+  key_fields: List<Size> = keyed.map(part => Int(part.register - layout.first))
+  Step { slot, first: firsts[slot], lookup, key_fields, sieve, extras }
+}
+
+// Puts the conditions of the last slot in `filled` into sieves, and returns the bytecode of those
+// that no sieve can test.
+fn add_conditions(
+  edit sieves: List<Sieve>,
+  rule: CompiledRule,
+  filled: [Size],
+  bindings: [Binding],
+  firsts: [Source],
+) -> List<Instruction> {
+  slot = filled[filled.size - 1]
+  var code: List<Instruction> = if filled.size == 1 { constant_checks(rule) } else { [] }
+  for binding in bindings {
+    own = field_in(binding.register, rule.slots)
+    other = field_in(binding.source.register, rule.slots)
+    constant = Int(rule.registers[binding.source.register])
+    if other?.slot == slot or constant == Int.min_value() {
+      code.extend(equality_check(binding.register, binding.source.register))
+    } else {
+      add_test(edit sieves, :ordered(other, constant, own), slot, each => source_of(each, firsts))
+      add_test(edit sieves, :ordered(own, -constant, other), slot, each => source_of(each, firsts))
+    }
+  }
+
+  for filter in rule.filters {
+    if not is_due(filter.slots, slot, filled[..filled.size - 1]) { continue }
+    if filter.shape is some(shape) {
+      add_test(edit sieves, shape, slot, each => source_of(each, firsts))
+    } else {
+      code.extend(filter.code)
+    }
+  }
+
+  code
+}
+
+fn source_of(field: Field?, firsts: [Source]) -> Source {
+  if field is some(known) { firsts[known.slot] + u32(known.offset) } else { zero }
+}
+
+// Whether a condition that reads these slots can first be tried when `slot` is filled.
+fn is_due(slots_read: [Size], slot: Size, earlier: [Size]) -> Bool {
+  (earlier.is_empty() or slots_read.has(slot))
+    and slots_read.all(other => other == slot or earlier.has(other))
+}
+
+// Returns the earlier steps that a slot's conditions read.
+fn steps_read(rule: CompiledRule, slot: Size, earlier: [Size]) -> List<Size> {
+  var slots: List<Size> =
+    bindings_of(rule, slot, earlier).filter_map(binding => binding.source.slot)
+  for filter in rule.filters {
+    if is_due(filter.slots, slot, earlier) { slots.extend(filter.slots) }
+  }
+
+  slots.filter_map(other => earlier.find(other))
 }
 
 // Each field in a group of equal terms is bound to the member that's known soonest.
@@ -135,6 +229,12 @@ fn equality_check(a: Register, b: Register) -> [Instruction; 2] {
 // of its descendants reads, which makes this the elimination tree of the rule's conditions.
 fn arrange_as_tree(edit steps: [Step], take needs: List<List<Size>>) {
   for at in reverse 1..steps.size {
+    // A step reads its latest rival, which in turn reads the one before.
+    channel = steps[at].lookup.channel
+    if steps[..at].find_last_where(step => step.lookup.channel == channel) is some(rival) {
+      needs[at].push(rival)
+    }
+
     parent = needs[at].max() else 0
     for other in copy needs[at] {
       if other != parent { needs[parent].push_unique(other) }

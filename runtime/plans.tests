@@ -18,14 +18,15 @@ test "partners that only have to suit the first message are looked up apart from
   ])
 
   expect steps.map(step => step.children) == [[1, 2], [], []]
-  expect steps.map(step => step.key) == [[], [1], [1]]
-  expect steps.all(step => step.filter.is_empty())
+  expect steps.map(step => step.lookup.sources)
+    == [[zero, zero], [root + 1, zero], [root + 1, zero]]
+  expect steps.all(step => step.sieve is none and step.extras is none)
 }
 
 test "a partner that has to suit another partner is its child" {
   steps = plan_of(slots => [slots[2].field("a").below(slots[1].field("a"))])
   expect steps.map(step => step.children) == [[1], [2], []]
-  expect steps.all(step => step.index == by_arrival)
+  expect steps.all(step => step.lookup.index == by_arrival)
 }
 
 test "a constant that doesn't fit in the key is checked instead" {
@@ -35,5 +36,9 @@ test "a constant that doesn't fit in the key is checked instead" {
     slots[1].field("b").equals(slots[0].field("b")),
   ])
 
-  expect steps[1].key == [1, 2] and steps[1].filter == [:skip_if_equal(3, 9, 1), :reject]
+  expect steps[1].lookup.sources == [root + 1, root + 2] and steps[1].extras is none
+  sieve = try steps[1].sieve
+  for a in 0..3 {
+    expect sieve.passes_fixed(field => [a, 1, 1][field]) == (a == 1)
+  }
 }

@@ -63,6 +63,10 @@ pub fn Queue.handle(self, row: Row) -> Handle { Handle { row, serial: @serials[r
 
 pub fn Queue.fields(self, row: Row) -> [Int] { fields_at(@values, @width, row) }
 
+pub inline fn Queue.field(self, row: Row, offset: u32) -> Int {
+  @values[Int(row) * @width + offset]
+}
+
 // Returns none if no waiting message has this key.
 pub inline fn Queue.bucket(self, index: Size, key: Key) -> Bucket? {
   @indexes[index].buckets.get(key)
@@ -78,6 +82,26 @@ pub fn Queue.newer(self, index: Size, row: Row) -> Row? {
 pub fn Queue.older(self, index: Size, row: Row) -> Row? {
   previous = @indexes[index].links[row].older
   if previous == row { none } else { previous }
+}
+
+// Returns the first message of a bucket, from this one on, that passes a test, and how many it
+// tried.
+pub inline fn Queue.find_from(
+  self,
+  index: Size,
+  from: Row,
+  passes: fn(Row) -> Bool,
+) -> (Row?, Int) {
+  links = @indexes[index].links
+  var row = from, tries = 1
+  while not passes(row) {
+    next = links[row].newer
+    if next == row { return (none, tries) }
+    row = next
+    tries += 1
+  }
+
+  (row, tries)
 }
 
 // Returns the messages that have this key, oldest first.

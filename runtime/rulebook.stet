@@ -1,8 +1,9 @@
 // The channels, actions and rules of one program. A rule is checked and compiled as it's added.
 
 import ./assembler { Assembler, Filter, SlotLayout }
-import ./bytecode { Instruction, Register }
+import ./bytecode { Register }
 import ./declarations { ActionKind, BuildError, Channel, Declarations }
+import ./programs { Program }
 import ./rules { Condition, Expr, Rule }
 
 // Rules are numbered from 0, in the order in which they were added.
@@ -24,7 +25,7 @@ pub data CompiledRule {
   equalities: List<List<Term>>,
   // All the other conditions.
   filters: List<Filter>,
-  routine: List<Instruction>,
+  routine: Program,
 }
 
 pub type Rulebook { known: Declarations, compiled: List<CompiledRule> }
@@ -69,7 +70,8 @@ fn compile(id: RuleId, rule: Rule, known: Declarations) -> CompiledRule fails Bu
     }
   }
 
-  routine = assembler.routine(rule.routine)
+  code = assembler.routine(rule.routine)
+  routine = Program.new(code, assembler.layouts, assembler.registers)
   CompiledRule {
     id,
     name: rule.name,

@@ -1,112 +1,240 @@
 // Follows a plan through the queues, to find the oldest messages that fill its steps.
 
-import ./buckets { Key, Row, key_width, no_key }
-import ./bytecode { Outbox, execute }
-import ./plans { Step }
-import ./queues { Queue, Serial }
+import hint
+import ./buckets { Key, Row }
+import ./bytecode { Ending, Outbox, execute }
+import ./plans { Extras, Lookup, MemoTable, Step }
+import ./programs { Program }
+import ./queues { Cursor, Handle, Queue, Serial }
 import ./rulebook { CompiledRule }
 import ./seating { can_seat_all }
+import ./sieves { Sieve }
 
-// The messages that are in a rule's slots so far.
+// The lead with this serial has turned down all of a bucket's messages, up to and including `last`.
+data Memo { lead: Serial = 0, last: Handle = Handle { row: 0, serial: 0 } }
+
+// It's cheaper to repeat a shorter scan than to remember it.
+const long_scan = 24
+
+// The messages that are in a rule's slots so far. One frame serves all of a machine's rules.
 pub data Frame {
-  registers: List<i128>,
+  // A zero, and then the fields of each step's message.
+  values: List<Int>,
+  // By slot.
   rows: List<Row>,
+  registers: List<i128> = [],
   // Filters leave this empty.
   outbox: Outbox = Outbox {},
+  // By table, and then by the lead's row.
+  memos: List<List<Memo>> = [],
+  // Tests lower this, so that short queues have memos too.
+  long_scan: Int = long_scan,
   // How many messages have been tried. Tests use it to measure work without a clock.
   tries: Int = 0,
 }
 
-pub fn Frame.new(rule: CompiledRule) -> Frame {
-  Frame { registers: rule.registers, rows: List.filled(rule.slots.size, u32(0)) }
-}
-
-// Returns the key that a step looks up. Its ancestors have to be filled.
-pub fn Frame.key_for(self, step: Step) -> Key {
-  var key = no_key
-  for part in 0..key_width {
-    if part < step.key.size { key[part] = Int(@registers[step.key[part]]) }
+pub fn Frame.new(rules: [CompiledRule]) -> Frame {
+  var fields = 0, slots = 0
+  for rule in rules {
+    fields = max(fields, rule.slots.sum(layout => layout.width))
+    slots = max(slots, rule.slots.size)
   }
 
-  key
+  Frame { values: List.filled(1 + fields, 0), rows: List.filled(slots, u32(0)) }
 }
 
-// Puts a message in a step's slot, and returns whether it suits the step's ancestors. Unless this
-// is the first step, the message has to have the step's key.
-pub fn Frame.try_message(edit self, step: Step, queue: Queue, row: Row) -> Bool {
-  not @is_held(row, step.rivals) and @meets_conditions(step, queue, row)
+// The steps that the key reads have to be filled.
+pub inline fn Frame.key_for(self, lookup: Lookup) -> Key { lookup.key(source => @values[source]) }
+
+pub inline fn Frame.has_bucket(self, lookup: Lookup, queues: [Queue]) -> Bool {
+  queues[lookup.channel].bucket(lookup.index, @key_for(lookup)) is not none
+}
+
+// Puts a message in the slot of a plan's first step, and returns whether it meets its conditions.
+pub fn Frame.try_first(edit self, step: Step, queues: [Queue], row: Row) -> Bool {
+  @load(step, queues[step.lookup.channel], row)
+  @meets_conditions(step, queues, row)
+}
+
+inline fn Frame.load(edit self, step: Step, queue: Queue, row: Row) {
+  fields = queue.fields(row)
+  @values[step.first..step.first + fields.size].copy_from(fields)
+}
+
+fn Frame.meets_conditions(edit self, step: Step, queues: [Queue], row: Row) -> Bool {
+  @tries += 1
+  @rows[step.slot] = row
+  if step.sieve is some(sieve) and not @passes(sieve, queues[step.lookup.channel].fields(row)) {
+    return false
+  }
+
+  @meets_extras(step, step.extras else return true, queues)
+}
+
+inline fn Frame.passes(self, sieve: Sieve, fields: [Int]) -> Bool {
+  sieve.limits(source => @values[source]) is some(limits)
+    and sieve.passes(limits, field => fields[field])
+}
+
+fn Frame.meets_extras(edit self, step: Step, extras: Extras, queues: [Queue]) -> Bool {
+  hint.no_inline()
+  fields = queues[step.lookup.channel].fields(@rows[step.slot])
+  extras.sieves.all(sieve => @passes(sieve, fields))
+    and (extras.filter.code.is_empty() or @run(extras.filter, queues) == :finished)
 }
 
 fn Frame.is_held(self, row: Row, slots: [Size]) -> Bool { slots.any(slot => @rows[slot] == row) }
 
-fn Frame.meets_conditions(edit self, step: Step, queue: Queue, row: Row) -> Bool {
-  @tries += 1
-  @rows[step.slot] = row
-  for offset, value in queue.fields(row) { @registers[step.first + offset] = value }
-  step.filter.is_empty() or execute(step.filter, edit @registers, edit @outbox) == :finished
-}
-
-// Whether a message with this serial or a higher one suits the step's ancestors.
-pub fn Frame.suits_any_since(edit self, step: Step, queues: [Queue], since: Serial) -> Bool {
-  queue = queues[step.channel]
-  var next = queue.bucket(step.index, @key_for(step))?.newest
-  while next is some(row) and queue.serial(row) >= since {
-    if @try_message(step, queue, row) { return true }
-    next = queue.older(step.index, row)
+// Runs bytecode on the messages that are in the slots.
+pub fn Frame.run(edit self, program: Program, queues: [Queue]) -> Ending {
+  if @registers.size < program.register_count { @registers.grow_to(program.register_count, 0) }
+  for (register, value) in program.constants { @registers[register] = value }
+  for input in program.fields {
+    @registers[input.register] = queues[input.channel].field(@rows[input.slot], input.offset)
   }
 
-  false
+  execute(program.code, edit @registers, edit @outbox)
 }
 
-// Fills a step and its descendants, and returns false if that can't be done.
+// Fills the descendants of a step, and returns false if that can't be done. `steps` may be just the
+// first few of a plan.
 //
 // Each step takes its oldest message that leaves a way to fill the rest. Siblings don't affect each
 // other, so this is also the combination that's oldest when compared in the order of the steps.
-// allow(may-not-terminate): a child comes after its parent, so this is no deeper than the plan.
-pub fn Frame.fill(edit self, steps: [Step], at: Size, queues: [Queue]) -> Bool {
-  step = steps[at]
-  queue = queues[step.channel]
-  var row = (queue.bucket(step.index, @key_for(step)) else return false).oldest
-  var is_known_enough = step.peers.is_empty()
-  loop {
-    if @try_message(step, queue, row) {
-      if @fill_children(steps, at, queues) { return true }
+pub inline fn Frame.fill_children(edit self, steps: [Step], at: Size, queues: [Queue]) -> Bool {
+  for child in steps[at].children {
+    step = steps.get(child) else break
+    bucket = queues[step.lookup.channel].bucket(step.lookup.index, @key_for(step.lookup))
+    if not @fill_from(steps, child, queues, (bucket else return false).oldest) { return false }
+  }
 
-      // With 11 messages for 12 peers, the search would otherwise try all 11! orders of them.
-      if not is_known_enough and not @has_enough_for_peers(steps, at, queue) { return false }
+  true
+}
+
+// Fills a step and its descendants.
+pub fn Frame.fill(edit self, steps: [Step], at: Size, queues: [Queue]) -> Bool {
+  lookup = steps[at].lookup
+  bucket = queues[lookup.channel].bucket(lookup.index, @key_for(lookup)) else return false
+  @fill_from(steps, at, queues, bucket.oldest)
+}
+
+// allow(may-not-terminate): a child comes after its parent, so this is no deeper than the plan.
+fn Frame.fill_from(edit self, steps: [Step], at: Size, queues: [Queue], oldest: Row) -> Bool {
+  step = steps[at]
+  if step.memo is some(table) and @memo_for(table, queues) is some(last) {
+    return @resume(step, table, queues, last)
+  }
+
+  queue = queues[step.lookup.channel]
+  tries = @tries
+  var from = oldest, is_known_enough = false
+  loop {
+    found = @scan(step, queues, from)
+    if @tries - tries >= @long_scan and step.memo is some(table) {
+      @remember(step, table, queues, found)
+    }
+
+    row = found else return false
+    if step.children.is_empty() { return true }
+    @load(step, queue, row)
+    if @fill_children(steps, at, queues) { return true }
+
+    // With 11 messages for 12 peers, the search would otherwise try all 11! orders of them.
+    if step.extras is some(extras) and not is_known_enough {
+      if not @has_enough_for_peers(steps, at, extras, queues) { return false }
       is_known_enough = true
     }
 
-    row = queue.newer(step.index, row) else return false
+    from = queue.newer(step.lookup.index, row) else return false
   }
 }
 
+// Puts the first message from this one on that suits a step's ancestors in its slot.
+inline fn Frame.scan(edit self, step: Step, queues: [Queue], from: Row) -> Row? {
+  queue = queues[step.lookup.channel]
+  var row = from
+  loop {
+    if step.sieve is some(sieve) {
+      limits = try sieve.limits(source => @values[source])
+      (found, tries) = queue.find_from(
+        step.lookup.index,
+        row,
+        each => sieve.passes(limits, field => queue.field(each, field)),
+      )
+      @tries += tries
+      row = try found
+    } else {
+      @tries += 1
+    }
+
+    @rows[step.slot] = row
+    extras = step.extras else return row
+    if not @is_held(row, extras.rivals) and @meets_extras(step, extras, queues) { return row }
+    row = try queue.newer(step.lookup.index, row)
+  }
+}
+
+inline fn Frame.memo_for(self, table: MemoTable, queues: [Queue]) -> Handle? {
+  memo = try (try @memos.get(table.number)).get(@rows[0])
+  if memo.lead == queues[table.lead_channel].serial(@rows[0]) { memo.last } else { none }
+}
+
+// Fills a step that has no children, from among the messages after `last`.
+fn Frame.resume(edit self, step: Step, table: MemoTable, queues: [Queue], last: Handle) -> Bool {
+  hint.no_inline()
+  key = @key_for(step.lookup)
+  var cursor = Cursor { index: step.lookup.index, key, from: last.serial + 1, previous: last }
+  next = queues[step.lookup.channel].seek(edit cursor) else return false
+  found = @scan(step, queues, next)
+  @remember(step, table, queues, found)
+  found is not none
+}
+
+fn Frame.remember(edit self, step: Step, table: MemoTable, queues: [Queue], found: Row?) {
+  hint.no_inline()
+  queue = queues[step.lookup.channel]
+  last = if found is some(row) {
+    queue.older(step.lookup.index, row)
+  } else {
+    queue.bucket(step.lookup.index, @key_for(step.lookup))?.newest
+  }
+
+  @memos.grow_to(Int(table.number) + 1, [])
+  edit memos = @memos[table.number]
+  memos.grow_to(Int(@rows[0]) + 1, Memo {})
+  lead = queues[table.lead_channel].serial(@rows[0])
+  memos[@rows[0]] = if last is some(row) { Memo { lead, last: queue.handle(row) } } else { Memo {} }
+}
+
 // Whether a step and its peers can each have a message of their own, given the steps before them.
-fn Frame.has_enough_for_peers(edit self, steps: [Step], at: Size, queue: Queue) -> Bool {
-  rivals = steps[at].rivals
-  group = steps[at].peers + [at]
-  if queue.size() < rivals.size + group.size { return false }
+fn Frame.has_enough_for_peers(
+  edit self,
+  steps: [Step],
+  at: Size,
+  extras: Extras,
+  queues: [Queue],
+) -> Bool {
+  hint.no_inline()
+  if extras.peers.is_empty() { return true }
+  queue = queues[steps[at].lookup.channel]
+  group = extras.peers.filter(peer => peer < steps.size) + [at]
+  if queue.size() < extras.rivals.size + group.size { return false }
 
   choices = group.map(member => {
     step = steps[member]
-    var rows = List<Row>(), next = queue.bucket(step.index, @key_for(step))?.oldest
+    var rows = List<Row>(), next = queue.bucket(step.lookup.index, @key_for(step.lookup))?.oldest
 
     // With as many choices as the group has members, a step can always be seated last.
     while next is some(row) and rows.size < group.size {
-      if not @is_held(row, rivals) and @meets_conditions(step, queue, row) { rows.push(row) }
-      next = queue.newer(step.index, row)
+      if not @is_held(row, extras.rivals) and @meets_conditions(step, queues, row) {
+        rows.push(row)
+      }
+
+      next = queue.newer(step.lookup.index, row)
     }
 
     rows
   })
 
   can_seat_all(choices)
-}
-
-pub fn Frame.fill_children(edit self, steps: [Step], at: Size, queues: [Queue]) -> Bool {
-  for child in steps[at].children {
-    if not @fill(steps, child, queues) { return false }
-  }
-
-  true
 }

@@ -21,11 +21,11 @@ test "a search finds the combination that trying them all finds first" (seed: u6
 
     compiled = rules_of(book)[0]
     steps = plan(compiled, rule.slots.map(slot => slot.position), edit queues)
-    var frame = Frame.new(compiled)
+    var frame = Frame.new([compiled])
     expected = oldest_match(rule, waiting)
     expect frame.fill(steps, 0, queues) == (expected is not none)
     if expected is some(messages) {
-      expect steps.map(step => queues[step.channel].serial(frame.rows[step.slot]))
+      expect steps.map(step => queues[step.lookup.channel].serial(frame.rows[step.slot]))
         == messages.map(message => message.serial)
     }
   }

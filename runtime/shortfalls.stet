@@ -3,9 +3,9 @@
 import ./buckets { Row, no_key }
 import ./declarations { Channel, Declarations }
 import ./mailbox { Mailbox, Ticket }
-import ./plans { Step, bindings_of }
+import ./plans { Step, bindings_of, root }
 import ./queues { by_arrival }
-import ./rulebook { CompiledRule, RuleId }
+import ./rulebook { CompiledRule, RuleId, Term }
 import ./search { Frame }
 
 pub data Waiting {
@@ -64,7 +64,7 @@ pub fn explain(
   for rule in rules {
     for slot, layout in rule.slots {
       if layout.channel != channel { continue }
-      var inquiry = Inquiry { rule, slot, frame: Frame.new(rule), plans: Map() }
+      var inquiry = Inquiry { rule, slot, frame: Frame.new(rules), plans: Map() }
       for at, row in rows {
         if inquiry.shortfall(row, edit mailbox, known) is some(shortfall) {
           all[at].shortfalls.push(shortfall)
@@ -99,8 +99,7 @@ fn Inquiry.shortfall(
 // Whether these slots can be filled together, with the message at `row` in the first of them.
 fn Inquiry.can_fill(edit self, slots: [Size], row: Row, edit mailbox: Mailbox) -> Bool {
   edit steps = @plans.get_or_insert_by(slots, () => mailbox.prepare(@rule, slots))
-  @frame.try_message(steps[0], mailbox.queues[steps[0].channel], row)
-    and @frame.fill_children(steps, 0, mailbox.queues)
+  @frame.try_first(steps[0], mailbox.queues, row) and @frame.fill_children(steps, 0, mailbox.queues)
 }
 
 // The waiting message has to be in the frame.
@@ -111,11 +110,13 @@ fn Inquiry.describe(self, slot: Size, known: Declarations) -> Missing {
     .filter(binding => binding.source.slot != slot)
     .sorted_by(binding => binding.register)
     .map(
-      binding => (
-        copy signature.fields[binding.register - layout.first],
-        Int(@frame.registers[binding.source.register]),
-      )
+      binding => (copy signature.fields[binding.register - layout.first], @value_of(binding.source))
     )
 
   Missing { slot, channel: layout.channel, channel_name: signature.name, wanted }
+}
+
+fn Inquiry.value_of(self, term: Term) -> Int {
+  if term.slot is none { return Int(@rule.registers[term.register]) }
+  @frame.values[root + term.register - @rule.slots[@slot].first]
 }
