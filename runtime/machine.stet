@@ -1,6 +1,7 @@
 // Holds the messages that have been posted, and fires the rules that they complete.
 
 import ./agenda { Agenda }
+import ./arrivals { Arrivals }
 import ./declarations { ActionKind, Channel, Declarations }
 import ./mailbox { Mailbox, Ticket }
 import ./matcher { Matcher }
@@ -50,6 +51,7 @@ PostError is Shown {
 pub type Machine {
   known: Declarations,
   mailbox: Mailbox,
+  arrivals: Arrivals,
   agenda: Agenda,
   frame: Frame,
   // These two go by rank, so the highest priority is first.
@@ -62,14 +64,15 @@ pub fn Machine.new(book: Rulebook) -> Machine {
   known = declarations_of(book)
   var rules = copy rules_of(book), mailbox = Mailbox.new(known)
   rules.sort_with((a, b) => a.priority > b.priority)
-  var matchers = List<Matcher>(), tables = 0
-  for rule in rules {
+  var matchers = List<Matcher>(), tables = 0, arrivals = Arrivals.new(known.channels.size)
+  for rank, rule in rules {
     matchers.push(Matcher.new(rule, tables, edit mailbox))
+    arrivals.add_rule(rank, rule, matchers[rank].steps, edit mailbox)
     tables += rule.slots.size
   }
 
   agenda = Agenda.new(rules, known.channels.size)
-  Machine { known, mailbox, agenda, frame: Frame.new(rules), rules, matchers }
+  Machine { known, mailbox, arrivals, agenda, frame: Frame.new(rules), rules, matchers }
 }
 
 // Adds a message, with a value for each of the channel's fields. No rule fires until `run`.
@@ -90,7 +93,7 @@ pub fn Machine.post(edit self, channel: Channel, fields: [Int]) -> ignorable Tic
     fail :wrong_field_count(signature.name, signature.fields.size, fields.size)
   }
 
-  deliver(edit @mailbox, edit @agenda, channel, fields)
+  deliver(edit @mailbox, edit @agenda, edit @arrivals, channel, fields)
 }
 
 // Takes a message back, as when a driver signs out. Returns false if it was no longer waiting.
@@ -148,7 +151,14 @@ pub fn Report.actions(self) -> List<Action> { @firings.flat_map(firing => copy f
 
 // Returns the rank of the best rule that has a match, which is then in its frame.
 fn Machine.next_match(edit self) -> Size? {
+  found = if @arrivals.is_batch { @next_in_batch() } else { @arrivals.find(@mailbox, edit @frame) }
+  if found is none { @arrivals.settle(@mailbox.next_serial) }
+  found
+}
+
+fn Machine.next_in_batch(edit self) -> Size? {
   while @agenda.next(@mailbox.nonempty) is some(rank) {
+    @matchers[rank].skip_to(@arrivals.idle_at)
     if @matchers[rank].find(@mailbox, edit @frame) { return rank }
     @agenda.put_to_sleep(rank)
   }
@@ -193,7 +203,8 @@ fn Machine.fire(edit self, rank: Size) -> Firing fails Fault {
     values = frame.outbox.values[start..output.end]
     match output.destination {
       :action(kind) => firing.actions.push(Action { kind, values })
-      :channel(channel) => firing.sent.push(deliver(edit @mailbox, edit @agenda, channel, values))
+      :channel(channel) =>
+        firing.sent.push(deliver(edit @mailbox, edit @agenda, edit @arrivals, channel, values))
     }
 
     start = output.end
@@ -202,9 +213,17 @@ fn Machine.fire(edit self, rank: Size) -> Firing fails Fault {
   firing
 }
 
-fn deliver(edit mailbox: Mailbox, edit agenda: Agenda, channel: Channel, fields: [Int]) -> Ticket {
+fn deliver(
+  edit mailbox: Mailbox,
+  edit agenda: Agenda,
+  edit arrivals: Arrivals,
+  channel: Channel,
+  fields: [Int],
+) -> Ticket {
   agenda.wake_watchers(channel.number)
-  mailbox.post(channel, fields)
+  ticket = mailbox.post(channel, fields)
+  arrivals.note(ticket)
+  ticket
 }
 
 // The claims above are written in terms of these definitions.

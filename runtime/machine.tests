@@ -1,5 +1,7 @@
 // These count the messages that a machine tries, to catch a search that has become quadratic.
 
+import random
+import ../tests/drawing { draw_fields, draw_pattern, pick }
 import ./rules { Rule }
 
 data Depot { machine: Machine, duties: Channel, drivers: Channel, buses: Channel }
@@ -121,4 +123,52 @@ test "a convoy that's one bus short doesn't try every order of the others" {
   last = machine.post(buses, [1, 50])
   expect machine.run().firings.map(firing => firing.taken[1]) == [last]
   expect machine.frame.tries <= size.pow(5)
+}
+
+// The model can't cope with long queues or large rules. The search from scratch is tested against
+// it.
+test "single posts and batches, in any mix, find what a search from scratch does" (seed: u64) {
+  set_time_limit(120s)
+  var rng = random.new(seed), book = Rulebook.new(), waiting = List<Ticket>()
+  channels = ["w", "x", "y", "z"].map(name => book.channel(name, ["a", "b", "c"]))
+  for number in 0..=rng.below(3) {
+    _ = book.add(draw_pattern(edit rng, "rule {number}", channels)) catch :too_wide { continue }
+  }
+
+  if rng.below(5) == 0 {
+    var large = Rule.new("large")
+    for place in 0..7 { large.wait_for(channels[place % 2]) }
+    book.add(large)
+  }
+
+  var machine = Machine.new(book), plain = Frame.new(machine.rules), busy = copy channels
+  machine.frame.long_scan = pick(edit rng, [1, 3, machine.frame.long_scan])
+  plans = machine.rules.map(
+    rule => machine.mailbox.prepare(rule, List.filled_by(rule.slots.size, slot => slot))
+  )
+  for turn in 0..200 {
+    if turn % 20 == 0 { busy = channels.map(_ => pick(edit rng, channels)) }
+    for _ in 0..pick(edit rng, [1, 1, 1, 1, 2, 3, 8, 9, 20]) {
+      waiting.push(machine.post(pick(edit rng, busy), draw_fields(edit rng)))
+    }
+
+    waiting.retain(ticket => machine.is_waiting(ticket))
+    while waiting.size > 20 + rng.below(60) {
+      expect machine.withdraw(waiting.swap_remove(rng.below(waiting.size)))
+    }
+
+    for _ in 0..pick(edit rng, [1, 2, 100, 100, 100]) {
+      rank = plans.find_where(steps => plain.fill(steps, 0, machine.mailbox.queues)) else {
+        expect machine.run() == Report { firings: [], stop: :idle }
+        break
+      }
+
+      rule = machine.rules[rank]
+      taken = List.filled_by(
+        rule.slots.size,
+        slot => machine.mailbox.ticket(rule.slots[slot].channel, plain.rows[slot]),
+      )
+      expect machine.run(1).firings == [Firing { rule: rule.id, taken }]
+    }
+  }
 }

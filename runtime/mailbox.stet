@@ -63,4 +63,6 @@ pub fn Mailbox.remove(edit self, ticket: Ticket) {
   if queue.size() == 0 { @nonempty.remove(ticket.channel.number) }
 }
 
+pub fn row_of(ticket: Ticket) -> Row { ticket.row }
+
 fn handle_of(ticket: Ticket) -> Handle { Handle { row: ticket.row, serial: ticket.serial } }

@@ -1,4 +1,5 @@
-// Finds one rule's next match, without searching again where nothing has changed.
+// Finds one rule's next match after a batch of posts, without searching again where nothing has
+// changed.
 //
 // Call the message in a rule's first slot the *lead*, and the others its *partners*. The oldest
 // match is that of the oldest lead which has one, so leads are visited in order of age. A lead that
@@ -30,7 +31,7 @@ data Sweep {
 }
 
 pub type Matcher {
-  steps: List<Step>,
+  pub readonly steps: List<Step>,
   wakers: List<Waker>,
   unvisited: Cursor,
   // Partners with this serial or a higher one haven't started their sweeps yet.
@@ -59,6 +60,14 @@ pub fn Matcher.new(rule: CompiledRule, first_table: Size, edit mailbox: Mailbox)
 
   unvisited = Cursor { index: steps[0].lookup.index, key: steps[0].lookup.constants }
   Matcher { steps, wakers, unvisited }
+}
+
+// Counts the messages before this serial as searched, since there's no match among them.
+pub fn Matcher.skip_to(edit self, serial: Serial) {
+  if serial <= @new_from { return }
+  @new_from = serial
+  @sweeps.clear()
+  @unvisited.jump_to(serial)
 }
 
 // Puts the rule's oldest match in the frame, or returns false if it has none. The search stays at

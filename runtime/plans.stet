@@ -82,6 +82,12 @@ pub fn plan(rule: CompiledRule, order: [Size], edit queues: [Queue]) -> List<Ste
   steps
 }
 
+// A step with a memo only has to suit slot 0, so what it turns down is the same in any plan.
+pub fn share_memos(edit steps: [Step], forward: [Step]) {
+  lead = steps.find_where(step => step.slot == 0) else return
+  for edit step in steps[lead + 1..] { step.memo = forward[step.slot].memo }
+}
+
 fn draft_step(
   rule: CompiledRule,
   order: [Size],

@@ -27,6 +27,11 @@ pub data Cursor {
   previous: Handle? = none,
 }
 
+pub fn Cursor.jump_to(edit self, serial: Serial) {
+  @from = serial
+  @previous = Handle { row: 0, serial: vacant }  // The next seek has to find the real one.
+}
+
 // At either end of a bucket, a row links to itself.
 data Link { older: Row, newer: Row }
 

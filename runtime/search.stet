@@ -3,12 +3,12 @@
 import hint
 import ./buckets { Key, Row }
 import ./bytecode { Ending, Outbox, execute }
-import ./plans { Extras, Lookup, MemoTable, Step }
+import ./plans { Extras, Lookup, MemoTable, Step, root }
 import ./programs { Program }
 import ./queues { Cursor, Handle, Queue, Serial }
 import ./rulebook { CompiledRule }
 import ./seating { can_seat_all }
-import ./sieves { Sieve }
+import ./sieves { Sieve, Source }
 
 // The lead with this serial has turned down all of a bucket's messages, up to and including `last`.
 data Memo { lead: Serial = 0, last: Handle = Handle { row: 0, serial: 0 } }
@@ -52,13 +52,20 @@ pub inline fn Frame.has_bucket(self, lookup: Lookup, queues: [Queue]) -> Bool {
 
 // Puts a message in the slot of a plan's first step, and returns whether it meets its conditions.
 pub fn Frame.try_first(edit self, step: Step, queues: [Queue], row: Row) -> Bool {
-  @load(step, queues[step.lookup.channel], row)
+  @load_first(queues[step.lookup.channel], row)
   @meets_conditions(step, queues, row)
 }
 
-inline fn Frame.load(edit self, step: Step, queue: Queue, row: Row) {
+pub inline fn Frame.load_first(edit self, queue: Queue, row: Row) { @load(root, queue, row) }
+
+// Tries just the quickest of a first step's conditions, on the message that has been loaded.
+pub inline fn Frame.may_be_first(self, step: Step) -> Bool {
+  (step.sieve else return true).passes_fixed(field => @values[Int(root) + field])
+}
+
+inline fn Frame.load(edit self, first: Source, queue: Queue, row: Row) {
   fields = queue.fields(row)
-  @values[step.first..step.first + fields.size].copy_from(fields)
+  @values[first..first + fields.size].copy_from(fields)
 }
 
 fn Frame.meets_conditions(edit self, step: Step, queues: [Queue], row: Row) -> Bool {
@@ -136,7 +143,7 @@ fn Frame.fill_from(edit self, steps: [Step], at: Size, queues: [Queue], oldest: 
 
     row = found else return false
     if step.children.is_empty() { return true }
-    @load(step, queue, row)
+    @load(step.first, queue, row)
     if @fill_children(steps, at, queues) { return true }
 
     // With 11 messages for 12 peers, the search would otherwise try all 11! orders of them.

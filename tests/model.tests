@@ -123,7 +123,7 @@ const crowd = 14
 
 // Posts come in batches of any size, and short runs leave matches waiting for the next batch.
 fn Twins.take_a_turn(edit self, edit rng: Rng) {
-  for _ in 0..pick(edit rng, [0, 1, 1, 1, 2, 3, 6]) {
+  for _ in 0..pick(edit rng, [0, 1, 1, 1, 2, 3, 6, 10]) {
     @post(pick(edit rng, @channels), draw_fields(edit rng))
   }
 

@@ -1,0 +1,195 @@
+// Finds the next match when only a few messages have come since the machine was last idle.
+//
+// Any match then includes one of those *fresh* messages. So each is offered to the slots that wait
+// on its channel, best rule first, and the search starts from it. A slot that turns it down is
+// never asked again, since only a newer message could change the answer, and that one will be
+// offered too.
+//
+// The messages of a large batch would all find the same few partners, again and again. So a batch
+// is left to the matchers, until the machine is next idle.
+
+import bitset { BitSet }
+import ./buckets { Row }
+import ./mailbox { Mailbox, Ticket, row_of }
+import ./plans { Lookup, Step, share_memos }
+import ./queues { Serial }
+import ./rulebook { CompiledRule }
+import ./search { Frame }
+
+const max_fresh = 8
+
+// A plan from every slot takes space that's quadratic in the slots, so the matchers get larger
+// rules.
+const max_slots = 6
+
+// One slot of one rule.
+pub data Opening {
+  rank: Size,
+  slot: Size,
+  // The channels that the rule waits on.
+  needs: BitSet,
+  // For each other slot, a bucket that its message has to be in, given just this slot's.
+  gates: List<Lookup> = [],
+  // Fills this slot, and then the others in order. It's empty if the rule is too large.
+  steps: List<Step> = [],
+}
+
+// The openings on one channel, by rank and then by slot.
+data Door {
+  openings: List<Opening> = [],
+  // An opening sleeps once it's found to need an empty channel, until a message arrives there.
+  awake: BitSet = BitSet.new(),
+  // The openings that this channel wakes, as a channel and a position.
+  sleepers: List<(u32, u32)> = [],
+  has_large_rule: Bool = false,
+}
+
+// The openings before `next` have turned the message down. `rank` is that of the one at `next`.
+data Fresh { ticket: Ticket, next: Size = 0, rank: Size = 0 }
+
+pub type Arrivals {
+  doors: List<Door>,
+  fresh: List<Fresh> = [],
+  pub readonly is_batch: Bool = false,
+  // Every match includes a message with this serial or a higher one.
+  pub readonly idle_at: Serial = 1,
+  best_rows: List<Row> = [],
+}
+
+pub fn Arrivals.new(channel_count: Size) -> Arrivals {
+  Arrivals { doors: List.filled(channel_count, Door {}) }
+}
+
+// Rules have to be added in order of rank. `forward` is the plan that starts from slot 0.
+pub fn Arrivals.add_rule(
+  edit self,
+  rank: Size,
+  rule: CompiledRule,
+  forward: [Step],
+  edit mailbox: Mailbox,
+) {
+  needs = BitSet.of(rule.slots.map(layout => Int(layout.channel.number)))
+  for slot, layout in rule.slots {
+    edit door = @doors[layout.channel.number]
+    var opening = Opening { rank, slot, needs }
+    if rule.slots.size <= max_slots {
+      order: List<Size> =
+        List.filled_by(rule.slots.size, at => if at == 0 { slot } else { at - Int(at <= slot) })
+      opening.steps = mailbox.prepare(rule, order)
+      share_memos(edit opening.steps, forward)
+      for other in order[1..] {
+        gate = mailbox.prepare(rule, [slot, other])[1]
+        if not gate.key_fields.is_empty() { opening.gates.push(gate.lookup) }
+      }
+    } else {
+      door.has_large_rule = true
+    }
+
+    door.awake.add(door.openings.size)
+    door.openings.push(opening)
+  }
+}
+
+pub fn Arrivals.note(edit self, ticket: Ticket) {
+  while @doors[ticket.channel.number].sleepers.pop() is some((channel, at)) {
+    @doors[channel].awake.add(at)
+  }
+
+  if @fresh.size == max_fresh or @doors[ticket.channel.number].has_large_rule { @is_batch = true }
+  if not @is_batch { @fresh.push(Fresh { ticket }) }
+}
+
+// For when no rule has a match.
+pub fn Arrivals.settle(edit self, next_serial: Serial) {
+  @fresh.clear()
+  @is_batch = false
+  @idle_at = next_serial
+}
+
+// Returns the rank of the best rule that has a match, and puts its oldest in the frame.
+pub fn Arrivals.find(edit self, mailbox: Mailbox, edit frame: Frame) -> Size? {
+  require not @is_batch
+
+  loop {
+    rank = try @advance(mailbox, edit frame)
+    if @search(rank, mailbox, edit frame) { return rank }
+  }
+}
+
+// Moves each fresh message to the next opening that's worth a search, and returns the best rank.
+fn Arrivals.advance(edit self, mailbox: Mailbox, edit frame: Frame) -> Size? {
+  var best: Size? = none
+  for at in reverse 0..@fresh.size {
+    edit fresh = @fresh[at]
+    if mailbox.has(fresh.ticket) and skip_closed(edit fresh, edit @doors, mailbox, edit frame) {
+      best = min(fresh.rank, best else fresh.rank)
+    } else {
+      @fresh.swap_remove(at)
+    }
+  }
+
+  best
+}
+
+// Passes the openings that can be ruled out with no search. Returns false if that's all of them.
+fn skip_closed(edit fresh: Fresh, edit doors: [Door], mailbox: Mailbox, edit frame: Frame) -> Bool {
+  channel = fresh.ticket.channel.number
+  frame.load_first(mailbox.queues[channel], row_of(fresh.ticket))
+  var from = fresh.next
+  while doors[channel].awake.first_from(from) is some(at) {
+    from = at + 1
+    opening = doors[channel].openings[at]
+    if not mailbox.nonempty.has_all(opening.needs) {
+      empty = opening.needs.iter().first_where(other => not mailbox.nonempty.has(other))
+        else panic("one is empty")
+      doors[empty].sleepers.push((channel, u32(at)))
+      doors[channel].awake.remove(at)
+    } else if frame.may_be_first(opening.steps[0])
+        and opening.gates.all(gate => frame.has_bucket(gate, mailbox.queues)) {
+      fresh.next = at
+      fresh.rank = opening.rank
+      return true
+    }
+  }
+
+  false
+}
+
+// Offers one rule's slots to the fresh messages that have reached it, and keeps the oldest match.
+fn Arrivals.search(edit self, rank: Size, mailbox: Mailbox, edit frame: Frame) -> Bool {
+  @best_rows.clear()
+  for edit fresh in @fresh {
+    if fresh.rank != rank { continue }
+    openings = @doors[fresh.ticket.channel.number].openings
+    var at = fresh.next
+    while openings.get(at) is some(opening) and opening.rank == rank {
+      steps = opening.steps
+      if frame.try_first(steps[0], mailbox.queues, row_of(fresh.ticket))
+          and frame.fill_children(steps, 0, mailbox.queues) {
+        if @best_rows.is_empty() or is_older(frame.rows, @best_rows, steps, mailbox) {
+          @best_rows.clear()
+          @best_rows.extend(frame.rows[..steps.size])
+        }
+      } else if at == fresh.next {
+        fresh.next += 1
+      }
+
+      at += 1
+    }
+  }
+
+  for slot, row in @best_rows { frame.rows[slot] = row }
+  not @best_rows.is_empty()
+}
+
+// The first slot in which two matches differ decides.
+fn is_older(rows: [Row], others: [Row], steps: [Step], mailbox: Mailbox) -> Bool {
+  for slot, other in others {
+    if rows[slot] == other { continue }
+    step = steps.first_where(each => each.slot == slot) else panic("the plan fills every slot")
+    queue = mailbox.queues[step.lookup.channel]
+    return queue.serial(rows[slot]) < queue.serial(other)
+  }
+
+  false
+}
