@@ -11,16 +11,12 @@
 import bitset { BitSet }
 import ./buckets { Row }
 import ./mailbox { Mailbox, Ticket, row_of }
-import ./plans { Lookup, Step, share_memos }
+import ./plans { Lookup, Step, max_planned_slots, order_from, share_memos }
 import ./queues { Serial }
 import ./rulebook { CompiledRule }
 import ./search { Frame }
 
 const max_fresh = 8
-
-// A plan from every slot takes space that's quadratic in the slots, so the matchers get larger
-// rules.
-const max_slots = 6
 
 // One slot of one rule.
 pub data Opening {
@@ -72,9 +68,8 @@ pub fn Arrivals.add_rule(
   for slot, layout in rule.slots {
     edit door = @doors[layout.channel.number]
     var opening = Opening { rank, slot, needs }
-    if rule.slots.size <= max_slots {
-      order: List<Size> =
-        List.filled_by(rule.slots.size, at => if at == 0 { slot } else { at - Int(at <= slot) })
+    if rule.slots.size <= max_planned_slots {
+      order = order_from(slot, rule.slots.size)
       opening.steps = mailbox.prepare(rule, order)
       share_memos(edit opening.steps, forward)
       for other in order[1..] {

@@ -27,8 +27,11 @@ pub type Buckets { cells: List<Cell> = [Cell {}], overflow: Map<Key, Bucket> = M
 
 pub fn Buckets.new() -> Buckets { Buckets {} }
 
-pub fn Buckets.is_empty(self) -> Bool {
-  @overflow.is_empty() and @cells.all(cell => cell.bucket is none)
+// Returns the oldest row of each bucket, in no particular order.
+pub fn Buckets.oldest_rows(self) -> List<Row> {
+  var rows = @cells.filter_map(cell => cell.bucket?.oldest)
+  for _, bucket in @overflow { rows.push(bucket.oldest) }
+  rows
 }
 
 pub inline fn Buckets.get(self, key: Key) -> Bucket? {

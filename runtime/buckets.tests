@@ -23,4 +23,6 @@ test "it holds what a Map holds, even when many keys want the same cell" (seed: 
 
     expect keys.all(each => table.get(each) == model.get(each))
   }
+
+  expect table.oldest_rows().sorted() == model.map((_, bucket) => bucket.oldest).sorted()
 }

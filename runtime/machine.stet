@@ -1,10 +1,12 @@
 // Holds the messages that have been posted, and fires the rules that they complete.
 
 import ./agenda { Agenda }
+import ./answers { answer }
 import ./arrivals { Arrivals }
 import ./declarations { ActionKind, Channel, Declarations }
 import ./mailbox { Mailbox, Ticket }
 import ./matcher { Matcher }
+import ./questions { Questions }
 import ./rulebook { CompiledRule, RuleId, Rulebook, declarations_of, rules_of }
 import ./search { Frame }
 import ./shortfalls { Waiting, explain }
@@ -54,6 +56,8 @@ pub type Machine {
   arrivals: Arrivals,
   agenda: Agenda,
   frame: Frame,
+  // By channel.
+  questions: List<Questions>,
   // These two go by rank, so the highest priority is first.
   rules: List<CompiledRule>,
   matchers: List<Matcher>,
@@ -65,14 +69,19 @@ pub fn Machine.new(book: Rulebook) -> Machine {
   var rules = copy rules_of(book), mailbox = Mailbox.new(known)
   rules.sort_with((a, b) => a.priority > b.priority)
   var matchers = List<Matcher>(), tables = 0, arrivals = Arrivals.new(known.channels.size)
+  var questions = List.filled(known.channels.size, Questions {})
   for rank, rule in rules {
+    for slot, layout in rule.slots {
+      questions[layout.channel.number].add_role(rank, rule, slot, edit mailbox)
+    }
+
     matchers.push(Matcher.new(rule, tables, edit mailbox))
     arrivals.add_rule(rank, rule, matchers[rank].steps, edit mailbox)
     tables += rule.slots.size
   }
 
   agenda = Agenda.new(rules, known.channels.size)
-  Machine { known, mailbox, arrivals, agenda, frame: Frame.new(rules), rules, matchers }
+  Machine { known, mailbox, arrivals, agenda, frame: Frame.new(rules), questions, rules, matchers }
 }
 
 // Adds a message, with a value for each of the channel's fields. No rule fires until `run`.
@@ -138,12 +147,14 @@ pub fn Machine.run(edit self, max_firings: Size? = none) -> Report {
   Report { firings, stop: :idle }
 }
 
-// Lists the messages on a channel, oldest first, with what each of them still lacks. It copies the
-// queues and searches for every message, so it's for a display, and not for after each post.
+// Lists the messages on a channel, oldest first, with what each of them still lacks. It searches
+// for every message, so it's for a display, and not for after each post.
 pub fn Machine.waiting(self, channel: Channel) -> List<Waiting> {
   require channel.number < @known.channels.size
 
-  explain(channel, @mailbox, @rules, @known)
+  questions = @questions[channel.number]
+  answers = answer(questions, channel.number, @mailbox.queues, @rules)
+  explain(channel, answers, questions.roles, @mailbox, @known)
 }
 
 // Returns the actions of all the firings, in order.

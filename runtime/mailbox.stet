@@ -30,6 +30,10 @@ pub fn Mailbox.prepare(edit self, rule: CompiledRule, order: [Size]) -> List<Ste
   plan(rule, order, edit @queues)
 }
 
+pub fn Mailbox.index_on(edit self, channel: Size, fields: [Size]) -> Size {
+  @queues[channel].index_on(fields)
+}
+
 pub fn Mailbox.ticket(self, channel: Channel, row: Row) -> Ticket {
   Ticket { channel, row, serial: @queues[channel.number].serial(row) }
 }

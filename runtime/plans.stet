@@ -57,6 +57,15 @@ pub const root: Source = 1
 // A field of the slot that's being filled, and a term that's known by then, which it has to equal.
 pub data Binding { register: Register, source: Term }
 
+// A plan from every slot takes space that's quadratic in the slots, so a larger rule doesn't keep
+// them.
+pub const max_planned_slots = 6
+
+// One slot, and then the others in their own order.
+pub fn order_from(slot: Size, slot_count: Size) -> List<Size> {
+  List.filled_by(slot_count, at => if at == 0 { slot } else { at - Int(at <= slot) })
+}
+
 // `order` has the positions of some or all of the rule's slots. A condition that reads any other
 // slot is left out. The steps can't be used until they've been given their indexes.
 pub fn draft(rule: CompiledRule, order: [Size]) -> List<Step> {

@@ -58,6 +58,9 @@ pub fn Queue.new(width: Size) -> Queue {
 
 pub fn Queue.size(self) -> Size { @serials.size - @vacant_rows.size }
 
+// Every row is below this.
+pub fn Queue.row_count(self) -> Size { @serials.size }
+
 pub fn Queue.has(self, message: Handle) -> Bool {
   message.serial != vacant and @serials.get(message.row) == message.serial
 }
@@ -76,6 +79,8 @@ pub inline fn Queue.field(self, row: Row, offset: u32) -> Int {
 pub inline fn Queue.bucket(self, index: Size, key: Key) -> Bucket? {
   @indexes[index].buckets.get(key)
 }
+
+pub fn Queue.oldest_rows(self, index: Size) -> List<Row> { @indexes[index].buckets.oldest_rows() }
 
 // Returns the next message with the same key.
 pub fn Queue.newer(self, index: Size, row: Row) -> Row? {
@@ -151,11 +156,15 @@ fn Queue.last_before(self, cursor: Cursor) -> Row? {
   }
 }
 
+pub fn Queue.find_index(self, fields: [Size]) -> Size? {
+  @indexes.find_where(index => index.fields == fields)
+}
+
 // Returns the number of the index on these fields, and builds it if no rule has asked for it yet.
 pub fn Queue.index_on(edit self, fields: [Size]) -> Size {
   require fields.size <= key_width, fields.all(field => field < @width)
 
-  if @indexes.find_where(index => index.fields == fields) is some(known) { return known }
+  if @find_index(fields) is some(known) { return known }
   var index = Index { fields, links: List.filled(@serials.size, Link { older: 0, newer: 0 }) }
   for row in @rows(by_arrival, no_key) { index.link(row, @fields(row)) }
   @indexes.push(index)

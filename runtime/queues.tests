@@ -11,7 +11,7 @@ test "a steady turnover of keys needs no more memory" {
   var queue = Queue.new(1)
   index = queue.index_on([0])
   for serial in 1..1000 { queue.remove(queue.push(serial, [serial])) }
-  expect queue.serials.size == 1 and queue.indexes[index].buckets.is_empty()
+  expect queue.serials.size == 1 and queue.oldest_rows(index).is_empty()
 }
 
 test "an index is built once" {

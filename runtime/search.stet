@@ -157,7 +157,7 @@ fn Frame.fill_from(edit self, steps: [Step], at: Size, queues: [Queue], oldest: 
 }
 
 // Puts the first message from this one on that suits a step's ancestors in its slot.
-inline fn Frame.scan(edit self, step: Step, queues: [Queue], from: Row) -> Row? {
+pub inline fn Frame.scan(edit self, step: Step, queues: [Queue], from: Row) -> Row? {
   queue = queues[step.lookup.channel]
   var row = from
   loop {

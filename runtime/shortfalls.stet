@@ -1,12 +1,10 @@
 // Explains why messages are still waiting.
 
-import ./buckets { Row, no_key }
+import ./answers { Answers }
 import ./declarations { Channel, Declarations }
 import ./mailbox { Mailbox, Ticket }
-import ./plans { Step, bindings_of, root }
-import ./queues { by_arrival }
-import ./rulebook { CompiledRule, RuleId, Term }
-import ./search { Frame }
+import ./questions { Need, Role }
+import ./rulebook { RuleId }
 
 pub data Waiting {
   ticket: Ticket,
@@ -39,84 +37,53 @@ Missing is Shown {
   }
 }
 
-// Searches from one slot of one rule. The keys of `plans` are the slots that each fills.
-type Inquiry {
-  rule: read CompiledRule,
-  slot: Size,
-  frame: Frame,
-  plans: Map<List<Size>, List<Step>>,
-}
-
-// Lists a channel's messages, oldest first. The searches need indexes of their own, so this takes a
-// copy of the mailbox, and later posts don't pay to keep those up.
+// Lists a channel's messages, oldest first.
 pub fn explain(
   channel: Channel,
-  take mailbox: Mailbox,
-  rules: [CompiledRule],
+  answers: Answers,
+  roles: [Role],
+  mailbox: Mailbox,
   known: Declarations,
 ) -> List<Waiting> {
-  rows = mailbox.queues[channel.number].rows(by_arrival, no_key)
-  var all = rows.map(row => Waiting {
-    ticket: mailbox.ticket(channel, row),
-    fields: mailbox.queues[channel.number].fields(row),
+  List.filled_by(answers.rows.size, place => {
+    row = answers.rows[place]
+    fields = mailbox.queues[channel.number].fields(row)
+    shortfalls = shortfalls_of(fields, answers.marks_of(place), roles, known)
+    Waiting { ticket: mailbox.ticket(channel, row), fields, shortfalls }
+  })
+}
+
+// Nearly all of the time goes on allocating, so each list is made at just the size that it needs.
+fn shortfalls_of(
+  fields: [Int],
+  marks: [Bool],
+  roles: [Role],
+  known: Declarations,
+) -> List<Shortfall> {
+  var shortfalls = List<Shortfall>()
+  shortfalls.reserve_exact(roles.count(role => marks[role.mark]))
+  for role in roles {
+    if not marks[role.mark] { continue }
+    var next = 0
+    missing = List.filled_by(role.needs.count(need => not marks[need.mark]), _ => {
+      while marks[role.needs[next].mark] { next += 1 }
+      next += 1
+      describe(role.needs[next - 1], fields, known)
+    })
+
+    shortfalls.push(Shortfall { rule: role.rule, slot: role.slot, missing })
+  }
+
+  shortfalls
+}
+
+// `fields` are those of the waiting message.
+pub inline fn describe(need: Need, fields: [Int], known: Declarations) -> Missing {
+  signature = known.channels[need.channel.number]
+  wanted = need.wanted.map(each => {
+    value = if each.own_field is some(field) { fields[field] } else { each.constant }
+    (copy signature.fields[each.field], value)
   })
 
-  for rule in rules {
-    for slot, layout in rule.slots {
-      if layout.channel != channel { continue }
-      var inquiry = Inquiry { rule, slot, frame: Frame.new(rules), plans: Map() }
-      for at, row in rows {
-        if inquiry.shortfall(row, edit mailbox, known) is some(shortfall) {
-          all[at].shortfalls.push(shortfall)
-        }
-      }
-    }
-  }
-
-  all
-}
-
-fn Inquiry.shortfall(
-  edit self,
-  row: Row,
-  edit mailbox: Mailbox,
-  known: Declarations,
-) -> Shortfall? {
-  var filled: List<Size> = [@slot], missing = List<Missing>()
-  if not @can_fill(filled, row, edit mailbox) { return none }
-  for other in 0..@rule.slots.size {
-    if other == @slot { continue }
-    filled.push(other)
-    if not @can_fill(filled, row, edit mailbox) {
-      _ = filled.pop()
-      missing.push(@describe(other, known))
-    }
-  }
-
-  Shortfall { rule: @rule.id, slot: @slot, missing }
-}
-
-// Whether these slots can be filled together, with the message at `row` in the first of them.
-fn Inquiry.can_fill(edit self, slots: [Size], row: Row, edit mailbox: Mailbox) -> Bool {
-  edit steps = @plans.get_or_insert_by(slots, () => mailbox.prepare(@rule, slots))
-  @frame.try_first(steps[0], mailbox.queues, row) and @frame.fill_children(steps, 0, mailbox.queues)
-}
-
-// The waiting message has to be in the frame.
-fn Inquiry.describe(self, slot: Size, known: Declarations) -> Missing {
-  layout = @rule.slots[slot]
-  signature = known.channels[layout.channel.number]
-  wanted = bindings_of(@rule, slot, [@slot])
-    .filter(binding => binding.source.slot != slot)
-    .sorted_by(binding => binding.register)
-    .map(
-      binding => (copy signature.fields[binding.register - layout.first], @value_of(binding.source))
-    )
-
-  Missing { slot, channel: layout.channel, channel_name: signature.name, wanted }
-}
-
-fn Inquiry.value_of(self, term: Term) -> Int {
-  if term.slot is none { return Int(@rule.registers[term.register]) }
-  @frame.values[root + term.register - @rule.slots[@slot].first]
+  Missing { slot: need.slot, channel: need.channel, channel_name: signature.name, wanted }
 }

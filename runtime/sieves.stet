@@ -50,10 +50,22 @@ pub inline fn Sieve.limits(self, known: fn(Source) -> Int) -> Limits? {
 }
 
 pub inline fn Sieve.passes(self, limits: Limits, field: fn(u32) -> Int) -> Bool {
-  (field(@floor.field) >= limits.floor)
-      & (field(@ceiling.field) <= limits.ceiling)
-      & ((((field(@bits.field) ^ @flip) & limits.mask) != 0) == @overlaps)
-    and @passes_fixed(field)
+  (low, high, bits) = @tested_values(field)
+  @admits(limits, low, high, bits) and @passes_fixed(field)
+}
+
+// Returns the parts of a message that are compared with the floor, the ceiling and the mask.
+pub inline fn Sieve.tested_values(self, field: fn(u32) -> Int) -> (Int, Int, Int) {
+  (field(@floor.field), field(@ceiling.field), field(@bits.field) ^ @flip)
+}
+
+pub inline fn Sieve.admits(self, limits: Limits, low: Int, high: Int, bits: Int) -> Bool {
+  (low >= limits.floor) & (high <= limits.ceiling) & (((bits & limits.mask) != 0) == @overlaps)
+}
+
+// Whether `passes_fixed` is all that the sieve tests.
+pub fn Sieve.is_fixed(self) -> Bool {
+  @floor == no_floor and @ceiling == no_ceiling and @bits == no_bits and not @overlaps
 }
 
 pub inline fn Sieve.passes_fixed(self, field: fn(u32) -> Int) -> Bool {

@@ -1,0 +1,233 @@
+// Answers a channel's questions, each for all of its messages at once.
+
+import ./buckets { Row, no_key }
+import ./plans { Step, draft, plan, root }
+import ./questions { Group, Mark, Partner, Questions }
+import ./queues { Queue, by_arrival }
+import ./rulebook { CompiledRule }
+import ./search { Frame }
+import ./sieves { Limits, Sieve, Source }
+
+// A channel's messages, oldest first, and the marks of each in turn.
+pub data Answers { rows: List<Row>, marks: List<Bool>, mark_count: Mark }
+
+pub inline fn Answers.marks_of(self, place: Size) -> [Bool] {
+  @marks[place * @mark_count..(place + 1) * @mark_count]
+}
+
+inline fn Answers.set(edit self, place: Size, mark: Mark, value: Bool) {
+  @marks[place * @mark_count + mark] = value
+}
+
+// A message that hasn't found a partner yet.
+data Seeker { limits: Limits, place: Size }
+
+// How many partners a seeker tries at once.
+const lanes = 8
+
+type Inquiry {
+  queues: [Queue],
+  own: read Queue,
+  frame: Frame,
+  answers: Answers,
+  // By row, each message's place in the answers.
+  places: List<u32>,
+  seekers: List<Seeker> = [],
+}
+
+pub fn answer(
+  questions: Questions,
+  channel: Size,
+  queues: [Queue],
+  rules: [CompiledRule],
+) -> Answers {
+  own = queues[channel]
+  rows = own.rows(by_arrival, no_key)
+  var places = List.filled(own.row_count(), u32(0))
+  for place, row in rows { places[row] = u32(place) }
+  marks = List.filled(rows.size * questions.mark_count, false)
+  answers = Answers { rows, marks, mark_count: questions.mark_count }
+  var inquiry = Inquiry { queues, own, frame: Frame.new(rules), answers, places }
+  for step, mark in questions.own { inquiry.ask_own(step, mark) }
+
+  var oldest_rows = Map<Size, List<Row>>()
+  for step, partner in questions.partners {
+    if queues[step.lookup.channel].size() == 0 { continue }
+    for row in oldest_rows.get_or_insert_by(partner.index, () => own.oldest_rows(partner.index)) {
+      inquiry.ask_partner(step, partner, row)
+    }
+  }
+
+  for group in questions.groups { inquiry.ask_group(group, rules[group.rank]) }
+  take inquiry.answers
+}
+
+fn Inquiry.ask_own(edit self, step: Step, mark: Mark) {
+  if step.extras is none and step.sieve is none {
+    for place in 0..@answers.rows.size { @answers.set(place, mark, true) }
+  } else if step.extras is none and step.sieve is some(sieve) and sieve.is_fixed() {
+    for place in 0..@answers.rows.size {
+      fields = @own.fields(@answers.rows[place])
+      @answers.set(place, mark, sieve.passes_fixed(field => fields[field]))
+    }
+  } else {
+    for place in 0..@answers.rows.size {
+      @answers.set(place, mark, @frame.try_first(step, @queues, @answers.rows[place]))
+    }
+  }
+}
+
+// Asks for all the messages that look in the same bucket as `oldest` does.
+fn Inquiry.ask_partner(edit self, step: Step, partner: Partner, oldest: Row) {
+  queue = @queues[step.lookup.channel]
+  key = step.lookup.key(source => known(@own.fields(oldest), source))
+  bucket = queue.bucket(step.lookup.index, key) else return
+  var next: Row? = oldest
+  if step.extras is none and step.sieve is some(sieve) and not sieve.is_fixed() {
+    @seekers.clear()
+    while next is some(row) {
+      next = @own.newer(partner.index, row)
+      fields = @own.fields(row)
+      limits = sieve.limits(source => known(fields, source)) else continue
+      @seekers.push(Seeker { limits, place: @places[row] })
+    }
+
+    sift(edit @seekers, sieve, queue, step.lookup.index, bucket.oldest, edit @answers, partner.mark)
+    return
+  }
+
+  var is_found = false
+  while next is some(row) {
+    next = @own.newer(partner.index, row)
+
+    // Without extras, nothing but the key depends on who's asking.
+    if row == oldest or step.extras is not none {
+      @frame.load_first(@own, row)
+      @frame.rows[0] = row
+      is_found = @frame.scan(step, @queues, bucket.oldest) is not none
+    }
+
+    @answers.set(@places[row], partner.mark, is_found)
+  }
+}
+
+inline fn known(fields: [Int], source: Source) -> Int {
+  if source < root { 0 } else { fields[source - root] }
+}
+
+// Marks each seeker that a message of the bucket suits.
+simd fn sift(
+  edit seekers: List<Seeker>,
+  sieve: Sieve,
+  queue: Queue,
+  index: Size,
+  oldest: Row,
+  edit answers: Answers,
+  mark: Mark,
+) {
+  var next: Row? = oldest, lows = [0; lanes], highs = [0; lanes], bits = [0; lanes]
+  while not seekers.is_empty() {
+    var count = 0
+    while count < lanes and next is some(row) {
+      next = queue.newer(index, row)
+      fields = queue.fields(row)
+      (lows[count], highs[count], bits[count]) = sieve.tested_values(field => fields[field])
+      count += Int(sieve.passes_fixed(field => fields[field]))
+    }
+
+    if count == 0 { return }
+    for spare in count..lanes {
+      (lows[spare], highs[spare], bits[spare]) = (lows[0], highs[0], bits[0])
+    }
+
+    var left = 0
+    for at in 0..seekers.size {
+      seeker = seekers[at]
+      var suited = 0
+      for k in 0..lanes {
+        suited |= Int(sieve.admits(seeker.limits, lows[k], highs[k], bits[k]))
+      }
+
+      answers.set(seeker.place, mark, suited != 0)
+      seekers[left] = seeker
+      left += Int(suited == 0)
+    }
+
+    seekers.truncate(left)
+  }
+}
+
+// The messages for which `filled` are the slots that weren't missing, among the first `asked` of a
+// group.
+data Cohort { places: List<Size>, filled: List<Size>, asked: Size }
+
+fn Inquiry.ask_group(edit self, group: Group, rule: CompiledRule) {
+  var everyone = List<Size>(), spare_queues = List<Queue>()
+  for place in 0..@answers.rows.size {
+    if @answers.marks_of(place)[group.own] { everyone.push(place) }
+  }
+
+  var cohorts: List<Cohort> = [Cohort { places: everyone, filled: [group.order[0]], asked: 0 }]
+  while cohorts.pop() is some(cohort) {
+    at = cohort.asked
+    order = cohort.filled + [group.order[at + 1]]
+    var found = cohort.places.filter(place => @answers.marks_of(place)[group.alone[at]])
+    if order.size > 2 and not found.is_empty() {
+      if order.size == at + 2 and not group.steps.is_empty() {
+        keep_filled(edit found, group.steps[..order.size], @answers.rows, @queues, edit @frame)
+      } else {
+        @keep_unplanned(edit found, rule, order, edit spare_queues)
+      }
+    }
+
+    for place in found { @answers.set(place, group.together[at], true) }
+    if at + 1 == group.together.size { continue }
+    rest = cohort.places.filter(place => not @answers.marks_of(place)[group.together[at]])
+    if not rest.is_empty() {
+      cohorts.push(Cohort { places: rest, filled: cohort.filled, asked: at + 1 })
+    }
+
+    if not found.is_empty() {
+      cohorts.push(Cohort { places: found, filled: order, asked: at + 1 })
+    }
+  }
+}
+
+// There are too many sets of slots to plan ahead for each. If this one needs an index that the
+// machine doesn't keep, it's built on a copy of the queues.
+fn Inquiry.keep_unplanned(
+  edit self,
+  edit places: List<Size>,
+  rule: CompiledRule,
+  order: [Size],
+  edit spare_queues: List<Queue>,
+) {
+  var steps = draft(rule, order)
+  for edit step in steps {
+    index = @queues[step.lookup.channel].find_index(step.key_fields) else {
+      if spare_queues.is_empty() { spare_queues.extend(@queues) }
+      indexed = plan(rule, order, edit spare_queues)
+      keep_filled(edit places, indexed, @answers.rows, spare_queues, edit @frame)
+      return
+    }
+
+    step.lookup.index = u32(index)
+  }
+
+  keep_filled(edit places, steps, @answers.rows, @queues, edit @frame)
+}
+
+// The messages have to meet the first step's conditions.
+fn keep_filled(
+  edit places: List<Size>,
+  steps: [Step],
+  rows: [Row],
+  queues: [Queue],
+  edit frame: Frame,
+) {
+  places.retain(place => {
+    frame.load_first(queues[steps[0].lookup.channel], rows[place])
+    frame.rows[steps[0].slot] = rows[place]
+    frame.fill_children(steps, 0, queues)
+  })
+}

@@ -1,0 +1,142 @@
+// Works out, once for each channel, what has to be asked to say what its messages lack.
+//
+// Many rules ask the same thing, such as whether a duty has a driver. So each distinct question
+// gets one *mark*, which a survey sets for the messages whose answer is yes.
+
+import ./declarations { Channel }
+import ./mailbox { Mailbox }
+import ./plans { Step, bindings_of, draft, max_planned_slots, order_from, root }
+import ./programs { field_in }
+import ./rulebook { CompiledRule, RuleId }
+
+pub type Mark = u32
+
+// A field of a missing message, which has to equal a field of the waiting one, or else a constant.
+pub data Wanted { field: u32, own_field: u32?, constant: Int }
+
+// Another slot of the rule, which is missing unless its mark is set.
+pub data Need { slot: u32, channel: Channel, mark: Mark, wanted: List<Wanted> }
+
+// A slot that a message could fill, if its mark is set.
+pub data Role { rule: RuleId, slot: u32, mark: Mark, needs: List<Need> }
+
+// Slots that have to suit each other, and not just the waiting message.
+pub data Group {
+  rank: Size,
+  // The waiting message's slot, and then the group's.
+  order: List<Size>,
+  // The plan for that order, unless the rule is too large to keep it.
+  steps: List<Step>,
+  // Whether the waiting message meets its own conditions.
+  own: Mark,
+  // For each of the group's slots, whether it can be filled alone, and with those before it.
+  alone: List<Mark>,
+  together: List<Mark>,
+}
+
+// Whether a message has a partner for one step. `index` lists the waiting messages by the bucket
+// that they look in.
+pub data Partner { mark: Mark, index: Size }
+
+// In the steps that are keys here, the waiting message has slot 0 and its partner has slot 1.
+pub data Questions {
+  roles: List<Role> = [],
+  mark_count: Mark = 0,
+  // Whether a message meets a rule's conditions on it alone.
+  own: Map<Step, Mark> = Map(),
+  partners: Map<Step, Partner> = Map(),
+  groups: List<Group> = [],
+}
+
+// Roles have to be added in order of rank, and then of slot.
+pub fn Questions.add_role(
+  edit self,
+  rank: Size,
+  rule: CompiledRule,
+  slot: Size,
+  edit mailbox: Mailbox,
+) {
+  order = order_from(slot, rule.slots.size)
+  var needs = List<Need>()
+  for other in order[1..] {
+    mark = @partner_mark(mailbox.prepare(rule, [slot, other]), edit mailbox)
+    needs.push(Need {
+      slot: u32(other),
+      channel: rule.slots[other].channel,
+      mark,
+      wanted: wanted(rule, slot, other),
+    })
+  }
+
+  own = renumbered(draft(rule, [slot])[0], slot)
+  if not @own.has(own) { @own[own] = @new_mark() }
+  for places in linked_places(rule, order) {
+    var group = Group { rank, order: [slot], steps: [], own: @own[own], alone: [], together: [] }
+    for place in places {
+      mark = @new_mark()
+      group.order.push(order[place])
+      group.alone.push(replace(edit needs[place - 1].mark, mark))
+      group.together.push(mark)
+    }
+
+    if order.size <= max_planned_slots { group.steps = mailbox.prepare(rule, group.order) }
+    @groups.push(group)
+  }
+
+  @roles.push(Role { rule: rule.id, slot: u32(slot), mark: @own[own], needs })
+}
+
+fn Questions.new_mark(edit self) -> Mark {
+  @mark_count += 1
+  @mark_count - 1
+}
+
+fn Questions.partner_mark(edit self, pair: [Step], edit mailbox: Mailbox) -> Mark {
+  step = renumbered(pair[1], pair[0].slot)
+  if @partners.get(step) is some(known) { return known.mark }
+  var fields = List<Size>()
+  for source in step.lookup.sources {
+    if source >= root { fields.push_unique(source - root) }
+  }
+
+  index = mailbox.index_on(pair[0].lookup.channel, fields.sorted())
+  mark = @new_mark()
+  @partners[step] = Partner { mark, index }
+  mark
+}
+
+// Rules that ask the same thing from different slots then have equal steps.
+fn renumbered(take step: Step, own_slot: Size) -> Step {
+  step.slot = Int(step.slot != own_slot)
+  if edit step.extras is some(extras) {
+    extras.rivals.fill(0)
+    for edit input in extras.filter.fields { input.slot = u32(Int(input.slot != own_slot)) }
+  }
+
+  step
+}
+
+// Returns the sets of two or more places in `order` that can't be filled apart from each other.
+fn linked_places(rule: CompiledRule, order: [Size]) -> List<List<Size>> {
+  if order.size > max_planned_slots { return [List.filled_by(order.size - 1, at => at + 1)] }
+  steps = draft(rule, order)
+  steps[0].children.filter_map(child => {
+    var places: List<Size> = [child]
+    for at, step in steps {
+      if places.has(at) { places.extend(step.children) }
+    }
+
+    if places.size > 1 { places.sorted() } else { none }
+  })
+}
+
+fn wanted(rule: CompiledRule, own_slot: Size, slot: Size) -> List<Wanted> {
+  bindings_of(rule, slot, [own_slot])
+    .filter(binding => binding.source.slot != slot)
+    .sorted_by(binding => binding.register)
+    .map(binding => Wanted {
+      field: binding.register - rule.slots[slot].first,
+      own_field: field_in(binding.source.register, rule.slots).map(field => u32(field.offset)),
+      constant: Int(rule.registers[binding.source.register]),
+    })
+}
