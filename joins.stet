@@ -11,6 +11,13 @@ import ./runtime/mailbox
 import ./runtime/rulebook
 import ./runtime/rules
 import ./runtime/shortfalls
+import ./runtime/surveys
+
+pub type MissingViews = surveys.MissingViews
+
+pub type ShortfallViews = surveys.ShortfallViews
+
+pub type WaitingViews = surveys.WaitingViews
 
 // Building rules.
 pub type Rulebook = rulebook.Rulebook
@@ -37,6 +44,10 @@ pub type Stop = machine.Stop
 pub type Fault = machine.Fault
 
 // Asking what's still needed.
+pub type Survey = surveys.Survey
+pub type WaitingView = surveys.WaitingView
+pub type ShortfallView = surveys.ShortfallView
+pub type MissingView = surveys.MissingView
 pub type Waiting = shortfalls.Waiting
 pub type Shortfall = shortfalls.Shortfall
 pub type Missing = shortfalls.Missing

@@ -93,9 +93,10 @@ fn dispatch(edit machine: Machine, depot: Depot, news: Str) {
     panic("the rules do no arithmetic, and the run had no limit")
   }
 
-  for duty in machine.waiting(depot.duties) {
+  for duty in machine.survey(depot.duties).messages() {
     // The first shortfall is for the best rule that could take this duty.
-    lacks = duty.shortfalls[0].missing.map(missing => "a suitable {missing}").join(", and ")
+    best = duty.shortfalls().first() else panic("a departure takes any duty")
+    lacks = best.missing().map(missing => "a suitable {missing}").join(", and ")
     Console.print("  Duty {duty.fields[0]} lacks {lacks}.")
   }
 }

@@ -10,6 +10,7 @@ import ./questions { Questions }
 import ./rulebook { CompiledRule, RuleId, Rulebook, declarations_of, rules_of }
 import ./search { Frame }
 import ./shortfalls { Waiting, explain }
+import ./surveys { Survey, new_survey }
 
 pub data Action { kind: ActionKind, values: List<Int> }
 
@@ -147,8 +148,18 @@ pub fn Machine.run(edit self, max_firings: Size? = none) -> Report {
   Report { firings, stop: :idle }
 }
 
-// Lists the messages on a channel, oldest first, with what each of them still lacks. It searches
-// for every message, so it's for a display, and not for after each post.
+// Works out what each message on a channel still lacks. It searches for every message, so it's for
+// a display, and not for after each post.
+pub fn Machine.survey(self, channel: Channel) -> Survey {
+  require channel.number < @known.channels.size
+
+  questions = @questions[channel.number]
+  answers = answer(questions, channel.number, @mailbox.queues, @rules)
+  new_survey(channel, answers, questions.roles, @mailbox, @known)
+}
+
+// Lists all that a survey says, oldest message first, as a value that can be kept. With many rules,
+// making its lists and names takes far longer than the survey does.
 pub fn Machine.waiting(self, channel: Channel) -> List<Waiting> {
   require channel.number < @known.channels.size
 

@@ -6,6 +6,7 @@ import random { Rng }
 import ./drawing { Scope, draw_fields, draw_pattern, draw_routine, pick }
 import ./partial { expected_shortfalls }
 import ./meaning { Effect, Message, effects_of, fits_ints, oldest_match }
+import ./views { read_survey }
 
 type Model { rules: List<Rule>, waiting: List<Message> = [], posted: Int = 0 }
 
@@ -151,6 +152,7 @@ test "a waiting message lacks what trying every partial combination says it does
   ranked = twins.ids.sorted_by(id => -model.rules[id.number].priority)
   for channel in twins.channels {
     listed = twins.machine.waiting(channel)
+    expect read_survey(twins.machine, channel) == listed
     messages = model.waiting.filter(message => message.channel == channel.number)
     expect listed.map(each => (each.ticket.serial, each.fields))
       == messages.map(each => (each.serial, each.fields))

@@ -1,10 +1,10 @@
 // Replays a large operator's mornings. The totals go to standard output, and the time to the log.
 
-import ./mornings { read_waiting, replay }
+import ./mornings { read_survey, read_waiting, replay }
 import ./network { Network }
 
 // How the caller asks what the waiting duties lack.
-type Question = waiting | nothing
+type Question = survey | waiting | nothing
 
 fn main() -> u8 {
   [how, number] = Env.args() else return usage()
@@ -15,6 +15,7 @@ fn main() -> u8 {
   start = Clock.monotonic()
   operator = Network.new()
   totals = replay(operator, count, 2000, machine => match question {
+    :survey => read_survey(machine, operator.duties)
     :waiting => read_waiting(machine, operator.duties)
     :nothing => 0
   })
@@ -25,6 +26,6 @@ fn main() -> u8 {
 }
 
 fn usage() -> u8 {
-  Log.line("usage: operator waiting|nothing MORNINGS")
+  Log.line("usage: operator survey|waiting|nothing MORNINGS")
   2
 }

@@ -61,6 +61,18 @@ pub fn read_waiting(machine: Machine, duties: Channel) -> Int {
   total
 }
 
+// The same, from a survey.
+pub fn read_survey(machine: Machine, duties: Channel) -> Int {
+  var total = 0
+  for duty in machine.survey(duties).messages() {
+    for shortfall in duty.shortfalls() {
+      for missing in shortfall.missing() { total += missing.channel.number }
+    }
+  }
+
+  total
+}
+
 fn Replay.post(edit self, arrival: Arrival, number: Int) {
   depot = number % depots
   ticket = match arrival {
