@@ -139,12 +139,18 @@ fn skip_closed(edit fresh: Fresh, edit doors: [Door], mailbox: Mailbox, edit fra
         else panic("one is empty")
       doors[empty].sleepers.push((channel, u32(at)))
       doors[channel].awake.remove(at)
-    } else if frame.may_be_first(opening.steps[0])
-        and opening.gates.all(gate => frame.has_bucket(gate, mailbox.queues)) {
+      continue
+    }
+
+    if not frame.may_be_first(opening.steps[0]) { continue }
+    closed = opening.gates.find_where(gate => not frame.has_bucket(gate, mailbox.queues)) else {
       fresh.next = at
       fresh.rank = opening.rank
       return true
     }
+
+    // This gate is the likeliest to stop the next message too.
+    if closed > 0 { doors[channel].openings[at].gates.swap(0, closed) }
   }
 
   false

@@ -169,7 +169,11 @@ pub fn Machine.waiting(self, channel: Channel) -> List<Waiting> {
 }
 
 // Returns the actions of all the firings, in order.
-pub fn Report.actions(self) -> List<Action> { @firings.flat_map(firing => copy firing.actions) }
+pub fn Report.actions(self) -> List<Action> {
+  var actions = List<Action>()
+  for firing in @firings { actions.extend(firing.actions) }
+  actions
+}
 
 // Returns the rank of the best rule that has a match, which is then in its frame.
 fn Machine.next_match(edit self) -> Size? {

@@ -108,6 +108,7 @@ pub fn Frame.run(edit self, program: Program, queues: [Queue]) -> Ending {
 //
 // Each step takes its oldest message that leaves a way to fill the rest. Siblings don't affect each
 // other, so this is also the combination that's oldest when compared in the order of the steps.
+// allow(may-not-terminate): a child comes after its parent, so this is no deeper than the plan.
 pub inline fn Frame.fill_children(edit self, steps: [Step], at: Size, queues: [Queue]) -> Bool {
   for child in steps[at].children {
     step = steps.get(child) else break
@@ -125,7 +126,6 @@ pub fn Frame.fill(edit self, steps: [Step], at: Size, queues: [Queue]) -> Bool {
   @fill_from(steps, at, queues, bucket.oldest)
 }
 
-// allow(may-not-terminate): a child comes after its parent, so this is no deeper than the plan.
 fn Frame.fill_from(edit self, steps: [Step], at: Size, queues: [Queue], oldest: Row) -> Bool {
   step = steps[at]
   if step.memo is some(table) and @memo_for(table, queues) is some(last) {
