@@ -1,7 +1,8 @@
 // These count the messages that a machine tries, to catch a search that has become quadratic.
 
 import random
-import ../tests/drawing { draw_fields, draw_pattern, pick }
+import ../tests/drawing { draw_field, draw_fields, draw_pattern, pick }
+import ./mailbox { row_of }
 import ./rules { Rule }
 
 data Depot { machine: Machine, duties: Channel, drivers: Channel, buses: Channel }
@@ -170,5 +171,66 @@ test "single posts and batches, in any mix, find what a search from scratch does
       )
       expect machine.run(1).firings == [Firing { rule: rule.id, taken }]
     }
+  }
+}
+
+// The plain way: plan each set of slots afresh, and search it for one message.
+fn missing_slots(
+  rule: CompiledRule,
+  slot: Size,
+  ticket: Ticket,
+  edit mailbox: Mailbox,
+) -> List<Size>? {
+  var filled = List<Size>(), missing = List<Size>(), frame = Frame.new([rule])
+  for next in [slot]
+      + List.filled_by(rule.slots.size, other => other).filter(other => other != slot) {
+    steps = mailbox.prepare(rule, filled + [next])
+    if not frame.try_first(steps[0], mailbox.queues, row_of(ticket)) { return none }
+    if frame.fill_children(steps, 0, mailbox.queues) {
+      filled.push(next)
+    } else {
+      missing.push(next)
+    }
+  }
+
+  missing
+}
+
+test "in long queues and large rules, a message lacks what a plain search says" (seed: u64) {
+  set_time_limit(120s)
+  var rng = random.new(seed), book = Rulebook.new()
+  channels = List.filled_by(7, number => book.channel("channel {number}", ["a", "b", "c"]))
+  for number in 0..3 {
+    var rule = draw_pattern(edit rng, "rule {number}", channels[..3])
+    for channel in channels[pick(edit rng, [3, 7, 7])..] {
+      other = draw_field(edit rng, rule.slots)
+      added = rule.wait_for(channel)
+      rule.only_if(added.field("a").equals(other))
+      rule.only_if(added.field("b").equals(draw_field(edit rng, rule.slots)))
+    }
+
+    _ = book.add(rule) catch :too_wide { continue }
+  }
+
+  var machine = Machine.new(book)
+  for channel in channels {
+    for _ in 0..pick(edit rng, [0, 2, 9, 20]) { machine.post(channel, draw_fields(edit rng)) }
+  }
+
+  var mailbox = copy machine.mailbox
+  for message in machine.waiting(channels[0]) {
+    var expected = List<(RuleId, Size, List<Size>)>()
+    for rule in machine.rules {
+      for slot, layout in rule.slots {
+        if layout.channel != channels[0] { continue }
+        expected.push(
+          (rule.id, slot, missing_slots(rule, slot, message.ticket, edit mailbox) else continue)
+        )
+      }
+    }
+
+    expect message.shortfalls.map(
+      each => (each.rule, each.slot, each.missing.map(missing => missing.slot))
+    ) == expected
   }
 }

@@ -6,12 +6,14 @@ import ../runtime/rules { Condition, Expr, Rule, Statement }
 // Every channel in the generated tests has these fields.
 pub const field_names: List<Text> = ["a", "b", "c"]
 
+// A wider channel carries on through the alphabet.
+pub const letters: List<Text> = ["a", "b", "c", "d", "e", "f", "g", "h"]
+
 // `messages` has the fields of each slot's message.
 pub fn value_of(expr: Expr, messages: [List<Int>]) -> i128 {
   match expr {
     :constant(value) => value
-    :field(slot, name) =>
-      messages[slot.position][field_names.find(name) else panic("no such field")]
+    :field(slot, name) => messages[slot.position][letters.find(name) else panic("no such field")]
     :apply(operator, left, right) => {
       a = value_of(left, messages)
       b = value_of(right, messages)

@@ -3,12 +3,19 @@
 
 import joins { Channel, Machine, Report, Rule, RuleId, Rulebook, Ticket }
 import random { Rng }
+import ../bench/operator/network { Network }
 import ./drawing { Scope, draw_fields, draw_pattern, draw_routine, pick }
+import ./lettered { draw_real_fields, in_letters }
 import ./partial { expected_shortfalls }
 import ./meaning { Effect, Message, effects_of, fits_ints, oldest_match }
 import ./views { read_survey }
 
-type Model { rules: List<Rule>, waiting: List<Message> = [], posted: Int = 0 }
+type Model {
+  rules: List<Rule>,
+  waiting: List<Message> = [],
+  posted: Int = 0,
+  used_rules: Set<Int> = Set(),
+}
 
 // What a run did, in terms that a machine and the model share.
 type Event =
@@ -44,6 +51,7 @@ fn Model.run(edit self, limit: Int) -> List<Event> {
     if not fits_ints(effects) { return events + [:fault(number, serials)] }
 
     fired += 1
+    @used_rules.add(number)
     @waiting.retain(message => not messages.has(message))
     events.push(:took(number, serials))
     for effect in effects.filter(each => each.is_action) { events.push(:acted(effect)) }
@@ -87,7 +95,7 @@ type Twins {
 
 fn draw_twins(edit rng: Rng) -> Twins {
   var book = Rulebook.new(), rules = List<Rule>(), ids = List<RuleId>()
-  channels = ["x", "y", "z"].map(name => book.channel(name, ["a", "b", "c"]))
+  channels = List.filled_by(3, number => book.channel("channel {number}", ["a", "b", "c"]))
   actions = ["p", "q"].map(name => book.action(name, ["a", "b", "c"]))
   for number in 0..=rng.below(4) {
     var rule = draw_pattern(edit rng, "rule {number}", channels)
@@ -147,12 +155,15 @@ test "a waiting message lacks what trying every partial combination says it does
   set_time_limit(120s)
   var rng = random.new(seed), twins = draw_twins(edit rng)
   for _ in 0..=rng.below(12) { twins.take_a_turn(edit rng) }
+  twins.compare_shortfalls()
+}
 
-  model = twins.model
-  ranked = twins.ids.sorted_by(id => -model.rules[id.number].priority)
-  for channel in twins.channels {
-    listed = twins.machine.waiting(channel)
-    expect read_survey(twins.machine, channel) == listed
+fn Twins.compare_shortfalls(self) {
+  model = @model
+  ranked = @ids.sorted_by(id => -model.rules[id.number].priority)
+  for channel in @channels {
+    listed = @machine.waiting(channel)
+    expect read_survey(@machine, channel) == listed
     messages = model.waiting.filter(message => message.channel == channel.number)
     expect listed.map(each => (each.ticket.serial, each.fields))
       == messages.map(each => (each.serial, each.fields))
@@ -163,4 +174,39 @@ test "a waiting message lacks what trying every partial combination says it does
       )
     }
   }
+}
+
+test "a machine agrees with the model on the large operator's rules" {
+  set_time_limit(120s)
+  operator = Network.new()
+  real = in_letters(operator)
+  var rng = random.new(1)
+  var twins = Twins {
+    machine: Machine.new(real.book),
+    model: Model { rules: real.rules },
+    channels: real.channels,
+    ids: real.ids,
+  }
+
+  daily = [operator.duties, operator.drivers, operator.buses]
+  for turn in 0..1500 {
+    for _ in 0..pick(edit rng, [1, 1, 1, 1, 1, 2, 10]) {
+      channel = if rng.below(8) == 0 {
+        pick(edit rng, twins.channels)
+      } else {
+        pick(edit rng, daily)
+      }
+
+      twins.post(channel, draw_real_fields(edit rng, operator, channel))
+    }
+
+    while twins.model.waiting.size > 2 * crowd {
+      twins.withdraw(pick(edit rng, twins.model.waiting).serial)
+    }
+
+    if turn % 20 == 0 { twins.compare_shortfalls() }
+    twins.run(100)
+  }
+
+  expect twins.model.used_rules.size >= 20
 }

@@ -1,7 +1,7 @@
 // What a waiting message lacks, worked out by trying every partial combination.
 
 import joins { Condition, Expr, Missing, Rule, RuleId, Shortfall }
-import ./meaning { Message, field_names, holds }
+import ./meaning { Message, holds, letters }
 
 // The messages that are in some of a rule's slots, by position.
 type Chosen = Map<Int, Message>
@@ -41,7 +41,7 @@ fn look_up(expr: Expr, known: Known) -> Int? {
 fn implied(rule: Rule, chosen: Chosen) -> Known? {
   var known = Map<(Int, Text), Int>()
   for position, message in chosen {
-    for at, name in field_names { known[(position, name)] = message.fields[at] }
+    for at, value in message.fields { known[(position, letters[at])] = value }
   }
 
   conditions = parts(rule.conditions)
@@ -96,8 +96,8 @@ pub fn expected_shortfalls(
         missing.push(Missing {
           slot: slot.position,
           channel: slot.channel,
-          channel_name: ["x", "y", "z"][slot.channel.number],
-          wanted: field_names.filter_map(name => (name, try known.get((slot.position, name)))),
+          channel_name: "channel {slot.channel.number}",
+          wanted: letters.filter_map(name => (name, try known.get((slot.position, name)))),
         })
       }
     }
