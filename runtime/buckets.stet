@@ -4,8 +4,6 @@
 // needs no loop. The table doubles when two keys want the same cell. Once it's as large as is worth
 // keeping in the cache, the later key goes in a Map instead.
 
-import hint
-
 pub const key_width = 2
 
 // The values of an index's fields, padded with zeros.
@@ -40,10 +38,7 @@ pub inline fn Buckets.get(self, key: Key) -> Bucket? {
   if @overflow.is_empty() { none } else { @get_overflow(key) }
 }
 
-fn Buckets.get_overflow(self, key: Key) -> Bucket? {
-  hint.no_inline()
-  try @overflow.get(key)
-}
+fn Buckets.get_overflow(self, key: Key) -> Bucket? { try @overflow.get(key) }
 
 // The key has to have a bucket.
 pub inline fn Buckets.ends(self, key: Key) -> edit Bucket {
@@ -70,7 +65,6 @@ pub inline fn Buckets.append(edit self, key: Key, row: Row) -> Row {
 
 // For a key that isn't in its cell.
 fn Buckets.append_crowded(edit self, key: Key, row: Row) -> Row {
-  hint.no_inline()
   alone = Bucket { oldest: row, newest: row }
   while @cells.size < max_cells and @cells[@place_of(key)].bucket is not none { @double() }
   if @cells[@place_of(key)].bucket is none and not @overflow.has(key) {

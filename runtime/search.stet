@@ -1,6 +1,5 @@
 // Follows a plan through the queues, to find the oldest messages that fill its steps.
 
-import hint
 import ./buckets { Key, Row }
 import ./bytecode { Ending, Outbox, execute }
 import ./plans { Extras, Lookup, MemoTable, Step, root }
@@ -84,7 +83,6 @@ inline fn Frame.passes(self, sieve: Sieve, fields: [Int]) -> Bool {
 }
 
 fn Frame.meets_extras(edit self, step: Step, extras: Extras, queues: [Queue]) -> Bool {
-  hint.no_inline()
   fields = queues[step.lookup.channel].fields(@rows[step.slot])
   extras.sieves.all(sieve => @passes(sieve, fields))
     and (extras.filter.code.is_empty() or @run(extras.filter, queues) == :finished)
@@ -188,7 +186,6 @@ inline fn Frame.memo_for(self, table: MemoTable, queues: [Queue]) -> Handle? {
 
 // Fills a step that has no children, from among the messages after `last`.
 fn Frame.resume(edit self, step: Step, table: MemoTable, queues: [Queue], last: Handle) -> Bool {
-  hint.no_inline()
   key = @key_for(step.lookup)
   var cursor = Cursor { index: step.lookup.index, key, from: last.serial + 1, previous: last }
   next = queues[step.lookup.channel].seek(edit cursor) else return false
@@ -198,7 +195,6 @@ fn Frame.resume(edit self, step: Step, table: MemoTable, queues: [Queue], last: 
 }
 
 fn Frame.remember(edit self, step: Step, table: MemoTable, queues: [Queue], found: Row?) {
-  hint.no_inline()
   queue = queues[step.lookup.channel]
   last = if found is some(row) {
     queue.older(step.lookup.index, row)
@@ -221,7 +217,6 @@ fn Frame.has_enough_for_peers(
   extras: Extras,
   queues: [Queue],
 ) -> Bool {
-  hint.no_inline()
   if extras.peers.is_empty() { return true }
   queue = queues[steps[at].lookup.channel]
   group = extras.peers.filter(peer => peer < steps.size) + [at]
