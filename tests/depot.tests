@@ -168,3 +168,23 @@ test "the bitmasks hold more channels and rules than a word has bits" {
   expect report.firings.map(firing => Int(firing.rule.number)) == List.filled_by(199, at => at)
   expect report.stop == :idle
 }
+
+// With the trainer missing, the bus is looked up by two fields that no other search uses together.
+test "partners still have to suit each other when a slot before them is missing" {
+  var book = Rulebook.new(), rule = Rule.new("training run")
+  channels =
+    ["duty", "trainer", "driver", "bus"].map(name => book.channel(name, ["bay", "model", "depot"]))
+  [duty, trainer, driver, bus] = channels.map(each => rule.wait_for(each)) else panic("there are 4")
+  for (name, other) in [("bay", trainer), ("model", driver), ("depot", duty)] {
+    rule.only_if(bus.field(name).equals(other.field(name)))
+  }
+
+  book.add(rule)
+  var machine = Machine.new(book)
+  machine.post(duty.channel, [0, 0, 5])
+  machine.post(driver.channel, [0, 2, 0])
+  machine.post(bus.channel, [0, 3, 5])
+  expect lacks(machine, duty.channel) == ["trainer, bus with depot 5"]
+  machine.post(bus.channel, [0, 2, 5])
+  expect lacks(machine, duty.channel) == ["trainer"]
+}
