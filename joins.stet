@@ -13,12 +13,6 @@ import ./runtime/rules
 import ./runtime/shortfalls
 import ./runtime/surveys
 
-pub type MissingViews = surveys.MissingViews
-
-pub type ShortfallViews = surveys.ShortfallViews
-
-pub type WaitingViews = surveys.WaitingViews
-
 // Building rules.
 pub type Rulebook = rulebook.Rulebook
 pub type Channel = declarations.Channel
@@ -51,3 +45,8 @@ pub type MissingView = surveys.MissingView
 pub type Waiting = shortfalls.Waiting
 pub type Shortfall = shortfalls.Shortfall
 pub type Missing = shortfalls.Missing
+
+// The iterators that a survey's views come from.
+pub type WaitingViews = surveys.WaitingViews
+pub type ShortfallViews = surveys.ShortfallViews
+pub type MissingViews = surveys.MissingViews

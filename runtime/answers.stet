@@ -82,21 +82,13 @@ fn Inquiry.ask_partner(edit self, step: Step, partner: Partner, oldest: Row) {
   queue = @queues[step.lookup.channel]
   key = step.lookup.key(source => known(@own.fields(oldest), source))
   bucket = queue.bucket(step.lookup.index, key) else return
-  var next: Row? = oldest
   if step.extras is none and step.sieve is some(sieve) and not sieve.is_fixed() {
-    @seekers.clear()
-    while next is some(row) {
-      next = @own.newer(partner.index, row)
-      fields = @own.fields(row)
-      limits = sieve.limits(source => known(fields, source)) else continue
-      @seekers.push(Seeker { limits, place: @places[row] })
-    }
-
+    @gather_seekers(sieve, partner.index, oldest)
     sift(edit @seekers, sieve, queue, step.lookup.index, bucket.oldest, edit @answers, partner.mark)
     return
   }
 
-  var is_found = false
+  var next: Row? = oldest, is_found = false
   while next is some(row) {
     next = @own.newer(partner.index, row)
 
@@ -108,6 +100,19 @@ fn Inquiry.ask_partner(edit self, step: Step, partner: Partner, oldest: Row) {
     }
 
     @answers.set(@places[row], partner.mark, is_found)
+  }
+}
+
+fn Inquiry.gather_seekers(edit self, sieve: Sieve, index: Size, oldest: Row) {
+  @seekers.clear()
+  var row = oldest
+  loop {
+    fields = @own.fields(row)
+    if sieve.limits(source => known(fields, source)) is some(limits) {
+      @seekers.push(Seeker { limits, place: @places[row] })
+    }
+
+    row = @own.newer(index, row) else return
   }
 }
 

@@ -35,10 +35,8 @@ pub fn Buckets.oldest_rows(self) -> List<Row> {
 pub inline fn Buckets.get(self, key: Key) -> Bucket? {
   cell = @cells[@place_of(key)]
   if cell.holds(key) { return cell.bucket }
-  if @overflow.is_empty() { none } else { @get_overflow(key) }
+  if @overflow.is_empty() { none } else { try @overflow.get(key) }
 }
-
-fn Buckets.get_overflow(self, key: Key) -> Bucket? { try @overflow.get(key) }
 
 // The key has to have a bucket.
 pub inline fn Buckets.ends(self, key: Key) -> edit Bucket {
