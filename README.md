@@ -34,9 +34,9 @@ fn main() {
   for action in report.actions() { Console.print("depart {action.values}") }
   if report.stop != :idle { Log.line("dispatch stopped early") }
 
-  for waiting in machine.waiting(duties) {
-    for shortfall in waiting.shortfalls {
-      for missing in shortfall.missing { Console.print("duty {waiting.fields[0]} lacks a {missing}") }
+  for waiting in machine.survey(duties).messages() {
+    for shortfall in waiting.shortfalls() {
+      for missing in shortfall.missing() { Console.print("duty {waiting.fields[0]} lacks a {missing}") }
     }
   }
 }
@@ -70,7 +70,8 @@ Every field is an Int. `book.add(rule)` checks the rule and compiles it, and fai
 | `machine.withdraw(ticket)` | Takes a message back. Returns false if it had already gone. |
 | `machine.is_waiting(ticket)`, `machine.fields(ticket)` | Look at one message. |
 | `machine.run()`, `machine.run(max_firings)` | Fires rules, and reports what each firing took, did and sent, and why the run stopped. |
-| `machine.waiting(channel)` | Lists the waiting messages, with the slots that each rule still can't fill for them. |
+| `machine.survey(channel)` | Goes through the waiting messages, with the slots that each rule still can't fill for them. `missing.details()` adds the channel's name and the wanted values. It borrows the machine, so read it before the next post or run. |
+| `machine.waiting(channel)` | Copies all of that into lists that you can keep or compare. With many rules, it's far slower than a survey. |
 
 The highest priority fires first, and a tie goes to the rule that was added first. The rule takes the oldest message for its first slot that has a complete match, then the oldest for its second, and so on.
 
@@ -83,18 +84,32 @@ Use a channel or an action only with the rulebook that declared it, and a ticket
 
 ## How it works, and how fast
 - A bitmask of the nonempty queues dismisses a rule that waits on an empty one. The rule then costs nothing until a message arrives there (runtime/agenda.stet).
-- Equalities become lookups in keyed queues, on up to two fields of each slot. Other conditions, and routines, run as register bytecode (runtime/plans.stet, runtime/bytecode.stet).
-- A new driver or bus is only offered to the waiting duties that share its key, and a duty remembers whom it has turned down (runtime/matcher.stet).
+- Equalities become lookups in keyed queues, on up to two fields of each slot (runtime/plans.stet).
+- Routines and other conditions are compiled to register bytecode (runtime/bytecode.stet). A search tests the commonest conditions directly: `has_bits`, and `below`, `above`, `at_most` or `at_least` between fields and constants, where a field may have a constant added or subtracted (runtime/sieves.stet).
+- After a few posts, the search starts from each new message, and skips a rule unless its other slots have messages with the right keys (runtime/arrivals.stet). After a batch, or for a rule with over six slots, it sweeps through the first slot's messages in order of age (runtime/matcher.stet). Either way, a duty remembers a long run of partners that it has turned down.
+- A survey asks each distinct question once, however many rules share it, and for a whole bucket of messages at a time (runtime/questions.stet, runtime/answers.stet).
 
-`stet build bench/main.stet -o tmp/bench` builds a benchmark, and `tmp/bench 1000` runs each load with a million duties. These times are for one whole departure, with its three posts, on one core of a shared machine. The largest load peaks at about 500 MB.
+All of these times are from one core of a shared machine, and vary by a third from run to run.
+
+`stet build bench/operator/main.stet -o tmp/operator` builds a large operator's mornings, and `tmp/operator survey 300` replays 300 of them. Each has 40 rules, 2,000 duties, 2,100 drivers and 2,100 buses. After every 100 posts, it reads every slot that every waiting duty lacks.
+
+| Asking what duties lack | A morning | Peak memory |
+|-|-:|-:|
+| By `survey` | 13 ms | 2.8 MB |
+| By `waiting` | 120 ms | 15 MB |
+| Not at all (`nothing`) | 4.7 ms | 2.8 MB |
+
+`Machine.new` plans the searches, which takes about a millisecond for those 40 rules. So keep a machine, and don't make one for each post.
+
+`stet build bench/main.stet -o tmp/bench` builds some loads with one rule, and `tmp/bench 1000` runs each with a million duties. These times are for one whole departure, with its three posts. The largest load peaks at about 500 MB.
 
 | Load | Time |
 |-|-:|
-| Mornings of 500 duties in random order, with a run after each post | 1.0 µs |
-| The same, with 1,000 more rules that wait on empty channels | 1.0 µs |
+| Mornings of 500 duties in random order, with a run after each post | 0.7 µs |
+| The same, with 1,000 more rules that wait on empty channels | 0.7 µs |
 | Three million posts, and then one run | 0.7 µs |
-| A million waiting duties, whose partners come newest first | 1.6 µs |
-| 100 duties and 100 drivers that never suit each other are in the way | 2.7 µs |
+| A million waiting duties, whose partners come newest first | 1.2 µs |
+| 100 duties and 100 drivers that never suit each other are in the way | 3.5 µs |
 
 At worst, an arrival is tried against every waiting message that shares its key. That's if the partners only have to suit the first slot. Where they also have to suit each other, as when the duty comes last, a search may try every combination of them.
 
@@ -104,14 +119,14 @@ Proved, for every call that returns:
 - No message is taken by two firings, and one that was taken or withdrawn never comes back.
 - No message is lost. One that was posted or sent stays waiting until it's withdrawn, or a firing in a report takes it.
 - A post is accepted exactly when its channel exists and it has the right number of fields. One that's refused changes nothing.
-- Of the rules that are awake, the bitmask picks the first whose channels are all marked nonempty, and dismisses no such rule.
+- After a batch of posts, of the rules that are awake, the bitmask picks the first whose channels are all marked nonempty, and dismisses no such rule.
 - The bytecode of a condition or a routine always ends.
 
 The first two rest on a check that runs each time a message is taken, which would panic if it wasn't waiting. That the search never trips it is only tested.
 
-Only tested, on random rules against a model that tries every combination, and on a busy day against independent books:
+Only tested, on random rules and the large operator's against a model that tries every combination, and on a busy day against independent books:
 - The messages that a rule takes suit each other, and keep the fields that they were posted with.
 - The highest priority wins, and takes its oldest combination.
-- The machine is never idle while a complete match is waiting. That includes waking the right rules and keeping the bitmask up to date.
-- Bytecode does what the rule says, and its arithmetic fits the registers.
-- The report of what each message lacks is right.
+- The machine is never idle while a complete match is waiting. That includes waking the right rules, keeping the bitmask up to date, and dismissing rules by it after just a few posts.
+- Bytecode and the direct tests do what the rule says, and its arithmetic fits the registers.
+- What `survey` and `waiting` say that each message lacks is right.
