@@ -2,8 +2,14 @@
 
 import random { Rng }
 import ../runtime/declarations { ActionKind, Channel }
+import ../runtime/rulebook { RuleId, Rulebook }
 import ../runtime/rules { Comparison, Condition, Expr, Operator, Rule, Slot, Statement }
-import ./meaning { field_names }
+import ./lettered { Lettered }
+import ./meaning { field_names, letters }
+
+// How many fields each channel has, unless a test says otherwise. They're named by `letters`.
+const usual_widths: List<Size> = List.filled(7, field_names.size)
+const usual_slot_counts: List<Int> = [1, 2, 2, 3, 3, 3, 4]
 
 pub fn pick<T: Copy>(edit rng: Rng, choices: [T]) -> T { choices[rng.below(choices.size)] }
 
@@ -13,51 +19,80 @@ pub fn draw_number(edit rng: Rng) -> Int {
   pick(edit rng, [Int.min_value(), -3, -2, Int.max_value()])
 }
 
-pub fn draw_fields(edit rng: Rng) -> List<Int> { field_names.map(_ => draw_number(edit rng)) }
-
-pub fn draw_field(edit rng: Rng, slots: [Slot]) -> Expr {
-  :field(pick(edit rng, slots), pick(edit rng, field_names))
+pub fn draw_fields(edit rng: Rng, width: Size = field_names.size) -> List<Int> {
+  List.filled_by(width, _ => draw_number(edit rng))
 }
 
-pub fn draw_expr(edit rng: Rng, slots: [Slot], depth: Int) -> Expr {
+// A constant stands in if the slot has no fields.
+pub fn draw_field(edit rng: Rng, slots: [Slot], widths: [Size] = usual_widths) -> Expr {
+  slot = pick(edit rng, slots)
+  names = letters[..widths[slot.channel.number]]
+  if names.is_empty() {
+    :constant(draw_number(edit rng))
+  } else {
+    :field(slot, pick(edit rng, names))
+  }
+}
+
+pub fn draw_expr(edit rng: Rng, slots: [Slot], depth: Int, widths: [Size] = usual_widths) -> Expr {
   match rng.below(if depth > 0 { 6 } else { 4 }) {
     0 => :constant(draw_number(edit rng))
-    1..=3 => draw_field(edit rng, slots)
+    1..=3 => draw_field(edit rng, slots, widths)
     else => :apply(
       pick(edit rng, Operator.all),
-      draw_expr(edit rng, slots, depth - 1),
-      draw_expr(edit rng, slots, depth - 1),
+      draw_expr(edit rng, slots, depth - 1, widths),
+      draw_expr(edit rng, slots, depth - 1, widths),
     )
   }
 }
 
-pub fn draw_condition(edit rng: Rng, slots: [Slot], depth: Int) -> Condition {
+pub fn draw_condition(
+  edit rng: Rng,
+  slots: [Slot],
+  depth: Int,
+  widths: [Size] = usual_widths,
+) -> Condition {
   match rng.below(if depth > 0 { 6 } else { 3 }) {
     0..=2 => :compare(
       pick(edit rng, Comparison.all),
-      draw_expr(edit rng, slots, depth),
-      draw_expr(edit rng, slots, depth),
+      draw_expr(edit rng, slots, depth, widths),
+      draw_expr(edit rng, slots, depth, widths),
     )
-    3 => :all_of(List.filled_by(rng.below(4), _ => draw_condition(edit rng, slots, depth - 1)))
-    4 => :any_of(List.filled_by(rng.below(4), _ => draw_condition(edit rng, slots, depth - 1)))
-    else => :opposite(draw_condition(edit rng, slots, depth - 1))
+    3 => :all_of(
+      List.filled_by(rng.below(4), _ => draw_condition(edit rng, slots, depth - 1, widths))
+    )
+    4 => :any_of(
+      List.filled_by(rng.below(4), _ => draw_condition(edit rng, slots, depth - 1, widths))
+    )
+    else => :opposite(draw_condition(edit rng, slots, depth - 1, widths))
   }
 }
 
-// What a routine can refer to. Each channel and action has `field_names`.
-pub data Scope { slots: List<Slot>, channels: List<Channel>, actions: List<ActionKind> }
+// What a routine can refer to. Each action has `field_names`.
+pub data Scope {
+  slots: List<Slot>,
+  channels: List<Channel>,
+  actions: List<ActionKind>,
+  widths: List<Size> = usual_widths,
+}
 
 pub fn draw_routine(edit rng: Rng, scope: Scope, depth: Int) -> List<Statement> {
   List.filled_by(rng.below(3), _ => draw_statement(edit rng, scope, depth))
 }
 
+fn draw_values(edit rng: Rng, scope: Scope, depth: Int, count: Size) -> List<Expr> {
+  List.filled_by(count, _ => draw_expr(edit rng, scope.slots, depth, scope.widths))
+}
+
 fn draw_statement(edit rng: Rng, scope: Scope, depth: Int) -> Statement {
-  values = field_names.map(_ => draw_expr(edit rng, scope.slots, depth))
   match rng.below(if depth > 0 { 3 } else { 2 }) {
-    0 => :act(pick(edit rng, scope.actions), values)
-    1 => :send(pick(edit rng, scope.channels), values)
+    0 => :act(pick(edit rng, scope.actions), draw_values(edit rng, scope, depth, field_names.size))
+    1 => {
+      channel = pick(edit rng, scope.channels)
+      :send(channel, draw_values(edit rng, scope, depth, scope.widths[channel.number]))
+    }
     else => :branch(
-      draw_condition(edit rng, scope.slots, depth),
+      draw_condition(edit rng, scope.slots, depth, scope.widths),
       draw_routine(edit rng, scope, depth - 1),
       draw_routine(edit rng, scope, depth - 1),
     )
@@ -65,20 +100,57 @@ fn draw_statement(edit rng: Rng, scope: Scope, depth: Int) -> Statement {
 }
 
 // A rule with no routine yet. Most of its conditions are of the kinds that a plan treats specially.
-pub fn draw_pattern(edit rng: Rng, name: Str, channels: [Channel]) -> Rule {
+pub fn draw_pattern(
+  edit rng: Rng,
+  name: Str,
+  channels: [Channel],
+  widths: [Size] = usual_widths,
+  slot_counts: [Int] = usual_slot_counts,
+) -> Rule {
   var rule = Rule.new(name, priority: rng.below(3) - 1)
-  for _ in 0..pick(edit rng, [1, 2, 2, 3, 3, 3, 4]) { rule.wait_for(pick(edit rng, channels)) }
+  for _ in 0..pick(edit rng, slot_counts) { rule.wait_for(pick(edit rng, channels)) }
   for _ in 0..rng.below(rule.slots.size + 3) {
-    field = draw_field(edit rng, rule.slots)
+    field = draw_field(edit rng, rule.slots, widths)
     condition = match rng.below(8) {
-      0..=3 => field.equals(draw_field(edit rng, rule.slots))
+      0..=3 => field.equals(draw_field(edit rng, rule.slots, widths))
       4 => field.equals(:constant(rng.below(3)))
-      5..=6 => field.at_most(draw_field(edit rng, rule.slots))
-      else => draw_condition(edit rng, rule.slots, 1)
+      5..=6 => field.at_most(draw_field(edit rng, rule.slots, widths))
+      else => draw_condition(edit rng, rule.slots, 1, widths)
     }
 
     rule.only_if(condition)
   }
 
   rule
+}
+
+// Rules wait on just the first `awaited` channels, and send to any.
+pub fn draw_book(
+  edit rng: Rng,
+  widths: [Size],
+  awaited: Size,
+  rule_count: Size,
+  slot_counts: [Int] = usual_slot_counts,
+) -> Lettered {
+  var book = Rulebook.new(), rules = List<Rule>(), ids = List<RuleId>()
+  channels = List.filled_by(
+    widths.size,
+    number => book.channel("channel {number}", letters[..widths[number]]),
+  )
+  actions = ["p", "q"].map(name => book.action(name, field_names))
+  for number in 0..rule_count {
+    var rule = draw_pattern(edit rng, "rule {number}", channels[..awaited], widths, slot_counts)
+    routine = draw_routine(edit rng, Scope { slots: rule.slots, channels, actions, widths }, 1)
+    rule.branch(:all_of([]), routine)
+    id = book.add(rule) catch :too_wide { continue }
+    ids.push(id)
+    rules.push(rule)
+  }
+
+  Lettered { book, channels, rules, ids }
+}
+
+// A channel may have no fields, or more than all of a rule's slots have together.
+pub fn draw_widths(edit rng: Rng) -> List<Size> {
+  List.filled_by(1 + rng.below(6), _ => pick(edit rng, [0, 1, 1, 2, 3, 5, letters.size]))
 }

@@ -3,6 +3,9 @@
 
 import joins { Machine, Rule, Rulebook, Ticket }
 import random
+import ./drawing { draw_book, draw_fields, draw_widths, pick }
+import ./meaning { effects_of }
+import ./views { read_survey }
 
 data Posted { ticket: Ticket, route: Int, time: Int, uses: Int = 0 }
 
@@ -54,6 +57,50 @@ test "nobody is sent twice, lost, sent on the wrong duty or left waiting needles
       lacking = channels.filter(channel => not partners.any(each => each.ticket.channel == channel))
       expect not lacking.is_empty()
       expect waiting.shortfalls[0].missing.map(missing => missing.channel) == lacking
+    }
+  }
+}
+
+// Unlike the model, this can afford rules with many slots.
+test "with any rules and posts, nothing crashes and each message is accounted for" (seed: u64) {
+  set_time_limit(120s)
+  var rng = random.new(seed)
+  for rule_count in 0..4 {
+    widths = draw_widths(edit rng)
+    awaited = 1 + rng.below(widths.size)
+    drawn = draw_book(edit rng, widths, awaited, rule_count, [1, 1, 2, 2, 3, 4, 5, 6, 7, 8])
+    var machine = Machine.new(drawn.book), owed = List<(Ticket, List<Int>)>()
+    for _ in 0..15 {
+      for _ in 0..pick(edit rng, [0, 1, 1, 1, 2, 8, 9]) {
+        channel = pick(edit rng, drawn.channels)
+        fields = draw_fields(edit rng, widths[channel.number])
+        owed.push((machine.post(channel, fields), fields))
+      }
+
+      while owed.size > 4 + rng.below(12) {
+        expect machine.withdraw(owed.remove(rng.below(owed.size)).0)
+      }
+
+      for firing in machine.run(pick(edit rng, [0, 1, 6, 6])).firings {
+        taken = firing.taken.map(ticket => {
+          owed.remove(owed.find_where(each => each.0 == ticket) else panic("it wasn't waiting")).1
+        })
+
+        sends = effects_of(drawn.rules[firing.rule.number].routine, taken)
+          .filter(effect => not effect.is_action)
+        expect firing.sent.map(ticket => Int(ticket.channel.number))
+          == sends.map(send => send.number)
+        for at, send in sends {
+          owed.push((firing.sent[at], send.values.map(value => Int(value))))
+        }
+      }
+
+      for channel in drawn.channels {
+        listed = machine.waiting(channel)
+        expect read_survey(machine, channel) == listed
+        expect listed.map(each => (each.ticket, each.fields))
+          == owed.filter(each => each.0.channel == channel)
+      }
     }
   }
 }

@@ -1,11 +1,12 @@
 // Runs random rules on a machine, and on a model that keeps one list of messages and tries every
 // combination for every rule before each firing.
 
-import joins { Channel, Machine, Report, Rule, RuleId, Rulebook, Ticket }
+import joins { Channel, Machine, Report, Rule, RuleId, Ticket }
 import random { Rng }
 import ../bench/operator/network { Network }
-import ./drawing { Scope, draw_fields, draw_pattern, draw_routine, pick }
-import ./lettered { draw_real_fields, in_letters }
+import ../runtime/rulebook { declarations_of }
+import ./drawing { draw_book, draw_fields, draw_widths, pick }
+import ./lettered { Lettered, draw_real_fields, in_letters }
 import ./partial { expected_shortfalls }
 import ./meaning { Effect, Message, effects_of, fits_ints, oldest_match }
 import ./views { read_survey }
@@ -89,24 +90,24 @@ type Twins {
   machine: Machine,
   model: Model,
   channels: List<Channel>,
+  widths: List<Size>,
   ids: List<RuleId>,
   tickets: List<Ticket> = [],
 }
 
-fn draw_twins(edit rng: Rng) -> Twins {
-  var book = Rulebook.new(), rules = List<Rule>(), ids = List<RuleId>()
-  channels = List.filled_by(3, number => book.channel("channel {number}", ["a", "b", "c"]))
-  actions = ["p", "q"].map(name => book.action(name, ["a", "b", "c"]))
-  for number in 0..=rng.below(4) {
-    var rule = draw_pattern(edit rng, "rule {number}", channels)
-    routine = draw_routine(edit rng, Scope { slots: rule.slots, channels, actions }, 1)
-    rule.branch(:all_of([]), routine)
-    id = book.add(rule) catch :too_wide { continue }
-    ids.push(id)
-    rules.push(rule)
+fn Twins.new(lettered: Lettered) -> Twins {
+  Twins {
+    machine: Machine.new(lettered.book),
+    model: Model { rules: lettered.rules },
+    channels: lettered.channels,
+    widths: declarations_of(lettered.book).channels.map(channel => channel.fields.size),
+    ids: lettered.ids,
   }
+}
 
-  Twins { machine: Machine.new(book), model: Model { rules }, channels, ids }
+fn draw_twins(edit rng: Rng) -> Twins {
+  rule_count = 1 + rng.below(4)
+  Twins.new(draw_book(edit rng, [3, 3, 3], 3, rule_count))
 }
 
 fn Twins.post(edit self, channel: Channel, fields: [Int]) {
@@ -133,7 +134,8 @@ const crowd = 14
 // Posts come in batches of any size, and short runs leave matches waiting for the next batch.
 fn Twins.take_a_turn(edit self, edit rng: Rng) {
   for _ in 0..pick(edit rng, [0, 1, 1, 1, 2, 3, 6, 10]) {
-    @post(pick(edit rng, @channels), draw_fields(edit rng))
+    channel = pick(edit rng, @channels)
+    @post(channel, draw_fields(edit rng, @widths[channel.number]))
   }
 
   if rng.below(4) == 0 and not @tickets.is_empty() { @withdraw(pick(edit rng, @tickets).serial) }
@@ -158,6 +160,18 @@ test "a waiting message lacks what trying every partial combination says it does
   twins.compare_shortfalls()
 }
 
+test "a machine agrees with the model on channels of any width, with or without rules" (seed: u64) {
+  set_time_limit(120s)
+  var rng = random.new(seed)
+  for rule_count in 0..4 {
+    widths = draw_widths(edit rng)
+    awaited = 1 + rng.below(widths.size)
+    var twins = Twins.new(draw_book(edit rng, widths, awaited, rule_count))
+    for _ in 0..=rng.below(12) { twins.take_a_turn(edit rng) }
+    twins.compare_shortfalls()
+  }
+}
+
 fn Twins.compare_shortfalls(self) {
   model = @model
   ranked = @ids.sorted_by(id => -model.rules[id.number].priority)
@@ -179,15 +193,7 @@ fn Twins.compare_shortfalls(self) {
 test "a machine agrees with the model on the large operator's rules" {
   set_time_limit(120s)
   operator = Network.new()
-  real = in_letters(operator)
-  var rng = random.new(1)
-  var twins = Twins {
-    machine: Machine.new(real.book),
-    model: Model { rules: real.rules },
-    channels: real.channels,
-    ids: real.ids,
-  }
-
+  var rng = random.new(1), twins = Twins.new(in_letters(operator))
   daily = [operator.duties, operator.drivers, operator.buses]
   for turn in 0..1500 {
     for _ in 0..pick(edit rng, [1, 1, 1, 1, 1, 2, 10]) {
