@@ -1,12 +1,12 @@
 // Answers a channel's questions, each for all of its messages at once.
 
 import ./buckets { Row, no_key }
-import ./plans { Step, draft, plan, root }
+import ./plans { Step, draft, known_from, plan }
 import ./questions { Group, Mark, Partner, Questions }
 import ./queues { Queue, by_arrival }
 import ./rulebook { CompiledRule }
 import ./search { Frame }
-import ./sieves { Limits, Sieve, Source }
+import ./sieves { Limits, Sieve }
 
 // A channel's messages, oldest first, and the marks of each in turn.
 pub data Answers { rows: List<Row>, marks: List<Bool>, mark_count: Mark }
@@ -80,7 +80,7 @@ fn Inquiry.ask_own(edit self, step: Step, mark: Mark) {
 // Asks for all the messages that look in the same bucket as `oldest` does.
 fn Inquiry.ask_partner(edit self, step: Step, partner: Partner, oldest: Row) {
   queue = @queues[step.lookup.channel]
-  key = step.lookup.key(source => known(@own.fields(oldest), source))
+  key = step.lookup.key(source => known_from(@own.fields(oldest), source))
   bucket = queue.bucket(step.lookup.index, key) else return
   if step.extras is none and step.sieve is some(sieve) and not sieve.is_fixed() {
     @gather_seekers(sieve, partner.index, oldest)
@@ -108,16 +108,12 @@ fn Inquiry.gather_seekers(edit self, sieve: Sieve, index: Size, oldest: Row) {
   var row = oldest
   loop {
     fields = @own.fields(row)
-    if sieve.limits(source => known(fields, source)) is some(limits) {
+    if sieve.limits(source => known_from(fields, source)) is some(limits) {
       @seekers.push(Seeker { limits, place: @places[row] })
     }
 
     row = @own.newer(index, row) else return
   }
-}
-
-inline fn known(fields: [Int], source: Source) -> Int {
-  if source < root { 0 } else { fields[source - root] }
 }
 
 // Marks each seeker that a message of the bucket suits.

@@ -11,8 +11,8 @@
 import bitset { BitSet }
 import ./buckets { Row }
 import ./mailbox { Mailbox, Ticket, row_of }
-import ./plans { Lookup, Step, max_planned_slots, order_from, share_memos }
-import ./queues { Serial }
+import ./plans { Lookup, Step, known_from, max_planned_slots, order_from, share_memos }
+import ./queues { Queue, Serial }
 import ./rulebook { CompiledRule }
 import ./search { Frame }
 
@@ -106,17 +106,17 @@ pub fn Arrivals.find(edit self, mailbox: Mailbox, edit frame: Frame) -> Size? {
   require not @is_batch
 
   loop {
-    rank = try @advance(mailbox, edit frame)
+    rank = try @advance(mailbox)
     if @search(rank, mailbox, edit frame) { return rank }
   }
 }
 
 // Moves each fresh message to the next opening that's worth a search, and returns the best rank.
-fn Arrivals.advance(edit self, mailbox: Mailbox, edit frame: Frame) -> Size? {
+fn Arrivals.advance(edit self, mailbox: Mailbox) -> Size? {
   var best: Size? = none
   for at in reverse 0..@fresh.size {
     edit fresh = @fresh[at]
-    if mailbox.has(fresh.ticket) and skip_closed(edit fresh, edit @doors, mailbox, edit frame) {
+    if mailbox.has(fresh.ticket) and skip_closed(edit fresh, edit @doors, mailbox) {
       best = min(fresh.rank, best else fresh.rank)
     } else {
       @fresh.swap_remove(at)
@@ -127,9 +127,9 @@ fn Arrivals.advance(edit self, mailbox: Mailbox, edit frame: Frame) -> Size? {
 }
 
 // Passes the openings that can be ruled out with no search. Returns false if that's all of them.
-fn skip_closed(edit fresh: Fresh, edit doors: [Door], mailbox: Mailbox, edit frame: Frame) -> Bool {
+fn skip_closed(edit fresh: Fresh, edit doors: [Door], mailbox: Mailbox) -> Bool {
   channel = fresh.ticket.channel.number
-  frame.load_first(mailbox.queues[channel], row_of(fresh.ticket))
+  fields = mailbox.queues[channel].fields(row_of(fresh.ticket))
   var from = fresh.next
   while doors[channel].awake.first_from(from) is some(at) {
     from = at + 1
@@ -142,8 +142,8 @@ fn skip_closed(edit fresh: Fresh, edit doors: [Door], mailbox: Mailbox, edit fra
       continue
     }
 
-    if not frame.may_be_first(opening.steps[0]) { continue }
-    closed = opening.gates.find_where(gate => not frame.has_bucket(gate, mailbox.queues)) else {
+    if not opening.admits(fields) { continue }
+    closed = opening.gates.find_where(gate => not is_open(gate, fields, mailbox.queues)) else {
       fresh.next = at
       fresh.rank = opening.rank
       return true
@@ -154,6 +154,16 @@ fn skip_closed(edit fresh: Fresh, edit doors: [Door], mailbox: Mailbox, edit fra
   }
 
   false
+}
+
+// Tries just the quickest of the slot's conditions.
+inline fn Opening.admits(self, fields: [Int]) -> Bool {
+  (@steps[0].sieve else return true).passes_fixed(field => fields[field])
+}
+
+inline fn is_open(gate: Lookup, fields: [Int], queues: [Queue]) -> Bool {
+  key = gate.key(source => known_from(fields, source))
+  queues[gate.channel].bucket(gate.index, key) is not none
 }
 
 // Offers one rule's slots to the fresh messages that have reached it, and keeps the oldest match.

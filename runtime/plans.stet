@@ -54,6 +54,11 @@ pub data Step {
 // The fields of a plan's first message start here.
 pub const root: Source = 1
 
+// Reads a source when just the first message is known, which has these fields.
+pub inline fn known_from(fields: [Int], source: Source) -> Int {
+  if source < root { 0 } else { fields[source - root] }
+}
+
 // A field of the slot that's being filled, and a term that's known by then, which it has to equal.
 pub data Binding { register: Register, source: Term }
 

@@ -57,11 +57,6 @@ pub fn Frame.try_first(edit self, step: Step, queues: [Queue], row: Row) -> Bool
 
 pub inline fn Frame.load_first(edit self, queue: Queue, row: Row) { @load(root, queue, row) }
 
-// Tries just the quickest of a first step's conditions, on the message that has been loaded.
-pub inline fn Frame.may_be_first(self, step: Step) -> Bool {
-  (step.sieve else return true).passes_fixed(field => @values[Int(root) + field])
-}
-
 inline fn Frame.load(edit self, first: Source, queue: Queue, row: Row) {
   fields = queue.fields(row)
   @values[first..first + fields.size].copy_from(fields)
