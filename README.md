@@ -119,7 +119,7 @@ Proved, for every call that returns:
 - No message is taken by two firings, and one that was taken or withdrawn never comes back.
 - No message is lost. One that was posted or sent stays waiting until it's withdrawn, or a firing in a report takes it.
 - A post is accepted exactly when its channel exists and it has the right number of fields. One that's refused changes nothing.
-- After a batch of posts, of the rules that are awake, the bitmask picks the first whose channels are all marked nonempty, and dismisses no such rule.
+- In every run, after a single post or a batch: among the rules still to be tried, the bitmask dismisses none whose channels are all marked nonempty, and the first of those in order is searched next. After a few posts, one is passed over only if quick tests of the new messages' fields and keys turn it down.
 - The bytecode of a condition or a routine always ends.
 
 The first two rest on a check that runs each time a message is taken, which would panic if it wasn't waiting. That the search never trips it is only tested.
@@ -127,6 +127,6 @@ The first two rest on a check that runs each time a message is taken, which woul
 Only tested, on random rules and the large operator's against a model that tries every combination, and on a busy day against independent books:
 - The messages that a rule takes suit each other, and keep the fields that they were posted with.
 - The highest priority wins, and takes its oldest combination.
-- The machine is never idle while a complete match is waiting. That includes waking the right rules, keeping the bitmask up to date, and dismissing rules by it after just a few posts.
+- The machine is never idle while a complete match is waiting. That includes which rules are still to be tried, keeping the bitmasks right, and that the quick tests turn down no match.
 - Bytecode and the direct tests do what the rule says, and its arithmetic fits the registers.
 - What `survey` and `waiting` say that each message lacks is right.

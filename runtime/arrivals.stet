@@ -51,6 +51,7 @@ pub type Arrivals {
   pub readonly idle_at: Serial = 1,
   best_rows: List<Row> = [],
 }
+  claim is_in_rank_order(@doors)
 
 pub fn Arrivals.new(channel_count: Size) -> Arrivals {
   Arrivals { doors: List.filled(channel_count, Door {}) }
@@ -64,6 +65,9 @@ pub fn Arrivals.add_rule(
   forward: [Step],
   edit mailbox: Mailbox,
 ) {
+  proved require @has_only_ranks_below(rank)
+  claim @has_only_ranks_below(rank + 1)
+
   needs = BitSet.of(rule.slots.map(layout => Int(layout.channel.number)))
   for slot, layout in rule.slots {
     edit door = @doors[layout.channel.number]
@@ -104,8 +108,11 @@ pub fn Arrivals.settle(edit self, next_serial: Serial) {
 // Returns the rank of the best rule that has a match, and puts its oldest in the frame.
 pub fn Arrivals.find(edit self, mailbox: Mailbox, edit frame: Frame) -> Size? {
   require not @is_batch
+  claim none_wrongly_dismissed(old @doors, @doors, mailbox.nonempty)
 
   loop {
+    invariant none_wrongly_dismissed(old @doors, @doors, mailbox.nonempty)
+
     rank = try @advance(mailbox)
     if @search(rank, mailbox, edit frame) { return rank }
   }
@@ -113,8 +120,29 @@ pub fn Arrivals.find(edit self, mailbox: Mailbox, edit frame: Frame) -> Size? {
 
 // Moves each fresh message to the next opening that's worth a search, and returns the best rank.
 fn Arrivals.advance(edit self, mailbox: Mailbox) -> Size? {
+  claim none_wrongly_dismissed(old @doors, @doors, mailbox.nonempty)
+  claim every fresh in old @fresh { none_passed_over(fresh, old @doors, mailbox, @fresh, result) }
+  claim every fresh in @fresh { is_at_ready_opening(fresh, @doors, mailbox.nonempty) }
+  claim if result is some(rank) {
+    any fresh in @fresh { fresh.rank == rank }
+  }
+
   var best: Size? = none
   for at in reverse 0..@fresh.size {
+    invariant none_wrongly_dismissed(old @doors, @doors, mailbox.nonempty)
+    invariant at <= @fresh.size and every left in 0..at { @fresh[left] == (old @fresh)[left] }
+    invariant every done in at..(old @fresh).size {
+      none_passed_over((old @fresh)[done], old @doors, mailbox, @fresh[at..], best)
+    }
+
+    invariant every done in at..@fresh.size {
+      is_at_ready_opening(@fresh[done], @doors, mailbox.nonempty)
+    }
+
+    invariant if best is some(rank) {
+      any done in at..@fresh.size { @fresh[done].rank == rank }
+    }
+
     edit fresh = @fresh[at]
     if mailbox.has(fresh.ticket) and skip_closed(edit fresh, edit @doors, mailbox) {
       best = min(fresh.rank, best else fresh.rank)
@@ -128,10 +156,24 @@ fn Arrivals.advance(edit self, mailbox: Mailbox) -> Size? {
 
 // Passes the openings that can be ruled out with no search. Returns false if that's all of them.
 fn skip_closed(edit fresh: Fresh, edit doors: [Door], mailbox: Mailbox) -> Bool {
+  proved require is_in_rank_order(doors)
+  claim is_in_rank_order(doors)
+  claim fresh.ticket == old fresh.ticket
+  claim if result { is_at_ready_opening(fresh, doors, mailbox.nonempty) }
+  claim none_wrongly_dismissed(old doors, doors, mailbox.nonempty)
+  claim every at, opening in openings_for(old fresh, old doors) {
+    if is_owed(old fresh, at, old doors, mailbox) {
+      result and fresh.next <= at and fresh.rank <= opening.rank
+    }
+  }
+
   channel = fresh.ticket.channel.number
   fields = mailbox.queues[channel].fields(row_of(fresh.ticket))
   var from = fresh.next
   while doors[channel].awake.first_from(from) is some(at) {
+    invariant none_wrongly_dismissed(old doors, doors, mailbox.nonempty)
+    invariant every other in 0..from { not is_owed(old fresh, other, old doors, mailbox) }
+
     from = at + 1
     opening = doors[channel].openings[at]
     if not mailbox.nonempty.has_all(opening.needs) {
@@ -203,4 +245,84 @@ fn is_older(rows: [Row], others: [Row], steps: [Step], mailbox: Mailbox) -> Bool
   }
 
   false
+}
+
+// The claims above are written in terms of these definitions.
+
+spec fn is_in_rank_order(doors: [Door]) -> Bool {
+  every door in doors {
+    every at, opening in door.openings {
+      every earlier in 0..at { door.openings[earlier].rank <= opening.rank }
+    }
+  }
+}
+
+pub spec fn Arrivals.has_only_ranks_below(self, limit: Int) -> Bool {
+  every door in @doors {
+    every opening in door.openings { opening.rank < limit }
+  }
+}
+
+// The openings keep their places, and none whose channels are all marked nonempty goes to sleep.
+spec fn none_wrongly_dismissed(before: [Door], after: [Door], nonempty: BitSet) -> Bool {
+  after.size == before.size and every channel, door in before {
+    after[channel].openings.size == door.openings.size and every at, opening in door.openings {
+      asks_no_more(opening, after[channel].openings[at])
+        and if nonempty.has_all(opening.needs) {
+          after[channel].awake.has(at) == door.awake.has(at)
+        }
+    }
+  }
+}
+
+// An opening's gates may be put in another order.
+spec fn asks_no_more(before: Opening, after: Opening) -> Bool {
+  identical(after, Opening { ..before, gates: after.gates })
+    and every gate in after.gates { before.gates.has(gate) }
+}
+
+spec fn openings_for(fresh: Fresh, doors: [Door]) -> [Opening] {
+  door = doors.get(fresh.ticket.channel.number) else return []
+  door.openings
+}
+
+// Whether an opening is still to be tried for a message, and has all its channels marked nonempty.
+spec fn is_ready(fresh: Fresh, at: Int, doors: [Door], nonempty: BitSet) -> Bool {
+  door = doors.get(fresh.ticket.channel.number) else return false
+  opening = door.openings.get(at) else return false
+  at >= fresh.next and door.awake.has(at) and nonempty.has_all(opening.needs)
+}
+
+spec fn is_at_ready_opening(fresh: Fresh, doors: [Door], nonempty: BitSet) -> Bool {
+  is_ready(fresh, fresh.next, doors, nonempty)
+    and openings_for(fresh, doors)[fresh.next].rank == fresh.rank
+}
+
+// A ready opening is owed a search, unless the message has gone or a quick test turns it down.
+spec fn is_owed(fresh: Fresh, at: Int, doors: [Door], mailbox: Mailbox) -> Bool {
+  opening = openings_for(fresh, doors).get(at) else return false
+  fields = mailbox.fields(fresh.ticket) else return false
+  is_ready(fresh, at, doors, mailbox.nonempty)
+    and (if opening.admits(fields) returns is_admitted { is_admitted })
+    and every gate in opening.gates {
+      if is_open(gate, fields, mailbox.queues) returns is_passed { is_passed }
+    }
+}
+
+// Each opening that's owed a search is still ahead of the message in `kept`, and doesn't outrank
+// the rule that was picked.
+spec fn none_passed_over(
+  fresh: Fresh,
+  doors: [Door],
+  mailbox: Mailbox,
+  kept: [Fresh],
+  picked: Size?,
+) -> Bool {
+  every at, opening in openings_for(fresh, doors) {
+    if is_owed(fresh, at, doors, mailbox) {
+      picked is some(rank)
+        and rank <= opening.rank
+        and any other in kept { other.ticket == fresh.ticket and other.next <= at }
+    }
+  }
 }

@@ -209,6 +209,10 @@ fn Machine.fire(edit self, rank: Size) -> Firing fails Fault {
     }
   }
 
+  claim if succeeds {
+    every ticket in result.sent { @is_waiting(ticket) }
+  }
+
   claim only_new_messages_came(old @mailbox, @mailbox)
 
   rule = @rules[rank]
@@ -226,6 +230,9 @@ fn Machine.fire(edit self, rank: Size) -> Firing fails Fault {
   for ticket in taken { @mailbox.remove(ticket) }
   var firing = Firing { rule: rule.id, taken }, start = 0
   for output in frame.outbox.outputs {
+    // No message that's sent gets the ticket of one that was just taken.
+    invariant every ticket in firing.taken { is_gone(@mailbox, ticket) }
+
     values = frame.outbox.values[start..output.end]
     match output.destination {
       :action(kind) => firing.actions.push(Action { kind, values })
