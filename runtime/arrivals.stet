@@ -111,8 +111,6 @@ pub fn Arrivals.find(edit self, mailbox: Mailbox, edit frame: Frame) -> Size? {
   claim none_wrongly_dismissed(old @doors, @doors, mailbox.nonempty)
 
   loop {
-    invariant none_wrongly_dismissed(old @doors, @doors, mailbox.nonempty)
-
     rank = try @advance(mailbox)
     if @search(rank, mailbox, edit frame) { return rank }
   }

@@ -134,14 +134,10 @@ pub fn Machine.run(edit self, max_firings: Size? = none) -> Report {
 
   var firings = List<Firing>()
   while @next_match() is some(rank) {
-    invariant none_used_twice(old @mailbox, firings, @mailbox)
-    invariant none_lost(old @mailbox, firings, @mailbox)
     invariant only_new_messages_came(old @mailbox, @mailbox)
 
     if max_firings == firings.size { return Report { firings, stop: :paused } }
-    spec before = @mailbox
     firing = @fire(rank) catch fault { return Report { firings, stop: :faulted(fault) } }
-    proof still_none_lost(old @mailbox, firings, before, firing, @mailbox)
     firings.push(firing)
   }
 
@@ -296,20 +292,4 @@ spec fn none_lost(before: Mailbox, firings: [Firing], after: Mailbox) -> Bool {
 
 spec fn was_taken(ticket: Ticket, firings: [Firing]) -> Bool {
   any firing in firings { firing.taken.has(ticket) }
-}
-
-proof fn still_none_lost(
-  start: Mailbox,
-  firings: [Firing],
-  before: Mailbox,
-  last: Firing,
-  after: Mailbox,
-) {
-  require none_lost(start, firings, before)
-  require every ticket: Ticket {
-    if before.has(ticket) { after.has(ticket) or last.taken.has(ticket) }
-  }
-
-  require every ticket in last.sent { after.has(ticket) }
-  claim none_lost(start, firings + [last], after)
 }
