@@ -98,3 +98,10 @@ test "a batch can send all its messages where no rule waits" {
   expect report.actions() == fleets.map(fleet => yard.announcement(fleet)) and report.stop == :idle
   expect_listed(machine, yard.checked, fleets.map(fleet => [fleet, 2, 7]))
 }
+
+test "nothing is waiting on a channel that was declared after the machine was made" {
+  var yard = new_yard(), machine = Machine.new(yard.book)
+  drivers = yard.book.channel("driver", ["badge"])
+  expect machine.post(drivers, [41]) fails :foreign_channel
+  expect_listed(machine, drivers, [])
+}
