@@ -68,8 +68,9 @@ test "with any rules and posts, nothing crashes and each message is accounted fo
   for rule_count in 0..4 {
     widths = draw_widths(edit rng)
     awaited = 1 + rng.below(widths.size)
-    drawn = draw_book(edit rng, widths, awaited, rule_count, [1, 1, 2, 2, 3, 4, 5, 6, 7, 8])
+    var drawn = draw_book(edit rng, widths, awaited, rule_count, [1, 1, 2, 2, 3, 4, 5, 6, 7, 8])
     var machine = Machine.new(drawn.book), owed = List<(Ticket, List<Int>)>()
+    late = List.filled_by(rng.below(3), number => drawn.book.channel("late {number}", []))
     for _ in 0..15 {
       for _ in 0..pick(edit rng, [0, 1, 1, 1, 2, 8, 9]) {
         channel = pick(edit rng, drawn.channels)
@@ -95,7 +96,7 @@ test "with any rules and posts, nothing crashes and each message is accounted fo
         }
       }
 
-      for channel in drawn.channels {
+      for channel in drawn.channels + late {
         listed = machine.waiting(channel)
         expect read_survey(machine, channel) == listed
         expect listed.map(each => (each.ticket, each.fields))
