@@ -20,4 +20,4 @@
 - A rule that could never take a message, because the message breaks one of its conditions by itself, isn't listed among that message's shortfalls.
 - A message's age is its place in the order of posts and sends. One that a routine sends back is new, and joins the end of its queue.
 - Channels, actions and rules each need distinct names, and so do the fields of one channel or action. A rule has to wait for at least one message.
-- A machine keeps the rules that its book had when it was made.
+- A machine keeps the rules and channels that its book had when it was made. It refuses a post to a later channel, and lists no messages there.

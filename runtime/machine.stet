@@ -1,7 +1,7 @@
 // Holds the messages that have been posted, and fires the rules that they complete.
 
 import ./agenda { Agenda }
-import ./answers { answer }
+import ./answers { Answers, answer }
 import ./arrivals { Arrivals }
 import ./declarations { ActionKind, Channel, Declarations }
 import ./mailbox { Mailbox, Ticket }
@@ -145,11 +145,14 @@ pub fn Machine.run(edit self, max_firings: Size? = none) -> Report {
 }
 
 // Works out what each message on a channel still lacks. It searches for every message, so it's for
-// a display, and not for after each post.
+// a display, and not for after each post. A channel that's newer than the machine has no messages,
+// since `post` refuses them.
 pub fn Machine.survey(self, channel: Channel) -> Survey {
-  require channel.number < @known.channels.size
+  questions = @questions.get(channel.number) else {
+    no_messages = Answers { rows: [], marks: [], mark_count: 0 }
+    return new_survey(channel, no_messages, [], @mailbox, @known)
+  }
 
-  questions = @questions[channel.number]
   answers = answer(questions, channel.number, @mailbox.queues, @rules)
   new_survey(channel, answers, questions.roles, @mailbox, @known)
 }
@@ -157,9 +160,7 @@ pub fn Machine.survey(self, channel: Channel) -> Survey {
 // Lists all that a survey says, oldest message first, as a value that can be kept. With many rules,
 // making its lists and names takes far longer than the survey does.
 pub fn Machine.waiting(self, channel: Channel) -> List<Waiting> {
-  require channel.number < @known.channels.size
-
-  questions = @questions[channel.number]
+  questions = @questions.get(channel.number) else return []
   answers = answer(questions, channel.number, @mailbox.queues, @rules)
   explain(channel, answers, questions.roles, @mailbox, @known)
 }
