@@ -75,6 +75,8 @@ Every field is an Int. `book.add(rule)` checks the rule and compiles it, and fai
 
 The highest priority fires first, and a tie goes to the rule that was added first. The rule takes the oldest message for its first slot that has a complete match, then the oldest for its second, and so on.
 
+You can post or send to any of the machine's channels, whether or not a rule waits there, and a rulebook may have no rules. A message that no rule waits for stays until it's withdrawn, and is listed with no shortfalls. It doesn't change what fires, or why a run stops.
+
 A run stops in one of three ways:
 - `:idle`: no rule has a complete match.
 - `:paused`: it reached `max_firings` with a match still waiting. Give a limit if your rules send each other messages in a circle, or the run may never end.
@@ -130,3 +132,4 @@ Only tested, on random rules and the large operator's against a model that tries
 - The machine is never idle while a complete match is waiting. That includes which rules are still to be tried, keeping the bitmasks right, and that the quick tests turn down no match.
 - Bytecode and the direct tests do what the rule says, and its arithmetic fits the registers.
 - What `survey` and `waiting` say that each message lacks is right.
+- `run`, `survey` and `waiting` never crash. The random rulebooks have channels with 0 to 8 fields, channels that no rule waits on, and sometimes no rules.
