@@ -118,6 +118,7 @@ pub fn Arrivals.find(edit self, mailbox: Mailbox, edit frame: Frame) -> Size? {
 
 // Moves each fresh message to the next opening that's worth a search, and returns the best rank.
 fn Arrivals.advance(edit self, mailbox: Mailbox) -> Size? {
+  // These say of a few posts what `Agenda.next` claims of a batch.
   claim none_wrongly_dismissed(old @doors, @doors, mailbox.nonempty)
   claim every fresh in old @fresh { none_passed_over(fresh, old @doors, mailbox, @fresh, result) }
   claim every fresh in @fresh { is_at_ready_opening(fresh, @doors, mailbox.nonempty) }
