@@ -63,6 +63,7 @@ pub type Machine {
   rules: List<CompiledRule>,
   matchers: List<Matcher>,
 }
+  claim every method { identical(@rules, old @rules) }
 
 // Starts a machine with no messages. It keeps a copy of the book's rules as they are now.
 pub fn Machine.new(book: Rulebook) -> Machine {
@@ -131,6 +132,24 @@ pub fn Machine.run(edit self, max_firings: Size? = none) -> Report {
   claim none_used_twice(old @mailbox, result.firings, @mailbox)
   claim none_lost(old @mailbox, result.firings, @mailbox)
   claim only_new_messages_came(old @mailbox, @mailbox)
+  claim every firing in result.firings { is_whole(firing, @rules) }
+
+  // It keeps to its limit, and pauses only there.
+  claim if max_firings is some(limit) { result.firings.size <= limit }
+  claim if result.stop is not :idle {
+    (result.stop is :paused) == (max_firings == result.firings.size)
+  }
+
+  // It's idle just if its last search found nothing, and each earlier search led to a firing.
+  claim (result.stop is :idle) == (last Machine.next_match returned none)
+  claim if succeeds { Machine.next_match.calls.size == result.firings.size + 1 }
+  claim before Machine.fire(_, rank) { last Machine.next_match returned found and found == rank }
+
+  claim if result.stop is :faulted(fault) {
+    any rule in @rules {
+      rule.id == fault.rule and has_one_per_slot(rule, fault.messages)
+    }
+  }
 
   var firings = List<Firing>()
   while @next_match() is some(rank) {
@@ -192,8 +211,15 @@ fn Machine.next_in_batch(edit self) -> Size? {
 // The routine runs before any message is taken, so that a fault leaves nothing to undo.
 fn Machine.fire(edit self, rank: Size) -> Firing fails Fault {
   claim if fails { identical(@mailbox, old @mailbox) }
+  claim rank < @rules.size
+  claim if fails Fault(fault) {
+    fault.rule == @rules[rank].id and has_one_per_slot(@rules[rank], fault.messages)
+  }
+
   claim if succeeds {
-    result.rule == @rules[rank].id and result.taken.size == @rules[rank].slots.size
+    result.rule == @rules[rank].id
+      and has_one_per_slot(@rules[rank], result.taken)
+      and all_differ(result.taken)
   }
 
   claim if succeeds {
@@ -257,6 +283,24 @@ fn deliver(
 }
 
 // The claims above are written in terms of these definitions.
+
+// A firing takes a different message for each of its rule's slots, from that slot's channel.
+spec fn is_whole(firing: Firing, rules: [CompiledRule]) -> Bool {
+  all_differ(firing.taken) and any rule in rules {
+    rule.id == firing.rule and has_one_per_slot(rule, firing.taken)
+  }
+}
+
+spec fn has_one_per_slot(rule: CompiledRule, tickets: [Ticket]) -> Bool {
+  tickets.size == rule.slots.size
+    and every slot, ticket in tickets { ticket.channel == rule.slots[slot].channel }
+}
+
+spec fn all_differ(tickets: [Ticket]) -> Bool {
+  every at, ticket in tickets {
+    every earlier in 0..at { tickets[earlier] != ticket }
+  }
+}
 
 // Whether a message was posted, and has since been taken or withdrawn.
 spec fn is_gone(mailbox: Mailbox, ticket: Ticket) -> Bool {
