@@ -27,8 +27,14 @@ pub type Assembler {
   code: List<Instruction> = [],
   slots_read: List<Size> = [],
 }
+  claim every method { @layouts == old @layouts }
 
 pub fn Assembler.new(known: Declarations, slots: [Slot]) -> Assembler fails BuildError {
+  claim if succeeds {
+    result.layouts.size == slots.size
+      and every at, slot in slots { result.layouts[at].channel == slot.channel }
+  }
+
   var assembler = Assembler { known, slots }
   for slot in slots {
     first = u32(assembler.registers.size)

@@ -63,10 +63,14 @@ pub type Machine {
   rules: List<CompiledRule>,
   matchers: List<Matcher>,
 }
+  claim is_ranked(@rules)
   claim every method { identical(@rules, old @rules) }
 
 // Starts a machine with no messages. It keeps a copy of the book's rules as they are now.
 pub fn Machine.new(book: Rulebook) -> Machine {
+  claim is_permutation(result.rules, rules_of(book))
+  claim every ticket: Ticket { not result.is_waiting(ticket) }
+
   known = declarations_of(book)
   var rules = copy rules_of(book), mailbox = Mailbox.new(known)
   rules.sort_with((a, b) => a.priority > b.priority)
@@ -283,6 +287,16 @@ fn deliver(
 }
 
 // The claims above are written in terms of these definitions.
+
+// A higher priority comes first, and in a tie, the rule that was added first does.
+spec fn is_ranked(rules: [CompiledRule]) -> Bool {
+  every rank, rule in rules {
+    every better in 0..rank {
+      rules[better].priority > rule.priority
+        or (rules[better].priority == rule.priority and rules[better].id.number < rule.id.number)
+    }
+  }
+}
 
 // A firing takes a different message for each of its rule's slots, from that slot's channel.
 spec fn is_whole(firing: Firing, rules: [CompiledRule]) -> Bool {

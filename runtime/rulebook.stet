@@ -29,6 +29,7 @@ pub data CompiledRule {
 }
 
 pub type Rulebook { known: Declarations, compiled: List<CompiledRule> }
+  claim every number, rule in @compiled { rule.id.number == number and rule.slots.size > 0 }
 
 pub fn Rulebook.new() -> Rulebook { Rulebook { known: Declarations.new(), compiled: [] } }
 
@@ -44,6 +45,14 @@ pub fn Rulebook.action(edit self, name: Str, fields: [Str]) -> ActionKind fails 
 
 // Checks a rule and adds it. Among rules of equal priority, the one that was added first wins.
 pub fn Rulebook.add(edit self, rule: Rule) -> ignorable RuleId fails BuildError {
+  claim if fails { identical(self, old self) }
+  claim if succeeds {
+    result.number == old @compiled.size
+      and @compiled.size == result.number + 1
+      and identical(@compiled[..result.number], old @compiled)
+      and has_outline_of(@compiled[result.number], rule)
+  }
+
   if @compiled.any(other => other.name == rule.name) { fail :duplicate_name(rule.name) }
   id = RuleId { number: u32(@compiled.size) }
   @compiled.push(compile(id, rule, @known))
@@ -55,6 +64,10 @@ pub fn declarations_of(book: Rulebook) -> read Declarations { book.known }
 pub fn rules_of(book: Rulebook) -> [CompiledRule] { book.compiled }
 
 fn compile(id: RuleId, rule: Rule, known: Declarations) -> CompiledRule fails BuildError {
+  claim if succeeds {
+    result.id == id and result.slots.size > 0 and has_outline_of(result, rule)
+  }
+
   // It would always match, and so fire forever.
   if rule.slots.is_empty() { fail :no_slots }
 
@@ -110,4 +123,11 @@ fn group_of(edit groups: List<List<Term>>, member: Term) -> Size {
   if groups.find_where(group => group.has(member)) is some(known) { return known }
   groups.push([member])
   groups.size - 1
+}
+
+// A compiled rule has its author's priority, and waits on the same channels in the same order.
+spec fn has_outline_of(compiled: CompiledRule, rule: Rule) -> Bool {
+  compiled.priority == rule.priority
+    and compiled.slots.size == rule.slots.size
+    and every at, slot in rule.slots { compiled.slots[at].channel == slot.channel }
 }
