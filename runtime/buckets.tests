@@ -14,7 +14,7 @@ test "it holds what a Map holds, even when many keys want the same cell" (seed: 
       edit bucket = model.get_or_insert(key, Bucket { oldest: row, newest: row })
       expect table.append(key, row) == replace(edit bucket.newest, row)
     } else if rng.below(3) == 0 {
-      table.ends(key).oldest = row
+      table.set_oldest(key, row)
       model[key].oldest = row
     } else {
       table.remove(key)

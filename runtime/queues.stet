@@ -241,8 +241,8 @@ fn Index.unlink(edit self, row: Row, values: [Int]) {
   if is_oldest and is_newest {
     @buckets.remove(@key_of(values))
   } else if is_oldest {
-    @buckets.ends(@key_of(values)).oldest = newer
+    @buckets.set_oldest(@key_of(values), newer)
   } else if is_newest {
-    @buckets.ends(@key_of(values)).newest = older
+    @buckets.set_newest(@key_of(values), older)
   }
 }
