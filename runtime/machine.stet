@@ -65,6 +65,8 @@ pub type Machine {
 }
   claim is_ranked(@rules)
   claim every method { identical(@rules, old @rules) }
+  // A message keeps its fields for as long as it waits.
+  claim every method { @mailbox.follows(old @mailbox) }
 
 // Starts a machine with no messages. It keeps a copy of the book's rules as they are now.
 pub fn Machine.new(book: Rulebook) -> Machine {
@@ -95,6 +97,10 @@ pub fn Machine.post(edit self, channel: Channel, fields: [Int]) -> ignorable Tic
     fails PostError {
   claim succeeds == (@known.channels.get(channel.number)?.fields.size == fields.size)
   claim if fails { identical(self, old self) }
+  claim if succeeds {
+    result.channel == channel and @mailbox.content(result) == fields
+  }
+
   claim if succeeds {
     every ticket: Ticket {
       @is_waiting(ticket) == ((old self).is_waiting(ticket) or ticket == result)

@@ -4,7 +4,7 @@ import bitset { BitSet }
 import ./buckets { Row }
 import ./declarations { Channel, Declarations }
 import ./plans { Step, plan }
-import ./queues { Handle, Queue, Serial }
+import ./queues { Handle, Queue, Serial, vacant }
 import ./rulebook { CompiledRule }
 
 // Refers to one message, in the machine that it was posted to. A later message has a higher serial.
@@ -19,6 +19,13 @@ pub type Mailbox {
 }
   claim every ticket: Ticket {
     if @has(ticket) { ticket.serial < @next_serial }
+  }
+  claim @next_serial > vacant and every queue in @queues { queue.latest < @next_serial }
+  // A channel that has a message is marked nonempty.
+  claim every channel, queue in @queues {
+    every row: Row {
+      if queue.age(row) != vacant { @nonempty.has(channel) }
+    }
   }
 
 pub fn Mailbox.new(known: Declarations) -> Mailbox {
@@ -43,6 +50,8 @@ pub fn Mailbox.has(self, ticket: Ticket) -> Bool {
 }
 
 pub fn Mailbox.fields(self, ticket: Ticket) -> [Int]? {
+  claim if @has(ticket) { result == @content(ticket) } else { result is none }
+
   if @has(ticket) { @queues[ticket.channel.number].fields(ticket.row) } else { none }
 }
 
@@ -50,6 +59,17 @@ pub fn Mailbox.post(edit self, channel: Channel, fields: [Int]) -> Ticket {
   claim result.channel == channel and result.serial == old @next_serial
   claim @next_serial == old @next_serial + 1
   claim every ticket: Ticket { @has(ticket) == ((old self).has(ticket) or ticket == result) }
+  claim @follows(old self) and @content(result) == fields
+  claim every other: Int {
+    @nonempty.has(other) == ((old @nonempty).has(other) or other == channel.number)
+  }
+
+  claim every number, queue in @queues {
+    every row: Row {
+      (number == channel.number and row == result.row)
+        or queue.is_unchanged(row, (old @queues)[number])
+    }
+  }
 
   Handle { row, serial } = @queues[channel.number].push(@next_serial, fields)
   @next_serial += 1
@@ -61,6 +81,7 @@ pub fn Mailbox.remove(edit self, ticket: Ticket) {
   require @has(ticket)
   claim @next_serial == old @next_serial
   claim every other: Ticket { @has(other) == ((old self).has(other) and other != ticket) }
+  claim @follows(old self) and (old @nonempty).has_all(@nonempty)
 
   edit queue = @queues[ticket.channel.number]
   queue.remove(handle_of(ticket))
@@ -70,3 +91,20 @@ pub fn Mailbox.remove(edit self, ticket: Ticket) {
 pub fn row_of(ticket: Ticket) -> Row { ticket.row }
 
 fn handle_of(ticket: Ticket) -> Handle { Handle { row: ticket.row, serial: ticket.serial } }
+
+// The claims above are written in terms of these definitions.
+
+// The fields of a message that's waiting.
+pub spec fn Mailbox.content(self, ticket: Ticket) -> [Int] {
+  queue = @queues.get(ticket.channel.number) else return []
+  queue.content(ticket.row)
+}
+
+// Whether this could be a later state of `before`: each message is either new, or is as it was.
+pub spec fn Mailbox.follows(self, before: Mailbox) -> Bool {
+  @next_serial >= before.next_serial
+    and @queues.size == before.queues.size
+    and every channel, queue in @queues {
+      queue.follows(before.queues[channel], before.next_serial)
+    }
+}

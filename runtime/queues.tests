@@ -1,3 +1,5 @@
+import ./indexes { key_of }
+
 test "a message that has left isn't mistaken for the one that reuses its row" {
   var queue = Queue.new(1)
   first = queue.push(1, [7])
@@ -56,7 +58,7 @@ test "each bucket lists its messages in order, as filtering a plain list does" (
           .filter(other => index.fields.all(field => other.fields[field] == message.fields[field]))
           .map(other => other.handle.row)
 
-        key = index.key_of(message.fields)
+        key = key_of(index.fields, message.fields)
         expect queue.rows(number, key) == rows
         expect rows_backward(queue, number, key) == rows.reversed()
       }
