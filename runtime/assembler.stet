@@ -4,7 +4,7 @@
 import ./bytecode { Distance, Instruction, Register }
 import ./declarations { BuildError, Channel, Declarations, Signature }
 import ./rules { Comparison, Condition, Expr, Operator, Slot, Statement }
-import ./shapes { Field, Shape, shape_of }
+import ./shapes { Shape, shape_of }
 
 // A slot's fields have consecutive registers, from `first` on.
 pub data SlotLayout { channel: Channel, first: Register, width: Size }
@@ -52,13 +52,8 @@ pub fn Assembler.filter(edit self, condition: Condition) -> Filter fails BuildEr
   passes = @jump_when(condition, true)
   @code.push(:reject)
   @land(passes)
-  shape = shape_of(condition, (slot, name) => @locate(slot, name))
+  shape = shape_of(condition, @known)
   Filter { slots: @slots_read, code: replace(edit @code, []), shape }
-}
-
-fn Assembler.locate(self, slot: Slot, name: Str) -> Field {
-  offset = @known.channels[slot.channel.number].fields.find(name) else panic("it was checked")
-  Field { slot: slot.position, offset }
 }
 
 pub fn Assembler.routine(edit self, statements: [Statement]) -> List<Instruction> fails BuildError {

@@ -160,15 +160,15 @@ fn add_conditions(
     if other?.slot == slot or constant == Int.min_value() {
       code.extend(equality_check(binding.register, binding.source.register))
     } else {
-      add_test(edit sieves, :ordered(other, constant, own), slot, each => source_of(each, firsts))
-      add_test(edit sieves, :ordered(own, -constant, other), slot, each => source_of(each, firsts))
+      add_test(edit sieves, :ordered(other, constant, own), slot, source_of(other, firsts))
+      add_test(edit sieves, :ordered(own, -constant, other), slot, source_of(other, firsts))
     }
   }
 
   for filter in rule.filters {
     if not is_due(filter.slots, slot, filled[..filled.size - 1]) { continue }
     if filter.shape is some(shape) {
-      add_test(edit sieves, shape, slot, each => source_of(each, firsts))
+      add_test(edit sieves, shape, slot, source_of(shape.other_side(slot), firsts))
     } else {
       code.extend(filter.code)
     }

@@ -7,7 +7,7 @@ import ./programs { Program }
 import ./queues { Cursor, Handle, Queue, Serial }
 import ./rulebook { CompiledRule }
 import ./seating { can_seat_all }
-import ./sieves { Sieve, Source }
+import ./sieves { Source }
 
 // The lead with this serial has turned down all of a bucket's messages, up to and including `last`.
 data Memo { lead: Serial = 0, last: Handle = Handle { row: 0, serial: 0 } }
@@ -65,21 +65,17 @@ inline fn Frame.load(edit self, first: Source, queue: Queue, row: Row) {
 fn Frame.meets_conditions(edit self, step: Step, queues: [Queue], row: Row) -> Bool {
   @tries += 1
   @rows[step.slot] = row
-  if step.sieve is some(sieve) and not @passes(sieve, queues[step.lookup.channel].fields(row)) {
+  if step.sieve is some(sieve)
+      and not sieve.passes_one(@values, queues[step.lookup.channel].fields(row)) {
     return false
   }
 
   @meets_extras(step, step.extras else return true, queues)
 }
 
-inline fn Frame.passes(self, sieve: Sieve, fields: [Int]) -> Bool {
-  sieve.limits(source => @values[source]) is some(limits)
-    and sieve.passes(limits, field => fields[field])
-}
-
 fn Frame.meets_extras(edit self, step: Step, extras: Extras, queues: [Queue]) -> Bool {
   fields = queues[step.lookup.channel].fields(@rows[step.slot])
-  extras.sieves.all(sieve => @passes(sieve, fields))
+  extras.sieves.all(sieve => sieve.passes_one(@values, fields))
     and (extras.filter.code.is_empty() or @run(extras.filter, queues) == :finished)
 }
 

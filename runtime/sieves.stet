@@ -4,7 +4,8 @@
 // compares one of the message's fields with a value that's known before the scan of a bucket
 // starts.
 
-import ./shapes { Field, Shape }
+import ./semantics { Messages, item_at }
+import ./shapes { Field, Shape, value_in }
 
 // A position among the values that a search knows so far.
 pub type Source = u32
@@ -54,6 +55,13 @@ pub inline fn Sieve.passes(self, limits: Limits, field: fn(u32) -> Int) -> Bool 
   @admits(limits, low, high, bits) and @passes_fixed(field)
 }
 
+// Tests one message. A scan works out the limits just once instead.
+pub inline fn Sieve.passes_one(self, values: [Int], fields: [Int]) -> Bool {
+  claim result == @lets_through(values, fields)
+
+  @limits(source => values[source]) is some(limits) and @passes(limits, field => fields[field])
+}
+
 // Returns the parts of a message that are compared with the floor, the ceiling and the mask.
 pub inline fn Sieve.tested_values(self, field: fn(u32) -> Int) -> (Int, Int, Int) {
   (field(@floor.field), field(@ceiling.field), field(@bits.field) ^ @flip)
@@ -73,16 +81,24 @@ pub inline fn Sieve.passes_fixed(self, field: fn(u32) -> Int) -> Bool {
     & (field(@fixed_ceiling.field) <= @fixed_ceiling.constant)
 }
 
-// Adds a condition on the message in `slot`, which has to be on just one side of it.
-pub fn add_test(
-  edit sieves: List<Sieve>,
-  shape: Shape,
-  slot: Size,
-  source_of: fn(Field?) -> Source,
-) {
+// Adds a condition on the message in `slot`, which has to be on just one side of it. `source` has
+// the other side.
+pub fn add_test(edit sieves: List<Sieve>, shape: Shape, slot: Size, source: Source) {
+  spec is_own = shape.sides().0?.slot == slot or shape.sides().1?.slot == slot
+
+  // The sieves then pass just the messages that they did before and that meet the condition.
+  claim every scene: Scene {
+    if is_own
+        and shape.has_two_sides()
+        and scene.has_at(zero, none)
+        and scene.has_at(source, shape.other_side(slot)) {
+      scene.passes(sieves, slot) == (scene.passes(old sieves, slot) and shape.holds(scene.messages))
+    }
+  }
+
   match shape {
     :ordered(low, margin, some(own)) if own.slot == slot => {
-      test = Test { field: u32(own.offset), source: source_of(low), constant: margin }
+      test = Test { field: u32(own.offset), source, constant: margin }
       if low is none {
         sieves[room(edit sieves, sieve => sieve.fixed_floor == no_floor)].fixed_floor = test
       } else {
@@ -91,7 +107,7 @@ pub fn add_test(
     }
     :ordered(low, margin, high) => {
       own = low else panic("one side is in the slot")
-      test = Test { field: u32(own.offset), source: source_of(high), constant: -margin }
+      test = Test { field: u32(own.offset), source, constant: -margin }
       if high is none {
         sieves[room(edit sieves, sieve => sieve.fixed_ceiling == no_ceiling)].fixed_ceiling = test
       } else {
@@ -103,11 +119,7 @@ pub fn add_test(
       field = own.field else panic("one side is in the slot")
       place = room(edit sieves, sieve => sieve.bits == no_bits and not sieve.overlaps)
       edit sieve = sieves[place]
-      sieve.bits = Test {
-        field: u32(field.offset),
-        source: source_of(other.field),
-        constant: other.flip,
-      }
+      sieve.bits = Test { field: u32(field.offset), source, constant: other.flip }
 
       sieve.flip = own.flip
       sieve.overlaps = is_wanted
@@ -119,4 +131,26 @@ fn room(edit sieves: List<Sieve>, has_room: fn(Sieve) -> Bool) -> Size {
   if sieves.find_where(has_room) is some(place) { return place }
   sieves.push(Sieve {})
   sieves.size - 1
+}
+
+// The claims above are written in terms of these definitions.
+
+pub spec fn Sieve.lets_through(self, values: [Int], fields: [Int]) -> Bool {
+  shared = (item_at(fields, @bits.field) ^ @flip) & (item_at(values, @bits.source) ^ @bits.constant)
+  item_at(fields, @floor.field) >= item_at(values, @floor.source) + @floor.constant
+    and item_at(fields, @ceiling.field) <= item_at(values, @ceiling.source) + @ceiling.constant
+    and item_at(fields, @fixed_floor.field) >= @fixed_floor.constant
+    and item_at(fields, @fixed_ceiling.field) <= @fixed_ceiling.constant
+    and (shared != 0) == @overlaps
+}
+
+// Some messages, and the values that a search knows while it tries them.
+pub spec data Scene { messages: Messages, values: List<Int> }
+
+pub spec fn Scene.has_at(self, source: Int, field: Field?) -> Bool {
+  item_at(@values, source) == value_in(field, @messages)
+}
+
+pub spec fn Scene.passes(self, sieves: [Sieve], slot: Int) -> Bool {
+  every sieve in sieves { sieve.lets_through(@values, @messages.fields(slot)) }
 }

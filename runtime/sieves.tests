@@ -40,10 +40,6 @@ fn draw_shaped(edit rng: Rng, slots: [Slot]) -> Condition {
   if rng.below(3) == 0 { :opposite(condition) } else { condition }
 }
 
-fn locate(slot: Slot, name: Str) -> Field {
-  Field { slot: slot.position, offset: field_names.find(name) else panic("no such field") }
-}
-
 test "sieves pass just the messages that meet their conditions, even at an Int's ends" (seed: u64) {
   var rng = random.new(seed), known = Declarations.new(), rule = Rule.new("pair")
   channel = known.add_channel("x", ["a", "b", "c"])
@@ -52,14 +48,19 @@ test "sieves pass just the messages that meet their conditions, even at an Int's
     var conditions = List<Condition>(), sieves = List<Sieve>()
     for _ in 0..=rng.below(4) {
       condition = draw_shaped(edit rng, slots)
-      shape = shape_of(condition, locate) else continue
+      shape = shape_of(condition, known) else continue
       sides = match shape {
         :ordered(low, _, high) => [low, high]
         :overlap(a, b, _) => [a.field, b.field]
       }
 
       if not sides.any(side => side?.slot == 1) { continue }
-      add_test(edit sieves, shape, 1, side => side.map(field => u32(field.offset + 1)) else zero)
+      add_test(
+        edit sieves,
+        shape,
+        1,
+        shape.other_side(1).map(field => u32(field.offset + 1)) else zero,
+      )
       conditions.push(condition)
     }
 
@@ -85,7 +86,7 @@ test "shift times and a mask of routes fit one sieve" {
     driver.field("b").plus(:constant(10)).at_most(duty.field("b")),
     driver.field("c").above(duty.field("c")),
   ] {
-    add_test(edit sieves, try shape_of(condition, locate), 1, _ => 1)
+    add_test(edit sieves, try shape_of(condition, known), 1, 1)
   }
 
   expect sieves.size == 1

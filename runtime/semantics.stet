@@ -1,0 +1,64 @@
+// What a rule's conditions mean, for claims to use. Nothing here is built into a program.
+
+import ./declarations { Declarations }
+import ./rules { Condition, Expr, Slot }
+
+// The fields of the message in each of a rule's slots.
+pub spec data Messages { by_slot: List<List<Int>> }
+
+pub spec fn holds(condition: Condition, known: Declarations, messages: Messages) -> Bool {
+  match condition {
+    :compare(comparison, left, right) => {
+      a = value_of(left, known, messages)
+      b = value_of(right, known, messages)
+      match comparison {
+        :equal => a == b
+        :less => a < b
+        :at_most => a <= b
+      }
+    }
+    :all_of(parts) => every part in parts { holds(part, known, messages) }
+    :any_of(parts) => any part in parts { holds(part, known, messages) }
+    :opposite(inner) => not holds(inner, known, messages)
+  }
+}
+
+pub spec fn value_of(expr: Expr, known: Declarations, messages: Messages) -> Int {
+  match expr {
+    :constant(value) => value
+    :field(slot, name) => messages.field(slot.position, offset_of(slot, name, known))
+    :apply(operator, left, right) => {
+      a = value_of(left, known, messages)
+      b = value_of(right, known, messages)
+      match operator {
+        :add => a + b
+        :subtract => a - b
+        :multiply => a * b
+        :minimum => min(a, b)
+        :maximum => max(a, b)
+        :bit_and => a & b
+      }
+    }
+  }
+}
+
+// A rule with an unknown name is refused, so the defaults here and below only make these total.
+pub spec fn offset_of(slot: Slot, name: Text, known: Declarations) -> Size {
+  channel = known.channels.get(slot.channel.number) else return 0
+  channel.fields.find(name) else 0
+}
+
+pub spec fn Messages.fields(self, slot: Int) -> [Int] { @by_slot.get(slot) else [] }
+
+pub spec fn Messages.field(self, slot: Int, offset: Int) -> Int { item_at(@fields(slot), offset) }
+
+// A proof's numbers can be of any size, but a message's can't.
+pub spec fn item_at(values: [Int], at: Int) -> Int {
+  claim Int.min_value() <= result <= Int.max_value()
+
+  if values.get(at) is some(value) and Int.min_value() <= value <= Int.max_value() {
+    value
+  } else {
+    0
+  }
+}
