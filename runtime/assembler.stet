@@ -3,15 +3,16 @@
 
 import ./bytecode { Distance, Instruction, Register }
 import ./declarations { BuildError, Channel, Declarations, Signature }
+import ./programs { Program, Term }
 import ./rules { Comparison, Condition, Expr, Operator, Slot, Statement }
-import ./shapes { Shape, shape_of }
+import ./shapes { Field, Shape, shape_of }
 
 // A slot's fields have consecutive registers, from `first` on.
 pub data SlotLayout { channel: Channel, first: Register, width: Size }
 
 // A condition as bytecode, and the positions of the slots that it reads. If it has a shape, a
 // search tests that instead.
-pub data Filter { slots: List<Size>, code: List<Instruction>, shape: Shape? }
+pub data Filter { slots: List<Size>, program: Program, shape: Shape? }
 
 const int_magnitude: i128 = i128(Int.max_value()) + 1
 
@@ -19,13 +20,12 @@ pub type Assembler {
   known: read Declarations,
   slots: [Slot],
   pub readonly layouts: List<SlotLayout> = [],
-  // The values that the registers start with, which only matter for constants.
-  pub readonly registers: List<i128> = [],
+  // What each register holds, unless that's an intermediate result.
+  pub readonly inputs: List<Term?> = [],
   // No register's value is ever further from 0 than its magnitude.
   magnitudes: List<i128> = [],
   constants: Map<Int, Register> = Map(),
   code: List<Instruction> = [],
-  slots_read: List<Size> = [],
 }
   claim every method { @layouts == old @layouts }
 
@@ -36,11 +36,13 @@ pub fn Assembler.new(known: Declarations, slots: [Slot]) -> Assembler fails Buil
   }
 
   var assembler = Assembler { known, slots }
-  for slot in slots {
-    first = u32(assembler.registers.size)
+  for at, slot in slots {
+    first = u32(assembler.inputs.size)
     width = known.channel(slot.channel).fields.size
     assembler.layouts.push(SlotLayout { channel: slot.channel, first, width })
-    for _ in 0..width { _ = assembler.add_register(0, int_magnitude) }
+    for offset in 0..width {
+      _ = assembler.add_register(Term { field: Field { slot: at, offset } }, int_magnitude)
+    }
   }
 
   assembler
@@ -48,17 +50,36 @@ pub fn Assembler.new(known: Declarations, slots: [Slot]) -> Assembler fails Buil
 
 // Returns code that ends as `rejected` unless the condition holds.
 pub fn Assembler.filter(edit self, condition: Condition) -> Filter fails BuildError {
-  @slots_read.clear()
   passes = @jump_when(condition, true)
   @code.push(:reject)
   @land(passes)
   shape = shape_of(condition, @known)
-  Filter { slots: @slots_read, code: replace(edit @code, []), shape }
+  program = Program.new(replace(edit @code, []), @layouts, @inputs)
+  Filter { slots: slots_read(program, shape), program, shape }
+}
+
+fn slots_read(program: Program, shape: Shape?) -> List<Size> {
+  var slots = List<Size>()
+  if shape is some(test) {
+    (a, b) = test.sides()
+    if a is some(field) { slots.push(field.slot) }
+    if b is some(field) { slots.push(field.slot) }
+  } else {
+    for input in program.fields { slots.push_unique(input.slot) }
+  }
+
+  slots
 }
 
 pub fn Assembler.routine(edit self, statements: [Statement]) -> List<Instruction> fails BuildError {
   @block(statements)
   replace(edit @code, [])
+}
+
+// The expression has to be a field or a constant.
+pub fn Assembler.term(edit self, expr: Expr) -> Term fails BuildError {
+  register = @evaluate(expr)
+  @inputs[register] else panic("it needs no code")
 }
 
 // Returns the register that will have this value. A field or a constant needs no code.
@@ -70,22 +91,22 @@ pub fn Assembler.evaluate(edit self, expr: Expr) -> Register fails BuildError {
       a = @evaluate(left)
       b = @evaluate(right)
       magnitude = result_magnitude(operator, @magnitudes[a], @magnitudes[b]) else fail :too_wide
-      to = @add_register(0, magnitude)
+      to = @add_register(none, magnitude)
       @code.push(arithmetic(operator, to, a, b))
       to
     }
   }
 }
 
-fn Assembler.add_register(edit self, value: i128, magnitude: i128) -> Register {
-  @registers.push(value)
+fn Assembler.add_register(edit self, input: Term?, magnitude: i128) -> Register {
+  @inputs.push(input)
   @magnitudes.push(magnitude)
-  u32(@registers.size - 1)
+  u32(@inputs.size - 1)
 }
 
 fn Assembler.constant(edit self, value: Int) -> Register {
   if @constants.get(value) is some(known) { return known }
-  register = @add_register(value, i128(value).abs())
+  register = @add_register(Term { constant: value }, i128(value).abs())
   @constants[value] = register
   register
 }
@@ -94,7 +115,6 @@ fn Assembler.field(edit self, slot: Slot, name: Str) -> Register fails BuildErro
   if @slots.get(slot.position) != slot { fail :foreign_handle }
   channel = @known.channel(slot.channel)
   offset = channel.fields.find(name) else fail :unknown_field(channel.name, name)
-  @slots_read.push_unique(slot.position)
   @layouts[slot.position].first + u32(offset)
 }
 

@@ -12,7 +12,7 @@ fn two_slots() -> (Declarations, Scope) {
 }
 
 fn loaded(assembler: Assembler, messages: [List<Int>]) -> List<i128> {
-  var registers = copy assembler.registers
+  var registers = assembler.inputs.map(input => i128(input?.constant else 0))
   for slot, layout in assembler.layouts {
     for offset, value in messages[slot] { registers[layout.first + offset] = value }
   }
@@ -29,7 +29,7 @@ test "a filter rejects just the messages that don't meet its condition" (seed: u
     filter = assembler.filter(condition) catch :too_wide { continue }
     messages = [draw_fields(edit rng), draw_fields(edit rng)]
     var registers = loaded(assembler, messages)
-    ending = execute(filter.code, edit registers, edit outbox)
+    ending = execute(filter.program.code, edit registers, edit outbox)
     expect ending == if holds(condition, messages) { :finished } else { :rejected }
   }
 }
@@ -69,7 +69,7 @@ test "comparing two fields takes one instruction" {
   (known, scope) = two_slots()
   var assembler = Assembler.new(known, scope.slots)
   filter = assembler.filter(scope.slots[1].field("a").at_least(scope.slots[0].field("c")))
-  expect filter.slots == [0, 1] and filter.code == [:skip_if_at_most(2, 3, 1), :reject]
+  expect filter.slots == [0, 1] and filter.program.code == [:skip_if_at_most(2, 3, 1), :reject]
 }
 
 test "arithmetic is refused only if it could overflow a register" {
@@ -113,6 +113,6 @@ test "each of an expression's methods does what its name says" {
     var assembler = Assembler.new(known, scope.slots), outbox = Outbox {}
     filter = assembler.filter(condition)
     var registers = loaded(assembler, [[a, 0, 0], [0, 0, 0]])
-    expect (execute(filter.code, edit registers, edit outbox) == :finished) == expected
+    expect (execute(filter.program.code, edit registers, edit outbox) == :finished) == expected
   }
 }

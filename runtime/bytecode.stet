@@ -48,11 +48,15 @@ pub fn Outbox.clear(edit self) {
 }
 
 pub fn execute(code: [Instruction], edit registers: [i128], edit outbox: Outbox) -> Ending {
+  spec start = State { at: 0, registers: old registers }
+
   claim terminates
+  claim (result == :finished) == finishes(code, start)
 
   var next = 0
   while next < code.size {
     decreases code.size - next
+    invariant finishes(code, State { at: next, registers }) == finishes(code, start)
 
     instruction = code[next]
     next += 1
@@ -80,4 +84,53 @@ pub fn execute(code: [Instruction], edit registers: [i128], edit outbox: Outbox)
 
 fn Outbox.close(edit self, destination: Destination) {
   @outputs.push(Output { destination, end: @values.size })
+}
+
+// What code means, for claims to use. This leaves out what a routine puts in its outbox.
+
+// The position of the next instruction, and registers that can't overflow.
+pub spec data State { at: Int, registers: List<Int> }
+
+// Whether it gets to the end, with no instruction stopping it.
+pub spec fn finishes(code: [Instruction], state: State) -> Bool {
+  decreases code.size - state.at
+
+  instruction = code.get(state.at) else return true
+  not state.is_stopped_by(instruction) and finishes(code, state.after(instruction))
+}
+
+pub spec fn State.read(self, register: Int) -> Int { @registers.get(register) else 0 }
+
+spec fn State.is_stopped_by(self, instruction: Instruction) -> Bool {
+  match instruction {
+    :reject => true
+    :push(from) => not Int.min_value() <= @read(from) <= Int.max_value()
+    else => false
+  }
+}
+
+pub spec fn State.after(self, instruction: Instruction) -> State {
+  match instruction {
+    :add(to, a, b) => @writing(to, @read(a) + @read(b))
+    :subtract(to, a, b) => @writing(to, @read(a) - @read(b))
+    :multiply(to, a, b) => @writing(to, @read(a) * @read(b))
+    :minimum(to, a, b) => @writing(to, min(@read(a), @read(b)))
+    :maximum(to, a, b) => @writing(to, max(@read(a), @read(b)))
+    :bit_and(to, a, b) => @writing(to, @read(a) & @read(b))
+    :skip(distance) => @skipping(true, distance)
+    :skip_if_equal(a, b, distance) => @skipping(@read(a) == @read(b), distance)
+    :skip_if_different(a, b, distance) => @skipping(@read(a) != @read(b), distance)
+    :skip_if_less(a, b, distance) => @skipping(@read(a) < @read(b), distance)
+    :skip_if_at_most(a, b, distance) => @skipping(@read(a) <= @read(b), distance)
+    :reject | :push(_) | :act(_) | :send(_) => @skipping(false, 0)
+  }
+}
+
+spec fn State.writing(self, register: Register, value: Int) -> State {
+  if register >= @registers.size { return @skipping(false, 0) }
+  State { at: @at + 1, registers: @registers.with_item_at(register, value) }
+}
+
+spec fn State.skipping(self, is_taken: Bool, distance: Distance) -> State {
+  State { ..self, at: if is_taken { @at + 1 + distance } else { @at + 1 } }
 }

@@ -2,10 +2,9 @@
 // conditions it tries, and which earlier step to go back to if it finds nothing.
 
 import ./buckets { Key, key_width }
-import ./bytecode { Instruction, Register }
-import ./programs { Program, field_in }
+import ./programs { Program, Term }
 import ./queues { Queue }
-import ./rulebook { CompiledRule, Term }
+import ./rulebook { CompiledRule }
 import ./shapes { Field }
 import ./sieves { Sieve, Source, add_test, zero }
 
@@ -24,7 +23,7 @@ pub inline fn Lookup.key(self, known: fn(Source) -> Int) -> Key {
 // The parts of a step that most steps don't have.
 pub data Extras {
   sieves: List<Sieve>,
-  filter: Program,
+  filters: List<Program>,
   // Earlier slots on the same channel, whose messages this one can't have.
   rivals: List<Size>,
   // Later steps on the same channel whose conditions read only steps before this one. They and this
@@ -60,7 +59,7 @@ pub inline fn known_from(fields: [Int], source: Source) -> Int {
 }
 
 // A field of the slot that's being filled, and a term that's known by then, which it has to equal.
-pub data Binding { register: Register, source: Term }
+pub data Binding { offset: Size, source: Term }
 
 // A plan from every slot takes space that's quadratic in the slots, so a larger rule doesn't keep
 // them.
@@ -115,14 +114,14 @@ fn draft_step(
   keyed = choose_key(bindings, slot)
   var lookup = Lookup { channel: layout.channel.number }
   for part, binding in keyed {
-    lookup.sources[part] = source_of(field_in(binding.source.register, rule.slots), firsts)
-    lookup.constants[part] = Int(rule.registers[binding.source.register])
+    lookup.sources[part] = source_of(binding.source.field, firsts)
+    lookup.constants[part] = binding.source.constant
   }
 
   // The first step can be handed a message that didn't come from its own index.
   unkeyed = bindings.filter(binding => at == 0 or not keyed.has(binding))
   var sieves = List<Sieve>()
-  code = add_conditions(edit sieves, rule, order[..at + 1], unkeyed, firsts)
+  filters = add_conditions(edit sieves, rule, order[..at + 1], unkeyed, firsts)
   sieve = if sieves.is_empty() { none } else { some(sieves.remove(0)) }
 
   var rivals = List<Size>(), peers = List<Size>()
@@ -133,12 +132,11 @@ fn draft_step(
   }
 
   var extras: Box<Extras>? = none
-  if sieves.size + code.size + rivals.size + peers.size > 0 {
-    filter = Program.new(code, rule.slots, rule.registers)
-    extras = Box.of(Extras { sieves, filter, rivals, peers })
+  if sieves.size + filters.size + rivals.size + peers.size > 0 {
+    extras = Box.of(Extras { sieves, filters, rivals, peers })
   }
 
-  key_fields: List<Size> = keyed.map(part => Int(part.register - layout.first))
+  key_fields: List<Size> = keyed.map(part => part.offset)
   Step { slot, first: firsts[slot], lookup, key_fields, sieve, extras }
 }
 
@@ -150,15 +148,15 @@ fn add_conditions(
   filled: [Size],
   bindings: [Binding],
   firsts: [Source],
-) -> List<Instruction> {
+) -> List<Program> {
   slot = filled[filled.size - 1]
-  var code: List<Instruction> = if filled.size == 1 { constant_checks(rule) } else { [] }
+  var programs = List<Program>()
+  if filled.size == 1 and is_impossible(rule) { programs.push(Program.new([:reject], [], [])) }
   for binding in bindings {
-    own = field_in(binding.register, rule.slots)
-    other = field_in(binding.source.register, rule.slots)
-    constant = Int(rule.registers[binding.source.register])
+    own = Field { slot, offset: binding.offset }
+    Term { field: other, constant } = binding.source
     if other?.slot == slot or constant == Int.min_value() {
-      code.extend(equality_check(binding.register, binding.source.register))
+      programs.push(Program.equality(Term { field: own }, binding.source, rule.slots))
     } else {
       add_test(edit sieves, :ordered(other, constant, own), slot, source_of(other, firsts))
       add_test(edit sieves, :ordered(own, -constant, other), slot, source_of(other, firsts))
@@ -170,11 +168,11 @@ fn add_conditions(
     if filter.shape is some(shape) {
       add_test(edit sieves, shape, slot, source_of(shape.other_side(slot), firsts))
     } else {
-      code.extend(filter.code)
+      programs.push(filter.program)
     }
   }
 
-  code
+  programs
 }
 
 fn source_of(field: Field?, firsts: [Source]) -> Source {
@@ -190,7 +188,7 @@ fn is_due(slots_read: [Size], slot: Size, earlier: [Size]) -> Bool {
 // Returns the earlier steps that a slot's conditions read.
 fn steps_read(rule: CompiledRule, slot: Size, earlier: [Size]) -> List<Size> {
   var slots: List<Size> =
-    bindings_of(rule, slot, earlier).filter_map(binding => binding.source.slot)
+    bindings_of(rule, slot, earlier).filter_map(binding => binding.source.slot())
   for filter in rule.filters {
     if is_due(filter.slots, slot, earlier) { slots.extend(filter.slots) }
   }
@@ -202,10 +200,12 @@ fn steps_read(rule: CompiledRule, slot: Size, earlier: [Size]) -> List<Size> {
 pub fn bindings_of(rule: CompiledRule, slot: Size, earlier: [Size]) -> List<Binding> {
   var bindings = List<Binding>()
   for group in rule.equalities {
-    own = group.filter(term => term.slot == slot)
+    own = group.filter(term => term.slot() == slot)
     source = soonest_known(group, earlier) else own.first() else continue
     for term in own {
-      if term != source { bindings.push(Binding { register: term.register, source }) }
+      if term != source and term.field is some(field) {
+        bindings.push(Binding { offset: field.offset, source })
+      }
     }
   }
 
@@ -213,9 +213,9 @@ pub fn bindings_of(rule: CompiledRule, slot: Size, earlier: [Size]) -> List<Bind
 }
 
 fn soonest_known(group: [Term], earlier: [Size]) -> Term? {
-  if group.first_where(term => term.slot is none) is some(constant) { return constant }
+  if group.first_where(term => term.slot() is none) is some(constant) { return constant }
   for slot in earlier {
-    if group.first_where(term => term.slot == slot) is some(field) { return field }
+    if group.first_where(term => term.slot() == slot) is some(field) { return field }
   }
 
   none
@@ -226,23 +226,18 @@ fn soonest_known(group: [Term], earlier: [Size]) -> Term? {
 // that rules which name them in different orders share an index.
 fn choose_key(bindings: [Binding], slot: Size) -> List<Binding> {
   usable = bindings
-    .filter(binding => binding.source.slot != slot)
-    .sorted_by(binding => binding.source.slot is none)
+    .filter(binding => binding.source.slot() != slot)
+    .sorted_by(binding => binding.source.slot() is none)
 
-  usable.first_items(key_width).sorted_by(binding => binding.register)
+  usable.first_items(key_width).sorted_by(binding => binding.offset)
 }
 
 // A rule that makes two different constants equal can never match.
-fn constant_checks(rule: CompiledRule) -> List<Instruction> {
-  if rule.equalities.any(group => group.count(term => term.slot is none) > 1) {
-    [:reject]
-  } else {
-    []
-  }
-}
-
-fn equality_check(a: Register, b: Register) -> [Instruction; 2] {
-  [:skip_if_equal(a, b, 1), :reject]
+fn is_impossible(rule: CompiledRule) -> Bool {
+  rule.equalities.any(group => {
+    group.first_where(term => term.field is none) is some(first)
+      and group.any(term => term.field is none and term != first)
+  })
 }
 
 // `needs` has the earlier steps that each step reads. A step's parent is the latest that it or any

@@ -6,7 +6,6 @@
 import ./declarations { Channel }
 import ./mailbox { Mailbox }
 import ./plans { Step, bindings_of, draft, max_planned_slots, order_from, root }
-import ./programs { field_in }
 import ./rulebook { CompiledRule, RuleId }
 
 pub type Mark = u32
@@ -110,7 +109,7 @@ fn renumbered(take step: Step, own_slot: Size) -> Step {
   step.slot = Int(step.slot != own_slot)
   if edit step.extras is some(extras) {
     extras.rivals.fill(0)
-    for edit input in extras.filter.fields { input.slot = u32(Int(input.slot != own_slot)) }
+    for edit filter in extras.filters { filter.renumber(own_slot) }
   }
 
   step
@@ -132,11 +131,11 @@ fn linked_places(rule: CompiledRule, order: [Size]) -> List<List<Size>> {
 
 fn wanted(rule: CompiledRule, own_slot: Size, slot: Size) -> List<Wanted> {
   bindings_of(rule, slot, [own_slot])
-    .filter(binding => binding.source.slot != slot)
-    .sorted_by(binding => binding.register)
+    .filter(binding => binding.source.slot() != slot)
+    .sorted_by(binding => binding.offset)
     .map(binding => Wanted {
-      field: binding.register - rule.slots[slot].first,
-      own_field: field_in(binding.source.register, rule.slots).map(field => u32(field.offset)),
-      constant: Int(rule.registers[binding.source.register]),
+      field: u32(binding.offset),
+      own_field: binding.source.field.map(field => u32(field.offset)),
+      constant: binding.source.constant,
     })
 }

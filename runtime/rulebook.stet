@@ -1,24 +1,19 @@
 // The channels, actions and rules of one program. A rule is checked and compiled as it's added.
 
 import ./assembler { Assembler, Filter, SlotLayout }
-import ./bytecode { Register }
 import ./declarations { ActionKind, BuildError, Channel, Declarations }
-import ./programs { Program }
+import ./programs { Program, Term }
 import ./rules { Condition, Expr, Rule }
 
 // Rules are numbered from 0, in the order in which they were added.
 pub type RuleId { pub readonly number: u32 }
 pub RuleId is Equal
 
-// A field of the message in some slot, or a constant, which has no slot.
-pub data Term { register: Register, slot: Size? }
-
 pub data CompiledRule {
   id: RuleId,
   name: Text,
   priority: Int,
   slots: List<SlotLayout>,
-  registers: List<i128>,
   // Groups of terms that have to be equal. No term is in two groups. They aren't bytecode yet,
   // since which of them can be looked up in an index depends on the order in which the slots are
   // filled.
@@ -75,8 +70,8 @@ fn compile(id: RuleId, rule: Rule, known: Declarations) -> CompiledRule fails Bu
   var equalities = List<List<Term>>(), filters = List<Filter>()
   for condition in conjuncts(rule.conditions) {
     if condition is :compare(:equal, left, right) and is_term(left) and is_term(right) {
-      a = term(edit assembler, left)
-      b = term(edit assembler, right)
+      a = assembler.term(left)
+      b = assembler.term(right)
       equate(edit equalities, a, b)
     } else {
       filters.push(assembler.filter(condition))
@@ -84,13 +79,12 @@ fn compile(id: RuleId, rule: Rule, known: Declarations) -> CompiledRule fails Bu
   }
 
   code = assembler.routine(rule.routine)
-  routine = Program.new(code, assembler.layouts, assembler.registers)
+  routine = Program.new(code, assembler.layouts, assembler.inputs)
   CompiledRule {
     id,
     name: rule.name,
     priority: rule.priority,
     slots: assembler.layouts,
-    registers: assembler.registers,
     equalities,
     filters,
     routine,
@@ -105,11 +99,6 @@ fn conjuncts(conditions: [Condition]) -> List<Condition> {
 }
 
 fn is_term(expr: Expr) -> Bool { expr is :constant(_) | :field(_, _) }
-
-fn term(edit assembler: Assembler, expr: Expr) -> Term fails BuildError {
-  slot = if expr is :field(owner, _) { some(owner.position) } else { none }
-  Term { register: assembler.evaluate(expr), slot }
-}
 
 fn equate(edit groups: List<List<Term>>, a: Term, b: Term) {
   first = group_of(edit groups, a)

@@ -1,3 +1,5 @@
+import ./shapes { Field }
+
 test "equalities are grouped, even through a third field or inside an all_of" {
   var book = Rulebook.new(), rule = Rule.new("three")
   things = book.channel("thing", ["a", "b"])
@@ -10,8 +12,8 @@ test "equalities are grouped, even through a third field or inside an all_of" {
   book.add(rule)
 
   compiled = book.compiled[0]
-  expect compiled.equalities.map(group => group.map(each => each.register)) == [[0, 2, 4, 6]]
-  expect compiled.registers[6] == 7
+  fields = List.filled_by(3, slot => Term { field: Field { slot, offset: 0 } })
+  expect compiled.equalities == [fields + [Term { constant: 7 }]]
   expect compiled.filters.map(filter => filter.slots) == [[0, 2]]
 }
 

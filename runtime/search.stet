@@ -76,7 +76,7 @@ fn Frame.meets_conditions(edit self, step: Step, queues: [Queue], row: Row) -> B
 fn Frame.meets_extras(edit self, step: Step, extras: Extras, queues: [Queue]) -> Bool {
   fields = queues[step.lookup.channel].fields(@rows[step.slot])
   extras.sieves.all(sieve => sieve.passes_one(@values, fields))
-    and (extras.filter.code.is_empty() or @run(extras.filter, queues) == :finished)
+    and extras.filters.all(filter => @run(filter, queues) == :finished)
 }
 
 fn Frame.is_held(self, row: Row, slots: [Size]) -> Bool { slots.any(slot => @rows[slot] == row) }
