@@ -1,10 +1,13 @@
 // Turns one rule's expressions, conditions and statements into bytecode, and checks the names,
 // handles and sizes in them on the way.
 
-import ./bytecode { Distance, Instruction, Register }
+part proofs/assembler
+
+import ./bytecode { Distance, Instruction, Register, State, finishes }
 import ./declarations { BuildError, Channel, Declarations, Signature }
 import ./programs { Program, Term }
 import ./rules { Comparison, Condition, Expr, Operator, Slot, Statement }
+import ./semantics { Messages, is_about, is_met, offset_of, reads_only, value_of }
 import ./shapes { Field, Shape, shape_of }
 
 // A slot's fields have consecutive registers, from `first` on.
@@ -17,7 +20,7 @@ pub data Filter { slots: List<Size>, program: Program, shape: Shape? }
 const int_magnitude: i128 = i128(Int.max_value()) + 1
 
 pub type Assembler {
-  known: read Declarations,
+  pub readonly known: read Declarations,
   slots: [Slot],
   pub readonly layouts: List<SlotLayout> = [],
   // What each register holds, unless that's an intermediate result.
@@ -27,7 +30,17 @@ pub type Assembler {
   constants: Map<Int, Register> = Map(),
   code: List<Instruction> = [],
 }
-  claim every method { @layouts == old @layouts }
+  claim @layouts.size == @slots.size and is_laid_out(@layouts, @slots, @known, @inputs)
+  claim every input in @inputs { is_in_slots(input?.field, @layouts) }
+  claim every value, register in @constants {
+    register < @inputs.size and @inputs[register] == Term { constant: value }
+  }
+  claim every method {
+    @slots == old @slots
+      and @layouts == old @layouts
+      and identical(@known, old @known)
+      and (old @inputs).is_prefix_of(@inputs)
+  }
 
 pub fn Assembler.new(known: Declarations, slots: [Slot]) -> Assembler fails BuildError {
   claim if succeeds {
@@ -35,30 +48,64 @@ pub fn Assembler.new(known: Declarations, slots: [Slot]) -> Assembler fails Buil
       and every at, slot in slots { result.layouts[at].channel == slot.channel }
   }
 
-  var assembler = Assembler { known, slots }
-  for at, slot in slots {
-    first = u32(assembler.inputs.size)
-    width = known.channel(slot.channel).fields.size
-    assembler.layouts.push(SlotLayout { channel: slot.channel, first, width })
-    for offset in 0..width {
-      _ = assembler.add_register(Term { field: Field { slot: at, offset } }, int_magnitude)
-    }
+  claim if succeeds {
+    identical(result.known, known) and result.has_no_code() and fit(result.layouts, known)
   }
 
-  assembler
+  var layouts = List<SlotLayout>(), inputs = List<Term?>()
+  for at, slot in slots {
+    invariant layouts.size == at and is_laid_out(layouts, slots, known, inputs)
+    invariant every input in inputs { is_in_slots(input?.field, layouts) }
+
+    width = known.channel(slot.channel).fields.size
+    layouts.push(SlotLayout { channel: slot.channel, first: u32(inputs.size), width })
+    inputs.append(List.filled_by(width, offset => some(Term { field: Field { slot: at, offset } })))
+  }
+
+  Assembler { known, slots, layouts, magnitudes: List.filled(inputs.size, int_magnitude), inputs }
 }
 
 // Returns code that ends as `rejected` unless the condition holds.
 pub fn Assembler.filter(edit self, condition: Condition) -> Filter fails BuildError {
+  proved require @has_no_code()
+  claim if succeeds { @has_no_code() and result.fits(@layouts) }
+
+  // Its bytecode and its shape both say just what the condition does.
+  claim if succeeds {
+    every messages: Messages {
+      result.holds(messages) == is_met(condition, @known, messages)
+    }
+  }
+
   passes = @jump_when(condition, true)
+  spec test = @code
   @code.push(:reject)
   @land(passes)
   shape = shape_of(condition, @known)
   program = Program.new(replace(edit @code, []), @layouts, @inputs)
+  prove every messages: Messages {
+    program.passes(messages) == is_met(condition, @known, messages)
+  } by {
+    trial = Trial {
+      code: program.code,
+      inputs: @inputs,
+      messages,
+      verdict: is_met(condition, @known, messages),
+    }
+
+    prove trial.includes(test, @inputs, 0, passes)
+    prove trial.is_right_from(0)
+    state = State { at: 0, registers: @inputs.map(input => (input else Term {}).value(messages)) }
+    prove trial.is_loaded(state)
+    program.runs_alike(state, messages)
+  }
+
   Filter { slots: slots_read(program, shape), program, shape }
 }
 
 fn slots_read(program: Program, shape: Shape?) -> List<Size> {
+  claim is_read_by(result, program, shape)
+
   var slots = List<Size>()
   if shape is some(test) {
     (a, b) = test.sides()
@@ -78,12 +125,40 @@ pub fn Assembler.routine(edit self, statements: [Statement]) -> List<Instruction
 
 // The expression has to be a field or a constant.
 pub fn Assembler.term(edit self, expr: Expr) -> Term fails BuildError {
+  proved require expr is not :apply(_, _, _)
+  claim if (old self).has_no_code() { @has_no_code() }
+  claim if succeeds {
+    is_in_slots(result.field, @layouts)
+      and every messages: Messages { result.value(messages) == value_of(expr, @known, messages) }
+  }
+
   register = @evaluate(expr)
   @inputs[register] else panic("it needs no code")
 }
 
 // Returns the register that will have this value. A field or a constant needs no code.
 pub fn Assembler.evaluate(edit self, expr: Expr) -> Register fails BuildError {
+  claim (old @code).is_prefix_of(@code)
+  claim if expr is not :apply(_, _, _) { @code == old @code }
+  claim if succeeds { result < @inputs.size and reads_only(expr, @slots) }
+  claim if succeeds and result < @inputs.size and @inputs[result] is some(term) {
+    every messages: Messages { term.value(messages) == value_of(expr, @known, messages) }
+  }
+
+  claim if succeeds {
+    every trial: Trial {
+      if trial.includes(@code, @inputs, old @code.size, []) {
+        trial.computes(
+          old @code.size,
+          @code.size,
+          old @inputs.size,
+          result,
+          value_of(expr, @known, trial.messages),
+        )
+      }
+    }
+  }
+
   match expr {
     :constant(value) => @constant(value)
     :field(slot, name) => @field(slot, name)
@@ -99,19 +174,29 @@ pub fn Assembler.evaluate(edit self, expr: Expr) -> Register fails BuildError {
 }
 
 fn Assembler.add_register(edit self, input: Term?, magnitude: i128) -> Register {
+  proved require input?.field is none
+
   @inputs.push(input)
   @magnitudes.push(magnitude)
   u32(@inputs.size - 1)
 }
 
 fn Assembler.constant(edit self, value: Int) -> Register {
+  claim @code == old @code and result < @inputs.size and @inputs[result] == Term { constant: value }
+
   if @constants.get(value) is some(known) { return known }
   register = @add_register(Term { constant: value }, i128(value).abs())
   @constants[value] = register
   register
 }
 
-fn Assembler.field(edit self, slot: Slot, name: Str) -> Register fails BuildError {
+fn Assembler.field(self, slot: Slot, name: Text) -> Register fails BuildError {
+  claim if succeeds {
+    result < @inputs.size
+      and @inputs[result]?.field
+        == Field { slot: slot.position, offset: offset_of(slot, name, @known) }
+  }
+
   if @slots.get(slot.position) != slot { fail :foreign_handle }
   channel = @known.channel(slot.channel)
   offset = channel.fields.find(name) else fail :unknown_field(channel.name, name)
@@ -153,6 +238,25 @@ fn Assembler.output(edit self, signature: Signature, values: [Expr], close: Inst
 // the positions of its jumps, which `land` gives a target.
 fn Assembler.jump_when(edit self, condition: Condition, outcome: Bool) -> List<Size>
     fails BuildError {
+  claim if succeeds { is_about(condition, @slots) }
+  claim (old @code).is_prefix_of(@code)
+  claim if succeeds {
+    every at in result { old @code.size <= at < @code.size }
+  }
+
+  claim if succeeds {
+    every trial: Trial {
+      if trial.includes(@code, @inputs, old @code.size, result) {
+        trial.branches(
+          old @code.size,
+          @code.size,
+          result,
+          is_met(condition, @known, trial.messages) == outcome,
+        )
+      }
+    }
+  }
+
   match condition {
     :compare(comparison, left, right) => {
       a = @evaluate(left)
@@ -172,8 +276,46 @@ fn Assembler.short_circuit(
   decisive: Bool,
   outcome: Bool,
 ) -> List<Size> fails BuildError {
+  claim if succeeds {
+    every part in parts { is_about(part, @slots) }
+  }
+
+  claim (old @code).is_prefix_of(@code)
+  claim if succeeds {
+    every at in result { old @code.size <= at < @code.size }
+  }
+
+  claim if succeeds {
+    every trial: Trial {
+      if trial.includes(@code, @inputs, old @code.size, result) {
+        trial.branches(
+          old @code.size,
+          @code.size,
+          result,
+          is_decided(parts, decisive, @known, trial.messages) == (outcome == decisive),
+        )
+      }
+    }
+  }
+
   var decided = List<Size>()
-  for part in parts { decided.append(@jump_when(part, decisive)) }
+  for done, part in parts {
+    invariant (old @code).is_prefix_of(@code)
+    invariant every at in decided { old @code.size <= at < @code.size }
+    invariant every trial: Trial {
+      if trial.includes(@code, @inputs, old @code.size, decided) {
+        trial.branches(
+          old @code.size,
+          @code.size,
+          decided,
+          is_decided(parts[..done], decisive, @known, trial.messages),
+        )
+      }
+    }
+
+    decided.append(@jump_when(part, decisive))
+  }
+
   if outcome == decisive { return decided }
   undecided = @jump(:skip(0))
   @land(decided)
@@ -187,6 +329,8 @@ fn Assembler.jump(edit self, instruction: Instruction) -> List<Size> {
 
 // Makes these jumps lead to the next instruction that's written.
 fn Assembler.land(edit self, jumps: [Size]) {
+  claim @inputs == old @inputs and has_landed(old @code, @code, jumps)
+
   for at in jumps {
     @code[at] = with_distance(@code[at], u32(@code.size - at - 1))
   }
@@ -232,3 +376,46 @@ fn result_magnitude(operator: Operator, a: i128, b: i128) -> i128? {
     :minimum | :maximum => max(a, b)
   }
 }
+
+// Other modules' claims are written in terms of these definitions.
+
+pub spec fn Filter.holds(self, messages: Messages) -> Bool {
+  if @shape is some(shape) { shape.holds(messages) } else { @program.passes(messages) }
+}
+
+// It reads only fields that these slots have, and knows which slots it reads.
+pub spec fn Filter.fits(self, layouts: [SlotLayout]) -> Bool {
+  is_read_by(@slots, @program, @shape)
+    and (every input in @program.fields {
+      layouts.get(input.slot) is some(layout)
+        and input.channel == layout.channel.number
+        and input.offset < layout.width
+    })
+    and if @shape is some(shape) {
+      shape.has_two_sides()
+        and is_in_slots(shape.sides().0, layouts)
+        and is_in_slots(shape.sides().1, layouts)
+    }
+}
+
+spec fn is_read_by(slots: [Size], program: Program, shape: Shape?) -> Bool {
+  test = shape else return every input in program.fields { slots.has(input.slot) }
+  every slot: Size {
+    slots.has(slot) == (test.sides().0?.slot == slot or test.sides().1?.slot == slot)
+  }
+}
+
+pub spec fn is_in_slots(field: Field?, layouts: [SlotLayout]) -> Bool {
+  if field is some(known) {
+    known.slot < layouts.size and known.offset < layouts[known.slot].width
+  }
+}
+
+// Each slot is as wide as its channel.
+pub spec fn fit(layouts: [SlotLayout], known: Declarations) -> Bool {
+  every layout in layouts {
+    known.channels.get(layout.channel.number)?.fields.size == layout.width
+  }
+}
+
+pub spec fn Assembler.has_no_code(self) -> Bool { @code.size == 0 }

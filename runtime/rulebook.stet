@@ -1,9 +1,10 @@
 // The channels, actions and rules of one program. A rule is checked and compiled as it's added.
 
-import ./assembler { Assembler, Filter, SlotLayout }
+import ./assembler { Assembler, Filter, SlotLayout, fit, is_in_slots }
 import ./declarations { ActionKind, BuildError, Channel, Declarations }
 import ./programs { Program, Term }
 import ./rules { Condition, Expr, Rule }
+import ./semantics { Messages, is_met }
 
 // Rules are numbered from 0, in the order in which they were added.
 pub type RuleId { pub readonly number: u32 }
@@ -24,7 +25,9 @@ pub data CompiledRule {
 }
 
 pub type Rulebook { known: Declarations, compiled: List<CompiledRule> }
-  claim every number, rule in @compiled { rule.id.number == number and rule.slots.size > 0 }
+  claim every number, rule in @compiled {
+    rule.id.number == number and rule.is_sound() and fit(rule.slots, @known)
+  }
 
 pub fn Rulebook.new() -> Rulebook { Rulebook { known: Declarations.new(), compiled: [] } }
 
@@ -45,7 +48,7 @@ pub fn Rulebook.add(edit self, rule: Rule) -> ignorable RuleId fails BuildError 
     result.number == old @compiled.size
       and @compiled.size == result.number + 1
       and identical(@compiled[..result.number], old @compiled)
-      and has_outline_of(@compiled[result.number], rule)
+      and is_compiled_from(@compiled[result.number], rule, @known)
   }
 
   if @compiled.any(other => other.name == rule.name) { fail :duplicate_name(rule.name) }
@@ -60,7 +63,10 @@ pub fn rules_of(book: Rulebook) -> [CompiledRule] { book.compiled }
 
 fn compile(id: RuleId, rule: Rule, known: Declarations) -> CompiledRule fails BuildError {
   claim if succeeds {
-    result.id == id and result.slots.size > 0 and has_outline_of(result, rule)
+    result.id == id
+      and result.is_sound()
+      and fit(result.slots, known)
+      and is_compiled_from(result, rule, known)
   }
 
   // It would always match, and so fire forever.
@@ -68,7 +74,16 @@ fn compile(id: RuleId, rule: Rule, known: Declarations) -> CompiledRule fails Bu
 
   var assembler = Assembler.new(known, rule.slots)
   var equalities = List<List<Term>>(), filters = List<Filter>()
-  for condition in conjuncts(rule.conditions) {
+  conditions = conjuncts(rule.conditions)
+  for done, condition in conditions {
+    invariant assembler.has_no_code() and identical(assembler.known, known)
+    invariant are_in_slots(equalities, assembler.layouts)
+    invariant every filter in filters { filter.fits(assembler.layouts) }
+    invariant every messages: Messages {
+      all_met(conditions[..done], known, messages)
+        == (are_equal(equalities, messages) and every filter in filters { filter.holds(messages) })
+    }
+
     if condition is :compare(:equal, left, right) and is_term(left) and is_term(right) {
       a = assembler.term(left)
       b = assembler.term(right)
@@ -93,14 +108,40 @@ fn compile(id: RuleId, rule: Rule, known: Declarations) -> CompiledRule fails Bu
 
 // Splits each `all_of`, so that every part is tried as soon as its own slots are filled.
 fn conjuncts(conditions: [Condition]) -> List<Condition> {
-  conditions.flat_map(condition => {
-    if condition is :all_of(parts) { conjuncts(parts) } else { [condition] }
-  })
+  claim every known: Declarations {
+    every messages: Messages {
+      all_met(result, known, messages) == all_met(conditions, known, messages)
+    }
+  }
+
+  var found = List<Condition>()
+  for done, condition in conditions {
+    invariant every known: Declarations {
+      every messages: Messages {
+        all_met(found, known, messages) == all_met(conditions[..done], known, messages)
+      }
+    }
+
+    if condition is :all_of(parts) { found.append(conjuncts(parts)) } else { found.push(condition) }
+  }
+
+  found
 }
 
 fn is_term(expr: Expr) -> Bool { expr is :constant(_) | :field(_, _) }
 
 fn equate(edit groups: List<List<Term>>, a: Term, b: Term) {
+  claim every messages: Messages {
+    are_equal(groups, messages)
+      == (are_equal(old groups, messages) and a.value(messages) == b.value(messages))
+  }
+
+  claim every group in groups {
+    every term in group {
+      term == a or term == b or any earlier in old groups { earlier.has(term) }
+    }
+  }
+
   first = group_of(edit groups, a)
   second = group_of(edit groups, b)
   if first == second { return }
@@ -109,14 +150,54 @@ fn equate(edit groups: List<List<Term>>, a: Term, b: Term) {
 }
 
 fn group_of(edit groups: List<List<Term>>, member: Term) -> Size {
+  claim result < groups.size and groups[result].has(member)
+  claim groups == old groups or groups == old groups + [[member]]
+  claim every messages: Messages {
+    are_equal(groups, messages) == are_equal(old groups, messages)
+  }
+
   if groups.find_where(group => group.has(member)) is some(known) { return known }
   groups.push([member])
   groups.size - 1
 }
 
-// A compiled rule has its author's priority, and waits on the same channels in the same order.
-spec fn has_outline_of(compiled: CompiledRule, rule: Rule) -> Bool {
+// The claims above are written in terms of these definitions.
+
+// Whether these messages suit each other.
+pub spec fn CompiledRule.accepts(self, messages: Messages) -> Bool {
+  are_equal(@equalities, messages) and every filter in @filters { filter.holds(messages) }
+}
+
+pub spec fn are_equal(groups: [List<Term>], messages: Messages) -> Bool {
+  every group in groups {
+    every term in group { term.value(messages) == group[0].value(messages) }
+  }
+}
+
+// It has a slot, and reads only fields that its slots have.
+pub spec fn CompiledRule.is_sound(self) -> Bool {
+  @slots.size > 0
+    and are_in_slots(@equalities, @slots)
+    and every filter in @filters { filter.fits(@slots) }
+}
+
+spec fn are_in_slots(groups: [List<Term>], slots: [SlotLayout]) -> Bool {
+  every group in groups {
+    every term in group { is_in_slots(term.field, slots) }
+  }
+}
+
+spec fn all_met(conditions: [Condition], known: Declarations, messages: Messages) -> Bool {
+  every condition in conditions { is_met(condition, known, messages) }
+}
+
+// A compiled rule has its author's priority, accepts just the messages that meet all of the
+// author's conditions, and waits on the same channels in the same order.
+spec fn is_compiled_from(compiled: CompiledRule, rule: Rule, known: Declarations) -> Bool {
   compiled.priority == rule.priority
+    and (every messages: Messages {
+      compiled.accepts(messages) == all_met(rule.conditions, known, messages)
+    })
     and compiled.slots.size == rule.slots.size
     and every at, slot in rule.slots { compiled.slots[at].channel == slot.channel }
 }

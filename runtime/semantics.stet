@@ -6,7 +6,7 @@ import ./rules { Condition, Expr, Slot }
 // The fields of the message in each of a rule's slots.
 pub spec data Messages { by_slot: List<List<Int>> }
 
-pub spec fn holds(condition: Condition, known: Declarations, messages: Messages) -> Bool {
+pub spec fn is_met(condition: Condition, known: Declarations, messages: Messages) -> Bool {
   match condition {
     :compare(comparison, left, right) => {
       a = value_of(left, known, messages)
@@ -17,9 +17,9 @@ pub spec fn holds(condition: Condition, known: Declarations, messages: Messages)
         :at_most => a <= b
       }
     }
-    :all_of(parts) => every part in parts { holds(part, known, messages) }
-    :any_of(parts) => any part in parts { holds(part, known, messages) }
-    :opposite(inner) => not holds(inner, known, messages)
+    :all_of(parts) => every part in parts { is_met(part, known, messages) }
+    :any_of(parts) => any part in parts { is_met(part, known, messages) }
+    :opposite(inner) => not is_met(inner, known, messages)
   }
 }
 
@@ -39,6 +39,23 @@ pub spec fn value_of(expr: Expr, known: Declarations, messages: Messages) -> Int
         :bit_and => a & b
       }
     }
+  }
+}
+
+// Whether it reads only these slots, and none that come from another rule.
+pub spec fn is_about(condition: Condition, slots: [Slot]) -> Bool {
+  match condition {
+    :compare(_, left, right) => reads_only(left, slots) and reads_only(right, slots)
+    :all_of(parts) | :any_of(parts) => every part in parts { is_about(part, slots) }
+    :opposite(inner) => is_about(inner, slots)
+  }
+}
+
+pub spec fn reads_only(expr: Expr, slots: [Slot]) -> Bool {
+  match expr {
+    :constant(_) => true
+    :field(slot, _) => slots.get(slot.position) == slot
+    :apply(_, left, right) => reads_only(left, slots) and reads_only(right, slots)
   }
 }
 

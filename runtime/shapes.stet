@@ -1,7 +1,7 @@
 // Recognizes the conditions that a search can test without running their bytecode.
 
 import ./declarations { Declarations }
-import ./semantics { Messages, holds, offset_of, value_of }
+import ./semantics { Messages, is_about, is_met, offset_of, reads_only, value_of }
 import ./rules { Condition, Expr, Slot }
 
 // A field of the message in some slot, by their positions.
@@ -19,7 +19,11 @@ pub type Shape =
 pub fn shape_of(condition: Condition, known: Declarations) -> Shape? {
   claim if result is some(shape) {
     shape.has_two_sides()
-      and every messages: Messages { shape.holds(messages) == holds(condition, known, messages) }
+      and every messages: Messages { shape.holds(messages) == is_met(condition, known, messages) }
+  }
+
+  claim every slots: List<Slot> {
+    if result is some(shape) and is_about(condition, slots) { shape.is_within(slots, known) }
   }
 
   match condition {
@@ -64,6 +68,10 @@ fn shifted(expr: Expr, known: Declarations) -> (Field?, i128)? {
     }
   }
 
+  claim every slots: List<Slot> {
+    if result is some((field, _)) and reads_only(expr, slots) { is_declared(field, slots, known) }
+  }
+
   match expr {
     :constant(value) => (none, i128(value))
     :field(slot, name) => (some(locate(slot, name, known)), i128(0))
@@ -83,6 +91,10 @@ fn bit_test(masked: Expr, wanted: Expr, known: Declarations) -> Shape? {
       shape.holds(messages)
         == (value_of(masked, known, messages) == value_of(wanted, known, messages))
     }
+  }
+
+  claim every slots: List<Slot> {
+    if result is some(shape) and reads_only(masked, slots) { shape.is_within(slots, known) }
   }
 
   :apply(:bit_and, left, right) = masked else return none
@@ -111,6 +123,10 @@ fn mask_of(expr: Expr, known: Declarations) -> Mask? {
     every messages: Messages { mask.bits(messages) == value_of(expr, known, messages) }
   }
 
+  claim every slots: List<Slot> {
+    if reads_only(expr, slots) { is_declared(result?.field, slots, known) }
+  }
+
   match expr {
     :constant(value) => Mask { field: none, flip: value }
     :field(slot, name) => Mask { field: locate(slot, name, known), flip: 0 }
@@ -137,6 +153,17 @@ pub spec fn Shape.holds(self, messages: Messages) -> Bool {
 
 // Whether it compares a message with another, or with a constant.
 pub spec fn Shape.has_two_sides(self) -> Bool { @sides().0?.slot != @sides().1?.slot }
+
+pub spec fn Shape.is_within(self, slots: [Slot], known: Declarations) -> Bool {
+  is_declared(@sides().0, slots, known) and is_declared(@sides().1, slots, known)
+}
+
+spec fn is_declared(side: Field?, slots: [Slot], known: Declarations) -> Bool {
+  field = side else return true
+  slots.get(field.slot) is some(slot)
+    and known.channels.get(slot.channel.number) is some(channel)
+    and field.offset < channel.fields.size
+}
 
 pub spec fn Mask.bits(self, messages: Messages) -> Int { value_in(@field, messages) ^ @flip }
 
