@@ -105,6 +105,11 @@ pub fn Assembler.filter(edit self, condition: Condition) -> Filter fails BuildEr
 
 fn slots_read(program: Program, shape: Shape?) -> List<Size> {
   claim is_read_by(result, program, shape)
+  claim if shape is none {
+    every slot in result {
+      any input in program.fields { input.slot == slot }
+    }
+  }
 
   var slots = List<Size>()
   if shape is some(test) {
@@ -386,6 +391,7 @@ pub spec fn Filter.holds(self, messages: Messages) -> Bool {
 // It reads only fields that these slots have, and knows which slots it reads.
 pub spec fn Filter.fits(self, layouts: [SlotLayout]) -> Bool {
   is_read_by(@slots, @program, @shape)
+    and (every slot in @slots { slot < layouts.size })
     and (every input in @program.fields {
       layouts.get(input.slot) is some(layout)
         and input.channel == layout.channel.number

@@ -7,6 +7,8 @@ import ./queues { Queue }
 import ./rulebook { CompiledRule }
 import ./shapes { Field }
 import ./sieves { Sieve, Source, add_test, zero }
+import ./stages { Binding, bindings_of, is_due, is_impossible, steps_read }
+import ./trees { parents_of }
 
 // Picks a bucket. Each part of the key comes from a source or a constant, and the other is zero.
 pub data Lookup {
@@ -58,9 +60,6 @@ pub inline fn known_from(fields: [Int], source: Source) -> Int {
   if source < root { 0 } else { fields[source - root] }
 }
 
-// A field of the slot that's being filled, and a term that's known by then, which it has to equal.
-pub data Binding { offset: Size, source: Term }
-
 // A plan from every slot takes space that's quadratic in the slots, so a larger rule doesn't keep
 // them.
 pub const max_planned_slots = 6
@@ -79,9 +78,10 @@ pub fn draft(rule: CompiledRule, order: [Size]) -> List<Step> {
     next += u32(rule.slots[slot].width)
   }
 
-  needs = List.filled_by(order.size, at => steps_read(rule, order[at], order[..at]))
+  needs = List.filled_by(order.size, at => steps_read(rule, order, at))
   var steps = List.filled_by(order.size, at => draft_step(rule, order, at, firsts, needs))
-  arrange_as_tree(edit steps, needs)
+  parents = parents_of(steps.map(step => step.lookup.channel), needs)
+  for at in 1..steps.size { steps[parents[at]].children.push(at) }
   steps
 }
 
@@ -110,7 +110,7 @@ fn draft_step(
 ) -> Step {
   slot = order[at]
   layout = rule.slots[slot]
-  bindings = bindings_of(rule, slot, order[..at])
+  bindings = bindings_of(rule, order, at)
   keyed = choose_key(bindings, slot)
   var lookup = Lookup { channel: layout.channel.number }
   for part, binding in keyed {
@@ -121,7 +121,7 @@ fn draft_step(
   // The first step can be handed a message that didn't come from its own index.
   unkeyed = bindings.filter(binding => at == 0 or not keyed.has(binding))
   var sieves = List<Sieve>()
-  filters = add_conditions(edit sieves, rule, order[..at + 1], unkeyed, firsts)
+  filters = add_conditions(edit sieves, rule, order, at, unkeyed, firsts)
   sieve = if sieves.is_empty() { none } else { some(sieves.remove(0)) }
 
   var rivals = List<Size>(), peers = List<Size>()
@@ -140,18 +140,19 @@ fn draft_step(
   Step { slot, first: firsts[slot], lookup, key_fields, sieve, extras }
 }
 
-// Puts the conditions of the last slot in `filled` into sieves, and returns the bytecode of those
+// Puts the conditions that are due at a step into sieves, and returns the bytecode of those
 // that no sieve can test.
 fn add_conditions(
   edit sieves: List<Sieve>,
   rule: CompiledRule,
-  filled: [Size],
+  order: [Size],
+  at: Size,
   bindings: [Binding],
   firsts: [Source],
 ) -> List<Program> {
-  slot = filled[filled.size - 1]
+  slot = order[at]
   var programs = List<Program>()
-  if filled.size == 1 and is_impossible(rule) { programs.push(Program.new([:reject], [], [])) }
+  if at == 0 and is_impossible(rule, order) { programs.push(Program.new([:reject], [], [])) }
   for binding in bindings {
     own = Field { slot, offset: binding.offset }
     Term { field: other, constant } = binding.source
@@ -164,7 +165,7 @@ fn add_conditions(
   }
 
   for filter in rule.filters {
-    if not is_due(filter.slots, slot, filled[..filled.size - 1]) { continue }
+    if not is_due(filter, order, at) { continue }
     if filter.shape is some(shape) {
       add_test(edit sieves, shape, slot, source_of(shape.other_side(slot), firsts))
     } else {
@@ -179,48 +180,6 @@ fn source_of(field: Field?, firsts: [Source]) -> Source {
   if field is some(known) { firsts[known.slot] + u32(known.offset) } else { zero }
 }
 
-// Whether a condition that reads these slots can first be tried when `slot` is filled.
-fn is_due(slots_read: [Size], slot: Size, earlier: [Size]) -> Bool {
-  (earlier.is_empty() or slots_read.has(slot))
-    and slots_read.all(other => other == slot or earlier.has(other))
-}
-
-// Returns the earlier steps that a slot's conditions read.
-fn steps_read(rule: CompiledRule, slot: Size, earlier: [Size]) -> List<Size> {
-  var slots: List<Size> =
-    bindings_of(rule, slot, earlier).filter_map(binding => binding.source.slot())
-  for filter in rule.filters {
-    if is_due(filter.slots, slot, earlier) { slots.extend(filter.slots) }
-  }
-
-  slots.filter_map(other => earlier.find(other))
-}
-
-// Each field in a group of equal terms is bound to the member that's known soonest.
-pub fn bindings_of(rule: CompiledRule, slot: Size, earlier: [Size]) -> List<Binding> {
-  var bindings = List<Binding>()
-  for group in rule.equalities {
-    own = group.filter(term => term.slot() == slot)
-    source = soonest_known(group, earlier) else own.first() else continue
-    for term in own {
-      if term != source and term.field is some(field) {
-        bindings.push(Binding { offset: field.offset, source })
-      }
-    }
-  }
-
-  bindings
-}
-
-fn soonest_known(group: [Term], earlier: [Size]) -> Term? {
-  if group.first_where(term => term.slot() is none) is some(constant) { return constant }
-  for slot in earlier {
-    if group.first_where(term => term.slot() == slot) is some(field) { return field }
-  }
-
-  none
-}
-
 // If there are more bindings than a key can hold, constants are the first to be left out, since a
 // flag such as "checked" tells few messages apart. The rest go in the order of their fields, so
 // that rules which name them in different orders share an index.
@@ -230,31 +189,4 @@ fn choose_key(bindings: [Binding], slot: Size) -> List<Binding> {
     .sorted_by(binding => binding.source.slot() is none)
 
   usable.first_items(key_width).sorted_by(binding => binding.offset)
-}
-
-// A rule that makes two different constants equal can never match.
-fn is_impossible(rule: CompiledRule) -> Bool {
-  rule.equalities.any(group => {
-    group.first_where(term => term.field is none) is some(first)
-      and group.any(term => term.field is none and term != first)
-  })
-}
-
-// `needs` has the earlier steps that each step reads. A step's parent is the latest that it or any
-// of its descendants reads, which makes this the elimination tree of the rule's conditions.
-fn arrange_as_tree(edit steps: [Step], take needs: List<List<Size>>) {
-  for at in reverse 1..steps.size {
-    // A step reads its latest rival, which in turn reads the one before.
-    channel = steps[at].lookup.channel
-    if steps[..at].find_last_where(step => step.lookup.channel == channel) is some(rival) {
-      needs[at].push(rival)
-    }
-
-    parent = needs[at].max() else 0
-    for other in copy needs[at] {
-      if other != parent { needs[parent].push_unique(other) }
-    }
-
-    steps[parent].children.insert(0, at)
-  }
 }

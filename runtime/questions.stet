@@ -5,8 +5,9 @@
 
 import ./declarations { Channel }
 import ./mailbox { Mailbox }
-import ./plans { Step, bindings_of, draft, max_planned_slots, order_from, root }
+import ./plans { Step, draft, max_planned_slots, order_from, root }
 import ./rulebook { CompiledRule, RuleId }
+import ./stages { bindings_of }
 
 pub type Mark = u32
 
@@ -130,7 +131,7 @@ fn linked_places(rule: CompiledRule, order: [Size]) -> List<List<Size>> {
 }
 
 fn wanted(rule: CompiledRule, own_slot: Size, slot: Size) -> List<Wanted> {
-  bindings_of(rule, slot, [own_slot])
+  bindings_of(rule, [own_slot, slot], 1)
     .filter(binding => binding.source.slot() != slot)
     .sorted_by(binding => binding.offset)
     .map(binding => Wanted {

@@ -10,24 +10,25 @@ import ./semantics { Messages, is_met }
 pub type RuleId { pub readonly number: u32 }
 pub RuleId is Equal
 
-pub data CompiledRule {
-  id: RuleId,
-  name: Text,
-  priority: Int,
-  slots: List<SlotLayout>,
+pub type CompiledRule {
+  pub readonly id: RuleId,
+  pub readonly name: Text,
+  pub readonly priority: Int,
+  pub readonly slots: List<SlotLayout>,
   // Groups of terms that have to be equal. No term is in two groups. They aren't bytecode yet,
   // since which of them can be looked up in an index depends on the order in which the slots are
   // filled.
-  equalities: List<List<Term>>,
+  pub readonly equalities: List<List<Term>>,
   // All the other conditions.
-  filters: List<Filter>,
-  routine: Program,
+  pub readonly filters: List<Filter>,
+  pub readonly routine: Program,
 }
+  // It has a slot, and reads only fields that its slots have.
+  claim @slots.size > 0 and are_in_slots(@equalities, @slots)
+  claim every filter in @filters { filter.fits(@slots) }
 
 pub type Rulebook { known: Declarations, compiled: List<CompiledRule> }
-  claim every number, rule in @compiled {
-    rule.id.number == number and rule.is_sound() and fit(rule.slots, @known)
-  }
+  claim every number, rule in @compiled { rule.id.number == number and fit(rule.slots, @known) }
 
 pub fn Rulebook.new() -> Rulebook { Rulebook { known: Declarations.new(), compiled: [] } }
 
@@ -63,10 +64,7 @@ pub fn rules_of(book: Rulebook) -> [CompiledRule] { book.compiled }
 
 fn compile(id: RuleId, rule: Rule, known: Declarations) -> CompiledRule fails BuildError {
   claim if succeeds {
-    result.id == id
-      and result.is_sound()
-      and fit(result.slots, known)
-      and is_compiled_from(result, rule, known)
+    result.id == id and fit(result.slots, known) and is_compiled_from(result, rule, known)
   }
 
   // It would always match, and so fire forever.
@@ -172,13 +170,6 @@ pub spec fn are_equal(groups: [List<Term>], messages: Messages) -> Bool {
   every group in groups {
     every term in group { term.value(messages) == group[0].value(messages) }
   }
-}
-
-// It has a slot, and reads only fields that its slots have.
-pub spec fn CompiledRule.is_sound(self) -> Bool {
-  @slots.size > 0
-    and are_in_slots(@equalities, @slots)
-    and every filter in @filters { filter.fits(@slots) }
 }
 
 spec fn are_in_slots(groups: [List<Term>], slots: [SlotLayout]) -> Bool {

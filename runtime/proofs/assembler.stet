@@ -153,3 +153,12 @@ proof fn Trial.computes_both(
     runs_add_up(@code, state, middle, end)
   }
 }
+
+pub proof fn Filter.reads_just_its_slots(self, layouts: [SlotLayout], a: Messages, b: Messages) {
+  require @fits(layouts), every slot in @slots { a.fields(slot) == b.fields(slot) }
+  claim @holds(a) == @holds(b)
+
+  prove every state: State {
+    @shape is not none or @program.is_loaded(state, a) == @program.is_loaded(state, b)
+  }
+}
