@@ -392,16 +392,20 @@ pub spec fn Filter.holds(self, messages: Messages) -> Bool {
 pub spec fn Filter.fits(self, layouts: [SlotLayout]) -> Bool {
   is_read_by(@slots, @program, @shape)
     and (every slot in @slots { slot < layouts.size })
-    and (every input in @program.fields {
-      layouts.get(input.slot) is some(layout)
-        and input.channel == layout.channel.number
-        and input.offset < layout.width
-    })
+    and fits_slots(@program, layouts)
     and if @shape is some(shape) {
       shape.has_two_sides()
         and is_in_slots(shape.sides().0, layouts)
         and is_in_slots(shape.sides().1, layouts)
     }
+}
+
+pub spec fn fits_slots(program: Program, layouts: [SlotLayout]) -> Bool {
+  every input in program.fields {
+    layouts.get(input.slot) is some(layout)
+      and input.channel == layout.channel.number
+      and input.offset < layout.width
+  }
 }
 
 spec fn is_read_by(slots: [Size], program: Program, shape: Shape?) -> Bool {

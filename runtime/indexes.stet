@@ -2,6 +2,7 @@
 
 import ./buckets { Buckets, Key, Row, key_width, no_key }
 import ./queues { Serial, vacant }
+import ./semantics { item_at }
 
 // At either end of a bucket, a row links to itself.
 pub data Link { older: Row, newer: Row }
@@ -131,7 +132,7 @@ pub spec fn is_key_of(key: Key, fields: [Size], values: [Int]) -> Bool {
 }
 
 spec fn is_key_part(part: Int, field: Size?, values: [Int]) -> Bool {
-  if field is some(offset) { values.get(offset) == part } else { part == 0 }
+  if field is some(offset) { item_at(values, offset) == part } else { part == 0 }
 }
 
 spec fn Index.lists(self, key: Key, row: Int) -> Bool {

@@ -1,13 +1,21 @@
 // Works out how to fill a rule's slots in a given order: which index each step looks in, which
 // conditions it tries, and which earlier step to go back to if it finds nothing.
 
+part proofs/plans
+
+import ./assembler { Filter, fits_slots, is_in_slots }
 import ./buckets { Key, key_width }
+import ./indexes { is_key_of }
 import ./programs { Program, Term }
 import ./queues { Queue }
 import ./rulebook { CompiledRule }
-import ./shapes { Field }
-import ./sieves { Sieve, Source, add_test, zero }
-import ./stages { Binding, bindings_of, is_due, is_impossible, steps_read }
+import ./semantics { item_at }
+import ./shapes { Field, Shape }
+import ./sieves { Scene, Sieve, Source, add_test, read_within, zero }
+import ./stages {
+  Binding, anchor, bindings_of, binds_all, depends, has_two_constants, is_binding, is_due,
+  is_impossible, passes_stage, position, steps_read,
+}
 import ./trees { parents_of }
 
 // Picks a bucket. Each part of the key comes from a source or a constant, and the other is zero.
@@ -72,6 +80,8 @@ pub fn order_from(slot: Size, slot_count: Size) -> List<Size> {
 // `order` has the positions of some or all of the rule's slots. A condition that reads any other
 // slot is left out. The steps can't be used until they've been given their indexes.
 pub fn draft(rule: CompiledRule, order: [Size]) -> List<Step> {
+  require is_order(order, rule.slots.size)
+
   var firsts = List.filled(rule.slots.size, zero), next = root
   for slot in order {
     firsts[slot] = next
@@ -83,6 +93,10 @@ pub fn draft(rule: CompiledRule, order: [Size]) -> List<Step> {
   parents = parents_of(steps.map(step => step.lookup.channel), needs)
   for at in 1..steps.size { steps[parents[at]].children.push(at) }
   steps
+}
+
+fn is_order(order: [Size], slot_count: Size) -> Bool {
+  every at, slot in order { slot < slot_count and position(slot, order) == at }
 }
 
 // Drafts a plan, and adds the indexes that it needs to the queues.
@@ -108,75 +122,172 @@ fn draft_step(
   firsts: [Source],
   needs: [List<Size>],
 ) -> Step {
+  spec stage = Stage { rule, order, at, firsts }
+
+  proved require stage.is_valid()
+  claim result.slot == order[at] and result.first == firsts[result.slot]
+  claim result.lookup.channel == rule.slots[result.slot].channel.number
+  claim result.memo is none and result.children.size == 0
+  claim stage.is_decided_by(result.tests())
+  claim are_rivals(result.rivals(), rule, order, at)
+    and are_peers(result.peers(), rule, order, at, needs)
+
   slot = order[at]
-  layout = rule.slots[slot]
   bindings = bindings_of(rule, order, at)
   keyed = choose_key(bindings, slot)
-  var lookup = Lookup { channel: layout.channel.number }
-  for part, binding in keyed {
-    lookup.sources[part] = source_of(binding.source.field, firsts)
-    lookup.constants[part] = binding.source.constant
-  }
+  lookup = lookup_for(keyed, rule.slots[slot].channel.number, firsts)
+  key_fields: List<Size> = keyed.map(part => part.offset)
 
   // The first step can be handed a message that didn't come from its own index.
   unkeyed = bindings.filter(binding => at == 0 or not keyed.has(binding))
-  var sieves = List<Sieve>()
-  filters = add_conditions(edit sieves, rule, order, at, unkeyed, firsts)
-  sieve = if sieves.is_empty() { none } else { some(sieves.remove(0)) }
-
-  var rivals = List<Size>(), peers = List<Size>()
-  for other, other_slot in order {
-    if rule.slots[other_slot].channel != layout.channel { continue }
-    if other < at { rivals.push(other_slot) }
-    if other > at and needs[other].all(need => need < at) { peers.push(other) }
+  var sieves = List<Sieve>(), filters = List<Program>()
+  if at == 0 and is_impossible(rule, order) {
+    filters.push(Program.equality(Term { constant: 0 }, Term { constant: 1 }, rule.slots))
   }
 
+  prove every binding in bindings { stage.can_test(binding) }
+  add_bindings(edit sieves, edit filters, unkeyed, rule, order, at, firsts)
+  add_filters(edit sieves, edit filters, rule, order, at, firsts)
+  spec tests = Tests { lookup, key_fields, sieves, filters }
+  proof stage.is_decided(tests, bindings, keyed, unkeyed)
+
+  sieve = if sieves.is_empty() { none } else { some(sieves.remove(0)) }
+  (rivals, peers) = on_same_channel(rule, order, at, needs)
   var extras: Box<Extras>? = none
   if sieves.size + filters.size + rivals.size + peers.size > 0 {
     extras = Box.of(Extras { sieves, filters, rivals, peers })
   }
 
-  key_fields: List<Size> = keyed.map(part => part.offset)
-  Step { slot, first: firsts[slot], lookup, key_fields, sieve, extras }
+  step = Step { slot, first: firsts[slot], lookup, key_fields, sieve, extras }
+  prove step.tests() == tests
+  step
 }
 
-// Puts the conditions that are due at a step into sieves, and returns the bytecode of those
-// that no sieve can test.
-fn add_conditions(
-  edit sieves: List<Sieve>,
+fn lookup_for(keyed: [Binding], channel: u32, firsts: [Source]) -> Lookup {
+  require keyed.size <= key_width
+  claim result.channel == channel and result.index == 0
+  claim has_part(result, 0, keyed, firsts) and has_part(result, 1, keyed, firsts)
+
+  var lookup = Lookup { channel }
+  for part in 0..key_width {
+    binding = keyed.get(part) else break
+    lookup.sources[part] = source_of(binding.source.field, firsts)
+    lookup.constants[part] = binding.source.constant
+  }
+
+  lookup
+}
+
+// Returns a step's rivals and its peers.
+fn on_same_channel(
   rule: CompiledRule,
   order: [Size],
   at: Size,
-  bindings: [Binding],
-  firsts: [Source],
-) -> List<Program> {
-  slot = order[at]
-  var programs = List<Program>()
-  if at == 0 and is_impossible(rule, order) { programs.push(Program.new([:reject], [], [])) }
-  for binding in bindings {
-    own = Field { slot, offset: binding.offset }
-    Term { field: other, constant } = binding.source
-    if other?.slot == slot or constant == Int.min_value() {
-      programs.push(Program.equality(Term { field: own }, binding.source, rule.slots))
-    } else {
-      add_test(edit sieves, :ordered(other, constant, own), slot, source_of(other, firsts))
-      add_test(edit sieves, :ordered(own, -constant, other), slot, source_of(other, firsts))
+  needs: [List<Size>],
+) -> (List<Size>, List<Size>) {
+  claim are_rivals(result.0, rule, order, at) and are_peers(result.1, rule, order, at, needs)
+
+  channel = rule.slots[order[at]].channel
+  rivals = order[..at].filter(slot => rule.slots[slot].channel == channel)
+  var peers = List<Size>()
+  for other in at + 1..order.size {
+    invariant are_peers(peers, rule, order, at, needs) and every peer in peers { peer < other }
+
+    if rule.slots[order[other]].channel == channel and needs[other].all(need => need < at) {
+      peers.push(other)
     }
   }
 
-  for filter in rule.filters {
+  (rivals, peers)
+}
+
+// These two put conditions into sieves, or into `programs` if no sieve can test them.
+fn add_bindings(
+  edit sieves: List<Sieve>,
+  edit programs: List<Program>,
+  bindings: [Binding],
+  rule: CompiledRule,
+  order: [Size],
+  at: Size,
+  firsts: [Source],
+) {
+  spec stage = Stage { rule, order, at, firsts }
+
+  proved require stage.is_valid() and stage.can_run(sieves, programs)
+  proved require every binding in bindings { stage.can_test(binding) }
+  claim stage.can_run(sieves, programs)
+  claim every scene: Scene {
+    if stage.is_set(scene) {
+      stage.passes(sieves, programs, scene)
+        == (stage.passes(old sieves, old programs, scene) and stage.keeps(bindings, scene))
+    }
+  }
+
+  slot = order[at]
+  for done, binding in bindings {
+    invariant stage.can_run(sieves, programs)
+    invariant every scene: Scene {
+      if stage.is_set(scene) {
+        stage.passes(sieves, programs, scene)
+          == (stage.passes(old sieves, old programs, scene)
+            and stage.keeps(bindings[..done], scene))
+      }
+    }
+
+    own = binding.own_term(slot)
+    Term { field: other, constant } = binding.source
+    if other?.slot == slot or constant == Int.min_value() {
+      programs.push(Program.equality(own, binding.source, rule.slots))
+    } else {
+      add_test(edit sieves, :ordered(other, constant, own.field), slot, source_of(other, firsts))
+      add_test(edit sieves, :ordered(own.field, -constant, other), slot, source_of(other, firsts))
+    }
+  }
+}
+
+fn add_filters(
+  edit sieves: List<Sieve>,
+  edit programs: List<Program>,
+  rule: CompiledRule,
+  order: [Size],
+  at: Size,
+  firsts: [Source],
+) {
+  spec stage = Stage { rule, order, at, firsts }
+
+  proved require stage.is_valid() and stage.can_run(sieves, programs)
+  claim stage.can_run(sieves, programs)
+  claim every scene: Scene {
+    if stage.is_set(scene) {
+      stage.passes(sieves, programs, scene)
+        == (stage.passes(old sieves, old programs, scene) and stage.meets(rule.filters, scene))
+    }
+  }
+
+  slot = order[at]
+  for done, filter in rule.filters {
+    invariant stage.can_run(sieves, programs)
+    invariant every scene: Scene {
+      if stage.is_set(scene) {
+        stage.passes(sieves, programs, scene)
+          == (stage.passes(old sieves, old programs, scene)
+            and stage.meets(rule.filters[..done], scene))
+      }
+    }
+
     if not is_due(filter, order, at) { continue }
     if filter.shape is some(shape) {
+      proof stage.can_sieve(done, shape)
       add_test(edit sieves, shape, slot, source_of(shape.other_side(slot), firsts))
     } else {
       programs.push(filter.program)
     }
   }
-
-  programs
 }
 
 fn source_of(field: Field?, firsts: [Source]) -> Source {
+  claim result == place_of(field, firsts)
+
   if field is some(known) { firsts[known.slot] + u32(known.offset) } else { zero }
 }
 
@@ -184,6 +295,9 @@ fn source_of(field: Field?, firsts: [Source]) -> Source {
 // flag such as "checked" tells few messages apart. The rest go in the order of their fields, so
 // that rules which name them in different orders share an index.
 fn choose_key(bindings: [Binding], slot: Size) -> List<Binding> {
+  claim result.size <= key_width
+  claim every binding in result { bindings.has(binding) and binding.source.slot() != slot }
+
   usable = bindings
     .filter(binding => binding.source.slot() != slot)
     .sorted_by(binding => binding.source.slot() is none)

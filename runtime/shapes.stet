@@ -154,6 +154,10 @@ pub spec fn Shape.holds(self, messages: Messages) -> Bool {
 // Whether it compares a message with another, or with a constant.
 pub spec fn Shape.has_two_sides(self) -> Bool { @sides().0?.slot != @sides().1?.slot }
 
+pub spec fn Shape.own_side(self, slot: Size) -> Field? {
+  if @sides().0?.slot == slot { @sides().0 } else { @sides().1 }
+}
+
 pub spec fn Shape.is_within(self, slots: [Slot], known: Declarations) -> Bool {
   is_declared(@sides().0, slots, known) and is_declared(@sides().1, slots, known)
 }

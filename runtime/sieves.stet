@@ -86,6 +86,16 @@ pub inline fn Sieve.passes_fixed(self, field: fn(u32) -> Int) -> Bool {
 pub fn add_test(edit sieves: List<Sieve>, shape: Shape, slot: Size, source: Source) {
   spec is_own = shape.sides().0?.slot == slot or shape.sides().1?.slot == slot
 
+  claim every width: Size {
+    if is_own
+        and shape.has_two_sides()
+        and shape.own_side(slot) is some(own)
+        and own.offset < width
+        and read_within(old sieves, width) {
+      read_within(sieves, width)
+    }
+  }
+
   // The sieves then pass just the messages that they did before and that meet the condition.
   claim every scene: Scene {
     if is_own
@@ -142,6 +152,17 @@ pub spec fn Sieve.lets_through(self, values: [Int], fields: [Int]) -> Bool {
     and item_at(fields, @fixed_floor.field) >= @fixed_floor.constant
     and item_at(fields, @fixed_ceiling.field) <= @fixed_ceiling.constant
     and (shared != 0) == @overlaps
+}
+
+// Whether they read only the first `width` fields of a message.
+pub spec fn read_within(sieves: [Sieve], width: Int) -> Bool {
+  every sieve in sieves { sieve.reads_within(width) }
+}
+
+pub spec fn Sieve.reads_within(self, width: Int) -> Bool {
+  max(@floor.field, @ceiling.field) < width
+    and max(@fixed_floor.field, @fixed_ceiling.field) < width
+    and @bits.field < width
 }
 
 // Some messages, and the values that a search knows while it tries them.

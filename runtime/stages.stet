@@ -102,9 +102,7 @@ pub fn steps_read(rule: CompiledRule, order: [Size], at: Size) -> List<Size> {
 
 // A rule that makes two different constants equal can never match.
 pub fn is_impossible(rule: CompiledRule, order: [Size]) -> Bool {
-  claim result == any group in rule.equalities {
-    any term in group { term.field is none and term != anchor(group, order) }
-  }
+  claim result == has_two_constants(rule, order)
 
   for group in rule.equalities {
     source = soonest_known(group, order)
@@ -154,6 +152,12 @@ pub spec fn anchor(group: [Term], order: [Size]) -> Term {
   last = group.last() else return Term {}
   best = anchor(group[..group.size - 1], order)
   if group.size == 1 or known_at(last, order) < known_at(best, order) { last } else { best }
+}
+
+pub spec fn has_two_constants(rule: CompiledRule, order: [Size]) -> Bool {
+  any group in rule.equalities {
+    any term in group { term.field is none and term != anchor(group, order) }
+  }
 }
 
 pub spec fn is_binding(binding: Binding, rule: CompiledRule, order: [Size], at: Size) -> Bool {
