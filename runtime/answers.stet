@@ -1,7 +1,7 @@
 // Answers a channel's questions, each for all of its messages at once.
 
 import ./buckets { Row, no_key }
-import ./plans { Step, draft, known_from, plan }
+import ./plans { Plan, Step, draft, known_from, plan }
 import ./questions { Group, Mark, Partner, Questions }
 import ./queues { Queue, by_arrival }
 import ./rulebook { CompiledRule }
@@ -174,8 +174,8 @@ fn Inquiry.ask_group(edit self, group: Group, rule: CompiledRule) {
     order = cohort.filled + [group.order[at + 1]]
     var found = cohort.places.filter(place => @answers.marks_of(place)[group.alone[at]])
     if order.size > 2 and not found.is_empty() {
-      if order.size == at + 2 and not group.steps.is_empty() {
-        keep_filled(edit found, group.steps[..order.size], @answers.rows, @queues, edit @frame)
+      if order.size == at + 2 and group.plans.get(at - 1) is some(planned) {
+        keep_filled(edit found, planned, @answers.rows, @queues, edit @frame)
       } else {
         @keep_unplanned(edit found, rule, order, edit spare_queues)
       }
@@ -203,8 +203,9 @@ fn Inquiry.keep_unplanned(
   order: [Size],
   edit spare_queues: List<Queue>,
 ) {
-  var steps = draft(rule, order)
-  for edit step in steps {
+  var drafted = draft(rule, order)
+  for at in 0..order.size {
+    step = drafted.steps[at]
     index = @queues[step.lookup.channel].find_index(step.key_fields) else {
       if spare_queues.is_empty() { spare_queues.extend(@queues) }
       indexed = plan(rule, order, edit spare_queues)
@@ -212,23 +213,23 @@ fn Inquiry.keep_unplanned(
       return
     }
 
-    step.lookup.index = u32(index)
+    drafted.set_index(at, index)
   }
 
-  keep_filled(edit places, steps, @answers.rows, @queues, edit @frame)
+  keep_filled(edit places, drafted, @answers.rows, @queues, edit @frame)
 }
 
 // The messages have to meet the first step's conditions.
 fn keep_filled(
   edit places: List<Size>,
-  steps: [Step],
+  planned: Plan,
   rows: [Row],
   queues: [Queue],
   edit frame: Frame,
 ) {
   places.retain(place => {
-    frame.load_first(queues[steps[0].lookup.channel], rows[place])
-    frame.rows[steps[0].slot] = rows[place]
-    frame.fill_children(steps, 0, queues)
+    frame.load_first(queues[planned.steps[0].lookup.channel], rows[place])
+    frame.rows[planned.steps[0].slot] = rows[place]
+    frame.fill_children(planned, 0, queues)
   })
 }

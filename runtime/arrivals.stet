@@ -11,7 +11,7 @@
 import bitset { BitSet }
 import ./buckets { Row }
 import ./mailbox { Mailbox, Ticket, row_of }
-import ./plans { Lookup, Step, known_from, max_planned_slots, order_from, share_memos }
+import ./plans { Lookup, Plan, Step, known_from, max_planned_slots, order_from }
 import ./queues { Queue, Serial }
 import ./rulebook { CompiledRule }
 import ./search { Frame }
@@ -27,7 +27,7 @@ pub data Opening {
   // For each other slot, a bucket that its message has to be in, given just this slot's.
   gates: List<Lookup> = [],
   // Fills this slot, and then the others in order. It's empty if the rule is too large.
-  steps: List<Step> = [],
+  plan: Plan,
 }
 
 // The openings on one channel, by rank and then by slot.
@@ -57,12 +57,12 @@ pub fn Arrivals.new(channel_count: Size) -> Arrivals {
   Arrivals { doors: List.filled(channel_count, Door {}) }
 }
 
-// Rules have to be added in order of rank. `forward` is the plan that starts from slot 0.
+// Rules have to be added in order of rank. Its memos are in the tables from `first_table` on.
 pub fn Arrivals.add_rule(
   edit self,
   rank: Size,
   rule: CompiledRule,
-  forward: [Step],
+  first_table: Size,
   edit mailbox: Mailbox,
 ) {
   proved require @has_only_ranks_below(rank)
@@ -71,13 +71,13 @@ pub fn Arrivals.add_rule(
   needs = BitSet.of(rule.slots.map(layout => Int(layout.channel.number)))
   for slot, layout in rule.slots {
     edit door = @doors[layout.channel.number]
-    var opening = Opening { rank, slot, needs }
+    var opening = Opening { rank, slot, needs, plan: mailbox.prepare(rule, []) }
     if rule.slots.size <= max_planned_slots {
       order = order_from(slot, rule.slots.size)
-      opening.steps = mailbox.prepare(rule, order)
-      share_memos(edit opening.steps, forward)
+      opening.plan = mailbox.prepare(rule, order)
+      opening.plan.add_memos(rule, first_table)
       for other in order[1..] {
-        gate = mailbox.prepare(rule, [slot, other])[1]
+        gate = mailbox.prepare(rule, [slot, other]).steps[1]
         if not gate.key_fields.is_empty() { opening.gates.push(gate.lookup) }
       }
     } else {
@@ -199,7 +199,7 @@ fn skip_closed(edit fresh: Fresh, edit doors: [Door], mailbox: Mailbox) -> Bool 
 
 // Tries just the quickest of the slot's conditions.
 inline fn Opening.admits(self, fields: [Int]) -> Bool {
-  (@steps[0].sieve else return true).passes_fixed(field => fields[field])
+  (@plan.steps[0].sieve else return true).passes_fixed(field => fields[field])
 }
 
 inline fn is_open(gate: Lookup, fields: [Int], queues: [Queue]) -> Bool {
@@ -215,9 +215,9 @@ fn Arrivals.search(edit self, rank: Size, mailbox: Mailbox, edit frame: Frame) -
     openings = @doors[fresh.ticket.channel.number].openings
     var at = fresh.next
     while openings.get(at) is some(opening) and opening.rank == rank {
-      steps = opening.steps
+      steps = opening.plan.steps
       if frame.try_first(steps[0], mailbox.queues, row_of(fresh.ticket))
-          and frame.fill_children(steps, 0, mailbox.queues) {
+          and frame.fill_children(opening.plan, 0, mailbox.queues) {
         if @best_rows.is_empty() or is_older(frame.rows, @best_rows, steps, mailbox) {
           @best_rows.clear()
           @best_rows.extend(frame.rows[..steps.size])

@@ -84,7 +84,7 @@ pub fn Machine.new(book: Rulebook) -> Machine {
     }
 
     matchers.push(Matcher.new(rule, tables, edit mailbox))
-    arrivals.add_rule(rank, rule, matchers[rank].steps, edit mailbox)
+    arrivals.add_rule(rank, rule, tables, edit mailbox)
     tables += rule.slots.size
   }
 

@@ -159,7 +159,7 @@ test "single posts and batches, in any mix, find what a search from scratch does
     }
 
     for _ in 0..pick(edit rng, [1, 2, 100, 100, 100]) {
-      rank = plans.find_where(steps => plain.fill(steps, 0, machine.mailbox.queues)) else {
+      rank = plans.find_where(plan => plain.fill(plan, 0, machine.mailbox.queues)) else {
         expect machine.run() == Report { firings: [], stop: :idle }
         break
       }
@@ -184,9 +184,9 @@ fn missing_slots(
   var filled = List<Size>(), missing = List<Size>(), frame = Frame.new([rule])
   for next in [slot]
       + List.filled_by(rule.slots.size, other => other).filter(other => other != slot) {
-    steps = mailbox.prepare(rule, filled + [next])
-    if not frame.try_first(steps[0], mailbox.queues, row_of(ticket)) { return none }
-    if frame.fill_children(steps, 0, mailbox.queues) {
+    plan = mailbox.prepare(rule, filled + [next])
+    if not frame.try_first(plan.steps[0], mailbox.queues, row_of(ticket)) { return none }
+    if frame.fill_children(plan, 0, mailbox.queues) {
       filled.push(next)
     } else {
       missing.push(next)

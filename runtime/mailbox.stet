@@ -3,8 +3,8 @@
 import bitset { BitSet }
 import ./buckets { Row }
 import ./declarations { Channel, Declarations }
-import ./plans { Step, plan }
-import ./queues { Handle, Queue, Serial, vacant }
+import ./plans { Plan, plan }
+import ./queues { Handle, Queue, Serial, only_gained_indexes, vacant }
 import ./rulebook { CompiledRule }
 
 // Refers to one message, in the machine that it was posted to. A later message has a higher serial.
@@ -33,11 +33,16 @@ pub fn Mailbox.new(known: Declarations) -> Mailbox {
 }
 
 // Plans a search, and builds the indexes that it needs.
-pub fn Mailbox.prepare(edit self, rule: CompiledRule, order: [Size]) -> List<Step> {
+pub fn Mailbox.prepare(edit self, rule: CompiledRule, order: [Size]) -> Plan {
+  claim result.is_for(rule, order) and result.has_no_memos() and result.has_indexes_in(@queues)
+  claim only_gained_indexes(old @queues, @queues) and @next_serial == old @next_serial
+
   plan(rule, order, edit @queues)
 }
 
 pub fn Mailbox.index_on(edit self, channel: Size, fields: [Size]) -> Size {
+  claim only_gained_indexes(old @queues, @queues) and @next_serial == old @next_serial
+
   @queues[channel].index_on(fields)
 }
 

@@ -10,7 +10,7 @@
 
 import ./buckets { Row }
 import ./mailbox { Mailbox }
-import ./plans { MemoTable, Step, root }
+import ./plans { Plan, Step, order_from, root }
 import ./queues { Cursor, Handle, Queue, Serial }
 import ./rulebook { CompiledRule }
 import ./search { Frame }
@@ -31,7 +31,7 @@ data Sweep {
 }
 
 pub type Matcher {
-  pub readonly steps: List<Step>,
+  plan: Plan,
   wakers: List<Waker>,
   unvisited: Cursor,
   // Partners with this serial or a higher one haven't started their sweeps yet.
@@ -41,25 +41,19 @@ pub type Matcher {
 
 // The rule can use a table of memos for each of its slots, from `first_table` on.
 pub fn Matcher.new(rule: CompiledRule, first_table: Size, edit mailbox: Mailbox) -> Matcher {
-  var steps = mailbox.prepare(rule, List.filled_by(rule.slots.size, slot => slot))
-  lead_channel = steps[0].lookup.channel
-  for child in copy steps[0].children {
-    // A step with children might be filled by an old message, once a child has a new one.
-    if steps[child].children.is_empty() {
-      steps[child].memo = MemoTable { number: u32(first_table + child), lead_channel }
-    }
-  }
-
+  var plan = mailbox.prepare(rule, order_from(0, rule.slots.size))
+  plan.add_memos(rule, first_table)
+  steps = plan.steps
   var wakers = List<Waker>()
   for slot in 1..rule.slots.size {
-    backward = mailbox.prepare(rule, [slot, 0])
+    backward = mailbox.prepare(rule, [slot, 0]).steps
     lead = backward[1]
     common_steps = steps[0].children.filter(child => has_one_key(steps[child], lead))
     wakers.push(Waker { partner: backward[0], lead, common_steps })
   }
 
   unvisited = Cursor { index: steps[0].lookup.index, key: steps[0].lookup.constants }
-  Matcher { steps, wakers, unvisited }
+  Matcher { plan, wakers, unvisited }
 }
 
 // Counts the messages before this serial as searched, since there's no match among them.
@@ -81,7 +75,7 @@ pub fn Matcher.find(edit self, mailbox: Mailbox, edit frame: Frame) -> Bool {
     if @resume(sweep, mailbox, edit frame) { return true }
   }
 
-  leads = mailbox.queues[@steps[0].lookup.channel]
+  leads = mailbox.queues[@plan.steps[0].lookup.channel]
   var next = leads.seek(edit @unvisited)
   while next is some(row) {
     if @visit(row, mailbox, edit frame) { return true }
@@ -93,11 +87,12 @@ pub fn Matcher.find(edit self, mailbox: Mailbox, edit frame: Frame) -> Bool {
 
 // Puts a lead's oldest match in the frame, or returns false if it has none.
 fn Matcher.visit(self, row: Row, mailbox: Mailbox, edit frame: Frame) -> Bool {
-  frame.try_first(@steps[0], mailbox.queues, row) and frame.fill_children(@steps, 0, mailbox.queues)
+  frame.try_first(@plan.steps[0], mailbox.queues, row)
+    and frame.fill_children(@plan, 0, mailbox.queues)
 }
 
 fn Matcher.start_sweeps(edit self, queues: [Queue], edit frame: Frame) {
-  leads = queues[@steps[0].lookup.channel]
+  leads = queues[@plan.steps[0].lookup.channel]
   oldest_lead = (leads.bucket(@unvisited.index, @unvisited.key) else return).oldest
   if leads.serial(oldest_lead) >= @unvisited.from { return }
 
@@ -116,7 +111,7 @@ fn Matcher.start_sweeps(edit self, queues: [Queue], edit frame: Frame) {
       // After so large a batch, it's cheaper to visit every lead again.
       if @sweeps.size > leads.size() {
         @sweeps.clear()
-        @unvisited = start_of(@steps[0], frame)
+        @unvisited = start_of(@plan.steps[0], frame)
         return
       }
     }
@@ -147,7 +142,7 @@ fn Matcher.next_sweep(edit self, queues: [Queue]) -> Sweep? {
 // Visits a sweep's leads until one has a match or another sweep is at an older one. Either way, the
 // sweep goes back in the heap.
 fn Matcher.resume(edit self, take sweep: Sweep, mailbox: Mailbox, edit frame: Frame) -> Bool {
-  leads = mailbox.queues[@steps[0].lookup.channel]
+  leads = mailbox.queues[@plan.steps[0].lookup.channel]
   var next = leads.seek(edit sweep.cursor), is_first = true
   while next is some(row) and leads.serial(row) < @unvisited.from {
     sweep.cursor.from = leads.serial(row)
@@ -168,7 +163,7 @@ fn Matcher.resume(edit self, take sweep: Sweep, mailbox: Mailbox, edit frame: Fr
 // Whether all of a sweep's leads need a key that no partner has. One of them has to be in the
 // frame.
 fn Matcher.is_hopeless(self, sweep: Sweep, queues: [Queue], frame: Frame) -> Bool {
-  @wakers[sweep.waker].common_steps.any(at => not frame.has_bucket(@steps[at].lookup, queues))
+  @wakers[sweep.waker].common_steps.any(at => not frame.has_bucket(@plan.steps[at].lookup, queues))
 }
 
 // A sweep's `from` is always the serial of a lead that was in its bucket, and a lead is in one

@@ -17,7 +17,7 @@ test "a matcher finds what a search from scratch does, in long queues" (seed: u6
   var plain = Frame.new([rule])
   var matcher = Matcher.new(rule, 0, edit mailbox), busy = copy channels
   frame.long_scan = pick(edit rng, [1, 3, frame.long_scan])
-  plain_steps = mailbox.prepare(rule, List.filled_by(rule.slots.size, slot => slot))
+  plain_plan = mailbox.prepare(rule, List.filled_by(rule.slots.size, slot => slot))
   for turn in 0..150 {
     if turn % 10 == 0 { busy = channels.map(_ => pick(edit rng, channels)) }
     for _ in 0..pick(edit rng, [1, 1, 2, 3, 8]) {
@@ -31,7 +31,7 @@ test "a matcher finds what a search from scratch does, in long queues" (seed: u6
 
     for _ in 0..pick(edit rng, [1, 2, 100, 100]) {
       is_found = matcher.find(mailbox, edit frame)
-      expect is_found == plain.fill(plain_steps, 0, mailbox.queues)
+      expect is_found == plain.fill(plain_plan, 0, mailbox.queues)
       if not is_found { break }
       expect frame.rows == plain.rows
       if rng.below(8) == 0 { continue }

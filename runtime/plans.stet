@@ -6,17 +6,19 @@ part proofs/plans
 import ./assembler { Filter, fits_slots, is_in_slots }
 import ./buckets { Key, key_width }
 import ./indexes { is_key_of }
+import ./matches { channel_of, share_a_channel }
+import ./outlines { Outline, are_apart, outline_of }
 import ./programs { Program, Term }
-import ./queues { Queue }
+import ./queues { Queue, only_gained_indexes }
 import ./rulebook { CompiledRule }
 import ./semantics { item_at }
 import ./shapes { Field, Shape }
 import ./sieves { Scene, Sieve, Source, add_test, read_within, zero }
 import ./stages {
   Binding, anchor, bindings_of, binds_all, depends, has_two_constants, is_binding, is_due,
-  is_impossible, passes_stage, position, steps_read,
+  is_impossible, is_order, only_meets_lead, passes_stage, position, steps_read,
 }
-import ./trees { parents_of }
+import ./trees { are_children, children_of, parents_of }
 
 // Picks a bucket. Each part of the key comes from a source or a constant, and the other is zero.
 pub data Lookup {
@@ -77,42 +79,97 @@ pub fn order_from(slot: Size, slot_count: Size) -> List<Size> {
   List.filled_by(slot_count, at => if at == 0 { slot } else { at - Int(at <= slot) })
 }
 
+pub type Plan { pub readonly steps: List<Step>, pub readonly outline: ProofOnly<Outline> }
+  claim @steps.size == @outline.order.size
+  claim every at, step in @steps { is_step_of(@outline, at, step) }
+  claim every at, step in @steps { are_children(step.children, at, @outline.parents) }
+  claim every at, step in @steps {
+    if step.memo is some(table) {
+      step.children.size == 0 and may_remember(@outline, at, table)
+    }
+  }
+  claim every method { identical(@outline, old @outline) }
+
 // `order` has the positions of some or all of the rule's slots. A condition that reads any other
 // slot is left out. The steps can't be used until they've been given their indexes.
-pub fn draft(rule: CompiledRule, order: [Size]) -> List<Step> {
+pub fn draft(rule: CompiledRule, order: [Size]) -> Plan {
   require is_order(order, rule.slots.size)
+  claim result.is_for(rule, order) and result.has_no_memos()
+
+  firsts = lay_out(rule, order)
+  needs = List.filled_by(order.size, at => steps_read(rule, order, at))
+  parents = parents_of(order.map(slot => rule.slots[slot].channel.number), needs)
+  outline: ProofOnly<Outline> = proof_only(outline_of(rule, order, firsts, parents))
+  var steps = List<Step>()
+  for at in 0..order.size {
+    invariant steps.size == at and every done, step in steps {
+      is_step_of(outline, done, step)
+        and are_children(step.children, done, parents)
+        and step.memo is none
+    }
+
+    step = draft_step(rule, order, at, firsts, needs)
+    steps.push(Step { ..step, children: children_of(at, parents) })
+  }
+
+  Plan { steps, outline }
+}
+
+fn lay_out(rule: CompiledRule, order: [Size]) -> List<Source> {
+  proved require is_order(order, rule.slots.size)
+  claim are_apart(rule, order, result, order.size)
 
   var firsts = List.filled(rule.slots.size, zero), next = root
-  for slot in order {
+  for at, slot in order {
+    invariant are_apart(rule, order, firsts, at)
+      and if at == 0 { next == root } else { next >= root }
+    invariant every done in 0..at { firsts[order[done]] + rule.slots[order[done]].width <= next }
+
     firsts[slot] = next
     next += u32(rule.slots[slot].width)
   }
 
-  needs = List.filled_by(order.size, at => steps_read(rule, order, at))
-  var steps = List.filled_by(order.size, at => draft_step(rule, order, at, firsts, needs))
-  parents = parents_of(steps.map(step => step.lookup.channel), needs)
-  for at in 1..steps.size { steps[parents[at]].children.push(at) }
-  steps
-}
-
-fn is_order(order: [Size], slot_count: Size) -> Bool {
-  every at, slot in order { slot < slot_count and position(slot, order) == at }
+  firsts
 }
 
 // Drafts a plan, and adds the indexes that it needs to the queues.
-pub fn plan(rule: CompiledRule, order: [Size], edit queues: [Queue]) -> List<Step> {
-  var steps = draft(rule, order)
-  for edit step in steps {
-    step.lookup.index = u32(queues[step.lookup.channel].index_on(step.key_fields))
+pub fn plan(rule: CompiledRule, order: [Size], edit queues: [Queue]) -> Plan {
+  claim result.is_for(rule, order) and result.has_no_memos() and result.has_indexes_in(queues)
+  claim only_gained_indexes(old queues, queues)
+
+  var drafted = draft(rule, order)
+  for at in 0..drafted.steps.size {
+    invariant drafted.is_for(rule, order) and drafted.has_no_memos()
+    invariant only_gained_indexes(old queues, queues)
+    invariant every done in 0..at { drafted.steps[done].has_index_in(queues) }
+
+    step = drafted.steps[at]
+    drafted.set_index(at, queues[step.lookup.channel].index_on(step.key_fields))
   }
 
-  steps
+  drafted
 }
 
-// A step with a memo only has to suit slot 0, so what it turns down is the same in any plan.
-pub fn share_memos(edit steps: [Step], forward: [Step]) {
-  lead = steps.find_where(step => step.slot == 0) else return
-  for edit step in steps[lead + 1..] { step.memo = forward[step.slot].memo }
+pub fn Plan.set_index(edit self, at: Size, index: Size) { @steps[at].lookup.index = u32(index) }
+
+// Gives a memo to each step that only has to suit slot 0. What it turns down is the same in any
+// plan, so they all share the rule's tables, one for each slot from `first_table` on.
+pub fn Plan.add_memos(edit self, rule: CompiledRule, first_table: Size) {
+  proved require identical(rule, @outline.rule)
+    and position(0, @outline.order) <= 1
+    and @has_no_memos()
+  claim @uses_tables_from(first_table)
+  claim every at, step in @steps {
+    step.lookup == (old @steps)[at].lookup and step.key_fields == (old @steps)[at].key_fields
+  }
+
+  lead_channel = rule.slots[0].channel.number
+  for at in 1..@steps.size {
+    edit step = @steps[at]
+    if step.children.is_empty() and only_meets_lead(rule, step.slot) {
+      step.memo = MemoTable { number: u32(first_table + step.slot), lead_channel }
+    }
+  }
 }
 
 fn draft_step(
@@ -124,11 +181,13 @@ fn draft_step(
 ) -> Step {
   spec stage = Stage { rule, order, at, firsts }
 
-  proved require stage.is_valid()
+  proved require stage.is_valid() and is_order(order, rule.slots.size)
   claim result.slot == order[at] and result.first == firsts[result.slot]
   claim result.lookup.channel == rule.slots[result.slot].channel.number
   claim result.memo is none and result.children.size == 0
   claim stage.is_decided_by(result.tests())
+  claim stage.knows_source(result.lookup.sources[0])
+    and stage.knows_source(result.lookup.sources[1])
   claim are_rivals(result.rivals(), rule, order, at)
     and are_peers(result.peers(), rule, order, at, needs)
 
@@ -185,6 +244,7 @@ fn on_same_channel(
   at: Size,
   needs: [List<Size>],
 ) -> (List<Size>, List<Size>) {
+  proved require is_order(order, rule.slots.size)
   claim are_rivals(result.0, rule, order, at) and are_peers(result.1, rule, order, at, needs)
 
   channel = rule.slots[order[at]].channel

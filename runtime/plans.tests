@@ -8,7 +8,7 @@ fn plan_of(conditions: fn([Slot]) -> List<Condition>) -> List<Step> {
   for name in ["x", "y", "z"] { rule.wait_for(book.channel(name, ["a", "b", "c"])) }
   rule.only_if(:all_of(conditions(rule.slots)))
   book.add(rule)
-  plan(rules_of(book)[0], [0, 1, 2], edit queues)
+  plan(rules_of(book)[0], [0, 1, 2], edit queues).steps
 }
 
 test "partners that only have to suit the first message are looked up apart from each other" {

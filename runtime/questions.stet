@@ -5,7 +5,7 @@
 
 import ./declarations { Channel }
 import ./mailbox { Mailbox }
-import ./plans { Step, draft, max_planned_slots, order_from, root }
+import ./plans { Plan, Step, draft, max_planned_slots, order_from, root }
 import ./rulebook { CompiledRule, RuleId }
 import ./stages { bindings_of }
 
@@ -25,8 +25,8 @@ pub data Group {
   rank: Size,
   // The waiting message's slot, and then the group's.
   order: List<Size>,
-  // The plan for that order, unless the rule is too large to keep it.
-  steps: List<Step>,
+  // The plans for its first three slots, its first four and so on, unless the rule is too large.
+  plans: List<Plan>,
   // Whether the waiting message meets its own conditions.
   own: Mark,
   // For each of the group's slots, whether it can be filled alone, and with those before it.
@@ -59,7 +59,7 @@ pub fn Questions.add_role(
   order = order_from(slot, rule.slots.size)
   var needs = List<Need>()
   for other in order[1..] {
-    mark = @partner_mark(mailbox.prepare(rule, [slot, other]), edit mailbox)
+    mark = @partner_mark(mailbox.prepare(rule, [slot, other]).steps, edit mailbox)
     needs.push(Need {
       slot: u32(other),
       channel: rule.slots[other].channel,
@@ -68,18 +68,20 @@ pub fn Questions.add_role(
     })
   }
 
-  own = renumbered(draft(rule, [slot])[0], slot)
+  own = renumbered(draft(rule, [slot]).steps[0], slot)
   if not @own.has(own) { @own[own] = @new_mark() }
   for places in linked_places(rule, order) {
-    var group = Group { rank, order: [slot], steps: [], own: @own[own], alone: [], together: [] }
+    var group = Group { rank, order: [slot], plans: [], own: @own[own], alone: [], together: [] }
     for place in places {
       mark = @new_mark()
       group.order.push(order[place])
       group.alone.push(replace(edit needs[place - 1].mark, mark))
       group.together.push(mark)
+      if group.order.size > 2 and order.size <= max_planned_slots {
+        group.plans.push(mailbox.prepare(rule, group.order))
+      }
     }
 
-    if order.size <= max_planned_slots { group.steps = mailbox.prepare(rule, group.order) }
     @groups.push(group)
   }
 
@@ -119,7 +121,7 @@ fn renumbered(take step: Step, own_slot: Size) -> Step {
 // Returns the sets of two or more places in `order` that can't be filled apart from each other.
 fn linked_places(rule: CompiledRule, order: [Size]) -> List<List<Size>> {
   if order.size > max_planned_slots { return [List.filled_by(order.size - 1, at => at + 1)] }
-  steps = draft(rule, order)
+  steps = draft(rule, order).steps
   steps[0].children.filter_map(child => {
     var places: List<Size> = [child]
     for at, step in steps {

@@ -399,6 +399,15 @@ pub spec fn Queue.keeps_indexes_of(self, before: Queue) -> Bool {
     and every at, index in before.indexes { @indexes[at].fields == index.fields }
 }
 
+pub spec fn only_gained_indexes(before: [Queue], after: [Queue]) -> Bool {
+  after.size == before.size and every channel, queue in after {
+    queue.width == before[channel].width
+      and queue.latest == before[channel].latest
+      and queue.keeps_indexes_of(before[channel])
+      and every row: Row { queue.is_unchanged(row, before[channel]) }
+  }
+}
+
 spec fn holds_contents(values: [Int], width: Size, contents: [List<Int>]) -> Bool {
   opaque
   values.size == contents.size * width and every row, content in contents {

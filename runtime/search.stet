@@ -2,7 +2,7 @@
 
 import ./buckets { Key, Row }
 import ./bytecode { Ending, Outbox, execute }
-import ./plans { Extras, Lookup, MemoTable, Step, root }
+import ./plans { Extras, Lookup, MemoTable, Plan, Step, root }
 import ./programs { Program }
 import ./queues { Cursor, Handle, Queue, Serial }
 import ./rulebook { CompiledRule }
@@ -92,31 +92,30 @@ pub fn Frame.run(edit self, program: Program, queues: [Queue]) -> Ending {
   execute(program.code, edit @registers, edit @outbox)
 }
 
-// Fills the descendants of a step, and returns false if that can't be done. `steps` may be just the
-// first few of a plan.
+// Fills the descendants of a step, and returns false if that can't be done.
 //
 // Each step takes its oldest message that leaves a way to fill the rest. Siblings don't affect each
 // other, so this is also the combination that's oldest when compared in the order of the steps.
 // allow(may-not-terminate): a child comes after its parent, so this is no deeper than the plan.
-pub inline fn Frame.fill_children(edit self, steps: [Step], at: Size, queues: [Queue]) -> Bool {
-  for child in steps[at].children {
-    step = steps.get(child) else break
+pub inline fn Frame.fill_children(edit self, plan: Plan, at: Size, queues: [Queue]) -> Bool {
+  for child in plan.steps[at].children {
+    step = plan.steps[child]
     bucket = queues[step.lookup.channel].bucket(step.lookup.index, @key_for(step.lookup))
-    if not @fill_from(steps, child, queues, (bucket else return false).oldest) { return false }
+    if not @fill_from(plan, child, queues, (bucket else return false).oldest) { return false }
   }
 
   true
 }
 
 // Fills a step and its descendants.
-pub fn Frame.fill(edit self, steps: [Step], at: Size, queues: [Queue]) -> Bool {
-  lookup = steps[at].lookup
+pub fn Frame.fill(edit self, plan: Plan, at: Size, queues: [Queue]) -> Bool {
+  lookup = plan.steps[at].lookup
   bucket = queues[lookup.channel].bucket(lookup.index, @key_for(lookup)) else return false
-  @fill_from(steps, at, queues, bucket.oldest)
+  @fill_from(plan, at, queues, bucket.oldest)
 }
 
-fn Frame.fill_from(edit self, steps: [Step], at: Size, queues: [Queue], oldest: Row) -> Bool {
-  step = steps[at]
+fn Frame.fill_from(edit self, plan: Plan, at: Size, queues: [Queue], oldest: Row) -> Bool {
+  step = plan.steps[at]
   if step.memo is some(table) and @memo_for(table, queues) is some(last) {
     return @resume(step, table, queues, last)
   }
@@ -133,11 +132,11 @@ fn Frame.fill_from(edit self, steps: [Step], at: Size, queues: [Queue], oldest: 
     row = found else return false
     if step.children.is_empty() { return true }
     @load(step.first, queue, row)
-    if @fill_children(steps, at, queues) { return true }
+    if @fill_children(plan, at, queues) { return true }
 
     // With 11 messages for 12 peers, the search would otherwise try all 11! orders of them.
     if step.extras is some(extras) and not is_known_enough {
-      if not @has_enough_for_peers(steps, at, extras, queues) { return false }
+      if not @has_enough_for_peers(plan, at, extras, queues) { return false }
       is_known_enough = true
     }
 
@@ -203,18 +202,18 @@ fn Frame.remember(edit self, step: Step, table: MemoTable, queues: [Queue], foun
 // Whether a step and its peers can each have a message of their own, given the steps before them.
 fn Frame.has_enough_for_peers(
   edit self,
-  steps: [Step],
+  plan: Plan,
   at: Size,
   extras: Extras,
   queues: [Queue],
 ) -> Bool {
   if extras.peers.is_empty() { return true }
-  queue = queues[steps[at].lookup.channel]
-  group = extras.peers.filter(peer => peer < steps.size) + [at]
+  queue = queues[plan.steps[at].lookup.channel]
+  group = extras.peers + [at]
   if queue.size() < extras.rivals.size + group.size { return false }
 
   choices = group.map(member => {
-    step = steps[member]
+    step = plan.steps[member]
     var rows = List<Row>(), next = queue.bucket(step.lookup.index, @key_for(step.lookup))?.oldest
 
     // With as many choices as the group has members, a step can always be seated last.

@@ -1,7 +1,6 @@
 import random
 import ../tests/drawing { draw_fields, draw_pattern }
 import ../tests/meaning { Message, oldest_match }
-import ./plans { plan }
 import ./rulebook { Rulebook, rules_of }
 
 test "a search finds the combination that trying them all finds first" (seed: u64) {
@@ -20,12 +19,12 @@ test "a search finds the combination that trying them all finds first" (seed: u6
     }
 
     compiled = rules_of(book)[0]
-    steps = plan(compiled, rule.slots.map(slot => slot.position), edit queues)
+    planned = plans.plan(compiled, rule.slots.map(slot => slot.position), edit queues)
     var frame = Frame.new([compiled])
     expected = oldest_match(rule, waiting)
-    expect frame.fill(steps, 0, queues) == (expected is not none)
+    expect frame.fill(planned, 0, queues) == (expected is not none)
     if expected is some(messages) {
-      expect steps.map(step => queues[step.lookup.channel].serial(frame.rows[step.slot]))
+      expect planned.steps.map(step => queues[step.lookup.channel].serial(frame.rows[step.slot]))
         == messages.map(message => message.serial)
     }
   }

@@ -72,6 +72,27 @@ fn known_at(term: Term, order: [Size]) -> Int {
 // A slot that's left out comes after the last step.
 pub fn position(slot: Size, order: [Size]) -> Size { order.find(slot) else order.size }
 
+// Whether it names only slots that the rule has, and none twice.
+pub fn is_order(order: [Size], slot_count: Size) -> Bool {
+  every at, slot in order { slot < slot_count and position(slot, order) == at }
+}
+
+// Whether a slot's message only has to suit the one in slot 0.
+pub fn only_meets_lead(rule: CompiledRule, slot: Size) -> Bool {
+  slot != 0
+    and (every other in 1..rule.slots.size {
+      other == slot or rule.slots.get(slot)?.channel != rule.slots[other].channel
+    })
+    and rule.filters.all(
+      filter => not filter.slots.has(slot) or filter.slots.all(read => read == 0 or read == slot)
+    )
+    and rule.equalities.all(group => {
+      group.all(term => term.slot() != slot)
+        or group.all(term => term.slot() == slot)
+        or group.any(term => (term.slot() else 0) == 0)
+    })
+}
+
 pub fn is_due(filter: Filter, order: [Size], at: Size) -> Bool {
   (at == 0 or filter.slots.any(slot => position(slot, order) == at))
     and filter.slots.all(slot => position(slot, order) <= at)

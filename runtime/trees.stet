@@ -55,6 +55,19 @@ fn hand_up(edit inherited: List<Size>, needs: [Size], parent: Size) {
   }
 }
 
+pub fn children_of(parent: Size, parents: [Size]) -> List<Size> {
+  claim are_children(result, parent, parents)
+
+  var children = List<Size>()
+  for at in 0..parents.size {
+    invariant are_children(children, parent, parents[..at])
+
+    if at > 0 and parents[at] == parent { children.push(at) }
+  }
+
+  children
+}
+
 // The claims above, and those on plans, are written in terms of these definitions.
 
 pub spec fn is_tree(parents: [Size]) -> Bool {
@@ -68,6 +81,18 @@ pub spec fn is_under(parents: [Size], top: Int, step: Int) -> Bool {
 
   step == top
     or (parents.get(step) is some(parent) and parent < step and is_under(parents, top, parent))
+}
+
+// Whether these are all of a step's children, in order.
+pub spec fn are_children(children: [Size], parent: Size, parents: [Size]) -> Bool {
+  (every at in 1..parents.size {
+    if parents[at] == parent { children.has(at) }
+  })
+    and every place, child in children {
+      child > 0
+        and parents.get(child) == parent
+        and every earlier in 0..place { children[earlier] < child }
+    }
 }
 
 pub spec fn are_earlier(needs: [List<Size>]) -> Bool {

@@ -2,6 +2,65 @@
 
 part of plans
 
+pub spec fn Plan.is_for(self, rule: CompiledRule, order: [Size]) -> Bool {
+  identical(@outline.rule, rule) and @outline.order == order
+}
+
+pub spec fn Plan.has_no_memos(self) -> Bool {
+  every step in @steps { step.memo is none }
+}
+
+pub spec fn Plan.uses_tables_from(self, first: Int) -> Bool {
+  every step in @steps {
+    if step.memo is some(table) { table.number == first + step.slot }
+  }
+}
+
+pub spec fn Plan.has_indexes_in(self, queues: [Queue]) -> Bool {
+  every step in @steps { step.has_index_in(queues) }
+}
+
+pub spec fn Step.has_index_in(self, queues: [Queue]) -> Bool {
+  queues.get(@lookup.channel) is some(queue) and queue.key_fields(@lookup.index) == @key_fields
+}
+
+pub spec fn stage_of(outline: Outline, at: Size) -> Stage {
+  Stage { rule: outline.rule, order: outline.order, at, firsts: outline.firsts }
+}
+
+spec fn is_step_of(outline: Outline, at: Size, step: Step) -> Bool {
+  outline.order.get(at) == step.slot
+    and outline.firsts.get(step.slot) == step.first
+    and step.lookup.channel == channel_of(outline.rule, step.slot)
+    and max(step.lookup.sources[0], step.lookup.sources[1]) < step.first
+    and stage_of(outline, at).is_decided_by(step.tests())
+    and are_rivals(step.rivals(), outline.rule, outline.order, at)
+    and are_peers_in(step.peers(), outline, at)
+}
+
+pub spec fn are_peers_in(peers: [Size], outline: Outline, at: Size) -> Bool {
+  opaque
+
+  every place, peer in peers {
+    peer != at
+      and is_in_group(peer, outline, at)
+      and every earlier in 0..place { peers[earlier] < peer }
+  }
+}
+
+// Whether a step is the one at `at`, or could be its peer.
+pub spec fn is_in_group(member: Size, outline: Outline, at: Size) -> Bool {
+  at <= member < outline.order.size
+    and share_a_channel(outline.rule, outline.slot(at), outline.slot(member))
+    and every other in at..member { not depends(outline.rule, outline.order, member, other) }
+}
+
+spec fn may_remember(outline: Outline, at: Size, table: MemoTable) -> Bool {
+  position(0, outline.order) < min(at, 2)
+    and only_meets_lead(outline.rule, outline.slot(at))
+    and table.lead_channel == channel_of(outline.rule, 0)
+}
+
 // One place in an order. `firsts` says where each slot's fields go among a search's values.
 pub data Stage { rule: CompiledRule, order: List<Size>, at: Size, firsts: List<Source> }
 
@@ -72,6 +131,10 @@ pub spec fn Stage.knows(self, field: Field) -> Bool {
   is_in_slots(field, @rule.slots) and step < @at and depends(@rule, @order, @at, step)
 }
 
+spec fn Stage.knows_source(self, source: Source) -> Bool {
+  source == zero or any field: Field { @knows(field) and source == place_of(field, @firsts) }
+}
+
 spec fn place_of(field: Field?, firsts: [Source]) -> Int {
   if field is some(known) { (firsts.get(known.slot) else 0) + known.offset } else { 0 }
 }
@@ -109,12 +172,8 @@ spec fn has_part(lookup: Lookup, part: Int, keyed: [Binding], firsts: [Source]) 
     and lookup.constants[part] == source.constant
 }
 
-pub spec fn share_a_channel(rule: CompiledRule, slot: Int, other: Int) -> Bool {
-  rule.slots.get(slot) is some(a) and rule.slots.get(other) is some(b) and a.channel == b.channel
-}
-
 spec fn are_rivals(rivals: [Size], rule: CompiledRule, order: [Size], at: Size) -> Bool {
-  at < order.size and every slot: Size {
+  at < order.size and rivals.all_distinct(slot => slot) and every slot: Size {
     rivals.has(slot) == (position(slot, order) < at and share_a_channel(rule, slot, order[at]))
   }
 }
