@@ -76,20 +76,22 @@ pub fn Machine.new(book: Rulebook) -> Machine {
   known = declarations_of(book)
   var rules = copy rules_of(book), mailbox = Mailbox.new(known)
   rules.sort_with((a, b) => a.priority > b.priority)
-  var matchers = List<Matcher>(), tables = 0, arrivals = Arrivals.new(known.channels.size)
+  var matchers = List<Matcher>()
+  var frame = Frame.new(rules)
+  var arrivals = Arrivals.new(known.channels.size)
   var questions = List.filled(known.channels.size, Questions {})
   for rank, rule in rules {
     for slot, layout in rule.slots {
       questions[layout.channel.number].add_role(rank, rule, slot, edit mailbox)
     }
 
+    tables = frame.memos.add_tables(rule)
     matchers.push(Matcher.new(rule, tables, edit mailbox))
     arrivals.add_rule(rank, rule, tables, edit mailbox)
-    tables += rule.slots.size
   }
 
   agenda = Agenda.new(rules, known.channels.size)
-  Machine { known, mailbox, arrivals, agenda, frame: Frame.new(rules), questions, rules, matchers }
+  Machine { known, mailbox, arrivals, agenda, frame, questions, rules, matchers }
 }
 
 // Adds a message, with a value for each of the channel's fields. No rule fires until `run`.

@@ -4,7 +4,7 @@ import bitset { BitSet }
 import ./buckets { Row }
 import ./declarations { Channel, Declarations }
 import ./plans { Plan, plan }
-import ./queues { Handle, Queue, Serial, only_gained_indexes, vacant }
+import ./queues { Handle, Queue, Serial, follow, only_gained_indexes, vacant }
 import ./rulebook { CompiledRule }
 
 // Refers to one message, in the machine that it was posted to. A later message has a higher serial.
@@ -107,9 +107,5 @@ pub spec fn Mailbox.content(self, ticket: Ticket) -> [Int] {
 
 // Whether this could be a later state of `before`: each message is either new, or is as it was.
 pub spec fn Mailbox.follows(self, before: Mailbox) -> Bool {
-  @next_serial >= before.next_serial
-    and @queues.size == before.queues.size
-    and every channel, queue in @queues {
-      queue.follows(before.queues[channel], before.next_serial)
-    }
+  @next_serial >= before.next_serial and follow(before.queues, @queues, before.next_serial)
 }

@@ -15,7 +15,7 @@ test "a matcher finds what a search from scratch does, in long queues" (seed: u6
   var mailbox = Mailbox.new(declarations_of(book))
   var frame = Frame.new([rule])
   var plain = Frame.new([rule])
-  var matcher = Matcher.new(rule, 0, edit mailbox), busy = copy channels
+  var matcher = Matcher.new(rule, frame.memos.add_tables(rule), edit mailbox), busy = copy channels
   frame.long_scan = pick(edit rng, [1, 3, frame.long_scan])
   plain_plan = mailbox.prepare(rule, List.filled_by(rule.slots.size, slot => slot))
   for turn in 0..150 {

@@ -107,6 +107,10 @@ pub spec fn Outline.agree_to(self, at: Int, rows: [Row], others: [Row]) -> Bool 
   @agree_above(at, rows, others) and rows.get(@slot(at)) == others.get(@slot(at))
 }
 
+pub spec fn with_row(rows: [Row], slot: Size, row: Row) -> [Row] {
+  if slot < rows.size { rows.with_item_at(slot, row) } else { rows }
+}
+
 pub proof fn Outline.is_filled_by_match(self, queues: [Queue], rows: [Row]) {
   require is_match(@rule, queues, rows)
   claim @is_filled(queues, rows)

@@ -399,6 +399,12 @@ pub spec fn Queue.keeps_indexes_of(self, before: Queue) -> Bool {
     and every at, index in before.indexes { @indexes[at].fields == index.fields }
 }
 
+pub spec fn follow(before: [Queue], after: [Queue], horizon: Int) -> Bool {
+  after.size == before.size and every channel, queue in before {
+    queue.latest < horizon and after[channel].follows(queue, horizon)
+  }
+}
+
 pub spec fn only_gained_indexes(before: [Queue], after: [Queue]) -> Bool {
   after.size == before.size and every channel, queue in after {
     queue.width == before[channel].width

@@ -2,15 +2,13 @@
 
 import ./buckets { Key, Row }
 import ./bytecode { Ending, Outbox, execute }
+import ./memos { Memos }
 import ./plans { Extras, Lookup, MemoTable, Plan, Step, root }
 import ./programs { Program }
-import ./queues { Cursor, Handle, Queue, Serial }
+import ./queues { Cursor, Handle, Queue }
 import ./rulebook { CompiledRule }
 import ./seating { can_seat_all }
 import ./sieves { Source }
-
-// The lead with this serial has turned down all of a bucket's messages, up to and including `last`.
-data Memo { lead: Serial = 0, last: Handle = Handle { row: 0, serial: 0 } }
 
 // It's cheaper to repeat a shorter scan than to remember it.
 const long_scan = 24
@@ -24,8 +22,7 @@ pub data Frame {
   registers: List<i128> = [],
   // Filters leave this empty.
   outbox: Outbox = Outbox {},
-  // By table, and then by the lead's row.
-  memos: List<List<Memo>> = [],
+  memos: Memos = Memos.new(),
   // Tests lower this, so that short queues have memos too.
   long_scan: Int = long_scan,
   // How many messages have been tried. Tests use it to measure work without a clock.
@@ -116,7 +113,7 @@ pub fn Frame.fill(edit self, plan: Plan, at: Size, queues: [Queue]) -> Bool {
 
 fn Frame.fill_from(edit self, plan: Plan, at: Size, queues: [Queue], oldest: Row) -> Bool {
   step = plan.steps[at]
-  if step.memo is some(table) and @memo_for(table, queues) is some(last) {
+  if step.memo is some(table) and @memos.get(table, queues, @rows[0]) is some(last) {
     return @resume(step, table, queues, last)
   }
 
@@ -169,11 +166,6 @@ pub inline fn Frame.scan(edit self, step: Step, queues: [Queue], from: Row) -> R
   }
 }
 
-inline fn Frame.memo_for(self, table: MemoTable, queues: [Queue]) -> Handle? {
-  memo = try (try @memos.get(table.number)).get(@rows[0])
-  if memo.lead == queues[table.lead_channel].serial(@rows[0]) { memo.last } else { none }
-}
-
 // Fills a step that has no children, from among the messages after `last`.
 fn Frame.resume(edit self, step: Step, table: MemoTable, queues: [Queue], last: Handle) -> Bool {
   key = @key_for(step.lookup)
@@ -192,11 +184,7 @@ fn Frame.remember(edit self, step: Step, table: MemoTable, queues: [Queue], foun
     queue.bucket(step.lookup.index, @key_for(step.lookup))?.newest
   }
 
-  @memos.grow_to(Int(table.number) + 1, [])
-  edit memos = @memos[table.number]
-  memos.grow_to(Int(@rows[0]) + 1, Memo {})
-  lead = queues[table.lead_channel].serial(@rows[0])
-  memos[@rows[0]] = if last is some(row) { Memo { lead, last: queue.handle(row) } } else { Memo {} }
+  @memos.set(table, queues, @rows[0], last.map(row => queue.handle(row)))
 }
 
 // Whether a step and its peers can each have a message of their own, given the steps before them.
