@@ -100,7 +100,7 @@ pub fn Queue.fields(self, row: Row) -> [Int] {
 }
 
 pub inline fn Queue.field(self, row: Row, offset: u32) -> Int {
-  claim if @age(row) != vacant and offset < @width { @content(row).get(offset) == result }
+  claim if offset < @width { @content(row).get(offset) == result }
 
   @values[Int(row) * @width + offset]
 }
@@ -148,9 +148,31 @@ pub inline fn Queue.find_from(
   from: Row,
   passes: fn(Row) -> Bool,
 ) -> (Row?, Int) {
+  claim if result.0 is some(row) { passes(row) }
+  claim every key: Key {
+    if @lists(index, key, from) {
+      (if result.0 is some(row) { @lists(index, key, row) and @age(row) >= @age(from) })
+        and every other: Row {
+          if @lists(index, key, other) and @age(from) <= @age(other) < @age_or_end(result.0) {
+            not passes(other)
+          }
+        }
+    }
+  }
+
   links = @indexes[index].links
   var row = from, tries = 1
   while not passes(row) {
+    invariant every key: Key {
+      if @lists(index, key, from) {
+        @lists(index, key, row) and @age(row) >= @age(from) and every other: Row {
+          if @lists(index, key, other) and @age(from) <= @age(other) < @age(row) {
+            not passes(other)
+          }
+        }
+      }
+    }
+
     next = links[row].newer
     if next == row { return (none, tries) }
     row = next
@@ -332,6 +354,11 @@ pub spec fn Queue.age(self, row: Row) -> Serial {
   claim vacant <= result <= @latest
 
   @serials.get(row) else vacant
+}
+
+// Where a search stopped. If it found nothing, that's past every message.
+pub spec fn Queue.age_or_end(self, found: Row?) -> Int {
+  if found is some(row) { @age(row) } else { @latest + 1 }
 }
 
 // The fields of a row's message.

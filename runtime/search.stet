@@ -1,14 +1,20 @@
 // Follows a plan through the queues, to find the oldest messages that fill its steps.
 
+part proofs/search
+
+import ./assembler { fits_slots }
 import ./buckets { Key, Row }
-import ./bytecode { Ending, Outbox, execute }
+import ./bytecode { Ending, Outbox, State, execute }
+import ./matches { age_at, channel_of, content_at, has_queues, messages_in }
 import ./memos { Memos }
+import ./outlines { with_row }
 import ./plans { Extras, Lookup, MemoTable, Plan, Step, root }
-import ./programs { Program }
-import ./queues { Cursor, Handle, Queue }
+import ./programs { FieldInput, Program }
+import ./queues { Cursor, Handle, Queue, vacant }
 import ./rulebook { CompiledRule }
 import ./seating { can_seat_all }
-import ./sieves { Source }
+import ./semantics { item_at }
+import ./sieves { Sieve, Source, read_within }
 
 // It's cheaper to repeat a shorter scan than to remember it.
 const long_scan = 24
@@ -60,6 +66,15 @@ inline fn Frame.load(edit self, first: Source, queue: Queue, row: Row) {
 }
 
 fn Frame.meets_conditions(edit self, step: Step, queues: [Queue], row: Row) -> Bool {
+  claim @is_like(old self)
+    and step.slot < @rows.size
+    and @rows == with_row(old @rows, step.slot, row)
+  claim every rule: CompiledRule {
+    if can_try(step, rule, queues) and age_at(rule, queues, @rows, step.slot) != vacant {
+      result == pass_tests(step, rule, queues, @values, @rows)
+    }
+  }
+
   @tries += 1
   @rows[step.slot] = row
   if step.sieve is some(sieve)
@@ -71,19 +86,69 @@ fn Frame.meets_conditions(edit self, step: Step, queues: [Queue], row: Row) -> B
 }
 
 fn Frame.meets_extras(edit self, step: Step, extras: Extras, queues: [Queue]) -> Bool {
+  claim @is_like(old self) and @rows == old @rows
+  claim every rule: CompiledRule {
+    if can_try(step, rule, queues)
+        and step.extras is some(own)
+        and own == extras
+        and age_at(rule, queues, @rows, step.slot) != vacant {
+      result == pass_extras(step, rule, queues, @values, @rows)
+    }
+  }
+
   fields = queues[step.lookup.channel].fields(@rows[step.slot])
-  extras.sieves.all(sieve => sieve.passes_one(@values, fields))
-    and extras.filters.all(filter => @run(filter, queues) == :finished)
+  for sieve in extras.sieves {
+    if not sieve.passes_one(@values, fields) { return false }
+  }
+
+  for done, filter in extras.filters {
+    invariant @is_like(old self) and @rows == old @rows
+    invariant every rule: CompiledRule {
+      every each in extras.filters[..done] {
+        if fits_slots(each, rule.slots) and has_queues(rule, queues) {
+          each.passes(messages_in(rule, queues, @rows))
+        }
+      }
+    }
+
+    if @run(filter, queues) != :finished { return false }
+  }
+
+  true
 }
 
 fn Frame.is_held(self, row: Row, slots: [Size]) -> Bool { slots.any(slot => @rows[slot] == row) }
 
 // Runs bytecode on the messages that are in the slots.
 pub fn Frame.run(edit self, program: Program, queues: [Queue]) -> Ending {
+  claim @is_like(old self) and @rows == old @rows
+  claim every rule: CompiledRule {
+    if fits_slots(program, rule.slots) and has_queues(rule, queues) {
+      (result == :finished) == program.passes(messages_in(rule, queues, @rows))
+    }
+  }
+
   if @registers.size < program.register_count { @registers.grow_to(program.register_count, 0) }
-  for (register, value) in program.constants { @registers[register] = value }
-  for input in program.fields {
+  for done, (register, value) in program.constants {
+    invariant has_constants(@registers, program.constants[..done])
+
+    @registers[register] = value
+  }
+
+  for done, input in program.fields {
+    invariant has_constants(@registers, program.constants)
+    invariant has_fields(@registers, program.fields[..done], queues, @rows)
+
     @registers[input.register] = queues[input.channel].field(@rows[input.slot], input.offset)
+  }
+
+  prove every rule: CompiledRule {
+    if fits_slots(program, rule.slots) and has_queues(rule, queues) {
+      bytecode.finishes(program.code, State { at: 0, registers: @registers })
+        == program.passes(messages_in(rule, queues, @rows))
+    }
+  } by {
+    program.runs_alike(State { at: 0, registers: @registers }, messages_in(rule, queues, @rows))
   }
 
   execute(program.code, edit @registers, edit @outbox)
@@ -143,16 +208,43 @@ fn Frame.fill_from(edit self, plan: Plan, at: Size, queues: [Queue], oldest: Row
 
 // Puts the first message from this one on that suits a step's ancestors in its slot.
 pub inline fn Frame.scan(edit self, step: Step, queues: [Queue], from: Row) -> Row? {
+  claim @is_like(old self) and differ_only_at(step.slot, old @rows, @rows)
+  claim if result is some(row) { @rows.get(step.slot) == row }
+  claim every rule: CompiledRule {
+    if can_try(step, rule, queues) and is_listed(step, queues, @values, from) {
+      scanned = queues[step.lookup.channel]
+      admits_none(
+        step,
+        rule,
+        queues,
+        @values,
+        old @rows,
+        scanned.age(from),
+        scanned.age_or_end(result),
+      )
+        and if result is some(row) {
+          scanned.age(row) >= scanned.age(from)
+            and admits(step, rule, queues, @values, old @rows, row)
+        }
+    }
+  }
+
   queue = queues[step.lookup.channel]
   var row = from
   loop {
+    invariant @is_like(old self) and differ_only_at(step.slot, old @rows, @rows)
+    invariant if is_listed(step, queues, @values, from) {
+      is_listed(step, queues, @values, row) and queue.age(row) >= queue.age(from)
+    }
+
+    invariant every rule: CompiledRule {
+      if can_try(step, rule, queues) and is_listed(step, queues, @values, from) {
+        admits_none(step, rule, queues, @values, old @rows, queue.age(from), queue.age(row))
+      }
+    }
+
     if step.sieve is some(sieve) {
-      limits = try sieve.limits(source => @values[source])
-      (found, tries) = queue.find_from(
-        step.lookup.index,
-        row,
-        each => sieve.passes(limits, field => queue.field(each, field)),
-      )
+      (found, tries) = sift(sieve, @values, queue, step.lookup.index, row)
       @tries += tries
       row = try found
     } else {
@@ -160,10 +252,33 @@ pub inline fn Frame.scan(edit self, step: Step, queues: [Queue], from: Row) -> R
     }
 
     @rows[step.slot] = row
+    prove @rows == with_row(old @rows, step.slot, row)
     extras = step.extras else return row
     if not @is_held(row, extras.rivals) and @meets_extras(step, extras, queues) { return row }
     row = try queue.newer(step.lookup.index, row)
   }
+}
+
+// Returns the first message from this one on that passes a sieve, and how many it tried.
+inline fn sift(sieve: Sieve, values: [Int], queue: Queue, index: Size, from: Row) -> (Row?, Int) {
+  claim every key: Key {
+    if sieve.reads_within(queue.width) and queue.lists(index, key, from) {
+      (if result.0 is some(row) {
+        queue.lists(index, key, row)
+          and queue.age(row) >= queue.age(from)
+          and sieve.lets_through(values, queue.content(row))
+      })
+        and every other: Row {
+          if queue.lists(index, key, other)
+              and queue.age(from) <= queue.age(other) < queue.age_or_end(result.0) {
+            not sieve.lets_through(values, queue.content(other))
+          }
+        }
+    }
+  }
+
+  limits = sieve.limits(source => values[source]) else return (none, 0)
+  queue.find_from(index, from, row => sieve.passes(limits, field => queue.field(row, field)))
 }
 
 // Fills a step that has no children, from among the messages after `last`.
