@@ -47,6 +47,19 @@ pub spec fn is_oldest_match(rule: CompiledRule, queues: [Queue], rows: [Row]) ->
   }
 }
 
+// Whether it's the oldest of the matches that have its message in one slot.
+pub spec fn is_oldest_with(slot: Size, rule: CompiledRule, queues: [Queue], rows: [Row]) -> Bool {
+  is_match(rule, queues, rows) and every others: List<Row> {
+    if is_match(rule, queues, others) and others.get(slot) == rows.get(slot) {
+      is_as_old(rule, queues, rows, others)
+    }
+  }
+}
+
+pub spec fn has_match_with(slot: Size, row: Row, rule: CompiledRule, queues: [Queue]) -> Bool {
+  any rows: List<Row> { is_match(rule, queues, rows) and rows.get(slot) == row }
+}
+
 // `found` is the best rank that has a match, if any does, and `rows` is its oldest.
 pub spec fn is_winner(found: Size?, rows: [Row], ranked: [CompiledRule], queues: [Queue]) -> Bool {
   rank = found else return every rule in ranked { not has_match(rule, queues) }

@@ -2,7 +2,9 @@
 // program.
 
 import ./buckets { Row }
-import ./matches { age_at, is_match, messages_in, share_a_channel }
+import ./matches {
+  age_at, agree_before, is_as_old, is_match, is_oldest_with, messages_in, share_a_channel,
+}
 import ./plans { root }
 import ./queues { Queue, vacant }
 import ./rulebook { CompiledRule }
@@ -65,8 +67,13 @@ pub spec fn Outline.slot(self, at: Int) -> Size { @order.get(at) else 0 }
 
 pub spec fn Outline.is_under(self, top: Int, at: Int) -> Bool { is_under(@parents, top, at) }
 
-pub spec fn Outline.has_every_slot(self) -> Bool {
-  every slot in 0..@rule.slots.size { position(slot, @order) < @order.size }
+pub spec fn Outline.is_whole(self) -> Bool { is_whole(@order, @rule.slots.size) }
+
+// It has every slot, and after the first they're in their own order.
+pub spec fn is_whole(order: [Size], slot_count: Int) -> Bool {
+  (every slot in 0..slot_count { order.has(slot) }) and every at in 1..order.size {
+    every earlier in 1..at { order[earlier] < order[at] }
+  }
 }
 
 // A step's message is waiting, isn't an earlier step's, and meets the conditions that are due.
@@ -92,6 +99,12 @@ pub spec fn Outline.is_free(self, at: Size, rows: [Row]) -> Bool {
 }
 
 pub spec fn Outline.is_filled(self, queues: [Queue], rows: [Row]) -> Bool {
+  opaque
+
+  claim if result {
+    every at in 0..@order.size { @suits(at, queues, rows) }
+  }
+
   every at in 0..@order.size { @suits(at, queues, rows) }
 }
 
@@ -105,6 +118,37 @@ pub spec fn Outline.agree_above(self, at: Int, rows: [Row], others: [Row]) -> Bo
 // The same, and to the step too.
 pub spec fn Outline.agree_to(self, at: Int, rows: [Row], others: [Row]) -> Bool {
   @agree_above(at, rows, others) and rows.get(@slot(at)) == others.get(@slot(at))
+}
+
+// Given its ancestors' messages, the plan can't be filled with one older than `end` in this step.
+pub spec fn Outline.rules_out(self, at: Size, queues: [Queue], rows: [Row], end: Int) -> Bool {
+  every others: List<Row> {
+    if @is_filled(queues, others) and @agree_above(at, rows, others) {
+      age_at(@rule, queues, others, @slot(at)) >= end
+    }
+  }
+}
+
+// Given its ancestors' messages, the plan can't be filled at all.
+pub spec fn Outline.is_stuck(self, at: Size, queues: [Queue], rows: [Row]) -> Bool {
+  every others: List<Row> {
+    not (@is_filled(queues, others) and @agree_above(at, rows, others))
+  }
+}
+
+// A step has the oldest message that will do.
+pub spec fn Outline.is_settled(self, at: Size, queues: [Queue], rows: [Row]) -> Bool {
+  opaque
+
+  claim if result { @suits(at, queues, rows) }
+
+  @suits(at, queues, rows) and @rules_out(at, queues, rows, age_at(@rule, queues, rows, @slot(at)))
+}
+
+pub spec fn Outline.are_settled(self, top: Size, from: Int, queues: [Queue], rows: [Row]) -> Bool {
+  every at in 0..@order.size {
+    if at >= from and @is_under(top, at) { @is_settled(at, queues, rows) }
+  }
 }
 
 pub spec fn with_row(rows: [Row], slot: Size, row: Row) -> [Row] {
@@ -121,7 +165,7 @@ pub proof fn Outline.is_filled_by_match(self, queues: [Queue], rows: [Row]) {
 }
 
 pub proof fn Outline.fills_just_matches(self, queues: [Queue], rows: [Row]) {
-  require @has_every_slot() and @is_filled(queues, rows)
+  require @is_whole() and @is_filled(queues, rows)
   claim is_match(@rule, queues, rows)
 
   prove every at in 0..@order.size {
@@ -156,4 +200,41 @@ pub proof fn Outline.only_ancestors_matter(
     messages_in(@rule, queues, rows),
     messages_in(@rule, queues, others),
   )
+}
+
+pub proof fn Outline.stays_settled(self, at: Size, queues: [Queue], rows: [Row], others: [Row]) {
+  require @agree_to(at, rows, others) and @is_settled(at, queues, rows)
+  claim @is_settled(at, queues, others)
+
+  @only_ancestors_matter(at, queues, rows, others)
+  unfold @is_settled(at, queues, rows)
+  unfold @is_settled(at, queues, others)
+}
+
+// If each step has the oldest message that will do, they make the first message's oldest match.
+pub proof fn Outline.settles_on_oldest(self, queues: [Queue], rows: [Row]) {
+  require @is_whole() and @suits(0, queues, rows) and @are_settled(0, 1, queues, rows)
+  claim is_oldest_with(@slot(0), @rule, queues, rows)
+
+  prove every at in 1..@order.size { @is_under(0, at) and @is_settled(at, queues, rows) }
+
+  unfold @is_filled(queues, rows)
+  @fills_just_matches(queues, rows)
+  prove every others: List<Row> {
+    if is_match(@rule, queues, others) and others.get(@slot(0)) == rows.get(@slot(0)) {
+      is_as_old(@rule, queues, rows, others)
+    }
+  } by {
+    @is_filled_by_match(queues, others)
+    prove every slot in 0..@rule.slots.size {
+      if slot != @slot(0) and agree_before(slot, rows, others) {
+        age_at(@rule, queues, rows, slot) <= age_at(@rule, queues, others, slot)
+      }
+    } by {
+      prove @agree_above(position(slot, @order), rows, others)
+      unfold @is_settled(position(slot, @order), queues, rows)
+    }
+
+    unfold is_as_old(@rule, queues, rows, others)
+  }
 }

@@ -5,7 +5,7 @@
 // joins or leaves each index in constant time and without an allocation of its own.
 
 import ./buckets { Bucket, Key, Row, key_width, no_key }
-import ./indexes { Index, is_key_of }
+import ./indexes { Index, is_key_of, key_of }
 
 // Every queue has this index. It has no fields, so it lists all the messages under `no_key`.
 pub const by_arrival = 0
@@ -219,6 +219,19 @@ pub fn Queue.seek(self, edit cursor: Cursor) -> Row? {
   } else {
     @bucket(cursor.index, cursor.key)?.oldest
   }
+}
+
+// Returns the oldest message with this key that's newer than `last`, which may have left.
+pub fn Queue.first_after(self, index: Size, key: Key, last: Handle) -> Row? {
+  claim @is_first(index, key, last.serial + 1, result)
+
+  if @has(last) and key_of(@indexes[index].fields, @fields(last.row)) == key {
+    return @newer(index, last.row)
+  }
+
+  var cursor = Cursor { index, key }
+  cursor.jump_to(max(last.serial, vacant) + 1)
+  @seek(edit cursor)
 }
 
 // Moves a cursor past the message that it's at, and returns the next.
@@ -440,6 +453,15 @@ pub spec fn only_gained_indexes(before: [Queue], after: [Queue]) -> Bool {
       and every row: Row { queue.is_unchanged(row, before[channel]) }
   }
 }
+
+pub proof fn Queue.counts_all(self, rows: [Row]) {
+  require rows.all_distinct(row => row) and every row in rows { @age(row) != vacant }
+  claim rows.size <= @count()
+
+  pigeonhole_in_range(@vacant_rows + rows, row => Int(row), 0, @serials.size)
+}
+
+pub spec fn Queue.count(self) -> Int { @serials.size - @vacant_rows.size }
 
 spec fn holds_contents(values: [Int], width: Size, contents: [List<Int>]) -> Bool {
   opaque

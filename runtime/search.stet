@@ -1,20 +1,24 @@
 // Follows a plan through the queues, to find the oldest messages that fill its steps.
 
-part proofs/search
+part proofs/scans, proofs/search
 
 import ./assembler { fits_slots }
 import ./buckets { Key, Row }
 import ./bytecode { Ending, Outbox, State, execute }
-import ./matches { age_at, channel_of, content_at, has_queues, messages_in }
-import ./memos { Memos }
-import ./outlines { with_row }
-import ./plans { Extras, Lookup, MemoTable, Plan, Step, root }
+import ./matches {
+  age_at, channel_of, content_at, has_match_with, has_queues, is_match, is_oldest_with, messages_in,
+}
+import ./memos { Memos, Purpose, could_join, has_turned_down, takes_what_could_join }
+import ./outlines { Outline, with_row }
+import ./plans { Extras, Lookup, MemoTable, Plan, Step, are_peers_in, is_in_group, root, stage_of }
 import ./programs { FieldInput, Program }
 import ./queues { Cursor, Handle, Queue, vacant }
 import ./rulebook { CompiledRule }
-import ./seating { can_seat_all }
+import ./seating { can_seat_all, is_seating }
 import ./semantics { item_at }
-import ./sieves { Sieve, Source, read_within }
+import ./stages { depends, passes_stage, position, stages_are_local }
+import ./trees { branch_to }
+import ./sieves { Scene, Sieve, Source, read_within }
 
 // It's cheaper to repeat a shorter scan than to remember it.
 const long_scan = 24
@@ -36,6 +40,9 @@ pub data Frame {
 }
 
 pub fn Frame.new(rules: [CompiledRule]) -> Frame {
+  claim item_at(result.values, 0) == 0 and result.memos.is_blank()
+  claim every rule in rules { rule.slots.size <= result.rows.size }
+
   var fields = 0, slots = 0
   for rule in rules {
     fields = max(fields, rule.slots.sum(layout => layout.width))
@@ -46,14 +53,61 @@ pub fn Frame.new(rules: [CompiledRule]) -> Frame {
 }
 
 // The steps that the key reads have to be filled.
-pub inline fn Frame.key_for(self, lookup: Lookup) -> Key { lookup.key(source => @values[source]) }
+pub inline fn Frame.key_for(self, lookup: Lookup) -> Key {
+  claim result == lookup.key_in(@values)
+
+  lookup.key(source => @values[source])
+}
 
 pub inline fn Frame.has_bucket(self, lookup: Lookup, queues: [Queue]) -> Bool {
   queues[lookup.channel].bucket(lookup.index, @key_for(lookup)) is not none
 }
 
+// Finds the oldest match that has a message in the plan's first step, or returns false.
+pub inline fn Frame.find_with(edit self, plan: Plan, queues: [Queue], row: Row) -> Bool {
+  spec rule = plan.outline.rule
+  spec slot = plan.outline.slot(0)
+  spec is_ready = (old self).is_ready(plan, 0, queues)
+    and plan.outline.is_whole()
+    and is_waiting(plan, 0, queues, row)
+
+  claim if is_ready {
+    if result {
+      @rows.get(slot) == row and is_oldest_with(slot, rule, queues, @rows)
+    } else {
+      not has_match_with(slot, row, rule, queues)
+    }
+  }
+
+  claim if is_ready { @follows(old self, queues) and @has_first(plan, queues, row) }
+
+  is_found = @try_first(plan.steps[0], queues, row) and {
+    proof if is_ready { @tests_first(plan, queues) }
+    @fill_children(plan, 0, queues)
+  }
+
+  proof if is_ready {
+    if is_found {
+      plan.outline.settles_on_oldest(queues, @rows)
+    } else {
+      @tests_first(plan, queues)
+    }
+  }
+
+  is_found
+}
+
 // Puts a message in the slot of a plan's first step, and returns whether it meets its conditions.
 pub fn Frame.try_first(edit self, step: Step, queues: [Queue], row: Row) -> Bool {
+  claim identical(@memos, old @memos) and item_at(@values, 0) == item_at(old @values, 0)
+  claim @rows.size == old @rows.size and @rows.get(step.slot) == row
+  claim every rule: CompiledRule {
+    if can_try(step, rule, queues) and age_at(rule, queues, @rows, step.slot) != vacant {
+      result == pass_tests(step, rule, queues, @values, @rows)
+        and has_message(@values, root, queues[step.lookup.channel], row)
+    }
+  }
+
   @load_first(queues[step.lookup.channel], row)
   @meets_conditions(step, queues, row)
 }
@@ -61,6 +115,10 @@ pub fn Frame.try_first(edit self, step: Step, queues: [Queue], row: Row) -> Bool
 pub inline fn Frame.load_first(edit self, queue: Queue, row: Row) { @load(root, queue, row) }
 
 inline fn Frame.load(edit self, first: Source, queue: Queue, row: Row) {
+  claim @rows == old @rows and identical(@memos, old @memos)
+  claim queue.age(row) == vacant or has_message(@values, first, queue, row)
+  claim every source in 0..first { item_at(@values, source) == item_at(old @values, source) }
+
   fields = queue.fields(row)
   @values[first..first + fields.size].copy_from(fields)
 }
@@ -160,50 +218,163 @@ pub fn Frame.run(edit self, program: Program, queues: [Queue]) -> Ending {
 // other, so this is also the combination that's oldest when compared in the order of the steps.
 // allow(may-not-terminate): a child comes after its parent, so this is no deeper than the plan.
 pub inline fn Frame.fill_children(edit self, plan: Plan, at: Size, queues: [Queue]) -> Bool {
-  for child in plan.steps[at].children {
-    step = plan.steps[child]
-    bucket = queues[step.lookup.channel].bucket(step.lookup.index, @key_for(step.lookup))
-    if not @fill_from(plan, child, queues, (bucket else return false).oldest) { return false }
+  spec outline = plan.outline
+  spec is_ready = (old self).is_placed(plan, at, queues)
+
+  claim if is_ready {
+    @follows(old self, queues) and @keeps_through(at, old self, outline)
   }
 
+  claim if is_ready and result { outline.are_settled(at, at + 1, queues, @rows) }
+  claim if is_ready and not result { leads_nowhere(outline, at, queues, old @rows) }
+
+  children = plan.steps[at].children
+  for done, child in children {
+    invariant if is_ready {
+      @follows(old self, queues) and @keeps_through(at, old self, outline)
+    }
+
+    invariant if is_ready { are_done(outline, children[..done], queues, @rows) }
+
+    proof if is_ready { @is_ready_for_child(old self, plan, at, done, queues) }
+    spec before = self
+    if not @fill(plan, child, queues) {
+      proof if is_ready {
+        @is_stuck_with_child(old self, before, plan, at, child, queues)
+      }
+
+      return false
+    }
+
+    proof if is_ready { @leaves_siblings(before, plan, at, done, queues) }
+  }
+
+  proof children_lead_down(plan, at)
   true
 }
 
 // Fills a step and its descendants.
-pub fn Frame.fill(edit self, plan: Plan, at: Size, queues: [Queue]) -> Bool {
+// allow(may-not-terminate): as above.
+pub inline fn Frame.fill(edit self, plan: Plan, at: Size, queues: [Queue]) -> Bool {
+  spec is_ready = (old self).is_ready(plan, at, queues)
+
+  claim if is_ready {
+    @follows(old self, queues) and @keeps_above(at, old self, plan.outline)
+  }
+
+  claim if is_ready and result { plan.outline.are_settled(at, at, queues, @rows) }
+  claim if is_ready and not result { plan.outline.is_stuck(at, queues, old @rows) }
+
   lookup = plan.steps[at].lookup
-  bucket = queues[lookup.channel].bucket(lookup.index, @key_for(lookup)) else return false
-  @fill_from(plan, at, queues, bucket.oldest)
+  oldest = queues[lookup.channel].bucket(lookup.index, @key_for(lookup))?.oldest
+  proof if is_ready { @skips_to(oldest, 1, plan, at, queues) }
+  @fill_from(plan, at, queues, oldest else return false)
 }
 
 fn Frame.fill_from(edit self, plan: Plan, at: Size, queues: [Queue], oldest: Row) -> Bool {
+  spec is_ready = (old self).has_reached(oldest, plan, at, queues)
+
+  claim if is_ready {
+    @follows(old self, queues) and @keeps_above(at, old self, plan.outline)
+  }
+
+  claim if is_ready and result { plan.outline.are_settled(at, at, queues, @rows) }
+  claim if is_ready and not result { plan.outline.is_stuck(at, queues, old @rows) }
+
   step = plan.steps[at]
   if step.memo is some(table) and @memos.get(table, queues, @rows[0]) is some(last) {
-    return @resume(step, table, queues, last)
+    return @resume(plan, at, table, queues, last)
   }
 
   queue = queues[step.lookup.channel]
   tries = @tries
   var from = oldest, is_known_enough = false
   loop {
-    found = @scan(step, queues, from)
-    if @tries - tries >= @long_scan and step.memo is some(table) {
-      @remember(step, table, queues, found)
+    invariant if is_ready {
+      @follows(old self, queues) and @keeps_above(at, old self, plan.outline)
     }
 
+    invariant if is_ready { @has_reached(from, plan, at, queues) }
+
+    found = @advance(plan, at, queues, from)
+    if @tries - tries >= @long_scan and step.memo is some(table) {
+      @remember(plan, at, table, queues, found)
+    }
+
+    proof if is_ready { @ends_scan(old self, found, plan, at, queues) }
     row = found else return false
     if step.children.is_empty() { return true }
-    @load(step.first, queue, row)
-    if @fill_children(plan, at, queues) { return true }
+    if @descend(plan, at, queues, row) { return true }
 
     // With 11 messages for 12 peers, the search would otherwise try all 11! orders of them.
     if step.extras is some(extras) and not is_known_enough {
+      spec before = self
       if not @has_enough_for_peers(plan, at, extras, queues) { return false }
+      proof if is_ready { @stays_ready(before, plan, at, queues) }
       is_known_enough = true
     }
 
-    from = queue.newer(step.lookup.index, row) else return false
+    next = queue.newer(step.lookup.index, row)
+    proof if is_ready { @skips_to(next, queue.age(row) + 1, plan, at, queues) }
+    from = next else return false
   }
+}
+
+// Fills the descendants of a step that has just been given a message.
+// allow(may-not-terminate): as above.
+inline fn Frame.descend(edit self, plan: Plan, at: Size, queues: [Queue], row: Row) -> Bool {
+  spec is_ready =
+    (old self).has_stopped_at(row, plan, at, queues) and plan.steps[at].children.size > 0
+
+  claim if is_ready {
+    @follows(old self, queues) and @keeps_above(at, old self, plan.outline)
+  }
+
+  claim if is_ready and result { plan.outline.are_settled(at, at, queues, @rows) }
+  claim if is_ready and not result {
+    @is_ready(plan, at, queues)
+      and is_listed(plan.steps[at], queues, @values, row)
+      and has_passed(plan, at, queues, @rows, age_or_end(plan, at, queues, row) + 1)
+  }
+
+  step = plan.steps[at]
+  @load(step.first, queues[step.lookup.channel], row)
+  proof if is_ready { @stays_ready(old self, plan, at, queues) }
+  is_filled = @fill_children(plan, at, queues)
+  proof if is_ready {
+    @stays_ready(old self, plan, at, queues)
+    @ends_descent(old self, row, plan, at, queues)
+  }
+
+  is_filled
+}
+
+// Scans for a step of a plan.
+inline fn Frame.advance(edit self, plan: Plan, at: Size, queues: [Queue], from: Row) -> Row? {
+  spec is_ready = (old self).has_reached(from, plan, at, queues)
+
+  claim if is_ready {
+    @follows(old self, queues) and @keeps_above(at, old self, plan.outline)
+  }
+
+  claim if is_ready { @has_stopped_at(result, plan, at, queues) }
+
+  found = @scan(plan.steps[at], queues, from)
+  proof if is_ready {
+    can_try_steps(plan, at, queues)
+    (old self).admits_what_suits(plan, at, queues)
+    (old self).passes_on(
+      age_or_end(plan, at, queues, from),
+      age_or_end(plan, at, queues, found),
+      plan,
+      at,
+      queues,
+    )
+    @stays_ready(old self, plan, at, queues)
+    prove if found is some(row) { @rows == with_row(old @rows, plan.steps[at].slot, row) }
+  }
+
+  found
 }
 
 // Puts the first message from this one on that suits a step's ancestors in its slot.
@@ -282,21 +453,50 @@ inline fn sift(sieve: Sieve, values: [Int], queue: Queue, index: Size, from: Row
 }
 
 // Fills a step that has no children, from among the messages after `last`.
-fn Frame.resume(edit self, step: Step, table: MemoTable, queues: [Queue], last: Handle) -> Bool {
-  key = @key_for(step.lookup)
-  var cursor = Cursor { index: step.lookup.index, key, from: last.serial + 1, previous: last }
-  next = queues[step.lookup.channel].seek(edit cursor) else return false
-  found = @scan(step, queues, next)
-  @remember(step, table, queues, found)
+fn Frame.resume(
+  edit self,
+  plan: Plan,
+  at: Size,
+  table: MemoTable,
+  queues: [Queue],
+  last: Handle,
+) -> Bool {
+  spec is_ready = (old self).is_ready(plan, at, queues)
+    and plan.steps[at].memo == table
+    and is_remembered(plan, at, queues, old @rows, last.serial)
+
+  claim if is_ready {
+    @follows(old self, queues) and @keeps_above(at, old self, plan.outline)
+  }
+
+  claim if is_ready and result { plan.outline.are_settled(at, at, queues, @rows) }
+  claim if is_ready and not result { plan.outline.is_stuck(at, queues, old @rows) }
+
+  lookup = plan.steps[at].lookup
+  next = queues[lookup.channel].first_after(lookup.index, @key_for(lookup), last)
+  proof if is_ready {
+    @trusts_memo(last.serial, plan, at, queues)
+    @skips_to(next, last.serial + 1, plan, at, queues)
+  }
+
+  found = @advance(plan, at, queues, next else return false)
+  @remember(plan, at, table, queues, found)
+  proof if is_ready { @ends_scan(old self, found, plan, at, queues) }
   found is not none
 }
 
-fn Frame.remember(edit self, step: Step, table: MemoTable, queues: [Queue], found: Row?) {
-  queue = queues[step.lookup.channel]
+fn Frame.remember(edit self, plan: Plan, at: Size, table: MemoTable, queues: [Queue], found: Row?) {
+  claim @rows == old @rows and @values == old @values
+  claim if (old self).has_stopped_at(found, plan, at, queues) and plan.steps[at].memo == table {
+    @follows(old self, queues) and @has_stopped_at(found, plan, at, queues)
+  }
+
+  lookup = plan.steps[at].lookup
+  queue = queues[lookup.channel]
   last = if found is some(row) {
-    queue.older(step.lookup.index, row)
+    queue.older(lookup.index, row)
   } else {
-    queue.bucket(step.lookup.index, @key_for(step.lookup))?.newest
+    queue.bucket(lookup.index, @key_for(lookup))?.newest
   }
 
   @memos.set(table, queues, @rows[0], last.map(row => queue.handle(row)))
@@ -310,26 +510,99 @@ fn Frame.has_enough_for_peers(
   extras: Extras,
   queues: [Queue],
 ) -> Bool {
+  spec is_ready = (old self).is_ready(plan, at, queues)
+
+  proved require at < plan.steps.size
+  proved require extras.peers == plan.steps[at].peers() and extras.rivals == plan.steps[at].rivals()
+  claim @is_like(old self) and @keeps_above(at, old self, plan.outline)
+  claim if is_ready and not result { plan.outline.is_stuck(at, queues, old @rows) }
+
   if extras.peers.is_empty() { return true }
-  queue = queues[plan.steps[at].lookup.channel]
   group = extras.peers + [at]
-  if queue.size() < extras.rivals.size + group.size { return false }
+  proof peers_are_a_group(plan, at)
+  if queues[plan.steps[at].lookup.channel].size() < extras.rivals.size + group.size {
+    proof if is_ready { needs_one_each(plan, at, group, queues, @rows) }
+    return false
+  }
 
-  choices = group.map(member => {
-    step = plan.steps[member]
-    var rows = List<Row>(), next = queue.bucket(step.lookup.index, @key_for(step.lookup))?.oldest
-
-    // With as many choices as the group has members, a step can always be seated last.
-    while next is some(row) and rows.size < group.size {
-      if not @is_held(row, extras.rivals) and @meets_conditions(step, queues, row) {
-        rows.push(row)
+  var choices = List<List<Row>>()
+  for done, member in group {
+    invariant @is_like(old self)
+      and @keeps_above(at, old self, plan.outline)
+      and choices.size == done
+    invariant every place, rows in choices {
+      if is_ready {
+        are_choices(rows, group.size, group[place], plan.outline, at, queues, old @rows)
       }
-
-      next = queue.newer(step.lookup.index, row)
     }
 
-    rows
-  })
+    proof if is_ready { @stays_ready(old self, plan, at, queues) }
+    choices.push(@choices_for(member, group.size, plan, proof_only(at), extras.rivals, queues))
+  }
 
-  can_seat_all(choices)
+  is_enough = can_seat_all(choices)
+  proof if is_ready and not is_enough {
+    needs_a_seating(plan.outline, at, group, choices, queues, old @rows)
+  }
+
+  is_enough
+}
+
+// Lists the messages that would suit one of a group. With as many choices as the group has members,
+// a step can always be seated last, so it stops there.
+fn Frame.choices_for(
+  edit self,
+  member: Size,
+  limit: Size,
+  plan: Plan,
+  at: ProofOnly<Size>,
+  rivals: [Size],
+  queues: [Queue],
+) -> List<Row> {
+  spec is_ready = (old self).is_ready(plan, at, queues)
+
+  proved require is_in_group(member, plan.outline, at) and rivals == plan.steps[at].rivals()
+  claim @is_like(old self) and differ_only_at(plan.steps[member].slot, old @rows, @rows)
+  claim if is_ready {
+    are_choices(result, limit, member, plan.outline, at, queues, old @rows)
+  }
+
+  step = plan.steps[member]
+  queue = queues[step.lookup.channel]
+  var rows = List<Row>(), next = queue.bucket(step.lookup.index, @key_for(step.lookup))?.oldest
+  proof if is_ready {
+    can_try_steps(plan, member, queues)
+    @can_test_peer(member, plan, at, queues)
+  }
+
+  while next is some(row) and rows.size < limit {
+    invariant @is_like(old self) and differ_only_at(step.slot, old @rows, @rows)
+    invariant if next is some(ahead) { is_listed(step, queues, @values, ahead) }
+    invariant queue.is_oldest_first(rows)
+      and every listed in rows { queue.age(listed) < queue.age_or_end(next) }
+    invariant every other: Row {
+      if is_ready
+          and queue.age(other) < queue.age_or_end(next)
+          and (old self).is_choice(other, member, plan, at, queues) {
+        rows.has(other)
+      }
+    }
+
+    prove every other: Row {
+      if queue.age(other) == queue.age(row) { other == row }
+    }
+
+    prove every rival in rivals {
+      rival != step.slot and @rows.get(rival) == (old @rows).get(rival)
+    }
+
+    if not @is_held(row, rivals) {
+      if @meets_conditions(step, queues, row) { rows.push(row) }
+      prove @rows == with_row(old @rows, step.slot, row)
+    }
+
+    next = queue.newer(step.lookup.index, row)
+  }
+
+  rows
 }
