@@ -8,17 +8,24 @@
 //
 // What makes this right: every lead that has a match is either unvisited, or ahead of a sweep.
 
+part proofs/matcher
+
 import ./buckets { Row }
 import ./mailbox { Mailbox }
+import ./matches {
+  age_at, are_all_new, channel_of, content_at, has_match, has_new, has_queues, is_match,
+  is_oldest_match, old_matches_were_there, oldest_lead_wins,
+}
 import ./plans { Plan, Step, order_from, root }
-import ./queues { Cursor, Handle, Queue, Serial }
+import ./queues { Cursor, Handle, Queue, Serial, only_gained_indexes }
 import ./rulebook { CompiledRule }
-import ./search { Frame }
+import ./search { Frame, is_listed, is_waiting, looks_in_right_bucket }
+import ./semantics { item_at }
 
 // How to get from a new message in one of the partners' slots to the leads that it might suit.
 data Waker {
-  partner: Step,
-  lead: Step,
+  // Fills the partner's slot, and then the lead's.
+  plan: Plan,
   // The steps of the rule's plan that look up the same key for all of those leads.
   common_steps: List<Size>,
 }
@@ -38,18 +45,37 @@ pub type Matcher {
   new_from: Serial = 1,
   sweeps: Heap<Sweep> = Heap(),
 }
+  claim @plan.outline.is_whole() and @plan.outline.order.get(0) == 0
+  claim @wakers.size == @plan.outline.rule.slots.size - 1
+  claim every number, waker in @wakers { waker.is_for(number + 1, @plan) }
+  claim @unvisited.index == @plan.steps[0].lookup.index
+    and @unvisited.key == @plan.steps[0].lookup.constants
+  claim is_heap(@sweeps.items(), is_before)
+  claim every method {
+    identical(@plan, old @plan) and identical(@wakers, old @wakers)
+  }
 
 // The rule can use a table of memos for each of its slots, from `first_table` on.
 pub fn Matcher.new(rule: CompiledRule, first_table: Size, edit mailbox: Mailbox) -> Matcher {
+  claim identical(result.rule(), rule) and result.is_unused()
+  claim result.uses_tables_from(first_table) and result.has_indexes_in(mailbox.queues)
+  claim only_gained_indexes(old mailbox.queues, mailbox.queues)
+    and mailbox.next_serial == old mailbox.next_serial
+
   var plan = mailbox.prepare(rule, order_from(0, rule.slots.size))
   plan.add_memos(rule, first_table)
   steps = plan.steps
   var wakers = List<Waker>()
   for slot in 1..rule.slots.size {
-    backward = mailbox.prepare(rule, [slot, 0]).steps
-    lead = backward[1]
-    common_steps = steps[0].children.filter(child => has_one_key(steps[child], lead))
-    wakers.push(Waker { partner: backward[0], lead, common_steps })
+    invariant only_gained_indexes(old mailbox.queues, mailbox.queues)
+      and plan.has_indexes_in(mailbox.queues)
+    invariant wakers.size == slot - 1 and every number, waker in wakers {
+      waker.is_for(number + 1, plan) and waker.plan.has_indexes_in(mailbox.queues)
+    }
+
+    backward = mailbox.prepare(rule, [slot, 0])
+    common_steps = steps[0].children.filter(child => has_one_key(steps[child], backward.steps[1]))
+    wakers.push(Waker { plan: backward, common_steps })
   }
 
   unvisited = Cursor { index: steps[0].lookup.index, key: steps[0].lookup.constants }
@@ -58,6 +84,14 @@ pub fn Matcher.new(rule: CompiledRule, first_table: Size, edit mailbox: Mailbox)
 
 // Counts the messages before this serial as searched, since there's no match among them.
 pub fn Matcher.skip_to(edit self, serial: Serial) {
+  claim every mailbox: Mailbox {
+    if (old self).keeps_up_with(mailbox)
+        and 0 < serial <= mailbox.next_serial
+        and are_all_new(serial, @rule(), mailbox.queues) {
+      @keeps_up_with(mailbox)
+    }
+  }
+
   if serial <= @new_from { return }
   @new_from = serial
   @sweeps.clear()
@@ -67,18 +101,51 @@ pub fn Matcher.skip_to(edit self, serial: Serial) {
 // Puts the rule's oldest match in the frame, or returns false if it has none. The search stays at
 // that lead, so the same match is found again if the caller doesn't take it.
 pub fn Matcher.find(edit self, mailbox: Mailbox, edit frame: Frame) -> Bool {
-  @start_sweeps(mailbox.queues, edit frame)
+  proved require @keeps_up_with(mailbox) and @can_search(mailbox.queues, frame)
+  claim @keeps_up_with(mailbox) and frame.follows(old frame, mailbox.queues)
+  claim if result {
+    is_oldest_match(@rule(), mailbox.queues, frame.rows)
+  } else {
+    not has_match(@rule(), mailbox.queues)
+  }
+
+  @start_sweeps(mailbox, edit frame)
   @new_from = mailbox.next_serial
 
   // Sweeps only cover visited leads, which are older than the rest.
-  while @next_sweep(mailbox.queues) is some(sweep) {
+  while @next_sweep(mailbox) is some(sweep) {
+    invariant @has_good_cursors(mailbox) and @misses_nothing(mailbox.queues, none)
+    invariant frame.follows(old frame, mailbox.queues) and @new_from == mailbox.next_serial
+
     if @resume(sweep, mailbox, edit frame) { return true }
   }
 
+  @visit_the_rest(mailbox, edit frame)
+}
+
+inline fn Matcher.visit_the_rest(edit self, mailbox: Mailbox, edit frame: Frame) -> Bool {
+  proved require @has_good_cursors(mailbox) and @misses_nothing(mailbox.queues, none)
+  proved require @can_search(mailbox.queues, frame) and @sweeps.size == 0
+  claim @has_good_cursors(mailbox) and @misses_nothing(mailbox.queues, none)
+  claim frame.follows(old frame, mailbox.queues) and @new_from == old @new_from
+  claim if result {
+    is_oldest_match(@rule(), mailbox.queues, frame.rows)
+  } else {
+    not has_match(@rule(), mailbox.queues)
+  }
+
   leads = mailbox.queues[@plan.steps[0].lookup.channel]
+  proof starts_in_right_bucket(@plan, mailbox.queues)
   var next = leads.seek(edit @unvisited)
   while next is some(row) {
-    if @visit(row, mailbox, edit frame) { return true }
+    invariant is_at(@unvisited, next, leads) and @unvisited.from <= mailbox.next_serial
+    invariant @misses_nothing(mailbox.queues, none) and frame.follows(old frame, mailbox.queues)
+
+    if @visit(row, mailbox, edit frame) {
+      proof oldest_lead_wins(@rule(), mailbox.queues, frame.rows)
+      return true
+    }
+
     next = leads.pass(edit @unvisited, row)
   }
 
@@ -87,44 +154,147 @@ pub fn Matcher.find(edit self, mailbox: Mailbox, edit frame: Frame) -> Bool {
 
 // Puts a lead's oldest match in the frame, or returns false if it has none.
 fn Matcher.visit(self, row: Row, mailbox: Mailbox, edit frame: Frame) -> Bool {
-  frame.try_first(@plan.steps[0], mailbox.queues, row)
-    and frame.fill_children(@plan, 0, mailbox.queues)
+  frame.find_with(@plan, mailbox.queues, row)
 }
 
-fn Matcher.start_sweeps(edit self, queues: [Queue], edit frame: Frame) {
-  leads = queues[@plan.steps[0].lookup.channel]
+fn Matcher.start_sweeps(edit self, mailbox: Mailbox, edit frame: Frame) {
+  proved require @keeps_up_with(mailbox) and @can_search(mailbox.queues, frame)
+  claim @has_good_cursors(mailbox) and @misses_nothing(mailbox.queues, none)
+  claim frame.follows(old frame, mailbox.queues)
+
+  proof starts_in_right_bucket(@plan, mailbox.queues)
+  leads = mailbox.queues[@plan.steps[0].lookup.channel]
   oldest_lead = (leads.bucket(@unvisited.index, @unvisited.key) else return).oldest
   if leads.serial(oldest_lead) >= @unvisited.from { return }
 
-  for number, waker in @wakers {
-    partners = queues[waker.partner.lookup.channel]
-    var next =
-      partners.bucket(waker.partner.lookup.index, frame.key_for(waker.partner.lookup))?.newest
-    while next is some(row) and partners.serial(row) >= @new_from {
-      next = partners.older(waker.partner.lookup.index, row)
-      if not frame.try_first(waker.partner, queues, row) { continue }
-      var cursor = start_of(waker.lead, frame)
-      cursor.from = leads.serial(leads.seek(edit cursor) else continue)
-      if cursor.from >= @unvisited.from { continue }
-      @sweeps.push(Sweep { cursor, waker: number, cause: partners.handle(row) }, is_before)
+  for number in 0..@wakers.size {
+    invariant @has_good_cursors(mailbox) and @misses_only_new(number + 1, mailbox.queues)
+    invariant frame.follows(old frame, mailbox.queues)
 
-      // After so large a batch, it's cheaper to visit every lead again.
-      if @sweeps.size > leads.size() {
-        @sweeps.clear()
-        @unvisited = start_of(@plan.steps[0], frame)
-        return
-      }
+    // After so large a batch, it's cheaper to visit every lead again.
+    if not @wake(number, leads.size(), mailbox, edit frame) {
+      @sweeps.clear()
+      @unvisited = Cursor { index: @unvisited.index, key: @unvisited.key }
+      return
     }
   }
 }
 
+// Starts the sweeps of one slot's new partners. Gives up if that makes more than `limit` in all.
+inline fn Matcher.wake(
+  edit self,
+  number: Size,
+  limit: Size,
+  mailbox: Mailbox,
+  edit frame: Frame,
+) -> Bool {
+  spec queues = mailbox.queues
+
+  proved require @has_good_cursors(mailbox) and @misses_only_new(number + 1, queues)
+  proved require @can_search(queues, frame) and number < @wakers.size
+  claim if result {
+    @has_good_cursors(mailbox) and @misses_only_new(number + 2, queues)
+  }
+
+  claim frame.follows(old frame, queues)
+
+  lookup = @wakers[number].plan.steps[0].lookup
+  partners = mailbox.queues[lookup.channel]
+  proof starts_in_right_bucket(@wakers[number].plan, queues)
+  var next = partners.bucket(lookup.index, lookup.constants)?.newest
+  while next is some(row) and partners.serial(row) >= @new_from {
+    invariant @has_good_cursors(mailbox) and frame.follows(old frame, queues)
+    invariant if next is some(ahead) { partners.lists(lookup.index, lookup.constants, ahead) }
+    invariant every rows: List<Row> {
+      if is_match(@rule(), queues, rows) and not @reaches(rows, queues) {
+        has_new(@new_from, number + 2, @rule(), queues, rows)
+          or (next is some(ahead)
+            and @new_from <= age_at(@rule(), queues, rows, number + 1) <= partners.age(ahead))
+      }
+    }
+
+    next = partners.older(lookup.index, row)
+    @add_sweep(@sweep_for(number, row, mailbox, edit frame) else continue)
+    if @sweeps.size > limit { return false }
+  }
+
+  true
+}
+
+// Returns none if the partner could suit no lead that's been visited.
+inline fn Matcher.sweep_for(
+  self,
+  number: Size,
+  row: Row,
+  mailbox: Mailbox,
+  edit frame: Frame,
+) -> Sweep? {
+  spec queues = mailbox.queues
+
+  proved require @can_search(queues, frame) and number < @wakers.size
+  proved require is_waiting(@wakers[number].plan, 0, queues, row)
+  claim frame.follows(old frame, queues) and if result is some(sweep) { @is_good(sweep, mailbox) }
+  claim every rows: List<Row> {
+    if is_match(@rule(), queues, rows) and rows.get(number + 1) == row {
+      age_at(@rule(), queues, rows, 0) >= @unvisited.from or leads_to(result, rows, @rule(), queues)
+    }
+  }
+
+  plan = @wakers[number].plan
+  suits = frame.try_first(plan.steps[0], mailbox.queues, row)
+  proof frame.tests_first(plan, queues)
+  if not suits { return none }
+
+  lookup = plan.steps[1].lookup
+  leads = mailbox.queues[lookup.channel]
+  var cursor = Cursor { index: lookup.index, key: frame.key_for(lookup) }
+  prove every rows: List<Row> {
+    if is_match(@rule(), queues, rows) and rows.get(number + 1) == row {
+      leads.lists(cursor.index, cursor.key, rows[0])
+    }
+  } by {
+    looks_in_right_bucket(plan, 1, queues, frame.values, rows)
+  }
+
+  cursor.from = leads.serial(try leads.seek(edit cursor))
+  if cursor.from >= @unvisited.from { return none }
+  Sweep { cursor, waker: number, cause: mailbox.queues[plan.steps[0].lookup.channel].handle(row) }
+}
+
+inline fn Matcher.add_sweep(edit self, take sweep: Sweep) {
+  claim @unvisited == old @unvisited and @new_from == old @new_from
+  claim every other in @sweeps.items() { other == sweep or (old @sweeps).items().has(other) }
+  claim @sweeps.items().has(sweep)
+    and every other in (old @sweeps).items() { @sweeps.items().has(other) }
+
+  @sweeps.push(sweep, is_before)
+}
+
+inline fn Matcher.drop_first_sweep(edit self) {
+  claim @unvisited == old @unvisited and @new_from == old @new_from
+  claim every other in @sweeps.items() { (old @sweeps).items().has(other) }
+  claim every other in (old @sweeps).items() {
+    other == (old @sweeps).items()[0] or @sweeps.items().has(other)
+  }
+
+  @sweeps.pop(is_before)
+}
+
 // Takes out the sweep that's at the oldest lead, merged with any others that are at the same place.
-fn Matcher.next_sweep(edit self, queues: [Queue]) -> Sweep? {
+fn Matcher.next_sweep(edit self, mailbox: Mailbox) -> Sweep? {
+  proved require @has_good_cursors(mailbox) and @misses_nothing(mailbox.queues, none)
+  claim @has_good_cursors(mailbox) and @misses_nothing(mailbox.queues, result)
+  claim if result is some(sweep) { @is_good(sweep, mailbox) } else { @sweeps.size == 0 }
+  claim @new_from == old @new_from
+
   var chosen: Sweep? = none
   while @sweeps.peek() is some(top) {
-    if chosen is some(sweep) and is_before(sweep, top) { break }
+    invariant @has_good_cursors(mailbox) and @misses_nothing(mailbox.queues, chosen)
+    invariant @new_from == old @new_from and if chosen is some(sweep) { @is_good(sweep, mailbox) }
+
+    if chosen is some(sweep) and not is_same_place(sweep.cursor, top.cursor) { break }
     has_cause = if top.cause is some(cause) {
-      queues[@wakers[top.waker].partner.lookup.channel].has(cause)
+      mailbox.queues[@wakers[top.waker].plan.steps[0].lookup.channel].has(cause)
     } else {
       true
     }
@@ -133,7 +303,7 @@ fn Matcher.next_sweep(edit self, queues: [Queue]) -> Sweep? {
       chosen = if chosen is none { top } else { Sweep { ..top, cause: none } }
     }
 
-    @sweeps.pop(is_before)
+    @drop_first_sweep()
   }
 
   chosen
@@ -142,17 +312,33 @@ fn Matcher.next_sweep(edit self, queues: [Queue]) -> Sweep? {
 // Visits a sweep's leads until one has a match or another sweep is at an older one. Either way, the
 // sweep goes back in the heap.
 fn Matcher.resume(edit self, take sweep: Sweep, mailbox: Mailbox, edit frame: Frame) -> Bool {
+  proved require @has_good_cursors(mailbox) and @misses_nothing(mailbox.queues, sweep)
+  proved require @is_good(sweep, mailbox) and @can_search(mailbox.queues, frame)
+  claim @has_good_cursors(mailbox) and @misses_nothing(mailbox.queues, none)
+  claim frame.follows(old frame, mailbox.queues) and @new_from == old @new_from
+  claim if result { is_oldest_match(@rule(), mailbox.queues, frame.rows) }
+
   leads = mailbox.queues[@plan.steps[0].lookup.channel]
   var next = leads.seek(edit sweep.cursor), is_first = true
   while next is some(row) and leads.serial(row) < @unvisited.from {
+    invariant identical(self, old self) and frame.follows(old frame, mailbox.queues)
+    invariant @is_good(sweep, mailbox) and is_at(sweep.cursor, next, leads)
+    invariant @misses_nothing(mailbox.queues, sweep)
+
     sweep.cursor.from = leads.serial(row)
+    prove @is_good(sweep, mailbox) and @misses_nothing(mailbox.queues, sweep)
     is_overtaken = @sweeps.peek() is some(other) and other.cursor.from < sweep.cursor.from
     if is_overtaken or @visit(row, mailbox, edit frame) {
-      @sweeps.push(sweep, is_before)
+      proof if not is_overtaken {
+        heap_root_is_minimum(@sweeps.items(), is_before)
+        oldest_lead_wins(@rule(), mailbox.queues, frame.rows)
+      }
+
+      @add_sweep(sweep)
       return not is_overtaken
     }
 
-    if is_first and @is_hopeless(sweep, mailbox.queues, frame) { break }
+    if is_first and @is_hopeless(sweep, mailbox, frame) { break }
     is_first = false
     next = leads.pass(edit sweep.cursor, row)
   }
@@ -162,18 +348,30 @@ fn Matcher.resume(edit self, take sweep: Sweep, mailbox: Mailbox, edit frame: Fr
 
 // Whether all of a sweep's leads need a key that no partner has. One of them has to be in the
 // frame.
-fn Matcher.is_hopeless(self, sweep: Sweep, queues: [Queue], frame: Frame) -> Bool {
-  @wakers[sweep.waker].common_steps.any(at => not frame.has_bucket(@plan.steps[at].lookup, queues))
+fn Matcher.is_hopeless(self, sweep: Sweep, mailbox: Mailbox, frame: Frame) -> Bool {
+  proved require @is_good(sweep, mailbox) and @can_search(mailbox.queues, frame)
+  proved require @has_lead_of(sweep, mailbox.queues, frame)
+  claim every rows: List<Row> {
+    if result and is_match(@rule(), mailbox.queues, rows) {
+      not leads_to(sweep, rows, @rule(), mailbox.queues)
+    }
+  } by {
+    @shares_keys(sweep, rows, mailbox, frame)
+  }
+
+  @wakers[sweep.waker].common_steps.any(
+    at => not frame.has_bucket(@plan.steps[at].lookup, mailbox.queues)
+  )
 }
 
 // A sweep's `from` is always the serial of a lead that was in its bucket, and a lead is in one
-// bucket of each index. So if neither of two sweeps is before the other, they share a bucket.
+// bucket of each index. So sweeps that are at the same place come out together.
 fn is_before(a: Sweep, b: Sweep) -> Bool {
   (a.cursor.from, a.cursor.index) < (b.cursor.from, b.cursor.index)
 }
 
-fn start_of(step: Step, frame: Frame) -> Cursor {
-  Cursor { index: step.lookup.index, key: frame.key_for(step.lookup) }
+fn is_same_place(a: Cursor, b: Cursor) -> Bool {
+  a.from == b.from and a.index == b.index and a.key == b.key
 }
 
 // Whether a step's key reads none of the lead's fields but those that `lead` looks it up by.

@@ -3,7 +3,7 @@
 // `rows` has the row of the message in each of a rule's slots, in the queue of that slot's channel.
 
 import ./buckets { Row }
-import ./queues { Queue, vacant }
+import ./queues { Queue, follow, vacant }
 import ./rulebook { CompiledRule }
 import ./semantics { Messages }
 
@@ -68,6 +68,23 @@ pub spec fn is_winner(found: Size?, rows: [Row], ranked: [CompiledRule], queues:
     and every better in 0..rank { not has_match(ranked[better], queues) }
 }
 
+// Whether some slot from `first` on has a message with this serial or a higher one.
+pub spec fn has_new(
+  serial: Int,
+  first: Int,
+  rule: CompiledRule,
+  queues: [Queue],
+  rows: [Row],
+) -> Bool {
+  any slot in first..rule.slots.size { age_at(rule, queues, rows, slot) >= serial }
+}
+
+pub spec fn are_all_new(serial: Int, rule: CompiledRule, queues: [Queue]) -> Bool {
+  every rows: List<Row> {
+    if is_match(rule, queues, rows) { has_new(serial, 0, rule, queues, rows) }
+  }
+}
+
 // The serial of a slot's message, or `vacant` if it has none that's waiting.
 pub spec fn age_at(rule: CompiledRule, queues: [Queue], rows: [Row], slot: Int) -> Int {
   queue = queues.get(channel_of(rule, slot)) else return vacant
@@ -100,4 +117,52 @@ pub spec fn share_a_channel(rule: CompiledRule, slot: Int, other: Int) -> Bool {
 // Each slot has a queue, which is as wide as the slot.
 pub spec fn has_queues(rule: CompiledRule, queues: [Queue]) -> Bool {
   every layout in rule.slots { queues.get(layout.channel.number)?.width == layout.width }
+}
+
+// Only a new message can make a new match.
+pub proof fn old_matches_were_there(
+  rule: CompiledRule,
+  before: [Queue],
+  after: [Queue],
+  horizon: Int,
+) {
+  require follow(before, after, horizon)
+  claim every rows: List<Row> {
+    if is_match(rule, after, rows) and not has_new(horizon, 0, rule, after, rows) {
+      is_match(rule, before, rows) and every slot in 0..rule.slots.size {
+        age_at(rule, after, rows, slot) == age_at(rule, before, rows, slot)
+          and content_at(rule, after, rows, slot) == content_at(rule, before, rows, slot)
+      }
+    }
+  } by {
+    prove every slot in 0..rule.slots.size {
+      age_at(rule, after, rows, slot) == age_at(rule, before, rows, slot)
+        and content_at(rule, after, rows, slot) == content_at(rule, before, rows, slot)
+    }
+
+    prove messages_in(rule, after, rows) == messages_in(rule, before, rows) by {
+      unfold messages_in(rule, after, rows)
+      unfold messages_in(rule, before, rows)
+    }
+
+    unfold is_match(rule, after, rows)
+    unfold is_match(rule, before, rows)
+  }
+}
+
+pub proof fn oldest_lead_wins(rule: CompiledRule, queues: [Queue], rows: [Row]) {
+  require is_oldest_with(0, rule, queues, rows)
+  require every others: List<Row> {
+    if is_match(rule, queues, others) {
+      age_at(rule, queues, others, 0) >= age_at(rule, queues, rows, 0)
+    }
+  }
+
+  claim is_oldest_match(rule, queues, rows)
+
+  prove every others: List<Row> {
+    if is_match(rule, queues, others) { is_as_old(rule, queues, rows, others) }
+  } by {
+    unfold is_as_old(rule, queues, rows, others)
+  }
 }

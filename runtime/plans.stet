@@ -7,7 +7,7 @@ import ./assembler { Filter, fits_slots, is_in_slots }
 import ./buckets { Key, key_width }
 import ./indexes { is_key_of }
 import ./matches { channel_of, share_a_channel }
-import ./outlines { Outline, are_apart, outline_of }
+import ./outlines { Outline, are_apart, is_whole, outline_of }
 import ./programs { Program, Term }
 import ./queues { Queue, only_gained_indexes }
 import ./rulebook { CompiledRule }
@@ -76,7 +76,17 @@ pub const max_planned_slots = 6
 
 // One slot, and then the others in their own order.
 pub fn order_from(slot: Size, slot_count: Size) -> List<Size> {
-  List.filled_by(slot_count, at => if at == 0 { slot } else { at - Int(at <= slot) })
+  claim if slot < slot_count {
+    is_whole(result, slot_count) and result[0] == slot and position(0, result) <= 1
+  }
+
+  order: List<Size> =
+    List.filled_by(slot_count, at => if at == 0 { slot } else { at - Int(at <= slot) })
+  prove every other in 0..slot_count { slot >= slot_count or order.has(other) } by {
+    prove order[if other == slot { 0 } else { other + Int(other < slot) }] == other
+  }
+
+  order
 }
 
 pub type Plan { pub readonly steps: List<Step>, pub readonly outline: ProofOnly<Outline> }

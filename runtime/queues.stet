@@ -6,6 +6,7 @@
 
 import ./buckets { Bucket, Key, Row, key_width, no_key }
 import ./indexes { Index, is_key_of, key_of }
+import ./semantics { item_at }
 
 // Every queue has this index. It has no fields, so it lists all the messages under `no_key`.
 pub const by_arrival = 0
@@ -54,6 +55,9 @@ pub type Queue {
   }
   claim @serials.size <= 1 << 32 and @latest >= vacant
   claim every serial in @serials { vacant <= serial <= @latest }
+  claim every index in @indexes {
+    index.fields.size <= key_width and every field in index.fields { field < @width }
+  }
   // A row that's handed out is really vacant.
   claim every row in @vacant_rows { row < @serials.size and @serials[row] == vacant }
   claim every i in 0..@vacant_rows.size {
@@ -452,6 +456,18 @@ pub spec fn only_gained_indexes(before: [Queue], after: [Queue]) -> Bool {
       and queue.keeps_indexes_of(before[channel])
       and every row: Row { queue.is_unchanged(row, before[channel]) }
   }
+}
+
+pub proof fn Queue.still_fits(self, cursor: Cursor, before: Queue, horizon: Int) {
+  require before.fits(cursor) and before.key_fields(cursor.index) is not none
+  require @follows(before, horizon) and cursor.from <= horizon
+  claim @fits(cursor)
+}
+
+pub proof fn Queue.shares_key_field(self, field: Size, index: Size, key: Key, a: Row, b: Row) {
+  require @lists(index, key, a) and @lists(index, key, b)
+  require @key_fields(index) is some(fields) and fields.has(field)
+  claim field < @width and item_at(@content(a), field) == item_at(@content(b), field)
 }
 
 pub proof fn Queue.counts_all(self, rows: [Row]) {

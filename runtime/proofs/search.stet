@@ -622,3 +622,25 @@ proof fn picks_differ(outline: Outline, at: Size, steps: [Size], queues: [Queue]
     unfold outline.suits(step, queues, rows)
   }
 }
+
+// The first step, or a child of it, looks in the right bucket for any match.
+pub proof fn looks_in_right_bucket(
+  plan: Plan,
+  at: Size,
+  queues: [Queue],
+  values: [Int],
+  rows: [Row],
+) {
+  spec outline = plan.outline
+
+  require at < plan.steps.size and has_queues(outline.rule, queues) and plan.has_indexes_in(queues)
+  require item_at(values, 0) == 0 and is_match(outline.rule, queues, rows)
+  require at == 0 or (outline.parents[at] == 0 and has_loaded(plan, 0, queues, values, rows))
+
+  claim rows.get(outline.slot(at)) is some(row) and is_listed(plan.steps[at], queues, values, row)
+
+  outline.is_filled_by_match(queues, rows)
+  prove outline.suits(at, queues, rows)
+  unfold outline.suits(at, queues, rows)
+  tests_decide(plan, at, queues, values, rows)
+}

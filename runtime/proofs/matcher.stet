@@ -1,0 +1,172 @@
+// Why a matcher's sweeps miss no match.
+
+part of matcher
+
+pub spec fn Matcher.rule(self) -> CompiledRule { @plan.outline.rule }
+
+// Each match's lead is still to be visited, unless it has a partner that hasn't started its sweep.
+pub spec fn Matcher.keeps_up_with(self, mailbox: Mailbox) -> Bool {
+  @new_from <= mailbox.next_serial
+    and @has_good_cursors(mailbox)
+    and @misses_only_new(1, mailbox.queues)
+}
+
+pub spec fn Matcher.can_search(self, queues: [Queue], frame: Frame) -> Bool {
+  frame.is_ready(@plan, 0, queues) and @has_indexes_in(queues)
+}
+
+pub spec fn Matcher.has_indexes_in(self, queues: [Queue]) -> Bool {
+  @plan.has_indexes_in(queues) and every waker in @wakers { waker.plan.has_indexes_in(queues) }
+}
+
+pub spec fn Matcher.uses_tables_from(self, first: Int) -> Bool { @plan.uses_tables_from(first) }
+
+pub spec fn Matcher.is_unused(self) -> Bool {
+  @new_from == 1 and @sweeps.size == 0 and @unvisited.from == 1 and @unvisited.previous is none
+}
+
+spec fn Waker.is_for(self, slot: Int, forward: Plan) -> Bool {
+  identical(@plan.outline.rule, forward.outline.rule)
+    and @plan.steps.size == 2
+    and @plan.outline.slot(0) == slot
+    and @plan.outline.slot(1) == 0
+    and @plan.has_no_memos()
+    and every at in @common_steps {
+      at > 0
+        and forward.outline.parents.get(at) == 0
+        and has_one_key(forward.steps[at], @plan.steps[1])
+    }
+}
+
+spec fn Matcher.has_good_cursors(self, mailbox: Mailbox) -> Bool {
+  @can_use(@unvisited, mailbox) and every sweep in @sweeps.items() { @is_good(sweep, mailbox) }
+}
+
+spec fn Matcher.can_use(self, cursor: Cursor, mailbox: Mailbox) -> Bool {
+  cursor.from <= mailbox.next_serial
+    and mailbox.queues.get(channel_of(@rule(), 0)) is some(leads)
+    and leads.key_fields(cursor.index) is not none
+    and leads.fits(cursor)
+}
+
+spec fn Matcher.is_good(self, sweep: Sweep, mailbox: Mailbox) -> Bool {
+  @can_use(sweep.cursor, mailbox)
+    and @wakers.get(sweep.waker) is some(waker)
+    and waker.plan.steps[1].lookup.index == sweep.cursor.index
+}
+
+spec fn is_at(cursor: Cursor, next: Row?, leads: Queue) -> Bool {
+  leads.fits(cursor) and leads.is_first(cursor.index, cursor.key, cursor.from, next)
+}
+
+// Whether a match's lead is ahead of a sweep, which won't end while the match is waiting.
+spec fn leads_to(held: Sweep?, rows: [Row], rule: CompiledRule, queues: [Queue]) -> Bool {
+  sweep = held else return false
+  leads = queues.get(channel_of(rule, 0)) else return false
+  lead = rows.get(0) else return false
+  leads.lists(sweep.cursor.index, sweep.cursor.key, lead)
+    and leads.age(lead) >= sweep.cursor.from
+    and if sweep.cause is some(cause) {
+      rows.get(sweep.waker + 1) == cause.row
+        and age_at(rule, queues, rows, sweep.waker + 1) == cause.serial
+    }
+}
+
+spec fn Matcher.reaches(self, rows: [Row], queues: [Queue]) -> Bool {
+  age_at(@rule(), queues, rows, 0) >= @unvisited.from
+    or any sweep in @sweeps.items() { leads_to(sweep, rows, @rule(), queues) }
+}
+
+// `held` is a sweep that's out of the heap for now.
+spec fn Matcher.misses_nothing(self, queues: [Queue], held: Sweep?) -> Bool {
+  every rows: List<Row> {
+    if is_match(@rule(), queues, rows) {
+      @reaches(rows, queues) or leads_to(held, rows, @rule(), queues)
+    }
+  }
+}
+
+spec fn Matcher.misses_only_new(self, first_slot: Int, queues: [Queue]) -> Bool {
+  every rows: List<Row> {
+    if is_match(@rule(), queues, rows) {
+      @reaches(rows, queues) or has_new(@new_from, first_slot, @rule(), queues, rows)
+    }
+  }
+}
+
+spec fn Matcher.has_lead_of(self, sweep: Sweep, queues: [Queue], frame: Frame) -> Bool {
+  leads = queues.get(channel_of(@rule(), 0)) else return false
+  frame.rows.get(0) is some(lead)
+    and frame.has_first(@plan, queues, lead)
+    and leads.lists(sweep.cursor.index, sweep.cursor.key, lead)
+}
+
+// It needn't be told when messages come and go.
+pub proof fn Matcher.keeps_up(self, before: Mailbox, after: Mailbox) {
+  require @keeps_up_with(before) and after.follows(before)
+  claim @keeps_up_with(after)
+
+  channel = channel_of(@rule(), 0)
+  prove every cursor: Cursor {
+    if @can_use(cursor, before) { @can_use(cursor, after) }
+  } by {
+    after.queues[channel].still_fits(cursor, before.queues[channel], before.next_serial)
+  }
+
+  prove @has_good_cursors(after)
+
+  old_matches_were_there(@rule(), before.queues, after.queues, before.next_serial)
+}
+
+proof fn starts_in_right_bucket(plan: Plan, queues: [Queue]) {
+  spec lookup = plan.steps[0].lookup
+
+  require plan.steps.size > 0
+    and has_queues(plan.outline.rule, queues)
+    and plan.has_indexes_in(queues)
+
+  claim every rows: List<Row> {
+    if is_match(plan.outline.rule, queues, rows) {
+      rows.get(plan.outline.slot(0)) is some(row)
+        and queues[lookup.channel].lists(lookup.index, lookup.constants, row)
+    }
+  } by {
+    prove lookup.key_in([0]) == lookup.constants
+    looks_in_right_bucket(plan, 0, queues, [0], rows)
+  }
+}
+
+// If one of a sweep's leads has a match, each common step has a bucket for the lead in the frame.
+proof fn Matcher.shares_keys(self, sweep: Sweep, rows: [Row], mailbox: Mailbox, frame: Frame) {
+  spec queues = mailbox.queues
+
+  require @is_good(sweep, mailbox)
+    and @can_search(queues, frame)
+    and @has_lead_of(sweep, queues, frame)
+  require is_match(@rule(), queues, rows) and leads_to(sweep, rows, @rule(), queues)
+
+  claim every at in @wakers[sweep.waker].common_steps {
+    rows.get(@plan.outline.slot(at)) is some(row)
+      and is_listed(@plan.steps[at], queues, frame.values, row)
+  } by {
+    values = [0] + content_at(@rule(), queues, rows, 0)
+    looks_in_right_bucket(@plan, at, queues, values, rows)
+    leads = queues[channel_of(@rule(), 0)]
+    prove leads.key_fields(sweep.cursor.index) == @wakers[sweep.waker].plan.steps[1].key_fields
+    prove every source in @plan.steps[at].lookup.sources {
+      if source >= root { item_at(values, source) == item_at(frame.values, source) }
+    } by {
+      prove has_one_key(@plan.steps[at], @wakers[sweep.waker].plan.steps[1])
+      prove @wakers[sweep.waker].plan.steps[1].key_fields.has(source - root)
+      leads.shares_key_field(
+        source - root,
+        sweep.cursor.index,
+        sweep.cursor.key,
+        rows[0],
+        frame.rows[0],
+      )
+    }
+
+    prove @plan.steps[at].lookup.key_in(values) == @plan.steps[at].lookup.key_in(frame.values)
+  }
+}
