@@ -3,6 +3,7 @@
 // `rows` has the row of the message in each of a rule's slots, in the queue of that slot's channel.
 
 import ./buckets { Row }
+import ./mailbox { Mailbox }
 import ./queues { Queue, follow, vacant }
 import ./rulebook { CompiledRule }
 import ./semantics { Messages }
@@ -110,6 +111,10 @@ pub spec fn channel_of(rule: CompiledRule, slot: Int) -> Int {
   if rule.slots.get(slot) is some(layout) { layout.channel.number } else { -1 }
 }
 
+pub spec fn waits_on(rule: CompiledRule, channel: Int) -> Bool {
+  any layout in rule.slots { layout.channel.number == channel }
+}
+
 pub spec fn share_a_channel(rule: CompiledRule, slot: Int, other: Int) -> Bool {
   channel_of(rule, slot) == channel_of(rule, other)
 }
@@ -165,4 +170,63 @@ pub proof fn oldest_lead_wins(rule: CompiledRule, queues: [Queue], rows: [Row]) 
   } by {
     unfold is_as_old(rule, queues, rows, others)
   }
+}
+
+// So the bitmask dismisses no rule that has a match.
+pub proof fn matches_are_marked(rule: CompiledRule, mailbox: Mailbox) {
+  claim every channel: Int {
+    if has_match(rule, mailbox.queues) and waits_on(rule, channel) { mailbox.nonempty.has(channel) }
+  }
+}
+
+// A frame has room for more slots than most rules have.
+pub proof fn spare_rows_are_ignored(rule: CompiledRule, queues: [Queue], rows: [Row], same: [Row]) {
+  require agree_before(rule.slots.size, rows, same) and is_match(rule, queues, rows)
+  claim is_match(rule, queues, same)
+  claim every others: List<Row> {
+    if is_as_old(rule, queues, rows, others) { is_as_old(rule, queues, same, others) }
+  } by {
+    unfold is_as_old(rule, queues, rows, others)
+    unfold is_as_old(rule, queues, same, others)
+  }
+
+  prove messages_in(rule, queues, rows) == messages_in(rule, queues, same) by {
+    unfold messages_in(rule, queues, rows)
+    unfold messages_in(rule, queues, same)
+  }
+
+  unfold is_match(rule, queues, rows)
+  unfold is_match(rule, queues, same)
+}
+
+pub proof fn age_is_transitive(rule: CompiledRule, queues: [Queue], a: [Row], b: [Row]) {
+  require is_match(rule, queues, a) and is_as_old(rule, queues, a, b)
+  claim every c: List<Row> {
+    if is_as_old(rule, queues, b, c) { is_as_old(rule, queues, a, c) }
+  } by {
+    prove every slot in 0..rule.slots.size {
+      if agree_before(slot, a, c) {
+        age_at(rule, queues, a, slot) <= age_at(rule, queues, c, slot)
+      }
+    } by {
+      is_between(slot, rule, queues, a, b, c)
+    }
+
+    unfold is_as_old(rule, queues, a, c)
+  }
+}
+
+proof fn is_between(slot: Int, rule: CompiledRule, queues: [Queue], a: [Row], b: [Row], c: [Row]) {
+  require is_match(rule, queues, a)
+    and is_as_old(rule, queues, a, b)
+    and is_as_old(rule, queues, b, c)
+  require 0 <= slot < rule.slots.size and agree_before(slot, a, c)
+  claim agree_before(slot, a, b) and agree_before(slot, b, c)
+  claim age_at(rule, queues, a, slot)
+    <= age_at(rule, queues, b, slot)
+    <= age_at(rule, queues, c, slot)
+
+  if slot > 0 { is_between(slot - 1, rule, queues, a, b, c) }
+  unfold is_as_old(rule, queues, a, b)
+  unfold is_as_old(rule, queues, b, c)
 }
