@@ -8,13 +8,22 @@
 // The messages of a large batch would all find the same few partners, again and again. So a batch
 // is left to the matchers, until the machine is next idle.
 
+part proofs/arrivals
+
 import bitset { BitSet }
+import ./agenda { mask_of }
 import ./buckets { Row }
 import ./mailbox { Mailbox, Ticket, row_of }
+import ./matches {
+  agree_before, age_is_transitive, are_all_new, channel_of, content_at, has_match, has_match_with,
+  has_new, has_queues, is_as_old, is_match, is_oldest_match, is_winner, matches_are_marked,
+  old_matches_were_there, spare_rows_are_ignored, waits_on,
+}
+import ./memos { Purpose, has_tables, keep_tables }
 import ./plans { Lookup, Plan, Step, known_from, max_planned_slots, order_from }
-import ./queues { Queue, Serial }
+import ./queues { Queue, Serial, keep_indexes, only_gained_indexes }
 import ./rulebook { CompiledRule }
-import ./search { Frame }
+import ./search { Frame, is_provided, is_waiting, looks_in_right_bucket }
 
 const max_fresh = 8
 
@@ -50,11 +59,15 @@ pub type Arrivals {
   // Every match includes a message with this serial or a higher one.
   pub readonly idle_at: Serial = 1,
   best_rows: List<Row> = [],
+  pub readonly ranked: ProofOnly<List<CompiledRule>>,
 }
   claim is_in_rank_order(@doors)
+  claim are_on_own_channels(@doors, @ranked)
+  claim every fresh in @fresh { has_plans(fresh, @doors) }
+  claim every method { identical(@ranked, old @ranked) }
 
-pub fn Arrivals.new(channel_count: Size) -> Arrivals {
-  Arrivals { doors: List.filled(channel_count, Door {}) }
+pub fn Arrivals.new(ranked: ProofOnly<List<CompiledRule>>, channel_count: Size) -> Arrivals {
+  Arrivals { doors: List.filled(channel_count, Door {}), ranked }
 }
 
 // Rules have to be added in order of rank. Its memos are in the tables from `first_table` on.
@@ -63,39 +76,88 @@ pub fn Arrivals.add_rule(
   rank: Size,
   rule: CompiledRule,
   first_table: Size,
+  purposes: ProofOnly<List<Purpose>>,
   edit mailbox: Mailbox,
 ) {
   proved require @has_only_ranks_below(rank)
+  proved require rank < @ranked.size and identical(rule, @ranked[rank])
+  proved require has_queues(rule, mailbox.queues) and has_tables(purposes, rule, first_table)
+  proved require @is_unused() and @has_rules(rank) and @is_provided(mailbox.queues, purposes)
   claim @has_only_ranks_below(rank + 1)
+  claim @is_unused() and @has_rules(rank + 1) and @is_provided(mailbox.queues, purposes)
+  claim only_gained_indexes(old mailbox.queues, mailbox.queues)
 
-  needs = BitSet.of(rule.slots.map(layout => Int(layout.channel.number)))
   for slot, layout in rule.slots {
-    edit door = @doors[layout.channel.number]
-    var opening = Opening { rank, slot, needs, plan: mailbox.prepare(rule, []) }
-    if rule.slots.size <= max_planned_slots {
-      order = order_from(slot, rule.slots.size)
-      opening.plan = mailbox.prepare(rule, order)
-      opening.plan.add_memos(rule, first_table)
-      for other in order[1..] {
-        gate = mailbox.prepare(rule, [slot, other]).steps[1]
-        if not gate.key_fields.is_empty() { opening.gates.push(gate.lookup) }
-      }
-    } else {
-      door.has_large_rule = true
-    }
+    invariant @is_unused() and @has_rules(rank) and @is_provided(mailbox.queues, purposes)
+    invariant every done in 0..slot { has_opening(@doors, channel_of(rule, done), rank, done) }
+    invariant @has_only_ranks_below(rank + 1)
+      and only_gained_indexes(old mailbox.queues, mailbox.queues)
 
+    spec queues = mailbox.queues
+    opening = Opening.new(rank, slot, rule, first_table, purposes, edit mailbox)
+    proof @stays_provided(self, queues, mailbox.queues, purposes, purposes)
+    edit door = @doors[layout.channel.number]
+    if rule.slots.size > max_planned_slots { door.has_large_rule = true }
     door.awake.add(door.openings.size)
     door.openings.push(opening)
   }
 }
 
-pub fn Arrivals.note(edit self, ticket: Ticket) {
+fn Opening.new(
+  rank: Size,
+  slot: Size,
+  rule: CompiledRule,
+  first_table: Size,
+  purposes: ProofOnly<List<Purpose>>,
+  edit mailbox: Mailbox,
+) -> Opening {
+  proved require slot < rule.slots.size
+  proved require has_queues(rule, mailbox.queues) and has_tables(purposes, rule, first_table)
+  claim result.rank == rank and result.slot == slot
+  claim rule.slots.size > max_planned_slots or result.is_for(rule, mailbox.queues, purposes)
+  claim only_gained_indexes(old mailbox.queues, mailbox.queues)
+
+  needs = mask_of(rule)
+  if rule.slots.size > max_planned_slots {
+    return Opening { rank, slot, needs, plan: mailbox.prepare(rule, []) }
+  }
+
+  var plan = mailbox.prepare(rule, order_from(slot, rule.slots.size)), gates = List<Lookup>()
+  plan.add_memos(rule, first_table)
+  for other in 0..rule.slots.size {
+    invariant only_gained_indexes(old mailbox.queues, mailbox.queues)
+      and plan.has_indexes_in(mailbox.queues)
+    invariant every gate in gates { is_gate(gate, slot, rule, mailbox.queues) }
+
+    if other == slot { continue }
+    gate = mailbox.prepare(rule, [slot, other]).steps[1]
+    if not gate.key_fields.is_empty() { gates.push(gate.lookup) }
+  }
+
+  Opening { rank, slot, needs, gates, plan }
+}
+
+// `before` and `after` are the mailbox without the message and with it.
+pub fn Arrivals.note(
+  edit self,
+  ticket: Ticket,
+  before: ProofOnly<Mailbox>,
+  after: ProofOnly<Mailbox>,
+) {
+  proved require @keeps_up_with(before)
+    and @has_rules(@ranked.size)
+    and after.has_only_gained(ticket, before)
+  claim @keeps_up_with(after) and @has_openings_of(old self)
+
   while @doors[ticket.channel.number].sleepers.pop() is some((channel, at)) {
+    invariant have_same_openings(old @doors, @doors) and are_watchful(@doors, before.nonempty)
+
     @doors[channel].awake.add(at)
   }
 
   if @fresh.size == max_fresh or @doors[ticket.channel.number].has_large_rule { @is_batch = true }
   if not @is_batch { @fresh.push(Fresh { ticket }) }
+  proof @has_noted(old self, ticket, before, after)
 }
 
 // For when no rule has a match.
@@ -109,9 +171,27 @@ pub fn Arrivals.settle(edit self, next_serial: Serial) {
 pub fn Arrivals.find(edit self, mailbox: Mailbox, edit frame: Frame) -> Size? {
   require not @is_batch
   claim none_wrongly_dismissed(old @doors, @doors, mailbox.nonempty)
+  proved require @keeps_up_with(mailbox) and @can_search(mailbox.queues, frame)
+  claim @keeps_up_with(mailbox) and @can_search(mailbox.queues, frame)
+  claim frame.follows(old frame, mailbox.queues)
+  claim is_winner(result, frame.rows, @ranked, mailbox.queues)
 
   loop {
-    rank = try @advance(mailbox)
+    invariant none_wrongly_dismissed(old @doors, @doors, mailbox.nonempty)
+    invariant not @is_batch and @keeps_up_with(mailbox) and @can_search(mailbox.queues, frame)
+    invariant frame.follows(old frame, mailbox.queues)
+
+    spec before = self
+    picked = @advance(mailbox)
+    proof {
+      before.owes_each_match(mailbox, frame.memos.purposes)
+      @has_advanced(before, picked, mailbox)
+      @stays_provided(
+        before, mailbox.queues, mailbox.queues, frame.memos.purposes, frame.memos.purposes,
+      )
+    }
+
+    rank = try picked
     if @search(rank, mailbox, edit frame) { return rank }
   }
 }
@@ -125,6 +205,13 @@ fn Arrivals.advance(edit self, mailbox: Mailbox) -> Size? {
   claim if result is some(rank) {
     any fresh in @fresh { fresh.rank == rank }
   }
+
+  claim every fresh in @fresh {
+    mailbox.has(fresh.ticket) and result is some(rank) and rank <= fresh.rank
+  }
+
+  claim @has_openings_of(old self) and @is_batch == old @is_batch and @idle_at == old @idle_at
+  claim if are_watchful(old @doors, mailbox.nonempty) { are_watchful(@doors, mailbox.nonempty) }
 
   var best: Size? = none
   for at in reverse 0..@fresh.size {
@@ -140,6 +227,15 @@ fn Arrivals.advance(edit self, mailbox: Mailbox) -> Size? {
 
     invariant if best is some(rank) {
       any done in at..@fresh.size { @fresh[done].rank == rank }
+    }
+
+    invariant every done in at..@fresh.size {
+      mailbox.has(@fresh[done].ticket) and best is some(rank) and rank <= @fresh[done].rank
+    }
+
+    invariant have_same_openings(old @doors, @doors)
+    invariant if are_watchful(old @doors, mailbox.nonempty) {
+      are_watchful(@doors, mailbox.nonempty)
     }
 
     edit fresh = @fresh[at]
@@ -158,6 +254,8 @@ fn skip_closed(edit fresh: Fresh, edit doors: [Door], mailbox: Mailbox) -> Bool 
   proved require is_in_rank_order(doors)
   claim is_in_rank_order(doors)
   claim fresh.ticket == old fresh.ticket
+  claim have_same_openings(old doors, doors)
+  claim if are_watchful(old doors, mailbox.nonempty) { are_watchful(doors, mailbox.nonempty) }
   claim if result { is_at_ready_opening(fresh, doors, mailbox.nonempty) }
   claim none_wrongly_dismissed(old doors, doors, mailbox.nonempty)
   claim every at, opening in openings_for(old fresh, old doors) {
@@ -171,6 +269,8 @@ fn skip_closed(edit fresh: Fresh, edit doors: [Door], mailbox: Mailbox) -> Bool 
   var from = fresh.next
   while doors[channel].awake.first_from(from) is some(at) {
     invariant none_wrongly_dismissed(old doors, doors, mailbox.nonempty)
+    invariant have_same_openings(old doors, doors)
+    invariant if are_watchful(old doors, mailbox.nonempty) { are_watchful(doors, mailbox.nonempty) }
     invariant every other in 0..from { not is_owed(old fresh, other, old doors, mailbox) }
 
     from = at + 1
@@ -199,129 +299,141 @@ fn skip_closed(edit fresh: Fresh, edit doors: [Door], mailbox: Mailbox) -> Bool 
 
 // Tries just the quickest of the slot's conditions.
 inline fn Opening.admits(self, fields: [Int]) -> Bool {
+  claim result == @may_admit(fields)
+
   (@plan.steps[0].sieve else return true).passes_fixed(field => fields[field])
 }
 
 inline fn is_open(gate: Lookup, fields: [Int], queues: [Queue]) -> Bool {
+  claim result == has_partner(gate, fields, queues)
+
   key = gate.key(source => known_from(fields, source))
+  prove key == gate.key_in([0] + fields)
   queues[gate.channel].bucket(gate.index, key) is not none
 }
 
 // Offers one rule's slots to the fresh messages that have reached it, and keeps the oldest match.
 fn Arrivals.search(edit self, rank: Size, mailbox: Mailbox, edit frame: Frame) -> Bool {
+  spec rule = (old @ranked)[rank]
+  spec queues = mailbox.queues
+
+  proved require rank < @ranked.size and @can_search(queues, frame)
+  proved require offer_all(@fresh, @doors, @ranked, mailbox)
+  proved require every fresh in @fresh {
+    mailbox.has(fresh.ticket)
+      and rank <= fresh.rank
+      and is_at_ready_opening(fresh, @doors, mailbox.nonempty)
+  }
+
+  claim identical(self, Arrivals { ..old self, fresh: @fresh, best_rows: @best_rows })
+  claim offer_all(@fresh, @doors, @ranked, mailbox) and frame.follows(old frame, queues)
+  claim if result { is_oldest_match(rule, queues, frame.rows) }
+
   @best_rows.clear()
-  for edit fresh in @fresh {
+  for at in 0..@fresh.size {
+    invariant frame.follows(old frame, queues) and is_kept(@best_rows, rule, queues)
+    invariant @fresh.size == old @fresh.size and every place, was in old @fresh {
+      if place < at and was.rank == rank {
+        has_offered(was, @fresh[place], openings_for(was, @doors), @best_rows, rule, queues)
+      } else {
+        @fresh[place] == was
+      }
+    }
+
+    edit fresh = @fresh[at]
     if fresh.rank != rank { continue }
     openings = @doors[fresh.ticket.channel.number].openings
-    var at = fresh.next
-    while openings.get(at) is some(opening) and opening.rank == rank {
-      steps = opening.plan.steps
-      if frame.try_first(steps[0], mailbox.queues, row_of(fresh.ticket))
-          and frame.fill_children(opening.plan, 0, mailbox.queues) {
-        if @best_rows.is_empty() or is_older(frame.rows, @best_rows, steps, mailbox) {
-          @best_rows.clear()
-          @best_rows.extend(frame.rows[..steps.size])
-        }
-      } else if at == fresh.next {
-        fresh.next += 1
-      }
-
-      at += 1
-    }
+    offer(
+      edit fresh,
+      openings,
+      edit @best_rows,
+      proof_only(@ranked[rank]),
+      mailbox.queues,
+      edit frame,
+    )
   }
 
   for slot, row in @best_rows { frame.rows[slot] = row }
+  proof if @best_rows.size > 0 { spare_rows_are_ignored(rule, queues, @best_rows, frame.rows) }
   not @best_rows.is_empty()
 }
 
+// Offers a message to the openings of the rule that it has reached.
+inline fn offer(
+  edit fresh: Fresh,
+  openings: [Opening],
+  edit best: List<Row>,
+  rule: ProofOnly<CompiledRule>,
+  queues: [Queue],
+  edit frame: Frame,
+) {
+  proved require frame.is_sound(queues)
+    and rule.slots.size <= frame.rows.size
+    and is_kept(best, rule, queues)
+  proved require are_in_order(openings) and openings.get(fresh.next)?.rank == fresh.rank
+  proved require every opening in openings {
+    if opening.rank == fresh.rank {
+      is_plan_from(opening.slot, opening.plan, rule, queues, frame.memos.purposes)
+        and is_waiting(opening.plan, 0, queues, row_of(fresh.ticket))
+    }
+  }
+
+  claim frame.follows(old frame, queues) and is_no_worse(best, old best, rule, queues)
+  claim has_offered(old fresh, fresh, openings, best, rule, queues)
+
+  var at = fresh.next
+  while openings.get(at) is some(opening) and opening.rank == fresh.rank {
+    invariant frame.follows(old frame, queues) and is_no_worse(best, old best, rule, queues)
+    invariant fresh.rank == old fresh.rank and old fresh.next <= fresh.next <= at
+    invariant has_offered(old fresh, fresh, openings[..min(at, openings.size)], best, rule, queues)
+
+    if frame.find_with(opening.plan, queues, row_of(fresh.ticket)) {
+      keep_older(edit best, frame.rows, opening.plan, queues)
+    } else if at == fresh.next {
+      fresh.next += 1
+    }
+
+    at += 1
+  }
+}
+
+inline fn keep_older(edit best: List<Row>, rows: [Row], plan: Plan, queues: [Queue]) {
+  spec rule = plan.outline.rule
+
+  proved require plan.outline.is_whole()
+    and is_match(rule, queues, rows)
+    and is_kept(best, rule, queues)
+  claim is_no_worse(best, old best, rule, queues) and is_no_worse(best, rows, rule, queues)
+
+  if best.is_empty() or is_older(rows, best, plan, queues) {
+    proof if best.size > 0 { age_is_transitive(rule, queues, rows, best) }
+    best.clear()
+    best.extend(rows[..plan.steps.size])
+    proof spare_rows_are_ignored(rule, queues, rows, best)
+  } else {
+    proof age_is_transitive(rule, queues, best, rows)
+  }
+}
+
 // The first slot in which two matches differ decides.
-fn is_older(rows: [Row], others: [Row], steps: [Step], mailbox: Mailbox) -> Bool {
+fn is_older(rows: [Row], others: [Row], plan: Plan, queues: [Queue]) -> Bool {
+  spec rule = plan.outline.rule
+
+  proved require others.size == rule.slots.size
+  claim if result {
+    is_as_old(rule, queues, rows, others)
+  } else {
+    is_as_old(rule, queues, others, rows)
+  }
+
   for slot, other in others {
+    invariant agree_before(slot, rows, others)
+
     if rows[slot] == other { continue }
-    step = steps.first_where(each => each.slot == slot) else panic("the plan fills every slot")
-    queue = mailbox.queues[step.lookup.channel]
+    step = plan.steps.first_where(each => each.slot == slot) else panic("the plan fills every slot")
+    queue = queues[step.lookup.channel]
     return queue.serial(rows[slot]) < queue.serial(other)
   }
 
   false
-}
-
-// The claims above are written in terms of these definitions.
-
-spec fn is_in_rank_order(doors: [Door]) -> Bool {
-  every door in doors {
-    every at, opening in door.openings {
-      every earlier in 0..at { door.openings[earlier].rank <= opening.rank }
-    }
-  }
-}
-
-pub spec fn Arrivals.has_only_ranks_below(self, limit: Int) -> Bool {
-  every door in @doors {
-    every opening in door.openings { opening.rank < limit }
-  }
-}
-
-// The openings keep their places, and none whose channels are all marked nonempty goes to sleep.
-spec fn none_wrongly_dismissed(before: [Door], after: [Door], nonempty: BitSet) -> Bool {
-  after.size == before.size and every channel, door in before {
-    after[channel].openings.size == door.openings.size and every at, opening in door.openings {
-      asks_no_more(opening, after[channel].openings[at])
-        and if nonempty.has_all(opening.needs) {
-          after[channel].awake.has(at) == door.awake.has(at)
-        }
-    }
-  }
-}
-
-// An opening's gates may be put in another order.
-spec fn asks_no_more(before: Opening, after: Opening) -> Bool {
-  identical(after, Opening { ..before, gates: after.gates })
-    and every gate in after.gates { before.gates.has(gate) }
-}
-
-spec fn openings_for(fresh: Fresh, doors: [Door]) -> [Opening] {
-  door = doors.get(fresh.ticket.channel.number) else return []
-  door.openings
-}
-
-// Whether an opening is still to be tried for a message, and has all its channels marked nonempty.
-spec fn is_ready(fresh: Fresh, at: Int, doors: [Door], nonempty: BitSet) -> Bool {
-  door = doors.get(fresh.ticket.channel.number) else return false
-  opening = door.openings.get(at) else return false
-  at >= fresh.next and door.awake.has(at) and nonempty.has_all(opening.needs)
-}
-
-spec fn is_at_ready_opening(fresh: Fresh, doors: [Door], nonempty: BitSet) -> Bool {
-  is_ready(fresh, fresh.next, doors, nonempty)
-    and openings_for(fresh, doors)[fresh.next].rank == fresh.rank
-}
-
-// A ready opening is owed a search, unless the message has gone or a quick test turns it down.
-spec fn is_owed(fresh: Fresh, at: Int, doors: [Door], mailbox: Mailbox) -> Bool {
-  opening = openings_for(fresh, doors).get(at) else return false
-  fields = mailbox.fields(fresh.ticket) else return false
-  is_ready(fresh, at, doors, mailbox.nonempty)
-    and (if opening.admits(fields) returns is_admitted { is_admitted })
-    and every gate in opening.gates {
-      if is_open(gate, fields, mailbox.queues) returns is_passed { is_passed }
-    }
-}
-
-// Each opening that's owed a search is still ahead of the message in `kept`, and doesn't outrank
-// the rule that was picked.
-spec fn none_passed_over(
-  fresh: Fresh,
-  doors: [Door],
-  mailbox: Mailbox,
-  kept: [Fresh],
-  picked: Size?,
-) -> Bool {
-  every at, opening in openings_for(fresh, doors) {
-    if is_owed(fresh, at, doors, mailbox) {
-      picked is some(rank)
-        and rank <= opening.rank
-        and any other in kept { other.ticket == fresh.ticket and other.next <= at }
-    }
-  }
 }

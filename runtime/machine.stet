@@ -78,7 +78,7 @@ pub fn Machine.new(book: Rulebook) -> Machine {
   rules.sort_with((a, b) => a.priority > b.priority)
   var matchers = List<Matcher>()
   var frame = Frame.new(rules)
-  var arrivals = Arrivals.new(known.channels.size)
+  var arrivals = Arrivals.new(proof_only(rules), known.channels.size)
   var questions = List.filled(known.channels.size, Questions {})
   for rank, rule in rules {
     for slot, layout in rule.slots {
@@ -87,7 +87,7 @@ pub fn Machine.new(book: Rulebook) -> Machine {
 
     tables = frame.memos.add_tables(rule)
     matchers.push(Matcher.new(rule, tables, edit mailbox))
-    arrivals.add_rule(rank, rule, tables, edit mailbox)
+    arrivals.add_rule(rank, rule, tables, frame.memos.purposes, edit mailbox)
   }
 
   agenda = Agenda.new(rules, known.channels.size)
@@ -290,7 +290,7 @@ fn deliver(
 ) -> Ticket {
   agenda.wake_watchers(channel.number)
   ticket = mailbox.post(channel, fields)
-  arrivals.note(ticket)
+  arrivals.note(ticket, proof_only(old mailbox), proof_only(mailbox))
   ticket
 }
 

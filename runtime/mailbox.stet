@@ -64,17 +64,7 @@ pub fn Mailbox.post(edit self, channel: Channel, fields: [Int]) -> Ticket {
   claim result.channel == channel and result.serial == old @next_serial
   claim @next_serial == old @next_serial + 1
   claim every ticket: Ticket { @has(ticket) == ((old self).has(ticket) or ticket == result) }
-  claim @follows(old self) and @content(result) == fields
-  claim every other: Int {
-    @nonempty.has(other) == ((old @nonempty).has(other) or other == channel.number)
-  }
-
-  claim every number, queue in @queues {
-    every row: Row {
-      (number == channel.number and row == result.row)
-        or queue.is_unchanged(row, (old @queues)[number])
-    }
-  }
+  claim @has_only_gained(result, old self) and @content(result) == fields
 
   Handle { row, serial } = @queues[channel.number].push(@next_serial, fields)
   @next_serial += 1
@@ -86,7 +76,7 @@ pub fn Mailbox.remove(edit self, ticket: Ticket) {
   require @has(ticket)
   claim @next_serial == old @next_serial
   claim every other: Ticket { @has(other) == ((old self).has(other) and other != ticket) }
-  claim @follows(old self) and (old @nonempty).has_all(@nonempty)
+  claim @has_only_lost(old self)
 
   edit queue = @queues[ticket.channel.number]
   queue.remove(handle_of(ticket))
@@ -108,4 +98,23 @@ pub spec fn Mailbox.content(self, ticket: Ticket) -> [Int] {
 // Whether this could be a later state of `before`: each message is either new, or is as it was.
 pub spec fn Mailbox.follows(self, before: Mailbox) -> Bool {
   @next_serial >= before.next_serial and follow(before.queues, @queues, before.next_serial)
+}
+
+pub spec fn Mailbox.has_only_lost(self, before: Mailbox) -> Bool {
+  @follows(before) and @next_serial == before.next_serial and before.nonempty.has_all(@nonempty)
+}
+
+pub spec fn Mailbox.has_only_gained(self, ticket: Ticket, before: Mailbox) -> Bool {
+  @follows(before)
+    and @has(ticket)
+    and (every channel: Int {
+      @nonempty.has(channel) == (before.nonempty.has(channel) or channel == ticket.channel.number)
+    })
+    and every channel, queue in @queues {
+      every row: Row {
+        if queue.age(row) >= before.next_serial {
+          channel == ticket.channel.number and row == ticket.row
+        }
+      }
+    }
 }

@@ -34,7 +34,7 @@ pub fn Memos.new() -> Memos {
 
 // Adds a table for each of a rule's slots, and returns the number of the first.
 pub fn Memos.add_tables(edit self, rule: CompiledRule) -> Size {
-  claim (old @purposes).is_prefix_of(@purposes) and has_tables(@purposes, rule, result)
+  claim keep_tables(old @purposes, @purposes) and has_tables(@purposes, rule, result)
   claim if (old self).is_blank() { @is_blank() }
 
   first = @tables.size

@@ -71,9 +71,11 @@ pub spec fn Outline.is_whole(self) -> Bool { is_whole(@order, @rule.slots.size) 
 
 // It has every slot, and after the first they're in their own order.
 pub spec fn is_whole(order: [Size], slot_count: Int) -> Bool {
-  (every slot in 0..slot_count { order.has(slot) }) and every at in 1..order.size {
-    every earlier in 1..at { order[earlier] < order[at] }
-  }
+  order.size == slot_count
+    and (every slot in 0..slot_count { order.has(slot) })
+    and every at in 1..order.size {
+      every earlier in 1..at { order[earlier] < order[at] }
+    }
 }
 
 // A step's message is waiting, isn't an earlier step's, and meets the conditions that are due.

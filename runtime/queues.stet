@@ -449,6 +449,12 @@ pub spec fn follow(before: [Queue], after: [Queue], horizon: Int) -> Bool {
   }
 }
 
+pub spec fn keep_indexes(before: [Queue], after: [Queue]) -> Bool {
+  after.size == before.size and every channel, queue in before {
+    after[channel].width == queue.width and after[channel].keeps_indexes_of(queue)
+  }
+}
+
 pub spec fn only_gained_indexes(before: [Queue], after: [Queue]) -> Bool {
   after.size == before.size and every channel, queue in after {
     queue.width == before[channel].width

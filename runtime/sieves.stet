@@ -149,9 +149,13 @@ pub spec fn Sieve.lets_through(self, values: [Int], fields: [Int]) -> Bool {
   shared = (item_at(fields, @bits.field) ^ @flip) & (item_at(values, @bits.source) ^ @bits.constant)
   item_at(fields, @floor.field) >= item_at(values, @floor.source) + @floor.constant
     and item_at(fields, @ceiling.field) <= item_at(values, @ceiling.source) + @ceiling.constant
-    and item_at(fields, @fixed_floor.field) >= @fixed_floor.constant
-    and item_at(fields, @fixed_ceiling.field) <= @fixed_ceiling.constant
+    and @is_within_fixed(fields)
     and (shared != 0) == @overlaps
+}
+
+pub spec fn Sieve.is_within_fixed(self, fields: [Int]) -> Bool {
+  item_at(fields, @fixed_floor.field) >= @fixed_floor.constant
+    and item_at(fields, @fixed_ceiling.field) <= @fixed_ceiling.constant
 }
 
 // Whether they read only the first `width` fields of a message.

@@ -8,6 +8,11 @@ pub spec fn has_tables(purposes: [Purpose], rule: CompiledRule, first: Size) -> 
   }
 }
 
+pub spec fn keep_tables(before: [Purpose], after: [Purpose]) -> Bool {
+  before.size <= after.size
+    and every number, purpose in before { identical(after[number], purpose) }
+}
+
 pub spec fn Memos.purpose_of(self, table: MemoTable) -> Purpose? {
   purpose = try @purposes.get(table.number)
   if table.lead_channel == channel_of(purpose.rule, 0) { purpose } else { none }

@@ -638,6 +638,9 @@ pub proof fn looks_in_right_bucket(
   require at == 0 or (outline.parents[at] == 0 and has_loaded(plan, 0, queues, values, rows))
 
   claim rows.get(outline.slot(at)) is some(row) and is_listed(plan.steps[at], queues, values, row)
+  claim if plan.steps[at].sieve is some(sieve) {
+    sieve.lets_through(values, content_at(outline.rule, queues, rows, outline.slot(at)))
+  }
 
   outline.is_filled_by_match(queues, rows)
   prove outline.suits(at, queues, rows)
