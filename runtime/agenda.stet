@@ -42,10 +42,7 @@ pub fn mask_of(rule: CompiledRule) -> BitSet {
 }
 
 pub fn Agenda.wake_watchers(edit self, channel: Size) {
-  claim identical(@watchers, old @watchers)
-  claim every rank: Int {
-    @is_awake(rank) == ((old self).is_awake(rank) or @watches(rank, channel))
-  }
+  claim @has_woken(channel, old self)
 
   @awake.add_all(@watchers[channel])
 }
@@ -149,5 +146,11 @@ pub spec fn Agenda.changed_only(self, rank: Int, before: Agenda) -> Bool {
     other == rank
       or (@is_awake(other) == before.is_awake(other)
         and every channel: Int { @watches(other, channel) == before.watches(other, channel) })
+  }
+}
+
+pub spec fn Agenda.has_woken(self, channel: Int, before: Agenda) -> Bool {
+  identical(self, Agenda { ..before, awake: @awake }) and every rank: Int {
+    @is_awake(rank) == (before.is_awake(rank) or before.watches(rank, channel))
   }
 }

@@ -1,12 +1,22 @@
 // Holds the messages that have been posted, and fires the rules that they complete.
 
+part proofs/machine
+
 import ./agenda { Agenda }
 import ./answers { Answers, answer }
 import ./arrivals { Arrivals }
+import ./buckets { Row }
+import ./bytecode { Outbox }
 import ./declarations { ActionKind, Channel, Declarations }
-import ./mailbox { Mailbox, Ticket }
+import ./mailbox { Mailbox, Ticket, row_of }
 import ./matcher { Matcher }
+import ./matches {
+  age_at, has_match, has_queues, is_match, is_winner, matches_are_marked, old_matches_were_there,
+  waits_on,
+}
+import ./memos { Memos, Purpose, keep_tables }
 import ./questions { Questions }
+import ./queues { Queue, keep_indexes, only_gained_indexes }
 import ./rulebook { CompiledRule, RuleId, Rulebook, declarations_of, rules_of }
 import ./search { Frame }
 import ./shortfalls { Waiting, explain }
@@ -64,6 +74,13 @@ pub type Machine {
   matchers: List<Matcher>,
 }
   claim is_ranked(@rules)
+  claim identical(@arrivals.ranked, @rules) and @arrivals.can_search(@mailbox.queues, @frame)
+  claim @matchers.size == @rules.size
+    and are_provided(@matchers, @rules, @mailbox.queues, @frame.memos.purposes)
+  // None of the three has lost track of a match.
+  claim @arrivals.keeps_up_with(@mailbox)
+  claim every matcher in @matchers { matcher.keeps_up_with(@mailbox) }
+  claim @agenda.is_for(@rules) and is_alert(@agenda, @rules, @mailbox)
   claim every method { identical(@rules, old @rules) }
   // A message keeps its fields for as long as it waits.
   claim every method { @mailbox.follows(old @mailbox) }
@@ -76,22 +93,58 @@ pub fn Machine.new(book: Rulebook) -> Machine {
   known = declarations_of(book)
   var rules = copy rules_of(book), mailbox = Mailbox.new(known)
   rules.sort_with((a, b) => a.priority > b.priority)
-  var matchers = List<Matcher>()
   var frame = Frame.new(rules)
-  var arrivals = Arrivals.new(proof_only(rules), known.channels.size)
-  var questions = List.filled(known.channels.size, Questions {})
-  for rank, rule in rules {
+  questions = questions_of(rules, edit mailbox)
+  (matchers, arrivals) = plan_searches(rules, edit frame.memos, edit mailbox)
+  proof starts_idle(rules, mailbox)
+  agenda = Agenda.new(rules, known.channels.size)
+  Machine { known, mailbox, arrivals, agenda, frame, questions, rules, matchers }
+}
+
+fn questions_of(ranked: [CompiledRule], edit mailbox: Mailbox) -> List<Questions> {
+  claim only_gained_indexes(old mailbox.queues, mailbox.queues)
+
+  var questions = List.filled(mailbox.queues.size, Questions {})
+  for rank, rule in ranked {
     for slot, layout in rule.slots {
       questions[layout.channel.number].add_role(rank, rule, slot, edit mailbox)
     }
-
-    tables = frame.memos.add_tables(rule)
-    matchers.push(Matcher.new(rule, tables, edit mailbox))
-    arrivals.add_rule(rank, rule, tables, frame.memos.purposes, edit mailbox)
   }
 
-  agenda = Agenda.new(rules, known.channels.size)
-  Machine { known, mailbox, arrivals, agenda, frame, questions, rules, matchers }
+  questions
+}
+
+fn plan_searches(
+  ranked: [CompiledRule],
+  edit memos: Memos,
+  edit mailbox: Mailbox,
+) -> (List<Matcher>, Arrivals) {
+  proved require memos.is_blank() and every rule in ranked { has_queues(rule, mailbox.queues) }
+  claim memos.is_blank() and only_gained_indexes(old mailbox.queues, mailbox.queues)
+  claim are_planned(ranked.size, result.0, result.1, ranked, mailbox.queues, memos.purposes)
+
+  var matchers = List<Matcher>(), arrivals = Arrivals.new(proof_only(ranked), mailbox.queues.size)
+  for rank, rule in ranked {
+    invariant memos.is_blank() and only_gained_indexes(old mailbox.queues, mailbox.queues)
+    invariant are_planned(rank, matchers, arrivals, ranked, mailbox.queues, memos.purposes)
+
+    spec queues = mailbox.queues
+    spec purposes = memos.purposes
+    tables = memos.add_tables(rule)
+    matcher = Matcher.new(rule, tables, edit mailbox)
+    proof {
+      matcher.starts_provided(tables, mailbox.queues, memos.purposes)
+      stay_provided(matchers, queues, mailbox.queues, purposes, memos.purposes)
+      arrivals.stays_provided(arrivals, queues, mailbox.queues, purposes, memos.purposes)
+    }
+
+    matchers.push(matcher)
+    spec midway = mailbox.queues
+    arrivals.add_rule(rank, rule, tables, memos.purposes, edit mailbox)
+    proof stay_provided(matchers, midway, mailbox.queues, memos.purposes, memos.purposes)
+  }
+
+  (matchers, arrivals)
 }
 
 // Adds a message, with a value for each of the channel's fields. No rule fires until `run`.
@@ -116,7 +169,7 @@ pub fn Machine.post(edit self, channel: Channel, fields: [Int]) -> ignorable Tic
     fail :wrong_field_count(signature.name, signature.fields.size, fields.size)
   }
 
-  deliver(edit @mailbox, edit @agenda, edit @arrivals, channel, fields)
+  @deliver(channel, fields)
 }
 
 // Takes a message back, as when a driver signs out. Returns false if it was no longer waiting.
@@ -129,7 +182,7 @@ pub fn Machine.withdraw(edit self, ticket: Ticket) -> Bool {
   claim only_new_messages_came(old @mailbox, @mailbox)
 
   if not @mailbox.has(ticket) { return false }
-  @mailbox.remove(ticket)
+  @discard(ticket)
   true
 }
 
@@ -152,10 +205,8 @@ pub fn Machine.run(edit self, max_firings: Size? = none) -> Report {
     (result.stop is :paused) == (max_firings == result.firings.size)
   }
 
-  // It's idle just if its last search found nothing, and each earlier search led to a firing.
-  claim (result.stop is :idle) == (last Machine.next_match returned none)
-  claim if succeeds { Machine.next_match.calls.size == result.firings.size + 1 }
-  claim before Machine.fire(_, rank) { last Machine.next_match returned found and found == rank }
+  // It says that it's idle just if no rule has a complete match.
+  claim (result.stop is :idle) == every rule in @rules { not has_match(rule, @mailbox.queues) }
 
   claim if result.stop is :faulted(fault) {
     any rule in @rules {
@@ -205,12 +256,28 @@ pub fn Report.actions(self) -> List<Action> {
 
 // Returns the rank of the best rule that has a match, which is then in its frame.
 fn Machine.next_match(edit self) -> Size? {
+  claim identical(@mailbox, old @mailbox)
+    and is_winner(result, @frame.rows, @rules, @mailbox.queues)
+
   found = if @arrivals.is_batch { @next_in_batch() } else { @arrivals.find(@mailbox, edit @frame) }
   if found is none { @arrivals.settle(@mailbox.next_serial) }
   found
 }
 
 fn Machine.next_in_batch(edit self) -> Size? {
+  claim identical(@mailbox, old @mailbox)
+    and is_winner(result, @frame.rows, @rules, @mailbox.queues)
+
+  prove every rule in @rules {
+    every channel: Int {
+      if has_match(rule, @mailbox.queues) and waits_on(rule, channel) {
+        @mailbox.nonempty.has(channel)
+      }
+    }
+  } by {
+    matches_are_marked(rule, @mailbox)
+  }
+
   while @agenda.next(@mailbox.nonempty) is some(rank) {
     @matchers[rank].skip_to(@arrivals.idle_at)
     if @matchers[rank].find(@mailbox, edit @frame) { return rank }
@@ -222,6 +289,9 @@ fn Machine.next_in_batch(edit self) -> Size? {
 
 // The routine runs before any message is taken, so that a fault leaves nothing to undo.
 fn Machine.fire(edit self, rank: Size) -> Firing fails Fault {
+  // Only the best rule that has a match ever fires, and only with its oldest.
+  proved require is_winner(rank, @frame.rows, @rules, @mailbox.queues)
+
   claim if fails { identical(@mailbox, old @mailbox) }
   claim rank < @rules.size
   claim if fails Fault(fault) {
@@ -250,48 +320,86 @@ fn Machine.fire(edit self, rank: Size) -> Firing fails Fault {
 
   claim only_new_messages_came(old @mailbox, @mailbox)
 
-  rule = @rules[rank]
-  edit frame = @frame
-  taken = List.filled_by(
-    rule.slots.size,
-    slot => @mailbox.ticket(rule.slots[slot].channel, frame.rows[slot]),
-  )
-
-  frame.outbox.clear()
-  if frame.run(rule.routine, @mailbox.queues) == :out_of_range {
-    fail Fault { rule: rule.id, messages: taken }
+  rule = @rules[rank].id
+  taken = @tickets_for(@rules[rank])
+  @frame.outbox.clear()
+  if @frame.run(@rules[rank].routine, @mailbox.queues) == :out_of_range {
+    fail Fault { rule, messages: taken }
   }
 
-  for ticket in taken { @mailbox.remove(ticket) }
-  var firing = Firing { rule: rule.id, taken }, start = 0
-  for output in frame.outbox.outputs {
+  for done, ticket in taken {
+    invariant every other: Ticket {
+      @is_waiting(other) == ((old self).is_waiting(other) and not taken[..done].has(other))
+    }
+
+    @discard(ticket)
+  }
+
+  var firing = Firing { rule, taken }, start = 0
+  outbox = replace(edit @frame.outbox, Outbox {})
+  for output in outbox.outputs {
     // No message that's sent gets the ticket of one that was just taken.
     invariant every ticket in firing.taken { is_gone(@mailbox, ticket) }
 
-    values = frame.outbox.values[start..output.end]
+    values = outbox.values[start..output.end]
     match output.destination {
       :action(kind) => firing.actions.push(Action { kind, values })
-      :channel(channel) =>
-        firing.sent.push(deliver(edit @mailbox, edit @agenda, edit @arrivals, channel, values))
+      :channel(channel) => firing.sent.push(@deliver(channel, values))
     }
 
     start = output.end
   }
 
+  @frame.outbox = outbox  // The next routine reuses its lists.
   firing
 }
 
-fn deliver(
-  edit mailbox: Mailbox,
-  edit agenda: Agenda,
-  edit arrivals: Arrivals,
-  channel: Channel,
-  fields: [Int],
-) -> Ticket {
-  agenda.wake_watchers(channel.number)
-  ticket = mailbox.post(channel, fields)
-  arrivals.note(ticket, proof_only(old mailbox), proof_only(mailbox))
+// Returns the tickets of the match that's in the frame.
+inline fn Machine.tickets_for(self, rule: CompiledRule) -> List<Ticket> {
+  proved require is_match(rule, @mailbox.queues, @frame.rows)
+  claim are_tickets_of(result, @frame.rows, rule, @mailbox) and all_differ(result)
+
+  proof unfold is_match(rule, @mailbox.queues, @frame.rows)
+  List.filled_by(
+    rule.slots.size,
+    slot => @mailbox.ticket(rule.slots[slot].channel, @frame.rows[slot]),
+  )
+}
+
+fn Machine.deliver(edit self, channel: Channel, fields: [Int]) -> Ticket {
+  claim result.channel == channel and @mailbox.content(result) == fields
+  claim result.serial == old @mailbox.next_serial
+  claim every ticket: Ticket {
+    @is_waiting(ticket) == ((old self).is_waiting(ticket) or ticket == result)
+  }
+
+  @agenda.wake_watchers(channel.number)
+  ticket = @mailbox.post(channel, fields)
+  @arrivals.note(ticket, proof_only(old @mailbox), proof_only(@mailbox))
+  proof {
+    need_no_telling(old self, @arrivals, @mailbox)
+    wakes_in_time(old self, @agenda, ticket, @mailbox)
+  }
+
   ticket
+}
+
+inline fn Machine.discard(edit self, ticket: Ticket) {
+  proved require @is_waiting(ticket)
+  claim every other: Ticket {
+    @is_waiting(other) == ((old self).is_waiting(other) and other != ticket)
+  }
+
+  @mailbox.remove(ticket)
+  proof {
+    need_no_telling(old self, @arrivals, @mailbox)
+    @arrivals.keeps_up(old @mailbox, @mailbox)
+    prove every rule in @rules {
+      if has_match(rule, @mailbox.queues) { has_match(rule, old @mailbox.queues) }
+    } by {
+      old_matches_were_there(rule, old @mailbox.queues, @mailbox.queues, @mailbox.next_serial)
+    }
+  }
 }
 
 // The claims above are written in terms of these definitions.
@@ -311,6 +419,16 @@ spec fn is_whole(firing: Firing, rules: [CompiledRule]) -> Bool {
   all_differ(firing.taken) and any rule in rules {
     rule.id == firing.rule and has_one_per_slot(rule, firing.taken)
   }
+}
+
+spec fn are_tickets_of(
+  tickets: [Ticket],
+  rows: [Row],
+  rule: CompiledRule,
+  mailbox: Mailbox,
+) -> Bool {
+  has_one_per_slot(rule, tickets)
+    and every slot, ticket in tickets { mailbox.has(ticket) and rows.get(slot) == row_of(ticket) }
 }
 
 spec fn has_one_per_slot(rule: CompiledRule, tickets: [Ticket]) -> Bool {

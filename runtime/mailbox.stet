@@ -29,6 +29,10 @@ pub type Mailbox {
   }
 
 pub fn Mailbox.new(known: Declarations) -> Mailbox {
+  claim result.queues.size == known.channels.size and every channel, queue in result.queues {
+    queue.width == known.channels[channel].fields.size and queue.latest == vacant
+  }
+
   Mailbox { queues: known.channels.map(channel => Queue.new(channel.fields.size)) }
 }
 
@@ -73,7 +77,7 @@ pub fn Mailbox.post(edit self, channel: Channel, fields: [Int]) -> Ticket {
 }
 
 pub fn Mailbox.remove(edit self, ticket: Ticket) {
-  require @has(ticket)
+  proved require @has(ticket)
   claim @next_serial == old @next_serial
   claim every other: Ticket { @has(other) == ((old self).has(other) and other != ticket) }
   claim @has_only_lost(old self)

@@ -16,10 +16,11 @@ import ./matches {
   age_at, are_all_new, channel_of, content_at, has_match, has_new, has_queues, is_match,
   is_oldest_match, old_matches_were_there, oldest_lead_wins,
 }
+import ./memos { Purpose, has_tables }
 import ./plans { Plan, Step, order_from, root }
 import ./queues { Cursor, Handle, Queue, Serial, only_gained_indexes }
 import ./rulebook { CompiledRule }
-import ./search { Frame, is_listed, is_waiting, looks_in_right_bucket }
+import ./search { Frame, is_listed, is_provided, is_waiting, looks_in_right_bucket }
 import ./semantics { item_at }
 
 // How to get from a new message in one of the partners' slots to the leads that it might suit.

@@ -6,6 +6,7 @@
 import ./declarations { Channel }
 import ./mailbox { Mailbox }
 import ./plans { Plan, Step, draft, max_planned_slots, order_from, root }
+import ./queues { only_gained_indexes }
 import ./rulebook { CompiledRule, RuleId }
 import ./stages { bindings_of }
 
@@ -56,6 +57,8 @@ pub fn Questions.add_role(
   slot: Size,
   edit mailbox: Mailbox,
 ) {
+  claim only_gained_indexes(old mailbox.queues, mailbox.queues)
+
   order = order_from(slot, rule.slots.size)
   var needs = List<Need>()
   for other in order[1..] {

@@ -330,7 +330,9 @@ pub fn Queue.push(edit self, serial: Serial, fields: [Int]) -> Handle {
 }
 
 pub fn Queue.remove(edit self, message: Handle) {
+  // This is checked as it runs, and each caller has to prove that it passes.
   require @has(message)
+  proved require @has(message)
   claim @width == old @width and @keeps_indexes_of(old self)
   claim @age(message.row) == vacant and @latest == old @latest
   claim every row: Row { row == message.row or @is_unchanged(row, old self) }

@@ -15,6 +15,10 @@ pub spec fn Matcher.can_search(self, queues: [Queue], frame: Frame) -> Bool {
   frame.is_ready(@plan, 0, queues) and @has_indexes_in(queues)
 }
 
+pub spec fn Matcher.is_provided(self, queues: [Queue], purposes: [Purpose]) -> Bool {
+  is_provided(@plan, queues, purposes) and @has_indexes_in(queues)
+}
+
 pub spec fn Matcher.has_indexes_in(self, queues: [Queue]) -> Bool {
   @plan.has_indexes_in(queues) and every waker in @wakers { waker.plan.has_indexes_in(queues) }
 }
@@ -99,6 +103,17 @@ spec fn Matcher.has_lead_of(self, sweep: Sweep, queues: [Queue], frame: Frame) -
   frame.rows.get(0) is some(lead)
     and frame.has_first(@plan, queues, lead)
     and leads.lists(sweep.cursor.index, sweep.cursor.key, lead)
+}
+
+pub proof fn Matcher.starts_provided(
+  self,
+  first_table: Size,
+  queues: [Queue],
+  purposes: [Purpose],
+) {
+  require @uses_tables_from(first_table) and has_tables(purposes, @rule(), first_table)
+  require has_queues(@rule(), queues) and @has_indexes_in(queues)
+  claim @is_provided(queues, purposes)
 }
 
 // It needn't be told when messages come and go.
