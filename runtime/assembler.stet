@@ -5,9 +5,11 @@ part proofs/assembler
 
 import ./bytecode { Distance, Instruction, Register, State, finishes }
 import ./declarations { BuildError, Channel, Declarations, Signature }
-import ./programs { Program, Term }
+import ./programs { Program, Term, come_from }
 import ./rules { Comparison, Condition, Expr, Operator, Slot, Statement }
-import ./semantics { Messages, is_about, is_met, offset_of, reads_only, value_of }
+import ./semantics {
+  Messages, all_fit, are_ints, fits, is_about, is_met, offset_of, reads_only, value_of,
+}
 import ./shapes { Field, Shape, shape_of }
 
 // A slot's fields have consecutive registers, from `first` on.
@@ -94,10 +96,7 @@ pub fn Assembler.filter(edit self, condition: Condition) -> Filter fails BuildEr
     }
 
     prove trial.includes(test, @inputs, 0, passes)
-    prove trial.is_right_from(0)
-    state = State { at: 0, registers: @inputs.map(input => (input else Term {}).value(messages)) }
-    prove trial.is_loaded(state)
-    program.runs_alike(state, messages)
+    trial.is_verdict_of(program, @layouts)
   }
 
   Filter { slots: slots_read(program, shape), program, shape }
@@ -123,9 +122,33 @@ fn slots_read(program: Program, shape: Shape?) -> List<Size> {
   slots
 }
 
-pub fn Assembler.routine(edit self, statements: [Statement]) -> List<Instruction> fails BuildError {
+pub fn Assembler.routine(edit self, statements: [Statement]) -> Program fails BuildError {
+  proved require @has_no_code()
+
+  // It faults just if a value doesn't fit.
+  claim if succeeds {
+    fits_slots(result, @layouts) and every messages: Messages {
+      result.passes(messages) == all_fit(statements, @known, messages)
+    }
+  }
+
   @block(statements)
-  replace(edit @code, [])
+  program = Program.new(replace(edit @code, []), @layouts, @inputs)
+  prove every messages: Messages {
+    program.passes(messages) == all_fit(statements, @known, messages)
+  } by {
+    trial = Trial {
+      code: program.code,
+      inputs: @inputs,
+      messages,
+      verdict: all_fit(statements, @known, messages),
+    }
+
+    prove trial.includes(program.code, @inputs, 0, [])
+    trial.is_verdict_of(program, @layouts)
+  }
+
+  program
 }
 
 // The expression has to be a field or a constant.
@@ -209,29 +232,79 @@ fn Assembler.field(self, slot: Slot, name: Text) -> Register fails BuildError {
 }
 
 fn Assembler.block(edit self, statements: [Statement]) fails BuildError {
-  for statement in statements {
-    match statement {
-      :act(kind, values) => @output(@known.action(kind), values, :act(kind))
-      :send(channel, values) => @output(@known.channel(channel), values, :send(channel))
-      :branch(condition, then, otherwise) => {
-        to_otherwise = @jump_when(condition, false)
-        @block(then)
-        to_end = @jump(:skip(0))
-        @land(to_otherwise)
-        @block(otherwise)
-        @land(to_end)
+  claim (old @code).is_prefix_of(@code)
+  claim if succeeds {
+    every trial: Trial {
+      if trial.includes(@code, @inputs, old @code.size, []) {
+        trial.goes_on(old @code.size, @code.size, all_fit(statements, @known, trial.messages))
       }
+    }
+  }
+
+  for done, statement in statements {
+    invariant (old @code).is_prefix_of(@code)
+    invariant every trial: Trial {
+      if trial.includes(@code, @inputs, old @code.size, []) {
+        trial.goes_on(
+          old @code.size,
+          @code.size,
+          all_fit(statements[..done], @known, trial.messages),
+        )
+      }
+    }
+
+    @statement(statement)
+  }
+}
+
+fn Assembler.statement(edit self, statement: Statement) fails BuildError {
+  claim (old @code).is_prefix_of(@code)
+  claim if succeeds {
+    every trial: Trial {
+      if trial.includes(@code, @inputs, old @code.size, []) {
+        trial.goes_on(old @code.size, @code.size, fits(statement, @known, trial.messages))
+      }
+    }
+  }
+
+  match statement {
+    :act(kind, values) => @output(@known.action(kind), values, :act(kind))
+    :send(channel, values) => @output(@known.channel(channel), values, :send(channel))
+    :branch(condition, then, otherwise) => {
+      to_otherwise = @jump_when(condition, false)
+      @block(then)
+      to_end = @jump(:skip(0))
+      @land(to_otherwise)
+      @block(otherwise)
+      @land(to_end)
     }
   }
 }
 
 fn Assembler.output(edit self, signature: Signature, values: [Expr], close: Instruction)
     fails BuildError {
+  proved require close is :act(_) | :send(_)
+  claim (old @code).is_prefix_of(@code)
+  claim if succeeds {
+    every trial: Trial {
+      if trial.includes(@code, @inputs, old @code.size, []) {
+        trial.goes_on(old @code.size, @code.size, are_ints(values, @known, trial.messages))
+      }
+    }
+  }
+
   if values.size != signature.fields.size {
     fail :wrong_value_count(signature.name, signature.fields.size, values.size)
   }
 
-  for value in values {
+  for done, value in values {
+    invariant (old @code).is_prefix_of(@code)
+    invariant every trial: Trial {
+      if trial.includes(@code, @inputs, old @code.size, []) {
+        trial.goes_on(old @code.size, @code.size, are_ints(values[..done], @known, trial.messages))
+      }
+    }
+
     register = @evaluate(value)
     @code.push(:push(register))
   }

@@ -55,10 +55,10 @@ test "a routine's bytecode does what its statements say" (seed: u64) {
   for _ in 0..20 {
     var assembler = Assembler.new(known, scope.slots), outbox = Outbox {}
     routine = draw_routine(edit rng, scope, 2)
-    code = assembler.routine(routine) catch :too_wide { continue }
+    program = assembler.routine(routine) catch :too_wide { continue }
     messages = [draw_fields(edit rng), draw_fields(edit rng)]
     var registers = loaded(assembler, messages)
-    ending = execute(code, edit registers, edit outbox)
+    ending = execute(program.code, edit registers, edit outbox)
     effects = effects_of(routine, messages)
     expect ending == if fits_ints(effects) { :finished } else { :out_of_range }
     if ending == :finished { expect effects_in(outbox) == effects }

@@ -11,8 +11,8 @@ import ./declarations { ActionKind, Channel, Declarations }
 import ./mailbox { Mailbox, Ticket, row_of }
 import ./matcher { Matcher }
 import ./matches {
-  age_at, has_match, has_queues, is_match, is_winner, matches_are_marked, old_matches_were_there,
-  waits_on,
+  age_at, has_match, has_queues, is_match, is_winner, matches_are_marked, messages_in,
+  old_matches_were_there, waits_on,
 }
 import ./memos { Memos, Purpose, keep_tables }
 import ./questions { Questions }
@@ -208,18 +208,25 @@ pub fn Machine.run(edit self, max_firings: Size? = none) -> Report {
   // It says that it's idle just if no rule has a complete match.
   claim (result.stop is :idle) == every rule in @rules { not has_match(rule, @mailbox.queues) }
 
+  // Each firing took the match that won among the messages that were waiting by then.
+  claim is_left_by(result.firings, old @mailbox, @mailbox)
+  claim each_won(result.firings, @rules, old @mailbox)
+
+  // A fault names the match that wins now, whose routine can't finish.
   claim if result.stop is :faulted(fault) {
-    any rule in @rules {
-      rule.id == fault.rule and has_one_per_slot(rule, fault.messages)
-    }
+    wins(fault.rule, fault.messages, @rules, @mailbox, is_fault: true)
   }
 
   var firings = List<Firing>()
   while @next_match() is some(rank) {
     invariant only_new_messages_came(old @mailbox, @mailbox)
+    invariant is_left_by(firings, old @mailbox, @mailbox)
+      and each_won(firings, @rules, old @mailbox)
 
     if max_firings == firings.size { return Report { firings, stop: :paused } }
+    spec then = @mailbox
     firing = @fire(rank) catch fault { return Report { firings, stop: :faulted(fault) } }
+    proof adds_a_firing(firings, firing, old @mailbox, then, @mailbox)
     firings.push(firing)
   }
 
@@ -293,9 +300,18 @@ fn Machine.fire(edit self, rank: Size) -> Firing fails Fault {
   proved require is_winner(rank, @frame.rows, @rules, @mailbox.queues)
 
   claim if fails { identical(@mailbox, old @mailbox) }
-  claim rank < @rules.size
   claim if fails Fault(fault) {
-    fault.rule == @rules[rank].id and has_one_per_slot(@rules[rank], fault.messages)
+    wins(fault.rule, fault.messages, @rules, @mailbox, is_fault: true)
+  }
+
+  claim if succeeds {
+    wins(result.rule, result.taken, @rules, old @mailbox, is_fault: false)
+  }
+
+  claim if succeeds {
+    every ticket: Ticket {
+      if @is_waiting(ticket) { (old self).is_waiting(ticket) or result.sent.has(ticket) }
+    }
   }
 
   claim if succeeds {
@@ -320,13 +336,7 @@ fn Machine.fire(edit self, rank: Size) -> Firing fails Fault {
 
   claim only_new_messages_came(old @mailbox, @mailbox)
 
-  rule = @rules[rank].id
-  taken = @tickets_for(@rules[rank])
-  @frame.outbox.clear()
-  if @frame.run(@rules[rank].routine, @mailbox.queues) == :out_of_range {
-    fail Fault { rule, messages: taken }
-  }
-
+  taken = @run_routine(rank)
   for done, ticket in taken {
     invariant every other: Ticket {
       @is_waiting(other) == ((old self).is_waiting(other) and not taken[..done].has(other))
@@ -335,7 +345,7 @@ fn Machine.fire(edit self, rank: Size) -> Firing fails Fault {
     @discard(ticket)
   }
 
-  var firing = Firing { rule, taken }, start = 0
+  var firing = Firing { rule: @rules[rank].id, taken }, start = 0
   outbox = replace(edit @frame.outbox, Outbox {})
   for output in outbox.outputs {
     // No message that's sent gets the ticket of one that was just taken.
@@ -354,16 +364,34 @@ fn Machine.fire(edit self, rank: Size) -> Firing fails Fault {
   firing
 }
 
-// Returns the tickets of the match that's in the frame.
-inline fn Machine.tickets_for(self, rule: CompiledRule) -> List<Ticket> {
-  proved require is_match(rule, @mailbox.queues, @frame.rows)
-  claim are_tickets_of(result, @frame.rows, rule, @mailbox) and all_differ(result)
+// Runs a rule's routine on the match that's in the frame, and returns the match's tickets.
+inline fn Machine.run_routine(edit self, rank: Size) -> List<Ticket> fails Fault {
+  proved require is_winner(rank, @frame.rows, @rules, @mailbox.queues)
+  claim identical(@mailbox, old @mailbox)
+  claim if fails Fault(fault) {
+    wins(fault.rule, fault.messages, @rules, @mailbox, is_fault: true)
+  }
 
+  claim if succeeds {
+    wins(@rules[rank].id, result, @rules, @mailbox, is_fault: false)
+  }
+
+  claim if succeeds {
+    are_tickets_of(result, @frame.rows, @rules[rank], @mailbox) and all_differ(result)
+  }
+
+  rule = @rules[rank]
   proof unfold is_match(rule, @mailbox.queues, @frame.rows)
-  List.filled_by(
+  tickets = List.filled_by(
     rule.slots.size,
     slot => @mailbox.ticket(rule.slots[slot].channel, @frame.rows[slot]),
   )
+  @frame.outbox.clear()
+  if @frame.run(rule.routine, @mailbox.queues) != :finished {
+    fail Fault { rule: rule.id, messages: tickets }
+  }
+
+  tickets
 }
 
 fn Machine.deliver(edit self, channel: Channel, fields: [Int]) -> Ticket {
@@ -418,6 +446,42 @@ spec fn is_ranked(rules: [CompiledRule]) -> Bool {
 spec fn is_whole(firing: Firing, rules: [CompiledRule]) -> Bool {
   all_differ(firing.taken) and any rule in rules {
     rule.id == firing.rule and has_one_per_slot(rule, firing.taken)
+  }
+}
+
+// These waiting messages are the oldest match of the best rule that has one.
+spec fn wins(
+  id: RuleId,
+  tickets: [Ticket],
+  ranked: [CompiledRule],
+  mailbox: Mailbox,
+  is_fault: Bool,
+) -> Bool {
+  opaque
+
+  any rank, rule in ranked {
+    rule.id == id and any rows: List<Row> {
+      are_tickets_of(tickets, rows, rule, mailbox)
+        and is_winner(rank, rows, ranked, mailbox.queues)
+        and is_fault != rule.routine.passes(messages_in(rule, mailbox.queues, rows))
+    }
+  }
+}
+
+spec fn each_won(firings: [Firing], ranked: [CompiledRule], before: Mailbox) -> Bool {
+  every at, firing in firings {
+    any then: Mailbox {
+      is_left_by(firings[..at], before, then)
+        and wins(firing.rule, firing.taken, ranked, then, is_fault: false)
+    }
+  }
+}
+
+// What's waiting is just what was before or was sent, less what was taken.
+spec fn is_left_by(firings: [Firing], before: Mailbox, after: Mailbox) -> Bool {
+  after.follows(before) and every ticket: Ticket {
+    after.has(ticket)
+      == ((before.has(ticket) or was_sent(ticket, firings)) and not was_taken(ticket, firings))
   }
 }
 
@@ -477,4 +541,8 @@ spec fn none_lost(before: Mailbox, firings: [Firing], after: Mailbox) -> Bool {
 
 spec fn was_taken(ticket: Ticket, firings: [Firing]) -> Bool {
   any firing in firings { firing.taken.has(ticket) }
+}
+
+spec fn was_sent(ticket: Ticket, firings: [Firing]) -> Bool {
+  any firing in firings { firing.sent.has(ticket) }
 }

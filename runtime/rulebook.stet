@@ -1,10 +1,10 @@
 // The channels, actions and rules of one program. A rule is checked and compiled as it's added.
 
-import ./assembler { Assembler, Filter, SlotLayout, fit, is_in_slots }
+import ./assembler { Assembler, Filter, SlotLayout, fit, fits_slots, is_in_slots }
 import ./declarations { ActionKind, BuildError, Channel, Declarations }
 import ./programs { Program, Term }
 import ./rules { Condition, Expr, Rule }
-import ./semantics { Messages, is_met }
+import ./semantics { Messages, all_fit, is_met }
 
 // Rules are numbered from 0, in the order in which they were added.
 pub type RuleId { pub readonly number: u32 }
@@ -25,7 +25,7 @@ pub type CompiledRule {
 }
   // It has a slot, and reads only fields that its slots have.
   claim @slots.size > 0 and are_in_slots(@equalities, @slots)
-  claim every filter in @filters { filter.fits(@slots) }
+  claim fits_slots(@routine, @slots) and every filter in @filters { filter.fits(@slots) }
 
 pub type Rulebook { known: Declarations, compiled: List<CompiledRule> }
   claim every number, rule in @compiled { rule.id.number == number and fit(rule.slots, @known) }
@@ -91,8 +91,7 @@ fn compile(id: RuleId, rule: Rule, known: Declarations) -> CompiledRule fails Bu
     }
   }
 
-  code = assembler.routine(rule.routine)
-  routine = Program.new(code, assembler.layouts, assembler.inputs)
+  routine = assembler.routine(rule.routine)
   CompiledRule {
     id,
     name: rule.name,
@@ -183,11 +182,12 @@ spec fn all_met(conditions: [Condition], known: Declarations, messages: Messages
 }
 
 // A compiled rule has its author's priority, accepts just the messages that meet all of the
-// author's conditions, and waits on the same channels in the same order.
+// author's conditions, faults just if a value doesn't fit, and waits on the same channels in order.
 spec fn is_compiled_from(compiled: CompiledRule, rule: Rule, known: Declarations) -> Bool {
   compiled.priority == rule.priority
     and (every messages: Messages {
       compiled.accepts(messages) == all_met(rule.conditions, known, messages)
+        and compiled.routine.passes(messages) == all_fit(rule.routine, known, messages)
     })
     and compiled.slots.size == rule.slots.size
     and every at, slot in rule.slots { compiled.slots[at].channel == slot.channel }

@@ -1,7 +1,8 @@
-// What a rule's conditions mean, for claims to use. Nothing here is built into a program.
+// What a rule's conditions and statements mean, for claims to use. Nothing here is built into a
+// program.
 
 import ./declarations { Declarations }
-import ./rules { Condition, Expr, Slot }
+import ./rules { Condition, Expr, Slot, Statement }
 
 // The fields of the message in each of a rule's slots.
 pub spec data Messages { by_slot: List<List<Int>> }
@@ -39,6 +40,28 @@ pub spec fn value_of(expr: Expr, known: Declarations, messages: Messages) -> Int
         :bit_and => a & b
       }
     }
+  }
+}
+
+// Whether each value that a routine would act on or send fits an Int.
+pub spec fn all_fit(statements: [Statement], known: Declarations, messages: Messages) -> Bool {
+  every statement in statements { fits(statement, known, messages) }
+}
+
+pub spec fn fits(statement: Statement, known: Declarations, messages: Messages) -> Bool {
+  match statement {
+    :act(_, values) | :send(_, values) => are_ints(values, known, messages)
+    :branch(condition, then, otherwise) => if is_met(condition, known, messages) {
+      every each in then { fits(each, known, messages) }
+    } else {
+      every each in otherwise { fits(each, known, messages) }
+    }
+  }
+}
+
+pub spec fn are_ints(values: [Expr], known: Declarations, messages: Messages) -> Bool {
+  every value in values {
+    Int.min_value() <= value_of(value, known, messages) <= Int.max_value()
   }
 }
 

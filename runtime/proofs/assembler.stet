@@ -1,4 +1,4 @@
-// Why a condition's bytecode says what the condition does.
+// Why bytecode gets to its end just when its condition is met, or its routine's values fit.
 //
 // A jump gets its distance after it's written, so each claim is about any finished program that has
 // the code so far. It reasons backward, from the places that are known to give the right verdict.
@@ -42,6 +42,12 @@ spec fn Trial.branches(self, start: Int, end: Int, jumps: [Size], is_taken: Bool
     @is_right_from(end)
   }
 
+  if is_rest_right { @is_right_from(start) }
+}
+
+// The code at `start` gets to `end` if `is_fit`, and otherwise stops the program.
+spec fn Trial.goes_on(self, start: Int, end: Int, is_fit: Bool) -> Bool {
+  is_rest_right = if is_fit { @is_right_from(end) } else { not @verdict }
   if is_rest_right { @is_right_from(start) }
 }
 
@@ -161,4 +167,14 @@ pub proof fn Filter.reads_just_its_slots(self, layouts: [SlotLayout], a: Message
   prove every state: State {
     @shape is not none or @program.is_loaded(state, a) == @program.is_loaded(state, b)
   }
+}
+
+proof fn Trial.is_verdict_of(self, program: Program, layouts: [SlotLayout]) {
+  require @code == program.code and @is_right_from(0) and program.register_count == @inputs.size
+  require come_from(program.fields, program.constants, layouts, @inputs)
+  claim program.passes(@messages) == @verdict
+
+  state = State { at: 0, registers: @inputs.map(input => (input else Term {}).value(@messages)) }
+  prove @is_loaded(state)
+  program.runs_alike(state, @messages)
 }
