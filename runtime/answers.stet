@@ -3,7 +3,7 @@
 import ./buckets { Row, no_key }
 import ./plans { Plan, Step, draft, known_from, plan }
 import ./questions { Group, Mark, Partner, Questions }
-import ./queues { Queue, by_arrival }
+import ./queues { Queue, by_arrival, vacant }
 import ./rulebook { CompiledRule }
 import ./search { Frame }
 import ./sieves { Limits, Sieve }
@@ -41,6 +41,9 @@ pub fn answer(
   queues: [Queue],
   rules: [CompiledRule],
 ) -> Answers {
+  claim channel < queues.size and queues[channel].is_oldest_first(result.rows)
+  claim every row: Row { result.rows.has(row) == (queues[channel].age(row) != vacant) }
+
   own = queues[channel]
   rows = own.rows(by_arrival, no_key)
   var places = List.filled(own.row_count(), u32(0))

@@ -73,7 +73,7 @@ pub type Machine {
   rules: List<CompiledRule>,
   matchers: List<Matcher>,
 }
-  claim is_ranked(@rules)
+  claim is_ranked(@rules) and @questions.size == @mailbox.queues.size
   claim identical(@arrivals.ranked, @rules) and @arrivals.can_search(@mailbox.queues, @frame)
   claim @matchers.size == @rules.size
     and are_provided(@matchers, @rules, @mailbox.queues, @frame.memos.purposes)
@@ -102,6 +102,7 @@ pub fn Machine.new(book: Rulebook) -> Machine {
 }
 
 fn questions_of(ranked: [CompiledRule], edit mailbox: Mailbox) -> List<Questions> {
+  claim result.size == mailbox.queues.size
   claim only_gained_indexes(old mailbox.queues, mailbox.queues)
 
   var questions = List.filled(mailbox.queues.size, Questions {})
@@ -249,6 +250,14 @@ pub fn Machine.survey(self, channel: Channel) -> Survey {
 // Lists all that a survey says, oldest message first, as a value that can be kept. With many rules,
 // making its lists and names takes far longer than the survey does.
 pub fn Machine.waiting(self, channel: Channel) -> List<Waiting> {
+  claim every ticket: Ticket {
+    (any message in result { message.ticket == ticket })
+      == (ticket.channel == channel and @is_waiting(ticket))
+  }
+
+  claim every message in result { message.fields == @mailbox.content(message.ticket) }
+  claim every at in 1..result.size { result[at - 1].ticket.serial < result[at].ticket.serial }
+
   questions = @questions.get(channel.number) else return []
   answers = answer(questions, channel.number, @mailbox.queues, @rules)
   explain(channel, answers, questions.roles, @mailbox, @known)

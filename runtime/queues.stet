@@ -152,15 +152,9 @@ pub inline fn Queue.find_from(
   from: Row,
   passes: fn(Row) -> Bool,
 ) -> (Row?, Int) {
-  claim if result.0 is some(row) { passes(row) }
   claim every key: Key {
-    if @lists(index, key, from) {
-      (if result.0 is some(row) { @lists(index, key, row) and @age(row) >= @age(from) })
-        and every other: Row {
-          if @lists(index, key, other) and @age(from) <= @age(other) < @age_or_end(result.0) {
-            not passes(other)
-          }
-        }
+    if @lists(index, key, from) and result.0 is some(row) {
+      @lists(index, key, row) and @age(row) >= @age(from)
     }
   }
 

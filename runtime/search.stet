@@ -433,12 +433,14 @@ pub inline fn Frame.scan(edit self, step: Step, queues: [Queue], from: Row) -> R
 // Returns the first message from this one on that passes a sieve, and how many it tried.
 inline fn sift(sieve: Sieve, values: [Int], queue: Queue, index: Size, from: Row) -> (Row?, Int) {
   claim every key: Key {
+    if queue.lists(index, key, from) and result.0 is some(row) {
+      queue.lists(index, key, row) and queue.age(row) >= queue.age(from)
+    }
+  }
+
+  claim every key: Key {
     if sieve.reads_within(queue.width) and queue.lists(index, key, from) {
-      (if result.0 is some(row) {
-        queue.lists(index, key, row)
-          and queue.age(row) >= queue.age(from)
-          and sieve.lets_through(values, queue.content(row))
-      })
+      (if result.0 is some(row) { sieve.lets_through(values, queue.content(row)) })
         and every other: Row {
           if queue.lists(index, key, other)
               and queue.age(from) <= queue.age(other) < queue.age_or_end(result.0) {
