@@ -8,7 +8,7 @@ import ./declarations { BuildError, Channel, Declarations, Signature }
 import ./programs { Program, Term, come_from }
 import ./rules { Comparison, Condition, Expr, Operator, Slot, Statement }
 import ./semantics {
-  Messages, all_fit, are_ints, fits, is_about, is_met, offset_of, reads_only, value_of,
+  Messages, all_fit, applied, are_ints, fits, is_about, is_met, offset_of, reads_only, value_of,
 }
 import ./shapes { Field, Shape, shape_of }
 
@@ -447,6 +447,17 @@ fn arithmetic(operator: Operator, to: Register, a: Register, b: Register) -> Ins
 
 // Returns none if the result might not fit a register.
 fn result_magnitude(operator: Operator, a: i128, b: i128) -> i128? {
+  // The prover knows too little of `&` on an i128, so that case is only tested.
+  claim every x: i128 {
+    every y: i128 {
+      if operator != :bit_and and result is some(most) and -a <= x <= a and -b <= y <= b {
+        -most <= applied(operator, x, y) <= most
+      }
+    }
+  } by {
+    products_are_bounded(x, y, a, b)
+  }
+
   match operator {
     // The bits that two negative numbers share can make a lower one, as -3 & -2 is -4.
     :add | :subtract | :bit_and => a.checked_add(b)

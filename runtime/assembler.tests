@@ -82,6 +82,28 @@ test "arithmetic is refused only if it could overflow a register" {
   expect assembler.evaluate(square.times(:constant(-2))) fails :too_wide
 }
 
+test "no operator hides an overflow from the check" {
+  (known, scope) = two_slots()
+  var assembler = Assembler.new(known, scope.slots)
+  field = scope.slots[0].field("a")
+  square = field.times(field)
+  product = field.times(scope.slots[1].field("a"))
+  for too_wide in [
+    square.max(:constant(0)).plus(square),
+    field.min(:constant(0)).times(field).plus(square),
+    square.minus(product).minus(product),
+    Expr.constant(-3).masked_by(:constant(-2)).times(field).times(:constant(1 << 62)),
+  ] {
+    expect assembler.evaluate(too_wide) fails :too_wide
+  }
+}
+
+test "the bits that two numbers share are within their magnitude" (x: Int, y: Int, shift: u8) {
+  a = i128(x) << (shift % 62)
+  b = i128(y) << (shift % 62)
+  expect (a & b).abs() <= try result_magnitude(:bit_and, a.abs(), b.abs())
+}
+
 test "a wrong name, slot or number of values is refused" {
   (known, scope) = two_slots()
   var assembler = Assembler.new(known, scope.slots), other = Rule.new("other")

@@ -51,6 +51,19 @@ test "a rule with an empty channel is dismissed without trying a message" {
   expect depot.tries() == 0
 }
 
+test "a rule is dismissed again once one of its channels has emptied" {
+  var book = Rulebook.new(), rule = Rule.new("pair")
+  duties = book.channel("duty", [])
+  buses = book.channel("bus", [])
+  for channel in [duties, buses] { rule.wait_for(channel) }
+  book.add(rule)
+
+  var machine = Machine.new(book)
+  expect machine.withdraw(machine.post(buses, []))
+  for _ in 0..each(1, 20) { machine.post(duties, []) }
+  expect machine.run().stop == :idle and machine.frame.tries == 0
+}
+
 test "a backlog of duties isn't searched again for each arrival" {
   key_count = each(1, 10, many)
   batch = each(1, 5, many)

@@ -22,6 +22,14 @@ test "an index is built once" {
   expect queue.index_on([1]) == 1 and queue.index_on([0, 1]) == 2 and queue.index_on([1]) == 1
 }
 
+test "the next message with a key is found after one that has left, or that has another key" {
+  var queue = Queue.new(1)
+  index = queue.index_on([0])
+  handles = List.filled_by(5, number => queue.push(number + 1, [number % 2]))
+  queue.remove(handles[2])
+  expect handles.map(last => queue.first_after(index, [0, 0], last)) == [4, 4, 4, 4, none]
+}
+
 type Bit = Int where 0 <= it <= 1
 type Step = push(Bit, Bit) | remove(u8) | index_first | index_both
 data Waiting { handle: Handle, fields: List<Int> }

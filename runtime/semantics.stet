@@ -2,7 +2,7 @@
 // program.
 
 import ./declarations { Declarations }
-import ./rules { Condition, Expr, Slot, Statement }
+import ./rules { Condition, Expr, Operator, Slot, Statement }
 
 // The fields of the message in each of a rule's slots.
 pub spec data Messages { by_slot: List<List<Int>> }
@@ -28,18 +28,19 @@ pub spec fn value_of(expr: Expr, known: Declarations, messages: Messages) -> Int
   match expr {
     :constant(value) => value
     :field(slot, name) => messages.field(slot.position, offset_of(slot, name, known))
-    :apply(operator, left, right) => {
-      a = value_of(left, known, messages)
-      b = value_of(right, known, messages)
-      match operator {
-        :add => a + b
-        :subtract => a - b
-        :multiply => a * b
-        :minimum => min(a, b)
-        :maximum => max(a, b)
-        :bit_and => a & b
-      }
-    }
+    :apply(operator, left, right) =>
+      applied(operator, value_of(left, known, messages), value_of(right, known, messages))
+  }
+}
+
+pub spec fn applied(operator: Operator, a: Int, b: Int) -> Int {
+  match operator {
+    :add => a + b
+    :subtract => a - b
+    :multiply => a * b
+    :minimum => min(a, b)
+    :maximum => max(a, b)
+    :bit_and => a & b
   }
 }
 

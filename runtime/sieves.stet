@@ -73,6 +73,14 @@ pub inline fn Sieve.admits(self, limits: Limits, low: Int, high: Int, bits: Int)
 
 // Whether `passes_fixed` is all that the sieve tests.
 pub fn Sieve.is_fixed(self) -> Bool {
+  claim every values: List<Int> {
+    every fields: List<Int> {
+      if result and item_at(values, zero) == 0 {
+        @lets_through(values, fields) == @is_within_fixed(fields)
+      }
+    }
+  }
+
   @floor == no_floor and @ceiling == no_ceiling and @bits == no_bits and not @overlaps
 }
 

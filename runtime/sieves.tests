@@ -1,44 +1,9 @@
-import random { Rng }
-import ../tests/drawing { pick }
+import random
+import ../tests/drawing { draw_edge, draw_shaped }
 import ../tests/meaning { field_names, holds }
 import ./declarations { Declarations }
-import ./rules { Condition, Expr, Rule, Slot }
+import ./rules { Condition, Rule }
 import ./shapes { shape_of }
-
-fn draw_edge(edit rng: Rng) -> Int {
-  pick(edit rng, [Int.min_value(), -3, 0, Int.max_value() - 3]) + rng.below(4)
-}
-
-fn draw_side(edit rng: Rng, slot: Slot, kinds: Int) -> Expr {
-  field = slot.field(pick(edit rng, field_names))
-  constant: Expr = :constant(draw_edge(edit rng))
-  [
-    field,
-    field,
-    constant,
-    field.plus(constant),
-    constant.plus(field),
-    field.minus(constant),
-  ][rng.below(kinds)]
-}
-
-fn draw_shaped(edit rng: Rng, slots: [Slot]) -> Condition {
-  first = rng.below(2)
-  is_order = rng.below(2) == 0
-  a = draw_side(edit rng, slots[first], if is_order { 6 } else { 3 })
-  b = draw_side(edit rng, slots[1 - first], if is_order { 6 } else { 3 })
-  condition = if is_order {
-    pick(edit rng, [a.below(b), a.at_most(b)])
-  } else {
-    pick(edit rng, [
-      a.has_bits(b),
-      a.equals(a.masked_by(b)),
-      a.masked_by(b).equals(:constant(rng.below(2))),
-    ])
-  }
-
-  if rng.below(3) == 0 { :opposite(condition) } else { condition }
-}
 
 test "sieves pass just the messages that meet their conditions, even at an Int's ends" (seed: u64) {
   var rng = random.new(seed), known = Declarations.new(), rule = Rule.new("pair")

@@ -154,3 +154,40 @@ pub fn draw_book(
 pub fn draw_widths(edit rng: Rng) -> List<Size> {
   List.filled_by(1 + rng.below(6), _ => pick(edit rng, [0, 1, 1, 2, 3, 5, letters.size]))
 }
+
+// A number near 0, or near one of an Int's ends.
+pub fn draw_edge(edit rng: Rng) -> Int {
+  pick(edit rng, [Int.min_value(), -3, 0, Int.max_value() - 3]) + rng.below(4)
+}
+
+fn draw_side(edit rng: Rng, slot: Slot, kinds: Int) -> Expr {
+  field = slot.field(pick(edit rng, field_names))
+  constant: Expr = :constant(draw_edge(edit rng))
+  [
+    field,
+    field,
+    constant,
+    field.plus(constant),
+    constant.plus(field),
+    field.minus(constant),
+  ][rng.below(kinds)]
+}
+
+// A condition on two slots, of a kind that a sieve can usually test.
+pub fn draw_shaped(edit rng: Rng, slots: [Slot]) -> Condition {
+  first = rng.below(2)
+  is_order = rng.below(2) == 0
+  a = draw_side(edit rng, slots[first], if is_order { 6 } else { 3 })
+  b = draw_side(edit rng, slots[1 - first], if is_order { 6 } else { 3 })
+  condition = if is_order {
+    pick(edit rng, [a.below(b), a.at_most(b)])
+  } else {
+    pick(edit rng, [
+      a.has_bits(b),
+      a.equals(a.masked_by(b)),
+      a.masked_by(b).equals(:constant(rng.below(2))),
+    ])
+  }
+
+  if rng.below(3) == 0 { :opposite(condition) } else { condition }
+}

@@ -1,14 +1,14 @@
 // Runs random rules on a machine, and on a model that keeps one list of messages and tries every
 // combination for every rule before each firing.
 
-import joins { Channel, Machine, Report, Rule, RuleId, Ticket }
+import joins { Channel, Machine, Report, Rule, RuleId, Rulebook, Ticket }
 import random { Rng }
 import ../bench/operator/network { Network }
 import ../runtime/rulebook { declarations_of }
-import ./drawing { draw_book, draw_fields, draw_widths, pick }
+import ./drawing { draw_book, draw_edge, draw_fields, draw_shaped, draw_widths, pick }
 import ./lettered { Lettered, draw_real_fields, in_letters }
 import ./partial { expected_shortfalls }
-import ./meaning { Effect, Message, effects_of, fits_ints, oldest_match }
+import ./meaning { Effect, Message, effects_of, field_names, fits_ints, oldest_match }
 import ./views { read_survey }
 
 type Model {
@@ -170,6 +170,47 @@ test "a machine agrees with the model on channels of any width, with or without 
     for _ in 0..=rng.below(12) { twins.take_a_turn(edit rng) }
     twins.compare_shortfalls()
   }
+}
+
+// One rule, with a slot on each of `size` channels.
+fn twins_for(size: Size, add_conditions: fn(edit Rule)) -> Twins {
+  var book = Rulebook.new(), rule = Rule.new("rule")
+  channels = List.filled_by(size, number => book.channel("channel {number}", field_names))
+  for channel in channels { rule.wait_for(channel) }
+  add_conditions(edit rule)
+  Twins.new(Lettered { ids: [book.add(rule)], book, channels, rules: [rule] })
+}
+
+test "what a message lacks is right even at an Int's ends" (seed: u64) {
+  set_time_limit(120s)
+  var rng = random.new(seed)
+  for _ in 0..5 {
+    var twins = twins_for(2, (edit rule) => {
+      for _ in 0..=rng.below(2) { rule.only_if(draw_shaped(edit rng, rule.slots)) }
+    })
+
+    for _ in 0..20 {
+      twins.post(pick(edit rng, twins.channels), field_names.map(_ => draw_edge(edit rng)))
+    }
+
+    twins.compare_shortfalls()
+  }
+}
+
+test "of two partners that rule each other out, the later is missing, however they're linked" {
+  // Slot 3 depends on slot 1 by way of slot 2, and slot 4 does so directly.
+  var twins = twins_for(5, (edit rule) => {
+    values = rule.slots.map(slot => slot.field("a"))
+    for (low, high) in [(1, 2), (2, 3), (4, 1)] { rule.only_if(values[low].below(values[high])) }
+  })
+
+  for (channel, value) in [(0, 0), (1, 1), (1, 9), (2, 2), (2, 10), (3, 3), (4, 5)] {
+    twins.post(twins.channels[channel], [value, 0, 0])
+  }
+
+  [lead] = twins.machine.waiting(twins.channels[0]) else panic("one was posted")
+  expect lead.shortfalls[0].missing.map(missing => missing.slot) == [4]
+  twins.compare_shortfalls()
 }
 
 fn Twins.compare_shortfalls(self) {

@@ -178,3 +178,8 @@ proof fn Trial.is_verdict_of(self, program: Program, layouts: [SlotLayout]) {
   prove @is_loaded(state)
   program.runs_alike(state, @messages)
 }
+
+proof fn products_are_bounded(x: Int, y: Int, a: Int, b: Int) {
+  require -a <= x <= a and -b <= y <= b
+  claim -(a * b) <= x * y <= a * b
+}
