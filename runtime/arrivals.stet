@@ -308,7 +308,6 @@ inline fn is_open(gate: Lookup, fields: [Int], queues: [Queue]) -> Bool {
   claim result == has_partner(gate, fields, queues)
 
   key = gate.key(source => known_from(fields, source))
-  prove key == gate.key_in([0] + fields)
   queues[gate.channel].bucket(gate.index, key) is not none
 }
 
@@ -384,8 +383,6 @@ inline fn offer(
   var at = fresh.next
   while openings.get(at) is some(opening) and opening.rank == fresh.rank {
     invariant frame.follows(old frame, queues) and is_no_worse(best, old best, rule, queues)
-    invariant fresh.rank == old fresh.rank and old fresh.next <= fresh.next <= at
-    invariant has_offered(old fresh, fresh, openings[..min(at, openings.size)], best, rule, queues)
 
     if frame.find_with(opening.plan, queues, row_of(fresh.ticket)) {
       keep_older(edit best, frame.rows, opening.plan, queues)

@@ -56,9 +56,6 @@ pub fn Assembler.new(known: Declarations, slots: [Slot]) -> Assembler fails Buil
 
   var layouts = List<SlotLayout>(), inputs = List<Term?>()
   for at, slot in slots {
-    invariant layouts.size == at and is_laid_out(layouts, slots, known, inputs)
-    invariant every input in inputs { is_in_slots(input?.field, layouts) }
-
     width = known.channel(slot.channel).fields.size
     layouts.push(SlotLayout { channel: slot.channel, first: u32(inputs.size), width })
     inputs.append(List.filled_by(width, offset => some(Term { field: Field { slot: at, offset } })))
@@ -80,7 +77,6 @@ pub fn Assembler.filter(edit self, condition: Condition) -> Filter fails BuildEr
   }
 
   passes = @jump_when(condition, true)
-  spec test = @code
   @code.push(:reject)
   @land(passes)
   shape = shape_of(condition, @known)
@@ -95,7 +91,6 @@ pub fn Assembler.filter(edit self, condition: Condition) -> Filter fails BuildEr
       verdict: is_met(condition, @known, messages),
     }
 
-    prove trial.includes(test, @inputs, 0, passes)
     trial.is_verdict_of(program, @layouts)
   }
 
@@ -144,7 +139,6 @@ pub fn Assembler.routine(edit self, statements: [Statement]) -> Program fails Bu
       verdict: all_fit(statements, @known, messages),
     }
 
-    prove trial.includes(program.code, @inputs, 0, [])
     trial.is_verdict_of(program, @layouts)
   }
 
@@ -241,20 +235,7 @@ fn Assembler.block(edit self, statements: [Statement]) fails BuildError {
     }
   }
 
-  for done, statement in statements {
-    invariant (old @code).is_prefix_of(@code)
-    invariant every trial: Trial {
-      if trial.includes(@code, @inputs, old @code.size, []) {
-        trial.goes_on(
-          old @code.size,
-          @code.size,
-          all_fit(statements[..done], @known, trial.messages),
-        )
-      }
-    }
-
-    @statement(statement)
-  }
+  for statement in statements { @statement(statement) }
 }
 
 fn Assembler.statement(edit self, statement: Statement) fails BuildError {
@@ -454,8 +435,6 @@ fn result_magnitude(operator: Operator, a: i128, b: i128) -> i128? {
         -most <= applied(operator, x, y) <= most
       }
     }
-  } by {
-    products_are_bounded(x, y, a, b)
   }
 
   match operator {

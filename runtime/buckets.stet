@@ -107,7 +107,6 @@ fn Buckets.append_crowded(edit self, key: Key, row: Row) -> Row {
 
   alone = Bucket { oldest: row, newest: row }
   while @cells.size < max_cells and @cells[place_of(key, @cells.size)].bucket is not none {
-    invariant identical(@overflow, old @overflow)
     invariant every other: Key { in_cell(@cells, other) == in_cell(old @cells, other) }
 
     @double()

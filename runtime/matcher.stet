@@ -169,9 +169,6 @@ fn Matcher.start_sweeps(edit self, mailbox: Mailbox, edit frame: Frame) {
   if leads.serial(oldest_lead) >= @unvisited.from { return }
 
   for number in 0..@wakers.size {
-    invariant @has_good_cursors(mailbox) and @misses_only_new(number + 1, mailbox.queues)
-    invariant frame.follows(old frame, mailbox.queues)
-
     // After so large a batch, it's cheaper to visit every lead again.
     if not @wake(number, leads.size(), mailbox, edit frame) {
       @sweeps.clear()

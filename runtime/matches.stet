@@ -140,18 +140,7 @@ pub proof fn old_matches_were_there(
       }
     }
   } by {
-    prove every slot in 0..rule.slots.size {
-      age_at(rule, after, rows, slot) == age_at(rule, before, rows, slot)
-        and content_at(rule, after, rows, slot) == content_at(rule, before, rows, slot)
-    }
-
-    prove messages_in(rule, after, rows) == messages_in(rule, before, rows) by {
-      unfold messages_in(rule, after, rows)
-      unfold messages_in(rule, before, rows)
-    }
-
-    unfold is_match(rule, after, rows)
-    unfold is_match(rule, before, rows)
+    prove messages_in(rule, after, rows) == messages_in(rule, before, rows)
   }
 }
 
@@ -164,12 +153,6 @@ pub proof fn oldest_lead_wins(rule: CompiledRule, queues: [Queue], rows: [Row]) 
   }
 
   claim is_oldest_match(rule, queues, rows)
-
-  prove every others: List<Row> {
-    if is_match(rule, queues, others) { is_as_old(rule, queues, rows, others) }
-  } by {
-    unfold is_as_old(rule, queues, rows, others)
-  }
 }
 
 // So the bitmask dismisses no rule that has a match.
@@ -185,18 +168,7 @@ pub proof fn spare_rows_are_ignored(rule: CompiledRule, queues: [Queue], rows: [
   claim is_match(rule, queues, same)
   claim every others: List<Row> {
     if is_as_old(rule, queues, rows, others) { is_as_old(rule, queues, same, others) }
-  } by {
-    unfold is_as_old(rule, queues, rows, others)
-    unfold is_as_old(rule, queues, same, others)
   }
-
-  prove messages_in(rule, queues, rows) == messages_in(rule, queues, same) by {
-    unfold messages_in(rule, queues, rows)
-    unfold messages_in(rule, queues, same)
-  }
-
-  unfold is_match(rule, queues, rows)
-  unfold is_match(rule, queues, same)
 }
 
 pub proof fn age_is_transitive(rule: CompiledRule, queues: [Queue], a: [Row], b: [Row]) {
@@ -211,8 +183,6 @@ pub proof fn age_is_transitive(rule: CompiledRule, queues: [Queue], a: [Row], b:
     } by {
       is_between(slot, rule, queues, a, b, c)
     }
-
-    unfold is_as_old(rule, queues, a, c)
   }
 }
 
@@ -227,6 +197,4 @@ proof fn is_between(slot: Int, rule: CompiledRule, queues: [Queue], a: [Row], b:
     <= age_at(rule, queues, c, slot)
 
   if slot > 0 { is_between(slot - 1, rule, queues, a, b, c) }
-  unfold is_as_old(rule, queues, a, b)
-  unfold is_as_old(rule, queues, b, c)
 }

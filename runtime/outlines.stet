@@ -161,6 +161,7 @@ pub proof fn Outline.is_filled_by_match(self, queues: [Queue], rows: [Row]) {
   require is_match(@rule, queues, rows)
   claim @is_filled(queues, rows)
 
+  // Each step tests only some of the rule's own conditions.
   prove every at in 0..@order.size { @suits(at, queues, rows) } by {
     stages_ask_no_more(@rule, @order, at, messages_in(@rule, queues, rows))
   }
@@ -209,8 +210,6 @@ pub proof fn Outline.stays_settled(self, at: Size, queues: [Queue], rows: [Row],
   claim @is_settled(at, queues, others)
 
   @only_ancestors_matter(at, queues, rows, others)
-  unfold @is_settled(at, queues, rows)
-  unfold @is_settled(at, queues, others)
 }
 
 // If each step has the oldest message that will do, they make the first message's oldest match.
@@ -220,7 +219,6 @@ pub proof fn Outline.settles_on_oldest(self, queues: [Queue], rows: [Row]) {
 
   prove every at in 1..@order.size { @is_under(0, at) and @is_settled(at, queues, rows) }
 
-  unfold @is_filled(queues, rows)
   @fills_just_matches(queues, rows)
   prove every others: List<Row> {
     if is_match(@rule, queues, others) and others.get(@slot(0)) == rows.get(@slot(0)) {
@@ -233,10 +231,7 @@ pub proof fn Outline.settles_on_oldest(self, queues: [Queue], rows: [Row]) {
         age_at(@rule, queues, rows, slot) <= age_at(@rule, queues, others, slot)
       }
     } by {
-      prove @agree_above(position(slot, @order), rows, others)
       unfold @is_settled(position(slot, @order), queues, rows)
     }
-
-    unfold is_as_old(@rule, queues, rows, others)
   }
 }

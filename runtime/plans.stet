@@ -149,8 +149,6 @@ pub fn plan(rule: CompiledRule, order: [Size], edit queues: [Queue]) -> Plan {
 
   var drafted = draft(rule, order)
   for at in 0..drafted.steps.size {
-    invariant drafted.is_for(rule, order) and drafted.has_no_memos()
-    invariant only_gained_indexes(old queues, queues)
     invariant every done in 0..at { drafted.steps[done].has_index_in(queues) }
 
     step = drafted.steps[at]
@@ -228,7 +226,6 @@ fn draft_step(
   }
 
   step = Step { slot, first: firsts[slot], lookup, key_fields, sieve, extras }
-  prove step.tests() == tests
   step
 }
 
@@ -295,7 +292,6 @@ fn add_bindings(
 
   slot = order[at]
   for done, binding in bindings {
-    invariant stage.can_run(sieves, programs)
     invariant every scene: Scene {
       if stage.is_set(scene) {
         stage.passes(sieves, programs, scene)
@@ -336,7 +332,6 @@ fn add_filters(
 
   slot = order[at]
   for done, filter in rule.filters {
-    invariant stage.can_run(sieves, programs)
     invariant every scene: Scene {
       if stage.is_set(scene) {
         stage.passes(sieves, programs, scene)

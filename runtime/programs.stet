@@ -37,8 +37,6 @@ pub fn Program.new(take code: List<Instruction>, slots: [SlotLayout], inputs: [T
   read = registers_read(code)
   for done, register in read {
     invariant every other: Register { loads(fields, constants, other) == read[..done].has(other) }
-    invariant every other in read[..done] { other < inputs.size }
-    invariant loads_none_twice(fields, constants) and come_from(fields, constants, slots, inputs)
 
     term = inputs[register] else Term {}
     if term.field is some(field) {
@@ -171,7 +169,6 @@ pub proof fn Program.runs_alike(self, state: State, messages: Messages) {
   require @is_loaded(state, messages)
   claim finishes(@code, state) == @passes(messages)
 
-  unfold @passes(messages)
   prove every other: State {
     if @is_loaded(other, messages) { finishes(@code, other) == finishes(@code, state) }
   } by {

@@ -187,7 +187,6 @@ pub fn Queue.rows(self, index: Size, key: Key) -> List<Row> {
 
   var rows = List<Row>(), next = @bucket(index, key)?.oldest
   while next is some(row) {
-    invariant @is_oldest_first(rows)
     invariant if next is some(ahead) { @lists(index, key, ahead) }
     invariant every other: Row {
       rows.has(other)

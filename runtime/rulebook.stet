@@ -74,9 +74,6 @@ fn compile(id: RuleId, rule: Rule, known: Declarations) -> CompiledRule fails Bu
   var equalities = List<List<Term>>(), filters = List<Filter>()
   conditions = conjuncts(rule.conditions)
   for done, condition in conditions {
-    invariant assembler.has_no_code() and identical(assembler.known, known)
-    invariant are_in_slots(equalities, assembler.layouts)
-    invariant every filter in filters { filter.fits(assembler.layouts) }
     invariant every messages: Messages {
       all_met(conditions[..done], known, messages)
         == (are_equal(equalities, messages) and every filter in filters { filter.holds(messages) })
@@ -112,13 +109,7 @@ fn conjuncts(conditions: [Condition]) -> List<Condition> {
   }
 
   var found = List<Condition>()
-  for done, condition in conditions {
-    invariant every known: Declarations {
-      every messages: Messages {
-        all_met(found, known, messages) == all_met(conditions[..done], known, messages)
-      }
-    }
-
+  for condition in conditions {
     if condition is :all_of(parts) { found.append(conjuncts(parts)) } else { found.push(condition) }
   }
 

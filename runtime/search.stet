@@ -194,7 +194,6 @@ pub fn Frame.run(edit self, program: Program, queues: [Queue]) -> Ending {
   }
 
   for done, input in program.fields {
-    invariant has_constants(@registers, program.constants)
     invariant has_fields(@registers, program.fields[..done], queues, @rows)
 
     @registers[input.register] = queues[input.channel].field(@rows[input.slot], input.offset)

@@ -17,12 +17,7 @@ pub fn bindings_of(rule: CompiledRule, order: [Size], at: Size) -> List<Binding>
   claim every group in rule.equalities { binds_all(result, group, anchor(group, order), order[at]) }
 
   var bindings = List<Binding>()
-  for done, group in rule.equalities {
-    invariant every binding in bindings { is_binding(binding, rule, order, at) }
-    invariant every each in rule.equalities[..done] {
-      binds_all(bindings, each, anchor(each, order), order[at])
-    }
-
+  for group in rule.equalities {
     bindings.append(bind(group, soonest_known(group, order), order[at]))
   }
 
@@ -36,9 +31,7 @@ fn bind(group: [Term], source: Term, slot: Size) -> List<Binding> {
   }
 
   var bindings = List<Binding>()
-  for done, term in group {
-    invariant binds_all(bindings, group[..done], source, slot)
-
+  for term in group {
     if term != source and term.field is some(field) and field.slot == slot {
       bindings.push(Binding { offset: field.offset, source })
     }
@@ -56,8 +49,6 @@ fn soonest_known(group: [Term], order: [Size]) -> Term {
 
   var best = group[0]
   for done in 1..group.size {
-    invariant best == anchor(group[..done], order)
-
     if known_at(group[done], order) < known_at(best, order) { best = group[done] }
   }
 
@@ -207,7 +198,6 @@ pub proof fn stages_ask_it_all(rule: CompiledRule, order: [Size], messages: Mess
   require every at in 0..order.size { passes_stage(rule, order, at, messages) }
   claim rule.accepts(messages)
 
-  prove position(0, order) < order.size
   prove every group in rule.equalities {
     every term in group { term.value(messages) == anchor(group, order).value(messages) }
   } by {
@@ -245,7 +235,6 @@ pub proof fn stages_are_local(
   prove every filter in rule.filters {
     if is_due(filter, order, at) { filter.holds(a) == filter.holds(b) }
   } by {
-    prove every slot in filter.slots { depends(rule, order, at, position(slot, order)) }
     filter.reads_just_its_slots(rule.slots, a, b)
   }
 
@@ -253,7 +242,5 @@ pub proof fn stages_are_local(
     if any term in group { max(known_at(term, order), 0) == at } {
       anchor(group, order).value(a) == anchor(group, order).value(b)
     }
-  } by {
-    prove at == 0 or depends(rule, order, at, known_at(anchor(group, order), order))
   }
 }

@@ -10,7 +10,6 @@ pub fn parents_of(channels: [u32], take needs: List<List<Size>>) -> List<Size> {
 
   var parents = List.filled(channels.size, Size(0))
   for at in reverse 1..channels.size {
-    invariant parents.size == channels.size and needs.size == channels.size
     invariant is_tree(parents) and are_earlier(needs)
 
     // However the steps before `at` are arranged, meeting their needs meets those of the rest.
@@ -20,8 +19,6 @@ pub fn parents_of(channels: [u32], take needs: List<List<Size>>) -> List<Size> {
       }
     }
 
-    spec before = needs
-
     // A step reads its latest rival, which in turn reads the one before.
     if channels[..at].find_last_where(channel => channel == channels[at]) is some(rival) {
       needs[at].push(rival)
@@ -30,11 +27,6 @@ pub fn parents_of(channels: [u32], take needs: List<List<Size>>) -> List<Size> {
     parent = needs[at].max() else 0
     hand_up(edit needs[parent], copy needs[at], parent)
     parents[at] = parent
-    prove every tree: List<Size> {
-      if ends_like(tree, parents, at) and covers(tree, channels, needs, at) {
-        covers(tree, channels, before, at + 1)
-      }
-    }
   }
 
   parents
@@ -45,12 +37,7 @@ fn hand_up(edit inherited: List<Size>, needs: [Size], parent: Size) {
     inherited.has(step) == ((old inherited).has(step) or (needs.has(step) and step != parent))
   }
 
-  for done, need in needs {
-    invariant every step: Size {
-      inherited.has(step)
-        == ((old inherited).has(step) or (needs[..done].has(step) and step != parent))
-    }
-
+  for need in needs {
     if need != parent { inherited.push_unique(need) }
   }
 }
@@ -60,8 +47,6 @@ pub fn children_of(parent: Size, parents: [Size]) -> List<Size> {
 
   var children = List<Size>()
   for at in 0..parents.size {
-    invariant are_children(children, parent, parents[..at])
-
     if at > 0 and parents[at] == parent { children.push(at) }
   }
 

@@ -320,9 +320,6 @@ proof fn Opening.stays_for(
   prove every plan: Plan {
     if plan.has_indexes_in(old_queues) { plan.has_indexes_in(queues) }
   }
-
-  unfold before.is_for(rule, old_queues, old_purposes)
-  unfold @is_for(rule, queues, purposes)
 }
 
 // The bitmask and the quick tests turn down no message that has a match.
@@ -343,7 +340,6 @@ proof fn Opening.lets_matches_in(
   claim mailbox.nonempty.has_all(@needs) and @may_admit(fields)
   claim every gate in @gates { has_partner(gate, fields, queues) }
 
-  unfold @is_for(rule, queues, purposes)
   matches_are_marked(rule, mailbox)
   looks_in_right_bucket(@plan, 0, queues, [0], rows)
   prove every plan: Plan {

@@ -163,10 +163,6 @@ proof fn Trial.computes_both(
 pub proof fn Filter.reads_just_its_slots(self, layouts: [SlotLayout], a: Messages, b: Messages) {
   require @fits(layouts), every slot in @slots { a.fields(slot) == b.fields(slot) }
   claim @holds(a) == @holds(b)
-
-  prove every state: State {
-    @shape is not none or @program.is_loaded(state, a) == @program.is_loaded(state, b)
-  }
 }
 
 proof fn Trial.is_verdict_of(self, program: Program, layouts: [SlotLayout]) {
@@ -175,11 +171,5 @@ proof fn Trial.is_verdict_of(self, program: Program, layouts: [SlotLayout]) {
   claim program.passes(@messages) == @verdict
 
   state = State { at: 0, registers: @inputs.map(input => (input else Term {}).value(@messages)) }
-  prove @is_loaded(state)
   program.runs_alike(state, @messages)
-}
-
-proof fn products_are_bounded(x: Int, y: Int, a: Int, b: Int) {
-  require -a <= x <= a and -b <= y <= b
-  claim -(a * b) <= x * y <= a * b
 }

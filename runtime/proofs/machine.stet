@@ -42,8 +42,6 @@ proof fn starts_idle(rules: [CompiledRule], mailbox: Mailbox) {
   require every queue in mailbox.queues { queue.latest == 0 }
   claim every rule in rules {
     every rows: List<Row> { not is_match(rule, mailbox.queues, rows) }
-  } by {
-    prove age_at(rule, mailbox.queues, rows, 0) == 0
   }
 }
 
@@ -109,11 +107,6 @@ proof fn adds_a_firing(
   }
 
   claim is_left_by(firings + [firing], before, after)
-
-  prove every ticket: Ticket {
-    was_taken(ticket, firings + [firing])
-      == (was_taken(ticket, firings) or firing.taken.has(ticket))
-  }
 
   prove every ticket: Ticket {
     was_sent(ticket, firings + [firing]) == (was_sent(ticket, firings) or firing.sent.has(ticket))

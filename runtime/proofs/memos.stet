@@ -99,9 +99,6 @@ spec fn is_equal_to_lead(group: [Term], slot: Size, messages: Messages) -> Bool 
 pub proof fn Memos.stay_true(self, before: [Queue], after: [Queue], horizon: Int) {
   require @are_true(before) and follow(before, after, horizon)
   claim @are_true(after)
-
-  unfold @are_true(before)
-  unfold @are_true(after)
 }
 
 // Once the lead is in its slot, a step that has a memo takes just the messages that could join it.

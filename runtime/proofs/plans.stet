@@ -200,11 +200,6 @@ proof fn Stage.can_sieve(self, number: Size, shape: Shape) {
   claim shape.has_two_sides()
   claim shape.own_side(@slot()) is some(own) and own.slot == @slot() and own.offset < @width()
   claim if shape.other_side(@slot()) is some(field) { @knows(field) }
-
-  slots = @rule.filters[number].slots
-  prove if shape.sides().0 is some(field) { slots.has(field.slot) }
-  prove if shape.sides().1 is some(field) { slots.has(field.slot) }
-  prove slots.has(@slot())
 }
 
 proof fn Stage.is_decided(
@@ -268,10 +263,7 @@ proof fn Stage.knows_key_part(self, lookup: Lookup, part: Int, keyed: [Binding],
     == (keyed.get(part)?.source else Term {}).value(scene.messages)
 
   source = keyed.get(part)?.source else Term {}
-  prove scene.has_at(lookup.sources[part], source.field)
   or_adds_to_zero(item_at(scene.values, lookup.sources[part]), source.constant)
-  prove lookup.key_in(scene.values)[part]
-    == (item_at(scene.values, lookup.sources[part]) | source.constant)
 }
 
 proof fn or_adds_to_zero(a: Int, b: Int) {

@@ -183,9 +183,6 @@ spec fn is_group(group: [Size], outline: Outline, at: Size) -> Bool {
 proof fn can_try_steps(plan: Plan, at: Size, queues: [Queue]) {
   require at < plan.steps.size and has_queues(plan.outline.rule, queues)
   claim can_try(plan.steps[at], plan.outline.rule, queues)
-
-  unfold stage_of(plan.outline, at).is_decided_by(plan.steps[at].tests())
-  prove if plan.steps[at].sieve is some(sieve) { plan.steps[at].tests().sieves[0] == sieve }
 }
 
 // With the messages that it reads among the values, a step's key and tests decide its stage.
@@ -215,7 +212,6 @@ pub proof fn tests_decide(plan: Plan, at: Size, queues: [Queue], values: [Int], 
   prove if step.sieve is some(sieve) { step.tests().sieves[0] == sieve }
   prove stage.passes(step.tests().sieves, step.tests().filters, scene)
     == pass_tests(step, outline.rule, queues, values, rows)
-  unfold stage.is_decided_by(step.tests())
 }
 
 // The first step can be handed any waiting message.
@@ -240,10 +236,8 @@ pub proof fn Frame.tests_first(self, plan: Plan, queues: [Queue]) {
     outline.only_ancestors_matter(0, queues, others, @rows)
   }
 
-  can_try_steps(plan, 0, queues)
   if age_at(outline.rule, queues, @rows, outline.slot(0)) != vacant {
     tests_decide(plan, 0, queues, @values, @rows)
-    unfold outline.suits(0, queues, @rows)
   }
 }
 
@@ -266,9 +260,6 @@ proof fn Frame.has_all_read_by(
         and has_loaded(plan, above, queues, @values, with_row(@rows, outline.slot(member), row))
     }
   }
-
-  prove outline.is_under(at, member)
-  unfold has_ancestors(plan, at, queues, @values, @rows)
 }
 
 proof fn rivals_are_all(plan: Plan, at: Size, rows: [Row]) {
@@ -279,15 +270,6 @@ proof fn rivals_are_all(plan: Plan, at: Size, rows: [Row]) {
 
   claim outline.is_free(at, rows)
     == every rival in step.rivals() { rows.get(rival) != rows.get(step.slot) }
-
-  prove every earlier, slot in outline.order {
-    step.rivals().has(slot)
-      == (earlier < at and channel_of(outline.rule, slot) == step.lookup.channel)
-  }
-
-  prove every rival in step.rivals() {
-    step.rivals().has(rival) and outline.order.get(position(rival, outline.order)) == rival
-  }
 }
 
 proof fn Frame.admits_what_suits(self, plan: Plan, at: Size, queues: [Queue]) {
@@ -304,7 +286,6 @@ proof fn Frame.admits_what_suits(self, plan: Plan, at: Size, queues: [Queue]) {
       @has_all_read_by(at, row, plan, at, queues)
       tests_decide(plan, at, queues, @values, tried)
       rivals_are_all(plan, at, tried)
-      unfold plan.outline.suits(at, queues, tried)
     }
   }
 }
@@ -343,7 +324,6 @@ proof fn Frame.tries_any_filling(self, plan: Plan, at: Size, queues: [Queue]) {
         and outline.suits(at, queues, with_row(@rows, slot, others[slot]))
     }
   } by {
-    prove outline.suits(at, queues, others)
     outline.only_ancestors_matter(at, queues, others, with_row(@rows, slot, others[slot]))
   }
 }
@@ -411,7 +391,6 @@ proof fn Frame.ends_scan(self, start: Frame, found: Row?, plan: Plan, at: Size, 
     plan.outline.are_settled(at, at, queues, @rows)
   }
 
-  unfold plan.outline.is_settled(at, queues, @rows)
   children_lead_down(plan, at)
 }
 
@@ -436,7 +415,6 @@ proof fn Frame.ends_descent(self, start: Frame, row: Row, plan: Plan, at: Size, 
     has_passed(plan, at, queues, @rows, age_or_end(plan, at, queues, row) + 1)
   }
 
-  unfold outline.is_settled(at, queues, start.rows)
   outline.stays_settled(at, queues, start.rows, @rows)
 }
 
@@ -510,7 +488,6 @@ proof fn Frame.leaves_siblings(
     }
   } by {
     prove not outline.is_under(sibling, children[done])
-    prove not outline.is_under(children[done], step)
     outline.stays_settled(step, queues, before.rows, @rows)
   }
 }
@@ -519,7 +496,6 @@ proof fn peers_are_a_group(plan: Plan, at: Size) {
   require at < plan.steps.size
   claim is_group(plan.steps[at].peers() + [at], plan.outline, at)
 
-  unfold are_peers_in(plan.steps[at].peers(), plan.outline, at)
   pigeonhole_in_range(plan.steps[at].peers() + [at], member => member, 0, plan.steps.size)
 }
 
@@ -595,7 +571,6 @@ proof fn needs_a_seating(
     if outline.is_filled(queues, others) { not outline.agree_above(at, rows, others) }
   } by {
     picks_differ(outline, at, group, queues, others)
-    prove not is_seating(picks_of(group, outline, others), choices)
   }
 }
 
@@ -618,8 +593,6 @@ proof fn picks_differ(outline: Outline, at: Size, steps: [Size], queues: [Queue]
 
   prove every step in steps {
     outline.suits(step, queues, rows) and outline.is_free(step, rows)
-  } by {
-    unfold outline.suits(step, queues, rows)
   }
 }
 
