@@ -47,9 +47,13 @@ pub fn Binding.own_term(self, slot: Size) -> Term {
 fn soonest_known(group: [Term], order: [Size]) -> Term {
   claim result == anchor(group, order)
 
-  var best = group[0]
+  var best = group[0], soonest = known_at(group[0], order)
   for done in 1..group.size {
-    if known_at(group[done], order) < known_at(best, order) { best = group[done] }
+    invariant best == anchor(group[..done], order) and soonest == known_at(best, order)
+
+    // Only the steps before the best so far matter, which saves time in a large rule.
+    at = known_at(group[done], order[..max(soonest, 0)])
+    if at < soonest { (best, soonest) = (group[done], at) }
   }
 
   best
@@ -85,7 +89,7 @@ pub fn only_meets_lead(rule: CompiledRule, slot: Size) -> Bool {
 }
 
 pub fn is_due(filter: Filter, order: [Size], at: Size) -> Bool {
-  (at == 0 or filter.slots.any(slot => position(slot, order) == at))
+  (at == 0 or filter.slots.any(slot => order.get(at) == slot))
     and filter.slots.all(slot => position(slot, order) <= at)
 }
 
