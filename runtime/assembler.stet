@@ -67,7 +67,9 @@ pub fn Assembler.new(known: Declarations, slots: [Slot]) -> Assembler fails Buil
 // Returns code that ends as `rejected` unless the condition holds.
 pub fn Assembler.filter(edit self, condition: Condition) -> Filter fails BuildError {
   proved require @has_no_code()
-  claim if succeeds { @has_no_code() and result.fits(@layouts) }
+  claim if succeeds {
+    @has_no_code() and result.fits(@layouts) and result.can_go_first(@inputs)
+  }
 
   // Its bytecode and its shape both say just what the condition does.
   claim if succeeds {
@@ -77,6 +79,7 @@ pub fn Assembler.filter(edit self, condition: Condition) -> Filter fails BuildEr
   }
 
   passes = @jump_when(condition, true)
+  spec test = @code
   @code.push(:reject)
   @land(passes)
   shape = shape_of(condition, @known)
@@ -94,7 +97,44 @@ pub fn Assembler.filter(edit self, condition: Condition) -> Filter fails BuildEr
     trial.is_verdict_of(program, @layouts)
   }
 
+  prove every trial: Trial {
+    if trial.starts_with(program.code, @inputs) {
+      trial.goes_on(0, program.code.size, is_met(condition, @known, trial.messages))
+    }
+  } by {
+    prove trial.includes(test, @inputs, 0, passes)
+  }
+
   Filter { slots: slots_read(program, shape), program, shape }
+}
+
+// Returns one program that tests all of these, so that a field which they share is loaded once.
+pub fn joined(filters: [Filter], layouts: [SlotLayout], inputs: [Term?]) -> Program {
+  proved require every filter in filters { filter.can_go_first(inputs) }
+  proved require every input in inputs { is_in_slots(input?.field, layouts) }
+  claim fits_slots(result, layouts)
+  claim every messages: Messages {
+    result.passes(messages) == every filter in filters { filter.holds(messages) }
+  } by {
+    trial_of(filters, result.code, inputs, messages).is_verdict_of(result, layouts)
+  }
+
+  var code = List<Instruction>()
+  for at, filter in reverse filters {
+    invariant every messages: Messages {
+      trial_of(filters[at..], code, inputs, messages).is_right_from(0)
+    }
+
+    prove every messages: Messages {
+      trial_of(filters[at..], filter.program.code + code, inputs, messages).is_right_from(0)
+    } by {
+      goes_first(filters[at..], code, inputs, messages)
+    }
+
+    code = filter.program.code + code
+  }
+
+  Program.new(code, layouts, inputs)
 }
 
 fn slots_read(program: Program, shape: Shape?) -> List<Size> {

@@ -3,7 +3,7 @@
 
 part proofs/plans
 
-import ./assembler { Filter, fits_slots, is_in_slots }
+import ./assembler { Filter, fits_slots, is_in_slots, joined }
 import ./buckets { Key, key_width }
 import ./indexes { is_key_of }
 import ./matches { channel_of, share_a_channel }
@@ -331,10 +331,13 @@ fn add_filters(
   }
 
   slot = order[at]
+  var coded = List<Filter>()
   for done, filter in rule.filters {
+    invariant every each in coded { each.can_go_first(rule.inputs) }
     invariant every scene: Scene {
       if stage.is_set(scene) {
-        stage.passes(sieves, programs, scene)
+        (stage.passes(sieves, programs, scene)
+            and every each in coded { each.holds(scene.messages) })
           == (stage.passes(old sieves, old programs, scene)
             and stage.meets(rule.filters[..done], scene))
       }
@@ -345,9 +348,11 @@ fn add_filters(
       proof stage.can_sieve(done, shape)
       add_test(edit sieves, shape, slot, source_of(shape.other_side(slot), firsts))
     } else {
-      programs.push(filter.program)
+      coded.push(filter)
     }
   }
+
+  if not coded.is_empty() { programs.push(joined(coded, rule.slots, rule.inputs)) }
 }
 
 fn source_of(field: Field?, firsts: [Source]) -> Source {

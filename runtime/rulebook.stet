@@ -15,6 +15,8 @@ pub type CompiledRule {
   pub readonly name: Text,
   pub readonly priority: Int,
   pub readonly slots: List<SlotLayout>,
+  // What each of its registers holds.
+  pub readonly inputs: List<Term?>,
   // Groups of terms that have to be equal. No term is in two groups. They aren't bytecode yet,
   // since which of them can be looked up in an index depends on the order in which the slots are
   // filled.
@@ -26,6 +28,8 @@ pub type CompiledRule {
   // It has a slot, and reads only fields that its slots have.
   claim @slots.size > 0 and are_in_slots(@equalities, @slots)
   claim fits_slots(@routine, @slots) and every filter in @filters { filter.fits(@slots) }
+  claim every input in @inputs { is_in_slots(input?.field, @slots) }
+  claim every filter in @filters { filter.can_go_first(@inputs) }
 
 pub type Rulebook { known: Declarations, compiled: List<CompiledRule> }
   claim every number, rule in @compiled { rule.id.number == number and fit(rule.slots, @known) }
@@ -79,6 +83,8 @@ fn compile(id: RuleId, rule: Rule, known: Declarations) -> CompiledRule fails Bu
         == (are_equal(equalities, messages) and every filter in filters { filter.holds(messages) })
     }
 
+    invariant every filter in filters { filter.can_go_first(assembler.inputs) }
+
     if condition is :compare(:equal, left, right) and is_term(left) and is_term(right) {
       a = assembler.term(left)
       b = assembler.term(right)
@@ -94,6 +100,7 @@ fn compile(id: RuleId, rule: Rule, known: Declarations) -> CompiledRule fails Bu
     name: rule.name,
     priority: rule.priority,
     slots: assembler.layouts,
+    inputs: assembler.inputs,
     equalities,
     filters,
     routine,

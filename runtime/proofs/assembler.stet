@@ -51,6 +51,28 @@ spec fn Trial.goes_on(self, start: Int, end: Int, is_fit: Bool) -> Bool {
   if is_rest_right { @is_right_from(start) }
 }
 
+spec fn Trial.starts_with(self, code: [Instruction], inputs: [Term?]) -> Bool {
+  code.is_prefix_of(@code) and inputs.is_prefix_of(@inputs)
+}
+
+// Its code does its job whatever code comes after it.
+pub spec fn Filter.can_go_first(self, inputs: [Term?]) -> Bool {
+  every trial: Trial {
+    if trial.starts_with(@program.code, inputs) {
+      trial.goes_on(0, @program.code.size, @holds(trial.messages))
+    }
+  }
+}
+
+spec fn trial_of(
+  filters: [Filter],
+  code: [Instruction],
+  inputs: [Term?],
+  messages: Messages,
+) -> Trial {
+  Trial { code, inputs, messages, verdict: every filter in filters { filter.holds(messages) } }
+}
+
 spec fn Trial.target_of(self, at: Int) -> Int { at + 1 + distance_of(@code.get(at) else :reject) }
 
 // The code at `start` gets to `end` with a value in a register, and leaves the first `kept` alone.
@@ -172,4 +194,33 @@ proof fn Trial.is_verdict_of(self, program: Program, layouts: [SlotLayout]) {
 
   state = State { at: 0, registers: @inputs.map(input => (input else Term {}).value(@messages)) }
   program.runs_alike(state, @messages)
+}
+
+proof fn goes_first(filters: [Filter], rest: [Instruction], inputs: [Term?], messages: Messages) {
+  spec first = filters[0].program.code
+
+  require filters.size > 0 and filters[0].can_go_first(inputs)
+  require trial_of(filters[1..], rest, inputs, messages).is_right_from(0)
+
+  claim trial_of(filters, first + rest, inputs, messages).is_right_from(0)
+
+  prove trial_of(filters, first + rest, inputs, messages).starts_with(first, inputs)
+  prove every state: State {
+    if state.at == first.size {
+      finishes(first + rest, state) == finishes(rest, State { ..state, at: 0 })
+    }
+  } by {
+    never_goes_back(first, rest, state)
+  }
+}
+
+proof fn never_goes_back(first: [Instruction], rest: [Instruction], state: State) {
+  require state.at >= first.size
+  decreases first.size + rest.size - state.at
+  claim finishes(first + rest, state)
+    == finishes(rest, State { ..state, at: state.at - first.size })
+
+  if rest.get(state.at - first.size) is some(instruction) {
+    never_goes_back(first, rest, state.after(instruction))
+  }
 }
