@@ -15,12 +15,12 @@ import ./agenda { mask_of }
 import ./buckets { Row }
 import ./mailbox { Mailbox, Ticket, row_of }
 import ./matches {
-  agree_before, age_is_transitive, are_all_new, channel_of, content_at, has_match, has_match_with,
-  has_new, has_queues, is_as_old, is_match, is_oldest_match, is_winner, matches_are_marked,
+  agree_before, age_is_transitive, are_all_new, channel_of, content_at, has_match, has_new,
+  has_queues, is_as_old, is_match, is_oldest_match, is_winner, matches_are_marked,
   old_matches_were_there, spare_rows_are_ignored, waits_on,
 }
 import ./memos { Purpose, has_tables, keep_tables }
-import ./plans { Lookup, Plan, Step, known_from, max_planned_slots, order_from }
+import ./plans { Lookup, Plan, known_from, max_planned_slots, order_from }
 import ./queues { Queue, Serial, keep_indexes, only_gained_indexes }
 import ./rulebook { CompiledRule }
 import ./search { Frame, is_provided, is_waiting, looks_in_right_bucket }

@@ -11,7 +11,7 @@ import ./declarations { ActionKind, Channel, Declarations }
 import ./mailbox { Mailbox, Ticket, row_of }
 import ./matcher { Matcher }
 import ./matches {
-  age_at, has_match, has_queues, is_match, is_winner, matches_are_marked, messages_in,
+  has_match, has_queues, is_match, is_winner, matches_are_marked, messages_in,
   old_matches_were_there, waits_on,
 }
 import ./memos { Memos, Purpose, keep_tables }
@@ -88,6 +88,7 @@ pub type Machine {
 // Starts a machine with no messages. It keeps a copy of the book's rules as they are now.
 pub fn Machine.new(book: Rulebook) -> Machine {
   claim is_permutation(result.rules, rules_of(book))
+    and identical(result.known, declarations_of(book))
   claim every ticket: Ticket { not result.is_waiting(ticket) }
 
   known = declarations_of(book)
@@ -153,6 +154,7 @@ pub fn Machine.post(edit self, channel: Channel, fields: [Int]) -> ignorable Tic
     fails PostError {
   claim succeeds == (@known.channels.get(channel.number)?.fields.size == fields.size)
   claim if fails { identical(self, old self) }
+  claim if succeeds { result.serial == old @mailbox.next_serial }
   claim if succeeds {
     result.channel == channel and @mailbox.content(result) == fields
   }
@@ -190,7 +192,11 @@ pub fn Machine.withdraw(edit self, ticket: Ticket) -> Bool {
 pub fn Machine.is_waiting(self, ticket: Ticket) -> Bool { @mailbox.has(ticket) }
 
 // Returns a message's fields, or none if it has been taken or withdrawn.
-pub fn Machine.fields(self, ticket: Ticket) -> [Int]? { @mailbox.fields(ticket) }
+pub fn Machine.fields(self, ticket: Ticket) -> [Int]? {
+  claim if @is_waiting(ticket) { result == @mailbox.content(ticket) } else { result is none }
+
+  @mailbox.fields(ticket)
+}
 
 // Fires rules until none has a complete match. Rules that send each other messages can go on
 // forever, so give those a limit, and a later run carries on from there.
@@ -295,6 +301,10 @@ fn Machine.next_in_batch(edit self) -> Size? {
   }
 
   while @agenda.next(@mailbox.nonempty) is some(rank) {
+    invariant identical(@mailbox, old @mailbox)
+
+    // The agenda passes over no rule that has a match.
+    prove every better in 0..rank { not has_match(@rules[better], @mailbox.queues) }
     @matchers[rank].skip_to(@arrivals.idle_at)
     if @matchers[rank].find(@mailbox, edit @frame) { return rank }
     @agenda.put_to_sleep(rank)

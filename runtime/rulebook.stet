@@ -33,6 +33,12 @@ pub type CompiledRule {
 
 pub type Rulebook { known: Declarations, compiled: List<CompiledRule> }
   claim every number, rule in @compiled { rule.id.number == number and fit(rule.slots, @known) }
+  // Nothing that it has accepted is ever changed.
+  claim every method {
+    (old @known.channels).is_prefix_of(@known.channels) and every number, rule in old @compiled {
+      number < @compiled.size and identical(@compiled[number], rule)
+    }
+  }
 
 pub fn Rulebook.new() -> Rulebook { Rulebook { known: Declarations.new(), compiled: [] } }
 

@@ -1,24 +1,26 @@
 // Follows a plan through the queues, to find the oldest messages that fill its steps.
+//
+// Most claims here have the condition `is_ready`. A run is proved to meet it, and a survey isn't.
 
 part proofs/scans, proofs/search
 
 import ./assembler { fits_slots }
 import ./buckets { Key, Row }
-import ./bytecode { Ending, Outbox, State, execute }
+import ./bytecode { Ending, Outbox, State, execute, finishes }
 import ./matches {
   age_at, channel_of, content_at, has_match_with, has_queues, is_match, is_oldest_with, messages_in,
 }
 import ./memos { Memos, Purpose, could_join, has_turned_down, takes_what_could_join }
 import ./outlines { Outline, with_row }
-import ./plans { Extras, Lookup, MemoTable, Plan, Step, are_peers_in, is_in_group, root, stage_of }
+import ./plans { Extras, Lookup, MemoTable, Plan, Step, is_in_group, root, stage_of }
 import ./programs { FieldInput, Program }
-import ./queues { Cursor, Handle, Queue, vacant }
+import ./queues { Handle, Queue, vacant }
 import ./rulebook { CompiledRule }
 import ./seating { can_seat_all, is_seating }
 import ./semantics { item_at }
+import ./sieves { Scene, Sieve, Source }
 import ./stages { depends, passes_stage, position, stages_are_local }
 import ./trees { branch_to }
-import ./sieves { Scene, Sieve, Source, read_within }
 
 // It's cheaper to repeat a shorter scan than to remember it.
 const long_scan = 24
@@ -201,7 +203,7 @@ pub fn Frame.run(edit self, program: Program, queues: [Queue]) -> Ending {
 
   prove every rule: CompiledRule {
     if fits_slots(program, rule.slots) and has_queues(rule, queues) {
-      bytecode.finishes(program.code, State { at: 0, registers: @registers })
+      finishes(program.code, State { at: 0, registers: @registers })
         == program.passes(messages_in(rule, queues, @rows))
     }
   } by {
@@ -257,12 +259,7 @@ pub inline fn Frame.fill_children(edit self, plan: Plan, at: Size, queues: [Queu
 pub inline fn Frame.fill(edit self, plan: Plan, at: Size, queues: [Queue]) -> Bool {
   spec is_ready = (old self).is_ready(plan, at, queues)
 
-  claim if is_ready {
-    @follows(old self, queues) and @keeps_above(at, old self, plan.outline)
-  }
-
-  claim if is_ready and result { plan.outline.are_settled(at, at, queues, @rows) }
-  claim if is_ready and not result { plan.outline.is_stuck(at, queues, old @rows) }
+  claim if is_ready { @has_filled(result, old self, plan, at, queues) }
 
   lookup = plan.steps[at].lookup
   oldest = queues[lookup.channel].bucket(lookup.index, @key_for(lookup))?.oldest
@@ -273,12 +270,7 @@ pub inline fn Frame.fill(edit self, plan: Plan, at: Size, queues: [Queue]) -> Bo
 fn Frame.fill_from(edit self, plan: Plan, at: Size, queues: [Queue], oldest: Row) -> Bool {
   spec is_ready = (old self).has_reached(oldest, plan, at, queues)
 
-  claim if is_ready {
-    @follows(old self, queues) and @keeps_above(at, old self, plan.outline)
-  }
-
-  claim if is_ready and result { plan.outline.are_settled(at, at, queues, @rows) }
-  claim if is_ready and not result { plan.outline.is_stuck(at, queues, old @rows) }
+  claim if is_ready { @has_filled(result, old self, plan, at, queues) }
 
   step = plan.steps[at]
   if step.memo is some(table) and @memos.get(table, queues, @rows[0]) is some(last) {
@@ -466,12 +458,7 @@ fn Frame.resume(
     and plan.steps[at].memo == table
     and is_remembered(plan, at, queues, old @rows, last.serial)
 
-  claim if is_ready {
-    @follows(old self, queues) and @keeps_above(at, old self, plan.outline)
-  }
-
-  claim if is_ready and result { plan.outline.are_settled(at, at, queues, @rows) }
-  claim if is_ready and not result { plan.outline.is_stuck(at, queues, old @rows) }
+  claim if is_ready { @has_filled(result, old self, plan, at, queues) }
 
   lookup = plan.steps[at].lookup
   next = queues[lookup.channel].first_after(lookup.index, @key_for(lookup), last)

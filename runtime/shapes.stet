@@ -1,8 +1,8 @@
 // Recognizes the conditions that a search can test without running their bytecode.
 
 import ./declarations { Declarations }
-import ./semantics { Messages, is_about, is_met, offset_of, reads_only, value_of }
 import ./rules { Condition, Expr, Slot }
+import ./semantics { Messages, is_about, is_met, offset_of, reads_only, value_of }
 
 // A field of the message in some slot, by their positions.
 pub data Field { slot: Size, offset: Size }

@@ -1,7 +1,7 @@
 // Shares out a rule's conditions among the steps that fill its slots in some order. Each condition
 // is due at the first step that has all of its slots.
 
-import ./assembler { Filter, is_in_slots }
+import ./assembler { Filter }
 import ./programs { Term }
 import ./rulebook { CompiledRule }
 import ./semantics { Messages }

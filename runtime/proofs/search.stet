@@ -72,6 +72,24 @@ spec fn age_or_end(plan: Plan, at: Size, queues: [Queue], found: Row?) -> Int {
   queue.age_or_end(found)
 }
 
+// What filling a step and its descendants comes to.
+pub spec fn Frame.has_filled(
+  self,
+  is_found: Bool,
+  before: Frame,
+  plan: Plan,
+  at: Size,
+  queues: [Queue],
+) -> Bool {
+  @follows(before, queues)
+    and @keeps_above(at, before, plan.outline)
+    and if is_found {
+      plan.outline.are_settled(at, at, queues, @rows)
+    } else {
+      plan.outline.is_stuck(at, queues, before.rows)
+    }
+}
+
 // Whether a step has a message, so that its children can be filled.
 spec fn Frame.is_placed(self, plan: Plan, at: Size, queues: [Queue]) -> Bool {
   @is_ready(plan, at, queues)

@@ -1,0 +1,136 @@
+// The terms that claims about queues are written in, and a few facts about them.
+
+part of queues
+
+// The serial of a row's message, or `vacant`.
+pub spec fn Queue.age(self, row: Row) -> Serial {
+  claim vacant <= result <= @latest
+
+  @serials.get(row) else vacant
+}
+
+// Where a search stopped. If it found nothing, that's past every message.
+pub spec fn Queue.age_or_end(self, found: Row?) -> Int {
+  if found is some(row) { @age(row) } else { @latest + 1 }
+}
+
+// The fields of a row's message.
+pub spec fn Queue.content(self, row: Row) -> [Int] { @contents.get(row) else [] }
+
+pub spec fn Queue.key_fields(self, index: Int) -> [Size]? { (try @indexes.get(index)).fields }
+
+// Whether a row has a waiting message, whose fields give it this key in the index.
+pub spec fn Queue.lists(self, index: Int, key: Key, row: Row) -> Bool {
+  @age(row) != vacant
+    and @key_fields(index) is some(fields)
+    and is_key_of(key, fields, @content(row))
+}
+
+// Whether `found` is the oldest message with this key whose serial is at least `from`.
+pub spec fn Queue.is_first(self, index: Int, key: Key, from: Int, found: Row?) -> Bool {
+  (if found is some(row) { @lists(index, key, row) and @age(row) >= from }) and every other: Row {
+    if @lists(index, key, other) and @age(other) >= from {
+      found is some(row) and @age(row) <= @age(other)
+    }
+  }
+}
+
+// Whether `found` is the newest message with this key whose serial is below `end`.
+pub spec fn Queue.is_last(self, index: Int, key: Key, end: Int, found: Row?) -> Bool {
+  (if found is some(row) { @lists(index, key, row) and @age(row) < end }) and every other: Row {
+    if @lists(index, key, other) and @age(other) < end {
+      found is some(row) and @age(row) >= @age(other)
+    }
+  }
+}
+
+pub spec fn Queue.is_oldest_first(self, rows: [Row]) -> Bool {
+  every at, row in rows {
+    every earlier in 0..at { @age(rows[earlier]) < @age(row) }
+  }
+}
+
+pub spec fn Queue.is_unchanged(self, row: Row, before: Queue) -> Bool {
+  @age(row) == before.age(row) and (@age(row) == vacant or @content(row) == before.content(row))
+}
+
+// Whether this could be a later state of `before`, if each message since then has had a serial of
+// at least `horizon`.
+pub spec fn Queue.follows(self, before: Queue, horizon: Int) -> Bool {
+  @width == before.width
+    and @latest >= before.latest
+    and @keeps_indexes_of(before)
+    and every row: Row {
+      if vacant < @age(row) < horizon { @is_unchanged(row, before) }
+    }
+}
+
+// Whether a cursor's `previous`, unless it has left, really is just before its place.
+pub spec fn Queue.fits(self, cursor: Cursor) -> Bool {
+  previous = cursor.previous else return @is_last(cursor.index, cursor.key, cursor.from, none)
+  previous.serial < cursor.from
+    and if @has(previous) {
+      @is_last(cursor.index, cursor.key, cursor.from, previous.row)
+    }
+}
+
+pub spec fn Queue.keeps_indexes_of(self, before: Queue) -> Bool {
+  @indexes.size >= before.indexes.size
+    and every at, index in before.indexes { @indexes[at].fields == index.fields }
+}
+
+pub spec fn follow(before: [Queue], after: [Queue], horizon: Int) -> Bool {
+  after.size == before.size and every channel, queue in before {
+    queue.latest < horizon and after[channel].follows(queue, horizon)
+  }
+}
+
+pub spec fn keep_indexes(before: [Queue], after: [Queue]) -> Bool {
+  after.size == before.size and every channel, queue in before {
+    after[channel].width == queue.width and after[channel].keeps_indexes_of(queue)
+  }
+}
+
+pub spec fn only_gained_indexes(before: [Queue], after: [Queue]) -> Bool {
+  after.size == before.size and every channel, queue in after {
+    queue.width == before[channel].width
+      and queue.latest == before[channel].latest
+      and queue.keeps_indexes_of(before[channel])
+      and every row: Row { queue.is_unchanged(row, before[channel]) }
+  }
+}
+
+pub proof fn Queue.still_fits(self, cursor: Cursor, before: Queue, horizon: Int) {
+  require before.fits(cursor) and before.key_fields(cursor.index) is not none
+  require @follows(before, horizon) and cursor.from <= horizon
+  claim @fits(cursor)
+}
+
+pub proof fn Queue.shares_key_field(self, field: Size, index: Size, key: Key, a: Row, b: Row) {
+  require @lists(index, key, a) and @lists(index, key, b)
+  require @key_fields(index) is some(fields) and fields.has(field)
+  claim field < @width and item_at(@content(a), field) == item_at(@content(b), field)
+}
+
+pub proof fn Queue.counts_all(self, rows: [Row]) {
+  require rows.all_distinct(row => row) and every row in rows { @age(row) != vacant }
+  claim rows.size <= @count()
+
+  pigeonhole_in_range(@vacant_rows + rows, row => Int(row), 0, @serials.size)
+}
+
+pub spec fn Queue.count(self) -> Int { @serials.size - @vacant_rows.size }
+
+spec fn holds_contents(values: [Int], width: Size, contents: [List<Int>]) -> Bool {
+  opaque
+  values.size == contents.size * width and every row, content in contents {
+    content.size == width
+      and every offset, value in content { values[row * width + offset] == value }
+  }
+}
+
+spec fn has_right_keys(index: Index, contents: [List<Int>]) -> Bool {
+  index.serials.size == contents.size and every row, content in contents {
+    index.serials[row] == vacant or is_key_of(index.keys[row], index.fields, content)
+  }
+}
