@@ -86,9 +86,9 @@ Use a channel or an action only with the rulebook that declared it, and a ticket
 
 ## How it works, and how fast
 - A bitmask of the nonempty queues dismisses a rule that waits on an empty one. The rule then costs nothing until a message arrives there (runtime/agenda.stet).
-- Equalities become lookups in keyed queues, on up to two fields of each slot (runtime/plans.stet).
+- Equalities become lookups in keyed queues, on up to two fields of each slot (runtime/stages.stet, runtime/plans.stet).
 - Routines and other conditions are compiled to register bytecode (runtime/bytecode.stet). A search tests the commonest conditions directly: `has_bits`, and `below`, `above`, `at_most` or `at_least` between fields and constants, where a field may have a constant added or subtracted (runtime/sieves.stet).
-- After a few posts, the search starts from each new message, and skips a rule unless its other slots have messages with the right keys (runtime/arrivals.stet). After a batch, or for a rule with over six slots, it sweeps through the first slot's messages in order of age (runtime/matcher.stet). Either way, a duty remembers a long run of partners that it has turned down.
+- After a few posts, the search starts from each new message, and skips a rule unless its other slots have messages with the right keys (runtime/arrivals.stet). After a batch, or for a rule with over six slots, it sweeps through the first slot's messages in order of age (runtime/matcher.stet). Either way, a duty remembers a long run of partners that it has turned down (runtime/memos.stet).
 - A survey asks each distinct question once, however many rules share it, and for a whole bucket of messages at a time (runtime/questions.stet, runtime/answers.stet).
 
 All of these times are from one core of a shared machine, and vary by a third from run to run.
@@ -116,20 +116,23 @@ All of these times are from one core of a shared machine, and vary by a third fr
 At worst, an arrival is tried against every waiting message that shares its key. That's if the partners only have to suit the first slot. Where they also have to suit each other, as when the duty comes last, a search may try every combination of them.
 
 ## What's proved, and what's tested
-Proved, for every call that returns:
-- A firing takes as many different messages as its rule has slots, all of which were waiting, and takes no others. A routine that faults leaves the queues as they were.
-- No message is taken by two firings, and one that was taken or withdrawn never comes back.
-- No message is lost. One that was posted or sent stays waiting until it's withdrawn, or a firing in a report takes it.
-- A post is accepted exactly when its channel exists and it has the right number of fields. One that's refused changes nothing.
-- In every run, after a single post or a batch: among the rules still to be tried, the bitmask dismisses none whose channels are all marked nonempty, and the first of those in order is searched next. After a few posts, one is passed over only if quick tests of the new messages' fields and keys turn it down.
+These are proved for any rules and messages, after single posts or batches, for every call that returns. The main claims are on `Machine.run` and `Rulebook.add`. runtime/semantics.stet says what a condition means, and runtime/matches.stet says what a match is and which one wins.
+- A firing takes a different waiting message for each of its rule's slots, from that slot's channel, and takes no others.
+- Those messages meet all of the rule's conditions, whether a key, a direct test or bytecode decides them.
+- No rule with a higher priority had a match at that moment, and nor did an earlier one with the same priority. The firing took its rule's oldest combination.
+- A run says `:idle` exactly when no rule has a complete match. It never fires more than `max_firings` times, and says `:paused` exactly when it reaches that limit with a match waiting.
+- A run says `:faulted` only for the winning match, when a value that its routine would act on or send doesn't fit an Int. Such a match never fires, and its messages stay waiting.
+- No message is taken by two firings, and one that was taken or withdrawn never comes back. A queue still checks that a message is waiting before it removes it, and it's proved that this check never fails.
+- No message is lost. One that was posted or sent stays waiting, with the same fields, until it's withdrawn or a firing in a report takes it.
+- A post is accepted exactly when its channel exists and it has the right number of fields, and the message then has those fields. One that's refused changes nothing.
+- Among the rules still to be tried, the bitmask dismisses none whose channels are all marked nonempty, and keeps their order. A channel that has a message is always marked.
+- `waiting` lists just the channel's waiting messages, oldest first, with their fields.
 - The bytecode of a condition or a routine always ends.
 
-The first two rest on a check that runs each time a message is taken, which would panic if it wasn't waiting. That the search never trips it is only tested.
-
-Only tested, on random rules and the large operator's against a model that tries every combination, and on a busy day against independent books:
-- The messages that a rule takes suit each other, and keep the fields that they were posted with.
-- The highest priority wins, and takes its oldest combination.
-- The machine is never idle while a complete match is waiting. That includes which rules are still to be tried, keeping the bitmasks right, and that the quick tests turn down no match.
-- Bytecode and the direct tests do what the rule says, and its arithmetic fits the registers.
-- What `survey` and `waiting` say that each message lacks is right.
-- `run`, `survey` and `waiting` never crash. The random rulebooks have channels with 0 to 8 fields, channels that no rule waits on, and sometimes no rules.
+The proofs stop short of these, which are only tested. The tests compare random rules and the large operator's with a model that tries every combination, and a busy day with independent books.
+- What `survey` and `waiting` say that each message lacks is right, and a survey lists the same messages as `waiting`.
+- A routine that fires makes the actions and sends that its statements say, with the right values.
+- The calls that build a rule, such as `only_if`, `at_least` and `has_bits`, build what their names say. The proofs start from the finished `Rule`.
+- `book.add` refuses just the rules that have a mistake, and an accepted rule's arithmetic fits the registers.
+- `Machine.new`, `run`, `survey` and `waiting` never crash, and a search always ends. Indexes and sums are still checked at run time, so a bug there would panic. The random rulebooks have channels with 0 to 8 fields, channels that no rule waits on, and sometimes no rules.
+- The bitmask, the keys and the memos save the work that they're meant to.
