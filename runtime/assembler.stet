@@ -79,7 +79,6 @@ pub fn Assembler.filter(edit self, condition: Condition) -> Filter fails BuildEr
   }
 
   passes = @jump_when(condition, true)
-  spec test = @code
   @code.push(:reject)
   @land(passes)
   shape = shape_of(condition, @known)
@@ -101,8 +100,6 @@ pub fn Assembler.filter(edit self, condition: Condition) -> Filter fails BuildEr
     if trial.starts_with(program.code, @inputs) {
       trial.goes_on(0, program.code.size, is_met(condition, @known, trial.messages))
     }
-  } by {
-    prove trial.includes(test, @inputs, 0, passes)
   }
 
   Filter { slots: slots_read(program, shape), program, shape }

@@ -297,6 +297,7 @@ fn Machine.next_in_batch(edit self) -> Size? {
       }
     }
   } by {
+    // A match has a message on each of its channels.
     matches_are_marked(rule, @mailbox)
   }
 

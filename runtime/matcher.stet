@@ -115,6 +115,7 @@ pub fn Matcher.find(edit self, mailbox: Mailbox, edit frame: Frame) -> Bool {
 
   // Sweeps only cover visited leads, which are older than the rest.
   while @next_sweep(mailbox) is some(sweep) {
+    // Every lead that has a match is unvisited, or ahead of a sweep.
     invariant @has_good_cursors(mailbox) and @misses_nothing(mailbox.queues, none)
     invariant frame.follows(old frame, mailbox.queues) and @new_from == mailbox.next_serial
 

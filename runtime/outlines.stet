@@ -161,8 +161,8 @@ pub proof fn Outline.is_filled_by_match(self, queues: [Queue], rows: [Row]) {
   require is_match(@rule, queues, rows)
   claim @is_filled(queues, rows)
 
-  // Each step tests only some of the rule's own conditions.
   prove every at in 0..@order.size { @suits(at, queues, rows) } by {
+    // Each step tests only some of the rule's own conditions.
     stages_ask_no_more(@rule, @order, at, messages_in(@rule, queues, rows))
   }
 }

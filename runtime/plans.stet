@@ -333,7 +333,6 @@ fn add_filters(
   slot = order[at]
   var coded = List<Filter>()
   for done, filter in rule.filters {
-    invariant every each in coded { each.can_go_first(rule.inputs) }
     invariant every scene: Scene {
       if stage.is_set(scene) {
         (stage.passes(sieves, programs, scene)
