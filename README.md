@@ -60,7 +60,7 @@ Every field is an Int. `book.add(rule)` checks the rule and compiles it, and fai
 | `rule.send(channel, values)` | Has the routine post a message, which rules can take in the same run. |
 | `rule.branch(condition, then, otherwise)` | Has the routine choose between two lists of `:act(…)`, `:send(…)` and `:branch(…)`. |
 
-- A value is `slot.field(name)` or `:constant(n)`, or is made from those by `plus`, `minus`, `times`, `min`, `max` and `masked_by`. Arithmetic is exact, and a rule is refused if it could need more than 128 bits, as a product of three fields could.
+- A value is `slot.field(name)` or `:constant(n)`, or is made from those by `plus`, `minus`, `times`, `min`, `max` and `masked_by`. Arithmetic is exact, and a rule is refused if it could need more than 128 bits, as a product of three fields could. Each use of a field counts as any Int, whatever the rule's conditions say, so narrow it with `masked_by`, or with `min` and `max`.
 - A condition is made from two values by `equals`, `differs_from`, `below`, `above`, `at_most`, `at_least` or `has_bits`, or from other conditions by `:all_of([…])`, `:any_of([…])` or `:opposite(…)`.
 
 ## Running them

@@ -6,6 +6,7 @@ part proofs/assembler
 import ./bytecode { Distance, Instruction, Register, State, finishes }
 import ./declarations { BuildError, Channel, Declarations, Signature }
 import ./programs { Program, Term, come_from }
+import ./ranges { Range, any_int, only, range_of }
 import ./rules { Comparison, Condition, Expr, Operator, Slot, Statement }
 import ./semantics {
   Messages, all_fit, applied, are_ints, fits, is_about, is_met, offset_of, reads_only, value_of,
@@ -19,16 +20,14 @@ pub data SlotLayout { channel: Channel, first: Register, width: Size }
 // search tests that instead.
 pub data Filter { slots: List<Size>, program: Program, shape: Shape? }
 
-const int_magnitude: i128 = i128(Int.max_value()) + 1
-
 pub type Assembler {
   pub readonly known: read Declarations,
   slots: [Slot],
   pub readonly layouts: List<SlotLayout> = [],
   // What each register holds, unless that's an intermediate result.
   pub readonly inputs: List<Term?> = [],
-  // No register's value is ever further from 0 than its magnitude.
-  magnitudes: List<i128> = [],
+  // The values that each register can have.
+  ranges: List<Range> = [],
   constants: Map<Int, Register> = Map(),
   code: List<Instruction> = [],
 }
@@ -61,7 +60,7 @@ pub fn Assembler.new(known: Declarations, slots: [Slot]) -> Assembler fails Buil
     inputs.append(List.filled_by(width, offset => some(Term { field: Field { slot: at, offset } })))
   }
 
-  Assembler { known, slots, layouts, magnitudes: List.filled(inputs.size, int_magnitude), inputs }
+  Assembler { known, slots, layouts, ranges: List.filled(inputs.size, any_int), inputs }
 }
 
 // Returns code that ends as `rejected` unless the condition holds.
@@ -224,19 +223,19 @@ pub fn Assembler.evaluate(edit self, expr: Expr) -> Register fails BuildError {
     :apply(operator, left, right) => {
       a = @evaluate(left)
       b = @evaluate(right)
-      magnitude = result_magnitude(operator, @magnitudes[a], @magnitudes[b]) else fail :too_wide
-      to = @add_register(none, magnitude)
+      range = range_of(operator, @ranges[a], @ranges[b]) else fail :too_wide
+      to = @add_register(none, range)
       @code.push(arithmetic(operator, to, a, b))
       to
     }
   }
 }
 
-fn Assembler.add_register(edit self, input: Term?, magnitude: i128) -> Register {
+fn Assembler.add_register(edit self, input: Term?, range: Range) -> Register {
   proved require input?.field is none
 
   @inputs.push(input)
-  @magnitudes.push(magnitude)
+  @ranges.push(range)
   u32(@inputs.size - 1)
 }
 
@@ -244,7 +243,7 @@ fn Assembler.constant(edit self, value: Int) -> Register {
   claim @code == old @code and result < @inputs.size and @inputs[result] == Term { constant: value }
 
   if @constants.get(value) is some(known) { return known }
-  register = @add_register(Term { constant: value }, i128(value).abs())
+  register = @add_register(Term { constant: value }, only(value))
   @constants[value] = register
   register
 }
@@ -460,25 +459,6 @@ fn arithmetic(operator: Operator, to: Register, a: Register, b: Register) -> Ins
     :minimum => :minimum(to, a, b)
     :maximum => :maximum(to, a, b)
     :bit_and => :bit_and(to, a, b)
-  }
-}
-
-// Returns none if the result might not fit a register.
-fn result_magnitude(operator: Operator, a: i128, b: i128) -> i128? {
-  // The prover knows too little of `&` on an i128, so that case is only tested.
-  claim every x: i128 {
-    every y: i128 {
-      if operator != :bit_and and result is some(most) and -a <= x <= a and -b <= y <= b {
-        -most <= applied(operator, x, y) <= most
-      }
-    }
-  }
-
-  match operator {
-    // The bits that two negative numbers share can make a lower one, as -3 & -2 is -4.
-    :add | :subtract | :bit_and => a.checked_add(b)
-    :multiply => a.checked_mul(b)
-    :minimum | :maximum => max(a, b)
   }
 }
 

@@ -79,7 +79,8 @@ test "arithmetic is refused only if it could overflow a register" {
   square = field.times(field)
   expect assembler.evaluate(square.plus(field.times(:constant(Int.max_value() - 1)))) succeeds
   expect assembler.evaluate(square.plus(square)) fails :too_wide
-  expect assembler.evaluate(square.times(:constant(-2))) fails :too_wide
+  expect assembler.evaluate(square.times(:constant(-2))) succeeds
+  expect assembler.evaluate(square.times(:constant(each(-3, 2)))) fails :too_wide
 }
 
 test "no operator hides an overflow from the check" {
@@ -96,12 +97,6 @@ test "no operator hides an overflow from the check" {
   ] {
     expect assembler.evaluate(too_wide) fails :too_wide
   }
-}
-
-test "the bits that two numbers share are within their magnitude" (x: Int, y: Int, shift: u8) {
-  a = i128(x) << (shift % 62)
-  b = i128(y) << (shift % 62)
-  expect (a & b).abs() <= try result_magnitude(:bit_and, a.abs(), b.abs())
 }
 
 test "a wrong name, slot or number of values is refused" {
