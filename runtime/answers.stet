@@ -9,7 +9,13 @@ import ./search { Frame }
 import ./sieves { Limits, Sieve }
 
 // A channel's messages, oldest first, and the marks of each in turn.
-pub data Answers { rows: List<Row>, marks: List<Bool>, mark_count: Mark }
+pub data Answers {
+  rows: List<Row>,
+  marks: List<Bool>,
+  mark_count: Mark,
+  // How many messages its searches tried. Tests use it to measure work without a clock.
+  tries: Int = 0,
+}
 
 pub inline fn Answers.marks_of(self, place: Size) -> [Bool] {
   @marks[place * @mark_count..(place + 1) * @mark_count]
@@ -62,6 +68,7 @@ pub fn answer(
   }
 
   for group in questions.groups { inquiry.ask_group(group, rules[group.rank]) }
+  inquiry.answers.tries = inquiry.frame.tries
   take inquiry.answers
 }
 

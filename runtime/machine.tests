@@ -113,6 +113,34 @@ test "a duty doesn't try the same unsuitable drivers again" {
   expect depot.run() == 1
 }
 
+fn Machine.tries_to_survey(self, channel: Channel) -> Int {
+  answer(@questions[channel.number], channel.number, @mailbox.queues, @rules).tries
+}
+
+test "asking about the drivers doesn't try every bus for every duty for every driver" {
+  var book = Rulebook.new(), rule = Rule.new("departure")
+  duty = rule.wait_for(book.channel("duty", ["ends", "seats"]))
+  driver = rule.wait_for(book.channel("driver", ["until"]))
+  bus = rule.wait_for(book.channel("bus", ["seats"]))
+  rule.only_if(driver.field("until").at_least(duty.field("ends")))
+  rule.only_if(bus.field("seats").at_least(duty.field("seats")))
+  book.add(rule)
+
+  count = 100
+  var machine = Machine.new(book)
+  for _ in 0..count {
+    machine.post(duty.channel, [1000, 50])
+    machine.post(driver.channel, [1100])
+    machine.post(bus.channel, [40])
+  }
+
+  for waiting in machine.waiting(driver.channel) {
+    expect waiting.shortfalls[0].missing.map(missing => missing.channel) == [bus.channel]
+  }
+
+  expect machine.tries_to_survey(driver.channel) <= 3 * count * count
+}
+
 test "a convoy that's one bus short doesn't try every order of the others" {
   size = 12
   var book = Rulebook.new(), rule = Rule.new("convoy")
