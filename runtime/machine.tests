@@ -141,6 +141,44 @@ test "asking about the drivers doesn't try every bus for every duty for every dr
   expect machine.tries_to_survey(driver.channel) <= 3 * count * count
 }
 
+// Draws a rule whose partners have their own channels and only have to suit the first slot, and
+// posts `count` messages to most channels. Returns the tries of each channel's survey, and then of
+// all the runs.
+fn tries_with_partners(seed: u64, count: Size) -> List<Int> {
+  var rng = random.new(seed), book = Rulebook.new(), rule = Rule.new("rule")
+  lead = rule.wait_for(book.channel("lead", ["key", "time"]))
+  var posts: List<(Channel, Int)> = [(lead.channel, 5)]
+  for number in 0..2 + rng.below(6) {
+    partner = rule.wait_for(book.channel("partner {number}", ["key", "time"]))
+    if rng.below(2) == 0 { rule.only_if(partner.field("key").equals(lead.field("key"))) }
+    time = partner.field("time")
+    tested = pick(edit rng, [time, time.times(time)])
+    rule.only_if(tested.at_least(lead.field("time")))
+    if rng.below(8) > 0 { posts.push((partner.channel, pick(edit rng, [1, 9, 9]))) }
+  }
+
+  book.add(rule)
+  var machine = Machine.new(book)
+  is_batch = rng.below(2) == 0
+  for _ in 0..count {
+    for (channel, time) in posts {
+      machine.post(channel, [0, time])
+      if not is_batch { _ = machine.run() }
+    }
+  }
+
+  surveys = rule.slots.map(slot => machine.tries_to_survey(slot.channel))
+  _ = machine.run()
+  surveys + [machine.frame.tries]
+}
+
+// With twice the messages, quadratic work is 4 times as much, and cubic work is 8 times.
+test "if partners only have to suit the first slot, no survey or run is cubic" (seed: u64) {
+  set_time_limit(120s)
+  fewer = tries_with_partners(seed, 25)
+  for at, tries in tries_with_partners(seed, 50) { expect tries <= 5 * fewer[at] }
+}
+
 test "a convoy that's one bus short doesn't try every order of the others" {
   size = 12
   var book = Rulebook.new(), rule = Rule.new("convoy")
