@@ -1,8 +1,9 @@
 // Answers a channel's questions, each for all of its messages at once.
 
 import ./buckets { Row, no_key }
+import ./memos { Memos }
 import ./plans { Plan, Step, draft, known_from, plan }
-import ./questions { Group, Mark, Partner, Questions }
+import ./questions { Group, Mark, Partner, Questions, with_memos }
 import ./queues { Queue, by_arrival, vacant }
 import ./rulebook { CompiledRule }
 import ./search { Frame }
@@ -173,6 +174,9 @@ simd fn sift(
 data Cohort { places: List<Size>, filled: List<Size>, asked: Size }
 
 fn Inquiry.ask_group(edit self, group: Group, rule: CompiledRule) {
+  @frame.memos = Memos.new()
+  _ = @frame.memos.add_tables(rule)
+
   var everyone = List<Size>(), spare_queues = List<Queue>()
   for place in 0..@answers.rows.size {
     if @answers.marks_of(place)[group.own] { everyone.push(place) }
@@ -213,12 +217,12 @@ fn Inquiry.keep_unplanned(
   order: [Size],
   edit spare_queues: List<Queue>,
 ) {
-  var drafted = draft(rule, order)
+  var drafted = with_memos(draft(rule, order), rule, order)
   for at in 0..order.size {
     step = drafted.steps[at]
     index = @queues[step.lookup.channel].find_index(step.key_fields) else {
       if spare_queues.is_empty() { spare_queues.extend(@queues) }
-      indexed = plan(rule, order, edit spare_queues)
+      indexed = with_memos(plan(rule, order, edit spare_queues), rule, order)
       keep_filled(edit places, indexed, @answers.rows, spare_queues, edit @frame)
       return
     }

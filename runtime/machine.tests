@@ -3,7 +3,7 @@
 import random
 import ../tests/drawing { draw_field, draw_fields, draw_pattern, pick }
 import ./mailbox { row_of }
-import ./rules { Rule }
+import ./rules { Expr, Rule }
 
 data Depot { machine: Machine, duties: Channel, drivers: Channel, buses: Channel }
 
@@ -296,12 +296,45 @@ test "in long queues and large rules, a message lacks what a plain search says" 
     for _ in 0..pick(edit rng, [0, 2, 9, 20]) { machine.post(channel, draw_fields(edit rng)) }
   }
 
+  expect_plain_shortfalls(machine, channels[0])
+}
+
+// Few partners suit a lead, so its scans are long enough to be remembered.
+test "where leads turn down most partners, a message lacks what a plain search says" (seed: u64) {
+  set_time_limit(120s)
+  var rng = random.new(seed), book = Rulebook.new()
+  channels = List.filled_by(7, number => book.channel("channel {number}", ["a", "b", "c"]))
+  for number in 0..3 {
+    var rule = Rule.new("rule {number}"), order = copy channels
+    rng.shuffle(edit order)
+    lead = rule.wait_for(order[0])
+    for channel in order[1..pick(edit rng, [3, 3, 4, 7])] {
+      other = if rng.below(4) == 0 { pick(edit rng, rule.slots) } else { lead }
+      added = rule.wait_for(channel)
+      margin: Expr = :constant(rng.below(100))
+      rule.only_if(draw_field(edit rng, [added]).above(draw_field(edit rng, [other]).plus(margin)))
+    }
+
+    book.add(rule)
+  }
+
+  var machine = Machine.new(book)
+  for channel in channels {
+    for _ in 0..pick(edit rng, [0, 3, 30, 30, 30]) {
+      machine.post(channel, List.filled_by(3, _ => rng.below(100)))
+    }
+  }
+
+  for channel in channels { expect_plain_shortfalls(machine, channel) }
+}
+
+fn expect_plain_shortfalls(machine: Machine, channel: Channel) {
   var mailbox = copy machine.mailbox
-  for message in machine.waiting(channels[0]) {
+  for message in machine.waiting(channel) {
     var expected = List<(RuleId, Size, List<Size>)>()
     for rule in machine.rules {
       for slot, layout in rule.slots {
-        if layout.channel != channels[0] { continue }
+        if layout.channel != channel { continue }
         expected.push(
           (rule.id, slot, missing_slots(rule, slot, message.ticket, edit mailbox) else continue)
         )

@@ -8,7 +8,7 @@ import ./mailbox { Mailbox }
 import ./plans { Plan, Step, draft, max_planned_slots, order_from, root }
 import ./queues { only_gained_indexes }
 import ./rulebook { CompiledRule, RuleId }
-import ./stages { bindings_of }
+import ./stages { bindings_of, position }
 
 pub type Mark = u32
 
@@ -81,7 +81,7 @@ pub fn Questions.add_role(
       group.alone.push(replace(edit needs[place - 1].mark, mark))
       group.together.push(mark)
       if group.order.size > 2 and order.size <= max_planned_slots {
-        group.plans.push(mailbox.prepare(rule, group.order))
+        group.plans.push(with_memos(mailbox.prepare(rule, group.order), rule, group.order))
       }
     }
 
@@ -89,6 +89,15 @@ pub fn Questions.add_role(
   }
 
   @roles.push(Role { rule: rule.id, slot: u32(slot), mark: @own[own], needs })
+}
+
+// Many messages may try the same lead, which would otherwise scan its partners again for each. A
+// survey has tables for one rule at a time, and a plan that leaves out the lead can't use them.
+pub fn with_memos(take plan: Plan, rule: CompiledRule, order: [Size]) -> Plan {
+  proved require plan.is_for(rule, order) and plan.has_no_memos()
+
+  if position(0, order) <= 1 { plan.add_memos(rule, first_table: 0) }
+  plan
 }
 
 fn Questions.new_mark(edit self) -> Mark {
