@@ -59,6 +59,13 @@ pub fn Declarations.action(self, kind: ActionKind) -> read Signature fails Build
 }
 
 fn declare(edit known: List<Signature>, name: Str, fields: [Str]) -> u32 fails BuildError {
+  claim succeeds == can_declare(name, fields, old known)
+  claim if succeeds {
+    was_declared(result, name, fields, old known, known)
+  } else {
+    known == old known
+  }
+
   if known.any(other => other.name == name) { fail :duplicate_name(name) }
   for at, field in fields {
     if fields[..at].has(field) { fail :duplicate_name(field) }
@@ -67,4 +74,28 @@ fn declare(edit known: List<Signature>, name: Str, fields: [Str]) -> u32 fails B
   number = u32(known.size)
   known.push(Signature { name, fields: fields.map(field => copy field) })
   number
+}
+
+// The claims above, and those on a rulebook, are written in terms of these definitions.
+
+// The name is new, and no field is named twice.
+pub spec fn can_declare(name: Str, fields: [Str], known: [Signature]) -> Bool {
+  (every other in known { other.name != name })
+    and every at, field in fields { not fields[..at].has(field) }
+}
+
+// The number is a new one, and stands for just this name and these fields.
+pub spec fn was_declared(
+  number: Int,
+  name: Str,
+  fields: [Str],
+  before: [Signature],
+  after: [Signature],
+) -> Bool {
+  number == before.size
+    and after.size == number + 1
+    and after[..number] == before
+    and after[number].name == name
+    and after[number].fields.size == fields.size
+    and every at, field in fields { after[number].fields[at] == field }
 }

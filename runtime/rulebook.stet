@@ -1,7 +1,7 @@
 // The channels, actions and rules of one program. A rule is checked and compiled as it's added.
 
 import ./assembler { Assembler, Filter, SlotLayout, fit, fits_slots, is_in_slots }
-import ./declarations { ActionKind, BuildError, Channel, Declarations }
+import ./declarations { ActionKind, BuildError, Channel, Declarations, can_declare, was_declared }
 import ./programs { Program, Term }
 import ./rules { Condition, Expr, Rule }
 import ./semantics { Messages, all_fit, is_met }
@@ -44,22 +44,38 @@ pub fn Rulebook.new() -> Rulebook { Rulebook { known: Declarations.new(), compil
 
 // Declares a kind of message, each of which has an Int for each field.
 pub fn Rulebook.channel(edit self, name: Str, fields: [Str]) -> Channel fails BuildError {
+  spec before = declarations_of(old self).channels
+
+  claim succeeds == can_declare(name, fields, before)
+  claim if succeeds {
+    was_declared(result.number, name, fields, before, declarations_of(self).channels)
+  }
+
   @known.add_channel(name, fields)
 }
 
 // Declares a kind of action, each of which has an Int for each field.
 pub fn Rulebook.action(edit self, name: Str, fields: [Str]) -> ActionKind fails BuildError {
+  spec before = declarations_of(old self).actions
+
+  claim succeeds == can_declare(name, fields, before)
+  claim if succeeds {
+    was_declared(result.number, name, fields, before, declarations_of(self).actions)
+  }
+
   @known.add_action(name, fields)
 }
 
 // Checks a rule and adds it. Among rules of equal priority, the one that was added first wins.
 pub fn Rulebook.add(edit self, rule: Rule) -> ignorable RuleId fails BuildError {
   claim if fails { identical(self, old self) }
+
+  // This is in terms of the calls that a machine gets its rules by, so none is lost on the way.
   claim if succeeds {
-    result.number == old @compiled.size
-      and @compiled.size == result.number + 1
-      and identical(@compiled[..result.number], old @compiled)
-      and is_compiled_from(@compiled[result.number], rule, @known)
+    result.number == rules_of(old self).size
+      and rules_of(self).size == result.number + 1
+      and identical(rules_of(self)[..result.number], rules_of(old self))
+      and is_compiled_from(rules_of(self)[result.number], rule, declarations_of(self))
   }
 
   if @compiled.any(other => other.name == rule.name) { fail :duplicate_name(rule.name) }
