@@ -128,11 +128,12 @@ These are proved for any rules and messages, after single posts or batches, for 
 - Among the rules still to be tried, the bitmask dismisses none whose channels are all marked nonempty, and keeps their order. A channel that has a message is always marked.
 - `waiting` lists just the channel's waiting messages, oldest first, with their fields.
 - The bytecode of a condition or a routine always ends.
+- The calls that build a rule, such as `only_if`, `at_least` and `has_bits`, build what their names say. `book.channel` and `book.action` declare just the fields that they're given, and refuse just a name that's used twice. A machine has all the rules that its book had accepted.
+- `report.actions()` has each of its firings' actions, in order.
 
 The proofs stop short of these, which are only tested. The tests compare random rules and the large operator's with a model that tries every combination, and a busy day with independent books.
 - What `survey` and `waiting` say that each message lacks is right, and a survey lists the same messages as `waiting`.
 - A routine that fires makes the actions and sends that its statements say, with the right values.
-- The calls that build a rule, such as `only_if`, `at_least` and `has_bits`, build what their names say. The proofs start from the finished `Rule`.
-- `book.add` refuses just the rules that have a mistake, and an accepted rule's arithmetic fits the registers.
+- `book.add` refuses a rule that has a mistake, and accepts the others. An accepted rule's arithmetic fits the registers.
 - `Machine.new`, `run`, `survey` and `waiting` never crash, and a search always ends. Indexes and sums are still checked at run time, so a bug there would panic. The random rulebooks have channels with 0 to 8 fields, channels that no rule waits on, and sometimes no rules.
 - The bitmask, the keys and the memos save the work that they're meant to.

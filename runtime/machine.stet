@@ -271,6 +271,8 @@ pub fn Machine.waiting(self, channel: Channel) -> List<Waiting> {
 
 // Returns the actions of all the firings, in order.
 pub fn Report.actions(self) -> List<Action> {
+  claim result == @firings.flat_map(firing => firing.actions)
+
   var actions = List<Action>()
   for firing in @firings { actions.extend(firing.actions) }
   actions

@@ -1,6 +1,9 @@
 // A rule as its author builds it, before it's checked and compiled.
 
-import ./declarations { ActionKind, Channel }
+part proofs/rules
+
+import ./declarations { ActionKind, Channel, Declarations }
+import ./semantics { Messages, is_met, value_of }
 
 // One of the messages that a rule waits for. The first has position 0.
 pub type Slot { pub readonly position: Size, pub readonly channel: Channel }
@@ -36,13 +39,21 @@ pub type Rule {
 }
 
 // When several rules could fire, the one with the highest priority does.
-pub fn Rule.new(name: Str, priority: Int = 0) -> Rule { Rule { name, priority } }
+pub fn Rule.new(name: Str, priority: Int = 0) -> Rule {
+  claim result.priority == priority
+  claim result.slots.is_empty() and result.conditions.is_empty() and result.routine.is_empty()
+
+  Rule { name, priority }
+}
 
 // Makes the rule wait for one more message. Two slots on one channel get different messages.
 //
 // Age counts most in the first slot, then in the second, and so on. Matching is fastest if the
 // first is the message that the others have to suit, such as the duty.
 pub fn Rule.wait_for(edit self, channel: Channel) -> ignorable Slot {
+  claim result.channel == channel and result.position == old @slots.size
+  claim self == Rule { ..old self, slots: old @slots + [result] }
+
   slot = Slot { position: @slots.size, channel }
   @slots.push(slot)
   slot
@@ -50,15 +61,23 @@ pub fn Rule.wait_for(edit self, channel: Channel) -> ignorable Slot {
 
 // Adds a condition that the messages have to meet. An equality between two fields, or between a
 // field and a constant, is looked up in an index. Others are tried on each candidate.
-pub fn Rule.only_if(edit self, take condition: Condition) { @conditions.push(condition) }
+pub fn Rule.only_if(edit self, take condition: Condition) {
+  claim self == Rule { ..old self, conditions: old @conditions + [old condition] }
+
+  @conditions.push(condition)
+}
 
 // Has the routine hand an action to the caller.
 pub fn Rule.act(edit self, kind: ActionKind, take values: List<Expr>) {
+  claim self == Rule { ..old self, routine: old @routine + [:act(kind, old values)] }
+
   @routine.push(:act(kind, values))
 }
 
 // Has the routine post a message.
 pub fn Rule.send(edit self, channel: Channel, take values: List<Expr>) {
+  claim self == Rule { ..old self, routine: old @routine + [:send(channel, old values)] }
+
   @routine.push(:send(channel, values))
 }
 
@@ -69,6 +88,11 @@ pub fn Rule.branch(
   take then: List<Statement>,
   take otherwise: List<Statement> = [],
 ) {
+  claim self == Rule {
+    ..old self,
+    routine: old @routine + [:branch(old condition, old then, old otherwise)],
+  }
+
   @routine.push(:branch(condition, then, otherwise))
 }
 
