@@ -172,6 +172,21 @@ test "a machine agrees with the model on channels of any width, with or without 
   }
 }
 
+// Few messages are posted, so that the model can afford it.
+test "a machine agrees with the model on rules with five to eight slots" (seed: u64) {
+  set_time_limit(120s)
+  var rng = random.new(seed)
+  var twins = Twins.new(draw_book(edit rng, List.filled(6, Size(3)), 6, 2, [5, 6, 7, 8]))
+  for _ in 0..4 {
+    for _ in 0..4 {
+      twins.post(pick(edit rng, twins.channels), draw_fields(edit rng))
+    }
+
+    twins.compare_shortfalls()
+    twins.run(1)
+  }
+}
+
 // One rule, with a slot on each of `size` channels.
 fn twins_for(size: Size, add_conditions: fn(edit Rule)) -> Twins {
   var book = Rulebook.new(), rule = Rule.new("rule")
