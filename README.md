@@ -36,16 +36,20 @@ fn main() {
 
   for waiting in machine.survey(duties).messages() {
     for shortfall in waiting.shortfalls() {
-      for missing in shortfall.missing() { Console.print("duty {waiting.fields[0]} lacks a {missing}") }
+      for missing in shortfall.missing() {
+        Console.print("duty {waiting.fields[0]} lacks a suitable {missing}")
+      }
     }
   }
 }
 ```
 ```text
 depart [1, 41, 501]
-duty 2 lacks a driver with route 35
-duty 2 lacks a bus with decks 1
+duty 2 lacks a suitable driver with route 35
+duty 2 lacks a suitable bus with decks 1
 ```
+
+Keep the word "suitable". A missing message's text names only the values that it has to equal, so a driver with route 35 may be waiting who can't stay late enough.
 
 demo/main.stet is a whole morning, with competing rules and routines that send messages. Build it with `stet build demo/main.stet -o tmp/demo`, and run `tmp/demo`.
 
@@ -82,7 +86,7 @@ A run stops in one of three ways:
 - `:paused`: it reached `max_firings` with a match still waiting. Give a limit if your rules send each other messages in a circle, or the run may never end.
 - `:faulted(fault)`: a routine worked out a value that doesn't fit an Int. It took nothing and did nothing. Withdraw one of `fault.messages`, and run again.
 
-Use a channel or an action only with the rulebook that declared it, and a ticket only with its own machine. They're plain numbers inside, so a mix-up isn't always noticed.
+Use a channel or an action only with the rulebook that declared it, and a ticket only with its own machine. They're plain numbers inside, so a mix-up isn't always noticed: a ticket from yesterday's machine can withdraw another message from today's.
 
 ## How it works, and how fast
 - A bitmask of the nonempty queues dismisses a rule that waits on an empty one. The rule then costs nothing until a message arrives there (runtime/agenda.stet).
@@ -113,7 +117,14 @@ All of these times are from one core of a shared machine, and vary by a third fr
 | A million waiting duties, whose partners come newest first | 1.2 µs |
 | 100 duties and 100 drivers that never suit each other are in the way | 3.5 µs |
 
-At worst, an arrival is tried against every waiting message that shares its key. That's if the partners only have to suit the first slot. Where they also have to suit each other, as when the duty comes last, a search may try every combination of them.
+At worst, an arrival is tried against every waiting message that shares its key, and so is each message in a survey. That's if each partner has a channel of its own, and only has to suit the first slot. Two partners from one channel, such as a crew of two drivers, are scanned again for each duty.
+
+Where partners also have to suit each other, as when the duty comes last, a search may try every combination of them, and `max_firings` doesn't stop it. Each of these takes one run, and a survey can take as long:
+
+| Load | Time |
+|-|-:|
+| The rule waits for a driver, a bus and then a duty, with no equalities. 1,000 of each are waiting, and no bus suits. | 17 s |
+| A duty needs four buses, each with a driver who's licensed for it. 100 buses and three drivers are waiting. | 30 s |
 
 ## What's proved, and what's tested
 These are proved for any rules and messages, after single posts or batches, for every call that returns. The main claims are on `Machine.run` and `Rulebook.add`. runtime/semantics.stet says what a condition means, and runtime/matches.stet says what a match is and which one wins.
@@ -136,4 +147,4 @@ The proofs stop short of these, which are only tested. The tests compare random 
 - A routine that fires makes the actions and sends that its statements say, with the right values.
 - `book.add` refuses a rule that has a mistake, and accepts the others. An accepted rule's arithmetic fits the registers.
 - `Machine.new`, `run`, `survey` and `waiting` never crash, and a search always ends. Indexes and sums are still checked at run time, so a bug there would panic. The random rulebooks have channels with 0 to 8 fields, channels that no rule waits on, and sometimes no rules.
-- The bitmask, the keys and the memos save the work that they're meant to.
+- The bitmask, the keys and the memos save the work that they're meant to, in a run and in a survey.
