@@ -69,6 +69,7 @@ pub fn Rulebook.action(edit self, name: Str, fields: [Str]) -> ActionKind fails 
 // Checks a rule and adds it. Among rules of equal priority, the one that was added first wins.
 pub fn Rulebook.add(edit self, rule: Rule) -> ignorable RuleId fails BuildError {
   claim if fails { identical(self, old self) }
+  claim if rule.slots.size > 32 { fails }
 
   // This is in terms of the calls that a machine gets its rules by, so none is lost on the way.
   claim if succeeds {
