@@ -4,7 +4,6 @@
 - **May a search give up?** Today it never does, so a rule whose partners have to suit each other can hold up all dispatch. A convoy of four buses with a driver each takes 30 s for one run while it's a driver short, and README.md has another case. No search is quick for every such rule. The alternatives are a budget, with a fourth way for a run to stop and a survey that may say "unknown", or having `book.add` refuse such rules.
 - **Should a ticket from another machine, or a channel or an action from another book, be refused?** Today it's taken for the one with the same number, so yesterday's ticket can sign out one of today's drivers. To tell them apart, `Machine.new` and `Rulebook.new` would need an id from the caller, or a port for random numbers.
 - **Should what a duty lacks allow for the other duties?** Today each is judged alone, so ten duties that one driver suits are all said to have a driver. The alternative is to share out the partners first, in the order in which they'd fire.
-- **How large may a rule be?** Today there's no limit, and rules far beyond a depot's cost more than their size. 50,000 conditions take `Machine.new` 11 s, a survey of a channel that fills 70 of one rule's slots takes 6 s, and branches nested a million deep make `book.add` panic. The alternative is a limit, with a `BuildError`.
 
 ## Rules that must always hold
 1. A rule takes all of its messages or none, and its routine's actions happen only if it took them.
@@ -19,6 +18,7 @@
 7. A routine whose value to act on or send doesn't fit an Int takes nothing, does nothing, and stops the run, which names its messages. Each later run stops there too, until the caller withdraws one of them or a better match takes one.
 8. With any accepted rules, or none, and any accepted posts, a run never crashes, and nor does asking what messages lack.
 9. In every run, among the rules still to be tried, the bitmask dismisses none whose channels are all marked nonempty, and keeps their order.
+10. Adding a rule never crashes. One with over 32 slots or over 10,000 parts is refused, with an error that says which, and the rulebook stays as it was.
 
 ## Other rules that a user would notice
 - What a message lacks is judged as if it were the only one asking.
@@ -27,4 +27,5 @@
 - A message's age is its place in the order of posts and sends. One that a routine sends back is new, and joins the end of its queue.
 - Arithmetic is judged part by part, so a rule may be refused as too wide though its parts cancel out. It may also be refused near the limit if it masks two values that could both be negative.
 - Channels, actions and rules each need distinct names, and so do the fields of one channel or action. A rule has to wait for at least one message.
+- A rule's size is checked after its name and before its contents. One that breaks both limits is refused for its slots.
 - A machine keeps the rules and channels that its book had when it was made. It refuses a post to a later channel, and lists no messages there.

@@ -66,6 +66,7 @@ Every field is an Int. `book.add(rule)` checks the rule and compiles it, and fai
 
 - A value is `slot.field(name)` or `:constant(n)`, or is made from those by `plus`, `minus`, `times`, `min`, `max` and `masked_by`. Arithmetic is exact, and a rule is refused if it could need more than 128 bits, as a product of three fields could. Each use of a field counts as any Int, whatever the rule's conditions say, so narrow it with `masked_by`, or with `min` and `max`.
 - A condition is made from two values by `equals`, `differs_from`, `below`, `above`, `at_most`, `at_least` or `has_bits`, or from other conditions by `:all_of([…])`, `:any_of([…])` or `:opposite(…)`.
+- A rule can have up to 32 slots and 10,000 parts. A larger one is refused with `:too_many_slots` or `:too_many_parts`. A part is each field, constant, operation, condition and statement, each time that it's used and however it's nested. So `a.equals(b)` on two fields or constants has three parts. `differs_from` has four, since it's an `:opposite`, and `has_bits` has five, since it uses its argument twice and masks it.
 
 ## Running them
 | Call | What it does |
@@ -105,7 +106,7 @@ All of these times are from one core of a shared machine, and vary by a third fr
 | By `waiting` | 120 ms | 15 MB |
 | Not at all (`nothing`) | 4.7 ms | 2.8 MB |
 
-`Machine.new` plans the searches, which takes about a millisecond for those 40 rules. So keep a machine, and don't make one for each post.
+`Machine.new` plans the searches, which takes about a millisecond for those 40 rules. So keep a machine, and don't make one for each post. With 10,000 parts in one rule, it can take a second. A survey plans as it goes for a rule with over six slots. That takes 0.1 s for 32 slots on one channel, and up to 10 s if they also have 10,000 parts.
 
 `stet build bench/main.stet -o tmp/bench` builds some loads with one rule, and `tmp/bench 1000` runs each with a million duties. These times are for one whole departure, with its three posts. The largest load peaks at about 500 MB.
 

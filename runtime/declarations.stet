@@ -1,5 +1,7 @@
 // The channels and the kinds of action that rules can refer to.
 
+import ./sizes { max_parts, max_slots }
+
 // A kind of message. Use it only with the rulebook that declared it, and that book's machines.
 pub type Channel { pub readonly number: u32 }
 pub Channel is Equal
@@ -20,6 +22,8 @@ pub type BuildError =
   | foreign_handle
   | no_slots
   | too_wide
+  | too_many_slots
+  | too_many_parts
 
 BuildError is Shown {
   fn text(self) -> Text {
@@ -31,6 +35,8 @@ BuildError is Shown {
       :foreign_handle => "a channel, an action or a slot comes from another rulebook or rule"
       :no_slots => "a rule has to wait for at least one message"
       :too_wide => "an expression could need more than 128 bits"
+      :too_many_slots => "a rule can't have over {max_slots} slots"
+      :too_many_parts => "a rule can't have over {max_parts.with_commas()} parts"
     }
   }
 }

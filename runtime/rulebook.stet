@@ -5,6 +5,7 @@ import ./declarations { ActionKind, BuildError, Channel, Declarations, can_decla
 import ./programs { Program, Term }
 import ./rules { Condition, Expr, Rule }
 import ./semantics { Messages, all_fit, is_met }
+import ./sizes { check_size }
 
 // Rules are numbered from 0, in the order in which they were added.
 pub type RuleId { pub readonly number: u32 }
@@ -96,6 +97,7 @@ fn compile(id: RuleId, rule: Rule, known: Declarations) -> CompiledRule fails Bu
 
   // It would always match, and so fire forever.
   if rule.slots.is_empty() { fail :no_slots }
+  check_size(rule)  // All that follows recurses as deep as the rule is.
 
   var assembler = Assembler.new(known, rule.slots)
   var equalities = List<List<Term>>(), filters = List<Filter>()
