@@ -42,11 +42,12 @@ BuildError is Shown {
 }
 
 pub type Declarations {
+  pub readonly label: Int,
   pub readonly channels: List<Signature> = [],
   pub readonly actions: List<Signature> = [],
 }
 
-pub fn Declarations.new() -> Declarations { Declarations {} }
+pub fn Declarations.new(label: Int = 0) -> Declarations { Declarations { label } }
 
 pub fn Declarations.add_channel(edit self, name: Str, fields: [Str]) -> Channel fails BuildError {
   Channel { number: declare(edit @channels, name, fields) }

@@ -86,13 +86,13 @@ pub type Machine {
   claim every method { @mailbox.follows(old @mailbox) }
 
 // Starts a machine with no messages. It keeps a copy of the book's rules as they are now.
-pub fn Machine.new(book: Rulebook) -> Machine {
+pub fn Machine.new(book: Rulebook, label: Int = 0) -> Machine {
   claim is_permutation(result.rules, rules_of(book))
     and identical(result.known, declarations_of(book))
   claim every ticket: Ticket { not result.is_waiting(ticket) }
 
   known = declarations_of(book)
-  var rules = copy rules_of(book), mailbox = Mailbox.new(known)
+  var rules = copy rules_of(book), mailbox = Mailbox.new(known, label)
   rules.sort_with((a, b) => a.priority > b.priority)
   var frame = Frame.new(rules)
   questions = questions_of(rules, edit mailbox)

@@ -7,11 +7,15 @@ import ./plans { Plan, plan }
 import ./queues { Handle, Queue, Serial, follow, only_gained_indexes, vacant }
 import ./rulebook { CompiledRule }
 
+// A machine's label, and its rulebook's.
+pub data Labels { machine: Int, book: Int }
+
 // Refers to one message, in the machine that it was posted to. A later message has a higher serial.
 pub type Ticket { pub readonly channel: Channel, row: Row, pub readonly serial: Serial }
 pub Ticket is Equal
 
 pub type Mailbox {
+  pub readonly labels: Labels,
   pub readonly queues: List<Queue>,
   pub readonly nonempty: BitSet = BitSet.new(),
   // The serial that the next message will get.
@@ -28,12 +32,13 @@ pub type Mailbox {
     }
   }
 
-pub fn Mailbox.new(known: Declarations) -> Mailbox {
+pub fn Mailbox.new(known: Declarations, label: Int = 0) -> Mailbox {
   claim result.queues.size == known.channels.size and every channel, queue in result.queues {
     queue.width == known.channels[channel].fields.size and queue.latest == vacant
   }
 
-  Mailbox { queues: known.channels.map(channel => Queue.new(channel.fields.size)) }
+  queues = known.channels.map(channel => Queue.new(channel.fields.size))
+  Mailbox { labels: Labels { machine: label, book: known.label }, queues }
 }
 
 // Plans a search, and builds the indexes that it needs.

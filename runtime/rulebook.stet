@@ -41,7 +41,9 @@ pub type Rulebook { known: Declarations, compiled: List<CompiledRule> }
     }
   }
 
-pub fn Rulebook.new() -> Rulebook { Rulebook { known: Declarations.new(), compiled: [] } }
+pub fn Rulebook.new(label: Int = 0) -> Rulebook {
+  Rulebook { known: Declarations.new(label), compiled: [] }
+}
 
 // Declares a kind of message, each of which has an Int for each field.
 pub fn Rulebook.channel(edit self, name: Str, fields: [Str]) -> Channel fails BuildError {
