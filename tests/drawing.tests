@@ -131,8 +131,9 @@ pub fn draw_book(
   awaited: Size,
   rule_count: Size,
   slot_counts: [Int] = usual_slot_counts,
+  label: Int = 0,
 ) -> Lettered {
-  var book = Rulebook.new(), rules = List<Rule>(), ids = List<RuleId>()
+  var book = Rulebook.new(label), rules = List<Rule>(), ids = List<RuleId>()
   channels = List.filled_by(
     widths.size,
     number => book.channel("channel {number}", letters[..widths[number]]),
