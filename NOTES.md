@@ -2,7 +2,6 @@
 
 ## Open questions about the spec
 - **May a search give up?** Today it never does, so a rule whose partners have to suit each other can hold up all dispatch. A convoy of four buses with a driver each takes 30 s for one run while it's a driver short, and README.md has another case. No search is quick for every such rule. The alternatives are a budget, with a fourth way for a run to stop and a survey that may say "unknown", or having `book.add` refuse such rules.
-- **Should a ticket from another machine, or a channel or an action from another book, be refused?** Today it's taken for the one with the same number, so yesterday's ticket can sign out one of today's drivers. To tell them apart, `Machine.new` and `Rulebook.new` would need an id from the caller, or a port for random numbers.
 - **Should what a duty lacks allow for the other duties?** Today each is judged alone, so ten duties that one driver suits are all said to have a driver. The alternative is to share out the partners first, in the order in which they'd fire.
 
 ## Rules that must always hold
@@ -19,6 +18,9 @@
 8. With any accepted rules, or none, and any accepted posts, a run never crashes, and nor does asking what messages lack.
 9. In every run, among the rules still to be tried, the bitmask dismisses none whose channels are all marked nonempty, and keeps their order.
 10. Adding a rule never crashes. One with over 32 slots or over 10,000 parts is refused, with an error that says which, and the rulebook stays as it was.
+11. Nothing with another label ever reads or changes a machine's messages.
+    - A ticket is foreign if its machine's label differs, or its rulebook's does. It isn't waiting, has no fields, equals none of this machine's tickets, and withdrawing it gives false.
+    - A channel or an action with another label is one that the rulebook doesn't have. A rule that uses it is refused, a post to it is refused, and asking about it lists nothing.
 
 ## Other rules that a user would notice
 - What a message lacks is judged as if it were the only one asking.

@@ -87,7 +87,12 @@ A run stops in one of three ways:
 - `:paused`: it reached `max_firings` with a match still waiting. Give a limit if your rules send each other messages in a circle, or the run may never end.
 - `:faulted(fault)`: a routine worked out a value that doesn't fit an Int. It took nothing and did nothing. Withdraw one of `fault.messages`, and run again.
 
-Use a channel or an action only with the rulebook that declared it, and a ticket only with its own machine. They're plain numbers inside, so a mix-up isn't always noticed: a ticket from yesterday's machine can withdraw another message from today's.
+### Labels
+Use a channel or an action only with the rulebook that declared it, and a ticket only with its own machine. To have a mix-up noticed, give each its own label, as in `Rulebook.new(label: 1)` and `Machine.new(book, label: 20270108)`. A label is any Int, and one that isn't given is 0.
+- A ticket is foreign if its machine's label differs, or its rulebook's does. It isn't waiting, has no fields, equals none of this machine's tickets, and withdrawing it gives false.
+- A channel or an action from a rulebook with another label is treated as one that this rulebook doesn't have. A rule that uses it fails with `:foreign_handle`, a post to it fails with `:foreign_channel`, and asking about it lists nothing.
+
+Where labels are equal, a mix-up may still go unnoticed. If neither machine has a label, a ticket from yesterday's can withdraw another message from today's.
 
 ## How it works, and how fast
 - A bitmask of the nonempty queues dismisses a rule that waits on an empty one. The rule then costs nothing until a message arrives there (runtime/agenda.stet).

@@ -501,10 +501,11 @@ pub spec fn is_in_slots(field: Field?, layouts: [SlotLayout]) -> Bool {
   }
 }
 
-// Each slot is as wide as its channel.
+// Each slot's channel was declared here, and is as wide as the slot.
 pub spec fn fit(layouts: [SlotLayout], known: Declarations) -> Bool {
   every layout in layouts {
-    known.channels.get(layout.channel.number)?.fields.size == layout.width
+    layout.channel.label == known.label
+      and known.channels.get(layout.channel.number)?.fields.size == layout.width
   }
 }
 

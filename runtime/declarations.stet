@@ -2,12 +2,13 @@
 
 import ./sizes { max_parts, max_slots }
 
-// A kind of message. Use it only with the rulebook that declared it, and that book's machines.
-pub type Channel { pub readonly number: u32 }
+// A kind of message. It has the label of the rulebook that declared it, and only works with that
+// book and its machines.
+pub type Channel { pub readonly number: u32, pub readonly label: Int }
 pub Channel is Equal
 
 // A kind of action, which a routine hands to the caller. It too belongs to one rulebook.
-pub type ActionKind { pub readonly number: u32 }
+pub type ActionKind { pub readonly number: u32, pub readonly label: Int }
 pub ActionKind is Equal
 
 // The name of a channel or a kind of action, and the names of its values.
@@ -50,18 +51,24 @@ pub type Declarations {
 pub fn Declarations.new(label: Int = 0) -> Declarations { Declarations { label } }
 
 pub fn Declarations.add_channel(edit self, name: Str, fields: [Str]) -> Channel fails BuildError {
-  Channel { number: declare(edit @channels, name, fields) }
+  Channel { number: declare(edit @channels, name, fields), label: @label }
 }
 
 pub fn Declarations.add_action(edit self, name: Str, fields: [Str]) -> ActionKind fails BuildError {
-  ActionKind { number: declare(edit @actions, name, fields) }
+  ActionKind { number: declare(edit @actions, name, fields), label: @label }
+}
+
+pub fn Declarations.has(self, channel: Channel) -> Bool {
+  channel.label == @label and channel.number < @channels.size
 }
 
 pub fn Declarations.channel(self, channel: Channel) -> read Signature fails BuildError {
-  @channels.get(channel.number) else fail :foreign_handle
+  if not @has(channel) { fail :foreign_handle }
+  @channels[channel.number]
 }
 
 pub fn Declarations.action(self, kind: ActionKind) -> read Signature fails BuildError {
+  if kind.label != @label { fail :foreign_handle }
   @actions.get(kind.number) else fail :foreign_handle
 }
 

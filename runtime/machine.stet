@@ -77,19 +77,25 @@ pub type Machine {
   claim identical(@arrivals.ranked, @rules) and @arrivals.can_search(@mailbox.queues, @frame)
   claim @matchers.size == @rules.size
     and are_provided(@matchers, @rules, @mailbox.queues, @frame.memos.purposes)
+  claim @mailbox.labels.book == @known.label and @known.channels.size == @mailbox.queues.size
+  claim every rule in @rules {
+    every layout in rule.slots { layout.channel.label == @known.label }
+  }
   // None of the three has lost track of a match.
   claim @arrivals.keeps_up_with(@mailbox)
   claim every matcher in @matchers { matcher.keeps_up_with(@mailbox) }
   claim @agenda.is_for(@rules) and is_alert(@agenda, @rules, @mailbox)
   claim every method { identical(@rules, old @rules) }
-  // A message keeps its fields for as long as it waits.
+  // The labels never change, and a message keeps its fields for as long as it waits.
   claim every method { @mailbox.follows(old @mailbox) }
 
-// Starts a machine with no messages. It keeps a copy of the book's rules as they are now.
+// Starts a machine with no messages. It keeps a copy of the book's rules as they are now. It
+// takes no ticket from a machine with another label.
 pub fn Machine.new(book: Rulebook, label: Int = 0) -> Machine {
   claim is_permutation(result.rules, rules_of(book))
     and identical(result.known, declarations_of(book))
   claim every ticket: Ticket { not result.is_waiting(ticket) }
+  claim result.mailbox.labels.machine == label
 
   known = declarations_of(book)
   var rules = copy rules_of(book), mailbox = Mailbox.new(known, label)
@@ -152,7 +158,9 @@ fn plan_searches(
 // Adds a message, with a value for each of the channel's fields. No rule fires until `run`.
 pub fn Machine.post(edit self, channel: Channel, fields: [Int]) -> ignorable Ticket
     fails PostError {
-  claim succeeds == (@known.channels.get(channel.number)?.fields.size == fields.size)
+  claim succeeds
+    == (channel.label == @known.label
+      and @known.channels.get(channel.number)?.fields.size == fields.size)
   claim if fails { identical(self, old self) }
   claim if succeeds { result.serial == old @mailbox.next_serial }
   claim if succeeds {
@@ -167,7 +175,8 @@ pub fn Machine.post(edit self, channel: Channel, fields: [Int]) -> ignorable Tic
 
   claim only_new_messages_came(old @mailbox, @mailbox)
 
-  signature = @known.channels.get(channel.number) else fail :foreign_channel
+  if not @known.has(channel) { fail :foreign_channel }
+  signature = @known.channels[channel.number]
   if fields.size != signature.fields.size {
     fail :wrong_field_count(signature.name, signature.fields.size, fields.size)
   }
@@ -189,7 +198,14 @@ pub fn Machine.withdraw(edit self, ticket: Ticket) -> Bool {
   true
 }
 
-pub fn Machine.is_waiting(self, ticket: Ticket) -> Bool { @mailbox.has(ticket) }
+pub fn Machine.is_waiting(self, ticket: Ticket) -> Bool {
+  // So a ticket with another label has no fields either, and can't be withdrawn.
+  claim if result {
+    ticket.label == @mailbox.labels.machine and ticket.channel.label == @known.label
+  }
+
+  @mailbox.has(ticket)
+}
 
 // Returns a message's fields, or none if it has been taken or withdrawn.
 pub fn Machine.fields(self, ticket: Ticket) -> [Int]? {
@@ -241,14 +257,15 @@ pub fn Machine.run(edit self, max_firings: Size? = none) -> Report {
 }
 
 // Works out what each message on a channel still lacks. It searches for every message, so it's for
-// a display, and not for after each post. A channel that's newer than the machine has no messages,
-// since `post` refuses them.
+// a display, and not for after each post. A channel that's newer than the machine, or has another
+// label, has no messages, since `post` refuses them.
 pub fn Machine.survey(self, channel: Channel) -> Survey {
-  questions = @questions.get(channel.number) else {
+  if not @known.has(channel) {
     no_messages = Answers { rows: [], marks: [], mark_count: 0 }
     return new_survey(channel, no_messages, [], @mailbox, @known)
   }
 
+  questions = @questions[channel.number]
   answers = answer(questions, channel.number, @mailbox.queues, @rules)
   new_survey(channel, answers, questions.roles, @mailbox, @known)
 }
@@ -264,7 +281,8 @@ pub fn Machine.waiting(self, channel: Channel) -> List<Waiting> {
   claim every message in result { message.fields == @mailbox.content(message.ticket) }
   claim every at in 1..result.size { result[at - 1].ticket.serial < result[at].ticket.serial }
 
-  questions = @questions.get(channel.number) else return []
+  if not @known.has(channel) { return [] }
+  questions = @questions[channel.number]
   answers = answer(questions, channel.number, @mailbox.queues, @rules)
   explain(channel, answers, questions.roles, @mailbox, @known)
 }

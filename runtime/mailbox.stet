@@ -11,7 +11,14 @@ import ./rulebook { CompiledRule }
 pub data Labels { machine: Int, book: Int }
 
 // Refers to one message, in the machine that it was posted to. A later message has a higher serial.
-pub type Ticket { pub readonly channel: Channel, row: Row, pub readonly serial: Serial }
+pub type Ticket {
+  pub readonly channel: Channel,
+  row: Row,
+  pub readonly serial: Serial,
+  // The machine's label. The channel has the rulebook's.
+  pub readonly label: Int,
+}
+
 pub Ticket is Equal
 
 pub type Mailbox {
@@ -24,6 +31,7 @@ pub type Mailbox {
   claim every ticket: Ticket {
     if @has(ticket) { ticket.serial < @next_serial }
   }
+  claim every method { @labels == old @labels }
   claim @next_serial > vacant and every queue in @queues { queue.latest < @next_serial }
   // A channel that has a message is marked nonempty.
   claim every channel, queue in @queues {
@@ -33,6 +41,7 @@ pub type Mailbox {
   }
 
 pub fn Mailbox.new(known: Declarations, label: Int = 0) -> Mailbox {
+  claim result.labels == Labels { machine: label, book: known.label }
   claim result.queues.size == known.channels.size and every channel, queue in result.queues {
     queue.width == known.channels[channel].fields.size and queue.latest == vacant
   }
@@ -56,11 +65,14 @@ pub fn Mailbox.index_on(edit self, channel: Size, fields: [Size]) -> Size {
 }
 
 pub fn Mailbox.ticket(self, channel: Channel, row: Row) -> Ticket {
-  Ticket { channel, row, serial: @queues[channel.number].serial(row) }
+  Ticket { channel, row, serial: @queues[channel.number].serial(row), label: @labels.machine }
 }
 
 pub fn Mailbox.has(self, ticket: Ticket) -> Bool {
-  @queues.get(ticket.channel.number) is some(queue) and queue.has(handle_of(ticket))
+  ticket.label == @labels.machine
+    and ticket.channel.label == @labels.book
+    and @queues.get(ticket.channel.number) is some(queue)
+    and queue.has(handle_of(ticket))
 }
 
 pub fn Mailbox.fields(self, ticket: Ticket) -> [Int]? {
@@ -70,6 +82,7 @@ pub fn Mailbox.fields(self, ticket: Ticket) -> [Int]? {
 }
 
 pub fn Mailbox.post(edit self, channel: Channel, fields: [Int]) -> Ticket {
+  require channel.label == @labels.book
   claim result.channel == channel and result.serial == old @next_serial
   claim @next_serial == old @next_serial + 1
   claim every ticket: Ticket { @has(ticket) == ((old self).has(ticket) or ticket == result) }
@@ -78,7 +91,7 @@ pub fn Mailbox.post(edit self, channel: Channel, fields: [Int]) -> Ticket {
   Handle { row, serial } = @queues[channel.number].push(@next_serial, fields)
   @next_serial += 1
   @nonempty.add(channel.number)
-  Ticket { channel, row, serial }
+  Ticket { channel, row, serial, label: @labels.machine }
 }
 
 pub fn Mailbox.remove(edit self, ticket: Ticket) {
@@ -106,7 +119,9 @@ pub spec fn Mailbox.content(self, ticket: Ticket) -> [Int] {
 
 // Whether this could be a later state of `before`: each message is either new, or is as it was.
 pub spec fn Mailbox.follows(self, before: Mailbox) -> Bool {
-  @next_serial >= before.next_serial and follow(before.queues, @queues, before.next_serial)
+  @labels == before.labels
+    and @next_serial >= before.next_serial
+    and follow(before.queues, @queues, before.next_serial)
 }
 
 pub spec fn Mailbox.has_only_lost(self, before: Mailbox) -> Bool {

@@ -254,13 +254,13 @@ fn on_same_channel(
   proved require is_order(order, rule.slots.size)
   claim are_rivals(result.0, rule, order, at) and are_peers(result.1, rule, order, at, needs)
 
-  channel = rule.slots[order[at]].channel
-  rivals = order[..at].filter(slot => rule.slots[slot].channel == channel)
+  channel = rule.slots[order[at]].channel.number
+  rivals = order[..at].filter(slot => rule.slots[slot].channel.number == channel)
   var peers = List<Size>()
   for other in at + 1..order.size {
     invariant are_peers(peers, rule, order, at, needs) and every peer in peers { peer < other }
 
-    if rule.slots[order[other]].channel == channel and needs[other].all(need => need < at) {
+    if rule.slots[order[other]].channel.number == channel and needs[other].all(need => need < at) {
       peers.push(other)
     }
   }

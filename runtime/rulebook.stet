@@ -34,6 +34,7 @@ pub type CompiledRule {
 
 pub type Rulebook { known: Declarations, compiled: List<CompiledRule> }
   claim every number, rule in @compiled { rule.id.number == number and fit(rule.slots, @known) }
+  claim every method { @known.label == old @known.label }
   // Nothing that it has accepted is ever changed.
   claim every method {
     (old @known.channels).is_prefix_of(@known.channels) and every number, rule in old @compiled {
@@ -41,7 +42,10 @@ pub type Rulebook { known: Declarations, compiled: List<CompiledRule> }
     }
   }
 
+// The book and its machines take no channel or action from a book with another label.
 pub fn Rulebook.new(label: Int = 0) -> Rulebook {
+  claim declarations_of(result).label == label
+
   Rulebook { known: Declarations.new(label), compiled: [] }
 }
 
@@ -52,6 +56,7 @@ pub fn Rulebook.channel(edit self, name: Str, fields: [Str]) -> Channel fails Bu
   claim succeeds == can_declare(name, fields, before)
   claim if succeeds {
     was_declared(result.number, name, fields, before, declarations_of(self).channels)
+      and result.label == declarations_of(self).label
   }
 
   @known.add_channel(name, fields)
@@ -64,6 +69,7 @@ pub fn Rulebook.action(edit self, name: Str, fields: [Str]) -> ActionKind fails 
   claim succeeds == can_declare(name, fields, before)
   claim if succeeds {
     was_declared(result.number, name, fields, before, declarations_of(self).actions)
+      and result.label == declarations_of(self).label
   }
 
   @known.add_action(name, fields)
@@ -73,6 +79,7 @@ pub fn Rulebook.action(edit self, name: Str, fields: [Str]) -> ActionKind fails 
 pub fn Rulebook.add(edit self, rule: Rule) -> ignorable RuleId fails BuildError {
   claim if fails { identical(self, old self) }
   claim if rule.slots.size > 32 { fails }
+  claim every slot in rule.slots { fails or slot.channel.label == declarations_of(self).label }
 
   // This is in terms of the calls that a machine gets its rules by, so none is lost on the way.
   claim if succeeds {

@@ -76,7 +76,7 @@ pub fn is_order(order: [Size], slot_count: Size) -> Bool {
 pub fn only_meets_lead(rule: CompiledRule, slot: Size) -> Bool {
   slot != 0
     and (every other in 1..rule.slots.size {
-      other == slot or rule.slots.get(slot)?.channel != rule.slots[other].channel
+      other == slot or rule.slots.get(slot)?.channel.number != rule.slots[other].channel.number
     })
     and rule.filters.all(
       filter => not filter.slots.has(slot) or filter.slots.all(read => read == 0 or read == slot)
