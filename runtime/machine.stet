@@ -43,6 +43,8 @@ pub type Stop =
   // The run used up its firings, and a complete match is waiting.
   | paused
   | faulted(Fault)
+  // This rule's search went over the machine's limit on tries. No better rule has a match.
+  | undecided(RuleId)
 
 pub data Report { firings: List<Firing>, stop: Stop }
 
@@ -91,7 +93,7 @@ pub type Machine {
 
 // Starts a machine with no messages. It keeps a copy of the book's rules as they are now. It
 // takes no ticket from a machine with another label.
-pub fn Machine.new(book: Rulebook, label: Int = 0) -> Machine {
+pub fn Machine.new(book: Rulebook, label: Int = 0, max_tries: Size? = none) -> Machine {
   claim is_permutation(result.rules, rules_of(book))
     and identical(result.known, declarations_of(book))
   claim every ticket: Ticket { not result.is_waiting(ticket) }
@@ -100,7 +102,7 @@ pub fn Machine.new(book: Rulebook, label: Int = 0) -> Machine {
   known = declarations_of(book)
   var rules = copy rules_of(book), mailbox = Mailbox.new(known, label)
   rules.sort_with((a, b) => a.priority > b.priority)
-  var frame = Frame.new(rules)
+  var frame = Frame.new(rules, max_tries)
   questions = questions_of(rules, edit mailbox)
   (matchers, arrivals) = plan_searches(rules, edit frame.memos, edit mailbox)
   proof starts_idle(rules, mailbox)

@@ -39,9 +39,11 @@ pub data Frame {
   long_scan: Int = long_scan,
   // How many messages have been tried. Tests use it to measure work without a clock.
   tries: Int = 0,
+  // The most that one search may try.
+  max_tries: Size?,
 }
 
-pub fn Frame.new(rules: [CompiledRule]) -> Frame {
+pub fn Frame.new(rules: [CompiledRule], max_tries: Size? = none) -> Frame {
   claim item_at(result.values, 0) == 0 and result.memos.is_blank()
   claim every rule in rules { rule.slots.size <= result.rows.size }
 
@@ -51,7 +53,7 @@ pub fn Frame.new(rules: [CompiledRule]) -> Frame {
     slots = max(slots, rule.slots.size)
   }
 
-  Frame { values: List.filled(1 + fields, 0), rows: List.filled(slots, u32(0)) }
+  Frame { values: List.filled(1 + fields, 0), rows: List.filled(slots, u32(0)), max_tries }
 }
 
 // The steps that the key reads have to be filled.

@@ -26,6 +26,7 @@ type Event =
   | idle
   | paused
   | fault(Int, List<Int>)
+  | undecided(Int)
 
 fn Model.post(edit self, channel: Int, fields: [Int]) -> Int {
   @posted += 1
@@ -80,6 +81,7 @@ fn events_in(report: Report) -> List<Event> {
     :idle => :idle
     :paused => :paused
     :faulted(fault) => :fault(fault.rule.number, fault.messages.map(ticket => ticket.serial))
+    :undecided(rule) => :undecided(rule.number)
   })
 
   events
