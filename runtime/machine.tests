@@ -1,7 +1,7 @@
 // These count the messages that a machine tries, to catch a search that has become quadratic.
 
 import random
-import ../tests/drawing { draw_field, draw_fields, draw_pattern, pick }
+import ../tests/drawing { draw_book, draw_field, draw_fields, draw_pattern, pick }
 import ./mailbox { row_of }
 import ./rules { Expr, Rule }
 
@@ -249,6 +249,64 @@ test "single posts and batches, in any mix, find what a search from scratch does
         slot => machine.mailbox.ticket(rule.slots[slot].channel, plain.rows[slot]),
       )
       expect machine.run(1).firings == [Firing { rule: rule.id, taken }]
+    }
+  }
+}
+
+test "a search gives up just if it needs more tries than the limit, and goes no further" (
+  seed: u64,
+) {
+  var rng = random.new(seed)
+  for _ in 0..10 {
+    drawn = draw_book(edit rng, [3, 3, 3], 3, 1, [1, 2, 3, 4, 5, 7])
+    posts = List.filled_by(
+      pick(edit rng, [4, 8, 16]),
+      _ => (pick(edit rng, drawn.channels), draw_fields(edit rng)),
+    )
+
+    var free = Machine.new(drawn.book)
+    for (channel, fields) in posts { free.post(channel, fields) }
+    stop = free.run(0).stop
+    needed = free.frame.tries
+    for limit in [0, rng.below(needed + 1), max(needed - 1, 0), needed] {
+      var machine = Machine.new(drawn.book, max_tries: limit)
+      for (channel, fields) in posts { machine.post(channel, fields) }
+      expect machine.run(0).stop == if limit < needed { :undecided(drawn.ids[0]) } else { stop }
+      expect machine.frame.tries == min(needed, limit + 1)
+    }
+  }
+}
+
+// The limit changes from run to run, so a match that one search lost would be missed by the next.
+test "in long queues, a search that gives up changes nothing that fires later" (seed: u64) {
+  set_time_limit(120s)
+  var rng = random.new(seed), waiting = List<Ticket>()
+  drawn = draw_book(edit rng, [3, 3, 3, 3], 4, 3)
+  var machine = Machine.new(drawn.book), free = Machine.new(drawn.book), busy = copy drawn.channels
+  machine.frame.long_scan = pick(edit rng, [1, 3, machine.frame.long_scan])
+  for turn in 0..200 {
+    if turn % 20 == 0 { busy = busy.map(_ => pick(edit rng, drawn.channels)) }
+    for _ in 0..pick(edit rng, [0, 1, 1, 1, 2, 3, 8, 9, 20]) {
+      channel = pick(edit rng, busy)
+      fields = draw_fields(edit rng)
+      waiting.push(machine.post(channel, fields))
+      free.post(channel, fields)
+    }
+
+    waiting.retain(ticket => machine.is_waiting(ticket))
+    while waiting.size > 20 + rng.below(40) {
+      ticket = waiting.swap_remove(rng.below(waiting.size))
+      expect machine.withdraw(ticket) and free.withdraw(ticket)
+    }
+
+    machine.frame.max_tries = pick(edit rng, [none, some(rng.below(8)), some(rng.below(80))])
+    report = machine.run(20)
+    for firing in report.firings { waiting.extend(firing.sent) }
+    if report.stop is :undecided(_) {
+      expect machine.frame.max_tries is not none
+      expect report.firings == free.run(report.firings.size).firings
+    } else {
+      expect report == free.run(20)
     }
   }
 }

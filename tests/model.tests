@@ -44,6 +44,11 @@ fn Model.winner(self) -> (Int, List<Message>)? {
   best
 }
 
+fn Model.has_better_match(self, than: Int) -> Bool {
+  (number, _) = @winner() else return false
+  (@rules[number].priority, -number) > (@rules[than].priority, -than)
+}
+
 fn Model.run(edit self, limit: Int) -> List<Event> {
   var events = List<Event>(), fired = 0
   while @winner() is some((number, messages)) {
@@ -87,6 +92,8 @@ fn events_in(report: Report) -> List<Event> {
   events
 }
 
+fn before_stop(events: [Event]) -> [Event] { events[..events.size - 1] }
+
 // A machine and its model. `tickets` has every message that was ever posted or sent, in order.
 type Twins {
   machine: Machine,
@@ -95,11 +102,13 @@ type Twins {
   widths: List<Size>,
   ids: List<RuleId>,
   tickets: List<Ticket> = [],
+  has_limit: Bool,
 }
 
-fn Twins.new(lettered: Lettered) -> Twins {
+fn Twins.new(lettered: Lettered, max_tries: Size? = none) -> Twins {
   Twins {
-    machine: Machine.new(lettered.book),
+    machine: Machine.new(lettered.book, max_tries: max_tries),
+    has_limit: max_tries is not none,
     model: Model { rules: lettered.rules },
     channels: lettered.channels,
     widths: declarations_of(lettered.book).channels.map(channel => channel.fields.size),
@@ -126,7 +135,13 @@ fn Twins.withdraw(edit self, serial: Int) {
 
 fn Twins.run(edit self, limit: Size) {
   report = @machine.run(limit)
-  expect events_in(report) == @model.run(limit)
+  if @has_limit and report.stop is :undecided(rule) {
+    expect before_stop(events_in(report)) == before_stop(@model.run(report.firings.size))
+    expect not @model.has_better_match(rule.number)
+  } else {
+    expect events_in(report) == @model.run(limit)
+  }
+
   for firing in report.firings { @tickets.extend(firing.sent) }
 }
 
@@ -172,6 +187,13 @@ test "a machine agrees with the model on channels of any width, with or without 
     for _ in 0..=rng.below(12) { twins.take_a_turn(edit rng) }
     twins.compare_shortfalls()
   }
+}
+
+test "a limit on tries may cut a machine short, but it never disagrees with the model" (seed: u64) {
+  set_time_limit(120s)
+  var rng = random.new(seed)
+  var twins = Twins.new(draw_book(edit rng, [3, 3, 3], 3, 3), rng.below(pick(edit rng, [6, 30])))
+  for _ in 0..30 { twins.take_a_turn(edit rng) }
 }
 
 // Few messages are posted, so that the model can afford it.
