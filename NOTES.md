@@ -1,7 +1,6 @@
 # Notes
 
 ## Open questions about the spec
-- **May a search give up?** Today it never does, so a rule whose partners have to suit each other can hold up all dispatch. A convoy of four buses with a driver each takes 30 s for one run while it's a driver short, and README.md has another case. No search is quick for every such rule. The alternatives are a budget, with a fourth way for a run to stop and a survey that may say "unknown", or having `book.add` refuse such rules.
 - **Should what a duty lacks allow for the other duties?** Today each is judged alone, so ten duties that one driver suits are all said to have a driver. The alternative is to share out the partners first, in the order in which they'd fire.
 
 ## Rules that must always hold
@@ -21,12 +20,17 @@
 11. Nothing with another label ever reads or changes a machine's messages.
     - A ticket is foreign if its machine's label differs, or its rulebook's does. It isn't waiting, has no fields, equals none of this machine's tickets, and withdrawing it gives false.
     - A channel or an action with another label is one that the rulebook doesn't have. A rule that uses it is refused, a post to it is refused, and asking about it lists nothing.
+12. A limit on tries may cut a run short, but never makes it wrong: the same things fire in the same order as far as it gets, and it's never idle with a match waiting. With no limit, a search never gives up.
+    - If the limit keeps a run from finding out what should fire next, it stops undecided and names the rule, but only once no better rule has a match.
+    - Its earlier firings stand and are reported. The unfinished search takes nothing, and no worse rule fires in its place.
+    - The machine stays usable, and no match is forgotten.
 
 ## Other rules that a user would notice
 - What a message lacks is judged as if it were the only one asking.
 - If two partners are each available but don't suit each other, the later slot is the one that's reported missing.
 - A rule that could never take a message, because the message breaks one of its conditions by itself, isn't listed among that message's shortfalls.
 - A message's age is its place in the order of posts and sends. One that a routine sends back is new, and joins the end of its queue.
+- A run that has used up `max_firings` still searches for the next match, so it may stop undecided rather than paused.
 - Arithmetic is judged part by part, so a rule may be refused as too wide though its parts cancel out. It may also be refused near the limit if it masks two values that could both be negative.
 - Channels, actions and rules each need distinct names, and so do the fields of one channel or action. A rule has to wait for at least one message.
 - A rule's size is checked after its name and before its contents. One that breaks both limits is refused for its slots.

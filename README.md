@@ -82,10 +82,16 @@ The highest priority fires first, and a tie goes to the rule that was added firs
 
 You can post or send to any of the machine's channels, whether or not a rule waits there, and a rulebook may have no rules. A message that no rule waits for stays until it's withdrawn, and is listed with no shortfalls. It doesn't change what fires, or why a run stops.
 
-A run stops in one of three ways:
+A run stops in one of four ways:
 - `:idle`: no rule has a complete match.
 - `:paused`: it reached `max_firings` with a match still waiting. Give a limit if your rules send each other messages in a circle, or the run may never end.
 - `:faulted(fault)`: a routine worked out a value that doesn't fit an Int. It took nothing and did nothing. Withdraw one of `fault.messages`, and run again.
+- `:undecided(rule)`: that rule's search went over the machine's limit on tries, and no better rule has a match. The earlier firings stand. The search took nothing, and no worse rule fired in its place. Each later run searches again, so worse rules may be held up until you withdraw the message that's stuck, or post what it needs.
+
+### A limit on tries
+No search is quick for every rule. With `Machine.new(book, max_tries: 1_000_000)`, a search gives up if it needs more tries than that. With no limit, it never does.
+- A *try* is testing one waiting message for one slot, given the messages in the slots that were filled before it. Messages that a key or a bitmask rules out aren't tried.
+- In a run, one *search* looks for one rule's next match, among all the waiting messages. Each rule gets the whole limit, and gets it again after each firing.
 
 ### Labels
 Use a channel or an action only with the rulebook that declared it, and a ticket only with its own machine. To have a mix-up noticed, give each its own label, as in `Rulebook.new(label: 1)` and `Machine.new(book, label: 20270108)`. A label is any Int, and one that isn't given is 0.

@@ -16,8 +16,8 @@ import ./buckets { Row }
 import ./mailbox { Mailbox, Ticket, row_of }
 import ./matches {
   agree_before, age_is_transitive, are_all_new, channel_of, content_at, has_match, has_new,
-  has_queues, is_as_old, is_match, is_oldest_match, is_winner, matches_are_marked,
-  old_matches_were_there, spare_rows_are_ignored, waits_on,
+  has_queues, is_as_old, is_match, is_oldest_match, matches_are_marked, old_matches_were_there,
+  spare_rows_are_ignored, waits_on,
 }
 import ./memos { Purpose, has_tables, keep_tables }
 import ./plans { Lookup, Plan, known_from, max_planned_slots, order_from }
@@ -167,14 +167,15 @@ pub fn Arrivals.settle(edit self, next_serial: Serial) {
   @idle_at = next_serial
 }
 
-// Returns the rank of the best rule that has a match, and puts its oldest in the frame.
+// Returns the rank of the best rule that has a match, and puts its oldest in the frame. If a
+// search gives up first, it returns that rule's rank.
 pub fn Arrivals.find(edit self, mailbox: Mailbox, edit frame: Frame) -> Size? {
   require not @is_batch
   claim none_wrongly_dismissed(old @doors, @doors, mailbox.nonempty)
   proved require @keeps_up_with(mailbox) and @can_search(mailbox.queues, frame)
   claim @keeps_up_with(mailbox) and @can_search(mailbox.queues, frame)
   claim frame.follows(old frame, mailbox.queues)
-  claim is_winner(result, frame.rows, @ranked, mailbox.queues)
+  claim frame.has_picked(result, @ranked, mailbox.queues)
 
   loop {
     invariant none_wrongly_dismissed(old @doors, @doors, mailbox.nonempty)
@@ -192,7 +193,7 @@ pub fn Arrivals.find(edit self, mailbox: Mailbox, edit frame: Frame) -> Size? {
     }
 
     rank = try picked
-    if @search(rank, mailbox, edit frame) { return rank }
+    if @search(rank, mailbox, edit frame) or frame.has_given_up() { return rank }
   }
 }
 
@@ -329,6 +330,7 @@ fn Arrivals.search(edit self, rank: Size, mailbox: Mailbox, edit frame: Frame) -
   claim if result { is_oldest_match(rule, queues, frame.rows) }
 
   @best_rows.clear()
+  frame.start_search()
   for at in 0..@fresh.size {
     invariant frame.follows(old frame, queues) and is_kept(@best_rows, rule, queues)
     invariant @fresh.size == old @fresh.size and every place, was in old @fresh {
@@ -350,6 +352,9 @@ fn Arrivals.search(edit self, rank: Size, mailbox: Mailbox, edit frame: Frame) -
       mailbox.queues,
       edit frame,
     )
+
+    // Even if a match was found, this message could be in an older one.
+    if frame.has_given_up() { return false }
   }
 
   for slot, row in @best_rows { frame.rows[slot] = row }
@@ -378,7 +383,8 @@ inline fn offer(
   }
 
   claim frame.follows(old frame, queues) and is_no_worse(best, old best, rule, queues)
-  claim has_offered(old fresh, fresh, openings, best, rule, queues)
+  claim passes_no_match(old fresh, fresh, openings, rule, queues)
+  claim frame.has_given_up() or has_offered(old fresh, fresh, openings, best, rule, queues)
 
   var at = fresh.next
   while openings.get(at) is some(opening) and opening.rank == fresh.rank {
@@ -386,6 +392,8 @@ inline fn offer(
 
     if frame.find_with(opening.plan, queues, row_of(fresh.ticket)) {
       keep_older(edit best, frame.rows, opening.plan, queues)
+    } else if frame.has_given_up() {
+      return
     } else if at == fresh.next {
       fresh.next += 1
     }

@@ -11,7 +11,7 @@ import ./declarations { ActionKind, Channel, Declarations }
 import ./mailbox { Mailbox, Ticket, row_of }
 import ./matcher { Matcher }
 import ./matches {
-  has_match, has_queues, is_match, is_winner, matches_are_marked, messages_in,
+  has_match, has_queues, is_match, is_winner, matches_are_marked, messages_in, none_better_matches,
   old_matches_were_there, waits_on,
 }
 import ./memos { Memos, Purpose, keep_tables }
@@ -87,17 +87,20 @@ pub type Machine {
   claim @arrivals.keeps_up_with(@mailbox)
   claim every matcher in @matchers { matcher.keeps_up_with(@mailbox) }
   claim @agenda.is_for(@rules) and is_alert(@agenda, @rules, @mailbox)
-  claim every method { identical(@rules, old @rules) }
+  claim every method {
+    identical(@rules, old @rules) and @frame.max_tries == old @frame.max_tries
+  }
   // The labels never change, and a message keeps its fields for as long as it waits.
   claim every method { @mailbox.follows(old @mailbox) }
 
 // Starts a machine with no messages. It keeps a copy of the book's rules as they are now. It
-// takes no ticket from a machine with another label.
+// takes no ticket from a machine with another label. With `max_tries`, a search that needs more
+// tries than that gives up.
 pub fn Machine.new(book: Rulebook, label: Int = 0, max_tries: Size? = none) -> Machine {
   claim is_permutation(result.rules, rules_of(book))
     and identical(result.known, declarations_of(book))
   claim every ticket: Ticket { not result.is_waiting(ticket) }
-  claim result.mailbox.labels.machine == label
+  claim result.mailbox.labels.machine == label and result.frame.max_tries == max_tries
 
   known = declarations_of(book)
   var rules = copy rules_of(book), mailbox = Mailbox.new(known, label)
@@ -226,12 +229,21 @@ pub fn Machine.run(edit self, max_firings: Size? = none) -> Report {
 
   // It keeps to its limit, and pauses only there.
   claim if max_firings is some(limit) { result.firings.size <= limit }
-  claim if result.stop is not :idle {
+  claim if result.stop is :paused | :faulted(_) {
     (result.stop is :paused) == (max_firings == result.firings.size)
   }
 
-  // It says that it's idle just if no rule has a complete match.
-  claim (result.stop is :idle) == every rule in @rules { not has_match(rule, @mailbox.queues) }
+  // Unless it's undecided, it says that it's idle just if no rule has a complete match.
+  claim if result.stop is not :undecided(_) {
+    (result.stop is :idle) == every rule in @rules { not has_match(rule, @mailbox.queues) }
+  }
+
+  // It's undecided only if there's a limit on tries, and no better rule has a match.
+  claim if result.stop is :undecided(id) {
+    @frame.max_tries is not none and any rank, rule in @rules {
+      rule.id == id and none_better_matches(rank, @rules, @mailbox.queues)
+    }
+  }
 
   // Each firing took the match that won among the messages that were waiting by then.
   claim is_left_by(result.firings, old @mailbox, @mailbox)
@@ -248,6 +260,7 @@ pub fn Machine.run(edit self, max_firings: Size? = none) -> Report {
     invariant is_left_by(firings, old @mailbox, @mailbox)
       and each_won(firings, @rules, old @mailbox)
 
+    if @frame.has_given_up() { return Report { firings, stop: :undecided(@rules[rank].id) } }
     if max_firings == firings.size { return Report { firings, stop: :paused } }
     spec then = @mailbox
     firing = @fire(rank) catch fault { return Report { firings, stop: :faulted(fault) } }
@@ -298,10 +311,10 @@ pub fn Report.actions(self) -> List<Action> {
   actions
 }
 
-// Returns the rank of the best rule that has a match, which is then in its frame.
+// Returns the rank of the best rule that has a match, which is then in its frame. If a search
+// gives up first, it returns that rule's rank.
 fn Machine.next_match(edit self) -> Size? {
-  claim identical(@mailbox, old @mailbox)
-    and is_winner(result, @frame.rows, @rules, @mailbox.queues)
+  claim identical(@mailbox, old @mailbox) and @frame.has_picked(result, @rules, @mailbox.queues)
 
   found = if @arrivals.is_batch { @next_in_batch() } else { @arrivals.find(@mailbox, edit @frame) }
   if found is none { @arrivals.settle(@mailbox.next_serial) }
@@ -309,8 +322,7 @@ fn Machine.next_match(edit self) -> Size? {
 }
 
 fn Machine.next_in_batch(edit self) -> Size? {
-  claim identical(@mailbox, old @mailbox)
-    and is_winner(result, @frame.rows, @rules, @mailbox.queues)
+  claim identical(@mailbox, old @mailbox) and @frame.has_picked(result, @rules, @mailbox.queues)
 
   prove every rule in @rules {
     every channel: Int {
@@ -329,7 +341,7 @@ fn Machine.next_in_batch(edit self) -> Size? {
     // The agenda passes over no rule that has a match.
     prove every better in 0..rank { not has_match(@rules[better], @mailbox.queues) }
     @matchers[rank].skip_to(@arrivals.idle_at)
-    if @matchers[rank].find(@mailbox, edit @frame) { return rank }
+    if @matchers[rank].find(@mailbox, edit @frame) or @frame.has_given_up() { return rank }
     @agenda.put_to_sleep(rank)
   }
 

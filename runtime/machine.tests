@@ -299,6 +299,7 @@ test "in long queues, a search that gives up changes nothing that fires later" (
       expect machine.withdraw(ticket) and free.withdraw(ticket)
     }
 
+    machine.frame.last_try = Int.max_value()
     machine.frame.max_tries = pick(edit rng, [none, some(rng.below(8)), some(rng.below(80))])
     report = machine.run(20)
     for firing in report.firings { waiting.extend(firing.sent) }

@@ -99,19 +99,20 @@ pub fn Matcher.skip_to(edit self, serial: Serial) {
   @unvisited.jump_to(serial)
 }
 
-// Puts the rule's oldest match in the frame, or returns false if it has none. The search stays at
-// that lead, so the same match is found again if the caller doesn't take it.
+// Puts the rule's oldest match in the frame, or returns false if it has none or the search gives
+// up. It stays at that lead, so the next search tries it again if it's still waiting.
 pub fn Matcher.find(edit self, mailbox: Mailbox, edit frame: Frame) -> Bool {
   proved require @keeps_up_with(mailbox) and @can_search(mailbox.queues, frame)
   claim @keeps_up_with(mailbox) and frame.follows(old frame, mailbox.queues)
   claim if result {
     is_oldest_match(@rule(), mailbox.queues, frame.rows)
   } else {
-    not has_match(@rule(), mailbox.queues)
+    frame.has_given_up() or not has_match(@rule(), mailbox.queues)
   }
 
   @start_sweeps(mailbox, edit frame)
   @new_from = mailbox.next_serial
+  frame.start_search()
 
   // Sweeps only cover visited leads, which are older than the rest.
   while @next_sweep(mailbox) is some(sweep) {
@@ -120,6 +121,7 @@ pub fn Matcher.find(edit self, mailbox: Mailbox, edit frame: Frame) -> Bool {
     invariant frame.follows(old frame, mailbox.queues) and @new_from == mailbox.next_serial
 
     if @resume(sweep, mailbox, edit frame) { return true }
+    if frame.has_given_up() { return false }
   }
 
   @visit_the_rest(mailbox, edit frame)
@@ -133,7 +135,7 @@ inline fn Matcher.visit_the_rest(edit self, mailbox: Mailbox, edit frame: Frame)
   claim if result {
     is_oldest_match(@rule(), mailbox.queues, frame.rows)
   } else {
-    not has_match(@rule(), mailbox.queues)
+    frame.has_given_up() or not has_match(@rule(), mailbox.queues)
   }
 
   leads = mailbox.queues[@plan.steps[0].lookup.channel]
@@ -148,6 +150,7 @@ inline fn Matcher.visit_the_rest(edit self, mailbox: Mailbox, edit frame: Frame)
       return true
     }
 
+    if frame.has_given_up() { return false }
     next = leads.pass(edit @unvisited, row)
   }
 
@@ -308,8 +311,8 @@ fn Matcher.next_sweep(edit self, mailbox: Mailbox) -> Sweep? {
   chosen
 }
 
-// Visits a sweep's leads until one has a match or another sweep is at an older one. Either way, the
-// sweep goes back in the heap.
+// Visits a sweep's leads until one has a match, the search gives up or another sweep is at an older
+// one. In each case, the sweep goes back in the heap.
 fn Matcher.resume(edit self, take sweep: Sweep, mailbox: Mailbox, edit frame: Frame) -> Bool {
   proved require @has_good_cursors(mailbox) and @misses_nothing(mailbox.queues, sweep)
   proved require @is_good(sweep, mailbox) and @can_search(mailbox.queues, frame)
@@ -327,14 +330,15 @@ fn Matcher.resume(edit self, take sweep: Sweep, mailbox: Mailbox, edit frame: Fr
     sweep.cursor.from = leads.serial(row)
     prove @is_good(sweep, mailbox) and @misses_nothing(mailbox.queues, sweep)
     is_overtaken = @sweeps.peek() is some(other) and other.cursor.from < sweep.cursor.from
-    if is_overtaken or @visit(row, mailbox, edit frame) {
-      proof if not is_overtaken {
+    is_found = not is_overtaken and @visit(row, mailbox, edit frame)
+    if is_overtaken or is_found or frame.has_given_up() {
+      proof if is_found {
         heap_root_is_minimum(@sweeps.items(), is_before)
         oldest_lead_wins(@rule(), mailbox.queues, frame.rows)
       }
 
       @add_sweep(sweep)
-      return not is_overtaken
+      return is_found
     }
 
     if is_first and @is_hopeless(sweep, mailbox, frame) { break }

@@ -66,9 +66,11 @@ pub spec fn has_match_with(slot: Size, row: Row, rule: CompiledRule, queues: [Qu
 // `found` is the best rank that has a match, if any does, and `rows` is its oldest.
 pub spec fn is_winner(found: Size?, rows: [Row], ranked: [CompiledRule], queues: [Queue]) -> Bool {
   rank = found else return every rule in ranked { not has_match(rule, queues) }
-  rank < ranked.size
-    and is_oldest_match(ranked[rank], queues, rows)
-    and every better in 0..rank { not has_match(ranked[better], queues) }
+  none_better_matches(rank, ranked, queues) and is_oldest_match(ranked[rank], queues, rows)
+}
+
+pub spec fn none_better_matches(rank: Size, ranked: [CompiledRule], queues: [Queue]) -> Bool {
+  rank < ranked.size and every better in 0..rank { not has_match(ranked[better], queues) }
 }
 
 // Whether some slot from `first` on has a message with this serial or a higher one.

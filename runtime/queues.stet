@@ -147,11 +147,12 @@ pub fn Queue.older(self, index: Size, row: Row) -> Row? {
 }
 
 // Returns the first message of a bucket, from this one on, that passes a test, and how many it
-// tried.
+// tried. It stops at a message that would be one too many, and counts that one without a test.
 pub inline fn Queue.find_from(
   self,
   index: Size,
   from: Row,
+  max_tries: Int,
   passes: fn(Row) -> Bool,
 ) -> (Row?, Int) {
   claim every key: Key {
@@ -161,8 +162,8 @@ pub inline fn Queue.find_from(
   }
 
   links = @indexes[index].links
-  var row = from, tries = 1
-  while not passes(row) {
+  var row = from, left = max_tries
+  while left > 0 and not passes(row) {
     invariant every key: Key {
       if @lists(index, key, from) {
         @lists(index, key, row) and @age(row) >= @age(from) and every other: Row {
@@ -174,12 +175,18 @@ pub inline fn Queue.find_from(
     }
 
     next = links[row].newer
-    if next == row { return (none, tries) }
+    prove every key: Key {
+      if @lists(index, key, row) {
+        @is_first(index, key, @age(row) + 1, if next == row { none } else { some(next) })
+      }
+    }
+
+    if next == row { return (none, max_tries - left + 1) }
     row = next
-    tries += 1
+    left -= 1
   }
 
-  (row, tries)
+  (row, max_tries - left + 1)
 }
 
 // Returns the messages that have this key, oldest first.

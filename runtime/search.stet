@@ -1,6 +1,9 @@
 // Follows a plan through the queues, to find the oldest messages that fill its steps.
 //
 // Most claims here have the condition `is_ready`. A run is proved to meet it, and a survey isn't.
+//
+// A search that goes over its limit returns false or none at every level. So before a caller takes
+// that to mean that there's no match, it has to ask `has_given_up`.
 
 part proofs/scans, proofs/search
 
@@ -8,7 +11,8 @@ import ./assembler { fits_slots }
 import ./buckets { Key, Row }
 import ./bytecode { Ending, Outbox, State, execute, finishes }
 import ./matches {
-  age_at, channel_of, content_at, has_match_with, has_queues, is_match, is_oldest_with, messages_in,
+  age_at, channel_of, content_at, has_match_with, has_queues, is_match, is_oldest_with, is_winner,
+  messages_in, none_better_matches,
 }
 import ./memos { Memos, Purpose, could_join, has_turned_down, takes_what_could_join }
 import ./outlines { Outline, with_row }
@@ -39,9 +43,10 @@ pub data Frame {
   long_scan: Int = long_scan,
   // How many messages have been tried. Tests use it to measure work without a clock.
   tries: Int = 0,
-  // The most that one search may try.
+  // The most that one search may try, and the count at which the latest one has used that up.
   max_tries: Size?,
-}
+  last_try: Int = Int.max_value(),
+} where max_tries is not none or last_try == Int.max_value()
 
 pub fn Frame.new(rules: [CompiledRule], max_tries: Size? = none) -> Frame {
   claim item_at(result.values, 0) == 0 and result.memos.is_blank()
@@ -55,6 +60,13 @@ pub fn Frame.new(rules: [CompiledRule], max_tries: Size? = none) -> Frame {
 
   Frame { values: List.filled(1 + fields, 0), rows: List.filled(slots, u32(0)), max_tries }
 }
+
+// Gives the next search the whole of the limit.
+pub inline fn Frame.start_search(edit self) {
+  @last_try = if @max_tries is some(limit) { @tries + limit } else { Int.max_value() }
+}
+
+pub inline fn Frame.has_given_up(self) -> Bool { @tries > @last_try }
 
 // The steps that the key reads have to be filled.
 pub inline fn Frame.key_for(self, lookup: Lookup) -> Key {
@@ -79,13 +91,13 @@ pub inline fn Frame.find_with(edit self, plan: Plan, queues: [Queue], row: Row) 
     if result {
       @rows.get(slot) == row and is_oldest_with(slot, rule, queues, @rows)
     } else {
-      not has_match_with(slot, row, rule, queues)
+      @has_given_up() or not has_match_with(slot, row, rule, queues)
     }
   }
 
   claim if is_ready { @follows(old self, queues) and @has_first(plan, queues, row) }
 
-  is_found = @try_first(plan.steps[0], queues, row) and {
+  is_found = @try_first(plan.steps[0], queues, row) and not @has_given_up() and {
     proof if is_ready { @tests_first(plan, queues) }
     @fill_children(plan, 0, queues)
   }
@@ -229,7 +241,9 @@ pub inline fn Frame.fill_children(edit self, plan: Plan, at: Size, queues: [Queu
   }
 
   claim if is_ready and result { outline.are_settled(at, at + 1, queues, @rows) }
-  claim if is_ready and not result { leads_nowhere(outline, at, queues, old @rows) }
+  claim if is_ready and not result {
+    @has_given_up() or leads_nowhere(outline, at, queues, old @rows)
+  }
 
   children = plan.steps[at].children
   for done, child in children {
@@ -290,6 +304,7 @@ fn Frame.fill_from(edit self, plan: Plan, at: Size, queues: [Queue], oldest: Row
     invariant if is_ready { @has_reached(from, plan, at, queues) }
 
     found = @advance(plan, at, queues, from)
+    if @has_given_up() { return false }
     if @tries - tries >= @long_scan and step.memo is some(table) {
       @remember(plan, at, table, queues, found)
     }
@@ -298,6 +313,7 @@ fn Frame.fill_from(edit self, plan: Plan, at: Size, queues: [Queue], oldest: Row
     row = found else return false
     if step.children.is_empty() { return true }
     if @descend(plan, at, queues, row) { return true }
+    if @has_given_up() { return false }
 
     // With 11 messages for 12 peers, the search would otherwise try all 11! orders of them.
     if step.extras is some(extras) and not is_known_enough {
@@ -324,7 +340,7 @@ inline fn Frame.descend(edit self, plan: Plan, at: Size, queues: [Queue], row: R
   }
 
   claim if is_ready and result { plan.outline.are_settled(at, at, queues, @rows) }
-  claim if is_ready and not result {
+  claim if is_ready and not result and not @has_given_up() {
     @is_ready(plan, at, queues)
       and is_listed(plan.steps[at], queues, @values, row)
       and has_passed(plan, at, queues, @rows, age_or_end(plan, at, queues, row) + 1)
@@ -350,10 +366,10 @@ inline fn Frame.advance(edit self, plan: Plan, at: Size, queues: [Queue], from: 
     @follows(old self, queues) and @keeps_above(at, old self, plan.outline)
   }
 
-  claim if is_ready { @has_stopped_at(result, plan, at, queues) }
+  claim if is_ready and not @has_given_up() { @has_stopped_at(result, plan, at, queues) }
 
   found = @scan(plan.steps[at], queues, from)
-  proof if is_ready {
+  proof if is_ready and not @has_given_up() {
     can_try_steps(plan, at, queues)
     (old self).admits_what_suits(plan, at, queues)
     (old self).passes_on(
@@ -375,7 +391,9 @@ pub inline fn Frame.scan(edit self, step: Step, queues: [Queue], from: Row) -> R
   claim @is_like(old self) and differ_only_at(step.slot, old @rows, @rows)
   claim if result is some(row) { @rows.get(step.slot) == row }
   claim every rule: CompiledRule {
-    if can_try(step, rule, queues) and is_listed(step, queues, @values, from) {
+    if can_try(step, rule, queues)
+        and is_listed(step, queues, @values, from)
+        and not @has_given_up() {
       scanned = queues[step.lookup.channel]
       admits_none(
         step,
@@ -408,13 +426,14 @@ pub inline fn Frame.scan(edit self, step: Step, queues: [Queue], from: Row) -> R
     }
 
     if step.sieve is some(sieve) {
-      (found, tries) = sift(sieve, @values, queue, step.lookup.index, row)
+      (found, tries) = sift(sieve, @values, queue, step.lookup.index, row, @last_try - @tries)
       @tries += tries
       row = try found
     } else {
       @tries += 1
     }
 
+    if @has_given_up() { return none }
     @rows[step.slot] = row
     prove @rows == with_row(old @rows, step.slot, row)
     extras = step.extras else return row
@@ -423,8 +442,16 @@ pub inline fn Frame.scan(edit self, step: Step, queues: [Queue], from: Row) -> R
   }
 }
 
-// Returns the first message from this one on that passes a sieve, and how many it tried.
-inline fn sift(sieve: Sieve, values: [Int], queue: Queue, index: Size, from: Row) -> (Row?, Int) {
+// Returns the first message from this one on that passes a sieve, and how many it tried. If
+// that's over `max_tries`, it's just where the scan stopped.
+inline fn sift(
+  sieve: Sieve,
+  values: [Int],
+  queue: Queue,
+  index: Size,
+  from: Row,
+  max_tries: Int,
+) -> (Row?, Int) {
   claim every key: Key {
     if queue.lists(index, key, from) and result.0 is some(row) {
       queue.lists(index, key, row) and queue.age(row) >= queue.age(from)
@@ -433,7 +460,9 @@ inline fn sift(sieve: Sieve, values: [Int], queue: Queue, index: Size, from: Row
 
   claim every key: Key {
     if sieve.reads_within(queue.width) and queue.lists(index, key, from) {
-      (if result.0 is some(row) { sieve.lets_through(values, queue.content(row)) })
+      (if result.0 is some(row) and result.1 <= max_tries {
+        sieve.lets_through(values, queue.content(row))
+      })
         and every other: Row {
           if queue.lists(index, key, other)
               and queue.age(from) <= queue.age(other) < queue.age_or_end(result.0) {
@@ -444,7 +473,12 @@ inline fn sift(sieve: Sieve, values: [Int], queue: Queue, index: Size, from: Row
   }
 
   limits = sieve.limits(source => values[source]) else return (none, 0)
-  queue.find_from(index, from, row => sieve.passes(limits, field => queue.field(row, field)))
+  queue.find_from(
+    index,
+    from,
+    max_tries,
+    row => sieve.passes(limits, field => queue.field(row, field)),
+  )
 }
 
 // Fills a step that has no children, from among the messages after `last`.
@@ -470,6 +504,7 @@ fn Frame.resume(
   }
 
   found = @advance(plan, at, queues, next else return false)
+  if @has_given_up() { return false }
   @remember(plan, at, table, queues, found)
   proof if is_ready { @ends_scan(old self, found, plan, at, queues) }
   found is not none
@@ -505,7 +540,9 @@ fn Frame.has_enough_for_peers(
   proved require at < plan.steps.size
   proved require extras.peers == plan.steps[at].peers() and extras.rivals == plan.steps[at].rivals()
   claim @is_like(old self) and @keeps_above(at, old self, plan.outline)
-  claim if is_ready and not result { plan.outline.is_stuck(at, queues, old @rows) }
+  claim if is_ready and not result {
+    @has_given_up() or plan.outline.is_stuck(at, queues, old @rows)
+  }
 
   if extras.peers.is_empty() { return true }
   group = extras.peers + [at]
@@ -528,6 +565,7 @@ fn Frame.has_enough_for_peers(
 
     proof if is_ready { @stays_ready(old self, plan, at, queues) }
     choices.push(@choices_for(member, group.size, plan, proof_only(at), extras.rivals, queues))
+    if @has_given_up() { return false }
   }
 
   is_enough = can_seat_all(choices)
@@ -553,7 +591,7 @@ fn Frame.choices_for(
 
   proved require is_in_group(member, plan.outline, at) and rivals == plan.steps[at].rivals()
   claim @is_like(old self) and differ_only_at(plan.steps[member].slot, old @rows, @rows)
-  claim if is_ready {
+  claim if is_ready and not @has_given_up() {
     are_choices(result, limit, member, plan.outline, at, queues, old @rows)
   }
 
@@ -565,7 +603,7 @@ fn Frame.choices_for(
     @can_test_peer(member, plan, at, queues)
   }
 
-  while next is some(row) and rows.size < limit {
+  while next is some(row) and rows.size < limit and not @has_given_up() {
     invariant @is_like(old self) and differ_only_at(step.slot, old @rows, @rows)
     invariant if next is some(ahead) { is_listed(step, queues, @values, ahead) }
     invariant queue.is_oldest_first(rows)

@@ -153,6 +153,23 @@ spec fn is_no_worse(best: [Row], other: [Row], rule: CompiledRule, queues: [Queu
   }
 }
 
+// The message has passed only openings of this rule, and none where it has a match.
+spec fn passes_no_match(
+  was: Fresh,
+  fresh: Fresh,
+  openings: [Opening],
+  rule: CompiledRule,
+  queues: [Queue],
+) -> Bool {
+  fresh.ticket == was.ticket and every at, opening in openings {
+    if was.next <= at < fresh.next {
+      opening.rank == was.rank and every rows: List<Row> {
+        not (is_match(rule, queues, rows) and rows.get(opening.slot) == row_of(was.ticket))
+      }
+    }
+  }
+}
+
 // The message hasn't passed an opening where it has a match, and none of those beats the best.
 spec fn has_offered(
   was: Fresh,

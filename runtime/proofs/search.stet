@@ -13,6 +13,15 @@ pub spec fn Frame.follows(self, before: Frame, queues: [Queue]) -> Bool {
     and identical(@memos.purposes, before.memos.purposes)
 }
 
+// The rule that was picked wins, or else its search gave up. Either way, no better one has a match.
+pub spec fn Frame.has_picked(self, picked: Size?, ranked: [CompiledRule], queues: [Queue]) -> Bool {
+  if picked is some(rank) and @has_given_up() {
+    none_better_matches(rank, ranked, queues)
+  } else {
+    is_winner(picked, @rows, ranked, queues)
+  }
+}
+
 // A plan has its queues, its indexes and its tables of memos.
 pub spec fn is_provided(plan: Plan, queues: [Queue], purposes: [Purpose]) -> Bool {
   has_queues(plan.outline.rule, queues)
@@ -86,7 +95,7 @@ pub spec fn Frame.has_filled(
     and if is_found {
       plan.outline.are_settled(at, at, queues, @rows)
     } else {
-      plan.outline.is_stuck(at, queues, before.rows)
+      @has_given_up() or plan.outline.is_stuck(at, queues, before.rows)
     }
 }
 
@@ -477,9 +486,10 @@ proof fn Frame.is_stuck_with_child(
   require at < child and plan.outline.parents.get(child) == at
   require before.keeps_through(at, start, plan.outline)
     and @keeps_above(child, before, plan.outline)
-  require plan.outline.is_stuck(child, queues, before.rows)
   claim @keeps_through(at, start, plan.outline)
-    and leads_nowhere(plan.outline, at, queues, start.rows)
+  claim if plan.outline.is_stuck(child, queues, before.rows) {
+    leads_nowhere(plan.outline, at, queues, start.rows)
+  }
 }
 
 proof fn Frame.leaves_siblings(
