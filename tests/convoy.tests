@@ -1,6 +1,7 @@
 // A convoy that's a driver short, whose search would try every order of the buses.
 
 import joins { Action, ActionKind, Channel, Machine, Report, Rule, RuleId, Rulebook, Ticket }
+import ./views { read_survey }
 
 data Depot {
   machine: Machine,
@@ -65,6 +66,15 @@ test "a run names the rule that it can't decide, and no worse one fires in its p
 
   // It can't say that it has paused either, since there may be no match.
   expect depot.machine.run(0) == Report { firings: [], stop: :undecided(depot.convoy) }
+}
+
+test "asking what the convoy's duty lacks says unknown, in both ways" {
+  depot = undecided_depot()
+  listed = depot.machine.waiting(depot.duties)
+  expect read_survey(depot.machine, depot.duties) == listed
+  [shortfall] = listed[0].shortfalls else panic("one rule waits for a duty")
+  expect shortfall.rule == depot.convoy
+  expect shortfall.missing.map(missing => "{missing}") == ["unknown"]
 }
 
 test "once the convoy's duty is withdrawn, dispatch goes on" {
