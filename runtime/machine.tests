@@ -264,13 +264,11 @@ test "a search gives up just if it needs more tries than the limit, and goes no 
       _ => (pick(edit rng, drawn.channels), draw_fields(edit rng)),
     )
 
-    var free = Machine.new(drawn.book)
-    for (channel, fields) in posts { free.post(channel, fields) }
+    var free = machine_with(drawn.book, posts, none)
     stop = free.run(0).stop
     needed = free.frame.tries
     for limit in [0, rng.below(needed + 1), max(needed - 1, 0), needed] {
-      var machine = Machine.new(drawn.book, max_tries: limit)
-      for (channel, fields) in posts { machine.post(channel, fields) }
+      var machine = machine_with(drawn.book, posts, limit)
       expect machine.run(0).stop == if limit < needed { :undecided(drawn.ids[0]) } else { stop }
       expect machine.frame.tries == min(needed, limit + 1)
     }
@@ -309,6 +307,31 @@ test "in long queues, a search that gives up changes nothing that fires later" (
     } else {
       expect report == free.run(20)
     }
+  }
+}
+
+fn machine_with(book: Rulebook, posts: [(Channel, List<Int>)], max_tries: Size?) -> Machine {
+  var machine = Machine.new(book, max_tries: max_tries)
+  for (channel, fields) in posts { machine.post(channel, fields) }
+  machine
+}
+
+// For each of a shortfall's other slots, a survey makes one pass through a queue and one search.
+test "a survey keeps to the limit, and one that's high enough changes no answer" (seed: u64) {
+  set_time_limit(120s)
+  var rng = random.new(seed)
+  drawn = draw_book(edit rng, [3, 3], 2, 1, [3, 4, 5, 7])
+  posts = List.filled_by(10, _ => (pick(edit rng, drawn.channels), draw_fields(edit rng)))
+  free = machine_with(drawn.book, posts, none)
+  limit = rng.below(10)
+  for channel in drawn.channels {
+    listed = free.waiting(channel)
+    expect machine_with(drawn.book, posts, free.tries_to_survey(channel)).waiting(channel) == listed
+
+    pairs =
+      drawn.rules.sum(rule => rule.slots.count(slot => slot.channel == channel) * rule.slots.size)
+    expect machine_with(drawn.book, posts, limit).tries_to_survey(channel)
+      <= listed.size * pairs * (posts.size + limit + 1)
   }
 }
 

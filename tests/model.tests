@@ -193,7 +193,10 @@ test "a limit on tries may cut a machine short, but it never disagrees with the 
   set_time_limit(120s)
   var rng = random.new(seed)
   var twins = Twins.new(draw_book(edit rng, [3, 3, 3], 3, 3), rng.below(pick(edit rng, [6, 30])))
-  for _ in 0..30 { twins.take_a_turn(edit rng) }
+  for turn in 0..30 {
+    twins.take_a_turn(edit rng)
+    if turn % 10 == 5 { twins.compare_shortfalls() }
+  }
 }
 
 // Few messages are posted, so that the model can afford it.
@@ -263,9 +266,18 @@ fn Twins.compare_shortfalls(self) {
       == messages.map(each => (each.serial, each.fields))
 
     for at, message in messages {
-      expect listed[at].shortfalls == ranked.flat_map(
+      expected = ranked.flat_map(
         id => expected_shortfalls(id, model.rules[id.number], message, model.waiting)
       )
+
+      expect listed[at].shortfalls.size == expected.size
+      for place, shortfall in listed[at].shortfalls {
+        if @has_limit and shortfall.missing.map(missing => "{missing}") == ["unknown"] {
+          expect shortfall.rule == expected[place].rule and shortfall.slot == expected[place].slot
+        } else {
+          expect shortfall == expected[place]
+        }
+      }
     }
   }
 }
