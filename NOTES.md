@@ -1,7 +1,8 @@
 # Notes
 
 ## Open questions about the spec
-- **Should what a duty lacks allow for the other duties?** Today each is judged alone, so ten duties that one driver suits are all said to have a driver. The alternative is to share out the partners first, in the order in which they'd fire.
+- **How should an unknown shortfall look to code that doesn't ask `is_unknown()`?** `missing` has to stay a list, mustn't read as lacking nothing, and mustn't call anything missing wrongly. So today it has one stand-in, which prints as "unknown", and whose slot and channel no rule has. Code that uses those as indexes has to ask first. The alternative is an empty list, which such code would take for a complete match.
+- **Should a whole survey have a limit too?** Today each shortfall has its own, so that the others are answered as usual. Asking what 100 buses lack, while their convoy is a driver short, gives up 400 times. That takes 14 s with a limit of 1,000,000.
 
 ## Rules that must always hold
 1. A rule takes all of its messages or none, and its routine's actions happen only if it took them.
@@ -20,13 +21,15 @@
 11. Nothing with another label ever reads or changes a machine's messages.
     - A ticket is foreign if its machine's label differs, or its rulebook's does. It isn't waiting, has no fields, equals none of this machine's tickets, and withdrawing it gives false.
     - A channel or an action with another label is one that the rulebook doesn't have. A rule that uses it is refused, a post to it is refused, and asking about it lists nothing.
-12. A limit on tries may cut a run short, but never makes it wrong: the same things fire in the same order as far as it gets, and it's never idle with a match waiting. With no limit, a search never gives up.
+12. A limit on tries may cut a run or an answer short, but never makes one wrong: the same things fire in the same order as far as the run gets, it's never idle with a match waiting, and nothing is wrongly called missing. With no limit, a search never gives up.
     - If the limit keeps a run from finding out what should fire next, it stops undecided and names the rule, but only once no better rule has a match.
     - Its earlier firings stand and are reported. The unfinished search takes nothing, and no worse rule fires in its place.
     - The machine stays usable, and no match is forgotten.
+    - Both ways of asking say unknown for a shortfall that the limit kept them from working out, and it doesn't read as lacking nothing. The other shortfalls are answered as usual.
 
 ## Other rules that a user would notice
-- What a message lacks is judged as if it were the only one asking.
+- What a message lacks is judged as if it alone were asking, so ten duties that one driver suits are all said to have a driver.
+- A shortfall is unknown as a whole, even if some of its slots were found to be missing.
 - If two partners are each available but don't suit each other, the later slot is the one that's reported missing.
 - A rule that could never take a message, because the message breaks one of its conditions by itself, isn't listed among that message's shortfalls.
 - A message's age is its place in the order of posts and sends. One that a routine sends back is new, and joins the end of its queue.

@@ -90,8 +90,12 @@ A run stops in one of four ways:
 
 ### A limit on tries
 No search is quick for every rule. With `Machine.new(book, max_tries: 1_000_000)`, a search gives up if it needs more tries than that. With no limit, it never does.
-- A *try* is testing one waiting message for one slot, given the messages in the slots that were filled before it. Messages that a key or a bitmask rules out aren't tried.
+- A *try* is testing one waiting message for one slot, given the messages in the slots that were filled before it. Messages that a key or a bitmask rules out aren't tried, and the first look at a new partner may not count.
 - In a run, one *search* looks for one rule's next match, among all the waiting messages. Each rule gets the whole limit, and gets it again after each firing.
+- In a survey or `waiting`, one search finds out whether one message's partners can fill one more slot together, so a shortfall takes at most one for each slot. Whether a slot can be filled alone takes one pass through a queue, which is always finished.
+- If one of those searches gives up, `shortfall.is_unknown()` is true, and the other shortfalls are answered as usual. So that it doesn't read as lacking nothing, its `missing` has one stand-in, which prints as "unknown". That has no real slot or channel, so ask `is_unknown()` before you use them.
+
+A limit of 100,000 suits a depot. The large operator below never needs over 3,000, and a search gives up after about 3 ms, or longer if its conditions are long. Allow for at least a few tries for each message that can be waiting. A survey can give up once for each shortfall, so with a limit of 1,000,000, asking what a stuck convoy's duty lacks takes 30 ms, but asking about its 100 buses takes 14 s.
 
 ### Labels
 Use a channel or an action only with the rulebook that declared it, and a ticket only with its own machine. To have a mix-up noticed, give each its own label, as in `Rulebook.new(label: 1)` and `Machine.new(book, label: 20270108)`. A label is any Int, and one that isn't given is 0.
@@ -131,7 +135,7 @@ All of these times are from one core of a shared machine, and vary by a third fr
 
 At worst, an arrival is tried against every waiting message that shares its key, and so is each message in a survey. That's if each partner has a channel of its own, and only has to suit the first slot. Two partners from one channel, such as a crew of two drivers, are scanned again for each duty.
 
-Where partners also have to suit each other, as when the duty comes last, a search may try every combination of them, and `max_firings` doesn't stop it. Each of these takes one run, and a survey can take as long:
+Where partners also have to suit each other, as when the duty comes last, a search may try every combination of them, and only `max_tries` stops it. With a limit of 1,000,000, each of these runs is undecided in about 30 ms. With none, they take this long, and a survey can take longer:
 
 | Load | Time |
 |-|-:|

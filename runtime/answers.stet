@@ -47,6 +47,7 @@ pub fn answer(
   channel: Size,
   queues: [Queue],
   rules: [CompiledRule],
+  max_tries: Size? = none,
 ) -> Answers {
   claim channel < queues.size and queues[channel].is_oldest_first(result.rows)
   claim every row: Row { result.rows.has(row) == (queues[channel].age(row) != vacant) }
@@ -68,6 +69,8 @@ pub fn answer(
     }
   }
 
+  // Each question so far took one pass through a queue, so the limit is only for the groups.
+  inquiry.frame.max_tries = max_tries
   for group in questions.groups { inquiry.ask_group(group, rules[group.rank]) }
   inquiry.answers.tries = inquiry.frame.tries
   take inquiry.answers
@@ -179,9 +182,12 @@ fn Inquiry.ask_group(edit self, group: Group, rule: CompiledRule) {
 
   var everyone = List<Size>(), spare_queues = List<Queue>()
   for place in 0..@answers.rows.size {
-    if @answers.marks_of(place)[group.own] { everyone.push(place) }
+    if @answers.marks_of(place)[group.own] and not @answers.marks_of(place)[group.gave_up] {
+      everyone.push(place)
+    }
   }
 
+  for place in everyone { @answers.set(place, group.worked_out, true) }
   var cohorts: List<Cohort> = [Cohort { places: everyone, filled: [group.order[0]], asked: 0 }]
   while cohorts.pop() is some(cohort) {
     at = cohort.asked
@@ -189,15 +195,19 @@ fn Inquiry.ask_group(edit self, group: Group, rule: CompiledRule) {
     var found = cohort.places.filter(place => @answers.marks_of(place)[group.alone[at]])
     if order.size > 2 and not found.is_empty() {
       if order.size == at + 2 and group.plans.get(at - 1) is some(planned) {
-        keep_filled(edit found, planned, @answers.rows, @queues, edit @frame)
+        keep_filled(edit found, planned, group, edit @answers, @queues, edit @frame)
       } else {
-        @keep_unplanned(edit found, rule, order, edit spare_queues)
+        @keep_unplanned(edit found, rule, order, group, edit spare_queues)
       }
     }
 
     for place in found { @answers.set(place, group.together[at], true) }
     if at + 1 == group.together.size { continue }
-    rest = cohort.places.filter(place => not @answers.marks_of(place)[group.together[at]])
+    rest = cohort.places.filter(place => {
+      marks = @answers.marks_of(place)
+      not marks[group.together[at]] and not marks[group.gave_up]
+    })
+
     if not rest.is_empty() {
       cohorts.push(Cohort { places: rest, filled: cohort.filled, asked: at + 1 })
     }
@@ -215,6 +225,7 @@ fn Inquiry.keep_unplanned(
   edit places: List<Size>,
   rule: CompiledRule,
   order: [Size],
+  group: Group,
   edit spare_queues: List<Queue>,
 ) {
   var drafted = with_memos(draft(rule, order), rule, order)
@@ -223,27 +234,36 @@ fn Inquiry.keep_unplanned(
     index = @queues[step.lookup.channel].find_index(step.key_fields) else {
       if spare_queues.is_empty() { spare_queues.extend(@queues) }
       indexed = with_memos(plan(rule, order, edit spare_queues), rule, order)
-      keep_filled(edit places, indexed, @answers.rows, spare_queues, edit @frame)
+      keep_filled(edit places, indexed, group, edit @answers, spare_queues, edit @frame)
       return
     }
 
     drafted.set_index(at, index)
   }
 
-  keep_filled(edit places, drafted, @answers.rows, @queues, edit @frame)
+  keep_filled(edit places, drafted, group, edit @answers, @queues, edit @frame)
 }
 
-// The messages have to meet the first step's conditions.
+// The messages have to meet the first step's conditions. One whose search gives up is marked, and
+// isn't kept.
 fn keep_filled(
   edit places: List<Size>,
   planned: Plan,
-  rows: [Row],
+  group: Group,
+  edit answers: Answers,
   queues: [Queue],
   edit frame: Frame,
 ) {
   places.retain(place => {
-    frame.load_first(queues[planned.steps[0].lookup.channel], rows[place])
-    frame.rows[planned.steps[0].slot] = rows[place]
-    frame.fill_children(planned, 0, queues)
+    frame.load_first(queues[planned.steps[0].lookup.channel], answers.rows[place])
+    frame.rows[planned.steps[0].slot] = answers.rows[place]
+    frame.start_search()
+    is_filled = frame.fill_children(planned, 0, queues)
+    if frame.has_given_up() {
+      answers.set(place, group.worked_out, false)
+      answers.set(place, group.gave_up, true)
+    }
+
+    is_filled
   })
 }

@@ -7,6 +7,8 @@ import ./sizes { max_parts, max_slots }
 pub type Channel { pub readonly number: u32, pub readonly label: Int }
 pub Channel is Equal
 
+pub const no_channel = Channel { number: u32.max_value(), label: 0 }
+
 // A kind of action, which a routine hands to the caller. It too belongs to one rulebook.
 pub type ActionKind { pub readonly number: u32, pub readonly label: Int }
 pub ActionKind is Equal

@@ -281,7 +281,7 @@ pub fn Machine.survey(self, channel: Channel) -> Survey {
   }
 
   questions = @questions[channel.number]
-  answers = answer(questions, channel.number, @mailbox.queues, @rules)
+  answers = answer(questions, channel.number, @mailbox.queues, @rules, @frame.max_tries)
   new_survey(channel, answers, questions.roles, @mailbox, @known)
 }
 
@@ -298,7 +298,7 @@ pub fn Machine.waiting(self, channel: Channel) -> List<Waiting> {
 
   if not @known.has(channel) { return [] }
   questions = @questions[channel.number]
-  answers = answer(questions, channel.number, @mailbox.queues, @rules)
+  answers = answer(questions, channel.number, @mailbox.queues, @rules, @frame.max_tries)
   explain(channel, answers, questions.roles, @mailbox, @known)
 }
 

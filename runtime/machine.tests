@@ -114,7 +114,13 @@ test "a duty doesn't try the same unsuitable drivers again" {
 }
 
 fn Machine.tries_to_survey(self, channel: Channel) -> Int {
-  answer(@questions[channel.number], channel.number, @mailbox.queues, @rules).tries
+  answer(
+    @questions[channel.number],
+    channel.number,
+    @mailbox.queues,
+    @rules,
+    @frame.max_tries,
+  ).tries
 }
 
 test "asking about the drivers doesn't try every bus for every duty for every driver" {

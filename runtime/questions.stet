@@ -3,11 +3,12 @@
 // Many rules ask the same thing, such as whether a duty has a driver. So each distinct question
 // gets one *mark*, which a survey sets for the messages whose answer is yes.
 
-import ./declarations { Channel }
+import ./declarations { Channel, no_channel }
 import ./mailbox { Mailbox }
 import ./plans { Plan, Step, draft, max_planned_slots, order_from, root }
 import ./queues { only_gained_indexes }
 import ./rulebook { CompiledRule, RuleId }
+import ./sizes { max_slots }
 import ./stages { bindings_of, position }
 
 pub type Mark = u32
@@ -17,6 +18,9 @@ pub data Wanted { field: u32, own_field: u32?, constant: Int }
 
 // Another slot of the rule, which is missing unless its mark is set.
 pub data Need { slot: u32, channel: Channel, mark: Mark, wanted: List<Wanted> }
+
+// No rule has a slot with this position.
+pub const no_slot = max_slots
 
 // A slot that a message could fill, if its mark is set.
 pub data Role { rule: RuleId, slot: u32, mark: Mark, needs: List<Need> }
@@ -30,6 +34,9 @@ pub data Group {
   plans: List<Plan>,
   // Whether the waiting message meets its own conditions.
   own: Mark,
+  // If it does, just one of these is set. A role's groups all share them.
+  worked_out: Mark,
+  gave_up: Mark,
   // For each of the group's slots, whether it can be filled alone, and with those before it.
   alone: List<Mark>,
   together: List<Mark>,
@@ -73,8 +80,26 @@ pub fn Questions.add_role(
 
   own = renumbered(draft(rule, [slot]).steps[0], slot)
   if not @own.has(own) { @own[own] = @new_mark() }
-  for places in linked_places(rule, order) {
-    var group = Group { rank, order: [slot], plans: [], own: @own[own], alone: [], together: [] }
+  linked = linked_places(rule, order)
+  if linked.is_empty() {
+    @roles.push(Role { rule: rule.id, slot: u32(slot), mark: @own[own], needs })
+    return
+  }
+
+  worked_out = @new_mark()
+  gave_up = @new_mark()
+  for places in linked {
+    var group = Group {
+      rank,
+      order: [slot],
+      plans: [],
+      own: @own[own],
+      worked_out,
+      gave_up,
+      alone: [],
+      together: [],
+    }
+
     for place in places {
       mark = @new_mark()
       group.order.push(order[place])
@@ -88,7 +113,11 @@ pub fn Questions.add_role(
     @groups.push(group)
   }
 
-  @roles.push(Role { rule: rule.id, slot: u32(slot), mark: @own[own], needs })
+  // If a search gives up, the second role is reported in place of the first. Its one need keeps it
+  // from reading as lacking nothing, and calls nothing real missing.
+  stand_in = Need { slot: no_slot, channel: no_channel, mark: worked_out, wanted: [] }
+  @roles.push(Role { rule: rule.id, slot: u32(slot), mark: worked_out, needs })
+  @roles.push(Role { rule: rule.id, slot: u32(slot), mark: gave_up, needs: [stand_in] })
 }
 
 // Many messages may try the same lead, which would otherwise scan its partners again for each. A

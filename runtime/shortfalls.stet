@@ -3,7 +3,7 @@
 import ./answers { Answers }
 import ./declarations { Channel, Declarations }
 import ./mailbox { Mailbox, Ticket }
-import ./questions { Need, Role }
+import ./questions { Need, Role, no_slot }
 import ./rulebook { RuleId }
 
 pub data Waiting {
@@ -19,6 +19,10 @@ pub data Waiting {
 // The other slots are considered in order. One is missing if it can't be filled together with those
 // that weren't missing before it. So `missing` is empty just when the message has a complete match.
 pub data Shortfall { rule: RuleId, slot: Size, missing: List<Missing> }
+
+// Whether the machine's limit on tries kept this from being worked out. If so, `missing` has just a
+// stand-in, which prints as "unknown", and whose slot and channel no rule has.
+pub fn Shortfall.is_unknown(self) -> Bool { @missing.first()?.slot == no_slot }
 
 pub data Missing {
   slot: Size,
@@ -79,6 +83,10 @@ fn shortfalls_of(
 
 // `fields` are those of the waiting message.
 pub inline fn describe(need: Need, fields: [Int], known: Declarations) -> Missing {
+  if need.slot == no_slot {
+    return Missing { slot: no_slot, channel: need.channel, channel_name: "unknown", wanted: [] }
+  }
+
   signature = known.channels[need.channel.number]
   wanted = need.wanted.map(each => {
     value = if each.own_field is some(field) { fields[field] } else { each.constant }

@@ -3,7 +3,7 @@
 import ./answers { Answers }
 import ./declarations { Channel, Declarations }
 import ./mailbox { Mailbox, Ticket }
-import ./questions { Need, Role }
+import ./questions { Need, Role, no_slot }
 import ./rulebook { RuleId }
 import ./shortfalls { Missing, describe }
 
@@ -56,6 +56,8 @@ pub fn Survey.messages(self) -> WaitingViews { WaitingViews { survey: self } }
 pub fn WaitingView.shortfalls(self) -> ShortfallViews { ShortfallViews { message: self } }
 
 pub fn ShortfallView.missing(self) -> MissingViews { @needs }
+
+pub fn ShortfallView.is_unknown(self) -> Bool { @needs.needs.first()?.slot == no_slot }
 
 // Adds the channel's name and the wanted values.
 pub fn MissingView.details(self) -> Missing { describe(@need, @own_fields, @known) }

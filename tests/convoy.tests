@@ -73,7 +73,7 @@ test "asking what the convoy's duty lacks says unknown, in both ways" {
   listed = depot.machine.waiting(depot.duties)
   expect read_survey(depot.machine, depot.duties) == listed
   [shortfall] = listed[0].shortfalls else panic("one rule waits for a duty")
-  expect shortfall.rule == depot.convoy
+  expect shortfall.rule == depot.convoy and shortfall.is_unknown()
   expect shortfall.missing.map(missing => "{missing}") == ["unknown"]
 }
 
@@ -105,4 +105,27 @@ test "with four buses, the limit makes no difference" {
   report = depot.machine.run()
   expect report.actions() == [depot.repair_700, depot.wash_701] and report.stop == :idle
   expect depot.machine.waiting(depot.duties)[0].shortfalls[0].missing.map(each => each.slot) == [8]
+}
+
+test "a search that gives up leaves other messages and other rules their answers" {
+  var book = Rulebook.new(), pair = Rule.new("pair", priority: 1), single = Rule.new("single")
+  duties = book.channel("duty", ["type"])
+  buses = book.channel("bus", ["type", "seats"])
+  duty = pair.wait_for(duties)
+  front = pair.wait_for(buses)
+  rear = pair.wait_for(buses)
+  for bus in [front, rear] { pair.only_if(bus.field("type").equals(duty.field("type"))) }
+  pair.only_if(rear.field("seats").above(front.field("seats")))
+  for channel in [duties, buses] { single.wait_for(channel) }
+  for rule in [pair, single] { book.add(rule) }
+
+  // No two buses of type 1 make a pair, but it takes over 50 tries to find that out.
+  var machine = Machine.new(book, max_tries: 50)
+  for bus in List.filled(20, [1, 40]) + [[2, 40], [2, 50], [3, 40]] { machine.post(buses, bus) }
+  for bus_type in 1..=3 { machine.post(duties, [bus_type]) }
+  lacks = machine.waiting(duties).map(waiting => {
+    waiting.shortfalls.map(each => each.missing.map(missing => "{missing}").join(", "))
+  })
+
+  expect lacks == [["unknown", ""], ["", ""], ["bus with type 3", ""]]
 }

@@ -272,8 +272,11 @@ fn Twins.compare_shortfalls(self) {
 
       expect listed[at].shortfalls.size == expected.size
       for place, shortfall in listed[at].shortfalls {
-        if @has_limit and shortfall.missing.map(missing => "{missing}") == ["unknown"] {
+        if @has_limit and shortfall.is_unknown() {
           expect shortfall.rule == expected[place].rule and shortfall.slot == expected[place].slot
+          [stand_in] = shortfall.missing else panic("it mustn't read as lacking nothing")
+          expect stand_in.slot >= model.rules[shortfall.rule.number].slots.size
+            and not @channels.has(stand_in.channel)
         } else {
           expect shortfall == expected[place]
         }
