@@ -118,7 +118,7 @@ All of these times are from one core of a shared machine, and vary by a third fr
 | Asking what duties lack | A morning | Peak memory |
 |-|-:|-:|
 | By `survey` | 13 ms | 2.8 MB |
-| By `waiting` | 120 ms | 15 MB |
+| By `waiting` | 120 ms | 16 MB |
 | Not at all (`nothing`) | 4.7 ms | 2.8 MB |
 
 `Machine.new` plans the searches, which takes about a millisecond for those 40 rules. So keep a machine, and don't make one for each post. With 10,000 parts in one rule, it can take a second. A survey plans as it goes for a rule with over six slots. That takes 0.1 s for 32 slots on one channel, and up to 10 s if they also have 10,000 parts.
@@ -147,11 +147,14 @@ These are proved for any rules and messages, after single posts or batches, for 
 - A firing takes a different waiting message for each of its rule's slots, from that slot's channel, and takes no others.
 - Those messages meet all of the rule's conditions, whether a key, a direct test or bytecode decides them.
 - No rule with a higher priority had a match at that moment, and nor did an earlier one with the same priority. The firing took its rule's oldest combination.
-- A run says `:idle` exactly when no rule has a complete match. It never fires more than `max_firings` times, and says `:paused` exactly when it reaches that limit with a match waiting.
+- A run says `:undecided` only if the machine has a limit on tries, and no rule that's better than the one it names has a match. All the rest of this list holds with or without a limit.
+- A run that isn't undecided says `:idle` exactly when no rule has a complete match, and `:paused` exactly when it reaches `max_firings` with a match waiting. No run fires more times than that.
 - A run says `:faulted` only for the winning match, when a value that its routine would act on or send doesn't fit an Int. Such a match never fires, and its messages stay waiting.
 - No message is taken by two firings, and one that was taken or withdrawn never comes back. A queue still checks that a message is waiting before it removes it, and it's proved that this check never fails.
 - No message is lost. One that was posted or sent stays waiting, with the same fields, until it's withdrawn or a firing in a report takes it.
-- A post is accepted exactly when its channel exists and it has the right number of fields, and the message then has those fields. One that's refused changes nothing.
+- A post is accepted exactly when its channel exists and has the rulebook's label, and it has the right number of fields, and the message then has those fields. One that's refused changes nothing.
+- A ticket with another machine's label, or another rulebook's, isn't waiting, has no fields and withdraws nothing. `waiting` lists nothing for a channel with another label.
+- `book.add` refuses a rule that has over 32 slots, or waits on a channel with another label. A refusal leaves the book as it was.
 - Among the rules still to be tried, the bitmask dismisses none whose channels are all marked nonempty, and keeps their order. A channel that has a message is always marked.
 - `waiting` lists just the channel's waiting messages, oldest first, with their fields.
 - The bytecode of a condition or a routine always ends.
@@ -159,8 +162,9 @@ These are proved for any rules and messages, after single posts or batches, for 
 - `report.actions()` has each of its firings' actions, in order.
 
 The proofs stop short of these, which are only tested. The tests compare random rules and the large operator's with a model that tries every combination, and a busy day with independent books.
-- What `survey` and `waiting` say that each message lacks is right, and a survey lists the same messages as `waiting`.
+- What `survey` and `waiting` say that each message lacks is right or else unknown, and a survey lists the same messages as `waiting`.
+- A search gives up just if it needs more tries than the limit.
 - A routine that fires makes the actions and sends that its statements say, with the right values.
-- `book.add` refuses a rule that has a mistake, and accepts the others. An accepted rule's arithmetic fits the registers.
-- `Machine.new`, `run`, `survey` and `waiting` never crash, and a search always ends. Indexes and sums are still checked at run time, so a bug there would panic. The random rulebooks have channels with 0 to 8 fields, channels that no rule waits on, and sometimes no rules.
+- `book.add` refuses a rule that has a mistake, has over 10,000 parts, or sends or acts with another label. It accepts the others. An accepted rule's arithmetic fits the registers.
+- `book.add`, `Machine.new`, `run`, `survey` and `waiting` never crash, and a search always ends. Indexes and sums are still checked at run time, so a bug there would panic. The random rulebooks have channels with 0 to 8 fields, channels that no rule waits on, and sometimes no rules.
 - The bitmask, the keys and the memos save the work that they're meant to, in a run and in a survey.
