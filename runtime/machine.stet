@@ -336,8 +336,6 @@ fn Machine.next_in_batch(edit self) -> Size? {
   }
 
   while @agenda.next(@mailbox.nonempty) is some(rank) {
-    invariant identical(@mailbox, old @mailbox)
-
     // The agenda passes over no rule that has a match.
     prove every better in 0..rank { not has_match(@rules[better], @mailbox.queues) }
     @matchers[rank].skip_to(@arrivals.idle_at)

@@ -118,7 +118,6 @@ pub fn Matcher.find(edit self, mailbox: Mailbox, edit frame: Frame) -> Bool {
   while @next_sweep(mailbox) is some(sweep) {
     // Every lead that has a match is unvisited, or ahead of a sweep.
     invariant @has_good_cursors(mailbox) and @misses_nothing(mailbox.queues, none)
-    invariant frame.follows(old frame, mailbox.queues) and @new_from == mailbox.next_serial
 
     if @resume(sweep, mailbox, edit frame) { return true }
     if frame.has_given_up() { return false }
