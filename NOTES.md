@@ -33,7 +33,7 @@
 - If two partners are each available but don't suit each other, the later slot is the one that's reported missing.
 - A rule that could never take a message, because the message breaks one of its conditions by itself, isn't listed among that message's shortfalls.
 - A message's age is its place in the order of posts and sends. One that a routine sends back is new, and joins the end of its queue.
-- A run that has used up `max_firings` still searches for the next match, so it may stop undecided rather than paused.
+- A run that has used up `max_firings` still searches for the next match, so it may stop undecided rather than paused. So may a run that would otherwise get as far as a fault.
 - Arithmetic is judged part by part, so a rule may be refused as too wide though its parts cancel out. It may also be refused near the limit if it masks two values that could both be negative.
 - Channels, actions and rules each need distinct names, and so do the fields of one channel or action. A rule has to wait for at least one message.
 - A rule's size is checked after its name and before its contents. One that breaks both limits is refused for its slots.
