@@ -1,4 +1,4 @@
-// All of a machine's waiting messages, and a bitmask of the channels that have any.
+// All of a machine's messages, held or waiting, and a bitmask of the channels where any wait.
 
 import bitset { BitSet }
 import ./buckets { Row }
@@ -10,7 +10,8 @@ import ./rulebook { CompiledRule }
 // A machine's label, and its rulebook's.
 pub data Labels { machine: Int, book: Int }
 
-// Refers to one message, in the machine that it was posted to. A later message has a higher serial.
+// Refers to one message, in the machine that it was posted to. One that's posted or sent later has
+// a higher serial.
 pub type Ticket {
   pub readonly channel: Channel,
   row: Row,
@@ -25,15 +26,15 @@ pub type Mailbox {
   pub readonly labels: Labels,
   pub readonly queues: List<Queue>,
   pub readonly nonempty: BitSet = BitSet.new(),
-  // The serial that the next message will get.
+  // The serial for the next message that's posted or starts.
   pub readonly next_serial: Serial = 1,
 }
   claim every ticket: Ticket {
-    if @has(ticket) { ticket.serial < @next_serial }
+    if @keeps(ticket) { ticket.serial < @next_serial }
   }
   claim every method { @labels == old @labels }
   claim @next_serial > vacant and every queue in @queues { queue.latest < @next_serial }
-  // A channel that has a message is marked nonempty.
+  // A channel that has a waiting message is marked nonempty.
   claim every channel, queue in @queues {
     every row: Row {
       if queue.age(row) != vacant { @nonempty.has(channel) }
@@ -42,6 +43,7 @@ pub type Mailbox {
 
 pub fn Mailbox.new(known: Declarations, label: Int = 0) -> Mailbox {
   claim result.labels == Labels { machine: label, book: known.label }
+  claim every ticket: Ticket { not result.keeps(ticket) }
   claim result.queues.size == known.channels.size and every channel, queue in result.queues {
     queue.width == known.channels[channel].fields.size and queue.latest == vacant
   }
@@ -65,27 +67,35 @@ pub fn Mailbox.index_on(edit self, channel: Size, fields: [Size]) -> Size {
 }
 
 pub fn Mailbox.ticket(self, channel: Channel, row: Row) -> Ticket {
-  Ticket { channel, row, serial: @queues[channel.number].serial(row), label: @labels.machine }
+  Ticket { channel, row, serial: @queues[channel.number].id(row), label: @labels.machine }
 }
 
-pub fn Mailbox.has(self, ticket: Ticket) -> Bool {
+// Whether a message is held or waiting.
+pub fn Mailbox.keeps(self, ticket: Ticket) -> Bool {
   ticket.label == @labels.machine
     and ticket.channel.label == @labels.book
     and @queues.get(ticket.channel.number) is some(queue)
-    and queue.has(handle_of(ticket))
+    and queue.keeps(ticket.row, ticket.serial)
 }
 
-pub fn Mailbox.fields(self, ticket: Ticket) -> [Int]? {
-  claim if @has(ticket) { result == @content(ticket) } else { result is none }
+// Whether a message is waiting.
+pub fn Mailbox.has(self, ticket: Ticket) -> Bool {
+  @keeps(ticket) and @queues[ticket.channel.number].serial(ticket.row) != vacant
+}
 
-  if @has(ticket) { @queues[ticket.channel.number].fields(ticket.row) } else { none }
+pub fn Mailbox.is_held(self, ticket: Ticket) -> Bool { @keeps(ticket) and not @has(ticket) }
+
+pub fn Mailbox.fields(self, ticket: Ticket) -> [Int]? {
+  claim if @keeps(ticket) { result == @content(ticket) } else { result is none }
+
+  if @keeps(ticket) { @queues[ticket.channel.number].fields(ticket.row) } else { none }
 }
 
 pub fn Mailbox.post(edit self, channel: Channel, fields: [Int]) -> Ticket {
   require channel.label == @labels.book
   claim result.channel == channel and result.serial == old @next_serial
   claim @next_serial == old @next_serial + 1
-  claim every ticket: Ticket { @has(ticket) == ((old self).has(ticket) or ticket == result) }
+  claim @changed_only(result, old self) and @age(result) == result.serial
   claim @has_only_gained(result, old self) and @content(result) == fields
 
   Handle { row, serial } = @queues[channel.number].push(@next_serial, fields)
@@ -94,38 +104,81 @@ pub fn Mailbox.post(edit self, channel: Channel, fields: [Int]) -> Ticket {
   Ticket { channel, row, serial, label: @labels.machine }
 }
 
+// Adds a message that doesn't wait yet.
+pub fn Mailbox.hold(edit self, channel: Channel, fields: [Int]) -> Ticket {
+  require channel.label == @labels.book
+  claim result.channel == channel and result.serial == old @next_serial
+  claim @next_serial == old @next_serial + 1
+  claim @changed_only(result, old self) and @is_held(result)
+  claim @has_only_lost(old self) and @content(result) == fields
+
+  row = @queues[channel.number].hold(@next_serial, fields)
+  @next_serial += 1
+  @ticket(channel, row)
+}
+
+// Has a held message wait, behind all the others.
+pub fn Mailbox.start(edit self, ticket: Ticket) {
+  proved require @is_held(ticket)
+  claim @changed_only(ticket, old self) and @age(ticket) == old @next_serial
+  claim @has_only_gained(ticket, old self) and @content(ticket) == (old self).content(ticket)
+
+  @queues[ticket.channel.number].start(ticket.row, @next_serial)
+  @next_serial += 1
+  @nonempty.add(ticket.channel.number)
+}
+
 pub fn Mailbox.remove(edit self, ticket: Ticket) {
-  proved require @has(ticket)
+  proved require @keeps(ticket)
   claim @next_serial == old @next_serial
-  claim every other: Ticket { @has(other) == ((old self).has(other) and other != ticket) }
+  claim @changed_only(ticket, old self) and not @keeps(ticket)
   claim @has_only_lost(old self)
 
   edit queue = @queues[ticket.channel.number]
-  queue.remove(handle_of(ticket))
+  message = queue.handle(ticket.row)
+  if message.serial == vacant { queue.vacate(ticket.row) } else { queue.remove(message) }
   if queue.size() == 0 { @nonempty.remove(ticket.channel.number) }
 }
 
 pub fn row_of(ticket: Ticket) -> Row { ticket.row }
 
-fn handle_of(ticket: Ticket) -> Handle { Handle { row: ticket.row, serial: ticket.serial } }
-
 // The claims above are written in terms of these definitions.
 
-// The fields of a message that's waiting.
+// The fields of a message that's held or waiting.
 pub spec fn Mailbox.content(self, ticket: Ticket) -> [Int] {
   queue = @queues.get(ticket.channel.number) else return []
   queue.content(ticket.row)
 }
 
-// Whether this could be a later state of `before`: each message is either new, or is as it was.
+// A waiting message's place in the order in which they all began to wait.
+pub spec fn Mailbox.age(self, ticket: Ticket) -> Serial {
+  queue = @queues.get(ticket.channel.number) else return vacant
+  queue.age(ticket.row)
+}
+
+pub spec fn Mailbox.changed_only(self, ticket: Ticket, before: Mailbox) -> Bool {
+  every other: Ticket {
+    other == ticket
+      or (@keeps(other) == before.keeps(other)
+        and if @keeps(other) {
+          @age(other) == before.age(other) and @content(other) == before.content(other)
+        })
+  }
+}
+
+// Whether this could be a later state of `before`: each waiting message has either joined its queue
+// since, or is as it was.
 pub spec fn Mailbox.follows(self, before: Mailbox) -> Bool {
   @labels == before.labels
     and @next_serial >= before.next_serial
     and follow(before.queues, @queues, before.next_serial)
 }
 
+// No message has begun to wait.
 pub spec fn Mailbox.has_only_lost(self, before: Mailbox) -> Bool {
-  @follows(before) and @next_serial == before.next_serial and before.nonempty.has_all(@nonempty)
+  @follows(before)
+    and before.nonempty.has_all(@nonempty)
+    and every queue in @queues { queue.latest < before.next_serial }
 }
 
 pub spec fn Mailbox.has_only_gained(self, ticket: Ticket, before: Mailbox) -> Bool {

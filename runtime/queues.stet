@@ -1,8 +1,9 @@
-// The messages that are waiting on one channel.
+// The messages that are on one channel.
 //
 // Each message has a row in a few flat lists, and a row is reused once its message has left. An
 // index threads the rows that share a key onto a doubly linked list, oldest first, so a message
-// joins or leaves each index in constant time and without an allocation of its own.
+// joins or leaves each index in constant time and without an allocation of its own. A message
+// that's held has its row already, but is in no index, so no search meets it.
 
 part proofs/queues
 
@@ -16,7 +17,7 @@ pub const by_arrival = 0
 // A message's place in the order of arrival, over all channels. The first is 1.
 pub type Serial = Int
 
-// The serial of a row that has no message.
+// The serial of a row that has no waiting message, and the id of one that has no message at all.
 pub const vacant: Serial = 0
 
 // Refers to one message. The serial tells it from later messages that reuse its row.
@@ -40,6 +41,10 @@ pub fn Cursor.jump_to(edit self, serial: Serial) {
 pub type Queue {
   pub readonly width: Size,
   serials: List<Serial> = [],
+  // By row, the serial that its message was posted with. A held one gets a later serial when it
+  // starts, and keeps this.
+  ids: List<Serial> = [],
+  waiting_count: Size = 0,
   values: List<Int> = [],
   vacant_rows: List<Row> = [],
   indexes: List<Index>,
@@ -60,31 +65,30 @@ pub type Queue {
   claim every index in @indexes {
     index.fields.size <= key_width and every field in index.fields { field < @width }
   }
+  claim @waiting_count == @serials.count(serial => serial != vacant)
+  claim @ids.size == @serials.size
+    and every row, serial in @serials { serial == vacant or @ids[row] != vacant }
   // A row that's handed out is really vacant.
-  claim every row in @vacant_rows { row < @serials.size and @serials[row] == vacant }
+  claim every row in @vacant_rows { row < @ids.size and @ids[row] == vacant }
   claim every i in 0..@vacant_rows.size {
     every j in 0..i { @vacant_rows[i] != @vacant_rows[j] }
   }
 
 pub fn Queue.new(width: Size) -> Queue {
   claim every message: Handle { not result.has(message) }
+  claim every row: Row { result.id_at(row) == vacant }
   claim result.width == width and result.latest == vacant
 
   Queue { width, indexes: [Index.new([], 0)] }
 }
 
+// How many messages are waiting.
 pub fn Queue.size(self) -> Size {
   claim if result == 0 {
     every row: Row { @age(row) == vacant }
   }
 
-  prove every row: Row {
-    if @age(row) != vacant { @vacant_rows.size < @serials.size }
-  } by {
-    pigeonhole_in_range(@vacant_rows + [row], each => Int(each), 0, @serials.size)
-  }
-
-  @serials.size - @vacant_rows.size
+  @waiting_count
 }
 
 // Every row is below this.
@@ -96,10 +100,15 @@ pub fn Queue.has(self, message: Handle) -> Bool {
 
 pub fn Queue.serial(self, row: Row) -> Serial { @serials[row] }
 
+pub fn Queue.id(self, row: Row) -> Serial { @ids[row] }
+
+// Whether the message with this id is in a row, held or waiting.
+pub fn Queue.keeps(self, row: Row, id: Serial) -> Bool { id != vacant and @ids.get(row) == id }
+
 pub fn Queue.handle(self, row: Row) -> Handle { Handle { row, serial: @serials[row] } }
 
 pub fn Queue.fields(self, row: Row) -> [Int] {
-  claim if @age(row) != vacant { result == @content(row) }
+  claim if @id_at(row) != vacant { result == @content(row) }
   claim result.size == @width
 
   fields_at(@values, @width, row)
@@ -314,7 +323,7 @@ pub fn Queue.push(edit self, serial: Serial, fields: [Int]) -> Handle {
   proved require serial > @latest
   claim @latest == serial
   claim @width == old @width and @keeps_indexes_of(old self)
-  claim (old self).age(result.row) == vacant
+  claim (old self).id_at(result.row) == vacant and @id_at(result.row) == serial
   claim @age(result.row) == serial and @content(result.row) == fields
   claim every row: Row { row == result.row or @is_unchanged(row, old self) }
   claim result.serial == serial
@@ -322,13 +331,39 @@ pub fn Queue.push(edit self, serial: Serial, fields: [Int]) -> Handle {
     @has(message) == ((old self).has(message) or message == result)
   }
 
+  row = @hold(serial, fields)
+  @start(row, serial)
+  Handle { row, serial }
+}
+
+// Gives a message a row, where it doesn't wait until `start`.
+pub inline fn Queue.hold(edit self, id: Serial, fields: [Int]) -> Row {
+  require id > vacant, fields.size == @width
+  claim @width == old @width and @keeps_indexes_of(old self) and @latest == old @latest
+  claim (old self).id_at(result) == vacant
+  claim @id_at(result) == id and @age(result) == vacant and @content(result) == fields
+  claim every row: Row { row == result or @is_unchanged(row, old self) }
+
   row = @vacant_rows.pop() else { @add_row() }
-  @serials[row] = serial
-  @latest = proof_only(serial)
+  @ids[row] = id
   store(edit @values, @contents, row, fields)
   @contents = proof_only(@contents.with_item_at(row, fields))
+  row
+}
+
+// Puts a held message at the end of the queue.
+pub inline fn Queue.start(edit self, row: Row, serial: Serial) {
+  proved require @id_at(row) != vacant and @age(row) == vacant and serial > @latest
+  claim @width == old @width and @keeps_indexes_of(old self) and @latest == serial
+  claim @age(row) == serial
+  claim @id_at(row) == (old self).id_at(row) and @content(row) == (old self).content(row)
+  claim every other: Row { other == row or @is_unchanged(other, old self) }
+
+  fields = fields_at(@values, @width, row)
   for edit index in @indexes { index.link(row, proof_only(serial), fields) }
-  Handle { row, serial }
+  @serials[row] = serial
+  @latest = proof_only(serial)
+  @waiting_count += 1
 }
 
 pub fn Queue.remove(edit self, message: Handle) {
@@ -336,19 +371,32 @@ pub fn Queue.remove(edit self, message: Handle) {
   require @has(message)
   proved require @has(message)
   claim @width == old @width and @keeps_indexes_of(old self)
-  claim @age(message.row) == vacant and @latest == old @latest
+  claim @id_at(message.row) == vacant and @latest == old @latest
   claim every row: Row { row == message.row or @is_unchanged(row, old self) }
   claim every other: Handle { @has(other) == ((old self).has(other) and other != message) }
 
   fields = fields_at(@values, @width, message.row)
   for edit index in @indexes { index.unlink(message.row, fields) }
   @serials[message.row] = vacant
-  @vacant_rows.push(message.row)
+  @waiting_count -= 1
+  @vacate(message.row)
+}
+
+// Frees the row of a message that isn't waiting.
+pub inline fn Queue.vacate(edit self, row: Row) {
+  proved require @id_at(row) != vacant and @age(row) == vacant
+  claim @width == old @width and @keeps_indexes_of(old self)
+  claim @id_at(row) == vacant and @latest == old @latest
+  claim every other: Row { other == row or @is_unchanged(other, old self) }
+
+  @ids[row] = vacant
+  @vacant_rows.push(row)
 }
 
 fn Queue.add_row(edit self) -> Row {
-  row = u32.of(@serials.size) else panic("2^32 messages are waiting on one channel")
+  row = u32.of(@serials.size) else panic("2^32 messages are on one channel")
   @serials.push(vacant)
+  @ids.push(vacant)
   @values.grow_by(@width, 0)
   @contents = proof_only(@contents + [@values[@values.size - @width..]])
   for edit index in @indexes { index.add_row() }

@@ -9,6 +9,19 @@ test "a message that has left isn't mistaken for the one that reuses its row" {
   expect queue.has(second) and not queue.has(first)
 }
 
+test "a held message has a row, but is in no index until it starts" {
+  var queue = Queue.new(1)
+  held = queue.hold(1, [7])
+  index = queue.index_on([0])
+  other = queue.push(2, [7])
+  expect queue.size() == 1 and queue.rows(index, [7, 0]) == [other.row]
+  expect queue.keeps(held, 1) and queue.fields(held) == [7]
+
+  queue.start(held, 3)
+  expect queue.size() == 2 and queue.rows(index, [7, 0]) == [other.row, held]
+  expect queue.keeps(held, 1)
+}
+
 test "a steady turnover of keys needs no more memory" {
   var queue = Queue.new(1)
   index = queue.index_on([0])

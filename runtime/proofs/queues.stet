@@ -2,11 +2,17 @@
 
 part of queues
 
-// The serial of a row's message, or `vacant`.
+// The serial of a row's waiting message, or `vacant`.
 pub spec fn Queue.age(self, row: Row) -> Serial {
   claim vacant <= result <= @latest
 
   @serials.get(row) else vacant
+}
+
+pub spec fn Queue.id_at(self, row: Row) -> Serial {
+  claim if result == vacant { @age(row) == vacant }
+
+  @ids.get(row) else vacant
 }
 
 // Where a search stopped. If it found nothing, that's past every message.
@@ -51,7 +57,9 @@ pub spec fn Queue.is_oldest_first(self, rows: [Row]) -> Bool {
 }
 
 pub spec fn Queue.is_unchanged(self, row: Row, before: Queue) -> Bool {
-  @age(row) == before.age(row) and (@age(row) == vacant or @content(row) == before.content(row))
+  @age(row) == before.age(row)
+    and @id_at(row) == before.id_at(row)
+    and (@id_at(row) == vacant or @content(row) == before.content(row))
 }
 
 // Whether this could be a later state of `before`, if each message since then has had a serial of
@@ -116,10 +124,21 @@ pub proof fn Queue.counts_all(self, rows: [Row]) {
   require rows.all_distinct(row => row) and every row in rows { @age(row) != vacant }
   claim rows.size <= @count()
 
-  pigeonhole_in_range(@vacant_rows + rows, row => Int(row), 0, @serials.size)
+  are_counted(rows, @serials)
 }
 
-pub spec fn Queue.count(self) -> Int { @serials.size - @vacant_rows.size }
+proof fn are_counted(rows: [Row], serials: [Serial]) {
+  require rows.all_distinct(row => row)
+  require every row in rows { row < serials.size and serials[row] != vacant }
+  decreases rows.size
+  claim rows.size <= serials.count(serial => serial != vacant)
+
+  if rows.last() is some(last) {
+    are_counted(rows[..rows.size - 1], serials.with_item_at(last, vacant))
+  }
+}
+
+pub spec fn Queue.count(self) -> Int { @waiting_count }
 
 spec fn holds_contents(values: [Int], width: Size, contents: [List<Int>]) -> Bool {
   opaque
