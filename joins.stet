@@ -31,8 +31,10 @@ pub type BuildError = declarations.BuildError
 pub type Machine = machine.Machine
 pub type Ticket = mailbox.Ticket
 pub type PostError = machine.PostError
+pub type RunError = machine.RunError
 pub type Report = machine.Report
 pub type Firing = machine.Firing
+pub type Expiry = machine.Expiry
 pub type Action = machine.Action
 pub type Stop = machine.Stop
 pub type Fault = machine.Fault

@@ -1,4 +1,5 @@
-// Holds the messages that have been posted, and fires the rules that they complete.
+// Holds the messages that have been posted, and fires the rules that they complete as its clock
+// moves on.
 
 part proofs/machine
 
@@ -21,6 +22,7 @@ import ./rulebook { CompiledRule, RuleId, Rulebook, declarations_of, rules_of }
 import ./search { Frame }
 import ./shortfalls { Waiting, explain }
 import ./surveys { Survey, new_survey }
+import ./timetable { Entry, Times, Timetable }
 
 pub data Action { kind: ActionKind, values: List<Int> }
 
@@ -31,14 +33,19 @@ pub data Firing {
   taken: List<Ticket>,
   actions: List<Action> = [],
   sent: List<Ticket> = [],
+  // The clock's time.
+  time: Int = 0,
 }
+
+// A message that went because its end had come. The time is the clock's.
+pub data Expiry { ticket: Ticket, fields: List<Int>, time: Int }
 
 // A routine that worked out a value too large for an Int. It did nothing, and its messages are
 // still waiting, so each run stops at it again until one of them has gone.
 pub data Fault { rule: RuleId, messages: List<Ticket> }
 
 pub type Stop =
-  // No rule has a complete match.
+  // No rule has a complete match, and the clock is at the time that was given.
   | idle
   // The run used up its firings, and a complete match is waiting.
   | paused
@@ -46,7 +53,7 @@ pub type Stop =
   // This rule's search went over the machine's limit on tries. No better rule has a match.
   | undecided(RuleId)
 
-pub data Report { firings: List<Firing>, stop: Stop }
+pub data Report { firings: List<Firing>, stop: Stop, expiries: List<Expiry> = [] }
 
 pub type PostError =
   | foreign_channel
@@ -63,9 +70,20 @@ PostError is Shown {
   }
 }
 
+// The time that a run was given, and the clock's.
+pub type RunError = before_clock(Int, Int)
+
+RunError is Shown {
+  fn text(self) -> Text {
+    :before_clock(time, now) = self
+    "can't run to {time}, since the clock is already at {now}"
+  }
+}
+
 pub type Machine {
   known: Declarations,
   mailbox: Mailbox,
+  timetable: Timetable = Timetable.new(),
   arrivals: Arrivals,
   agenda: Agenda,
   frame: Frame,
@@ -99,7 +117,7 @@ pub type Machine {
 pub fn Machine.new(book: Rulebook, label: Int = 0, max_tries: Size? = none) -> Machine {
   claim is_permutation(result.rules, rules_of(book))
     and identical(result.known, declarations_of(book))
-  claim every ticket: Ticket { not result.is_waiting(ticket) }
+  claim result.now() == 0 and every ticket: Ticket { not result.mailbox.keeps(ticket) }
   claim result.mailbox.labels.machine == label and result.frame.max_tries == max_tries
 
   known = declarations_of(book)
@@ -161,8 +179,17 @@ fn plan_searches(
 }
 
 // Adds a message, with a value for each of the channel's fields. No rule fires until `run`.
-pub fn Machine.post(edit self, channel: Channel, fields: [Int]) -> ignorable Ticket
-    fails PostError {
+//
+// The message is held until the clock reaches `from`, and expires when it reaches `until`.
+pub fn Machine.post(
+  edit self,
+  channel: Channel,
+  fields: [Int],
+  from: Int? = none,
+  until: Int? = none,
+) -> ignorable Ticket fails PostError {
+  spec times = Times { start: from, end: until }
+
   claim succeeds
     == (channel.label == @known.label
       and @known.channels.get(channel.number)?.fields.size == fields.size)
@@ -172,11 +199,7 @@ pub fn Machine.post(edit self, channel: Channel, fields: [Int]) -> ignorable Tic
     result.channel == channel and @mailbox.content(result) == fields
   }
 
-  claim if succeeds {
-    every ticket: Ticket {
-      @is_waiting(ticket) == ((old self).is_waiting(ticket) or ticket == result)
-    }
-  }
+  claim if succeeds { @has_admitted(result, times, old self) }
 
   claim only_new_messages_came(old @mailbox, @mailbox)
 
@@ -186,19 +209,17 @@ pub fn Machine.post(edit self, channel: Channel, fields: [Int]) -> ignorable Tic
     fail :wrong_field_count(signature.name, signature.fields.size, fields.size)
   }
 
-  @deliver(channel, fields)
+  @admit(channel, fields, Times { start: from, end: until })
 }
 
-// Takes a message back, as when a driver signs out. Returns false if it was no longer waiting.
+// Takes a message back, as when a driver signs out. Returns false if it was neither held nor
+// waiting.
 pub fn Machine.withdraw(edit self, ticket: Ticket) -> Bool {
-  claim result == (old self).is_waiting(ticket)
-  claim every other: Ticket {
-    @is_waiting(other) == ((old self).is_waiting(other) and other != ticket)
-  }
-
+  claim result == ((old self).is_waiting(ticket) or (old self).is_held(ticket))
+  claim not @mailbox.keeps(ticket) and @mailbox.changed_only(ticket, old @mailbox)
   claim only_new_messages_came(old @mailbox, @mailbox)
 
-  if not @mailbox.has(ticket) { return false }
+  if not @mailbox.keeps(ticket) { return false }
   @discard(ticket)
   true
 }
@@ -212,63 +233,81 @@ pub fn Machine.is_waiting(self, ticket: Ticket) -> Bool {
   @mailbox.has(ticket)
 }
 
-// Returns a message's fields, or none if it has been taken or withdrawn.
+// Whether a message is still to start, or came after its end and is still to expire.
+pub fn Machine.is_held(self, ticket: Ticket) -> Bool {
+  claim if result {
+    ticket.label == @mailbox.labels.machine and ticket.channel.label == @known.label
+  }
+
+  @mailbox.is_held(ticket)
+}
+
+// Returns a message's fields, or none if it has been taken or withdrawn, or has expired.
 pub fn Machine.fields(self, ticket: Ticket) -> [Int]? {
-  claim if @is_waiting(ticket) { result == @mailbox.content(ticket) } else { result is none }
+  claim if @is_waiting(ticket) or @is_held(ticket) {
+    result == @mailbox.content(ticket)
+  } else {
+    result is none
+  }
 
   @mailbox.fields(ticket)
 }
 
-// Fires rules until none has a complete match. Rules that send each other messages can go on
-// forever, so give those a limit, and a later run carries on from there.
+// Returns the clock's time. It starts at 0, and only `run_to` moves it.
+pub fn Machine.now(self) -> Int { @timetable.now }
+
+// Returns the next time at which a message starts or expires, if there is one.
+pub fn Machine.next_moment(self) -> Int? {
+  claim if result is some(time) { time >= @now() }
+
+  @timetable.next_moment()
+}
+
+// Fires rules until none has a complete match, and leaves the clock where it is. Rules that send
+// each other messages can go on forever, so give those a limit, and a later run carries on from
+// there.
 pub fn Machine.run(edit self, max_firings: Size? = none) -> Report {
-  claim none_used_twice(old @mailbox, result.firings, @mailbox)
-  claim none_lost(old @mailbox, result.firings, @mailbox)
-  claim only_new_messages_came(old @mailbox, @mailbox)
-  claim every firing in result.firings { is_whole(firing, @rules) }
+  claim is_run(old self, old @now(), max_firings, result, self)
 
-  // It keeps to its limit, and pauses only there.
-  claim if max_firings is some(limit) { result.firings.size <= limit }
-  claim if result.stop is :paused | :faulted(_) {
-    (result.stop is :paused) == (max_firings == result.firings.size)
-  }
+  @proceed(@now(), max_firings)
+}
 
-  // Unless it's undecided, it says that it's idle just if no rule has a complete match.
-  claim if result.stop is not :undecided(_) {
-    (result.stop is :idle) == every rule in @rules { not has_match(rule, @mailbox.queues) }
-  }
+// Runs as `run` does, but whenever no rule has a match, it moves the clock on to the next moment,
+// as far as `time`. If it stops short of idle, the clock stays where it had got to.
+pub fn Machine.run_to(edit self, time: Int, max_firings: Size? = none) -> Report fails RunError {
+  claim fails == (time < old @now())
+  claim if fails { identical(self, old self) }
+  claim if succeeds { is_run(old self, time, max_firings, result, self) }
 
-  // It's undecided only if there's a limit on tries, and no better rule has a match.
-  claim if result.stop is :undecided(id) {
-    @frame.max_tries is not none and any rank, rule in @rules {
-      rule.id == id and none_better_matches(rank, @rules, @mailbox.queues)
+  if time < @now() { fail :before_clock(time, @now()) }
+  @proceed(time, max_firings)
+}
+
+fn Machine.proceed(edit self, time: Int, max_firings: Size?) -> Report {
+  proved require time >= @now()
+  claim is_run(old self, time, max_firings, result, self)
+
+  var firings = List<Firing>(), expiries = List<Expiry>()
+  loop {
+    if @timetable.due() is some(entry) {
+      if entry.alarm.is_start { @start(entry) } else { expiries.push(@expire(entry.ticket)) }
+    } else if @next_match() is some(rank) {
+      if @frame.has_given_up() {
+        return Report { firings, expiries, stop: :undecided(@rules[rank].id) }
+      }
+
+      if max_firings == firings.size { return Report { firings, expiries, stop: :paused } }
+      firing = @fire(rank) catch fault {
+        return Report { firings, expiries, stop: :faulted(fault) }
+      }
+
+      firings.push(firing)
+    } else if @now() < time {
+      @move_clock(time)
+    } else {
+      return Report { firings, expiries, stop: :idle }
     }
   }
-
-  // Each firing took the match that won among the messages that were waiting by then.
-  claim is_left_by(result.firings, old @mailbox, @mailbox)
-  claim each_won(result.firings, @rules, old @mailbox)
-
-  // A fault names the match that wins now, whose routine can't finish.
-  claim if result.stop is :faulted(fault) {
-    wins(fault.rule, fault.messages, @rules, @mailbox, is_fault: true)
-  }
-
-  var firings = List<Firing>()
-  while @next_match() is some(rank) {
-    invariant only_new_messages_came(old @mailbox, @mailbox)
-    invariant is_left_by(firings, old @mailbox, @mailbox)
-      and each_won(firings, @rules, old @mailbox)
-
-    if @frame.has_given_up() { return Report { firings, stop: :undecided(@rules[rank].id) } }
-    if max_firings == firings.size { return Report { firings, stop: :paused } }
-    spec then = @mailbox
-    firing = @fire(rank) catch fault { return Report { firings, stop: :faulted(fault) } }
-    proof adds_a_firing(firings, firing, old @mailbox, then, @mailbox)
-    firings.push(firing)
-  }
-
-  Report { firings, stop: :idle }
 }
 
 // Works out what each message on a channel still lacks. It searches for every message, so it's for
@@ -294,7 +333,9 @@ pub fn Machine.waiting(self, channel: Channel) -> List<Waiting> {
   }
 
   claim every message in result { message.fields == @mailbox.content(message.ticket) }
-  claim every at in 1..result.size { result[at - 1].ticket.serial < result[at].ticket.serial }
+  claim every at in 1..result.size {
+    @mailbox.age(result[at - 1].ticket) < @mailbox.age(result[at].ticket)
+  }
 
   if not @known.has(channel) { return [] }
   questions = @questions[channel.number]
@@ -362,7 +403,7 @@ fn Machine.fire(edit self, rank: Size) -> Firing fails Fault {
 
   claim if succeeds {
     every ticket: Ticket {
-      if @is_waiting(ticket) { (old self).is_waiting(ticket) or result.sent.has(ticket) }
+      if @mailbox.keeps(ticket) { (old @mailbox).keeps(ticket) or result.sent.has(ticket) }
     }
   }
 
@@ -378,12 +419,12 @@ fn Machine.fire(edit self, rank: Size) -> Firing fails Fault {
 
   claim if succeeds {
     every ticket: Ticket {
-      if (old self).is_waiting(ticket) { @is_waiting(ticket) == not result.taken.has(ticket) }
+      if (old @mailbox).keeps(ticket) { @mailbox.keeps(ticket) == not result.taken.has(ticket) }
     }
   }
 
   claim if succeeds {
-    every ticket in result.sent { @is_waiting(ticket) }
+    result.time == @now() and every ticket in result.sent { @mailbox.keeps(ticket) }
   }
 
   claim only_new_messages_came(old @mailbox, @mailbox)
@@ -391,13 +432,13 @@ fn Machine.fire(edit self, rank: Size) -> Firing fails Fault {
   taken = @run_routine(rank)
   for done, ticket in taken {
     invariant every other: Ticket {
-      @is_waiting(other) == ((old self).is_waiting(other) and not taken[..done].has(other))
+      @mailbox.keeps(other) == ((old @mailbox).keeps(other) and not taken[..done].has(other))
     }
 
     @discard(ticket)
   }
 
-  var firing = Firing { rule: @rules[rank].id, taken }, start = 0
+  var firing = Firing { rule: @rules[rank].id, taken, time: @now() }, start = 0
   outbox = replace(edit @frame.outbox, Outbox {})
   for output in outbox.outputs {
     // No message that's sent gets the ticket of one that was just taken.
@@ -446,12 +487,45 @@ inline fn Machine.run_routine(edit self, rank: Size) -> List<Ticket> fails Fault
   tickets
 }
 
+// Moves the clock to the next moment, or to `limit` if that's sooner.
+fn Machine.move_clock(edit self, limit: Int) {
+  // The clock never moves while a complete match is waiting.
+  proved require every rule in @rules { not has_match(rule, @mailbox.queues) }
+  proved require limit >= @now()
+
+  @timetable.move_to(min(@next_moment() else limit, limit))
+}
+
+fn Machine.expire(edit self, ticket: Ticket) -> Expiry {
+  fields = copy (@fields(ticket) else panic("a message that has gone has no alarm"))
+  @discard(ticket)
+  Expiry { ticket, fields, time: @now() }
+}
+
+fn Machine.start(edit self, entry: Entry) {
+  @agenda.wake_watchers(entry.ticket.channel.number)
+  @mailbox.start(entry.ticket)
+  @arrivals.note(entry.ticket, proof_only(old @mailbox), proof_only(@mailbox))
+  @timetable.await_end(entry)
+}
+
+// Adds a message that may have times.
+inline fn Machine.admit(edit self, channel: Channel, fields: [Int], times: Times) -> Ticket {
+  ticket = if times.include(@now()) {
+    @deliver(channel, fields)
+  } else {
+    @mailbox.hold(channel, fields)
+  }
+
+  if times != Times {} { @timetable.add(ticket, times) }
+  ticket
+}
+
+// Adds a message that waits at once.
 fn Machine.deliver(edit self, channel: Channel, fields: [Int]) -> Ticket {
   claim result.channel == channel and @mailbox.content(result) == fields
   claim result.serial == old @mailbox.next_serial
-  claim every ticket: Ticket {
-    @is_waiting(ticket) == ((old self).is_waiting(ticket) or ticket == result)
-  }
+  claim @has_admitted(result, Times {}, old self)
 
   @agenda.wake_watchers(channel.number)
   ticket = @mailbox.post(channel, fields)
@@ -465,12 +539,11 @@ fn Machine.deliver(edit self, channel: Channel, fields: [Int]) -> Ticket {
 }
 
 inline fn Machine.discard(edit self, ticket: Ticket) {
-  proved require @is_waiting(ticket)
-  claim every other: Ticket {
-    @is_waiting(other) == ((old self).is_waiting(other) and other != ticket)
-  }
+  proved require @mailbox.keeps(ticket)
+  claim not @mailbox.keeps(ticket) and @mailbox.changed_only(ticket, old @mailbox)
 
   @mailbox.remove(ticket)
+  @timetable.cancel(ticket)
   proof {
     need_no_telling(old self, @arrivals, @mailbox)
     @arrivals.keeps_up(old @mailbox, @mailbox)
@@ -483,6 +556,61 @@ inline fn Machine.discard(edit self, ticket: Ticket) {
 }
 
 // The claims above are written in terms of these definitions.
+
+// All that's claimed of a run to `time`.
+spec fn is_run(
+  before: Machine,
+  time: Int,
+  max_firings: Size?,
+  report: Report,
+  after: Machine,
+) -> Bool {
+  none_used_twice(before.mailbox, report.firings, report.expiries, after.mailbox)
+    and none_lost(before.mailbox, report.firings, report.expiries, after.mailbox)
+    and only_new_messages_came(before.mailbox, after.mailbox)
+    and (every firing in report.firings { is_whole(firing, after.rules) })
+    and is_left_by(report.firings, report.expiries, before.mailbox, after.mailbox)
+    and each_won(report.firings, report.expiries, before.mailbox, after)
+    and keeps_to_limit(report, max_firings)
+    and after.explains(report.stop)
+    and before.now() <= after.now() <= time
+    and if report.stop is :idle { after.now() == time }
+}
+
+// A run keeps to its limit, and pauses only there.
+spec fn keeps_to_limit(report: Report, max_firings: Size?) -> Bool {
+  (if max_firings is some(limit) { report.firings.size <= limit })
+    and if report.stop is :paused | :faulted(_) {
+      (report.stop is :paused) == (max_firings == report.firings.size)
+    }
+}
+
+spec fn Machine.explains(self, stop: Stop) -> Bool {
+  has_any_match = any rule in @rules { has_match(rule, @mailbox.queues) }
+  match stop {
+    :idle => not has_any_match
+    :paused => has_any_match
+    // A fault names the match that wins now, whose routine can't finish.
+    :faulted(fault) =>
+      has_any_match and wins(fault.rule, fault.messages, @rules, @mailbox, is_fault: true)
+    // It's undecided only if there's a limit on tries, and no better rule has a match.
+    :undecided(id) => @frame.max_tries is not none and any rank, rule in @rules {
+      rule.id == id and none_better_matches(rank, @rules, @mailbox.queues)
+    }
+  }
+}
+
+// A new message has its times. If they include the clock's, it's the newest that's waiting, and
+// otherwise it's held.
+spec fn Machine.has_admitted(self, ticket: Ticket, times: Times, before: Machine) -> Bool {
+  @mailbox.changed_only(ticket, before.mailbox)
+    and @timetable.times_of(ticket) == times
+    and if times.include(@now()) {
+      @is_waiting(ticket) and @mailbox.age(ticket) == before.mailbox.next_serial
+    } else {
+      @is_held(ticket)
+    }
+}
 
 // A higher priority comes first, and in a tie, the rule that was added first does.
 spec fn is_ranked(rules: [CompiledRule]) -> Bool {
@@ -520,20 +648,23 @@ spec fn wins(
   }
 }
 
-spec fn each_won(firings: [Firing], ranked: [CompiledRule], before: Mailbox) -> Bool {
+// Each firing took the match that won among the messages that were waiting by then.
+spec fn each_won(firings: [Firing], expiries: [Expiry], before: Mailbox, after: Machine) -> Bool {
   every at, firing in firings {
     any then: Mailbox {
-      is_left_by(firings[..at], before, then)
-        and wins(firing.rule, firing.taken, ranked, then, is_fault: false)
+      (any count in 0..=expiries.size {
+        is_left_by(firings[..at], expiries[..count], before, then)
+      }) and wins(firing.rule, firing.taken, after.rules, then, is_fault: false)
     }
   }
 }
 
-// What's waiting is just what was before or was sent, less what was taken.
-spec fn is_left_by(firings: [Firing], before: Mailbox, after: Mailbox) -> Bool {
+// What's held or waiting is just what was before or was sent, less what was taken or has expired.
+spec fn is_left_by(firings: [Firing], expiries: [Expiry], before: Mailbox, after: Mailbox) -> Bool {
   after.follows(before) and every ticket: Ticket {
-    after.has(ticket)
-      == ((before.has(ticket) or was_sent(ticket, firings)) and not was_taken(ticket, firings))
+    after.keeps(ticket)
+      == ((before.keeps(ticket) or was_sent(ticket, firings))
+        and not was_used(ticket, firings, expiries))
   }
 }
 
@@ -558,37 +689,52 @@ spec fn all_differ(tickets: [Ticket]) -> Bool {
   }
 }
 
-// Whether a message was posted, and has since been taken or withdrawn.
+// Whether a message was posted, and has since been taken or withdrawn, or has expired.
 spec fn is_gone(mailbox: Mailbox, ticket: Ticket) -> Bool {
-  ticket.serial < mailbox.next_serial and not mailbox.has(ticket)
+  ticket.serial < mailbox.next_serial and not mailbox.keeps(ticket)
 }
 
 // If this holds across a change, a message that had gone is still gone.
 spec fn only_new_messages_came(before: Mailbox, after: Mailbox) -> Bool {
   after.next_serial >= before.next_serial and every ticket: Ticket {
-    if is_gone(before, ticket) { not after.has(ticket) }
+    if is_gone(before, ticket) { not after.keeps(ticket) }
   }
 }
 
-// A firing takes nothing that had already gone or that an earlier one took, and what it takes goes.
-spec fn none_used_twice(before: Mailbox, firings: [Firing], after: Mailbox) -> Bool {
-  every at, firing in firings {
+// What's taken or expires goes. It hadn't already gone, and the report shows it just once.
+spec fn none_used_twice(
+  before: Mailbox,
+  firings: [Firing],
+  expiries: [Expiry],
+  after: Mailbox,
+) -> Bool {
+  (every at, firing in firings {
     every ticket in firing.taken {
       not is_gone(before, ticket)
         and is_gone(after, ticket)
         and every earlier in 0..at { not firings[earlier].taken.has(ticket) }
     }
+  })
+    and every at, expiry in expiries {
+      not is_gone(before, expiry.ticket)
+        and is_gone(after, expiry.ticket)
+        and not was_taken(expiry.ticket, firings)
+        and every earlier in 0..at { expiries[earlier].ticket != expiry.ticket }
+    }
+}
+
+// A message that was there, or was sent along the way, is still there unless the report shows that
+// it was taken or expired.
+spec fn none_lost(before: Mailbox, firings: [Firing], expiries: [Expiry], after: Mailbox) -> Bool {
+  every ticket: Ticket {
+    if before.keeps(ticket) or was_sent(ticket, firings) {
+      after.keeps(ticket) or was_used(ticket, firings, expiries)
+    }
   }
 }
 
-// A message that was waiting, or was sent along the way, is still waiting unless a firing took it.
-spec fn none_lost(before: Mailbox, firings: [Firing], after: Mailbox) -> Bool {
-  (every ticket: Ticket {
-    if before.has(ticket) { after.has(ticket) or was_taken(ticket, firings) }
-  })
-    and every firing in firings {
-      every ticket in firing.sent { after.has(ticket) or was_taken(ticket, firings) }
-    }
+spec fn was_used(ticket: Ticket, firings: [Firing], expiries: [Expiry]) -> Bool {
+  was_taken(ticket, firings) or any expiry in expiries { expiry.ticket == ticket }
 }
 
 spec fn was_taken(ticket: Ticket, firings: [Firing]) -> Bool {

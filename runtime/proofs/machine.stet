@@ -89,26 +89,3 @@ proof fn wakes_in_time(before: Machine, agenda: Agenda, ticket: Ticket, mailbox:
     prove waits_on(rule, ticket.channel.number)
   }
 }
-
-proof fn adds_a_firing(
-  firings: [Firing],
-  firing: Firing,
-  before: Mailbox,
-  then: Mailbox,
-  after: Mailbox,
-) {
-  require is_left_by(firings, before, then)
-    and none_used_twice(before, firings, then)
-    and after.follows(then)
-  require only_new_messages_came(then, after)
-  require every ticket: Ticket {
-    after.has(ticket)
-      == ((then.has(ticket) or firing.sent.has(ticket)) and not firing.taken.has(ticket))
-  }
-
-  claim is_left_by(firings + [firing], before, after)
-
-  prove every ticket: Ticket {
-    was_sent(ticket, firings + [firing]) == (was_sent(ticket, firings) or firing.sent.has(ticket))
-  }
-}

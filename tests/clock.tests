@@ -1,0 +1,139 @@
+// Messages that start and end, at a depot whose clock counts minutes.
+
+import joins { Channel, Expiry, Machine, Report, Rule, Rulebook }
+import ./views { read_survey }
+
+data Depot { book: Rulebook, duties: Channel, drivers: Channel }
+
+fn new_depot() -> Depot {
+  var book = Rulebook.new(), rule = Rule.new("depart", priority: 1)
+  duties = book.channel("duty", ["number", "ends"])
+  drivers = book.channel("driver", ["badge"])
+  duty = rule.wait_for(duties)
+  driver = rule.wait_for(drivers)
+  rule.act(book.action("depart", ["number", "badge"]), [
+    duty.field("number"),
+    driver.field("badge"),
+  ])
+  book.add(rule)
+  Depot { book, duties, drivers }
+}
+
+// Each action's values, and then its firing's time.
+fn actions(report: Report) -> List<List<Int>> {
+  report.firings.map(firing => firing.actions[0].values + [firing.time])
+}
+
+// Each waiting message's first field and what it lacks, which both ways of asking have to agree on.
+fn lacks(machine: Machine, channel: Channel) -> List<Text> {
+  listed = machine.waiting(channel)
+  expect read_survey(machine, channel) == listed
+  listed.map(each => "{each.fields[0]} lacks {each.shortfalls.flat_map(one => one.missing)}")
+}
+
+test "a duty that's posted overnight doesn't take the driver of an earlier one" {
+  depot = new_depot()
+  var machine = Machine.new(depot.book)
+  late = machine.post(depot.duties, [1, 800], from: 450, until: 460)
+  early = machine.post(depot.duties, [2, 700], from: 310, until: 320)
+  machine.post(depot.drivers, [41])
+  expect machine.run() == Report { firings: [], stop: :idle }
+  expect machine.now() == 0 and machine.next_moment() == 310
+  expect [late, early].all(duty => machine.is_held(duty) and not machine.is_waiting(duty))
+  expect machine.fields(late) == [1, 800]
+  expect lacks(machine, depot.duties).is_empty()
+  expect lacks(machine, depot.drivers) == ["41 lacks [duty]"]
+
+  report = machine.run_to(315)
+  expect actions(report) == [[2, 41, 310]] and report.firings[0].taken[0] == early
+  expect report.stop == :idle and machine.now() == 315 and machine.next_moment() == 450
+}
+
+test "a driver whose shift ends as the duty starts doesn't take it" {
+  depot = new_depot()
+  var machine = Machine.new(depot.book)
+  driver = machine.post(depot.drivers, [41], until: 310)
+  duty = machine.post(depot.duties, [1, 800], from: 310)
+  report = machine.run_to(310)
+  expect report.expiries == [Expiry { ticket: driver, fields: [41], time: 310 }]
+  expect report.firings.is_empty() and machine.is_waiting(duty)
+  expect lacks(machine, depot.duties) == ["1 lacks [driver]"]
+}
+
+test "a driver who stays a minute longer takes it, and never expires" {
+  depot = new_depot()
+  var machine = Machine.new(depot.book)
+  machine.post(depot.drivers, [41], until: 311)
+  machine.post(depot.duties, [1, 800], from: 310)
+  report = machine.run_to(310)
+  expect actions(report) == [[1, 41, 310]] and report.expiries.is_empty()
+  expect machine.next_moment() is none and machine.run_to(Int.max_value()).expiries.is_empty()
+}
+
+test "a duty's age counts from its start, and it keeps its ticket" {
+  depot = new_depot()
+  var machine = Machine.new(depot.book)
+  first = machine.post(depot.duties, [1, 800], from: 320)
+  second = machine.post(depot.duties, [2, 800], from: 310)
+  third = machine.post(depot.duties, [3, 800], from: 310)
+  fourth = machine.post(depot.duties, [4, 800])
+  expect machine.withdraw(machine.post(depot.duties, [5, 800], from: 300, until: 305))
+  expect machine.run_to(330).expiries.is_empty()
+  expect lacks(machine, depot.duties) == [4, 2, 3, 1].map(number => "{number} lacks [driver]")
+  expect machine.waiting(depot.duties).map(duty => duty.ticket) == [fourth, second, third, first]
+
+  expect machine.withdraw(third)
+  for badge in [41, 42, 43] { machine.post(depot.drivers, [badge]) }
+  expect actions(machine.run()) == [[4, 41, 330], [2, 42, 330], [1, 43, 330]]
+}
+
+test "a run to a time before the clock's is refused, and changes nothing" {
+  depot = new_depot()
+  var machine = Machine.new(depot.book)
+  expect machine.run_to(-1) fails :before_clock(-1, 0)
+  _ = machine.run_to(500)
+  machine.post(depot.duties, [1, 800])
+  machine.post(depot.drivers, [41])
+  stale = machine.post(depot.drivers, [42], until: 400)
+  expect machine.run_to(499) fails :before_clock(499, 500)
+  expect machine.now() == 500 and machine.is_held(stale)
+  expect actions(machine.run_to(500)) == [[1, 41, 500]]
+}
+
+test "messages whose ends had already come expire in the order of posting" {
+  depot = new_depot()
+  var machine = Machine.new(depot.book)
+  _ = machine.run_to(500)
+  tickets = [480, 500, Int.min_value()].map(end => machine.post(depot.drivers, [41], 900, end))
+  expect machine.next_moment() == 500
+  expect machine.run(0).expiries
+    == tickets.map(ticket => Expiry { ticket, fields: [41], time: 500 })
+}
+
+test "a duty that doesn't start before its end is held until it expires" {
+  depot = new_depot()
+  var machine = Machine.new(depot.book)
+  machine.post(depot.drivers, [41])
+  duty = machine.post(depot.duties, [1, 800], from: each(300, 301), until: 300)
+  expect machine.next_moment() == 300
+  report = machine.run_to(400)
+  expect report.firings.is_empty() and report.expiries.map(expiry => expiry.ticket) == [duty]
+}
+
+test "an undecided run leaves the clock where it had got to" {
+  depot = new_depot()
+  var machine = Machine.new(depot.book, max_tries: 0)
+  machine.post(depot.drivers, [41])
+  duty = machine.post(depot.duties, [1, 800], from: 300, until: 305)
+  expect machine.run_to(400).stop is :undecided(_) and machine.now() == 300
+  expect machine.withdraw(duty) and machine.run_to(400).stop == :idle and machine.now() == 400
+}
+
+test "a held ticket from a machine with another label isn't held here" {
+  depot = new_depot()
+  var machine = Machine.new(depot.book, label: 1), other = Machine.new(depot.book, label: 2)
+  own = machine.post(depot.duties, [1, 800], from: 300)
+  foreign = other.post(depot.duties, [1, 800], from: 300)
+  expect not machine.is_held(foreign) and machine.fields(foreign) is none
+  expect not machine.withdraw(foreign) and machine.is_held(own) and machine.next_moment() == 300
+}
