@@ -27,6 +27,9 @@ pub type BuildError =
   | too_wide
   | too_many_slots
   | too_many_parts
+  // Each of these names the channel that was to be given an overdue channel.
+  | overdue_is_itself(Text)
+  | overdue_already_set(Text)
 
 BuildError is Shown {
   fn text(self) -> Text {
@@ -40,6 +43,8 @@ BuildError is Shown {
       :too_wide => "an expression could need more than 128 bits"
       :too_many_slots => "a rule can't have over {max_slots} slots"
       :too_many_parts => "a rule can't have over {max_parts.with_commas()} parts"
+      :overdue_is_itself(name) => "{name} can't be its own overdue channel"
+      :overdue_already_set(name) => "{name} already has an overdue channel"
     }
   }
 }
@@ -48,6 +53,8 @@ pub type Declarations {
   pub readonly label: Int,
   pub readonly channels: List<Signature> = [],
   pub readonly actions: List<Signature> = [],
+  // Where a channel's messages go when they expire.
+  pub readonly overdue: Map<Channel, Channel> = Map(),
 }
 
 pub fn Declarations.new(label: Int = 0) -> Declarations { Declarations { label } }
@@ -58,6 +65,18 @@ pub fn Declarations.add_channel(edit self, name: Str, fields: [Str]) -> Channel 
 
 pub fn Declarations.add_action(edit self, name: Str, fields: [Str]) -> ActionKind fails BuildError {
   ActionKind { number: declare(edit @actions, name, fields), label: @label }
+}
+
+pub fn Declarations.set_overdue(edit self, channel: Channel, overdue: Channel) fails BuildError {
+  own = @channel(channel)
+  other = @channel(overdue)
+  if channel == overdue { fail :overdue_is_itself(own.name) }
+  if own.fields.size != other.fields.size {
+    fail :wrong_value_count(other.name, other.fields.size, own.fields.size)
+  }
+
+  if @overdue.has(channel) { fail :overdue_already_set(own.name) }
+  @overdue[channel] = overdue
 }
 
 pub fn Declarations.has(self, channel: Channel) -> Bool {

@@ -37,8 +37,15 @@ pub data Firing {
   time: Int = 0,
 }
 
-// A message that went because its end had come. The time is the clock's.
-pub data Expiry { ticket: Ticket, fields: List<Int>, time: Int }
+// A message that went because its end had come.
+pub data Expiry {
+  ticket: Ticket,
+  fields: List<Int>,
+  // The clock's time.
+  time: Int,
+  // The message that joined its channel's overdue channel, if there is one.
+  overdue: Ticket? = none,
+}
 
 // A routine that worked out a value too large for an Int. It did nothing, and its messages are
 // still waiting, so each run stops at it again until one of them has gone.
@@ -499,7 +506,12 @@ fn Machine.move_clock(edit self, limit: Int) {
 fn Machine.expire(edit self, ticket: Ticket) -> Expiry {
   fields = copy (@fields(ticket) else panic("a message that has gone has no alarm"))
   @discard(ticket)
-  Expiry { ticket, fields, time: @now() }
+  var expiry = Expiry { ticket, fields, time: @now() }
+  if @known.overdue.get(ticket.channel) is some(channel) {
+    expiry.overdue = @deliver(channel, expiry.fields)
+  }
+
+  expiry
 }
 
 fn Machine.start(edit self, entry: Entry) {
@@ -663,7 +675,7 @@ spec fn each_won(firings: [Firing], expiries: [Expiry], before: Mailbox, after: 
 spec fn is_left_by(firings: [Firing], expiries: [Expiry], before: Mailbox, after: Mailbox) -> Bool {
   after.follows(before) and every ticket: Ticket {
     after.keeps(ticket)
-      == ((before.keeps(ticket) or was_sent(ticket, firings))
+      == ((before.keeps(ticket) or was_sent(ticket, firings, expiries))
         and not was_used(ticket, firings, expiries))
   }
 }
@@ -727,7 +739,7 @@ spec fn none_used_twice(
 // it was taken or expired.
 spec fn none_lost(before: Mailbox, firings: [Firing], expiries: [Expiry], after: Mailbox) -> Bool {
   every ticket: Ticket {
-    if before.keeps(ticket) or was_sent(ticket, firings) {
+    if before.keeps(ticket) or was_sent(ticket, firings, expiries) {
       after.keeps(ticket) or was_used(ticket, firings, expiries)
     }
   }
@@ -741,6 +753,8 @@ spec fn was_taken(ticket: Ticket, firings: [Firing]) -> Bool {
   any firing in firings { firing.taken.has(ticket) }
 }
 
-spec fn was_sent(ticket: Ticket, firings: [Firing]) -> Bool {
-  any firing in firings { firing.sent.has(ticket) }
+// By a routine, or to an overdue channel.
+spec fn was_sent(ticket: Ticket, firings: [Firing], expiries: [Expiry]) -> Bool {
+  (any firing in firings { firing.sent.has(ticket) })
+    or any expiry in expiries { expiry.overdue == ticket }
 }

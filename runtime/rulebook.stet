@@ -75,6 +75,28 @@ pub fn Rulebook.action(edit self, name: Str, fields: [Str]) -> ActionKind fails 
   @known.add_action(name, fields)
 }
 
+// When a message on `channel` expires, a new one with the same fields and no times joins
+// `overdue`. A channel can be given only one.
+pub fn Rulebook.set_overdue(edit self, channel: Channel, overdue: Channel) fails BuildError {
+  spec before = declarations_of(old self)
+
+  claim succeeds
+    == (before.has(channel)
+      and before.has(overdue)
+      and channel != overdue
+      and before.channels[channel.number].fields.size == before.channels[overdue.number].fields.size
+      and not before.overdue.has(channel))
+  claim if fails { identical(self, old self) }
+  claim if succeeds {
+    every other: Channel {
+      declarations_of(self).overdue.get(other)
+        == if other == channel { some(overdue) } else { before.overdue.get(other) }
+    }
+  }
+
+  @known.set_overdue(channel, overdue)
+}
+
 // Checks a rule and adds it. Among rules of equal priority, the one that was added first wins.
 pub fn Rulebook.add(edit self, rule: Rule) -> ignorable RuleId fails BuildError {
   claim if fails { identical(self, old self) }

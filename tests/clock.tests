@@ -3,25 +3,40 @@
 import joins { Channel, Expiry, Machine, Report, Rule, Rulebook }
 import ./views { read_survey }
 
-data Depot { book: Rulebook, duties: Channel, drivers: Channel }
-
-fn new_depot() -> Depot {
-  var book = Rulebook.new(), rule = Rule.new("depart", priority: 1)
-  duties = book.channel("duty", ["number", "ends"])
-  drivers = book.channel("driver", ["badge"])
-  duty = rule.wait_for(duties)
-  driver = rule.wait_for(drivers)
-  rule.act(book.action("depart", ["number", "badge"]), [
-    duty.field("number"),
-    driver.field("badge"),
-  ])
-  book.add(rule)
-  Depot { book, duties, drivers }
+data Depot {
+  book: Rulebook,
+  duties: Channel,
+  late_duties: Channel,
+  drivers: Channel,
+  standbys: Channel,
 }
 
-// Each action's values, and then its firing's time.
-fn actions(report: Report) -> List<List<Int>> {
-  report.firings.map(firing => firing.actions[0].values + [firing.time])
+fn new_depot() -> Depot {
+  var book = Rulebook.new()
+  duties = book.channel("duty", ["number", "ends"])
+  late_duties = book.channel("late duty", ["number", "ends"])
+  drivers = book.channel("driver", ["badge"])
+  standbys = book.channel("standby", ["badge"])
+  book.set_overdue(duties, late_duties)
+  book.add(pairing(edit book, "depart", 1, duties, drivers))
+  book.add(pairing(edit book, "cover", 0, late_duties, standbys))
+  Depot { book, duties, late_duties, drivers, standbys }
+}
+
+// Its action has the same name.
+fn pairing(edit book: Rulebook, name: Str, priority: Int, work: Channel, staff: Channel) -> Rule {
+  var rule = Rule.new(name, priority)
+  values = [rule.wait_for(work).field("number"), rule.wait_for(staff).field("badge")]
+  rule.act(book.action(name, ["number", "badge"]), values)
+  rule
+}
+
+// Each firing's action, and then its time.
+fn actions(report: Report) -> List<Text> {
+  report.firings.map(firing => {
+    [action] = firing.actions else panic("each rule has one")
+    "{["depart", "cover"][action.kind.number]} {action.values + [firing.time]}"
+  })
 }
 
 // Each waiting message's first field and what it lacks, which both ways of asking have to agree on.
@@ -45,8 +60,33 @@ test "a duty that's posted overnight doesn't take the driver of an earlier one" 
   expect lacks(machine, depot.drivers) == ["41 lacks [duty]"]
 
   report = machine.run_to(315)
-  expect actions(report) == [[2, 41, 310]] and report.firings[0].taken[0] == early
+  expect actions(report) == ["depart [2, 41, 310]"] and report.firings[0].taken[0] == early
   expect report.stop == :idle and machine.now() == 315 and machine.next_moment() == 450
+}
+
+test "a standby covers a duty that's overdue, in one run or in many" {
+  depot = new_depot()
+  var machine = Machine.new(depot.book)
+  late = machine.post(depot.duties, [1, 800], from: 450, until: 460)
+  machine.post(depot.duties, [2, 700], from: 310, until: 320)
+  machine.post(depot.drivers, [41])
+  _ = machine.run_to(315)
+  standby = machine.post(depot.standbys, [90])
+
+  var report = Report { firings: [], stop: :idle }
+  for time in each(500, 316)..=500 {
+    step = machine.run_to(time)
+    expect step.stop == :idle
+    report.firings.extend(step.firings)
+    report.expiries.extend(step.expiries)
+  }
+
+  expect actions(report) == ["cover [1, 90, 460]"]
+  [overdue, partner] = report.firings[0].taken else panic("the rule has two slots")
+  expect report.expiries == [Expiry { ticket: late, fields: [1, 800], time: 460, overdue }]
+  expect partner == standby and machine.now() == 500 and machine.next_moment() is none
+  expect not machine.withdraw(late)
+  expect machine.run_to(499) fails :before_clock(499, 500)
 }
 
 test "a driver whose shift ends as the duty starts doesn't take it" {
@@ -66,7 +106,7 @@ test "a driver who stays a minute longer takes it, and never expires" {
   machine.post(depot.drivers, [41], until: 311)
   machine.post(depot.duties, [1, 800], from: 310)
   report = machine.run_to(310)
-  expect actions(report) == [[1, 41, 310]] and report.expiries.is_empty()
+  expect actions(report) == ["depart [1, 41, 310]"] and report.expiries.is_empty()
   expect machine.next_moment() is none and machine.run_to(Int.max_value()).expiries.is_empty()
 }
 
@@ -84,7 +124,65 @@ test "a duty's age counts from its start, and it keeps its ticket" {
 
   expect machine.withdraw(third)
   for badge in [41, 42, 43] { machine.post(depot.drivers, [badge]) }
-  expect actions(machine.run()) == [[4, 41, 330], [2, 42, 330], [1, 43, 330]]
+  expect actions(machine.run())
+    == ["depart [4, 41, 330]", "depart [2, 42, 330]", "depart [1, 43, 330]"]
+}
+
+test "a paused run carries on, and a duty that's posted too late never departs" {
+  depot = new_depot()
+  var machine = Machine.new(depot.book)
+  machine.post(depot.duties, [1, 800], from: 300, until: 305)
+  second = machine.post(depot.duties, [2, 800], from: 400, until: 405)
+  for badge in [41, 42] { machine.post(depot.drivers, [badge]) }
+  paused = machine.run_to(500, max_firings: 1)
+  expect actions(paused) == ["depart [1, 41, 300]"] and paused.stop == :paused
+  expect machine.now() == 400 and machine.is_waiting(second)
+
+  rest = machine.run_to(500)
+  expect actions(rest) == ["depart [2, 42, 400]"] and rest.stop == :idle and machine.now() == 500
+
+  driver = machine.post(depot.drivers, [43])
+  machine.post(depot.standbys, [90])
+  third = machine.post(depot.duties, [3, 900], until: 480)
+  expect machine.is_held(third) and machine.next_moment() == 500
+  report = machine.run()
+  expect report.expiries.map(expiry => (expiry.ticket, expiry.time)) == [(third, 500)]
+  expect actions(report) == ["cover [3, 90, 500]"] and machine.is_waiting(driver)
+}
+
+test "an overdue message is older than one that starts at that moment, and has no times" {
+  depot = new_depot()
+  var machine = Machine.new(depot.book)
+  machine.post(depot.late_duties, [1, 800], from: 300)
+  machine.post(depot.duties, [2, 800], until: 300)
+  _ = machine.run_to(300)
+  expect lacks(machine, depot.late_duties) == ["2 lacks [standby]", "1 lacks [standby]"]
+  expect machine.next_moment() is none
+}
+
+test "a channel gets one overdue channel, which is another of this book's with as many fields" {
+  var depot = new_depot(), other = Rulebook.new(label: 1)
+  foreign = ["a", "b", "c", "d"].map(name => other.channel(name, ["badge"]))
+  drivers = depot.drivers
+  expect depot.book.set_overdue(drivers, drivers) fails :overdue_is_itself("driver")
+  expect depot.book.set_overdue(drivers, depot.late_duties) fails :wrong_value_count(
+    "late duty",
+    2,
+    1,
+  )
+  expect depot.book.set_overdue(drivers, foreign[3]) fails :foreign_handle
+  expect depot.book.set_overdue(foreign[2], depot.standbys) fails :foreign_handle
+
+  var earlier = Machine.new(depot.book)
+  expect depot.book.set_overdue(drivers, depot.standbys) succeeds
+  second = each(depot.standbys, depot.book.channel("resting", ["badge"]))
+  expect depot.book.set_overdue(drivers, second) fails :overdue_already_set("driver")
+
+  var later = Machine.new(depot.book)
+  earlier.post(drivers, [41], until: 0)
+  later.post(drivers, [41], until: 0)
+  expect earlier.run().expiries[0].overdue is none
+  expect later.run().expiries[0].overdue?.channel == depot.standbys
 }
 
 test "a run to a time before the clock's is refused, and changes nothing" {
@@ -97,7 +195,7 @@ test "a run to a time before the clock's is refused, and changes nothing" {
   stale = machine.post(depot.drivers, [42], until: 400)
   expect machine.run_to(499) fails :before_clock(499, 500)
   expect machine.now() == 500 and machine.is_held(stale)
-  expect actions(machine.run_to(500)) == [[1, 41, 500]]
+  expect actions(machine.run_to(500)) == ["depart [1, 41, 500]"]
 }
 
 test "messages whose ends had already come expire in the order of posting" {
