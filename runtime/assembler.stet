@@ -183,7 +183,7 @@ pub fn Assembler.routine(edit self, statements: [Statement]) -> Program fails Bu
 
 // The expression has to be a field or a constant.
 pub fn Assembler.term(edit self, expr: Expr) -> Term fails BuildError {
-  proved require expr is not :apply(_, _, _)
+  proved require expr is :constant(_) | :field(_, _)
   claim if (old self).has_no_code() { @has_no_code() }
   claim if succeeds {
     is_in_slots(result.field, @layouts)
@@ -197,7 +197,7 @@ pub fn Assembler.term(edit self, expr: Expr) -> Term fails BuildError {
 // Returns the register that will have this value. A field or a constant needs no code.
 pub fn Assembler.evaluate(edit self, expr: Expr) -> Register fails BuildError {
   claim (old @code).is_prefix_of(@code)
-  claim if expr is not :apply(_, _, _) { @code == old @code }
+  claim if expr is :constant(_) | :field(_, _) { @code == old @code }
   claim if succeeds { result < @inputs.size and reads_only(expr, @slots) }
   claim if succeeds and result < @inputs.size and @inputs[result] is some(term) {
     every messages: Messages { term.value(messages) == value_of(expr, @known, messages) }
@@ -226,6 +226,11 @@ pub fn Assembler.evaluate(edit self, expr: Expr) -> Register fails BuildError {
       range = range_of(operator, @ranges[a], @ranges[b]) else fail :too_wide
       to = @add_register(none, range)
       @code.push(arithmetic(operator, to, a, b))
+      to
+    }
+    :now => {
+      to = @add_register(none, any_int)
+      @code.push(:read_clock(to))
       to
     }
   }

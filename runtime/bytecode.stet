@@ -1,8 +1,9 @@
 // The instructions that conditions and routines are compiled to, and their interpreter.
 //
 // A rule has one file of registers, which holds its messages' fields, its constants and its
-// intermediate results, so no instruction has to load anything. Registers have 128 bits, and the
-// compiler accepts only arithmetic that fits them. A jump can only go forward, so all code ends.
+// intermediate results, so only the time has to be loaded by an instruction. Registers have 128
+// bits, and the compiler accepts only arithmetic that fits them. A jump can only go forward, so all
+// code ends.
 
 import ./declarations { ActionKind, Channel }
 
@@ -19,6 +20,7 @@ pub type Instruction =
   | minimum(Register, Register, Register)
   | maximum(Register, Register, Register)
   | bit_and(Register, Register, Register)
+  | read_clock(Register)
   | skip(Distance)
   | skip_if_equal(Register, Register, Distance)
   | skip_if_different(Register, Register, Distance)
@@ -47,8 +49,13 @@ pub fn Outbox.clear(edit self) {
   @outputs.clear()
 }
 
-pub fn execute(code: [Instruction], edit registers: [i128], edit outbox: Outbox) -> Ending {
-  spec start = State { at: 0, registers: old registers }
+pub fn execute(
+  code: [Instruction],
+  edit registers: [i128],
+  edit outbox: Outbox,
+  now: Int = 0,
+) -> Ending {
+  spec start = State { at: 0, registers: old registers, now }
 
   claim terminates
   claim (result == :finished) == finishes(code, start)
@@ -56,7 +63,7 @@ pub fn execute(code: [Instruction], edit registers: [i128], edit outbox: Outbox)
   var next = 0
   while next < code.size {
     decreases code.size - next
-    invariant finishes(code, State { at: next, registers }) == finishes(code, start)
+    invariant finishes(code, State { at: next, registers, now }) == finishes(code, start)
 
     instruction = code[next]
     next += 1
@@ -67,6 +74,7 @@ pub fn execute(code: [Instruction], edit registers: [i128], edit outbox: Outbox)
       :minimum(to, a, b) => registers[to] = min(registers[a], registers[b])
       :maximum(to, a, b) => registers[to] = max(registers[a], registers[b])
       :bit_and(to, a, b) => registers[to] = registers[a] & registers[b]
+      :read_clock(to) => registers[to] = now
       :skip(distance) => next += distance
       :skip_if_equal(a, b, distance) => if registers[a] == registers[b] { next += distance }
       :skip_if_different(a, b, distance) => if registers[a] != registers[b] { next += distance }
@@ -88,8 +96,8 @@ fn Outbox.close(edit self, destination: Destination) {
 
 // What code means, for claims to use. This leaves out what a routine puts in its outbox.
 
-// The position of the next instruction, and registers that can't overflow.
-pub spec data State { at: Int, registers: List<Int> }
+// The position of the next instruction, registers that can't overflow, and the clock's time.
+pub spec data State { at: Int, registers: List<Int>, now: Int }
 
 // Whether it gets to the end, with no instruction stopping it.
 pub spec fn finishes(code: [Instruction], state: State) -> Bool {
@@ -117,6 +125,7 @@ pub spec fn State.after(self, instruction: Instruction) -> State {
     :minimum(to, a, b) => @writing(to, min(@read(a), @read(b)))
     :maximum(to, a, b) => @writing(to, max(@read(a), @read(b)))
     :bit_and(to, a, b) => @writing(to, @read(a) & @read(b))
+    :read_clock(to) => @writing(to, @now)
     :skip(distance) => @skipping(true, distance)
     :skip_if_equal(a, b, distance) => @skipping(@read(a) == @read(b), distance)
     :skip_if_different(a, b, distance) => @skipping(@read(a) != @read(b), distance)
@@ -128,7 +137,7 @@ pub spec fn State.after(self, instruction: Instruction) -> State {
 
 spec fn State.writing(self, register: Register, value: Int) -> State {
   if register >= @registers.size { return @skipping(false, 0) }
-  State { at: @at + 1, registers: @registers.with_item_at(register, value) }
+  State { ..self, at: @at + 1, registers: @registers.with_item_at(register, value) }
 }
 
 spec fn State.skipping(self, is_taken: Bool, distance: Distance) -> State {

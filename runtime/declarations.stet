@@ -27,6 +27,7 @@ pub type BuildError =
   | too_wide
   | too_many_slots
   | too_many_parts
+  | time_in_condition
   // Each of these names the channel that was to be given an overdue channel.
   | overdue_is_itself(Text)
   | overdue_already_set(Text)
@@ -43,6 +44,7 @@ BuildError is Shown {
       :too_wide => "an expression could need more than 128 bits"
       :too_many_slots => "a rule can't have over {max_slots} slots"
       :too_many_parts => "a rule can't have over {max_parts.with_commas()} parts"
+      :time_in_condition => "only a rule's routine can use the time"
       :overdue_is_itself(name) => "{name} can't be its own overdue channel"
       :overdue_already_set(name) => "{name} already has an overdue channel"
     }

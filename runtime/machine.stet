@@ -401,11 +401,11 @@ fn Machine.fire(edit self, rank: Size) -> Firing fails Fault {
 
   claim if fails { identical(@mailbox, old @mailbox) }
   claim if fails Fault(fault) {
-    wins(fault.rule, fault.messages, @rules, @mailbox, is_fault: true)
+    wins(fault.rule, fault.messages, @rules, @mailbox, @now(), is_fault: true)
   }
 
   claim if succeeds {
-    wins(result.rule, result.taken, @rules, old @mailbox, is_fault: false)
+    wins(result.rule, result.taken, @rules, old @mailbox, @now(), is_fault: false)
   }
 
   claim if succeeds {
@@ -469,11 +469,11 @@ inline fn Machine.run_routine(edit self, rank: Size) -> List<Ticket> fails Fault
   proved require is_winner(rank, @frame.rows, @rules, @mailbox.queues)
   claim identical(@mailbox, old @mailbox)
   claim if fails Fault(fault) {
-    wins(fault.rule, fault.messages, @rules, @mailbox, is_fault: true)
+    wins(fault.rule, fault.messages, @rules, @mailbox, @now(), is_fault: true)
   }
 
   claim if succeeds {
-    wins(@rules[rank].id, result, @rules, @mailbox, is_fault: false)
+    wins(@rules[rank].id, result, @rules, @mailbox, @now(), is_fault: false)
   }
 
   claim if succeeds {
@@ -487,7 +487,7 @@ inline fn Machine.run_routine(edit self, rank: Size) -> List<Ticket> fails Fault
     slot => @mailbox.ticket(rule.slots[slot].channel, @frame.rows[slot]),
   )
   @frame.outbox.clear()
-  if @frame.run(rule.routine, @mailbox.queues) != :finished {
+  if @frame.run(rule.routine, @mailbox.queues, @now()) != :finished {
     fail Fault { rule: rule.id, messages: tickets }
   }
 
@@ -604,7 +604,7 @@ spec fn Machine.explains(self, stop: Stop) -> Bool {
     :paused => has_any_match
     // A fault names the match that wins now, whose routine can't finish.
     :faulted(fault) =>
-      has_any_match and wins(fault.rule, fault.messages, @rules, @mailbox, is_fault: true)
+      has_any_match and wins(fault.rule, fault.messages, @rules, @mailbox, @now(), is_fault: true)
     // It's undecided only if there's a limit on tries, and no better rule has a match.
     :undecided(id) => @frame.max_tries is not none and any rank, rule in @rules {
       rule.id == id and none_better_matches(rank, @rules, @mailbox.queues)
@@ -647,6 +647,7 @@ spec fn wins(
   tickets: [Ticket],
   ranked: [CompiledRule],
   mailbox: Mailbox,
+  time: Int,
   is_fault: Bool,
 ) -> Bool {
   opaque
@@ -655,7 +656,7 @@ spec fn wins(
     rule.id == id and any rows: List<Row> {
       are_tickets_of(tickets, rows, rule, mailbox)
         and is_winner(rank, rows, ranked, mailbox.queues)
-        and is_fault != rule.routine.passes(messages_in(rule, mailbox.queues, rows))
+        and is_fault != rule.routine.passes(messages_in(rule, mailbox.queues, rows).at(time))
     }
   }
 }
@@ -666,7 +667,7 @@ spec fn each_won(firings: [Firing], expiries: [Expiry], before: Mailbox, after: 
     any then: Mailbox {
       (any count in 0..=expiries.size {
         is_left_by(firings[..at], expiries[..count], before, then)
-      }) and wins(firing.rule, firing.taken, after.rules, then, is_fault: false)
+      }) and wins(firing.rule, firing.taken, after.rules, then, firing.time, is_fault: false)
     }
   }
 }

@@ -101,13 +101,16 @@ pub spec fn content_at(rule: CompiledRule, queues: [Queue], rows: [Row], slot: I
   if rows.get(slot) is some(row) { queue.content(row) } else { [] }
 }
 
+// No accepted rule's conditions use the time, so a search takes it to be 0.
 pub spec fn messages_in(rule: CompiledRule, queues: [Queue], rows: [Row]) -> Messages {
   opaque
 
+  claim result.now == 0
   claim every slot: Int { result.fields(slot) == content_at(rule, queues, rows, slot) }
 
   Messages {
     by_slot: range_list(0, rule.slots.size).map(slot => content_at(rule, queues, rows, slot)),
+    now: 0,
   }
 }
 

@@ -61,7 +61,8 @@ pub fn Program.equality(a: Term, b: Term, slots: [SlotLayout]) -> Program {
   claim every messages: Messages {
     result.passes(messages) == (a.value(messages) == b.value(messages))
   } by {
-    result.runs_alike(State { at: 0, registers: [a.value(messages), b.value(messages)] }, messages)
+    registers = [a.value(messages), b.value(messages)]
+    result.runs_alike(State { at: 0, registers, now: messages.now }, messages)
   }
 
   Program.new([:skip_if_equal(0, 1, 1), :reject], slots, [a, b])
@@ -105,7 +106,7 @@ fn operands(instruction: Instruction) -> (Register, Register)? {
     :skip_if_equal(a, b, _) | :skip_if_different(a, b, _) => (a, b)
     :skip_if_less(a, b, _) | :skip_if_at_most(a, b, _) => (a, b)
     :push(from) => (from, from)
-    :skip(_) | :reject | :act(_) | :send(_) => none
+    :read_clock(_) | :skip(_) | :reject | :act(_) | :send(_) => none
   }
 }
 
@@ -122,6 +123,7 @@ pub spec fn Program.passes(self, messages: Messages) -> Bool {
 
 pub spec fn Program.is_loaded(self, state: State, messages: Messages) -> Bool {
   state.at == 0
+    and state.now == messages.now
     and state.registers.size >= @register_count
     and (every input in @fields {
       state.read(input.register) == messages.field(input.slot, input.offset)
@@ -177,7 +179,7 @@ pub proof fn Program.runs_alike(self, state: State, messages: Messages) {
 }
 
 proof fn only_operands_matter(code: [Instruction], a: State, b: State) {
-  require a.at == b.at
+  require a.at == b.at and a.now == b.now
   require every instruction in code {
     every register: Register {
       if reads(instruction, register) {

@@ -4,7 +4,7 @@ import ./assembler { Assembler, Filter, SlotLayout, fit, fits_slots, is_in_slots
 import ./declarations { ActionKind, BuildError, Channel, Declarations, can_declare, was_declared }
 import ./programs { Program, Term }
 import ./rules { Condition, Expr, Rule }
-import ./semantics { Messages, all_fit, is_met }
+import ./semantics { Messages, all_fit, is_met, value_of }
 import ./sizes { check_size }
 
 // Rules are numbered from 0, in the order in which they were added.
@@ -129,6 +129,7 @@ fn compile(id: RuleId, rule: Rule, known: Declarations) -> CompiledRule fails Bu
   // It would always match, and so fire forever.
   if rule.slots.is_empty() { fail :no_slots }
   check_size(rule)  // All that follows recurses as deep as the rule is.
+  if rule.conditions.any(depends_on_time) { fail :time_in_condition }
 
   var assembler = Assembler.new(known, rule.slots)
   var equalities = List<List<Term>>(), filters = List<Filter>()
@@ -160,6 +161,35 @@ fn compile(id: RuleId, rule: Rule, known: Declarations) -> CompiledRule fails Bu
     equalities,
     filters,
     routine,
+  }
+}
+
+// A search remembers what doesn't match, so a match mustn't come about just by time passing.
+fn depends_on_time(condition: Condition) -> Bool {
+  claim every known: Declarations {
+    every messages: Messages {
+      result or is_met(condition, known, messages) == is_met(condition, known, messages.at(0))
+    }
+  }
+
+  match condition {
+    :compare(_, left, right) => uses_time(left) or uses_time(right)
+    :all_of(parts) | :any_of(parts) => parts.any(part => depends_on_time(part))
+    :opposite(inner) => depends_on_time(inner)
+  }
+}
+
+fn uses_time(expr: Expr) -> Bool {
+  claim every known: Declarations {
+    every messages: Messages {
+      result or value_of(expr, known, messages) == value_of(expr, known, messages.at(0))
+    }
+  }
+
+  match expr {
+    :constant(_) | :field(_, _) => false
+    :apply(_, left, right) => uses_time(left) or uses_time(right)
+    :now => true
   }
 }
 
@@ -236,11 +266,13 @@ spec fn all_met(conditions: [Condition], known: Declarations, messages: Messages
 }
 
 // A compiled rule has its author's priority, accepts just the messages that meet all of the
-// author's conditions, faults just if a value doesn't fit, and waits on the same channels in order.
+// author's conditions at any time, faults just if a value doesn't fit, and waits on the same
+// channels in order.
 spec fn is_compiled_from(compiled: CompiledRule, rule: Rule, known: Declarations) -> Bool {
   compiled.priority == rule.priority
     and (every messages: Messages {
       compiled.accepts(messages) == all_met(rule.conditions, known, messages)
+        and compiled.accepts(messages.at(0)) == compiled.accepts(messages)
         and compiled.routine.passes(messages) == all_fit(rule.routine, known, messages)
     })
     and compiled.slots.size == rule.slots.size

@@ -12,7 +12,12 @@ pub Slot is Equal
 pub type Operator = add | subtract | multiply | minimum | maximum | bit_and
 
 // A whole number that's worked out from a rule's messages. Its arithmetic is exact.
-pub type Expr = constant(Int) | field(Slot, Text) | apply(Operator, Expr, Expr)
+pub type Expr =
+  | constant(Int)
+  | field(Slot, Text)
+  | apply(Operator, Expr, Expr)
+  // The clock's time. Only a routine may use it.
+  | now
 
 pub type Comparison = equal | less | at_most
 

@@ -194,11 +194,11 @@ fn Frame.meets_extras(edit self, step: Step, extras: Extras, queues: [Queue]) ->
 fn Frame.is_held(self, row: Row, slots: [Size]) -> Bool { slots.any(slot => @rows[slot] == row) }
 
 // Runs bytecode on the messages that are in the slots.
-pub fn Frame.run(edit self, program: Program, queues: [Queue]) -> Ending {
+pub fn Frame.run(edit self, program: Program, queues: [Queue], now: Int = 0) -> Ending {
   claim @is_like(old self) and @rows == old @rows
   claim every rule: CompiledRule {
     if fits_slots(program, rule.slots) and has_queues(rule, queues) {
-      (result == :finished) == program.passes(messages_in(rule, queues, @rows))
+      (result == :finished) == program.passes(messages_in(rule, queues, @rows).at(now))
     }
   }
 
@@ -217,14 +217,17 @@ pub fn Frame.run(edit self, program: Program, queues: [Queue]) -> Ending {
 
   prove every rule: CompiledRule {
     if fits_slots(program, rule.slots) and has_queues(rule, queues) {
-      finishes(program.code, State { at: 0, registers: @registers })
-        == program.passes(messages_in(rule, queues, @rows))
+      finishes(program.code, State { at: 0, registers: @registers, now })
+        == program.passes(messages_in(rule, queues, @rows).at(now))
     }
   } by {
-    program.runs_alike(State { at: 0, registers: @registers }, messages_in(rule, queues, @rows))
+    program.runs_alike(
+      State { at: 0, registers: @registers, now },
+      messages_in(rule, queues, @rows).at(now),
+    )
   }
 
-  execute(program.code, edit @registers, edit @outbox)
+  execute(program.code, edit @registers, edit @outbox, now)
 }
 
 // Fills the descendants of a step, and returns false if that can't be done.

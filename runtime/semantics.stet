@@ -4,8 +4,10 @@
 import ./declarations { Declarations }
 import ./rules { Condition, Expr, Operator, Slot, Statement }
 
-// The fields of the message in each of a rule's slots.
-pub spec data Messages { by_slot: List<List<Int>> }
+// The fields of the message in each of a rule's slots, and the clock's time.
+pub spec data Messages { by_slot: List<List<Int>>, now: Int }
+
+pub spec fn Messages.at(self, time: Int) -> Messages { Messages { ..self, now: time } }
 
 pub spec fn is_met(condition: Condition, known: Declarations, messages: Messages) -> Bool {
   match condition {
@@ -30,6 +32,7 @@ pub spec fn value_of(expr: Expr, known: Declarations, messages: Messages) -> Int
     :field(slot, name) => messages.field(slot.position, offset_of(slot, name, known))
     :apply(operator, left, right) =>
       applied(operator, value_of(left, known, messages), value_of(right, known, messages))
+    :now => messages.now
   }
 }
 
@@ -77,7 +80,7 @@ pub spec fn is_about(condition: Condition, slots: [Slot]) -> Bool {
 
 pub spec fn reads_only(expr: Expr, slots: [Slot]) -> Bool {
   match expr {
-    :constant(_) => true
+    :constant(_) | :now => true
     :field(slot, _) => slots.get(slot.position) == slot
     :apply(_, left, right) => reads_only(left, slots) and reads_only(right, slots)
   }

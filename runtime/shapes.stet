@@ -130,7 +130,7 @@ fn mask_of(expr: Expr, known: Declarations) -> Mask? {
   match expr {
     :constant(value) => Mask { field: none, flip: value }
     :field(slot, name) => Mask { field: locate(slot, name, known), flip: 0 }
-    :apply(_, _, _) => none
+    :apply(_, _, _) | :now => none
   }
 }
 

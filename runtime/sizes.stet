@@ -27,7 +27,7 @@ fn Tally.add_one(edit self) fails BuildError {
 fn Tally.add_value(edit self, value: Expr) fails BuildError {
   @add_one()
   match value {
-    :constant(_) | :field(_, _) => {}
+    :constant(_) | :field(_, _) | :now => {}
     :apply(_, left, right) => {
       @add_value(left)
       @add_value(right)

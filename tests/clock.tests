@@ -1,6 +1,6 @@
 // Messages that start and end, at a depot whose clock counts minutes.
 
-import joins { Channel, Expiry, Machine, Report, Rule, Rulebook }
+import joins { Channel, Condition, Expiry, Expr, Machine, Report, Rule, Rulebook }
 import ./views { read_survey }
 
 data Depot {
@@ -26,16 +26,17 @@ fn new_depot() -> Depot {
 // Its action has the same name.
 fn pairing(edit book: Rulebook, name: Str, priority: Int, work: Channel, staff: Channel) -> Rule {
   var rule = Rule.new(name, priority)
-  values = [rule.wait_for(work).field("number"), rule.wait_for(staff).field("badge")]
-  rule.act(book.action(name, ["number", "badge"]), values)
+  values = [rule.wait_for(work).field("number"), rule.wait_for(staff).field("badge"), :now]
+  rule.act(book.action(name, ["number", "badge", "time"]), values)
   rule
 }
 
-// Each firing's action, and then its time.
+// Each firing's action, whose last value has to be the firing's time.
 fn actions(report: Report) -> List<Text> {
   report.firings.map(firing => {
     [action] = firing.actions else panic("each rule has one")
-    "{["depart", "cover"][action.kind.number]} {action.values + [firing.time]}"
+    expect action.values.last() == firing.time
+    "{["depart", "cover"][action.kind.number]} {action.values}"
   })
 }
 
@@ -183,6 +184,40 @@ test "a channel gets one overdue channel, which is another of this book's with a
   later.post(drivers, [41], until: 0)
   expect earlier.run().expiries[0].overdue is none
   expect later.run().expiries[0].overdue?.channel == depot.standbys
+}
+
+test "a rule's conditions can't use the time, but its branches can" {
+  var depot = new_depot(), picky = Rule.new("picky"), branching = Rule.new("branching")
+  ends = picky.wait_for(depot.duties).field("ends")
+  is_ahead = ends.above(:now)
+  picky.only_if(
+    each(
+      is_ahead,
+      ends.equals(:now),
+      ends.below(ends.min(:now)),
+      Condition.all_of([:any_of([:all_of([]), :opposite(is_ahead)])]),
+    )
+  )
+  expect depot.book.add(picky) fails :time_in_condition
+
+  branching.wait_for(depot.duties)
+  branching.branch(is_ahead, [:send(depot.standbys, [:now])])
+  depot.book.add(branching)
+  var machine = Machine.new(depot.book)
+  for start in [799, 800] { machine.post(depot.duties, [1, 800], from: start) }
+  expect machine.run_to(900).firings.size == 2
+  expect machine.waiting(depot.standbys).map(standby => standby.fields) == [[799]]
+}
+
+test "in arithmetic, the time counts as any field does" {
+  var depot = new_depot(), square = Rule.new("square"), cube = Rule.new("cube")
+  square.wait_for(depot.duties)
+  square.send(depot.standbys, [Expr.now.times(:now)])
+  expect depot.book.add(square) succeeds
+
+  cube.wait_for(depot.duties)
+  cube.send(depot.standbys, [Expr.now.times(:now).times(:now)])
+  expect depot.book.add(cube) fails :too_wide
 }
 
 test "a run to a time before the clock's is refused, and changes nothing" {

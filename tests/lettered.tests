@@ -44,7 +44,7 @@ pub fn draw_real_fields(edit rng: Rng, operator: Network, channel: Channel) -> L
 
 fn expr(original: Expr, known: Declarations) -> Expr {
   match original {
-    :constant(_) => original
+    :constant(_) | :now => original
     :field(slot, name) => {
       offset = known.channels[slot.channel.number].fields.find(name) else panic("no such field")
       :field(slot, letters[offset])

@@ -10,13 +10,14 @@ pub const field_names: List<Text> = ["a", "b", "c"]
 pub const letters: List<Text> = ["a", "b", "c", "d", "e", "f", "g", "h"]
 
 // `messages` has the fields of each slot's message.
-pub fn value_of(expr: Expr, messages: [List<Int>]) -> i128 {
+pub fn value_of(expr: Expr, messages: [List<Int>], now: Int) -> i128 {
   match expr {
     :constant(value) => value
+    :now => now
     :field(slot, name) => messages[slot.position][letters.find(name) else panic("no such field")]
     :apply(operator, left, right) => {
-      a = value_of(left, messages)
-      b = value_of(right, messages)
+      a = value_of(left, messages, now)
+      b = value_of(right, messages, now)
       match operator {
         :add => a + b
         :subtract => a - b
@@ -29,33 +30,34 @@ pub fn value_of(expr: Expr, messages: [List<Int>]) -> i128 {
   }
 }
 
-pub fn holds(condition: Condition, messages: [List<Int>]) -> Bool {
+pub fn holds(condition: Condition, messages: [List<Int>], now: Int = 0) -> Bool {
   match condition {
-    :compare(:equal, left, right) => value_of(left, messages) == value_of(right, messages)
-    :compare(:less, left, right) => value_of(left, messages) < value_of(right, messages)
-    :compare(:at_most, left, right) => value_of(left, messages) <= value_of(right, messages)
-    :all_of(parts) => parts.all(part => holds(part, messages))
-    :any_of(parts) => parts.any(part => holds(part, messages))
-    :opposite(inner) => not holds(inner, messages)
+    :compare(:equal, left, right) => value_of(left, messages, now) == value_of(right, messages, now)
+    :compare(:less, left, right) => value_of(left, messages, now) < value_of(right, messages, now)
+    :compare(:at_most, left, right) =>
+      value_of(left, messages, now) <= value_of(right, messages, now)
+    :all_of(parts) => parts.all(part => holds(part, messages, now))
+    :any_of(parts) => parts.any(part => holds(part, messages, now))
+    :opposite(inner) => not holds(inner, messages, now)
   }
 }
 
 pub data Effect { is_action: Bool, number: Int, values: List<i128> }
 
-pub fn effects_of(routine: [Statement], messages: [List<Int>]) -> List<Effect> {
+pub fn effects_of(routine: [Statement], messages: [List<Int>], now: Int = 0) -> List<Effect> {
   routine.flat_map(statement => match statement {
-    :act(kind, values) => [effect(true, kind.number, values, messages)]
-    :send(channel, values) => [effect(false, channel.number, values, messages)]
-    :branch(condition, then, otherwise) => if holds(condition, messages) {
-      effects_of(then, messages)
+    :act(kind, values) => [effect(true, kind.number, values, messages, now)]
+    :send(channel, values) => [effect(false, channel.number, values, messages, now)]
+    :branch(condition, then, otherwise) => if holds(condition, messages, now) {
+      effects_of(then, messages, now)
     } else {
-      effects_of(otherwise, messages)
+      effects_of(otherwise, messages, now)
     }
   })
 }
 
-fn effect(is_action: Bool, number: Int, values: [Expr], messages: [List<Int>]) -> Effect {
-  Effect { is_action, number, values: values.map(value => value_of(value, messages)) }
+fn effect(is_action: Bool, number: Int, values: [Expr], messages: [List<Int>], now: Int) -> Effect {
+  Effect { is_action, number, values: values.map(value => value_of(value, messages, now)) }
 }
 
 pub fn fits_ints(effects: [Effect]) -> Bool {

@@ -18,6 +18,7 @@ fn has_value(expr: Expr, chosen: Chosen) -> Bool {
     :constant(_) => true
     :field(slot, _) => chosen.has(slot.position)
     :apply(_, left, right) => has_value(left, chosen) and has_value(right, chosen)
+    :now => panic("no accepted rule's conditions use it")
   }
 }
 
@@ -33,7 +34,7 @@ fn look_up(expr: Expr, known: Known) -> Int? {
   match expr {
     :constant(value) => value
     :field(slot, name) => try known.get((slot.position, name))
-    :apply(_, _, _) => none
+    :apply(_, _, _) | :now => none
   }
 }
 

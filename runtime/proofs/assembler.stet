@@ -22,9 +22,11 @@ spec fn Trial.includes(
 }
 
 spec fn Trial.is_loaded(self, state: State) -> Bool {
-  state.registers.size == @inputs.size and every register, input in @inputs {
-    if input is some(term) { state.read(register) == term.value(@messages) }
-  }
+  state.now == @messages.now
+    and state.registers.size == @inputs.size
+    and every register, input in @inputs {
+      if input is some(term) { state.read(register) == term.value(@messages) }
+    }
 }
 
 // Whether the code gives the right verdict from this place on.
@@ -183,7 +185,7 @@ proof fn Trial.computes_both(
 }
 
 pub proof fn Filter.reads_just_its_slots(self, layouts: [SlotLayout], a: Messages, b: Messages) {
-  require @fits(layouts), every slot in @slots { a.fields(slot) == b.fields(slot) }
+  require @fits(layouts), a.now == b.now, every slot in @slots { a.fields(slot) == b.fields(slot) }
   claim @holds(a) == @holds(b)
 }
 
@@ -192,8 +194,8 @@ proof fn Trial.is_verdict_of(self, program: Program, layouts: [SlotLayout]) {
   require come_from(program.fields, program.constants, layouts, @inputs)
   claim program.passes(@messages) == @verdict
 
-  state = State { at: 0, registers: @inputs.map(input => (input else Term {}).value(@messages)) }
-  program.runs_alike(state, @messages)
+  registers = @inputs.map(input => (input else Term {}).value(@messages))
+  program.runs_alike(State { at: 0, registers, now: @messages.now }, @messages)
 }
 
 proof fn goes_first(filters: [Filter], rest: [Instruction], inputs: [Term?], messages: Messages) {
