@@ -9,7 +9,8 @@ import ./programs { Program, Term, come_from }
 import ./ranges { Range, any_int, only, range_of }
 import ./rules { Comparison, Condition, Expr, Operator, Slot, Statement }
 import ./semantics {
-  Messages, all_fit, applied, are_ints, fits, is_about, is_met, offset_of, reads_only, value_of,
+  Messages, all_fit, applied, are_ints, fits, is_about, is_int, is_met, offset_of, reads_only,
+  value_of,
 }
 import ./shapes { Field, Shape, shape_of }
 
@@ -290,8 +291,20 @@ fn Assembler.statement(edit self, statement: Statement) fails BuildError {
   }
 
   match statement {
-    :act(kind, values) => @output(@known.action(kind), values, :act(kind))
-    :send(channel, values) => @output(@known.channel(channel), values, :send(channel))
+    :act(kind, values) => {
+      @push_fields(@known.action(kind), values)
+      @code.push(:act(kind))
+    }
+    :send(channel, values) => {
+      @push_fields(@known.channel(channel), values)
+      @code.push(:send(channel))
+    }
+    :send_timed(channel, values, start, end) => {
+      @push_fields(@known.channel(channel), values)
+      if start is some(time) { @push_value(time) }
+      if end is some(time) { @push_value(time) }
+      @code.push(:send_timed(channel, start is not none, end is not none))
+    }
     :branch(condition, then, otherwise) => {
       to_otherwise = @jump_when(condition, false)
       @block(then)
@@ -303,9 +316,7 @@ fn Assembler.statement(edit self, statement: Statement) fails BuildError {
   }
 }
 
-fn Assembler.output(edit self, signature: Signature, values: [Expr], close: Instruction)
-    fails BuildError {
-  proved require close is :act(_) | :send(_)
+fn Assembler.push_fields(edit self, signature: Signature, values: [Expr]) fails BuildError {
   claim (old @code).is_prefix_of(@code)
   claim if succeeds {
     every trial: Trial {
@@ -327,11 +338,22 @@ fn Assembler.output(edit self, signature: Signature, values: [Expr], close: Inst
       }
     }
 
-    register = @evaluate(value)
-    @code.push(:push(register))
+    @push_value(value)
+  }
+}
+
+fn Assembler.push_value(edit self, value: Expr) fails BuildError {
+  claim (old @code).is_prefix_of(@code)
+  claim if succeeds {
+    every trial: Trial {
+      if trial.includes(@code, @inputs, old @code.size, []) {
+        trial.goes_on(old @code.size, @code.size, is_int(value, @known, trial.messages))
+      }
+    }
   }
 
-  @code.push(close)
+  register = @evaluate(value)
+  @code.push(:push(register))
 }
 
 // Writes code that jumps if the condition's value is `outcome`, and otherwise carries on. Returns

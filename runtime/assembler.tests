@@ -41,6 +41,13 @@ fn effects_in(outbox: Outbox) -> List<Effect> {
     effects.push(match output.destination {
       :action(kind) => Effect { is_action: true, number: kind.number, values }
       :channel(channel) => Effect { is_action: false, number: channel.number, values }
+      :timed(channel, times) => Effect {
+        is_action: false,
+        number: channel.number,
+        values,
+        start: times.start.map(time => i128(time)),
+        end: times.end.map(time => i128(time)),
+      }
     })
 
     start = output.end

@@ -6,6 +6,7 @@
 // code ends.
 
 import ./declarations { ActionKind, Channel }
+import ./timetable { Times }
 
 pub type Register = u32
 
@@ -33,10 +34,12 @@ pub type Instruction =
   // These make an output of the values that were pushed since the last one.
   | act(ActionKind)
   | send(Channel)
+  // The flags say whether a start, and then an end, were pushed after the fields.
+  | send_timed(Channel, Bool, Bool)
 
 pub type Ending = finished | rejected | out_of_range
 
-pub type Destination = action(ActionKind) | channel(Channel)
+pub type Destination = action(ActionKind) | channel(Channel) | timed(Channel, Times)
 
 // Its values run from the end of the previous output to `end`.
 pub data Output { destination: Destination, end: Size }
@@ -84,6 +87,7 @@ pub fn execute(
       :push(from) => outbox.values.push(Int.of(registers[from]) else return :out_of_range)
       :act(kind) => outbox.close(:action(kind))
       :send(channel) => outbox.close(:channel(channel))
+      :send_timed(channel, has_start, has_end) => outbox.close_timed(channel, has_start, has_end)
     }
   }
 
@@ -92,6 +96,12 @@ pub fn execute(
 
 fn Outbox.close(edit self, destination: Destination) {
   @outputs.push(Output { destination, end: @values.size })
+}
+
+fn Outbox.close_timed(edit self, channel: Channel, has_start: Bool, has_end: Bool) {
+  end = if has_end { @values.pop() } else { none }
+  start = if has_start { @values.pop() } else { none }
+  @close(:timed(channel, Times { start, end }))
 }
 
 // What code means, for claims to use. This leaves out what a routine puts in its outbox.
@@ -131,7 +141,7 @@ pub spec fn State.after(self, instruction: Instruction) -> State {
     :skip_if_different(a, b, distance) => @skipping(@read(a) != @read(b), distance)
     :skip_if_less(a, b, distance) => @skipping(@read(a) < @read(b), distance)
     :skip_if_at_most(a, b, distance) => @skipping(@read(a) <= @read(b), distance)
-    :reject | :push(_) | :act(_) | :send(_) => @skipping(false, 0)
+    :reject | :push(_) | :act(_) | :send(_) | :send_timed(_, _, _) => @skipping(false, 0)
   }
 }
 

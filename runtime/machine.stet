@@ -455,6 +455,7 @@ fn Machine.fire(edit self, rank: Size) -> Firing fails Fault {
     match output.destination {
       :action(kind) => firing.actions.push(Action { kind, values })
       :channel(channel) => firing.sent.push(@deliver(channel, values))
+      :timed(channel, times) => firing.sent.push(@admit(channel, values, times))
     }
 
     start = output.end

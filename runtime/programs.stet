@@ -106,7 +106,7 @@ fn operands(instruction: Instruction) -> (Register, Register)? {
     :skip_if_equal(a, b, _) | :skip_if_different(a, b, _) => (a, b)
     :skip_if_less(a, b, _) | :skip_if_at_most(a, b, _) => (a, b)
     :push(from) => (from, from)
-    :read_clock(_) | :skip(_) | :reject | :act(_) | :send(_) => none
+    :read_clock(_) | :skip(_) | :reject | :act(_) | :send(_) | :send_timed(_, _, _) => none
   }
 }
 

@@ -32,6 +32,8 @@ pub type Statement =
   | act(ActionKind, List<Expr>)
   // Posts a message, which other rules may then take.
   | send(Channel, List<Expr>)
+  // The same, with a start, an end or both.
+  | send_timed(Channel, List<Expr>, Expr?, Expr?)
   // Runs the first list if the condition holds, and otherwise the second.
   | branch(Condition, List<Statement>, List<Statement>)
 
@@ -79,11 +81,27 @@ pub fn Rule.act(edit self, kind: ActionKind, take values: List<Expr>) {
   @routine.push(:act(kind, values))
 }
 
-// Has the routine post a message.
-pub fn Rule.send(edit self, channel: Channel, take values: List<Expr>) {
-  claim self == Rule { ..old self, routine: old @routine + [:send(channel, old values)] }
+// Has the routine post a message, which is held until `from` and expires at `until`.
+pub fn Rule.send(
+  edit self,
+  channel: Channel,
+  take values: List<Expr>,
+  take from: Expr? = none,
+  take until: Expr? = none,
+) {
+  spec statement = if old from is none and old until is none {
+    Statement.send(channel, old values)
+  } else {
+    Statement.send_timed(channel, old values, old from, old until)
+  }
 
-  @routine.push(:send(channel, values))
+  claim self == Rule { ..old self, routine: old @routine + [statement] }
+
+  if from is none and until is none {
+    @routine.push(:send(channel, values))
+  } else {
+    @routine.push(:send_timed(channel, values, from, until))
+  }
 }
 
 // Has the routine run one list of statements or the other.

@@ -47,7 +47,7 @@ pub spec fn applied(operator: Operator, a: Int, b: Int) -> Int {
   }
 }
 
-// Whether each value that a routine would act on or send fits an Int.
+// Whether each value that a routine would act on or send fits an Int, as does each start and end.
 pub spec fn all_fit(statements: [Statement], known: Declarations, messages: Messages) -> Bool {
   every statement in statements { fits(statement, known, messages) }
 }
@@ -55,6 +55,9 @@ pub spec fn all_fit(statements: [Statement], known: Declarations, messages: Mess
 pub spec fn fits(statement: Statement, known: Declarations, messages: Messages) -> Bool {
   match statement {
     :act(_, values) | :send(_, values) => are_ints(values, known, messages)
+    :send_timed(_, values, start, end) => are_ints(values, known, messages)
+      and (if start is some(time) { is_int(time, known, messages) })
+      and if end is some(time) { is_int(time, known, messages) }
     :branch(condition, then, otherwise) => if is_met(condition, known, messages) {
       every each in then { fits(each, known, messages) }
     } else {
@@ -64,9 +67,11 @@ pub spec fn fits(statement: Statement, known: Declarations, messages: Messages) 
 }
 
 pub spec fn are_ints(values: [Expr], known: Declarations, messages: Messages) -> Bool {
-  every value in values {
-    Int.min_value() <= value_of(value, known, messages) <= Int.max_value()
-  }
+  every value in values { is_int(value, known, messages) }
+}
+
+pub spec fn is_int(value: Expr, known: Declarations, messages: Messages) -> Bool {
+  Int.min_value() <= value_of(value, known, messages) <= Int.max_value()
 }
 
 // Whether it reads only these slots, and none that come from another rule.

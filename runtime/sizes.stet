@@ -51,6 +51,11 @@ fn Tally.add_statement(edit self, statement: Statement) fails BuildError {
   @add_one()
   match statement {
     :act(_, values) | :send(_, values) => for value in values { @add_value(value) }
+    :send_timed(_, values, start, end) => {
+      for value in values { @add_value(value) }
+      if start is some(time) { @add_value(time) }
+      if end is some(time) { @add_value(time) }
+    }
     :branch(condition, then, otherwise) => {
       @add_condition(condition)
       for each in then { @add_statement(each) }

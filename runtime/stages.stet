@@ -229,7 +229,7 @@ pub proof fn stages_are_local(
   a: Messages,
   b: Messages,
 ) {
-  require at < order.size, a.fields(order[at]) == b.fields(order[at])
+  require at < order.size, a.now == b.now, a.fields(order[at]) == b.fields(order[at])
   require every earlier in 0..at {
     if depends(rule, order, at, earlier) { a.fields(order[earlier]) == b.fields(order[earlier]) }
   }

@@ -11,14 +11,25 @@ data Depot {
   standbys: Channel,
 }
 
-fn new_depot() -> Depot {
+fn new_depot(drivers_return: Bool = false) -> Depot {
   var book = Rulebook.new()
   duties = book.channel("duty", ["number", "ends"])
   late_duties = book.channel("late duty", ["number", "ends"])
   drivers = book.channel("driver", ["badge"])
   standbys = book.channel("standby", ["badge"])
   book.set_overdue(duties, late_duties)
-  book.add(pairing(edit book, "depart", 1, duties, drivers))
+
+  var depart = pairing(edit book, "depart", 1, duties, drivers)
+  if drivers_return {
+    depart.send(
+      drivers,
+      [depart.slots[1].field("badge")],
+      from: depart.slots[0].field("ends").plus(:constant(30)),
+      until: Expr.now.plus(:constant(600)),
+    )
+  }
+
+  book.add(depart)
   book.add(pairing(edit book, "cover", 0, late_duties, standbys))
   Depot { book, duties, late_duties, drivers, standbys }
 }
@@ -127,6 +138,70 @@ test "a duty's age counts from its start, and it keeps its ticket" {
   for badge in [41, 42, 43] { machine.post(depot.drivers, [badge]) }
   expect actions(machine.run())
     == ["depart [4, 41, 330]", "depart [2, 42, 330]", "depart [1, 43, 330]"]
+}
+
+test "a driver comes back after a duty, unless the shift ends first" {
+  depot = new_depot(drivers_return: true)
+  var machine = Machine.new(depot.book)
+  machine.post(depot.drivers, [41])
+  machine.post(depot.duties, [1, 500], from: 300)
+  machine.post(depot.duties, [2, 1200], from: 520)
+  var stepped = copy machine
+  report = machine.run_to(2000)
+  expect actions(report) == ["depart [1, 41, 300]", "depart [2, 41, 530]"]
+  driver = report.firings[1].sent[0]
+  expect report.expiries == [Expiry { ticket: driver, fields: [41], time: 1130 }]
+  expect stepped.run_to(1129).firings == report.firings and stepped.is_held(driver)
+}
+
+test "a start that overflows is a fault, and stops the clock" {
+  depot = new_depot(drivers_return: true)
+  var machine = Machine.new(depot.book)
+  driver = machine.post(depot.drivers, [41])
+  duty = machine.post(depot.duties, [1, 9223372036854775807], from: 300, until: 310)
+  report = machine.run_to(400)
+  expect report.stop is :faulted(fault) and fault.messages == [duty, driver]
+  expect report.firings.is_empty() and report.expiries.is_empty() and machine.now() == 300
+  expect machine.is_waiting(duty) and machine.is_waiting(driver)
+}
+
+test "an end that overflows is a fault too" {
+  depot = new_depot(drivers_return: true)
+  var machine = Machine.new(depot.book)
+  machine.post(depot.drivers, [41])
+  room = each(599, 600)
+  machine.post(depot.duties, [1, 0], from: Int.max_value() - room)
+  expect (machine.run_to(Int.max_value()).stop is :faulted(_)) == (room == 599)
+}
+
+test "a message that's sent after its end expires before anything more fires" {
+  var depot = new_depot(), rule = Rule.new("sign on", priority: 2)
+  rule.wait_for(depot.standbys)
+  rule.send(depot.drivers, [:constant(41)], until: :now)
+  depot.book.add(rule)
+
+  var machine = Machine.new(depot.book)
+  machine.post(depot.duties, [1, 800])
+  machine.post(depot.standbys, [41], from: 300)
+  report = machine.run_to(400, max_firings: each(1, 2))
+  expect report.firings.size == 1 and report.stop == :idle
+  expect report.expiries == [Expiry { ticket: report.firings[0].sent[0], fields: [41], time: 300 }]
+}
+
+test "a timed send is checked as any other is, and its times count as parts" {
+  var depot = new_depot(), other = Rulebook.new(label: 1), rule = Rule.new("rule")
+  rule.wait_for(depot.duties)
+  var foreign = copy rule, short = copy rule
+  foreign.send(other.channel("duty", []), [], from: :now)
+  expect depot.book.add(foreign) fails :foreign_handle
+  short.send(depot.drivers, [], from: :now)
+  expect depot.book.add(short) fails :wrong_value_count("driver", 1, 0)
+
+  for _ in 0..2500 { rule.send(depot.drivers, [:now], from: :now, until: :now) }
+  var larger = copy rule
+  larger.only_if(:all_of([]))
+  expect depot.book.add(larger) fails :too_many_parts
+  expect depot.book.add(rule) succeeds
 }
 
 test "a paused run carries on, and a duty that's posted too late never departs" {

@@ -62,6 +62,7 @@ fn statements(originals: [Statement], known: Declarations) -> List<Statement> {
   originals.map(original => match original {
     :act(kind, values) => Statement.act(kind, values.map(value => expr(value, known)))
     :send(channel, values) => :send(channel, values.map(value => expr(value, known)))
+    :send_timed(_, _, _, _) => panic("the operator's messages have no times")
     :branch(test, then, otherwise) =>
       :branch(condition(test, known), statements(then, known), statements(otherwise, known))
   })

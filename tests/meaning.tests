@@ -42,12 +42,25 @@ pub fn holds(condition: Condition, messages: [List<Int>], now: Int = 0) -> Bool 
   }
 }
 
-pub data Effect { is_action: Bool, number: Int, values: List<i128> }
+pub data Effect {
+  is_action: Bool,
+  number: Int,
+  values: List<i128>,
+  start: i128? = none,
+  end: i128? = none,
+}
 
 pub fn effects_of(routine: [Statement], messages: [List<Int>], now: Int = 0) -> List<Effect> {
   routine.flat_map(statement => match statement {
     :act(kind, values) => [effect(true, kind.number, values, messages, now)]
     :send(channel, values) => [effect(false, channel.number, values, messages, now)]
+    :send_timed(channel, values, start, end) => [
+      Effect {
+        ..effect(false, channel.number, values, messages, now),
+        start: start.map(time => value_of(time, messages, now)),
+        end: end.map(time => value_of(time, messages, now)),
+      },
+    ]
     :branch(condition, then, otherwise) => if holds(condition, messages, now) {
       effects_of(then, messages, now)
     } else {
@@ -61,7 +74,11 @@ fn effect(is_action: Bool, number: Int, values: [Expr], messages: [List<Int>], n
 }
 
 pub fn fits_ints(effects: [Effect]) -> Bool {
-  effects.all(effect => effect.values.all(value => Int.of(value) is not none))
+  effects.all(
+    effect => (effect.values + [effect.start else 0, effect.end else 0]).all(
+      value => Int.of(value) is not none
+    )
+  )
 }
 
 // A waiting message. In a list of them, the oldest comes first.
