@@ -1,5 +1,5 @@
 import random { Rng }
-import ../tests/drawing { Scope, draw_condition, draw_fields, draw_routine }
+import ../tests/drawing { Scope, draw_condition, draw_fields, draw_number, draw_routine }
 import ../tests/meaning { Effect, effects_of, fits_ints, holds }
 import ./bytecode { Outbox, execute }
 import ./rules { Rule }
@@ -57,7 +57,8 @@ fn effects_in(outbox: Outbox) -> List<Effect> {
 }
 
 test "a routine's bytecode does what its statements say" (seed: u64) {
-  (known, scope) = two_slots()
+  var (known, scope) = two_slots()
+  scope.has_times = each(false, true)
   var rng = random.new(seed)
   for _ in 0..20 {
     var assembler = Assembler.new(known, scope.slots), outbox = Outbox {}
@@ -65,8 +66,9 @@ test "a routine's bytecode does what its statements say" (seed: u64) {
     program = assembler.routine(routine) catch :too_wide { continue }
     messages = [draw_fields(edit rng), draw_fields(edit rng)]
     var registers = loaded(assembler, messages)
-    ending = execute(program.code, edit registers, edit outbox)
-    effects = effects_of(routine, messages)
+    now = draw_number(edit rng)
+    ending = execute(program.code, edit registers, edit outbox, now)
+    effects = effects_of(routine, messages, now)
     expect ending == if fits_ints(effects) { :finished } else { :out_of_range }
     if ending == :finished { expect effects_in(outbox) == effects }
   }

@@ -74,6 +74,7 @@ pub data Scope {
   channels: List<Channel>,
   actions: List<ActionKind>,
   widths: List<Size> = usual_widths,
+  has_times: Bool = false,
 }
 
 pub fn draw_routine(edit rng: Rng, scope: Scope, depth: Int) -> List<Statement> {
@@ -85,6 +86,7 @@ fn draw_values(edit rng: Rng, scope: Scope, depth: Int, count: Size) -> List<Exp
 }
 
 fn draw_statement(edit rng: Rng, scope: Scope, depth: Int) -> Statement {
+  if scope.has_times and rng.below(2) == 0 { return draw_timed_statement(edit rng, scope, depth) }
   match rng.below(if depth > 0 { 3 } else { 2 }) {
     0 => :act(pick(edit rng, scope.actions), draw_values(edit rng, scope, depth, field_names.size))
     1 => {
@@ -96,6 +98,42 @@ fn draw_statement(edit rng: Rng, scope: Scope, depth: Int) -> Statement {
       draw_routine(edit rng, scope, depth - 1),
       draw_routine(edit rng, scope, depth - 1),
     )
+  }
+}
+
+// Mostly a time that's near the clock's.
+fn draw_time(edit rng: Rng, scope: Scope) -> Expr {
+  match rng.below(6) {
+    0 => draw_expr(edit rng, scope.slots, 1, scope.widths)
+    1 => :apply(pick(edit rng, Operator.all), draw_field(edit rng, scope.slots, scope.widths), :now)
+    else => Expr.now.plus(:constant(rng.below(8) - 1))
+  }
+}
+
+fn draw_timed_statement(edit rng: Rng, scope: Scope, depth: Int) -> Statement {
+  match rng.below(if depth > 0 { 5 } else { 4 }) {
+    0 => :act(pick(edit rng, scope.actions), field_names.map(_ => draw_time(edit rng, scope)))
+    1..=3 => {
+      channel = pick(edit rng, scope.channels)
+      values = draw_values(edit rng, scope, 0, scope.widths[channel.number])
+      start = if rng.below(3) > 0 { some(draw_time(edit rng, scope)) } else { none }
+      end = if rng.below(3) > 0 { some(draw_time(edit rng, scope)) } else { none }
+      :send_timed(channel, values, start, end)
+    }
+    else => :branch(
+      Expr.now.masked_by(:constant(1)).equals(:constant(0)),
+      draw_routine(edit rng, scope, depth - 1),
+      draw_routine(edit rng, scope, depth - 1),
+    )
+  }
+}
+
+// A start or an end for a post, if it's to have one.
+pub fn draw_moment(edit rng: Rng, now: Int) -> Int? {
+  match rng.below(30) {
+    0..=9 => none
+    10 => draw_edge(edit rng)
+    else => now + rng.below(12) - 2
   }
 }
 
@@ -132,6 +170,7 @@ pub fn draw_book(
   rule_count: Size,
   slot_counts: [Int] = usual_slot_counts,
   label: Int = 0,
+  has_times: Bool = false,
 ) -> Lettered {
   var book = Rulebook.new(label), rules = List<Rule>(), ids = List<RuleId>()
   channels = List.filled_by(
@@ -141,14 +180,23 @@ pub fn draw_book(
   actions = ["p", "q"].map(name => book.action(name, field_names))
   for number in 0..rule_count {
     var rule = draw_pattern(edit rng, "rule {number}", channels[..awaited], widths, slot_counts)
-    routine = draw_routine(edit rng, Scope { slots: rule.slots, channels, actions, widths }, 1)
+    routine =
+      draw_routine(edit rng, Scope { slots: rule.slots, channels, actions, widths, has_times }, 1)
     rule.branch(:all_of([]), routine)
     id = book.add(rule) catch :too_wide { continue }
     ids.push(id)
     rules.push(rule)
   }
 
-  Lettered { book, channels, rules, ids }
+  var overdue = Map<Int, Int>()
+  for channel in channels {
+    if not has_times { break }
+    other = pick(edit rng, channels)
+    book.set_overdue(channel, other) catch _ { continue }
+    overdue[channel.number] = other.number
+  }
+
+  Lettered { book, channels, rules, ids, overdue }
 }
 
 // A channel may have no fields, or more than all of a rule's slots have together.

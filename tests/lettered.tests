@@ -7,7 +7,13 @@ import ../runtime/declarations { Declarations }
 import ../runtime/rulebook { declarations_of }
 import ./meaning { letters }
 
-pub data Lettered { book: Rulebook, channels: List<Channel>, rules: List<Rule>, ids: List<RuleId> }
+pub data Lettered {
+  book: Rulebook,
+  channels: List<Channel>,
+  rules: List<Rule>,
+  ids: List<RuleId>,
+  overdue: Map<Int, Int> = Map(),
+}
 
 pub fn in_letters(operator: Network) -> Lettered {
   known = declarations_of(operator.book)

@@ -81,8 +81,14 @@ pub fn fits_ints(effects: [Effect]) -> Bool {
   )
 }
 
-// A waiting message. In a list of them, the oldest comes first.
-pub data Message { serial: Int, channel: Int, fields: List<Int> }
+// In a list of waiting messages, the oldest comes first.
+pub data Message {
+  serial: Int,
+  channel: Int,
+  fields: List<Int>,
+  start: Int? = none,
+  end: Int? = none,
+}
 
 // Tries every way to give each slot a different message from its channel, oldest first.
 pub fn oldest_match(rule: Rule, waiting: [Message], chosen: [Message] = []) -> List<Message>? {

@@ -1,11 +1,11 @@
 // Runs random rules on a machine, and on a model that keeps one list of messages and tries every
-// combination for every rule before each firing.
+// combination for every rule before each firing. The model's clock goes through every minute.
 
 import joins { Channel, Machine, Report, Rule, RuleId, Rulebook, Ticket }
 import random { Rng }
 import ../bench/operator/network { Network }
 import ../runtime/rulebook { declarations_of }
-import ./drawing { draw_book, draw_edge, draw_fields, draw_shaped, draw_widths, pick }
+import ./drawing { draw_book, draw_edge, draw_fields, draw_moment, draw_shaped, draw_widths, pick }
 import ./lettered { Lettered, draw_real_fields, in_letters }
 import ./partial { expected_shortfalls }
 import ./meaning { Effect, Message, effects_of, field_names, fits_ints, oldest_match }
@@ -13,6 +13,9 @@ import ./views { read_survey }
 
 type Model {
   rules: List<Rule>,
+  overdue: Map<Int, Int>,
+  now: Int = 0,
+  held: List<Message> = [],
   waiting: List<Message> = [],
   posted: Int = 0,
   used_rules: Set<Int> = Set(),
@@ -20,7 +23,10 @@ type Model {
 
 // What a run did, in terms that a machine and the model share.
 type Event =
-  | took(Int, List<Int>)
+  // The message, its fields, the time, and the overdue message.
+  | expired(Int, List<Int>, Int, Int?)
+  // The rule, its messages, and the time.
+  | took(Int, List<Int>, Int)
   | acted(Effect)
   | sent(Int)
   | idle
@@ -28,10 +34,48 @@ type Event =
   | fault(Int, List<Int>)
   | undecided(Int)
 
-fn Model.post(edit self, channel: Int, fields: [Int]) -> Int {
+fn Model.post(edit self, channel: Int, fields: [Int], start: Int? = none, end: Int? = none) -> Int {
   @posted += 1
-  @waiting.push(Message { serial: @posted, channel, fields })
+  message = Message { serial: @posted, channel, fields, start, end }
+  if @is_early(message) or @is_late(message) { @held.push(message) } else { @waiting.push(message) }
   @posted
+}
+
+fn Model.is_early(self, message: Message) -> Bool { message.start is some(start) and @now < start }
+
+fn Model.is_late(self, message: Message) -> Bool { message.end is some(end) and @now >= end }
+
+fn Model.find(self, serial: Int) -> Message? {
+  (@held + @waiting).filter(message => message.serial == serial).first()
+}
+
+fn Model.remove(edit self, serial: Int) {
+  @held.retain(message => message.serial != serial)
+  @waiting.retain(message => message.serial != serial)
+}
+
+fn Model.next_moment(self) -> Int? {
+  ends = (@held + @waiting).filter_map(message => message.end)
+  starts = @held.filter_map(message => message.start)
+  (ends + starts).min().map(time => max(time, @now))
+}
+
+// Expires and then starts all that's due, and returns the expiries.
+fn Model.catch_up(edit self) -> List<Event> {
+  var events = List<Event>()
+  for message in (@held + @waiting).filter(each => @is_late(each)).sorted_by(each => each.serial) {
+    @remove(message.serial)
+    channel = copy @overdue.get(message.channel)
+    overdue = channel.map(number => @post(number, message.fields))
+    events.push(:expired(message.serial, message.fields, @now, overdue))
+  }
+
+  for message in @held.filter(each => not @is_early(each)) {
+    @remove(message.serial)
+    @waiting.push(message)
+  }
+
+  events
 }
 
 fn Model.winner(self) -> (Int, List<Message>)? {
@@ -49,43 +93,56 @@ fn Model.has_better_match(self, than: Int) -> Bool {
   (@rules[number].priority, -number) > (@rules[than].priority, -than)
 }
 
-fn Model.run(edit self, limit: Int) -> List<Event> {
-  var events = List<Event>(), fired = 0
-  while @winner() is some((number, messages)) {
-    if fired == limit { return events + [:paused] }
+// Lists the expiries first, since a report keeps them apart from the firings.
+fn Model.run(edit self, limit: Int, time: Int) -> List<Event> {
+  var expiries = List<Event>(), events = List<Event>(), fired = 0
+  loop {
+    expiries.append(@catch_up())
+    (number, messages) = @winner() else {
+      if @now == time { return expiries + events + [:idle] }
+      @now += 1
+      continue
+    }
+
+    if fired == limit { return expiries + events + [:paused] }
     serials = messages.map(message => message.serial)
-    effects = effects_of(@rules[number].routine, messages.map(message => message.fields))
-    if not fits_ints(effects) { return events + [:fault(number, serials)] }
+    effects = effects_of(@rules[number].routine, messages.map(message => message.fields), @now)
+    if not fits_ints(effects) { return expiries + events + [:fault(number, serials)] }
 
     fired += 1
     @used_rules.add(number)
     @waiting.retain(message => not messages.has(message))
-    events.push(:took(number, serials))
+    events.push(:took(number, serials, @now))
     for effect in effects.filter(each => each.is_action) { events.push(:acted(effect)) }
-    for effect in effects.filter(each => not each.is_action) {
-      events.push(:sent(@post(effect.number, effect.values.map(value => Int(value)))))
+    for send in effects.filter(each => not each.is_action) {
+      fields = send.values.map(value => Int(value))
+      start = send.start.map(value => Int(value))
+      events.push(:sent(@post(send.number, fields, start, send.end.map(value => Int(value)))))
     }
   }
-
-  events + [:idle]
 }
 
-fn events_in(report: Report) -> List<Event> {
+fn Twins.events_in(self, report: Report) -> List<Event> {
   var events = List<Event>()
+  for expiry in report.expiries {
+    overdue = expiry.overdue.map(ticket => @number(ticket))
+    events.push(:expired(@number(expiry.ticket), expiry.fields, expiry.time, overdue))
+  }
+
   for firing in report.firings {
-    events.push(:took(firing.rule.number, firing.taken.map(ticket => ticket.serial)))
+    events.push(:took(firing.rule.number, firing.taken.map(ticket => @number(ticket)), firing.time))
     for action in firing.actions {
       values = action.values.map(value => i128(value))
       events.push(:acted(Effect { is_action: true, number: action.kind.number, values }))
     }
 
-    for ticket in firing.sent { events.push(:sent(ticket.serial)) }
+    for ticket in firing.sent { events.push(:sent(@number(ticket))) }
   }
 
   events.push(match report.stop {
     :idle => :idle
     :paused => :paused
-    :faulted(fault) => :fault(fault.rule.number, fault.messages.map(ticket => ticket.serial))
+    :faulted(fault) => :fault(fault.rule.number, fault.messages.map(ticket => @number(ticket)))
     :undecided(rule) => :undecided(rule.number)
   })
 
@@ -103,13 +160,14 @@ type Twins {
   ids: List<RuleId>,
   tickets: List<Ticket> = [],
   has_limit: Bool,
+  has_times: Bool = false,
 }
 
 fn Twins.new(lettered: Lettered, max_tries: Size? = none) -> Twins {
   Twins {
     machine: Machine.new(lettered.book, max_tries: max_tries),
     has_limit: max_tries is not none,
-    model: Model { rules: lettered.rules },
+    model: Model { rules: lettered.rules, overdue: lettered.overdue },
     channels: lettered.channels,
     widths: declarations_of(lettered.book).channels.map(channel => channel.fields.size),
     ids: lettered.ids,
@@ -121,28 +179,49 @@ fn draw_twins(edit rng: Rng) -> Twins {
   Twins.new(draw_book(edit rng, [3, 3, 3], 3, rule_count))
 }
 
-fn Twins.post(edit self, channel: Channel, fields: [Int]) {
-  ticket = @machine.post(channel, fields)
-  expect ticket.serial == @model.post(channel.number, fields)
+// What the model calls a message. It's the ticket's serial too, unless messages have started.
+fn Twins.number(self, ticket: Ticket) -> Int {
+  at = @tickets.partition_point(each => each.serial < ticket.serial)
+  expect @tickets[at] == ticket and (@has_times or ticket.serial == at + 1)
+  at + 1
+}
+
+fn Twins.post(edit self, channel: Channel, fields: [Int], start: Int? = none, end: Int? = none) {
+  ticket = @machine.post(channel, fields, start, end)
   @tickets.push(ticket)
+  expect @number(ticket) == @model.post(channel.number, fields, start, end)
+  expect @machine.next_moment() == @model.next_moment()
 }
 
 fn Twins.withdraw(edit self, serial: Int) {
-  expect @machine.withdraw(@tickets[serial - 1])
-    == @model.waiting.any(each => each.serial == serial)
-  @model.waiting.retain(message => message.serial != serial)
+  expect @machine.withdraw(@tickets[serial - 1]) == (@model.find(serial) is not none)
+  @model.remove(serial)
 }
 
-fn Twins.run(edit self, limit: Size) {
-  report = @machine.run(limit)
+fn Twins.run(edit self, limit: Size, minutes: Size = 0) {
+  time = @model.now + minutes
+  report = if minutes == 0 { @machine.run(limit) } else { @machine.run_to(time, limit) }
+  sent = report.firings.flat_map(firing => firing.sent)
+    + report.expiries.filter_map(expiry => expiry.overdue)
+  @tickets.extend(sent.sorted_by(ticket => ticket.serial))
+  events = @events_in(report)
   if @has_limit and report.stop is :undecided(rule) {
-    expect before_stop(events_in(report)) == before_stop(@model.run(report.firings.size))
+    expect @model.now <= @machine.now() <= time
+    expect before_stop(events) == before_stop(@model.run(report.firings.size, @machine.now()))
     expect not @model.has_better_match(rule.number)
   } else {
-    expect events_in(report) == @model.run(limit)
+    expect events == @model.run(limit, time)
   }
 
-  for firing in report.firings { @tickets.extend(firing.sent) }
+  expect @machine.now() == @model.now and @machine.next_moment() == @model.next_moment()
+}
+
+fn Twins.compare_messages(self) {
+  for at, ticket in @tickets {
+    expect @machine.fields(ticket) == @model.find(at + 1)?.fields
+    expect @machine.is_held(ticket) == @model.held.any(each => each.serial == at + 1)
+    expect @machine.is_waiting(ticket) == @model.waiting.any(each => each.serial == at + 1)
+  }
 }
 
 // The model's search is exponential, so a message is withdrawn whenever more than this are waiting.
@@ -152,21 +231,39 @@ const crowd = 14
 fn Twins.take_a_turn(edit self, edit rng: Rng) {
   for _ in 0..pick(edit rng, [0, 1, 1, 1, 2, 3, 6, 10]) {
     channel = pick(edit rng, @channels)
-    @post(channel, draw_fields(edit rng, @widths[channel.number]))
+    fields = draw_fields(edit rng, @widths[channel.number])
+    if @has_times {
+      @post(channel, fields, draw_moment(edit rng, @model.now), draw_moment(edit rng, @model.now))
+    } else {
+      @post(channel, fields)
+    }
   }
 
-  if rng.below(4) == 0 and not @tickets.is_empty() { @withdraw(pick(edit rng, @tickets).serial) }
+  if rng.below(4) == 0 and not @tickets.is_empty() { @withdraw(1 + rng.below(@tickets.size)) }
   while @model.waiting.size > crowd { @withdraw(pick(edit rng, @model.waiting).serial) }
-  @run(pick(edit rng, [0, 1, 1, 2, 6, 6]))
+  limit = pick(edit rng, [0, 1, 1, 2, 6, 6])
+  @run(limit, if @has_times { pick(edit rng, [0, 1, 1, 3, 9]) } else { 0 })
 }
 
 test "a machine fires what the model fires, and keeps what it keeps" (seed: u64) {
   set_time_limit(120s)
   var rng = random.new(seed), twins = draw_twins(edit rng)
   for _ in 0..40 { twins.take_a_turn(edit rng) }
-  for ticket in twins.tickets {
-    message = twins.model.waiting.first_where(each => each.serial == ticket.serial)
-    expect twins.machine.fields(ticket) == message?.fields
+  twins.compare_messages()
+}
+
+test "a machine agrees with the model as its clock moves, with or without a limit" (seed: u64) {
+  set_time_limit(120s)
+  var rng = random.new(seed)
+  drawn = draw_book(edit rng, [3, 3, 3, 1], 3, rng.below(4), [1, 2, 2, 3], has_times: true)
+  var twins = Twins.new(drawn, pick(edit rng, [none, none, some(rng.below(30))]))
+  twins.has_times = true
+  for turn in 0..30 {
+    twins.take_a_turn(edit rng)
+    if turn % 10 == 5 {
+      twins.compare_messages()
+      twins.compare_shortfalls()
+    }
   }
 }
 
@@ -262,7 +359,7 @@ fn Twins.compare_shortfalls(self) {
     listed = @machine.waiting(channel)
     expect read_survey(@machine, channel) == listed
     messages = model.waiting.filter(message => message.channel == channel.number)
-    expect listed.map(each => (each.ticket.serial, each.fields))
+    expect listed.map(each => (@number(each.ticket), each.fields))
       == messages.map(each => (each.serial, each.fields))
 
     for at, message in messages {
