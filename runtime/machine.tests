@@ -64,6 +64,20 @@ test "a rule is dismissed again once one of its channels has emptied" {
   expect machine.run().stop == :idle and machine.frame.tries == 0
 }
 
+test "a held message isn't tried, and a backlog isn't searched again at each moment" {
+  var depot = new_depot()
+  depot.post_misfits()
+  for _ in 0..many { depot.machine.post(depot.duties, [1, 0]) }
+  for number in 1..=many {
+    for channel in [depot.duties, depot.drivers, depot.buses] {
+      depot.machine.post(channel, [0, 0], from: number)
+    }
+  }
+
+  expect depot.run() == 0 and depot.tries() <= many
+  expect depot.machine.run_to(many).firings.size == many and depot.tries() <= 10 * many
+}
+
 test "a backlog of duties isn't searched again for each arrival" {
   key_count = each(1, 10, many)
   batch = each(1, 5, many)

@@ -1,9 +1,9 @@
 // Looks for the harm that a depot would notice, over a long and busy day. It keeps its own books,
 // and doesn't ask which match should have won.
 
-import joins { Machine, Rule, Rulebook, Ticket }
+import joins { Machine, Report, Rule, Rulebook, Ticket }
 import random
-import ./drawing { draw_book, draw_fields, draw_widths, pick }
+import ./drawing { draw_book, draw_fields, draw_moment, draw_widths, pick }
 import ./meaning { effects_of }
 import ./views { read_survey }
 
@@ -103,5 +103,99 @@ test "with any rules and posts, nothing crashes and each message is accounted fo
           == owed.filter(each => each.0.channel == channel)
       }
     }
+  }
+}
+
+// A message as the books have it. A routine's times may be any value that fits an Int.
+data Owed { fields: List<Int>, start: i128?, end: i128? }
+
+fn Owed.has_begun(self, time: Int) -> Bool { (@start else time) <= time }
+
+fn Owed.is_over(self, time: Int) -> Bool { @end is some(end) and end <= time }
+
+test "with any rules and times, nobody is taken early or late, lost or used twice" (seed: u64) {
+  set_time_limit(120s)
+  var rng = random.new(seed), owed = Map<Ticket, Owed>()
+  drawn = draw_book(edit rng, [3, 3, 3, 3], 4, 3, [1, 2, 2, 3, 4, 7], has_times: true)
+  var machine = Machine.new(drawn.book)
+  for _ in 0..30 {
+    before = machine.now()
+    for _ in 0..pick(edit rng, [0, 1, 1, 2, 12]) {
+      fields = draw_fields(edit rng)
+      start = draw_moment(edit rng, before)
+      end = draw_moment(edit rng, before)
+      ticket = machine.post(pick(edit rng, drawn.channels), fields, start, end)
+      owed[ticket] = Owed { fields, start: start.map(at => i128(at)), end: end.map(at => i128(at)) }
+    }
+
+    while owed.size > 10 + rng.below(20) {
+      ticket = owed.key_at(rng.below(owed.size))
+      expect machine.withdraw(ticket)
+      owed.swap_remove(ticket)
+    }
+
+    report = machine.run_to(before + rng.below(6), 20)
+    for expiry in report.expiries {
+      ticket = expiry.overdue else continue
+      owed[ticket] = Owed { fields: expiry.fields, start: none, end: none }
+    }
+
+    for firing in report.firings {
+      taken = firing.taken.map(ticket => owed.swap_remove(ticket) else panic("it had gone"))
+      expect taken.all(each => each.has_begun(firing.time) and not each.is_over(firing.time))
+      routine = drawn.rules[firing.rule.number].routine
+      effects = effects_of(routine, taken.map(each => each.fields), firing.time)
+      for at, send in effects.filter(effect => not effect.is_action) {
+        fields = send.values.map(value => Int(value))
+        owed[firing.sent[at]] = Owed { fields, start: send.start, end: send.end }
+      }
+    }
+
+    for expiry in report.expiries {
+      expired = owed.swap_remove(expiry.ticket) else panic("it had gone")
+      expect expired.is_over(expiry.time) and expired.fields == expiry.fields
+    }
+
+    for ticket, left in owed {
+      expect machine.fields(ticket) == left.fields and not left.is_over(machine.now())
+      expect machine.is_waiting(ticket) == left.has_begun(machine.now())
+    }
+  }
+}
+
+// Runs by single firings as well as by short times, until a run stops as the whole one did.
+fn run_in_steps(edit machine: Machine, edit rng: random.Rng, time: Int, limit: Size) -> Report {
+  var whole = Report { firings: [], stop: :idle }
+  loop {
+    next = min(machine.now() + rng.below(3), time)
+    step = machine.run_to(next, min(rng.below(3), limit - whole.firings.size))
+    whole.firings.extend(step.firings)
+    whole.expiries.extend(step.expiries)
+    whole.stop = step.stop
+    match step.stop {
+      :idle => if next == time { return whole }
+      :paused => if whole.firings.size == limit { return whole }
+      :faulted(_) | :undecided(_) => return whole
+    }
+  }
+}
+
+test "running to a time in one go or in many steps gives the same report" (seed: u64) {
+  set_time_limit(120s)
+  var rng = random.new(seed)
+  drawn = draw_book(edit rng, [3, 3, 3, 3], 4, 3, has_times: true)
+  var machine = Machine.new(drawn.book), stepped = Machine.new(drawn.book)
+  for _ in 0..4 {
+    for _ in 0..pick(edit rng, [3, 20, 60]) {
+      channel = pick(edit rng, drawn.channels)
+      fields = draw_fields(edit rng)
+      start = draw_moment(edit rng, machine.now())
+      end = draw_moment(edit rng, machine.now() + 5)
+      expect machine.post(channel, fields, start, end) == stepped.post(channel, fields, start, end)
+    }
+
+    time = machine.now() + rng.below(20)
+    expect machine.run_to(time, 100) == run_in_steps(edit stepped, edit rng, time, 100)
+    expect machine.now() == stepped.now()
   }
 }
