@@ -138,7 +138,7 @@ fn Opening.new(
 }
 
 // `before` and `after` are the mailbox without the message and with it.
-pub fn Arrivals.note(
+pub inline fn Arrivals.note(
   edit self,
   ticket: Ticket,
   before: ProofOnly<Mailbox>,

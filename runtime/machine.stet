@@ -188,7 +188,7 @@ fn plan_searches(
 // Adds a message, with a value for each of the channel's fields. No rule fires until `run`.
 //
 // The message is held until the clock reaches `from`, and expires when it reaches `until`.
-pub fn Machine.post(
+pub inline fn Machine.post(
   edit self,
   channel: Channel,
   fields: [Int],
@@ -216,6 +216,7 @@ pub fn Machine.post(
     fail :wrong_field_count(signature.name, signature.fields.size, fields.size)
   }
 
+  if from is none and until is none { return @deliver(channel, fields) }
   @admit(channel, fields, Times { start: from, end: until })
 }
 
@@ -523,14 +524,14 @@ fn Machine.start(edit self, entry: Entry) {
 }
 
 // Adds a message that may have times.
-inline fn Machine.admit(edit self, channel: Channel, fields: [Int], times: Times) -> Ticket {
+fn Machine.admit(edit self, channel: Channel, fields: [Int], times: Times) -> Ticket {
   ticket = if times.include(@now()) {
     @deliver(channel, fields)
   } else {
     @mailbox.hold(channel, fields)
   }
 
-  if times != Times {} { @timetable.add(ticket, times) }
+  @timetable.add(ticket, times)
   ticket
 }
 
