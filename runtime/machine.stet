@@ -113,10 +113,17 @@ pub type Machine {
   claim every matcher in @matchers { matcher.keeps_up_with(@mailbox) }
   claim @agenda.is_for(@rules) and is_alert(@agenda, @rules, @mailbox)
   claim every method {
-    identical(@rules, old @rules) and @frame.max_tries == old @frame.max_tries
+    identical(@rules, old @rules)
+      and identical(@known, old @known)
+      and @frame.max_tries == old @frame.max_tries
   }
-  // The labels never change, and a message keeps its fields for as long as it waits.
+  claim @timetable.is_for(@mailbox)
+  // The labels never change, and a message keeps its fields and its times for as long as it's held
+  // or waiting. The clock never goes back, and only `run_to` moves it.
   claim every method { @mailbox.follows(old @mailbox) }
+  claim every method { only_new_messages_came(old @mailbox, @mailbox) }
+  claim every method { @timetable.follows(old @timetable, old @mailbox.next_serial) }
+  claim every method except [run_to, proceed, move_clock] { @now() == old @now() }
 
 // Starts a machine with no messages. It keeps a copy of the book's rules as they are now. It
 // takes no ticket from a machine with another label. With `max_tries`, a search that needs more
@@ -208,8 +215,6 @@ pub inline fn Machine.post(
 
   claim if succeeds { @has_admitted(result, times, old self) }
 
-  claim only_new_messages_came(old @mailbox, @mailbox)
-
   if not @known.has(channel) { fail :foreign_channel }
   signature = @known.channels[channel.number]
   if fields.size != signature.fields.size {
@@ -225,7 +230,6 @@ pub inline fn Machine.post(
 pub fn Machine.withdraw(edit self, ticket: Ticket) -> Bool {
   claim result == ((old self).is_waiting(ticket) or (old self).is_held(ticket))
   claim not @mailbox.keeps(ticket) and @mailbox.changed_only(ticket, old @mailbox)
-  claim only_new_messages_came(old @mailbox, @mailbox)
 
   if not @mailbox.keeps(ticket) { return false }
   @discard(ticket)
@@ -297,24 +301,48 @@ fn Machine.proceed(edit self, time: Int, max_firings: Size?) -> Report {
 
   var firings = List<Firing>(), expiries = List<Expiry>()
   loop {
+    invariant is_record_of(firings, expiries, old self, self) and @now() <= time
+    invariant if max_firings is some(limit) { firings.size <= limit }
+    invariant has_passed_no_end(old self, self)
+    invariant @timetable.follows(old @timetable, old @mailbox.next_serial)
+
+    spec then = self
     if @timetable.due() is some(entry) {
-      if entry.alarm.is_start { @start(entry) } else { expiries.push(@expire(entry.ticket)) }
-    } else if @next_match() is some(rank) {
-      if @frame.has_given_up() {
-        return Report { firings, expiries, stop: :undecided(@rules[rank].id) }
+      if entry.alarm.is_start {
+        @start(entry)
+        proof adds_nothing(firings, expiries, old self, then, self)
+      } else {
+        expiry = @expire(entry.ticket)
+        proof adds_an_expiry(firings, expiries, expiry, old self, then, self)
+        expiries.push(expiry)
       }
 
-      if max_firings == firings.size { return Report { firings, expiries, stop: :paused } }
-      firing = @fire(rank) catch fault {
-        return Report { firings, expiries, stop: :faulted(fault) }
-      }
-
-      firings.push(firing)
-    } else if @now() < time {
-      @move_clock(time)
-    } else {
-      return Report { firings, expiries, stop: :idle }
+      continue
     }
+
+    prove @timetable.is_kept_by(@mailbox, @now())
+    found = @next_match()
+    proof adds_nothing(firings, expiries, old self, then, self)
+    spec ready = self
+    rank = found else {
+      if @now() == time { return Report { firings, expiries, stop: :idle } }
+      @move_clock(time)
+      proof adds_nothing(firings, expiries, old self, ready, self)
+      continue
+    }
+
+    if @frame.has_given_up() {
+      return Report { firings, expiries, stop: :undecided(@rules[rank].id) }
+    }
+
+    if max_firings == firings.size { return Report { firings, expiries, stop: :paused } }
+    firing = @fire(rank) catch fault {
+      proof adds_nothing(firings, expiries, old self, ready, self)
+      return Report { firings, expiries, stop: :faulted(fault) }
+    }
+
+    proof adds_a_firing(firings, expiries, firing, old self, ready, self)
+    firings.push(firing)
   }
 }
 
@@ -400,7 +428,10 @@ fn Machine.fire(edit self, rank: Size) -> Firing fails Fault {
   // Only the best rule that has a match ever fires, and only with its oldest.
   proved require is_winner(rank, @frame.rows, @rules, @mailbox.queues)
 
-  claim if fails { identical(@mailbox, old @mailbox) }
+  claim if fails {
+    identical(@mailbox, old @mailbox) and identical(@timetable, old @timetable)
+  }
+
   claim if fails Fault(fault) {
     wins(fault.rule, fault.messages, @rules, @mailbox, @now(), is_fault: true)
   }
@@ -432,10 +463,10 @@ fn Machine.fire(edit self, rank: Size) -> Firing fails Fault {
   }
 
   claim if succeeds {
-    result.time == @now() and every ticket in result.sent { @mailbox.keeps(ticket) }
+    result.time == @now() and every ticket in result.sent {
+      @mailbox.keeps(ticket) and ticket.serial >= old @mailbox.next_serial
+    }
   }
-
-  claim only_new_messages_came(old @mailbox, @mailbox)
 
   taken = @run_routine(rank)
   for done, ticket in taken {
@@ -500,12 +531,34 @@ inline fn Machine.run_routine(edit self, rank: Size) -> List<Ticket> fails Fault
 fn Machine.move_clock(edit self, limit: Int) {
   // The clock never moves while a complete match is waiting.
   proved require every rule in @rules { not has_match(rule, @mailbox.queues) }
-  proved require limit >= @now()
+  proved require limit >= @now() and @timetable.has_none_due()
+  claim identical(@mailbox, old @mailbox) and @now() <= limit
 
-  @timetable.move_to(min(@next_moment() else limit, limit))
+  // It passes no message's end.
+  claim every ticket: Ticket {
+    if @mailbox.keeps(ticket) { not @timetable.times_of(ticket).are_over(@now() - 1) }
+  }
+
+  @timetable.advance(limit)
 }
 
 fn Machine.expire(edit self, ticket: Ticket) -> Expiry {
+  proved require @mailbox.keeps(ticket)
+  claim result.ticket == ticket and result.time == @now()
+  claim result.fields == (old @mailbox).content(ticket)
+  claim result.overdue?.channel == @known.overdue.get(ticket.channel)
+  claim if result.overdue is some(overdue) {
+    overdue.serial == old @mailbox.next_serial
+      and @is_waiting(overdue)
+      and @mailbox.content(overdue) == result.fields
+      and @timetable.times_of(overdue) == Times {}
+  }
+
+  claim every other: Ticket {
+    @mailbox.keeps(other)
+      == (((old @mailbox).keeps(other) and other != ticket) or result.overdue == other)
+  }
+
   fields = copy (@fields(ticket) else panic("a message that has gone has no alarm"))
   @discard(ticket)
   var expiry = Expiry { ticket, fields, time: @now() }
@@ -517,18 +570,32 @@ fn Machine.expire(edit self, ticket: Ticket) -> Expiry {
 }
 
 fn Machine.start(edit self, entry: Entry) {
+  proved require @timetable.is_due(entry) and entry.alarm.is_start
+  claim @mailbox.changed_only(entry.ticket, old @mailbox) and (old self).is_held(entry.ticket)
+  claim @is_waiting(entry.ticket) and @mailbox.age(entry.ticket) == old @mailbox.next_serial
+
   @agenda.wake_watchers(entry.ticket.channel.number)
   @mailbox.start(entry.ticket)
   @arrivals.note(entry.ticket, proof_only(old @mailbox), proof_only(@mailbox))
   @timetable.await_end(entry)
+  proof {
+    need_no_telling(old self, @arrivals, @mailbox)
+    wakes_in_time(old self, @agenda, entry.ticket, @mailbox)
+  }
 }
 
 // Adds a message that may have times.
 fn Machine.admit(edit self, channel: Channel, fields: [Int], times: Times) -> Ticket {
+  claim result.channel == channel and @mailbox.content(result) == fields
+  claim result.serial == old @mailbox.next_serial
+  claim @has_admitted(result, times, old self)
+
   ticket = if times.include(@now()) {
     @deliver(channel, fields)
   } else {
-    @mailbox.hold(channel, fields)
+    held = @mailbox.hold(channel, fields)
+    proof makes_no_match(old self, @mailbox)
+    held
   }
 
   @timetable.add(ticket, times)
@@ -558,15 +625,7 @@ inline fn Machine.discard(edit self, ticket: Ticket) {
 
   @mailbox.remove(ticket)
   @timetable.cancel(ticket)
-  proof {
-    need_no_telling(old self, @arrivals, @mailbox)
-    @arrivals.keeps_up(old @mailbox, @mailbox)
-    prove every rule in @rules {
-      if has_match(rule, @mailbox.queues) { has_match(rule, old @mailbox.queues) }
-    } by {
-      old_matches_were_there(rule, old @mailbox.queues, @mailbox.queues, @mailbox.next_serial)
-    }
-  }
+  proof makes_no_match(old self, @mailbox)
 }
 
 // The claims above are written in terms of these definitions.
@@ -579,16 +638,30 @@ spec fn is_run(
   report: Report,
   after: Machine,
 ) -> Bool {
-  none_used_twice(before.mailbox, report.firings, report.expiries, after.mailbox)
-    and none_lost(before.mailbox, report.firings, report.expiries, after.mailbox)
-    and only_new_messages_came(before.mailbox, after.mailbox)
-    and (every firing in report.firings { is_whole(firing, after.rules) })
-    and is_left_by(report.firings, report.expiries, before.mailbox, after.mailbox)
-    and each_won(report.firings, report.expiries, before.mailbox, after)
+  is_record_of(report.firings, report.expiries, before, after)
+    and after.timetable.is_kept_by(after.mailbox, after.now())
     and keeps_to_limit(report, max_firings)
     and after.explains(report.stop)
-    and before.now() <= after.now() <= time
+    and after.now() <= time
     and if report.stop is :idle { after.now() == time }
+}
+
+// These firings and expiries are what happened between two states, and each of them was right.
+spec fn is_record_of(
+  firings: [Firing],
+  expiries: [Expiry],
+  before: Machine,
+  after: Machine,
+) -> Bool {
+  opaque
+
+  none_used_twice(before.mailbox, firings, expiries, after.mailbox)
+    and none_lost(before.mailbox, firings, expiries, after.mailbox)
+    and is_left_by(firings, expiries, before.mailbox, after.mailbox)
+    and (every firing in firings { is_whole(firing, after.rules) })
+    and each_won(firings, expiries, before.mailbox, after)
+    and each_was_in_time(firings, before, after)
+    and each_was_due(expiries, before, after)
 }
 
 // A run keeps to its limit, and pauses only there.
@@ -663,20 +736,55 @@ spec fn wins(
   }
 }
 
-// Each firing took the match that won among the messages that were waiting by then.
 spec fn each_won(firings: [Firing], expiries: [Expiry], before: Mailbox, after: Machine) -> Bool {
-  every at, firing in firings {
-    any then: Mailbox {
-      (any count in 0..=expiries.size {
-        is_left_by(firings[..at], expiries[..count], before, then)
-      }) and wins(firing.rule, firing.taken, after.rules, then, firing.time, is_fault: false)
+  every at, firing in firings { has_won(firing, firings[..at], expiries, before, after) }
+}
+
+// A firing took the match that won among the messages that were waiting by then.
+spec fn has_won(
+  firing: Firing,
+  earlier: [Firing],
+  expiries: [Expiry],
+  before: Mailbox,
+  after: Machine,
+) -> Bool {
+  opaque
+
+  any then: Mailbox {
+    wins(firing.rule, firing.taken, after.rules, then, firing.time, is_fault: false)
+      and then.next_serial <= after.mailbox.next_serial
+      and after.timetable.is_kept_by(then, firing.time)
+      and any count in 0..=expiries.size { is_left_by(earlier, expiries[..count], before, then) }
+  }
+}
+
+// No rule takes a message before its start, or at or after its end.
+spec fn each_was_in_time(firings: [Firing], before: Machine, after: Machine) -> Bool {
+  every firing in firings {
+    before.now() <= firing.time <= after.now() and every ticket in firing.taken {
+      after.timetable.times_of(ticket).have_begun(firing.time)
+        and not after.timetable.times_of(ticket).are_over(firing.time)
     }
+  }
+}
+
+// Nothing expires early, and an overdue message joins the right channel. One that was there before
+// the run is reported with its fields, as soon as its end has come.
+spec fn each_was_due(expiries: [Expiry], before: Machine, after: Machine) -> Bool {
+  every expiry in expiries {
+    after.timetable.times_of(expiry.ticket).end is some(end)
+      and max(end, before.now()) <= expiry.time <= after.now()
+      and expiry.overdue?.channel == after.known.overdue.get(expiry.ticket.channel)
+      and if before.mailbox.keeps(expiry.ticket) {
+        expiry.time == max(end, before.now())
+          and expiry.fields == before.mailbox.content(expiry.ticket)
+      }
   }
 }
 
 // What's held or waiting is just what was before or was sent, less what was taken or has expired.
 spec fn is_left_by(firings: [Firing], expiries: [Expiry], before: Mailbox, after: Mailbox) -> Bool {
-  after.follows(before) and every ticket: Ticket {
+  after.follows(before) and only_new_messages_came(before, after) and every ticket: Ticket {
     after.keeps(ticket)
       == ((before.keeps(ticket) or was_sent(ticket, firings, expiries))
         and not was_used(ticket, firings, expiries))
@@ -709,10 +817,15 @@ spec fn is_gone(mailbox: Mailbox, ticket: Ticket) -> Bool {
   ticket.serial < mailbox.next_serial and not mailbox.keeps(ticket)
 }
 
-// If this holds across a change, a message that had gone is still gone.
+// If this holds across a change, a message that had gone is still gone, and one that's still there
+// has its fields. If it was waiting, it has kept its place.
 spec fn only_new_messages_came(before: Mailbox, after: Mailbox) -> Bool {
   after.next_serial >= before.next_serial and every ticket: Ticket {
-    if is_gone(before, ticket) { not after.keeps(ticket) }
+    if after.keeps(ticket) and ticket.serial < before.next_serial {
+      before.keeps(ticket)
+        and after.content(ticket) == before.content(ticket)
+        and if before.has(ticket) { after.age(ticket) == before.age(ticket) }
+    }
   }
 }
 

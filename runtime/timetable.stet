@@ -39,28 +39,49 @@ pub type Timetable {
   }
   claim every each in @alarms.entries() { @entries.get(each.key.serial)?.alarm == each.key }
 
-pub fn Timetable.new() -> Timetable { Timetable {} }
+pub fn Timetable.new() -> Timetable {
+  claim result.now == 0 and result.entries.size == 0
+  claim every serial: Serial { result.given.get(serial) is none }
+
+  Timetable {}
+}
 
 pub inline fn Timetable.next_moment(self) -> Int? {
-  claim if result is some(time) { time >= @now }
+  claim if result is some(time) {
+    time >= @now and any _, entry in @entries { entry.alarm.time == time }
+  }
+
+  claim every _, entry in @entries { result is some(time) and time <= entry.alarm.time }
 
   @alarms.first()?.key.time
 }
 
 // Returns the next message that has to start or expire before anything more fires.
 pub inline fn Timetable.due(self) -> Entry? {
+  claim if result is some(entry) { @is_due(entry) }
+
+  claim every _, entry in @entries {
+    if entry.alarm.time == @now { result is some(first) and first.alarm <= entry.alarm }
+  }
+
   first = try @alarms.first()
   if first.key.time == @now { @entries[first.key.serial] } else { none }
 }
 
-pub fn Timetable.move_to(edit self, time: Int) {
-  proved require time >= @now and if @next_moment() is some(next) { time <= next }
+// Moves the clock to the next moment, or to `limit` if that's sooner.
+pub fn Timetable.advance(edit self, limit: Int) {
+  proved require limit >= @now
+  claim old @now <= @now <= limit and identical(self, Timetable { ..old self, now: @now })
 
-  @now = time
+  @now = min(@next_moment() else limit, limit)
 }
 
 // For a message that has just been posted or sent.
 pub fn Timetable.add(edit self, ticket: Ticket, times: Times) {
+  proved require not @entries.has(ticket.serial)
+  claim @changed_only(ticket, old self) and @times_of(ticket) == times
+  claim @tracks(ticket, is_waiting: times.include(@now))
+
   @given = proof_only(@given.with_entry(ticket.serial, times))
   if times.start is some(start) and start > @now and times.include(start) {
     @set(ticket, start, is_start: true, end: times.end)
@@ -71,17 +92,28 @@ pub fn Timetable.add(edit self, ticket: Ticket, times: Times) {
 
 // For a message that has just started.
 pub fn Timetable.await_end(edit self, entry: Entry) {
+  proved require @is_due(entry) and entry.alarm.is_start
+  proved require @tracks(entry.ticket, is_waiting: false)
+  claim @changed_only(entry.ticket, old self) and identical(@given, old @given)
+  claim @tracks(entry.ticket, is_waiting: true)
+
   @cancel(entry.ticket)
   if entry.end is some(end) { @set(entry.ticket, end, is_start: false, end: end) }
 }
 
 pub inline fn Timetable.cancel(edit self, ticket: Ticket) {
+  claim @changed_only(ticket, old self) and identical(@given, old @given)
+  claim not @entries.has(ticket.serial)
+
   if @entries.is_empty() { return }
   if @entries.swap_remove(ticket.serial) is some(entry) { _ = @alarms.remove(entry.alarm) }
 }
 
 fn Timetable.set(edit self, ticket: Ticket, time: Int, is_start: Bool, end: Int?) {
   proved require time >= @now and not @entries.has(ticket.serial)
+  claim @changed_only(ticket, old self) and identical(@given, old @given)
+  claim @entries.get(ticket.serial)
+    == Entry { ticket, alarm: Alarm { time, is_start, serial: ticket.serial }, end }
 
   alarm = Alarm { time, is_start, serial: ticket.serial }
   @entries[ticket.serial] = Entry { ticket, alarm, end }
@@ -98,4 +130,74 @@ pub spec fn Times.are_over(self, time: Int) -> Bool { @end is some(end) and end 
 
 pub spec fn Timetable.times_of(self, ticket: Ticket) -> Times {
   @given.get(ticket.serial) else Times {}
+}
+
+// These messages are as they should be at this time. None has reached its end, and just those that
+// have reached their start are waiting. One with no start has been waiting since it came.
+pub spec fn Timetable.is_kept_by(self, mailbox: Mailbox, time: Int) -> Bool {
+  every ticket: Ticket {
+    if mailbox.keeps(ticket) {
+      not @times_of(ticket).are_over(time)
+        and mailbox.has(ticket) == @times_of(ticket).have_begun(time)
+        and if @times_of(ticket).start is none { mailbox.age(ticket) == ticket.serial }
+    }
+  }
+}
+
+// The clock hasn't gone back, and the messages before `horizon` have the times that they had.
+pub spec fn Timetable.follows(self, before: Timetable, horizon: Int) -> Bool {
+  @now >= before.now and every serial: Serial {
+    if serial < horizon { @given.get(serial) == before.given.get(serial) }
+  }
+}
+
+pub spec fn Timetable.is_due(self, entry: Entry) -> Bool {
+  @entries.get(entry.ticket.serial) == entry and entry.alarm.time == @now
+}
+
+pub spec fn Timetable.has_none_due(self) -> Bool {
+  every _, entry in @entries { entry.alarm.time > @now }
+}
+
+// Each of these messages has the alarm that it needs, and there are no others.
+pub spec fn Timetable.is_for(self, mailbox: Mailbox) -> Bool {
+  (every _, entry in @entries { mailbox.keeps(entry.ticket) })
+    and (every serial: Serial {
+      if serial >= mailbox.next_serial { @given.get(serial) is none }
+    })
+    and every ticket: Ticket {
+      if mailbox.keeps(ticket) {
+        @tracks(ticket, mailbox.has(ticket))
+          and if mailbox.has(ticket) and @times_of(ticket).start is none {
+            mailbox.age(ticket) == ticket.serial
+          }
+      }
+    }
+}
+
+pub spec fn Timetable.tracks(self, ticket: Ticket, is_waiting: Bool) -> Bool {
+  times = @times_of(ticket)
+  entry = @entries.get(ticket.serial)
+    else return is_waiting and times.have_begun(@now) and times.end is none
+  entry.ticket == ticket
+    and entry.end == times.end
+    and if entry.alarm.is_start {
+      not is_waiting and times.start == entry.alarm.time and not times.are_over(entry.alarm.time)
+    } else {
+      times.end is some(end)
+        and entry.alarm.time == max(end, @now)
+        and if is_waiting {
+          times.have_begun(@now)
+        } else {
+          end <= @now or (times.start is some(start) and start >= end)
+        }
+    }
+}
+
+pub spec fn Timetable.changed_only(self, ticket: Ticket, before: Timetable) -> Bool {
+  @now == before.now and every serial: Serial {
+    serial == ticket.serial
+      or (@entries.get(serial) == before.entries.get(serial)
+        and @given.get(serial) == before.given.get(serial))
+  }
 }

@@ -89,3 +89,154 @@ proof fn wakes_in_time(before: Machine, agenda: Agenda, ticket: Ticket, mailbox:
     prove waits_on(rule, ticket.channel.number)
   }
 }
+
+// Holding a message, or removing one, is no news to any search.
+proof fn makes_no_match(before: Machine, mailbox: Mailbox) {
+  require mailbox.has_only_lost(before.mailbox)
+  claim before.arrivals.can_search(mailbox.queues, before.frame)
+  claim are_provided(before.matchers, before.rules, mailbox.queues, before.frame.memos.purposes)
+  claim every matcher in before.matchers { matcher.keeps_up_with(mailbox) }
+  claim before.arrivals.keeps_up_with(mailbox) and is_alert(before.agenda, before.rules, mailbox)
+
+  need_no_telling(before, before.arrivals, mailbox)
+  before.arrivals.keeps_up(before.mailbox, mailbox)
+  prove every rule in before.rules {
+    if has_match(rule, mailbox.queues) { has_match(rule, before.mailbox.queues) }
+  } by {
+    old_matches_were_there(rule, before.mailbox.queues, mailbox.queues, before.mailbox.next_serial)
+  }
+}
+
+// What every method claims of the states before and after it.
+spec fn Machine.follows(self, before: Machine) -> Bool {
+  identical(@rules, before.rules)
+    and identical(@known, before.known)
+    and @mailbox.follows(before.mailbox)
+    and only_new_messages_came(before.mailbox, @mailbox)
+    and @timetable.follows(before.timetable, before.mailbox.next_serial)
+}
+
+// If the clock has moved, it has stopped at the end of each message that was there from the first.
+spec fn has_passed_no_end(before: Machine, after: Machine) -> Bool {
+  every ticket: Ticket {
+    if after.now() > before.now() and before.mailbox.keeps(ticket) and after.mailbox.keeps(ticket) {
+      not after.timetable.times_of(ticket).are_over(after.now() - 1)
+    }
+  }
+}
+
+proof fn each_still_won(
+  firings: [Firing],
+  expiries: [Expiry],
+  more: [Expiry],
+  before: Mailbox,
+  then: Machine,
+  after: Machine,
+) {
+  require each_won(firings, expiries, before, then)
+  require expiries.is_prefix_of(more) and after.follows(then)
+  claim each_won(firings, more, before, after)
+
+  prove every count in 0..=expiries.size { more[..count] == expiries[..count] }
+}
+
+proof fn adds_nothing(
+  firings: [Firing],
+  expiries: [Expiry],
+  before: Machine,
+  then: Machine,
+  after: Machine,
+) {
+  require is_record_of(firings, expiries, before, then) and after.follows(then)
+  require every ticket: Ticket { after.mailbox.keeps(ticket) == then.mailbox.keeps(ticket) }
+  claim is_record_of(firings, expiries, before, after)
+
+  unfold is_record_of(firings, expiries, before, then)
+  each_still_won(firings, expiries, expiries, before.mailbox, then, after)
+}
+
+proof fn adds_an_expiry(
+  firings: [Firing],
+  expiries: [Expiry],
+  expiry: Expiry,
+  before: Machine,
+  then: Machine,
+  after: Machine,
+) {
+  spec more = expiries + [expiry]
+
+  require is_record_of(firings, expiries, before, then) and after.follows(then)
+  require then.now() >= before.now() and has_passed_no_end(before, then)
+  require then.mailbox.keeps(expiry.ticket) and expiry.time == then.now()
+  require then.timetable.times_of(expiry.ticket).are_over(then.now())
+  require expiry.fields == then.mailbox.content(expiry.ticket)
+  require expiry.overdue?.channel == then.known.overdue.get(expiry.ticket.channel)
+  require if expiry.overdue is some(overdue) { overdue.serial >= then.mailbox.next_serial }
+  require every ticket: Ticket {
+    after.mailbox.keeps(ticket)
+      == ((then.mailbox.keeps(ticket) and ticket != expiry.ticket) or expiry.overdue == ticket)
+  }
+
+  claim is_record_of(firings, more, before, after)
+
+  unfold is_record_of(firings, expiries, before, then)
+  each_still_won(firings, expiries, more, before.mailbox, then, after)
+  prove every ticket: Ticket {
+    was_sent(ticket, firings, more)
+      == (was_sent(ticket, firings, expiries) or expiry.overdue == ticket)
+  }
+
+  prove every ticket: Ticket {
+    was_used(ticket, firings, more)
+      == (was_used(ticket, firings, expiries) or ticket == expiry.ticket)
+  }
+
+  prove none_used_twice(before.mailbox, firings, more, after.mailbox)
+  prove is_left_by(firings, more, before.mailbox, after.mailbox)
+  prove each_was_due(more, before, after)
+}
+
+proof fn adds_a_firing(
+  firings: [Firing],
+  expiries: [Expiry],
+  firing: Firing,
+  before: Machine,
+  then: Machine,
+  after: Machine,
+) {
+  spec more = firings + [firing]
+
+  require is_record_of(firings, expiries, before, then) and after.follows(then)
+  require then.timetable.is_kept_by(then.mailbox, then.now())
+  require firing.time == then.now() and then.now() >= before.now()
+  require wins(firing.rule, firing.taken, then.rules, then.mailbox, firing.time, is_fault: false)
+  require is_whole(firing, then.rules) and every ticket in firing.taken { then.is_waiting(ticket) }
+  require every ticket in firing.sent { ticket.serial >= then.mailbox.next_serial }
+  require every ticket: Ticket {
+    after.mailbox.keeps(ticket)
+      == ((then.mailbox.keeps(ticket) or firing.sent.has(ticket)) and not firing.taken.has(ticket))
+  }
+
+  claim is_record_of(more, expiries, before, after)
+
+  unfold is_record_of(firings, expiries, before, then)
+  each_still_won(firings, expiries, expiries, before.mailbox, then, after)
+  prove every ticket: Ticket {
+    was_sent(ticket, more, expiries)
+      == (was_sent(ticket, firings, expiries) or firing.sent.has(ticket))
+  }
+
+  prove every ticket: Ticket {
+    was_taken(ticket, more) == (was_taken(ticket, firings) or firing.taken.has(ticket))
+  }
+
+  prove none_used_twice(before.mailbox, more, expiries, after.mailbox)
+  prove is_left_by(more, expiries, before.mailbox, after.mailbox)
+  prove every at in 0..firings.size { more[..at] == firings[..at] }
+  prove is_left_by(firings, expiries[..expiries.size], before.mailbox, then.mailbox)
+  prove after.timetable.is_kept_by(then.mailbox, firing.time)
+  prove more[..firings.size] == firings
+  prove has_won(firing, firings, expiries, before.mailbox, after)
+  prove each_won(more, expiries, before.mailbox, after)
+  prove each_was_in_time(more, before, after)
+}

@@ -71,7 +71,8 @@ spec fn could_pair(rule: CompiledRule, slot: Size, lead: [Int], fields: [Int]) -
   opaque
 
   any messages: Messages {
-    messages.fields(0) == lead
+    messages.now == 0
+      and messages.fields(0) == lead
       and messages.fields(slot) == fields
       and are_partners(rule, slot, messages)
   }
@@ -156,12 +157,13 @@ proof fn order_is_no_matter(rule: CompiledRule, order: [Size], at: Size, message
 }
 
 proof fn others_are_no_matter(rule: CompiledRule, slot: Size, messages: Messages) {
-  require only_meets_lead(rule, slot)
+  require only_meets_lead(rule, slot) and messages.now == 0
   claim could_pair(rule, slot, messages.fields(0), messages.fields(slot))
     == are_partners(rule, slot, messages)
 
   prove every others: Messages {
-    if others.fields(0) == messages.fields(0)
+    if others.now == 0
+        and others.fields(0) == messages.fields(0)
         and others.fields(slot) == messages.fields(slot)
         and are_partners(rule, slot, others) {
       are_partners(rule, slot, messages)
