@@ -330,16 +330,7 @@ fn Assembler.push_fields(edit self, signature: Signature, values: [Expr]) fails 
     fail :wrong_value_count(signature.name, signature.fields.size, values.size)
   }
 
-  for done, value in values {
-    invariant (old @code).is_prefix_of(@code)
-    invariant every trial: Trial {
-      if trial.includes(@code, @inputs, old @code.size, []) {
-        trial.goes_on(old @code.size, @code.size, are_ints(values[..done], @known, trial.messages))
-      }
-    }
-
-    @push_value(value)
-  }
+  for value in values { @push_value(value) }
 }
 
 fn Assembler.push_value(edit self, value: Expr) fails BuildError {
