@@ -1,7 +1,10 @@
 // One morning at a bus depot. Duties, drivers and buses turn up in no useful order, and three rules
 // turn them into departures. Times are written as on a timetable, so 930 is half past nine.
+//
+// This morning needs no clock. The next one, in timetabled.stet, is run by one.
 
 import joins { ActionKind, Channel, Machine, Rule, Rulebook }
+import ./timetabled
 
 const single_decker = 1
 const double_decker = 2
@@ -127,4 +130,7 @@ fn main() {
   machine.post(depot.parked_buses, [502, double_decker, 0])
   machine.post(depot.mechanics, [7])
   dispatch(edit machine, depot, "06:15 Bus 502 is back from the workshop.")
+
+  Console.print("")
+  timetabled.run_morning()
 }
