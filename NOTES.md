@@ -13,12 +13,12 @@ None.
    - An incomplete rule reserves nothing, however high its priority. Rules compete whenever `run` picks the next one, among all the messages that are waiting by then.
 5. The machine never says that it's idle while a complete match is waiting.
 6. What a waiting duty is said to lack really is missing, and a duty that lacks nothing has a complete match.
-7. A routine whose value to act on or send, or whose start or end for a message, doesn't fit an Int takes nothing, does nothing, and stops the run, which names its messages. Each later run stops there too, until the caller withdraws one of them or a better match takes one.
-8. With any accepted rules, or none, and any accepted posts, a run never crashes, and nor does asking what messages lack.
+7. A routine whose value to act on or send, or whose start or end for a message, doesn't fit an Int takes nothing, does nothing, and stops the run, which names its messages. Each later run stops there too, until the caller withdraws or corrects one of them, or a better match takes one.
+8. With any accepted rules, or none, and any accepted posts and corrections, a run never crashes, and nor does asking what messages lack.
 9. In every run, among the rules still to be tried, the bitmask dismisses none whose channels are all marked nonempty, and keeps their order.
 10. Adding a rule never crashes. One with over 32 slots or over 10,000 parts is refused, with an error that says which, and the rulebook stays as it was.
 11. Nothing with another label ever reads or changes a machine's messages.
-    - A ticket is foreign if its machine's label differs, or its rulebook's does. It isn't waiting or held, has no fields, equals none of this machine's tickets, and withdrawing it gives false.
+    - A ticket is foreign if its machine's label differs, or its rulebook's does. It isn't waiting or held, has no fields, equals none of this machine's tickets, and withdrawing or correcting it gives false.
     - A channel or an action with another label is one that the rulebook doesn't have. A rule that uses it is refused, a post to it is refused, it can't have or be an overdue channel, and asking about it lists nothing.
 12. A limit on tries may cut a run or an answer short, but never makes one wrong: the same things fire in the same order as far as the run gets, it's never idle with a match waiting, and nothing is wrongly called missing. With no limit, a search never gives up.
     - If the limit keeps a run from finding out what should fire next, it stops undecided and names the rule, but only once no better rule has a match.
@@ -37,6 +37,12 @@ None.
 16. Whether messages match never depends on the time. A rule whose matching conditions use it is refused.
 17. When a message expires on a channel that has an overdue channel, a new one with the same fields and no times joins that channel. A channel has at most one, which is another channel with as many fields.
 18. Moving the clock far costs nothing in itself, and held messages don't slow each run.
+19. A correction changes one message's fields and nothing else.
+    - It works on any held or waiting message, however that came to be there, and any number of times.
+    - The message keeps its ticket, its channel, its times and its place in the queue. One that's held stays held. Nothing fires, and the clock stays put.
+    - From then on, the new values are its fields for every rule above, and in its expiry and overdue message.
+20. A correction that's refused, or gives false, changes nothing. It gives false if the ticket is foreign or its message has gone, whatever the values are. Otherwise, it's refused just for the wrong number of values.
+21. Corrections are quick with thousands of messages waiting.
 
 ## Other rules that a user would notice
 - What a message lacks is judged as if it alone were asking, so ten duties that one driver suits are all said to have a driver.
@@ -45,6 +51,7 @@ None.
 - A rule that could never take a message, because the message breaks one of its conditions by itself, isn't listed among that message's shortfalls.
 - A message's age counts from when it began to wait. One that a routine sends back is new, and joins the end of its queue. An overdue message is older than one that starts at the same moment.
 - A ticket's serial gives the order of posting or sending, and so isn't the age of a message that was held. Serials may have gaps once a message has started.
+- A correction uses up no serial, so later tickets are the same as without it.
 - A start or an end may be any Int. A message whose start isn't before its end is accepted, and is held until it expires.
 - Messages whose ends had already come when they were posted or sent expire in that order, and not in the order of their ends.
 - A run that has used up `max_firings` still moves the clock, and starts and expires messages, until a rule has a match.
