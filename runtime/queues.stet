@@ -3,7 +3,8 @@
 // Each message has a row in a few flat lists, and a row is reused once its message has left. An
 // index threads the rows that share a key onto a doubly linked list, oldest first, so a message
 // joins or leaves each index in constant time and without an allocation of its own. A message
-// that's held has its row already, but is in no index, so no search meets it.
+// that's held has its row already, but is in no index, so no search meets it. One whose key is
+// corrected has to find its place in another list, which takes a walk.
 
 part proofs/queues
 
@@ -262,29 +263,10 @@ pub fn Queue.pass(self, edit cursor: Cursor, row: Row) -> Row? {
   @newer(cursor.index, row)
 }
 
-// Walks in from both ends of the bucket, since a cursor is usually near one of them.
 fn Queue.last_before(self, cursor: Cursor) -> Row? {
   claim @is_last(cursor.index, cursor.key, cursor.from, result)
 
-  var ends = try @bucket(cursor.index, cursor.key)
-  links = @indexes[cursor.index].links
-  loop {
-    invariant @lists(cursor.index, cursor.key, ends.oldest)
-    invariant @lists(cursor.index, cursor.key, ends.newest)
-    invariant every row: Row {
-      if @lists(cursor.index, cursor.key, row) {
-        if @age(row) < cursor.from {
-          @age(row) <= @age(ends.newest)
-        } else {
-          @age(row) >= @age(ends.oldest)
-        }
-      }
-    }
-
-    if @serials[ends.newest] < cursor.from { return ends.newest }
-    if @serials[ends.oldest] >= cursor.from { return @older(cursor.index, ends.oldest) }
-    ends = Bucket { oldest: links[ends.oldest].newer, newest: links[ends.newest].older }
-  }
+  @indexes[cursor.index].last_before(cursor.key, cursor.from, @serials)
 }
 
 pub fn Queue.find_index(self, fields: [Size]) -> Size? {
@@ -364,6 +346,21 @@ pub inline fn Queue.start(edit self, row: Row, serial: Serial) {
   @serials[row] = serial
   @latest = proof_only(serial)
   @waiting_count += 1
+}
+
+// Gives a held or waiting message new fields. It keeps its serial, and so its place in each index.
+pub fn Queue.correct(edit self, row: Row, fields: [Int]) {
+  require fields.size == @width
+  proved require @id_at(row) != vacant
+  claim @is_corrected(row, old self) and @content(row) == fields
+
+  if @serials[row] != vacant {
+    was = fields_at(@values, @width, row)
+    for edit index in @indexes { index.relink(row, @serials, was, fields) }
+  }
+
+  store(edit @values, @contents, row, fields)
+  @contents = proof_only(@contents.with_item_at(row, fields))
 }
 
 pub fn Queue.remove(edit self, message: Handle) {

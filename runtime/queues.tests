@@ -43,8 +43,35 @@ test "the next message with a key is found after one that has left, or that has 
   expect handles.map(last => queue.first_after(index, [0, 0], last)) == [4, 4, 4, 4, none]
 }
 
+test "a message whose key is corrected keeps its age, at either end of a bucket or inside it" {
+  var queue = Queue.new(1)
+  index = queue.index_on([0])
+  for serial in 1..=5 { _ = queue.push(serial, [7]) }
+  for row in [u32(1), 3, 2, 0, 4] {
+    queue.correct(row, [8])
+    for key in [7, 8] {
+      rows = queue.rows(by_arrival, no_key).filter(each => queue.fields(each) == [key])
+      expect queue.rows(index, [key, 0]) == rows
+      expect rows_backward(queue, index, [key, 0]) == rows.reversed()
+    }
+  }
+
+  expect queue.rows(index, [8, 0]) == [0, 1, 2, 3, 4] and queue.oldest_rows(index) == [0]
+}
+
+test "a held message that's corrected starts under its new key" {
+  var queue = Queue.new(1)
+  index = queue.index_on([0])
+  held = queue.hold(1, [7])
+  queue.correct(held, [8])
+  expect queue.fields(held) == [8] and queue.oldest_rows(index).is_empty()
+
+  queue.start(held, 2)
+  expect queue.rows(index, [8, 0]) == [held] and queue.rows(index, [7, 0]).is_empty()
+}
+
 type Bit = Int where 0 <= it <= 1
-type Step = push(Bit, Bit) | remove(u8) | index_first | index_both
+type Step = push(Bit, Bit) | remove(u8) | correct(u8, Bit, Bit) | index_first | index_both
 data Waiting { handle: Handle, fields: List<Int> }
 
 fn rows_backward(queue: Queue, index: Size, key: Key) -> List<Row> {
@@ -64,6 +91,11 @@ test "each bucket lists its messages in order, as filtering a plain list does" (
       :push(a, b) => model.push(Waiting { handle: queue.push(turn + 1, [a, b]), fields: [a, b] })
       :remove(pick) => if not model.is_empty() {
         queue.remove(model.remove(Int(pick) % model.size).handle)
+      }
+      :correct(pick, a, b) => if not model.is_empty() {
+        edit message = model[Int(pick) % model.size]
+        message.fields = [a, b]
+        queue.correct(message.handle.row, message.fields)
       }
       :index_first => _ = queue.index_on([0])
       :index_both => _ = queue.index_on([1, 0])

@@ -62,6 +62,16 @@ pub spec fn Queue.is_unchanged(self, row: Row, before: Queue) -> Bool {
     and (@id_at(row) == vacant or @content(row) == before.content(row))
 }
 
+// Nothing has changed but the fields in one row.
+pub spec fn Queue.is_corrected(self, row: Row, before: Queue) -> Bool {
+  @width == before.width
+    and @latest == before.latest
+    and @keeps_indexes_of(before)
+    and @age(row) == before.age(row)
+    and @id_at(row) == before.id_at(row)
+    and every other: Row { other == row or @is_unchanged(other, before) }
+}
+
 // Whether this could be a later state of `before`, if each message since then has had a serial of
 // at least `horizon`.
 pub spec fn Queue.follows(self, before: Queue, horizon: Int) -> Bool {
