@@ -3,7 +3,7 @@
 // Any match then includes one of those *fresh* messages. So each is offered to the slots that wait
 // on its channel, best rule first, and the search starts from it. A slot that turns it down is
 // never asked again, since only a newer message could change the answer, and that one will be
-// offered too.
+// offered too. A message that's corrected counts as one that has just come.
 //
 // The messages of a large batch would all find the same few partners, again and again. So a batch
 // is left to the matchers, until the machine is next idle.
@@ -155,9 +155,19 @@ pub inline fn Arrivals.note(
     @doors[channel].awake.add(at)
   }
 
+  @add_fresh(ticket)
+  proof @has_noted(old self, ticket, before, after)
+}
+
+// For a waiting message that has new fields. It's fresh again, however old it is.
+pub fn Arrivals.note_correction(edit self, ticket: Ticket, mailbox: Mailbox) {
+  @idle_at = min(@idle_at, mailbox.queues[ticket.channel.number].serial(row_of(ticket)))
+  @add_fresh(ticket)
+}
+
+inline fn Arrivals.add_fresh(edit self, ticket: Ticket) {
   if @fresh.size == max_fresh or @doors[ticket.channel.number].has_large_rule { @is_batch = true }
   if not @is_batch { @fresh.push(Fresh { ticket }) }
-  proof @has_noted(old self, ticket, before, after)
 }
 
 // For when no rule has a match.

@@ -8,7 +8,7 @@ import ./answers { Answers, answer }
 import ./arrivals { Arrivals }
 import ./buckets { Row }
 import ./bytecode { Outbox }
-import ./declarations { ActionKind, Channel, Declarations }
+import ./declarations { ActionKind, Channel, Declarations, Signature }
 import ./mailbox { Mailbox, Ticket, row_of }
 import ./matcher { Matcher }
 import ./matches {
@@ -48,7 +48,7 @@ pub data Expiry {
 }
 
 // A routine that worked out a value too large for an Int. It did nothing, and its messages are
-// still waiting, so each run stops at it again until one of them has gone.
+// still waiting, so each run stops at it again until one of them has gone or is corrected.
 pub data Fault { rule: RuleId, messages: List<Ticket> }
 
 pub type Stop =
@@ -119,9 +119,10 @@ pub type Machine {
   }
   claim @timetable.is_for(@mailbox)
   // The labels never change, and a message keeps its fields and its times for as long as it's held
-  // or waiting. The clock never goes back, and only `run_to` moves it.
-  claim every method { @mailbox.follows(old @mailbox) }
-  claim every method { only_new_messages_came(old @mailbox, @mailbox) }
+  // or waiting, except that `correct` changes its fields. The clock never goes back, and only
+  // `run_to` moves it.
+  claim every method except [correct] { @mailbox.follows(old @mailbox) }
+  claim every method except [correct] { only_new_messages_came(old @mailbox, @mailbox) }
   claim every method { @timetable.follows(old @timetable, old @mailbox.next_serial) }
   claim every method except [run_to, proceed, move_clock] { @now() == old @now() }
 
@@ -216,13 +217,40 @@ pub inline fn Machine.post(
   claim if succeeds { @has_admitted(result, times, old self) }
 
   if not @known.has(channel) { fail :foreign_channel }
-  signature = @known.channels[channel.number]
+  check_count(fields, @known.channels[channel.number])
+  if from is none and until is none { return @deliver(channel, fields) }
+  @admit(channel, fields, Times { start: from, end: until })
+}
+
+// Gives a held or waiting message a new value for each of its fields. It keeps its ticket, its
+// times and its place in the queue, and no rule fires until `run`. Returns false if it was neither
+// held nor waiting, whatever the values are.
+pub fn Machine.correct(edit self, ticket: Ticket, fields: [Int]) -> Bool fails PostError {
+  if not @mailbox.keeps(ticket) { return false }
+  channel = ticket.channel.number
+  check_count(fields, @known.channels[channel])
+  @mailbox.correct(ticket, fields)
+  if @mailbox.is_held(ticket) { return true }
+
+  // The correction sets `idle_at` back, so the other rules have to make use of it now.
+  for edit matcher in @matchers {
+    if matcher.waits_on(channel) {
+      matcher.start_over()
+    } else {
+      matcher.skip_to(@arrivals.idle_at)
+    }
+  }
+
+  @arrivals.note_correction(ticket, @mailbox)
+  @agenda.wake_watchers(channel)
+  @frame.memos.forget()
+  true
+}
+
+inline fn check_count(fields: [Int], signature: Signature) fails PostError {
   if fields.size != signature.fields.size {
     fail :wrong_field_count(signature.name, signature.fields.size, fields.size)
   }
-
-  if from is none and until is none { return @deliver(channel, fields) }
-  @admit(channel, fields, Times { start: from, end: until })
 }
 
 // Takes a message back, as when a driver signs out. Returns false if it was neither held nor

@@ -4,7 +4,7 @@ import bitset { BitSet }
 import ./buckets { Row }
 import ./declarations { Channel, Declarations }
 import ./plans { Plan, plan }
-import ./queues { Handle, Queue, Serial, follow, only_gained_indexes, vacant }
+import ./queues { Handle, Queue, Serial, correct_one, follow, only_gained_indexes, vacant }
 import ./rulebook { CompiledRule }
 
 // A machine's label, and its rulebook's.
@@ -128,6 +128,13 @@ pub fn Mailbox.start(edit self, ticket: Ticket) {
   @nonempty.add(ticket.channel.number)
 }
 
+pub fn Mailbox.correct(edit self, ticket: Ticket, fields: [Int]) {
+  proved require @keeps(ticket)
+  claim @has_only_corrected(ticket, old self) and @content(ticket) == fields
+
+  @queues[ticket.channel.number].correct(ticket.row, fields)
+}
+
 pub fn Mailbox.remove(edit self, ticket: Ticket) {
   proved require @keeps(ticket)
   claim @next_serial == old @next_serial
@@ -179,6 +186,12 @@ pub spec fn Mailbox.has_only_lost(self, before: Mailbox) -> Bool {
   @follows(before)
     and before.nonempty.has_all(@nonempty)
     and every queue in @queues { queue.latest < before.next_serial }
+}
+
+// Nothing has changed but one message's fields.
+pub spec fn Mailbox.has_only_corrected(self, ticket: Ticket, before: Mailbox) -> Bool {
+  identical(self, Mailbox { ..before, queues: @queues })
+    and correct_one(before.queues, @queues, ticket.channel.number, ticket.row)
 }
 
 pub spec fn Mailbox.has_only_gained(self, ticket: Ticket, before: Mailbox) -> Bool {

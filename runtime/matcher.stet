@@ -4,7 +4,8 @@
 // Call the message in a rule's first slot the *lead*, and the others its *partners*. The oldest
 // match is that of the oldest lead which has one, so leads are visited in order of age. A lead that
 // had no match can only get one from a partner that arrives later. So each new partner starts a
-// *sweep* through the visited leads that share its key.
+// *sweep* through the visited leads that share its key. A correction could give any lead a
+// match, so then they're all visited again.
 //
 // What makes this right: every lead that has a match is either unvisited, or ahead of a sweep.
 
@@ -99,6 +100,16 @@ pub fn Matcher.skip_to(edit self, serial: Serial) {
   @unvisited.jump_to(serial)
 }
 
+pub fn Matcher.waits_on(self, channel: Size) -> Bool {
+  @plan.steps.any(step => step.lookup.channel == channel)
+}
+
+// Forgets which leads have been visited.
+pub fn Matcher.start_over(edit self) {
+  @sweeps.clear()
+  @unvisited = Cursor { index: @unvisited.index, key: @unvisited.key }
+}
+
 // Puts the rule's oldest match in the frame, or returns false if it has none or the search gives
 // up. It stays at that lead, so the next search tries it again if it's still waiting.
 pub fn Matcher.find(edit self, mailbox: Mailbox, edit frame: Frame) -> Bool {
@@ -174,8 +185,7 @@ fn Matcher.start_sweeps(edit self, mailbox: Mailbox, edit frame: Frame) {
   for number in 0..@wakers.size {
     // After so large a batch, it's cheaper to visit every lead again.
     if not @wake(number, leads.size(), mailbox, edit frame) {
-      @sweeps.clear()
-      @unvisited = Cursor { index: @unvisited.index, key: @unvisited.key }
+      @start_over()
       return
     }
   }

@@ -55,6 +55,13 @@ pub inline fn Memos.get(self, table: MemoTable, queues: [Queue], lead: Row) -> H
   if memo.lead == queues[table.lead_channel].serial(lead) { memo.last } else { none }
 }
 
+// For when a waiting message has been corrected.
+pub fn Memos.forget(edit self) {
+  claim identical(@purposes, old @purposes) and @is_blank()
+
+  for edit table in @tables { table.clear() }
+}
+
 pub fn Memos.set(edit self, table: MemoTable, queues: [Queue], lead: Row, last: Handle?) {
   claim identical(@purposes, old @purposes)
   claim if (old self).are_true(queues) and @purpose_of(table) is some(purpose) {

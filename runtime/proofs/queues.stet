@@ -103,6 +103,16 @@ pub spec fn follow(before: [Queue], after: [Queue], horizon: Int) -> Bool {
   }
 }
 
+pub spec fn correct_one(before: [Queue], after: [Queue], channel: Int, row: Row) -> Bool {
+  after.size == before.size and 0 <= channel < before.size and every other, queue in before {
+    if other == channel {
+      after[other].is_corrected(row, queue)
+    } else {
+      identical(after[other], queue)
+    }
+  }
+}
+
 pub spec fn keep_indexes(before: [Queue], after: [Queue]) -> Bool {
   after.size == before.size and every channel, queue in before {
     after[channel].width == queue.width and after[channel].keeps_indexes_of(queue)
