@@ -229,6 +229,15 @@ test "a convoy that's one bus short doesn't try every order of the others" {
 // it.
 test "single posts and batches, in any mix, find what a search from scratch does" (seed: u64) {
   set_time_limit(120s)
+  expect_plain_firings(seed, correction_counts: [0])
+}
+
+test "corrections, alone or in batches, find what a search from scratch does" (seed: u64) {
+  set_time_limit(120s)
+  expect_plain_firings(seed, correction_counts: [0, 0, 1, 1, 1, 2, 3, 20])
+}
+
+fn expect_plain_firings(seed: u64, correction_counts: [Int]) {
   var rng = random.new(seed), book = Rulebook.new(), waiting = List<Ticket>()
   channels = ["w", "x", "y", "z"].map(name => book.channel(name, ["a", "b", "c"]))
   for number in 0..=rng.below(3) {
@@ -255,6 +264,10 @@ test "single posts and batches, in any mix, find what a search from scratch does
     waiting.retain(ticket => machine.is_waiting(ticket))
     while waiting.size > 20 + rng.below(60) {
       expect machine.withdraw(waiting.swap_remove(rng.below(waiting.size)))
+    }
+
+    for _ in 0..pick(edit rng, correction_counts) {
+      expect machine.correct(pick(edit rng, waiting), draw_fields(edit rng))
     }
 
     for _ in 0..pick(edit rng, [1, 2, 100, 100, 100]) {
@@ -298,6 +311,7 @@ test "a search gives up just if it needs more tries than the limit, and goes no 
 // The limit changes from run to run, so a match that one search lost would be missed by the next.
 test "in long queues, a search that gives up changes nothing that fires later" (seed: u64) {
   set_time_limit(120s)
+  correction_count = each(0, 2)
   var rng = random.new(seed), waiting = List<Ticket>()
   drawn = draw_book(edit rng, [3, 3, 3, 3], 4, 3)
   var machine = Machine.new(drawn.book), free = Machine.new(drawn.book), busy = copy drawn.channels
@@ -315,6 +329,12 @@ test "in long queues, a search that gives up changes nothing that fires later" (
     while waiting.size > 20 + rng.below(40) {
       ticket = waiting.swap_remove(rng.below(waiting.size))
       expect machine.withdraw(ticket) and free.withdraw(ticket)
+    }
+
+    for _ in 0..min(correction_count, waiting.size) {
+      ticket = pick(edit rng, waiting)
+      fields = draw_fields(edit rng)
+      expect machine.correct(ticket, fields) and free.correct(ticket, fields)
     }
 
     machine.frame.last_try = Int.max_value()

@@ -163,6 +163,35 @@ test "with any rules and times, nobody is taken early or late, lost or used twic
   }
 }
 
+// The two machines differ only in when each message was given its right fields.
+test "a mistake that's corrected before it matters leaves no trace" (seed: u64) {
+  set_time_limit(120s)
+  var rng = random.new(seed)
+  drawn = draw_book(edit rng, [3, 3, 3, 3], 4, 3, [1, 2, 2, 3, 4, 7], has_times: true)
+  var machine = Machine.new(drawn.book), faultless = Machine.new(drawn.book)
+  for _ in 0..10 {
+    var mistakes = List<(Ticket, List<Int>)>()
+    for _ in 0..pick(edit rng, [1, 2, 3, 12]) {
+      channel = pick(edit rng, drawn.channels)
+      fields = draw_fields(edit rng)
+      start = draw_moment(edit rng, machine.now())
+      end = draw_moment(edit rng, machine.now() + 5)
+      ticket = machine.post(channel, draw_fields(edit rng), start, end)
+      expect ticket == faultless.post(channel, fields, start, end)
+      mistakes.push((ticket, fields))
+    }
+
+    rng.shuffle(edit mistakes)
+    for (ticket, fields) in mistakes { expect machine.correct(ticket, fields) }
+    time = machine.now() + rng.below(6)
+    expect machine.run_to(time, 5) == faultless.run_to(time, 5)
+  }
+
+  for channel in drawn.channels {
+    expect machine.waiting(channel) == faultless.waiting(channel)
+  }
+}
+
 // Runs by single firings as well as by short times, until a run stops as the whole one did.
 fn run_in_steps(edit machine: Machine, edit rng: random.Rng, time: Int, limit: Size) -> Report {
   var whole = Report { firings: [], stop: :idle }

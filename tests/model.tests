@@ -54,6 +54,16 @@ fn Model.remove(edit self, serial: Int) {
   @waiting.retain(message => message.serial != serial)
 }
 
+fn Model.correct(edit self, serial: Int, fields: [Int]) {
+  for edit message in @held {
+    if message.serial == serial { message.fields = fields }
+  }
+
+  for edit message in @waiting {
+    if message.serial == serial { message.fields = fields }
+  }
+}
+
 fn Model.next_moment(self) -> Int? {
   ends = (@held + @waiting).filter_map(message => message.end)
   starts = @held.filter_map(message => message.start)
@@ -161,6 +171,7 @@ type Twins {
   tickets: List<Ticket> = [],
   has_limit: Bool,
   has_times: Bool = false,
+  has_corrections: Bool = false,
 }
 
 fn Twins.new(lettered: Lettered, max_tries: Size? = none) -> Twins {
@@ -196,6 +207,36 @@ fn Twins.post(edit self, channel: Channel, fields: [Int], start: Int? = none, en
 fn Twins.withdraw(edit self, serial: Int) {
   expect @machine.withdraw(@tickets[serial - 1]) == (@model.find(serial) is not none)
   @model.remove(serial)
+}
+
+fn Twins.correct(edit self, serial: Int, fields: [Int]) {
+  ticket = @tickets[serial - 1]
+  if @model.find(serial) is none {
+    expect not @machine.correct(ticket, fields)
+  } else if fields.size != @widths[ticket.channel.number] {
+    expect @machine.correct(ticket, fields) fails :wrong_field_count(_, _, _)
+  } else {
+    expect @machine.correct(ticket, fields)
+    @model.correct(serial, fields)
+  }
+
+  expect @machine.now() == @model.now and @machine.next_moment() == @model.next_moment()
+}
+
+// A few are for messages that have gone, or have too many values.
+fn Twins.make_corrections(edit self, edit rng: Rng) {
+  kept = @model.held + @model.waiting
+  if kept.is_empty() { return }
+  for _ in 0..pick(edit rng, [0, 1, 1, 2, 10]) {
+    serial = if rng.below(8) == 0 {
+      1 + rng.below(@tickets.size)
+    } else {
+      pick(edit rng, kept).serial
+    }
+
+    width = @widths[@tickets[serial - 1].channel.number]
+    @correct(serial, draw_fields(edit rng, width + Int(rng.below(8) == 0)))
+  }
 }
 
 fn Twins.run(edit self, limit: Size, minutes: Size = 0) {
@@ -241,6 +282,7 @@ fn Twins.take_a_turn(edit self, edit rng: Rng) {
 
   if rng.below(4) == 0 and not @tickets.is_empty() { @withdraw(1 + rng.below(@tickets.size)) }
   while @model.waiting.size > crowd { @withdraw(pick(edit rng, @model.waiting).serial) }
+  if @has_corrections { @make_corrections(edit rng) }
   limit = pick(edit rng, [0, 1, 1, 2, 6, 6])
   @run(limit, if @has_times { pick(edit rng, [0, 1, 1, 3, 9]) } else { 0 })
 }
@@ -261,6 +303,25 @@ test "a machine agrees with the model as its clock moves, with or without a limi
   for turn in 0..30 {
     twins.take_a_turn(edit rng)
     if turn % 10 == 5 {
+      twins.compare_messages()
+      twins.compare_shortfalls()
+    }
+  }
+}
+
+test "a machine agrees with the model as its messages are corrected" (seed: u64) {
+  set_time_limit(120s)
+  var rng = random.new(seed)
+  has_times = rng.below(2) == 0
+  widths: List<Size> = [3, 3, 3, rng.below(3)]
+  drawn = draw_book(edit rng, widths, 3, rng.below(4), [1, 2, 2, 3, 3], has_times: has_times)
+  var twins = Twins.new(drawn, pick(edit rng, [none, none, some(rng.below(30))]))
+  twins.has_times = has_times
+  twins.has_corrections = true
+  for turn in 0..30 {
+    twins.take_a_turn(edit rng)
+    if turn % 10 == 5 {
+      twins.make_corrections(edit rng)
       twins.compare_messages()
       twins.compare_shortfalls()
     }
