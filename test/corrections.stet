@@ -1,0 +1,49 @@
+// Corrects each of 2,000 waiting drivers, with a run after each correction.
+
+import joins { Channel, Machine, Report, Rule, Rulebook }
+
+const driver_count = 2000
+const duty_count = 200
+const routes = 20
+
+data Depot { machine: Machine, duties: Channel, drivers: Channel }
+
+fn new_depot() -> Depot {
+  var book = Rulebook.new(), rule = Rule.new("departure")
+  duties = book.channel("duty", ["number", "route", "ends"])
+  drivers = book.channel("driver", ["badge", "route", "until"])
+  book.set_overdue(duties, book.channel("late duty", ["number", "route", "ends"]))
+  duty = rule.wait_for(duties)
+  driver = rule.wait_for(drivers)
+  rule.only_if(driver.field("route").equals(duty.field("route")))
+  rule.only_if(driver.field("until").at_least(duty.field("ends")))
+  depart = book.action("depart", ["number", "badge", "until"])
+  rule.act(depart, [duty.field("number"), driver.field("badge"), driver.field("until")])
+  book.add(rule)
+  Depot { machine: Machine.new(book), duties, drivers }
+}
+
+// No driver can stay for any duty, before or after.
+fn check(name: Str, corrected: fn(Int) -> List<Int>) {
+  start = Clock.monotonic()
+  var depot = new_depot()
+  numbers = List.filled_by(driver_count, at => at + 1)
+  tickets = numbers.map(n => depot.machine.post(depot.drivers, [n, n % routes, 1100]))
+  for n in 1..=duty_count { depot.machine.post(depot.duties, [n, n % routes, 1200]) }
+  for n in reverse 1..=driver_count {
+    if not depot.machine.correct(tickets[n - 1], corrected(n)) { panic("a driver had gone") }
+    if depot.machine.run() != (Report { firings: [], stop: :idle }) { panic("a run wasn't idle") }
+  }
+
+  listed = depot.machine.waiting(depot.drivers)
+  elapsed = Clock.monotonic() - start
+  Console.print("{name}: {elapsed.ms()} ms")
+  if elapsed >= 2s { panic("it took two seconds or more") }
+  if listed.map(driver => driver.ticket) != tickets { panic("a driver is out of place") }
+  if listed.map(driver => driver.fields) != numbers.map(corrected) { panic("a field is wrong") }
+}
+
+fn main() {
+  check("leaving earlier", n => [n, n % routes, 1000])
+  check("changing routes", n => [n, (n + 1) % routes, 1000])
+}
