@@ -243,7 +243,7 @@ pub fn Machine.correct(edit self, ticket: Ticket, fields: [Int]) -> Bool fails P
 
   @arrivals.note_correction(ticket, @mailbox)
   @agenda.wake_watchers(channel)
-  @frame.memos.forget()
+  @frame.memos.note_correction(channel, row_of(ticket), @mailbox.queues[channel].size())
   true
 }
 

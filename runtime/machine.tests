@@ -127,6 +127,67 @@ test "a duty doesn't try the same unsuitable drivers again" {
   expect depot.run() == 1
 }
 
+// No driver suits any duty, and each duty remembers that. Returns the drivers.
+fn Depot.post_stragglers(edit self, count: Size) -> List<Ticket> {
+  drivers = List.filled_by(count, _ => @machine.post(@drivers, [0, 900]))
+  for _ in 0..count { @machine.post(@duties, [0, 2300]) }
+  @machine.post(@buses, [0, 0])
+  expect @run() == 0
+  drivers
+}
+
+test "after a correction, a duty tries just that driver again, and just once" {
+  count = 100
+  var depot = new_depot()
+  drivers = depot.post_stragglers(count)
+  for driver in drivers[..3] {
+    before = depot.tries()
+    for _ in 0..each(1, 20) { expect depot.machine.correct(driver, [0, 1000]) }
+    depot.machine.post(depot.buses, [0, 0])
+    expect depot.run() == 0 and depot.tries() - before <= 5 * count
+  }
+}
+
+test "a driver who's corrected and leaves costs the other duties no second scan" {
+  count = 100
+  var depot = new_depot()
+  drivers = depot.post_stragglers(count)
+  before = depot.tries()
+  expect depot.machine.correct(drivers[0], [0, 2300]) and depot.run() == 1
+  depot.machine.post(depot.buses, [0, 0])
+  expect depot.run() == 0 and depot.tries() - before <= 2 * count
+}
+
+test "a duty takes the oldest of the corrected drivers, however many corrections it has missed" {
+  var depot = new_depot()
+  drivers = depot.post_stragglers(50)
+  for _ in 0..each(0, 47, 48, 49, 200) { expect depot.machine.correct(drivers[5], [0, 1000]) }
+  for at in [30, 0, 49] { expect depot.machine.correct(drivers[at], [0, 2300]) }
+  for _ in 0..10 { depot.machine.post(depot.buses, [0, 0]) }
+  expect depot.machine.run().firings.map(firing => firing.taken[1])
+    == [0, 30, 49].map(at => drivers[at])
+}
+
+test "a correction on a channel that a rule doesn't wait on costs it no tries" {
+  var book = Rulebook.new(), rule = Rule.new("pair")
+  channels = ["duty", "driver", "note"].map(name => book.channel(name, ["time"]))
+  ends = rule.wait_for(channels[0]).field("time")
+  rule.only_if(rule.wait_for(channels[1]).field("time").at_least(ends))
+  book.add(rule)
+
+  var machine = Machine.new(book)
+  note = machine.post(channels[2], [0])
+  for _ in 0..20 {
+    machine.post(channels[0], [2300])
+    machine.post(channels[1], [900])
+    expect machine.run().firings.is_empty()
+  }
+
+  before = machine.frame.tries
+  for time in 0..20 { expect machine.correct(note, [time]) }
+  expect machine.run().firings.is_empty() and machine.frame.tries == before
+}
+
 fn Machine.tries_to_survey(self, channel: Channel) -> Int {
   answer(
     @questions[channel.number],

@@ -1,5 +1,8 @@
 // Remembers the long runs of partners that a lead has turned down. The lead is the message in a
 // rule's first slot.
+//
+// A partner that's corrected is only listed. A lead tries it again when it's next searched, as it
+// would a new one, and so keeps the rest of its memo.
 
 part proofs/memos
 
@@ -13,15 +16,27 @@ import ./rulebook { CompiledRule }
 import ./semantics { Messages }
 import ./stages { anchor, is_due, only_meets_lead, passes_stage, position }
 
-// The lead with this serial has turned down every message up to and including `last`.
-data Memo { lead: Serial = vacant, last: Handle = Handle { row: 0, serial: vacant } }
+// Comes before every message.
+pub const no_message = Handle { row: 0, serial: vacant }
+
+// The lead with this serial has turned down every message up to and including `last`, as they were
+// when its table had `seen` corrections.
+data Memo { lead: Serial = vacant, last: Handle = no_message, seen: Size = 0 }
+
+data Table {
+  lead_channel: u32,
+  channel: u32,
+  // By the lead's row.
+  memos: List<Memo> = [],
+  // The partners that have been corrected, in order, while it has had memos.
+  corrected: List<Row> = [],
+}
 
 // The slot whose messages a table is about.
 pub data Purpose { rule: CompiledRule, slot: Size }
 
 pub type Memos {
-  // Each table goes by the lead's row.
-  tables: List<List<Memo>> = [],
+  tables: List<Table> = [],
   pub readonly purposes: ProofOnly<List<Purpose>> = proof_only([]),
 }
   claim @purposes.size == @tables.size
@@ -38,28 +53,32 @@ pub fn Memos.add_tables(edit self, rule: CompiledRule) -> Size {
   claim if (old self).is_blank() { @is_blank() }
 
   first = @tables.size
-  @tables.grow_by(rule.slots.size, [])
+  @tables.append(rule.slots.map(layout => Table {
+    lead_channel: rule.slots[0].channel.number,
+    channel: layout.channel.number,
+  }))
+
   @purposes =
     proof_only(@purposes + range_list(0, rule.slots.size).map(slot => Purpose { rule, slot }))
   first
 }
 
-// Returns the last message that the lead is known to have turned down.
+// Returns the last message that the lead is known to have turned down. That no longer goes for
+// those in `corrected_since`.
 pub inline fn Memos.get(self, table: MemoTable, queues: [Queue], lead: Row) -> Handle? {
   claim if result is some(last) and @are_true(queues) and @purpose_of(table) is some(purpose) {
     queues[table.lead_channel].age(lead) == vacant
       or has_turned_down(purpose, queues, lead, last.serial)
   }
 
-  memo = try @tables[table.number].get(lead)
+  memo = try @tables[table.number].memos.get(lead)
   if memo.lead == queues[table.lead_channel].serial(lead) { memo.last } else { none }
 }
 
-// For when a waiting message has been corrected.
-pub fn Memos.forget(edit self) {
-  claim identical(@purposes, old @purposes) and @is_blank()
-
-  for edit table in @tables { table.clear() }
+// For a lead that has a memo. A row may be listed more than once, and its message may have left.
+pub inline fn Memos.corrected_since(self, table: MemoTable, lead: Row) -> [Row] {
+  own = @tables[table.number]
+  own.corrected[own.memos[lead].seen..]
 }
 
 pub fn Memos.set(edit self, table: MemoTable, queues: [Queue], lead: Row, last: Handle?) {
@@ -69,8 +88,31 @@ pub fn Memos.set(edit self, table: MemoTable, queues: [Queue], lead: Row, last: 
       or (last is some(handle) and not has_turned_down(purpose, queues, lead, handle.serial))
   }
 
-  edit memos = @tables[table.number]
-  memos.grow_to(Int(lead) + 1, Memo {})
+  edit own = @tables[table.number]
+  own.memos.grow_to(Int(lead) + 1, Memo {})
   serial = queues[table.lead_channel].serial(lead)
-  memos[lead] = if last is some(handle) { Memo { lead: serial, last: handle } } else { Memo {} }
+  own.memos[lead] = if last is some(handle) {
+    Memo { lead: serial, last: handle, seen: own.corrected.size }
+  } else {
+    Memo {}
+  }
+}
+
+// For a waiting message that has new fields, in a queue of this size. As a lead it loses its memos,
+// and as a partner it's to be tried again.
+pub fn Memos.note_correction(edit self, channel: Size, row: Row, queue_size: Size) {
+  claim identical(@purposes, old @purposes)
+
+  for edit table in @tables {
+    if table.memos.is_empty() { continue }
+    if table.lead_channel == channel and row < table.memos.size { table.memos[row] = Memo {} }
+    if table.channel != channel { continue }
+    table.corrected.push(row)
+
+    // After so many, it's as cheap to scan the queue again.
+    if table.corrected.size > queue_size {
+      table.memos.clear()
+      table.corrected.clear()
+    }
+  }
 }

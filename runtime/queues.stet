@@ -121,6 +121,13 @@ pub inline fn Queue.field(self, row: Row, offset: u32) -> Int {
   @values[Int(row) * @width + offset]
 }
 
+// Whether a row has a waiting message with this key.
+pub inline fn Queue.is_in_bucket(self, index: Size, key: Key, row: Row) -> Bool {
+  claim result == @lists(index, key, row)
+
+  @serials[row] != vacant and key_of(@indexes[index].fields, @fields(row)) == key
+}
+
 // Returns none if no waiting message has this key.
 pub inline fn Queue.bucket(self, index: Size, key: Key) -> Bucket? {
   claim @is_first(index, key, 1, result?.oldest)

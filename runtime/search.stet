@@ -14,7 +14,7 @@ import ./matches {
   age_at, channel_of, content_at, has_match_with, has_queues, is_match, is_oldest_with, is_winner,
   messages_in, none_better_matches,
 }
-import ./memos { Memos, Purpose, could_join, has_turned_down, takes_what_could_join }
+import ./memos { Memos, Purpose, could_join, has_turned_down, no_message, takes_what_could_join }
 import ./outlines { Outline, with_row }
 import ./plans { Extras, Lookup, MemoTable, Plan, Step, is_in_group, root, stage_of }
 import ./programs { FieldInput, Program }
@@ -293,7 +293,12 @@ fn Frame.fill_from(edit self, plan: Plan, at: Size, queues: [Queue], oldest: Row
 
   step = plan.steps[at]
   if step.memo is some(table) and @memos.get(table, queues, @rows[0]) is some(last) {
-    return @resume(plan, at, table, queues, last)
+    if @memos.corrected_since(table, @rows[0]).is_empty() {
+      return @resume(plan, at, table, queues, last)
+    }
+
+    revised = @reconsider(plan, at, table, queues, last) else return false
+    return @resume(plan, at, table, queues, revised)
   }
 
   queue = queues[step.lookup.channel]
@@ -482,6 +487,40 @@ inline fn sift(
     max_tries,
     row => sieve.passes(limits, field => queue.field(row, field)),
   )
+}
+
+// Tries again the messages up to `last` that have been corrected, and cuts the memo short at the
+// oldest that now suits. Returns where the memo then ends, or none if the search gives up.
+fn Frame.reconsider(
+  edit self,
+  plan: Plan,
+  at: Size,
+  table: MemoTable,
+  queues: [Queue],
+  last: Handle,
+) -> Handle? {
+  step = plan.steps[at]
+  queue = queues[step.lookup.channel]
+  key = @key_for(step.lookup)
+  var rows = @memos.corrected_since(table, @rows[0]).filter(
+    row => queue.is_in_bucket(step.lookup.index, key, row) and queue.serial(row) <= last.serial
+  )
+
+  rows.sort_by(row => queue.serial(row))
+  rows.dedup()
+  var revised = last
+  for row in rows {
+    suits = @meets_conditions(step, queues, row)
+    if @has_given_up() { return none }
+    if suits {
+      revised =
+        queue.older(step.lookup.index, row).map(older => queue.handle(older)) else no_message
+      break
+    }
+  }
+
+  @memos.set(table, queues, @rows[0], revised)
+  revised
 }
 
 // Fills a step that has no children, from among the messages after `last`.

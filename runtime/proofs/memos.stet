@@ -19,7 +19,7 @@ pub spec fn Memos.purpose_of(self, table: MemoTable) -> Purpose? {
 }
 
 pub spec fn Memos.is_blank(self) -> Bool {
-  every table in @tables { table.size == 0 }
+  every table in @tables { table.memos.size == 0 }
 }
 
 pub spec fn Memos.are_true(self, queues: [Queue]) -> Bool {
@@ -29,7 +29,7 @@ pub spec fn Memos.are_true(self, queues: [Queue]) -> Bool {
 
   every number, table in @tables {
     every lead: Row {
-      if table.get(lead) is some(memo) { is_true(memo, @purposes[number], queues, lead) }
+      if table.memos.get(lead) is some(memo) { is_true(memo, @purposes[number], queues, lead) }
     }
   }
 }
