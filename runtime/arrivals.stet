@@ -16,8 +16,8 @@ import ./buckets { Row }
 import ./mailbox { Mailbox, Ticket, row_of }
 import ./matches {
   agree_before, age_is_transitive, are_all_new, channel_of, content_at, has_match, has_new,
-  has_queues, is_as_old, is_match, is_oldest_match, matches_are_marked, old_matches_were_there,
-  spare_rows_are_ignored, waits_on,
+  has_queues, includes, is_as_old, is_match, is_oldest_match, matches_are_marked,
+  old_matches_were_there, other_matches_were_there, spare_rows_are_ignored, waits_on,
 }
 import ./memos { Purpose, has_tables, keep_tables }
 import ./plans { Lookup, Plan, known_from, max_planned_slots, order_from }
@@ -160,9 +160,19 @@ pub inline fn Arrivals.note(
 }
 
 // For a waiting message that has new fields. It's fresh again, however old it is.
-pub fn Arrivals.note_correction(edit self, ticket: Ticket, mailbox: Mailbox) {
-  @idle_at = min(@idle_at, mailbox.queues[ticket.channel.number].serial(row_of(ticket)))
+pub fn Arrivals.note_correction(
+  edit self,
+  ticket: Ticket,
+  before: ProofOnly<Mailbox>,
+  after: Mailbox,
+) {
+  proved require @keeps_up_with(before) and @has_rules(@ranked.size)
+  proved require after.has_only_corrected(ticket, before) and after.has(ticket)
+  claim @keeps_up_with(after) and @has_openings_of(old self)
+
+  @idle_at = min(@idle_at, after.queues[ticket.channel.number].serial(row_of(ticket)))
   @add_fresh(ticket)
+  proof @has_noted_correction(old self, ticket, before, after)
 }
 
 inline fn Arrivals.add_fresh(edit self, ticket: Ticket) {

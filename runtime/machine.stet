@@ -13,7 +13,7 @@ import ./mailbox { Mailbox, Ticket, row_of }
 import ./matcher { Matcher }
 import ./matches {
   has_match, has_queues, is_match, is_winner, matches_are_marked, messages_in, none_better_matches,
-  old_matches_were_there, waits_on,
+  old_matches_were_there, other_matches_were_there, waits_on,
 }
 import ./memos { Memos, Purpose, keep_tables }
 import ./questions { Questions }
@@ -105,6 +105,9 @@ pub type Machine {
   claim @matchers.size == @rules.size
     and are_provided(@matchers, @rules, @mailbox.queues, @frame.memos.purposes)
   claim @mailbox.labels.book == @known.label and @known.channels.size == @mailbox.queues.size
+  claim every channel, queue in @mailbox.queues {
+    queue.width == @known.channels[channel].fields.size
+  }
   claim every rule in @rules {
     every layout in rule.slots { layout.channel.label == @known.label }
   }
@@ -226,24 +229,74 @@ pub inline fn Machine.post(
 // times and its place in the queue, and no rule fires until `run`. Returns false if it was neither
 // held nor waiting, whatever the values are.
 pub fn Machine.correct(edit self, ticket: Ticket, fields: [Int]) -> Bool fails PostError {
+  spec is_there = (old self).is_waiting(ticket) or (old self).is_held(ticket)
+
+  claim fails == (is_there and fields.size != (old @mailbox).content(ticket).size)
+  claim if succeeds { result == is_there }
+  claim if fails or not is_there { identical(self, old self) }
+  claim if succeeds and is_there { @mailbox.content(ticket) == fields }
+
+  // Every other message is as it was. This one keeps its ticket, its times and its place, and is
+  // waiting just if it was before.
+  claim @mailbox.changed_only(ticket, old @mailbox) and identical(@timetable, old @timetable)
+  claim @is_waiting(ticket) == (old self).is_waiting(ticket)
+    and @is_held(ticket) == (old self).is_held(ticket)
+    and @mailbox.age(ticket) == (old @mailbox).age(ticket)
+  claim @mailbox.labels == old @mailbox.labels and @mailbox.next_serial == old @mailbox.next_serial
+
   if not @mailbox.keeps(ticket) { return false }
   channel = ticket.channel.number
   check_count(fields, @known.channels[channel])
   @mailbox.correct(ticket, fields)
-  if @mailbox.is_held(ticket) { return true }
-
-  // The correction sets `idle_at` back, so the other rules have to make use of it now.
-  for edit matcher in @matchers {
-    if matcher.waits_on(channel) {
-      matcher.start_over()
-    } else {
-      matcher.skip_to(@arrivals.idle_at)
-    }
+  if @mailbox.is_held(ticket) {
+    proof makes_no_match(old self, @mailbox)
+    return true
   }
 
-  @arrivals.note_correction(ticket, @mailbox)
+  for done, edit matcher in @matchers {
+    invariant are_alike(old @matchers, @matchers)
+    invariant every rank, each in @matchers {
+      if rank < done {
+        each.keeps_up_with(@mailbox)
+      } else {
+        identical(each, (old @matchers)[rank])
+      }
+    }
+
+    matcher.note_correction(
+      ticket,
+      @arrivals.idle_at,
+      proof_only(old @mailbox),
+      proof_only(@mailbox),
+    )
+  }
+
+  @arrivals.note_correction(ticket, proof_only(old @mailbox), @mailbox)
   @agenda.wake_watchers(channel)
-  @frame.memos.note_correction(channel, row_of(ticket), @mailbox.queues[channel].size())
+  @frame.memos.note_correction(
+    channel,
+    row_of(ticket),
+    proof_only(old @mailbox.queues),
+    @mailbox.queues,
+  )
+  proof {
+    stay_provided(
+      old @matchers,
+      old @mailbox.queues,
+      @mailbox.queues,
+      @frame.memos.purposes,
+      @frame.memos.purposes,
+    )
+    @arrivals.stays_provided(
+      old @arrivals,
+      old @mailbox.queues,
+      @mailbox.queues,
+      @frame.memos.purposes,
+      @frame.memos.purposes,
+    )
+    wakes_for_correction(old self, @agenda, ticket, @mailbox)
+  }
+
   true
 }
 

@@ -12,10 +12,10 @@
 part proofs/matcher
 
 import ./buckets { Row }
-import ./mailbox { Mailbox }
+import ./mailbox { Mailbox, Ticket, row_of }
 import ./matches {
   age_at, are_all_new, channel_of, content_at, has_match, has_new, has_queues, is_match,
-  is_oldest_match, old_matches_were_there, oldest_lead_wins,
+  is_oldest_match, old_matches_were_there, oldest_lead_wins, other_matches_were_there, waits_on,
 }
 import ./memos { Purpose, has_tables }
 import ./plans { Plan, Step, order_from, root }
@@ -100,12 +100,29 @@ pub fn Matcher.skip_to(edit self, serial: Serial) {
   @unvisited.jump_to(serial)
 }
 
-pub fn Matcher.waits_on(self, channel: Size) -> Bool {
-  @plan.steps.any(step => step.lookup.channel == channel)
+// For a waiting message that has new fields. Every match before that had a message from `idle_at`
+// on. That no longer holds, so a rule that doesn't wait on its channel has to make use of it now.
+pub fn Matcher.note_correction(
+  edit self,
+  ticket: Ticket,
+  idle_at: Serial,
+  before: ProofOnly<Mailbox>,
+  after: ProofOnly<Mailbox>,
+) {
+  proved require @keeps_up_with(before) and after.has_only_corrected(ticket, before)
+  proved require 0 < idle_at <= before.next_serial and are_all_new(idle_at, @rule(), before.queues)
+  claim @keeps_up_with(after) and @has_plans_of(old self)
+
+  if @plan.steps.any(step => step.lookup.channel == ticket.channel.number) {
+    @start_over()
+  } else {
+    @skip_to(idle_at)
+    proof @ignores_correction(ticket, before, after)
+  }
 }
 
 // Forgets which leads have been visited.
-pub fn Matcher.start_over(edit self) {
+inline fn Matcher.start_over(edit self) {
   @sweeps.clear()
   @unvisited = Cursor { index: @unvisited.index, key: @unvisited.key }
 }

@@ -6,7 +6,7 @@ part proofs/matches
 
 import ./buckets { Row }
 import ./mailbox { Mailbox }
-import ./queues { Queue, follow, vacant }
+import ./queues { Queue, correct_one, follow, vacant }
 import ./rulebook { CompiledRule }
 import ./semantics { Messages }
 
@@ -82,6 +82,11 @@ pub spec fn has_new(
   rows: [Row],
 ) -> Bool {
   any slot in first..rule.slots.size { age_at(rule, queues, rows, slot) >= serial }
+}
+
+// Whether some slot has the message that's in this row of a channel.
+pub spec fn includes(channel: Int, row: Row, rule: CompiledRule, rows: [Row]) -> Bool {
+  any slot in 0..rule.slots.size { channel_of(rule, slot) == channel and rows.get(slot) == row }
 }
 
 pub spec fn are_all_new(serial: Int, rule: CompiledRule, queues: [Queue]) -> Bool {

@@ -11,7 +11,7 @@ import ./matches { age_at, channel_of, messages_in, share_a_channel }
 import ./outlines { Outline, with_row }
 import ./plans { MemoTable }
 import ./programs { Term }
-import ./queues { Handle, Queue, Serial, follow, vacant }
+import ./queues { Handle, Queue, Serial, correct_one, follow, vacant }
 import ./rulebook { CompiledRule }
 import ./semantics { Messages }
 import ./stages { anchor, is_due, only_meets_lead, passes_stage, position }
@@ -40,6 +40,7 @@ pub type Memos {
   pub readonly purposes: ProofOnly<List<Purpose>> = proof_only([]),
 }
   claim @purposes.size == @tables.size
+  claim every number, table in @tables { table.is_for(@purposes[number]) }
 
 pub fn Memos.new() -> Memos {
   claim result.is_blank()
@@ -68,7 +69,7 @@ pub fn Memos.add_tables(edit self, rule: CompiledRule) -> Size {
 pub inline fn Memos.get(self, table: MemoTable, queues: [Queue], lead: Row) -> Handle? {
   claim if result is some(last) and @are_true(queues) and @purpose_of(table) is some(purpose) {
     queues[table.lead_channel].age(lead) == vacant
-      or has_turned_down(purpose, queues, lead, last.serial)
+      or has_turned_down_but(@unseen(table, lead), purpose, queues, lead, last.serial)
   }
 
   memo = try @tables[table.number].memos.get(lead)
@@ -77,6 +78,8 @@ pub inline fn Memos.get(self, table: MemoTable, queues: [Queue], lead: Row) -> H
 
 // For a lead that has a memo. A row may be listed more than once, and its message may have left.
 pub inline fn Memos.corrected_since(self, table: MemoTable, lead: Row) -> [Row] {
+  claim result == @unseen(table, lead)
+
   own = @tables[table.number]
   own.corrected[own.memos[lead].seen..]
 }
@@ -98,21 +101,43 @@ pub fn Memos.set(edit self, table: MemoTable, queues: [Queue], lead: Row, last: 
   }
 }
 
-// For a waiting message that has new fields, in a queue of this size. As a lead it loses its memos,
-// and as a partner it's to be tried again.
-pub fn Memos.note_correction(edit self, channel: Size, row: Row, queue_size: Size) {
-  claim identical(@purposes, old @purposes)
+// For a waiting message that has new fields. As a lead it loses its memos, and as a partner it's to
+// be tried again.
+pub fn Memos.note_correction(
+  edit self,
+  channel: Size,
+  row: Row,
+  before: ProofOnly<List<Queue>>,
+  after: [Queue],
+) {
+  proved require @are_true(before) and correct_one(before, after, channel, row)
+  claim identical(@purposes, old @purposes) and @are_true(after)
 
-  for edit table in @tables {
-    if table.memos.is_empty() { continue }
-    if table.lead_channel == channel and row < table.memos.size { table.memos[row] = Memo {} }
-    if table.channel != channel { continue }
-    table.corrected.push(row)
-
-    // After so many, it's as cheap to scan the queue again.
-    if table.corrected.size > queue_size {
-      table.memos.clear()
-      table.corrected.clear()
+  for done, edit table in @tables {
+    invariant every number, each in @tables {
+      if number < done {
+        each.is_for(@purposes[number]) and each.is_true(@purposes[number], after)
+      } else {
+        each == (old @tables)[number]
+      }
     }
+
+    table.note_correction(channel, row, after[channel].size())
+    proof table.stays_true((old @tables)[done], @purposes[done], before, after, channel, row)
+  }
+}
+
+inline fn Table.note_correction(edit self, channel: Size, row: Row, queue_size: Size) {
+  claim @has_noted(channel, row, old self)
+
+  if @memos.is_empty() { return }
+  if @lead_channel == channel and row < @memos.size { @memos[row] = Memo {} }
+  if @channel != channel { return }
+  @corrected.push(row)
+
+  // After so many, it's as cheap to scan the queue again.
+  if @corrected.size > queue_size {
+    @memos.clear()
+    @corrected.clear()
   }
 }

@@ -121,13 +121,6 @@ pub inline fn Queue.field(self, row: Row, offset: u32) -> Int {
   @values[Int(row) * @width + offset]
 }
 
-// Whether a row has a waiting message with this key.
-pub inline fn Queue.is_in_bucket(self, index: Size, key: Key, row: Row) -> Bool {
-  claim result == @lists(index, key, row)
-
-  @serials[row] != vacant and key_of(@indexes[index].fields, @fields(row)) == key
-}
-
 // Returns none if no waiting message has this key.
 pub inline fn Queue.bucket(self, index: Size, key: Key) -> Bucket? {
   claim @is_first(index, key, 1, result?.oldest)
@@ -224,6 +217,23 @@ pub fn Queue.rows(self, index: Size, key: Key) -> List<Row> {
   }
 
   rows
+}
+
+// Returns those of these messages that have this key and a serial up to `last`, oldest first and
+// each just once.
+pub fn Queue.rows_among(self, rows: [Row], index: Size, key: Key, last: Serial) -> List<Row> {
+  claim every row: Row {
+    result.has(row) == (rows.has(row) and @lists(index, key, row) and @age(row) <= last)
+  }
+
+  claim @is_in_order(result)
+
+  fields = @indexes[index].fields
+  var found =
+    rows.filter(row => vacant < @serials[row] <= last and key_of(fields, @fields(row)) == key)
+  found.sort_by(row => @serials[row])
+  found.dedup()
+  found
 }
 
 // Returns the message that the cursor is at, or none if it has passed them all.

@@ -14,7 +14,10 @@ import ./matches {
   age_at, channel_of, content_at, has_match_with, has_queues, is_match, is_oldest_with, is_winner,
   messages_in, none_better_matches,
 }
-import ./memos { Memos, Purpose, could_join, has_turned_down, no_message, takes_what_could_join }
+import ./memos {
+  Memos, Purpose, could_join, has_turned_down, has_turned_down_but, no_message,
+  takes_what_could_join,
+}
 import ./outlines { Outline, with_row }
 import ./plans { Extras, Lookup, MemoTable, Plan, Step, is_in_group, root, stage_of }
 import ./programs { FieldInput, Program }
@@ -298,6 +301,7 @@ fn Frame.fill_from(edit self, plan: Plan, at: Size, queues: [Queue], oldest: Row
     }
 
     revised = @reconsider(plan, at, table, queues, last) else return false
+    proof if is_ready { @stays_ready(old self, plan, at, queues) }
     return @resume(plan, at, table, queues, revised)
   }
 
@@ -499,28 +503,68 @@ fn Frame.reconsider(
   queues: [Queue],
   last: Handle,
 ) -> Handle? {
+  spec unseen = (old @memos).unseen(table, old @rows.get(0) else 0)
+  spec is_ready = (old self).is_ready(plan, at, queues)
+    and plan.steps[at].memo == table
+    and is_remembered_but(unseen, plan, at, queues, old @rows, last.serial)
+
+  claim if is_ready {
+    @follows(old self, queues) and @keeps_above(at, old self, plan.outline)
+  }
+
+  claim if is_ready {
+    if result is some(end) {
+      is_remembered(plan, at, queues, @rows, end.serial)
+    } else {
+      @has_given_up()
+    }
+  }
+
   step = plan.steps[at]
   queue = queues[step.lookup.channel]
-  key = @key_for(step.lookup)
-  var rows = @memos.corrected_since(table, @rows[0]).filter(
-    row => queue.is_in_bucket(step.lookup.index, key, row) and queue.serial(row) <= last.serial
-  )
+  corrected = @memos.corrected_since(table, @rows[0])
+  rows = queue.rows_among(corrected, step.lookup.index, @key_for(step.lookup), last.serial)
+  found = @first_to_pass(step, queues, rows)
+  if @has_given_up() { return none }
 
-  rows.sort_by(row => queue.serial(row))
-  rows.dedup()
-  var revised = last
-  for row in rows {
-    suits = @meets_conditions(step, queues, row)
-    if @has_given_up() { return none }
-    if suits {
-      revised =
-        queue.older(step.lookup.index, row).map(older => queue.handle(older)) else no_message
-      break
-    }
+  revised = if found is some(row) {
+    queue.older(step.lookup.index, row).map(older => queue.handle(older)) else no_message
+  } else {
+    last
+  }
+
+  proof if is_ready {
+    can_try_steps(plan, at, queues)
+    (old self).revises_memo(unseen, rows, found, last.serial, revised.serial, plan, at, queues)
+    @stays_ready(old self, plan, at, queues)
   }
 
   @memos.set(table, queues, @rows[0], revised)
   revised
+}
+
+// Returns the first of these messages that meets a step's conditions.
+fn Frame.first_to_pass(edit self, step: Step, queues: [Queue], rows: [Row]) -> Row? {
+  claim @is_like(old self) and differ_only_at(step.slot, old @rows, @rows)
+  claim every rule: CompiledRule {
+    if can_try(step, rule, queues) and not @has_given_up() {
+      (old self).stops_in_time(result, rows, step, rule, queues)
+    }
+  }
+
+  for done, row in rows {
+    invariant @is_like(old self) and differ_only_at(step.slot, old @rows, @rows)
+    invariant every rule: CompiledRule {
+      if can_try(step, rule, queues) { (old self).fails_all(rows[..done], step, rule, queues) }
+    }
+
+    suits = @meets_conditions(step, queues, row)
+    prove @rows == with_row(old @rows, step.slot, row)
+    if @has_given_up() { return none }
+    if suits { return row }
+  }
+
+  none
 }
 
 // Fills a step that has no children, from among the messages after `last`.

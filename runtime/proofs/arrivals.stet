@@ -475,3 +475,45 @@ proof fn Arrivals.has_noted(
     }
   }
 }
+
+proof fn Arrivals.has_noted_correction(
+  self,
+  earlier: Arrivals,
+  ticket: Ticket,
+  before: Mailbox,
+  after: Mailbox,
+) {
+  spec channel = ticket.channel.number
+
+  require earlier.keeps_up_with(before) and earlier.has_rules(@ranked.size)
+  require after.has_only_corrected(ticket, before) and after.has(ticket)
+  require identical(@doors, earlier.doors) and identical(@ranked, earlier.ranked)
+  require @idle_at == min(earlier.idle_at, after.age(ticket))
+  require @is_batch or (not earlier.is_batch and @fresh == earlier.fresh + [Fresh { ticket }])
+
+  claim @keeps_up_with(after)
+
+  prove every rule in @ranked { are_all_new(@idle_at, rule, after.queues) } by {
+    other_matches_were_there(rule, before.queues, after.queues, channel, row_of(ticket))
+  }
+
+  prove every rank, rule in @ranked {
+    every rows: List<Row> {
+      if includes(channel, row_of(ticket), rule, rows) {
+        will_offer(Fresh { ticket }, openings_for(Fresh { ticket }, @doors), rank, rows)
+      }
+    }
+  }
+
+  prove every rule in @ranked {
+    every rows: List<Row> {
+      if is_match(rule, after.queues, rows) {
+        includes(channel, row_of(ticket), rule, rows) or is_match(rule, before.queues, rows)
+      }
+    }
+  } by {
+    other_matches_were_there(rule, before.queues, after.queues, channel, row_of(ticket))
+  }
+
+  prove every other: Ticket { after.has(other) == before.has(other) }
+}

@@ -90,6 +90,27 @@ proof fn wakes_in_time(before: Machine, agenda: Agenda, ticket: Ticket, mailbox:
   }
 }
 
+proof fn wakes_for_correction(before: Machine, agenda: Agenda, ticket: Ticket, mailbox: Mailbox) {
+  spec channel = ticket.channel.number
+
+  require mailbox.has_only_corrected(ticket, before.mailbox)
+    and agenda.has_woken(channel, before.agenda)
+
+  claim is_alert(agenda, before.rules, mailbox)
+
+  prove every rank, rule in before.rules {
+    if has_match(rule, mailbox.queues) { agenda.is_awake(rank) }
+  } by {
+    other_matches_were_there(rule, before.mailbox.queues, mailbox.queues, channel, row_of(ticket))
+    matches_are_marked(rule, mailbox)
+    prove waits_on(rule, channel) or has_match(rule, before.mailbox.queues)
+  }
+}
+
+spec fn are_alike(before: [Matcher], after: [Matcher]) -> Bool {
+  after.size == before.size and every rank, matcher in after { matcher.has_plans_of(before[rank]) }
+}
+
 // Holding a message, or removing one, is no news to any search.
 proof fn makes_no_match(before: Machine, mailbox: Mailbox) {
   require mailbox.has_only_lost(before.mailbox)

@@ -23,6 +23,10 @@ pub spec fn Matcher.has_indexes_in(self, queues: [Queue]) -> Bool {
   @plan.has_indexes_in(queues) and every waker in @wakers { waker.plan.has_indexes_in(queues) }
 }
 
+pub spec fn Matcher.has_plans_of(self, before: Matcher) -> Bool {
+  identical(@plan, before.plan) and identical(@wakers, before.wakers)
+}
+
 pub spec fn Matcher.uses_tables_from(self, first: Int) -> Bool { @plan.uses_tables_from(first) }
 
 pub spec fn Matcher.is_unused(self) -> Bool {
@@ -131,6 +135,20 @@ pub proof fn Matcher.keeps_up(self, before: Mailbox, after: Mailbox) {
   prove @has_good_cursors(after)
 
   old_matches_were_there(@rule(), before.queues, after.queues, before.next_serial)
+}
+
+// Nor does it matter what's corrected on a channel that the rule doesn't wait on.
+proof fn Matcher.ignores_correction(self, ticket: Ticket, before: Mailbox, after: Mailbox) {
+  spec channel = ticket.channel.number
+
+  require @keeps_up_with(before) and after.has_only_corrected(ticket, before)
+  require every step in @plan.steps { step.lookup.channel != channel }
+
+  claim @keeps_up_with(after)
+
+  prove not waits_on(@rule(), channel)
+  prove identical(after.queues[channel_of(@rule(), 0)], before.queues[channel_of(@rule(), 0)])
+  other_matches_were_there(@rule(), before.queues, after.queues, channel, row_of(ticket))
 }
 
 proof fn starts_in_right_bucket(plan: Plan, queues: [Queue]) {

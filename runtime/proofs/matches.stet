@@ -22,6 +22,27 @@ pub proof fn old_matches_were_there(
   }
 }
 
+// A correction can only make a match that has the corrected message.
+pub proof fn other_matches_were_there(
+  rule: CompiledRule,
+  before: [Queue],
+  after: [Queue],
+  channel: Int,
+  row: Row,
+) {
+  require correct_one(before, after, channel, row)
+  claim every rows: List<Row> {
+    if is_match(rule, after, rows) and not includes(channel, row, rule, rows) {
+      is_match(rule, before, rows) and every slot in 0..rule.slots.size {
+        age_at(rule, after, rows, slot) == age_at(rule, before, rows, slot)
+          and content_at(rule, after, rows, slot) == content_at(rule, before, rows, slot)
+      }
+    }
+  } by {
+    prove messages_in(rule, after, rows) == messages_in(rule, before, rows)
+  }
+}
+
 pub proof fn oldest_lead_wins(rule: CompiledRule, queues: [Queue], rows: [Row]) {
   require is_oldest_with(0, rule, queues, rows)
   require every others: List<Row> {

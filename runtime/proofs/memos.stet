@@ -27,20 +27,32 @@ pub spec fn Memos.are_true(self, queues: [Queue]) -> Bool {
 
   claim if @is_blank() { result }
 
-  every number, table in @tables {
-    every lead: Row {
-      if table.memos.get(lead) is some(memo) { is_true(memo, @purposes[number], queues, lead) }
+  every number, table in @tables { table.is_true(@purposes[number], queues) }
+}
+
+spec fn Table.is_for(self, purpose: Purpose) -> Bool {
+  @lead_channel == channel_of(purpose.rule, 0)
+    and @channel == channel_of(purpose.rule, purpose.slot)
+}
+
+spec fn Table.is_true(self, purpose: Purpose, queues: [Queue]) -> Bool {
+  every lead: Row {
+    if @memos.get(lead) is some(memo) and memo.lead != vacant {
+      memo.seen <= @corrected.size
+        and queues.get(channel_of(purpose.rule, 0)) is some(leads)
+        and memo.lead <= leads.latest
+        and if leads.age(lead) == memo.lead {
+          has_turned_down_but(@corrected[memo.seen..], purpose, queues, lead, memo.last.serial)
+        }
     }
   }
 }
 
-spec fn is_true(memo: Memo, purpose: Purpose, queues: [Queue], lead: Row) -> Bool {
-  memo.lead == vacant
-    or (queues.get(channel_of(purpose.rule, 0)) is some(leads)
-      and memo.lead <= leads.latest
-      and if leads.age(lead) == memo.lead {
-        has_turned_down(purpose, queues, lead, memo.last.serial)
-      })
+// The partners that have been corrected since a lead's memo was made.
+pub spec fn Memos.unseen(self, table: MemoTable, lead: Row) -> [Row] {
+  own = @tables.get(table.number) else return []
+  memo = own.memos.get(lead) else return []
+  own.corrected[min(memo.seen, own.corrected.size)..]
 }
 
 // No message up to this serial can join the lead, and none with such a serial is still to come.
@@ -52,6 +64,36 @@ pub spec fn has_turned_down(purpose: Purpose, queues: [Queue], lead: Row, last: 
         not could_join(purpose.rule, purpose.slot, queues, lead, row)
       }
     }
+}
+
+// The same, except that those in `corrected` may.
+pub spec fn has_turned_down_but(
+  corrected: [Row],
+  purpose: Purpose,
+  queues: [Queue],
+  lead: Row,
+  last: Int,
+) -> Bool {
+  queues.get(channel_of(purpose.rule, purpose.slot)) is some(queue)
+    and last <= queue.latest
+    and every row: Row {
+      if vacant < queue.age(row) <= last
+          and could_join(purpose.rule, purpose.slot, queues, lead, row) {
+        corrected.has(row)
+      }
+    }
+}
+
+// Each memo that's left is as it was. It isn't the corrected message's, and hasn't seen it.
+spec fn Table.has_noted(self, channel: Int, row: Row, before: Table) -> Bool {
+  @lead_channel == before.lead_channel and @channel == before.channel and every lead: Row {
+    if @memos.get(lead) is some(memo) and memo.lead != vacant {
+      before.memos.get(lead) == memo
+        and (@lead_channel != channel or lead != row)
+        and @corrected
+          == if @channel == channel { before.corrected + [row] } else { before.corrected }
+    }
+  }
 }
 
 pub spec fn could_join(
@@ -100,6 +142,20 @@ spec fn is_equal_to_lead(group: [Term], slot: Size, messages: Messages) -> Bool 
 pub proof fn Memos.stay_true(self, before: [Queue], after: [Queue], horizon: Int) {
   require @are_true(before) and follow(before, after, horizon)
   claim @are_true(after)
+}
+
+proof fn Table.stays_true(
+  self,
+  earlier: Table,
+  purpose: Purpose,
+  before: [Queue],
+  after: [Queue],
+  channel: Int,
+  row: Row,
+) {
+  require earlier.is_for(purpose) and earlier.is_true(purpose, before)
+  require correct_one(before, after, channel, row) and @has_noted(channel, row, earlier)
+  claim @is_true(purpose, after)
 }
 
 // Once the lead is in its slot, a step that has a memo takes just the messages that could join it.

@@ -56,6 +56,12 @@ pub spec fn Queue.is_oldest_first(self, rows: [Row]) -> Bool {
   }
 }
 
+pub spec fn Queue.is_in_order(self, rows: [Row]) -> Bool {
+  every at, row in rows {
+    every earlier in 0..at { @age(rows[earlier]) <= @age(row) }
+  }
+}
+
 pub spec fn Queue.is_unchanged(self, row: Row, before: Queue) -> Bool {
   @age(row) == before.age(row)
     and @id_at(row) == before.id_at(row)

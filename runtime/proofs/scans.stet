@@ -98,3 +98,29 @@ spec fn admits_none(
     }
   }
 }
+
+spec fn Frame.fails_all(
+  self,
+  tried: [Row],
+  step: Step,
+  rule: CompiledRule,
+  queues: [Queue],
+) -> Bool {
+  every row in tried {
+    queues[step.lookup.channel].age(row) == vacant
+      or not pass_tests(step, rule, queues, @values, with_row(@rows, step.slot, row))
+  }
+}
+
+// `found` is one of these messages, if it's any, and none before it passes the step's tests.
+spec fn Frame.stops_in_time(
+  self,
+  found: Row?,
+  rows: [Row],
+  step: Step,
+  rule: CompiledRule,
+  queues: [Queue],
+) -> Bool {
+  row = found else return @fails_all(rows, step, rule, queues)
+  any at, each in rows { each == row and @fails_all(rows[..at], step, rule, queues) }
+}

@@ -140,6 +140,18 @@ spec fn is_remembered(plan: Plan, at: Size, queues: [Queue], rows: [Row], last: 
   has_turned_down(purpose, queues, rows.get(0) else 0, last)
 }
 
+spec fn is_remembered_but(
+  corrected: [Row],
+  plan: Plan,
+  at: Size,
+  queues: [Queue],
+  rows: [Row],
+  last: Int,
+) -> Bool {
+  purpose = Purpose { rule: plan.outline.rule, slot: plan.outline.slot(at) }
+  has_turned_down_but(corrected, purpose, queues, rows.get(0) else 0, last)
+}
+
 // A scan has got as far as this message, or to the end of its bucket.
 spec fn Frame.has_reached(self, next: Row?, plan: Plan, at: Size, queues: [Queue]) -> Bool {
   @is_ready(plan, at, queues)
@@ -367,6 +379,36 @@ proof fn Frame.knows_lead(self, plan: Plan, at: Size, queues: [Queue]) {
   } by {
     takes_what_could_join(outline, at, queues, @rows, row)
   }
+}
+
+// A memo holds up to any message that's before the oldest corrected one which passes the tests.
+proof fn Frame.revises_memo(
+  self,
+  corrected: [Row],
+  tried: [Row],
+  found: Row?,
+  last: Int,
+  revised: Int,
+  plan: Plan,
+  at: Size,
+  queues: [Queue],
+) {
+  spec step = plan.steps[at]
+  spec queue = queues[step.lookup.channel]
+
+  require @is_ready(plan, at, queues) and step.memo is not none
+  require is_remembered_but(corrected, plan, at, queues, @rows, last)
+  require queue.is_in_order(tried) and every row in corrected {
+    if is_listed(step, queues, @values, row) and queue.age(row) <= last { tried.has(row) }
+  }
+
+  require @stops_in_time(found, tried, step, plan.outline.rule, queues)
+  require revised <= last and if found is some(row) { revised < queue.age(row) }
+
+  claim is_remembered(plan, at, queues, @rows, revised)
+
+  @admits_what_suits(plan, at, queues)
+  @knows_lead(plan, at, queues)
 }
 
 proof fn Frame.trusts_memo(self, last: Int, plan: Plan, at: Size, queues: [Queue]) {
