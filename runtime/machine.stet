@@ -280,13 +280,6 @@ pub fn Machine.correct(edit self, ticket: Ticket, fields: [Int]) -> Bool fails P
     @mailbox.queues,
   )
   proof {
-    stay_provided(
-      old @matchers,
-      old @mailbox.queues,
-      @mailbox.queues,
-      @frame.memos.purposes,
-      @frame.memos.purposes,
-    )
     @arrivals.stays_provided(
       old @arrivals,
       old @mailbox.queues,

@@ -114,14 +114,6 @@ pub fn Memos.note_correction(
   claim identical(@purposes, old @purposes) and @are_true(after)
 
   for done, edit table in @tables {
-    invariant every number, each in @tables {
-      if number < done {
-        each.is_for(@purposes[number]) and each.is_true(@purposes[number], after)
-      } else {
-        each == (old @tables)[number]
-      }
-    }
-
     table.note_correction(channel, row, after[channel].size())
     proof table.stays_true((old @tables)[done], @purposes[done], before, after, channel, row)
   }

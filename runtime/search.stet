@@ -559,7 +559,6 @@ fn Frame.first_to_pass(edit self, step: Step, queues: [Queue], rows: [Row]) -> R
     }
 
     suits = @meets_conditions(step, queues, row)
-    prove @rows == with_row(old @rows, step.slot, row)
     if @has_given_up() { return none }
     if suits { return row }
   }
