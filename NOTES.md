@@ -51,6 +51,7 @@ None.
 - A rule that could never take a message, because the message breaks one of its conditions by itself, isn't listed among that message's shortfalls.
 - A message's age counts from when it began to wait. One that a routine sends back is new, and joins the end of its queue. An overdue message is older than one that starts at the same moment.
 - A ticket's serial gives the order of posting or sending, and so isn't the age of a message that was held. Serials may have gaps once a message has started.
+- A run after a correction may need more tries than one after a post, since it may look again at messages that had no match. So with a limit on tries it may be undecided, even if the values are the same as before.
 - A correction uses up no serial, so later tickets are the same as without it.
 - A start or an end may be any Int. A message whose start isn't before its end is accepted, and is held until it expires.
 - Messages whose ends had already come when they were posted or sent expire in that order, and not in the order of their ends.

@@ -1,6 +1,6 @@
 # joins
 
-A small bytecode runtime for join patterns. A rule waits for several messages, such as a duty, a driver and a bus, and its routine starts only when a set that suits each other has arrived, in any order. A run returns the actions that were taken, and you can ask what each waiting message still lacks. Messages can start and expire by the machine's clock.
+A small bytecode runtime for join patterns. A rule waits for several messages, such as a duty, a driver and a bus, and its routine starts only when a set that suits each other has arrived, in any order. A run returns the actions that were taken, and you can ask what each waiting message still lacks. Messages can be corrected where they stand, and can start and expire by the machine's clock.
 
 Add it to a Stet project with `stet add PATH depot/joins`. It uses no ports.
 
@@ -73,11 +73,12 @@ Every field is an Int. `book.add(rule)` checks the rule and compiles it, and fai
 |-|-|
 | `machine.post(channel, fields)` | Adds a message, and returns its ticket. Nothing fires yet. It may add `from:` and `until:`. |
 | `machine.withdraw(ticket)` | Takes a message back, held or waiting. Returns false if it had already gone. |
+| `machine.correct(ticket, fields)` | Gives a held or waiting message new fields, and keeps its place. Returns false if it had already gone. |
 | `machine.is_waiting(ticket)`, `machine.is_held(ticket)`, `machine.fields(ticket)` | Look at one message. |
 | `machine.run()`, `machine.run(max_firings)` | Fires rules, and reports what each firing took, did and sent, and why the run stopped. The clock stays put. |
 | `machine.run_to(time)`, `machine.run_to(time, max_firings)` | The same, but moves the clock on as far as that time. |
 | `machine.now()`, `machine.next_moment()` | Read the clock, and the next time at which a message starts or expires, if there is one. |
-| `machine.survey(channel)` | Goes through the waiting messages, with the slots that each rule still can't fill for them. `missing.details()` adds the channel's name and the wanted values. It borrows the machine, so read it before the next post or run. |
+| `machine.survey(channel)` | Goes through the waiting messages, with the slots that each rule still can't fill for them. `missing.details()` adds the channel's name and the wanted values. It borrows the machine, so read it before the next post, correction or run. |
 | `machine.waiting(channel)` | Copies all of that into lists that you can keep or compare. With many rules, it's far slower than a survey. |
 
 The highest priority fires first, and a tie goes to the rule that was added first. The rule takes the oldest message for its first slot that has a complete match, then the oldest for its second, and so on.
@@ -87,8 +88,47 @@ You can post or send to any of the machine's channels, whether or not a rule wai
 A run stops in one of four ways:
 - `:idle`: no rule has a complete match.
 - `:paused`: it reached `max_firings` with a match still waiting. Give a limit if your rules send each other messages in a circle, or the run may never end.
-- `:faulted(fault)`: a routine worked out a value, a start or an end that doesn't fit an Int. It took nothing and did nothing. Withdraw one of `fault.messages`, and run again.
-- `:undecided(rule)`: that rule's search went over the machine's limit on tries, and no better rule has a match. The earlier firings stand. The search took nothing, and no worse rule fired in its place. Each later run searches again, so worse rules may be held up until you withdraw the message that's stuck, or post what it needs.
+- `:faulted(fault)`: a routine worked out a value, a start or an end that doesn't fit an Int. It took nothing and did nothing. Withdraw or correct one of `fault.messages`, and run again.
+- `:undecided(rule)`: that rule's search went over the machine's limit on tries, and no better rule has a match. The earlier firings stand. The search took nothing, and no worse rule fired in its place. Each later run searches again, so worse rules may be held up until you withdraw or correct the message that's stuck, or post what it needs.
+
+### Correcting a message
+When details change, give `machine.correct` the message's ticket and a new value for each of its fields.
+
+```stet
+import depot/joins { Machine, Rule, Rulebook }
+
+fn main() {
+  var book = Rulebook.new()
+  duties = book.channel("duty", ["number", "route"])
+  drivers = book.channel("driver", ["badge", "route"])
+  depart = book.action("depart", ["duty", "driver"])
+
+  var rule = Rule.new("departure")
+  duty = rule.wait_for(duties)
+  driver = rule.wait_for(drivers)
+  rule.only_if(driver.field("route").equals(duty.field("route")))
+  rule.act(depart, [duty.field("number"), driver.field("badge")])
+  book.add(rule)
+
+  var machine = Machine.new(book)
+  first = machine.post(drivers, [14, 12])  // The badge should have been 41.
+  machine.post(drivers, [42, 12])
+  if not machine.correct(first, [41, 12]) { Log.line("that driver has already gone") }
+
+  machine.post(duties, [1, 12])
+  report = machine.run()
+  for action in report.actions() { Console.print("depart {action.values}") }
+  if report.stop != :idle { Log.line("dispatch stopped early") }
+}
+```
+```text
+depart [1, 41]
+```
+
+- It works on any held or waiting message, whether it was posted, sent by a routine or made overdue, as often as you like, and gives true. Nothing fires until the next run, and the clock stays put.
+- The message keeps its ticket, its channel, its age, its start and its end, and one that's held stays held. To change its times, withdraw it and post it again.
+- From then on, the new values are its fields: for matching, when you look it up or list it, in a routine's values, and in its expiry and overdue message.
+- If the ticket is foreign, or its message has gone, it gives false, whatever the values are. Otherwise, the wrong number of values fails with `:wrong_field_count`, as a post does. Neither changes anything.
 
 ### The clock
 Each machine has a clock, which is an Int in any unit that you like. It starts at 0, and only `run_to` moves it. A post or a send may give its message a start (`from`), an end (`until`) or both.
@@ -147,7 +187,7 @@ A limit of 100,000 suits a depot. The large operator below never needs over 3,00
 
 ### Labels
 Use a channel or an action only with the rulebook that declared it, and a ticket only with its own machine. To have a mix-up noticed, give each its own label, as in `Rulebook.new(label: 1)` and `Machine.new(book, label: 20270108)`. A label is any Int, and one that isn't given is 0.
-- A ticket is foreign if its machine's label differs, or its rulebook's does. It isn't waiting or held, has no fields, equals none of this machine's tickets, and withdrawing it gives false.
+- A ticket is foreign if its machine's label differs, or its rulebook's does. It isn't waiting or held, has no fields, equals none of this machine's tickets, and withdrawing or correcting it gives false.
 - A channel or an action from a rulebook with another label is treated as one that this rulebook doesn't have. A rule that uses it fails with `:foreign_handle`, a post to it fails with `:foreign_channel`, and asking about it lists nothing.
 
 Where labels are equal, a mix-up may still go unnoticed. If neither machine has a label, a ticket from yesterday's can withdraw another message from today's.
@@ -158,6 +198,7 @@ Where labels are equal, a mix-up may still go unnoticed. If neither machine has 
 - Routines and other conditions are compiled to register bytecode (runtime/bytecode.stet). A search tests the commonest conditions directly: `has_bits`, and `below`, `above`, `at_most` or `at_least` between fields and constants, where a field may have a constant added or subtracted (runtime/sieves.stet).
 - After a few posts, the search starts from each new message, and skips a rule unless its other slots have messages with the right keys (runtime/arrivals.stet). After a batch, or for a rule with over six slots, it sweeps through the first slot's messages in order of age (runtime/matcher.stet). Either way, a duty remembers a long run of partners that it has turned down (runtime/memos.stet).
 - A held message has its place in memory, but is in no index, so no search meets it (runtime/queues.stet). Starts and ends are kept in order, and the clock jumps from one to the next (runtime/timetable.stet).
+- A corrected message moves to its place in the bucket for its new key (runtime/indexes.stet), and the search starts from it as from a new one. If it comes in a batch, the rules that wait on its channel may sweep through all their first slot's messages again. A duty that had turned it down tries it again, and remembers the rest.
 - A survey asks each distinct question once, however many rules share it, and for a whole bucket of messages at a time (runtime/questions.stet, runtime/answers.stet).
 
 All of these times are from one core of a shared machine, and vary by a third from run to run.
@@ -184,7 +225,9 @@ All of these times are from one core of a shared machine, and vary by a third fr
 
 Moving the clock far costs nothing in itself. Posting 100,000 duties that are held for ages, and then starting and expiring them all, takes 60 ms in one run or in 100,000 (test/timetable.stet). A run is no slower with a million messages held, though a survey of their channel takes 0.2 ms longer.
 
-At worst, an arrival is tried against every waiting message that shares its key, and so is each message in a survey. That's if each partner has a channel of its own, and only has to suit the first slot. Two partners from one channel, such as a crew of two drivers, are scanned again for each duty.
+Correcting each of 2,000 waiting drivers, with a run after each, takes 1 ms in all (test/corrections.stet). A correction that changes a key walks along the messages with the new one, which takes 3 µs among 10,000 of them and 0.13 ms among 500,000. It also looks at each rule, which takes 4 µs for 1,000 of them.
+
+At worst, an arrival or a corrected message is tried against every waiting message that shares its key, and so is each message in a survey. That's if each partner has a channel of its own, and only has to suit the first slot. Two partners from one channel, such as a crew of two drivers, are scanned again for each duty. So for such a rule, a batch that has a correction in it can cost as much as searching from scratch.
 
 Where partners also have to suit each other, as when the duty comes last, a search may try every combination of them, and only `max_tries` stops it. With a limit of 1,000,000, each of these runs is undecided in about 30 ms. With none, they take this long, and a survey can take longer:
 
@@ -194,7 +237,7 @@ Where partners also have to suit each other, as when the duty comes last, a sear
 | A duty needs four buses, each with a driver who's licensed for it. 100 buses and three drivers are waiting. | 30 s |
 
 ## What's proved, and what's tested
-These are proved for any rules and messages, after single posts or batches, for every call that returns. The main claims are on `Rulebook.add`, and in `is_run`, which `Machine.run` and `Machine.run_to` both claim. runtime/semantics.stet says what a condition means, and runtime/matches.stet says what a match is and which one wins.
+These are proved for any rules and messages, after single posts and corrections or batches of them, for every call that returns. The main claims are on `Rulebook.add`, and in `is_run`, which `Machine.run` and `Machine.run_to` both claim. runtime/semantics.stet says what a condition means, and runtime/matches.stet says what a match is and which one wins.
 - A firing takes a different waiting message for each of its rule's slots, from that slot's channel, and takes no others.
 - Those messages meet all of the rule's conditions, whether a key, a direct test or bytecode decides them.
 - No rule with a higher priority had a match at that moment, and nor did an earlier one with the same priority. The firing took its rule's oldest combination.
@@ -202,13 +245,15 @@ These are proved for any rules and messages, after single posts or batches, for 
 - A run that isn't undecided says `:idle` exactly when no rule has a complete match, and `:paused` exactly when it reaches `max_firings` with a match waiting. No run fires more times than that.
 - A run says `:faulted` only for the winning match, when a value that its routine would act on or send, or a start or an end, doesn't fit an Int. Such a match never fires, and its messages stay waiting.
 - No message is reported twice, as taken or as expired, and one that was taken, withdrawn or expired never comes back. A queue still checks that a message is waiting before it removes it, and it's proved that this check never fails.
-- No message is lost. One that was posted or sent stays held or waiting, with the same fields and times, until it's withdrawn, or a report shows that it was taken or expired.
+- No message is lost. One that was posted or sent stays held or waiting, with the same times, until it's withdrawn, or a report shows that it was taken or expired. Only a correction changes its fields.
 - No rule takes a message before its start, or at or after its end. At each firing and after each run, no message that's left has reached its end, and just those that have reached their start are waiting.
 - The clock starts at 0, never goes back, and moves only in `run_to`, when no rule has a match. A run never passes the time given, and is idle only at that time. `run_to` is refused exactly for a time before the clock's, and then changes nothing. The next moment is never before the clock.
 - Nothing expires before its end. A message that was there before the run is reported with its fields, at its end, or at once if that had already come. An expiry names an overdue message just if its channel has an overdue channel, and that message joins it with the same fields and no times.
 - `book.set_overdue` refuses exactly the cases listed above, and a refusal leaves the book as it was.
 - A post is accepted exactly when its channel exists and has the rulebook's label, and it has the right number of fields, and the message then has those fields and times. One that's refused changes nothing.
-- A ticket with another machine's label, or another rulebook's, isn't waiting or held, has no fields and withdraws nothing. `waiting` lists nothing for a channel with another label.
+- A correction gives true exactly when its message is held or waiting and it has the right number of values, and the message then has those fields. It keeps its ticket, its times and its place, and is held just if it was before. No other message changes, and nor does the clock.
+- A correction gives false exactly when its message is neither held nor waiting. One that gives false or is refused changes nothing.
+- A ticket with another machine's label, or another rulebook's, isn't waiting or held, has no fields, and withdraws and corrects nothing. `waiting` lists nothing for a channel with another label.
 - `book.add` refuses a rule that has over 32 slots, or waits on a channel with another label. A refusal leaves the book as it was. Whether messages meet an accepted rule's conditions never depends on the time.
 - Among the rules still to be tried, the bitmask dismisses none whose channels are all marked nonempty, and keeps their order. A channel that has a waiting message is always marked.
 - `waiting` lists just the channel's waiting messages, oldest first, with their fields.
@@ -223,5 +268,5 @@ The proofs stop short of these, which are only tested. The tests compare random 
 - At each moment, expiries come first, then starts, each in the order of posting or sending. A message that's sent during a run expires no later than it should, and is reported with its fields. `next_moment` gives the next start or expiry.
 - With no limit on tries, running to a time in one go or in many steps gives the same firings and expiries.
 - `book.add` refuses a rule that has a mistake, uses the time in a condition, has over 10,000 parts, or sends or acts with another label. It accepts the others. An accepted rule's arithmetic fits the registers.
-- `book.add`, `Machine.new`, `run`, `run_to`, `survey` and `waiting` never crash, and a search always ends. Indexes and sums are still checked at run time, so a bug there would panic. The random rulebooks have channels with 0 to 8 fields, channels that no rule waits on, and sometimes no rules.
-- The bitmask, the keys and the memos save the work that they're meant to, in a run and in a survey, and held messages cost a run no tries.
+- `book.add`, `Machine.new`, `correct`, `run`, `run_to`, `survey` and `waiting` never crash, and a search always ends. Indexes and sums are still checked at run time, so a bug there would panic. The random rulebooks have channels with 0 to 8 fields, channels that no rule waits on, and sometimes no rules.
+- The bitmask, the keys and the memos save the work that they're meant to, in a run and in a survey, even after corrections, and held messages cost a run no tries.
