@@ -237,31 +237,47 @@ Where partners also have to suit each other, as when the duty comes last, a sear
 | A duty needs four buses, each with a driver who's licensed for it. 100 buses and three drivers are waiting. | 30 s |
 
 ## What's proved, and what's tested
-These are proved for any rules and messages, after single posts and corrections or batches of them, for every call that returns. The main claims are on `Rulebook.add`, and in `is_run`, which `Machine.run` and `Machine.run_to` both claim. runtime/semantics.stet says what a condition means, and runtime/matches.stet says what a match is and which one wins.
+These are proved for any rules and messages, after single posts and corrections or batches of them, and with or without a limit on tries. They say what holds when a call returns. That it returns at all, without crashing, is only tested, and no speed is proved.
+
+**What fires**
 - A firing takes a different waiting message for each of its rule's slots, from that slot's channel, and takes no others.
-- Those messages meet all of the rule's conditions, whether a key, a direct test or bytecode decides them.
+- Those messages meet all of the rule's conditions.
 - No rule with a higher priority had a match at that moment, and nor did an earlier one with the same priority. The firing took its rule's oldest combination.
-- A run says `:undecided` only if the machine has a limit on tries, and no rule that's better than the one it names has a match. All the rest of this list holds with or without a limit.
+- The bitmask never dismisses a rule that's still to be tried and has a waiting message on each of its channels, and it keeps the rules in order.
+- `report.actions()` has each of its firings' actions, in order.
+
+**Why a run stops**
 - A run that isn't undecided says `:idle` exactly when no rule has a complete match, and `:paused` exactly when it reaches `max_firings` with a match waiting. No run fires more times than that.
 - A run says `:faulted` only for the winning match, when a value that its routine would act on or send, or a start or an end, doesn't fit an Int. Such a match never fires, and its messages stay waiting.
-- No message is reported twice, as taken or as expired, and one that was taken, withdrawn or expired never comes back. A queue still checks that a message is waiting before it removes it, and it's proved that this check never fails.
+- A run says `:undecided` only if the machine has a limit on tries, and no rule that's better than the one it names has a match. Nothing promises that a later run gets further. With a limit, run after run may be undecided while a match waits, as can happen if corrections keep coming between them.
+
+**Messages**
+- A post is accepted exactly when its channel exists and has the rulebook's label, and it has the right number of fields. The message then has those fields and times. A post that's refused changes nothing.
 - No message is lost. One that was posted or sent stays held or waiting, with the same times, until it's withdrawn, or a report shows that it was taken or expired. Only a correction changes its fields.
-- No rule takes a message before its start, or at or after its end. At each firing and after each run, no message that's left has reached its end, and just those that have reached their start are waiting.
-- The clock starts at 0, never goes back, and moves only in `run_to`, when no rule has a match. A run never passes the time given, and is idle only at that time. `run_to` is refused exactly for a time before the clock's, and then changes nothing. The next moment is never before the clock.
-- Nothing expires before its end. A message that was there before the run is reported with its fields, at its end, or at once if that had already come. An expiry names an overdue message just if its channel has an overdue channel, and that message joins it with the same fields and no times.
-- `book.set_overdue` refuses exactly the cases listed above, and a refusal leaves the book as it was.
-- A post is accepted exactly when its channel exists and has the rulebook's label, and it has the right number of fields, and the message then has those fields and times. One that's refused changes nothing.
+- No message is reported twice, as taken or as expired, and one that was taken, withdrawn or expired never comes back. A queue's own check that a message is waiting, before it removes it, never fails.
 - A correction gives true exactly when its message is held or waiting and it has the right number of values, and the message then has those fields. It keeps its ticket, its times and its place, and is held just if it was before. No other message changes, and nor does the clock.
 - A correction gives false exactly when its message is neither held nor waiting. One that gives false or is refused changes nothing.
 - A ticket with another machine's label, or another rulebook's, isn't waiting or held, has no fields, and withdraws and corrects nothing. `waiting` lists nothing for a channel with another label.
-- `book.add` refuses a rule that has over 32 slots, or waits on a channel with another label. A refusal leaves the book as it was. Whether messages meet an accepted rule's conditions never depends on the time.
-- Among the rules still to be tried, the bitmask dismisses none whose channels are all marked nonempty, and keeps their order. A channel that has a waiting message is always marked.
 - `waiting` lists just the channel's waiting messages, oldest first, with their fields.
-- The bytecode of a condition or a routine always ends.
-- The calls that build a rule, such as `only_if`, `at_least` and `has_bits`, build what their names say. `book.channel` and `book.action` declare just the fields that they're given, and refuse just a name that's used twice. A machine has all the rules that its book had accepted.
-- `report.actions()` has each of its firings' actions, in order.
 
-The proofs stop short of these, which are only tested. The tests compare random rules and the large operator's with a model that tries every combination and every minute, and a busy day with independent books.
+**The clock**
+- The clock starts at 0, never goes back, and moves only in `run_to`, when no rule has a match. The next moment is never before the clock.
+- A run never passes the time given, and is idle only at that time. `run_to` is refused exactly for a time before the clock's, and then changes nothing.
+- No rule takes a message before its start, or at or after its end. At each firing and after each run, every message that has reached its end is gone. Of the rest, those that have reached their start are waiting, and the others are held.
+- Nothing expires before its end. A message that was there before the run is reported with its fields, at its end, or at once if that had already come.
+- An expiry makes an overdue message exactly when its channel has an overdue channel. The new message joins that channel, with the same fields and no times.
+
+**Building rules**
+- The calls that build a rule, such as `only_if`, `at_least` and `has_bits`, build what their names say. `book.channel` and `book.action` declare just the fields that they're given, and refuse just a name that's used twice. A machine has all the rules that its book had accepted.
+- `book.add` refuses a rule that has over 32 slots, or waits on a channel with another label. A refusal leaves the book as it was. Whether messages meet an accepted rule's conditions never depends on the time.
+- `book.set_overdue` refuses exactly the cases listed under "Overdue channels", and a refusal leaves the book as it was.
+- The bytecode of a condition or a routine always ends.
+
+The main claims are on `Rulebook.add` and `Machine.correct`, and in `is_run`, which `Machine.run` and `Machine.run_to` both claim. runtime/semantics.stet says what a condition means, and runtime/matches.stet says what a match is and which one wins.
+
+**Only tested**
+
+The proofs stop short of these. The tests compare random rules and the large operator's with a model that tries every combination and every minute, and a busy day with independent books.
 - What `survey` and `waiting` say that each message lacks is right or else unknown, and a survey lists the same messages as `waiting`.
 - A search gives up just if it needs more tries than the limit.
 - A routine that fires makes the actions and sends that its statements say, with the right values and times.
@@ -269,4 +285,4 @@ The proofs stop short of these, which are only tested. The tests compare random 
 - With no limit on tries, running to a time in one go or in many steps gives the same firings and expiries.
 - `book.add` refuses a rule that has a mistake, uses the time in a condition, has over 10,000 parts, or sends or acts with another label. It accepts the others. An accepted rule's arithmetic fits the registers.
 - `book.add`, `Machine.new`, `correct`, `run`, `run_to`, `survey` and `waiting` never crash, and a search always ends. Indexes and sums are still checked at run time, so a bug there would panic. The random rulebooks have channels with 0 to 8 fields, channels that no rule waits on, and sometimes no rules.
-- The bitmask, the keys and the memos save the work that they're meant to, in a run and in a survey, even after corrections, and held messages cost a run no tries.
+- The bitmask, the keys and what a duty remembers save the tries that they're meant to, in a run and in a survey, even after corrections, and held messages cost a run no tries. Few tries need not mean little time: corrections are timed only among 2,000 drivers, and with 100,000 a run after them can take many seconds (REVIEWS.md).
