@@ -44,3 +44,60 @@ README.md or NOTES.md allows each of these, but each could hurt a user.
 2. **With no labels, yesterday's ticket can rewrite today's driver.** Post (77, 12, 1400) on one machine and (41, 12, 1400) on another. On the second, correcting the first's ticket to (77, 35, 900) gave true, and driver 41 was overwritten. README.md warns only of withdrawing. Should a machine have to be given a label?
 3. **One fault stops the whole depot's clock.** A driver's until was the largest Int, meaning "no end", and a routine added 30 to it. Runs to 20 and to 40 both faulted at time 0. A sound driver behind it wasn't taken, and an unrelated duty that ended at 10 didn't expire. The report does name the message. Should other work go on?
 4. **With no limit on tries, which is the default, a small rule can block a run.** README.md's convoy, with 100 buses and three drivers, took 28 s to say idle. The cure is a limit, which leads to question 1.
+
+## 2027-01-08, a second look, at 54e5dfd
+Three more bugs, all in speed. No wrong answer, lost message or panic was found. The code hasn't changed since the review above, so its bug and questions are still open, and the numbers here carry on from them. The times are from a built caller, on a shared machine.
+
+### What was tried
+- 885 random sessions against a new model, aimed at long queues: 812 ended with over 24 messages on one channel. They had rules of up to 10 slots, routines with nested branches and timed sends, corrections, withdrawals and overdue channels, but no limit on tries. All 24,000 firings and 237,000 shortfalls agreed, including the text of what's missing.
+- Rules nested nearly to the limit in five ways, and one nested three million deep, in `main` and in tasks, with and without `--dev`. None crashed. A JavaScript build wasn't tried.
+- 10,000 rules on 3 and on 1,000 channels, 500,000 keys chosen to collide, a million messages with random times, and surveys of 2,000 duties that each lack a random set of 31 partners. None took over 3 s.
+- The same messages in another order, the same calls on a new machine and a used one, and the same calls with one more rule that can't fire. Those found the bugs.
+
+### Bug 2: a seven-slot rule that can't fire makes corrections take minutes
+**Input.** The channels are duty (number, route, ends), driver (badge, route, until) and special (number).
+- "Crew", with priority 1, waits for a duty and two drivers. Each has the duty's route, and an until that's at least its ends.
+- "Special", with priority 0, waits for a special and six drivers, with no conditions. No special is ever posted.
+
+With n = 10,000, no limit on tries, i from 0 to n - 1, and a run after every call:
+1. Post each driver (i, i mod 20, 1100), and then each duty (i, i mod 20, 1200). None suit.
+2. Correct each driver to (i, i mod 20, 1000).
+
+**Right answer.** Every run is idle, and step 2 takes well under a second, as it does if "Special" waits for five drivers. The ticket and rule 21 in NOTES.md say that corrections are quick with thousands waiting. README.md says that a rule which waits on an empty channel "costs nothing until a message arrives there". It warns of a crew's corrections only in a batch, but these come one at a time, and "Crew" has just three slots.
+
+**What it did.** Every run was idle, but step 2 took **268 s**.
+
+| n | "Special" has 6 slots | It has 7 | It has 7, and step 2 withdraws and posts |
+|-:|-:|-:|-:|
+| 2,000 | 2 ms | 2.4 s | |
+| 5,000 | 7 ms | 33 s | 1.4 s |
+| 10,000 | 40 ms | 268 s | 15 s |
+
+- With the ticket's rule for one driver in place of "Crew", and n = 5,000, it's 6 ms with six slots and 2 s with seven.
+- **With a limit on tries, dispatch stops.** Do step 1 with n = 2,000 and `max_tries: 100_000`. Then in each minute m from 1 to 200, correct driver m as in step 2, post a duty and two drivers on route 9999 who suit it, and call `run_to(m)` once. With six slots, all 200 departed. With seven, all 200 runs were undecided, nothing departed, and the clock stayed at 0. That's question 1 above, but with only one correction between runs.
+
+### Bug 3: one run takes minutes if each pair is posted in one order
+**Input.** There's one channel, driver (duty, grade). The rule waits for two drivers with the same duty, where the first's grade is above the second's. For i from 0 to n - 1, post (i, 1), and then also (i, 2) unless i is a multiple of 3. Then run once. There are no corrections or times.
+
+**Right answer.** With n = 600,000, which is a million messages, it fires 400,000 times in under a second. It takes 0.4 s if each pair is posted as (i, 2) and then (i, 1). No key has over two messages, and README.md gives 0.7 µs a departure for three million posts and one run.
+
+**What it did.** It fired 400,000 times, in **154 s**. With `max_tries: 1_000`, it took 149 s and didn't give up.
+
+| n | 3,000 | 30,000 | 100,000 | 300,000 | 600,000 |
+|-|-:|-:|-:|-:|-:|
+| The run | 4 ms | 0.3 s | 3 s | 32 s | 154 s |
+
+It also happens where each slot has its own channel, so README.md's bound on the messages that share a key applies in full. A rule takes a duty (from, to) and a driver (place) whose place is the duty's from, and sends a driver (to). For i from 0 to 449,999, post duty (3i + 1, 3i + 2), duty (3i, 3i + 1), and driver (3i) unless i is a multiple of 3. One run fires 600,000 times in **127 s**. With each two duties swapped, it takes 0.65 s.
+
+### Bug 4: on a used machine, correcting a key is 60 times slower than README.md says
+**Input.** A rule waits for a duty, and a bus (fleet, checked) whose checked equals 1. There are no duties or runs.
+1. Post 300,000 buses (i, 0), and withdraw them all in random order, as if that were yesterday.
+2. Post them again, and correct each to (i, 1), in random order.
+
+**Right answer.** The corrections take seconds at most. On a new machine, withdrawing and posting each instead takes 0.15 s in all. README.md does say that such a correction walks along the messages with the new key, but that it takes 0.13 ms among 500,000. It also says to keep a machine.
+
+**What it did.** They took **497 s**, or 37 s without step 1. Among 500,000 checked buses, one such correction took 8 ms on average after a step like 1, and 0.3 ms on a new machine. With 2,000 buses, they all take 2 ms, so the ticket's sizes are fine.
+
+### For the owner to decide
+5. **A message that's posted before the clock is brought up to date can depart in the past.** A duty runs from 300 until 310, and the last run was to 305. At 400, a driver signs in, and the caller posts that and calls `run_to(400)`. The duty departed with that driver at 305, and never expired. That follows the rules, but README.md doesn't tell a live caller to run to the present first, or to give `from:`. Should it?
+6. **Labels don't protect a copy.** After `trial = copy machine`, to try something out, driver 77 was posted to the copy and driver 42 to the original. Their tickets were equal, and withdrawing 77's from the original removed 42, though the machine had a label. Likewise, a channel declared on a copy of a rulebook was taken for the next one on the original, so a bus was listed as a spare driver. README.md warns of equal labels, but a copy can't be given another. Should it be possible?
