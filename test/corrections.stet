@@ -1,6 +1,7 @@
-// Corrects each of 2,000 waiting drivers, with a run after each correction.
+// Corrects each of 2,000 waiting drivers with a run after each, and then 100,000 before one run.
 
 import joins { Channel, Machine, Report, Rule, Rulebook }
+import ./timing { check_growth }
 
 const driver_count = 2000
 const duty_count = 200
@@ -23,6 +24,10 @@ fn new_depot() -> Depot {
   Depot { machine: Machine.new(book), duties, drivers }
 }
 
+fn Depot.run_idly(edit self) {
+  if @machine.run() != (Report { firings: [], stop: :idle }) { panic("a run wasn't idle") }
+}
+
 // No driver can stay for any duty, before or after.
 fn check(name: Str, corrected: fn(Int) -> List<Int>) {
   start = Clock.monotonic()
@@ -32,7 +37,7 @@ fn check(name: Str, corrected: fn(Int) -> List<Int>) {
   for n in 1..=duty_count { depot.machine.post(depot.duties, [n, n % routes, 1200]) }
   for n in reverse 1..=driver_count {
     if not depot.machine.correct(tickets[n - 1], corrected(n)) { panic("a driver had gone") }
-    if depot.machine.run() != (Report { firings: [], stop: :idle }) { panic("a run wasn't idle") }
+    depot.run_idly()
   }
 
   listed = depot.machine.waiting(depot.drivers)
@@ -43,7 +48,21 @@ fn check(name: Str, corrected: fn(Int) -> List<Int>) {
   if listed.map(driver => driver.fields) != numbers.map(corrected) { panic("a field is wrong") }
 }
 
+// Each route has 30 drivers and 30 duties.
+fn correct_all_at_once(count: Size) {
+  var depot = new_depot()
+  tickets = List.filled_by(count, n => depot.machine.post(depot.drivers, [n, n / 30, 1100]))
+  for n in 0..count { depot.machine.post(depot.duties, [n, n / 30, 1200]) }
+  depot.run_idly()
+  for n, ticket in tickets {
+    if not depot.machine.correct(ticket, [n, n / 30, 1000]) { panic("a driver had gone") }
+  }
+
+  depot.run_idly()
+}
+
 fn main() {
   check("leaving earlier", n => [n, n % routes, 1000])
   check("changing routes", n => [n, (n + 1) % routes, 1000])
+  check_growth("all at once", scale => correct_all_at_once(100_000 * scale))
 }
