@@ -70,6 +70,17 @@ pub inline fn Index.add_row(edit self) {
   @keys = proof_only(@keys + [no_key])
 }
 
+// These two return none at that end of the row's bucket.
+pub inline fn Index.newer(self, row: Row) -> Row? {
+  next = @links[row].newer
+  if next == row { none } else { next }
+}
+
+pub inline fn Index.older(self, row: Row) -> Row? {
+  previous = @links[row].older
+  if previous == row { none } else { previous }
+}
+
 pub fn key_of(fields: [Size], values: [Int]) -> Key {
   claim is_key_of(result, fields, values)
 

@@ -4,7 +4,9 @@ import bitset { BitSet }
 import ./buckets { Row }
 import ./declarations { Channel, Declarations }
 import ./plans { Plan, plan }
-import ./queues { Handle, Queue, Serial, correct_one, follow, only_gained_indexes, vacant }
+import ./queues {
+  Handle, Queue, Revision, Serial, correct_one, follow, only_gained_indexes, unrevised, vacant,
+}
 import ./rulebook { CompiledRule }
 
 // A machine's label, and its rulebook's.
@@ -28,12 +30,15 @@ pub type Mailbox {
   pub readonly nonempty: BitSet = BitSet.new(),
   // The serial for the next message that's posted or starts.
   pub readonly next_serial: Serial = 1,
+  pub readonly latest_revision: Revision = unrevised,
 }
   claim every ticket: Ticket {
     if @keeps(ticket) { ticket.serial < @next_serial }
   }
   claim every method { @labels == old @labels }
   claim @next_serial > vacant and every queue in @queues { queue.latest < @next_serial }
+  claim @latest_revision >= unrevised
+    and every queue in @queues { queue.latest_revision <= @latest_revision }
   // A channel that has a waiting message is marked nonempty.
   claim every channel, queue in @queues {
     every row: Row {
@@ -132,7 +137,8 @@ pub fn Mailbox.correct(edit self, ticket: Ticket, fields: [Int]) {
   proved require @keeps(ticket)
   claim @has_only_corrected(ticket, old self) and @content(ticket) == fields
 
-  @queues[ticket.channel.number].correct(ticket.row, fields)
+  @latest_revision += 1
+  @queues[ticket.channel.number].correct(ticket.row, fields, @latest_revision)
 }
 
 pub fn Mailbox.remove(edit self, ticket: Ticket) {
@@ -178,6 +184,7 @@ pub spec fn Mailbox.changed_only(self, ticket: Ticket, before: Mailbox) -> Bool 
 pub spec fn Mailbox.follows(self, before: Mailbox) -> Bool {
   @labels == before.labels
     and @next_serial >= before.next_serial
+    and @latest_revision >= before.latest_revision
     and follow(before.queues, @queues, before.next_serial)
 }
 
@@ -190,7 +197,11 @@ pub spec fn Mailbox.has_only_lost(self, before: Mailbox) -> Bool {
 
 // Nothing has changed but one message's fields.
 pub spec fn Mailbox.has_only_corrected(self, ticket: Ticket, before: Mailbox) -> Bool {
-  identical(self, Mailbox { ..before, queues: @queues })
+  identical(self, Mailbox { ..before, queues: @queues, latest_revision: @latest_revision })
+    and @latest_revision > before.latest_revision
+    and (if @has(ticket) {
+      @queues[ticket.channel.number].revision(ticket.row) == @latest_revision
+    })
     and correct_one(before.queues, @queues, ticket.channel.number, ticket.row)
 }
 

@@ -6,7 +6,7 @@
 // that's held has its row already, but is in no index, so no search meets it. One whose key is
 // corrected has to find its place in another list, which takes a walk.
 
-part proofs/queues
+part proofs/queues, revisions
 
 import ./buckets { Bucket, Key, Row, key_width, no_key }
 import ./indexes { Index, is_key_of, key_of }
@@ -49,6 +49,11 @@ pub type Queue {
   values: List<Int> = [],
   vacant_rows: List<Row> = [],
   indexes: List<Index>,
+  // By row, its message's latest correction. Rows past the end have none.
+  revisions: List<Revision> = [],
+  // For each index, one on the same fields that goes by those revisions.
+  twins: List<Index>,
+  pub readonly latest_revision: Revision = unrevised,
   // By row, the fields of its latest message.
   contents: ProofOnly<List<List<Int>>> = proof_only([]),
   // The highest serial that it has ever had.
@@ -69,6 +74,16 @@ pub type Queue {
   claim @waiting_count == @serials.count(serial => serial != vacant)
   claim @ids.size == @serials.size
     and every row, serial in @serials { serial == vacant or @ids[row] != vacant }
+  // Each twin has just the waiting messages that have been corrected, each under its own key.
+  claim @twins.size == @indexes.size and @revisions.size <= @serials.size
+  claim every at, twin in @twins {
+    twin.fields == @indexes[at].fields
+      and twin.serials == @revisions
+      and has_right_keys(twin, @contents)
+  }
+  claim @latest_revision >= unrevised and every row, revision in @revisions {
+    revision == unrevised or (unrevised < revision <= @latest_revision and @serials[row] != vacant)
+  }
   // A row that's handed out is really vacant.
   claim every row in @vacant_rows { row < @ids.size and @ids[row] == vacant }
   claim every i in 0..@vacant_rows.size {
@@ -78,9 +93,9 @@ pub type Queue {
 pub fn Queue.new(width: Size) -> Queue {
   claim every message: Handle { not result.has(message) }
   claim every row: Row { result.id_at(row) == vacant }
-  claim result.width == width and result.latest == vacant
+  claim result.width == width and result.latest == vacant and result.latest_revision == unrevised
 
-  Queue { width, indexes: [Index.new([], 0)] }
+  Queue { width, indexes: [Index.new([], 0)], twins: [Index.new([], 0)] }
 }
 
 // How many messages are waiting.
@@ -142,8 +157,7 @@ pub fn Queue.newer(self, index: Size, row: Row) -> Row? {
 
   claim if @age(row) != vacant and result is some(found) { @age(found) != vacant }
 
-  next = @indexes[index].links[row].newer
-  if next == row { none } else { next }
+  @indexes[index].newer(row)
 }
 
 // Returns the previous message with the same key.
@@ -152,8 +166,7 @@ pub fn Queue.older(self, index: Size, row: Row) -> Row? {
     if @lists(index, key, row) { @is_last(index, key, @age(row), result) }
   }
 
-  previous = @indexes[index].links[row].older
-  if previous == row { none } else { previous }
+  @indexes[index].older(row)
 }
 
 // Returns the first message of a bucket, from this one on, that passes a test, and how many it
@@ -298,22 +311,33 @@ pub fn Queue.index_on(edit self, fields: [Size]) -> Size {
   claim every row: Row { @is_unchanged(row, old self) }
 
   if @find_index(fields) is some(known) { return known }
-  var index = Index.new(fields, @serials.size)
-  rows = @rows(by_arrival, no_key)
-  for done, row in rows {
-    invariant index.fields == fields and index.serials.size == @serials.size
+  (index, twin) = (@regroup(@indexes[by_arrival], fields), @regroup(@twins[by_arrival], fields))
+  @indexes.push(index)
+  @twins.push(twin)
+  @indexes.size - 1
+}
+
+// Returns an index on these fields that has the same rows as one on none, in the same order.
+fn Queue.regroup(self, whole: Index, fields: [Size]) -> Index {
+  proved require whole.fields.size == 0 and has_right_keys(whole, @contents)
+  proved require every row, serial in whole.serials { serial == vacant or @serials[row] != vacant }
+  claim result.fields == fields and result.serials == whole.serials
+  claim has_right_keys(result, @contents)
+
+  var index = Index.new(fields, whole.links.size), next = whole.buckets.get(no_key)?.oldest
+  while next is some(row) {
+    invariant index.fields == fields and index.serials.size == whole.serials.size
     invariant has_right_keys(index, @contents)
-    invariant every other: Row {
-      if other < @serials.size {
-        index.serials[other] == if rows[..done].has(other) { @serials[other] } else { vacant }
-      }
+    invariant every other, serial in whole.serials {
+      index.serials[other]
+        == if next is some(ahead) and serial >= whole.serials[ahead] { vacant } else { serial }
     }
 
-    index.link(row, proof_only(@serials[row]), @fields(row))
+    index.link(row, proof_only(whole.serials[row]), @fields(row))
+    next = whole.newer(row)
   }
 
-  @indexes.push(index)
-  @indexes.size - 1
+  index
 }
 
 // Adds a message, whose serial has to be higher than any before it.
@@ -366,11 +390,13 @@ pub inline fn Queue.start(edit self, row: Row, serial: Serial) {
 }
 
 // Gives a held or waiting message new fields. It keeps its serial, and so its place in each index.
-pub fn Queue.correct(edit self, row: Row, fields: [Int]) {
+pub fn Queue.correct(edit self, row: Row, fields: [Int], revision: Revision) {
   require fields.size == @width
-  proved require @id_at(row) != vacant
+  proved require @id_at(row) != vacant and revision > @latest_revision
   claim @is_corrected(row, old self) and @content(row) == fields
+  claim @latest_revision == if @age(row) == vacant { old @latest_revision } else { revision }
 
+  if @revision(row) != unrevised { @drop_revision(row) }
   if @serials[row] != vacant {
     was = fields_at(@values, @width, row)
     for edit index in @indexes { index.relink(row, @serials, was, fields) }
@@ -378,6 +404,7 @@ pub fn Queue.correct(edit self, row: Row, fields: [Int]) {
 
   store(edit @values, @contents, row, fields)
   @contents = proof_only(@contents.with_item_at(row, fields))
+  if @serials[row] != vacant { @add_revision(row, revision) }
 }
 
 pub fn Queue.remove(edit self, message: Handle) {
@@ -389,6 +416,7 @@ pub fn Queue.remove(edit self, message: Handle) {
   claim every row: Row { row == message.row or @is_unchanged(row, old self) }
   claim every other: Handle { @has(other) == ((old self).has(other) and other != message) }
 
+  if @revision(message.row) != unrevised { @drop_revision(message.row) }
   fields = fields_at(@values, @width, message.row)
   for edit index in @indexes { index.unlink(message.row, fields) }
   @serials[message.row] = vacant

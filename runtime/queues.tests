@@ -47,8 +47,8 @@ test "a message whose key is corrected keeps its age, at either end of a bucket 
   var queue = Queue.new(1)
   index = queue.index_on([0])
   for serial in 1..=5 { _ = queue.push(serial, [7]) }
-  for row in [u32(1), 3, 2, 0, 4] {
-    queue.correct(row, [8])
+  for done, row in [u32(1), 3, 2, 0, 4] {
+    queue.correct(row, [8], done + 1)
     for key in [7, 8] {
       rows = queue.rows(by_arrival, no_key).filter(each => queue.fields(each) == [key])
       expect queue.rows(index, [key, 0]) == rows
@@ -63,7 +63,7 @@ test "a held message that's corrected starts under its new key" {
   var queue = Queue.new(1)
   index = queue.index_on([0])
   held = queue.hold(1, [7])
-  queue.correct(held, [8])
+  queue.correct(held, [8], 1)
   expect queue.fields(held) == [8] and queue.oldest_rows(index).is_empty()
 
   queue.start(held, 2)
@@ -72,7 +72,7 @@ test "a held message that's corrected starts under its new key" {
 
 type Bit = Int where 0 <= it <= 1
 type Step = push(Bit, Bit) | remove(u8) | correct(u8, Bit, Bit) | index_first | index_both
-data Waiting { handle: Handle, fields: List<Int> }
+data Waiting { handle: Handle, fields: List<Int>, revision: Revision = unrevised }
 
 fn rows_backward(queue: Queue, index: Size, key: Key) -> List<Row> {
   var rows = List<Row>(), next = queue.bucket(index, key)?.newest
@@ -95,7 +95,8 @@ test "each bucket lists its messages in order, as filtering a plain list does" (
       :correct(pick, a, b) => if not model.is_empty() {
         edit message = model[Int(pick) % model.size]
         message.fields = [a, b]
-        queue.correct(message.handle.row, message.fields)
+        message.revision = turn + 1
+        queue.correct(message.handle.row, message.fields, message.revision)
       }
       :index_first => _ = queue.index_on([0])
       :index_both => _ = queue.index_on([1, 0])
@@ -107,13 +108,20 @@ test "each bucket lists its messages in order, as filtering a plain list does" (
     )
     for number, index in queue.indexes {
       for message in model {
-        rows = model
-          .filter(other => index.fields.all(field => other.fields[field] == message.fields[field]))
-          .map(other => other.handle.row)
+        alike = model.filter(
+          other => index.fields.all(field => other.fields[field] == message.fields[field])
+        )
 
+        rows = alike.map(other => other.handle.row)
         key = key_of(index.fields, message.fields)
         expect queue.rows(number, key) == rows
         expect rows_backward(queue, number, key) == rows.reversed()
+        for (seen, last) in [(unrevised, message.handle.serial), (message.revision, turn)] {
+          expect queue.revised_since(seen, number, key, last)
+            == alike
+              .filter(other => other.revision > seen and other.handle.serial <= last)
+              .map(other => other.handle.row)
+        }
       }
     }
   }

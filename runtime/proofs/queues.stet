@@ -65,16 +65,31 @@ pub spec fn Queue.is_in_order(self, rows: [Row]) -> Bool {
 pub spec fn Queue.is_unchanged(self, row: Row, before: Queue) -> Bool {
   @age(row) == before.age(row)
     and @id_at(row) == before.id_at(row)
+    and @revision(row) == before.revision(row)
     and (@id_at(row) == vacant or @content(row) == before.content(row))
 }
 
-// Nothing has changed but the fields in one row.
+spec fn Queue.is_only_revised(self, row: Row, before: Queue) -> Bool {
+  identical(self, Queue {
+    ..before,
+    revisions: @revisions,
+    twins: @twins,
+    latest_revision: @latest_revision,
+  }) and every other: Row { other == row or @revision(other) == before.revision(other) }
+}
+
+// Nothing has changed but the fields in one row. If that's waiting, it has a new revision.
 pub spec fn Queue.is_corrected(self, row: Row, before: Queue) -> Bool {
   @width == before.width
     and @latest == before.latest
     and @keeps_indexes_of(before)
     and @age(row) == before.age(row)
     and @id_at(row) == before.id_at(row)
+    and (if @age(row) == vacant {
+      @latest_revision == before.latest_revision
+    } else {
+      @revision(row) == @latest_revision and @latest_revision > before.latest_revision
+    })
     and every other: Row { other == row or @is_unchanged(other, before) }
 }
 
@@ -83,6 +98,7 @@ pub spec fn Queue.is_corrected(self, row: Row, before: Queue) -> Bool {
 pub spec fn Queue.follows(self, before: Queue, horizon: Int) -> Bool {
   @width == before.width
     and @latest >= before.latest
+    and @latest_revision == before.latest_revision
     and @keeps_indexes_of(before)
     and every row: Row {
       if vacant < @age(row) < horizon { @is_unchanged(row, before) }
@@ -129,6 +145,7 @@ pub spec fn only_gained_indexes(before: [Queue], after: [Queue]) -> Bool {
   after.size == before.size and every channel, queue in after {
     queue.width == before[channel].width
       and queue.latest == before[channel].latest
+      and queue.latest_revision == before[channel].latest_revision
       and queue.keeps_indexes_of(before[channel])
       and every row: Row { queue.is_unchanged(row, before[channel]) }
   }
@@ -175,7 +192,7 @@ spec fn holds_contents(values: [Int], width: Size, contents: [List<Int>]) -> Boo
 }
 
 spec fn has_right_keys(index: Index, contents: [List<Int>]) -> Bool {
-  index.serials.size == contents.size and every row, content in contents {
-    index.serials[row] == vacant or is_key_of(index.keys[row], index.fields, content)
+  index.serials.size <= contents.size and every row, serial in index.serials {
+    serial == vacant or is_key_of(index.keys[row], index.fields, contents[row])
   }
 }
