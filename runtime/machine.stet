@@ -273,13 +273,8 @@ pub fn Machine.correct(edit self, ticket: Ticket, fields: [Int]) -> Bool fails P
 
   @arrivals.note_correction(ticket, proof_only(old @mailbox), @mailbox)
   @agenda.wake_watchers(channel)
-  @frame.memos.note_correction(
-    channel,
-    row_of(ticket),
-    proof_only(old @mailbox.queues),
-    @mailbox.queues,
-  )
   proof {
+    @frame.memos.survive_correction(old @mailbox.queues, @mailbox.queues, channel, row_of(ticket))
     @arrivals.stays_provided(
       old @arrivals,
       old @mailbox.queues,

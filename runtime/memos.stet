@@ -1,8 +1,8 @@
 // Remembers the long runs of partners that a lead has turned down. The lead is the message in a
 // rule's first slot.
 //
-// A partner that's corrected is only listed. A lead tries it again when it's next searched, as it
-// would a new one, and so keeps the rest of its memo.
+// Nothing here is told of a correction. When a lead is next searched, it tries a corrected partner
+// again, as it would a new one, and so keeps the rest of its memo. A corrected lead has no memo.
 
 part proofs/memos
 
@@ -11,7 +11,7 @@ import ./matches { age_at, channel_of, messages_in, share_a_channel }
 import ./outlines { Outline, with_row }
 import ./plans { MemoTable }
 import ./programs { Term }
-import ./queues { Handle, Queue, Serial, correct_one, follow, vacant }
+import ./queues { Handle, Queue, Revision, Serial, correct_one, follow, unrevised, vacant }
 import ./rulebook { CompiledRule }
 import ./semantics { Messages }
 import ./stages { anchor, is_due, only_meets_lead, passes_stage, position }
@@ -19,17 +19,20 @@ import ./stages { anchor, is_due, only_meets_lead, passes_stage, position }
 // Comes before every message.
 pub const no_message = Handle { row: 0, serial: vacant }
 
-// The lead with this serial has turned down every message up to and including `last`, as they were
-// when its table had `seen` corrections.
-data Memo { lead: Serial = vacant, last: Handle = no_message, seen: Size = 0 }
+// The lead with this serial and revision has turned down every message up to and including `last`,
+// as they were when their queue's latest revision was `seen`.
+pub data Memo {
+  lead: Serial = vacant,
+  lead_revision: Revision = unrevised,
+  last: Handle = no_message,
+  seen: Revision = unrevised,
+}
 
 data Table {
   lead_channel: u32,
   channel: u32,
   // By the lead's row.
   memos: List<Memo> = [],
-  // The partners that have been corrected, in order, while it has had memos.
-  corrected: List<Row> = [],
 }
 
 // The slot whose messages a table is about.
@@ -64,24 +67,19 @@ pub fn Memos.add_tables(edit self, rule: CompiledRule) -> Size {
   first
 }
 
-// Returns the last message that the lead is known to have turned down. That no longer goes for
-// those in `corrected_since`.
-pub inline fn Memos.get(self, table: MemoTable, queues: [Queue], lead: Row) -> Handle? {
-  claim if result is some(last) and @are_true(queues) and @purpose_of(table) is some(purpose) {
+pub inline fn Memos.get(self, table: MemoTable, queues: [Queue], lead: Row) -> Memo? {
+  claim if result is some(memo) and @are_true(queues) and @purpose_of(table) is some(purpose) {
     queues[table.lead_channel].age(lead) == vacant
-      or has_turned_down_but(@unseen(table, lead), purpose, queues, lead, last.serial)
+      or has_turned_down_but(memo.seen, purpose, queues, lead, memo.last.serial)
   }
 
   memo = try @tables[table.number].memos.get(lead)
-  if memo.lead == queues[table.lead_channel].serial(lead) { memo.last } else { none }
-}
-
-// For a lead that has a memo. A row may be listed more than once, and its message may have left.
-pub inline fn Memos.corrected_since(self, table: MemoTable, lead: Row) -> [Row] {
-  claim result == @unseen(table, lead)
-
-  own = @tables[table.number]
-  own.corrected[own.memos[lead].seen..]
+  leads = queues[table.lead_channel]
+  if memo.lead == leads.serial(lead) and memo.lead_revision == leads.revision(lead) {
+    memo
+  } else {
+    none
+  }
 }
 
 pub fn Memos.set(edit self, table: MemoTable, queues: [Queue], lead: Row, last: Handle?) {
@@ -93,43 +91,15 @@ pub fn Memos.set(edit self, table: MemoTable, queues: [Queue], lead: Row, last: 
 
   edit own = @tables[table.number]
   own.memos.grow_to(Int(lead) + 1, Memo {})
-  serial = queues[table.lead_channel].serial(lead)
+  leads = queues[table.lead_channel]
   own.memos[lead] = if last is some(handle) {
-    Memo { lead: serial, last: handle, seen: own.corrected.size }
+    Memo {
+      lead: leads.serial(lead),
+      lead_revision: leads.revision(lead),
+      last: handle,
+      seen: queues[own.channel].latest_revision,
+    }
   } else {
     Memo {}
-  }
-}
-
-// For a waiting message that has new fields. As a lead it loses its memos, and as a partner it's to
-// be tried again.
-pub fn Memos.note_correction(
-  edit self,
-  channel: Size,
-  row: Row,
-  before: ProofOnly<List<Queue>>,
-  after: [Queue],
-) {
-  proved require @are_true(before) and correct_one(before, after, channel, row)
-  claim identical(@purposes, old @purposes) and @are_true(after)
-
-  for done, edit table in @tables {
-    table.note_correction(channel, row, after[channel].size())
-    proof table.stays_true((old @tables)[done], @purposes[done], before, after, channel, row)
-  }
-}
-
-inline fn Table.note_correction(edit self, channel: Size, row: Row, queue_size: Size) {
-  claim @has_noted(channel, row, old self)
-
-  if @memos.is_empty() { return }
-  if @lead_channel == channel and row < @memos.size { @memos[row] = Memo {} }
-  if @channel != channel { return }
-  @corrected.push(row)
-
-  // After so many, it's as cheap to scan the queue again.
-  if @corrected.size > queue_size {
-    @memos.clear()
-    @corrected.clear()
   }
 }

@@ -232,23 +232,6 @@ pub fn Queue.rows(self, index: Size, key: Key) -> List<Row> {
   rows
 }
 
-// Returns those of these messages that have this key and a serial up to `last`, oldest first and
-// each just once.
-pub fn Queue.rows_among(self, rows: [Row], index: Size, key: Key, last: Serial) -> List<Row> {
-  claim every row: Row {
-    result.has(row) == (rows.has(row) and @lists(index, key, row) and @age(row) <= last)
-  }
-
-  claim @is_in_order(result)
-
-  fields = @indexes[index].fields
-  var found =
-    rows.filter(row => vacant < @serials[row] <= last and key_of(fields, @fields(row)) == key)
-  found.sort_by(row => @serials[row])
-  found.dedup()
-  found
-}
-
 // Returns the message that the cursor is at, or none if it has passed them all.
 pub fn Queue.seek(self, edit cursor: Cursor) -> Row? {
   claim cursor == Cursor { ..old cursor, previous: cursor.previous }

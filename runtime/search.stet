@@ -15,7 +15,7 @@ import ./matches {
   messages_in, none_better_matches,
 }
 import ./memos {
-  Memos, Purpose, could_join, has_turned_down, has_turned_down_but, no_message,
+  Memo, Memos, Purpose, could_join, has_turned_down, has_turned_down_but, no_message,
   takes_what_could_join,
 }
 import ./outlines { Outline, with_row }
@@ -295,17 +295,14 @@ fn Frame.fill_from(edit self, plan: Plan, at: Size, queues: [Queue], oldest: Row
   claim if is_ready { @has_filled(result, old self, plan, at, queues) }
 
   step = plan.steps[at]
-  if step.memo is some(table) and @memos.get(table, queues, @rows[0]) is some(last) {
-    if @memos.corrected_since(table, @rows[0]).is_empty() {
-      return @resume(plan, at, table, queues, last)
-    }
-
-    revised = @reconsider(plan, at, table, queues, last) else return false
+  queue = queues[step.lookup.channel]
+  if step.memo is some(table) and @memos.get(table, queues, @rows[0]) is some(memo) {
+    if memo.seen == queue.latest_revision { return @resume(plan, at, table, queues, memo.last) }
+    last = @reconsider(plan, at, table, queues, memo) else return false
     proof if is_ready { @stays_ready(old self, plan, at, queues) }
-    return @resume(plan, at, table, queues, revised)
+    return @resume(plan, at, table, queues, last)
   }
 
-  queue = queues[step.lookup.channel]
   tries = @tries
   var from = oldest, is_known_enough = false
   loop {
@@ -493,7 +490,7 @@ inline fn sift(
   )
 }
 
-// Tries again the messages up to `last` that have been corrected, and cuts the memo short at the
+// Tries again the messages in a memo that have since been corrected, and cuts it short at the
 // oldest that now suits. Returns where the memo then ends, or none if the search gives up.
 fn Frame.reconsider(
   edit self,
@@ -501,12 +498,11 @@ fn Frame.reconsider(
   at: Size,
   table: MemoTable,
   queues: [Queue],
-  last: Handle,
+  memo: Memo,
 ) -> Handle? {
-  spec unseen = (old @memos).unseen(table, old @rows.get(0) else 0)
   spec is_ready = (old self).is_ready(plan, at, queues)
     and plan.steps[at].memo == table
-    and is_remembered_but(unseen, plan, at, queues, old @rows, last.serial)
+    and is_remembered_but(memo.seen, plan, at, queues, old @rows, memo.last.serial)
 
   claim if is_ready {
     @follows(old self, queues) and @keeps_above(at, old self, plan.outline)
@@ -522,25 +518,24 @@ fn Frame.reconsider(
 
   step = plan.steps[at]
   queue = queues[step.lookup.channel]
-  corrected = @memos.corrected_since(table, @rows[0])
-  rows = queue.rows_among(corrected, step.lookup.index, @key_for(step.lookup), last.serial)
+  rows = queue.revised_since(memo.seen, step.lookup.index, @key_for(step.lookup), memo.last.serial)
   found = @first_to_pass(step, queues, rows)
   if @has_given_up() { return none }
 
-  revised = if found is some(row) {
+  last = if found is some(row) {
     queue.older(step.lookup.index, row).map(older => queue.handle(older)) else no_message
   } else {
-    last
+    memo.last
   }
 
   proof if is_ready {
     can_try_steps(plan, at, queues)
-    (old self).revises_memo(unseen, rows, found, last.serial, revised.serial, plan, at, queues)
+    (old self).revises_memo(memo.seen, rows, found, memo.last.serial, last.serial, plan, at, queues)
     @stays_ready(old self, plan, at, queues)
   }
 
-  @memos.set(table, queues, @rows[0], revised)
-  revised
+  @memos.set(table, queues, @rows[0], last)
+  last
 }
 
 // Returns the first of these messages that meets a step's conditions.

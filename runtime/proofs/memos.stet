@@ -38,21 +38,14 @@ spec fn Table.is_for(self, purpose: Purpose) -> Bool {
 spec fn Table.is_true(self, purpose: Purpose, queues: [Queue]) -> Bool {
   every lead: Row {
     if @memos.get(lead) is some(memo) and memo.lead != vacant {
-      memo.seen <= @corrected.size
-        and queues.get(channel_of(purpose.rule, 0)) is some(leads)
+      queues.get(channel_of(purpose.rule, 0)) is some(leads)
         and memo.lead <= leads.latest
-        and if leads.age(lead) == memo.lead {
-          has_turned_down_but(@corrected[memo.seen..], purpose, queues, lead, memo.last.serial)
+        and memo.lead_revision <= leads.latest_revision
+        and if leads.age(lead) == memo.lead and leads.revision(lead) == memo.lead_revision {
+          has_turned_down_but(memo.seen, purpose, queues, lead, memo.last.serial)
         }
     }
   }
-}
-
-// The partners that have been corrected since a lead's memo was made.
-pub spec fn Memos.unseen(self, table: MemoTable, lead: Row) -> [Row] {
-  own = @tables.get(table.number) else return []
-  memo = own.memos.get(lead) else return []
-  own.corrected[min(memo.seen, own.corrected.size)..]
 }
 
 // No message up to this serial can join the lead, and none with such a serial is still to come.
@@ -66,9 +59,9 @@ pub spec fn has_turned_down(purpose: Purpose, queues: [Queue], lead: Row, last: 
     }
 }
 
-// The same, except that those in `corrected` may.
+// The same, except that one that's been corrected since `seen` may.
 pub spec fn has_turned_down_but(
-  corrected: [Row],
+  seen: Int,
   purpose: Purpose,
   queues: [Queue],
   lead: Row,
@@ -76,24 +69,13 @@ pub spec fn has_turned_down_but(
 ) -> Bool {
   queues.get(channel_of(purpose.rule, purpose.slot)) is some(queue)
     and last <= queue.latest
+    and unrevised <= seen <= queue.latest_revision
     and every row: Row {
       if vacant < queue.age(row) <= last
           and could_join(purpose.rule, purpose.slot, queues, lead, row) {
-        corrected.has(row)
+        queue.revision(row) > seen
       }
     }
-}
-
-// Each memo that's left is as it was. It isn't the corrected message's, and hasn't seen it.
-spec fn Table.has_noted(self, channel: Int, row: Row, before: Table) -> Bool {
-  @lead_channel == before.lead_channel and @channel == before.channel and every lead: Row {
-    if @memos.get(lead) is some(memo) and memo.lead != vacant {
-      before.memos.get(lead) == memo
-        and (@lead_channel != channel or lead != row)
-        and @corrected
-          == if @channel == channel { before.corrected + [row] } else { before.corrected }
-    }
-  }
 }
 
 pub spec fn could_join(
@@ -144,18 +126,15 @@ pub proof fn Memos.stay_true(self, before: [Queue], after: [Queue], horizon: Int
   claim @are_true(after)
 }
 
-proof fn Table.stays_true(
+pub proof fn Memos.survive_correction(
   self,
-  earlier: Table,
-  purpose: Purpose,
   before: [Queue],
   after: [Queue],
   channel: Int,
   row: Row,
 ) {
-  require earlier.is_for(purpose) and earlier.is_true(purpose, before)
-  require correct_one(before, after, channel, row) and @has_noted(channel, row, earlier)
-  claim @is_true(purpose, after)
+  require @are_true(before) and correct_one(before, after, channel, row)
+  claim @are_true(after)
 }
 
 // Once the lead is in its slot, a step that has a memo takes just the messages that could join it.

@@ -141,7 +141,7 @@ spec fn is_remembered(plan: Plan, at: Size, queues: [Queue], rows: [Row], last: 
 }
 
 spec fn is_remembered_but(
-  corrected: [Row],
+  seen: Int,
   plan: Plan,
   at: Size,
   queues: [Queue],
@@ -149,7 +149,7 @@ spec fn is_remembered_but(
   last: Int,
 ) -> Bool {
   purpose = Purpose { rule: plan.outline.rule, slot: plan.outline.slot(at) }
-  has_turned_down_but(corrected, purpose, queues, rows.get(0) else 0, last)
+  has_turned_down_but(seen, purpose, queues, rows.get(0) else 0, last)
 }
 
 // A scan has got as far as this message, or to the end of its bucket.
@@ -384,7 +384,7 @@ proof fn Frame.knows_lead(self, plan: Plan, at: Size, queues: [Queue]) {
 // A memo holds up to any message that's before the oldest corrected one which passes the tests.
 proof fn Frame.revises_memo(
   self,
-  corrected: [Row],
+  seen: Int,
   tried: [Row],
   found: Row?,
   last: Int,
@@ -397,9 +397,13 @@ proof fn Frame.revises_memo(
   spec queue = queues[step.lookup.channel]
 
   require @is_ready(plan, at, queues) and step.memo is not none
-  require is_remembered_but(corrected, plan, at, queues, @rows, last)
-  require queue.is_in_order(tried) and every row in corrected {
-    if is_listed(step, queues, @values, row) and queue.age(row) <= last { tried.has(row) }
+  require is_remembered_but(seen, plan, at, queues, @rows, last)
+  require queue.is_in_order(tried) and every row: Row {
+    if is_listed(step, queues, @values, row)
+        and queue.age(row) <= last
+        and queue.revision(row) > seen {
+      tried.has(row)
+    }
   }
 
   require @stops_in_time(found, tried, step, plan.outline.rule, queues)
