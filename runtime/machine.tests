@@ -1,6 +1,6 @@
 // These count the messages that a machine tries, to catch a search that has become quadratic.
 
-import random
+import random { Rng }
 import ../tests/drawing { draw_book, draw_field, draw_fields, draw_pattern, pick }
 import ./mailbox { row_of }
 import ./rules { Expr, Rule }
@@ -186,6 +186,76 @@ test "a correction on a channel that a rule doesn't wait on costs it no tries" {
   before = machine.frame.tries
   for time in 0..20 { expect machine.correct(note, [time]) }
   expect machine.run().firings.is_empty() and machine.frame.tries == before
+}
+
+// A duty needs some drivers who have its key, and perhaps a bus, which may have to as well.
+fn draw_depot(edit rng: Rng) -> Depot {
+  var book = Rulebook.new(), rule = Rule.new("departure")
+  [duties, drivers, buses] =
+    ["duty", "driver", "bus"].map(name => book.channel(name, ["key", "time"])) else panic("3")
+  duty = rule.wait_for(duties)
+  for channel in List.filled(pick(edit rng, [1, 1, 2, 6]), drivers)
+      + List.filled(rng.below(2), buses) {
+    partner = rule.wait_for(channel)
+    if channel == drivers or rng.below(2) == 0 {
+      rule.only_if(partner.field("key").equals(duty.field("key")))
+    }
+
+    rule.only_if(partner.field("time").at_least(duty.field("time")))
+  }
+
+  book.add(rule)
+  var machine = Machine.new(book)
+  machine.frame.long_scan = pick(edit rng, [1, machine.frame.long_scan])
+  Depot { machine, duties, drivers, buses }
+}
+
+// No driver suits any of these duties, but a bus may.
+fn Depot.draw_straggler(self, channel: Channel, key_count: Size, edit rng: Rng) -> List<Int> {
+  time = if channel == @drivers { 900 } else { 2300 }
+  [rng.below(key_count), time + rng.below(3)]
+}
+
+// Runs after posting one of each kind that suit each other, and returns the run's tries.
+fn Depot.tries_to_dispatch(edit self) -> Int {
+  before = @tries()
+  for layout in copy @machine.rules[0].slots { @machine.post(layout.channel, [-1, 2400]) }
+  expect @run() == 1
+  @tries() - before
+}
+
+// So any limit that leaves plenty to spare when messages are posted again will do for corrections.
+test "a run after corrections takes about as many tries as after withdrawing and posting" (
+  seed: u64,
+) {
+  set_time_limit(120s)
+  var rng = random.new(seed), correcting = draw_depot(edit rng), corrected = List<Ticket>()
+  key_count = pick(edit rng, [1, 4, 20])
+  channels = [correcting.duties, correcting.drivers, correcting.buses]
+  for _ in 0..300 {
+    channel = pick(edit rng, channels)
+    corrected.push(
+      correcting.machine.post(channel, correcting.draw_straggler(channel, key_count, edit rng))
+    )
+  }
+
+  expect correcting.run() == 0
+  var reposting = copy correcting, reposted = copy corrected
+  for _ in 0..60 {
+    var changes = Map<Size, List<Int>>()
+    for _ in 0..pick(edit rng, [0, 1, 1, 2, 9, 30]) {
+      at = rng.below(pick(edit rng, [3, corrected.size]))
+      changes[at] = correcting.draw_straggler(corrected[at].channel, key_count, edit rng)
+      expect correcting.machine.correct(corrected[at], changes[at])
+    }
+
+    for at, fields in changes {
+      expect reposting.machine.withdraw(reposted[at])
+      reposted[at] = reposting.machine.post(reposted[at].channel, fields)
+    }
+
+    expect correcting.tries_to_dispatch() <= 2 * reposting.tries_to_dispatch() + 50
+  }
 }
 
 fn Machine.tries_to_survey(self, channel: Channel) -> Int {
