@@ -97,7 +97,7 @@ pub fn Matcher.skip_to(edit self, serial: Serial) {
   if serial <= @new_from { return }
   @new_from = serial
   @sweeps.clear()
-  @unvisited.jump_to(serial)
+  @unvisited.from = serial
 }
 
 // For a waiting message that has new fields. Every match before that had a message from `idle_at`
@@ -124,7 +124,7 @@ pub fn Matcher.note_correction(
 // Forgets which leads have been visited.
 inline fn Matcher.start_over(edit self) {
   @sweeps.clear()
-  @unvisited = Cursor { index: @unvisited.index, key: @unvisited.key }
+  @unvisited.from = 1
 }
 
 // Puts the rule's oldest match in the frame, or returns false if it has none or the search gives

@@ -24,19 +24,14 @@ pub const vacant: Serial = 0
 // Refers to one message. The serial tells it from later messages that reuse its row.
 pub data Handle { row: Row, serial: Serial }
 
-// A place in a bucket, which stays good while messages come and go. It's at the oldest message
-// whose serial is at least `from`.
+// A place in a bucket, which stays good while messages come, go and are corrected. It's at the
+// oldest message whose serial is at least `from`.
 pub data Cursor {
   index: Size,
   key: Key,
   from: Serial = 1,
-  // The message just before that place, unless there's none. It may since have left.
-  previous: Handle? = none,
-}
-
-pub fn Cursor.jump_to(edit self, serial: Serial) {
-  @from = serial
-  @previous = Handle { row: 0, serial: vacant }  // The next seek has to find the real one.
+  // The row where the message just before that place was last seen. It's checked before it's used.
+  previous: Row = 0,
 }
 
 pub type Queue {
@@ -235,31 +230,26 @@ pub fn Queue.rows(self, index: Size, key: Key) -> List<Row> {
 // Returns the message that the cursor is at, or none if it has passed them all.
 pub fn Queue.seek(self, edit cursor: Cursor) -> Row? {
   claim cursor == Cursor { ..old cursor, previous: cursor.previous }
-  claim if @fits(old cursor) {
-    @fits(cursor) and @is_first(cursor.index, cursor.key, cursor.from, result)
+  claim @is_first(cursor.index, cursor.key, cursor.from, result)
+
+  if @serials.get(cursor.previous) is some(serial)
+      and vacant < serial < cursor.from
+      and key_of(@indexes[cursor.index].fields, @fields(cursor.previous)) == cursor.key {
+    next = try @newer(cursor.index, cursor.previous)
+    if @serials[next] >= cursor.from { return next }
   }
 
-  if cursor.previous is some(previous) and not @has(previous) {
-    cursor.previous = @last_before(cursor).map(row => @handle(row))
-  }
-
-  if cursor.previous is some(previous) {
-    @newer(cursor.index, previous.row)
-  } else {
-    @bucket(cursor.index, cursor.key)?.oldest
-  }
+  oldest = (try @bucket(cursor.index, cursor.key)).oldest
+  if @serials[oldest] >= cursor.from { return oldest }
+  cursor.previous = @last_before(cursor) else panic("the oldest is before it")
+  @newer(cursor.index, cursor.previous)
 }
 
 // Returns the oldest message with this key that's newer than `last`, which may have left.
 pub fn Queue.first_after(self, index: Size, key: Key, last: Handle) -> Row? {
   claim @is_first(index, key, last.serial + 1, result)
 
-  if @has(last) and key_of(@indexes[index].fields, @fields(last.row)) == key {
-    return @newer(index, last.row)
-  }
-
-  var cursor = Cursor { index, key }
-  cursor.jump_to(max(last.serial, vacant) + 1)
+  var cursor = Cursor { index, key, from: last.serial + 1, previous: last.row }
   @seek(edit cursor)
 }
 
@@ -268,10 +258,10 @@ pub fn Queue.pass(self, edit cursor: Cursor, row: Row) -> Row? {
   claim cursor.index == old cursor.index and cursor.key == old cursor.key
   claim cursor.from == @age(row) + 1
   claim if @lists(cursor.index, cursor.key, row) {
-    @fits(cursor) and @is_first(cursor.index, cursor.key, cursor.from, result)
+    @is_first(cursor.index, cursor.key, cursor.from, result)
   }
 
-  cursor.previous = @handle(row)
+  cursor.previous = row
   cursor.from = @serials[row] + 1
   @newer(cursor.index, row)
 }

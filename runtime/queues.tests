@@ -127,23 +127,27 @@ test "each bucket lists its messages in order, as filtering a plain list does" (
   }
 }
 
-type Move = push | remove(u8) | pass
+type Move = push(Bit) | remove(u8) | correct(u8, Bit) | pass
 
-test "a cursor is at the oldest message that it hasn't passed" (moves: List<Move>) {
-  var queue = Queue.new(0), model = List<Handle>(), passed = 0
-  var cursor = Cursor { index: by_arrival, key: no_key }
-  for serial in 1..=8 { model.push(queue.push(serial, [])) }
+test "a cursor is at the oldest message with its key that it hasn't passed" (moves: List<Move>) {
+  var queue = Queue.new(1), model = List<Handle>(), passed = 0
+  var cursor = Cursor { index: queue.index_on([0]), key: [0, 0] }
+  for serial in 1..=8 { model.push(queue.push(serial, [Int(serial % 3 == 0)])) }
   for turn, move in moves {
     match move {
-      :push => model.push(queue.push(turn + 9, []))
+      :push(key) => model.push(queue.push(turn + 9, [key]))
       :remove(pick) => if not model.is_empty() {
         queue.remove(model.remove(Int(pick) % model.size))
       }
+      :correct(pick, key) => if not model.is_empty() {
+        queue.correct(model[Int(pick) % model.size].row, [key], turn + 1)
+      }
       :pass => {
-        expect queue.seek(edit cursor) == model.first_where(each => each.serial > passed)?.row
+        ahead = model.filter(each => each.serial > passed and queue.fields(each.row) == [0])
+        expect queue.seek(edit cursor) == ahead.first()?.row
         row = queue.seek(edit cursor) else continue
         passed = queue.serial(row)
-        expect queue.pass(edit cursor, row) == model.first_where(each => each.serial > passed)?.row
+        expect queue.pass(edit cursor, row) == ahead.get(1)?.row
       }
     }
   }

@@ -30,7 +30,7 @@ pub spec fn Matcher.has_plans_of(self, before: Matcher) -> Bool {
 pub spec fn Matcher.uses_tables_from(self, first: Int) -> Bool { @plan.uses_tables_from(first) }
 
 pub spec fn Matcher.is_unused(self) -> Bool {
-  @new_from == 1 and @sweeps.size == 0 and @unvisited.from == 1 and @unvisited.previous is none
+  @new_from == 1 and @sweeps.size == 0 and @unvisited.from == 1
 }
 
 spec fn Waker.is_for(self, slot: Int, forward: Plan) -> Bool {
@@ -54,7 +54,6 @@ spec fn Matcher.can_use(self, cursor: Cursor, mailbox: Mailbox) -> Bool {
   cursor.from <= mailbox.next_serial
     and mailbox.queues.get(channel_of(@rule(), 0)) is some(leads)
     and leads.key_fields(cursor.index) is not none
-    and leads.fits(cursor)
 }
 
 spec fn Matcher.is_good(self, sweep: Sweep, mailbox: Mailbox) -> Bool {
@@ -64,7 +63,7 @@ spec fn Matcher.is_good(self, sweep: Sweep, mailbox: Mailbox) -> Bool {
 }
 
 spec fn is_at(cursor: Cursor, next: Row?, leads: Queue) -> Bool {
-  leads.fits(cursor) and leads.is_first(cursor.index, cursor.key, cursor.from, next)
+  leads.is_first(cursor.index, cursor.key, cursor.from, next)
 }
 
 // Whether a match's lead is ahead of a sweep, which won't end while the match is waiting.
@@ -124,13 +123,6 @@ pub proof fn Matcher.starts_provided(
 pub proof fn Matcher.keeps_up(self, before: Mailbox, after: Mailbox) {
   require @keeps_up_with(before) and after.follows(before)
   claim @keeps_up_with(after)
-
-  channel = channel_of(@rule(), 0)
-  prove every cursor: Cursor {
-    if @can_use(cursor, before) { @can_use(cursor, after) }
-  } by {
-    after.queues[channel].still_fits(cursor, before.queues[channel], before.next_serial)
-  }
 
   prove @has_good_cursors(after)
 

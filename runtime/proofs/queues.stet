@@ -105,15 +105,6 @@ pub spec fn Queue.follows(self, before: Queue, horizon: Int) -> Bool {
     }
 }
 
-// Whether a cursor's `previous`, unless it has left, really is just before its place.
-pub spec fn Queue.fits(self, cursor: Cursor) -> Bool {
-  previous = cursor.previous else return @is_last(cursor.index, cursor.key, cursor.from, none)
-  previous.serial < cursor.from
-    and if @has(previous) {
-      @is_last(cursor.index, cursor.key, cursor.from, previous.row)
-    }
-}
-
 pub spec fn Queue.keeps_indexes_of(self, before: Queue) -> Bool {
   @indexes.size >= before.indexes.size
     and every at, index in before.indexes { @indexes[at].fields == index.fields }
@@ -149,12 +140,6 @@ pub spec fn only_gained_indexes(before: [Queue], after: [Queue]) -> Bool {
       and queue.keeps_indexes_of(before[channel])
       and every row: Row { queue.is_unchanged(row, before[channel]) }
   }
-}
-
-pub proof fn Queue.still_fits(self, cursor: Cursor, before: Queue, horizon: Int) {
-  require before.fits(cursor) and before.key_fields(cursor.index) is not none
-  require @follows(before, horizon) and cursor.from <= horizon
-  claim @fits(cursor)
 }
 
 pub proof fn Queue.shares_key_field(self, field: Size, index: Size, key: Key, a: Row, b: Row) {
