@@ -13,7 +13,7 @@ part proofs/arrivals
 import bitset { BitSet }
 import ./agenda { mask_of }
 import ./buckets { Row }
-import ./mailbox { Mailbox, Ticket, row_of }
+import ./mailbox { Checkpoint, Mailbox, Ticket, row_of }
 import ./matches {
   agree_before, age_is_transitive, are_all_new, channel_of, content_at, has_match, has_new,
   has_queues, includes, is_as_old, is_match, is_oldest_match, matches_are_marked,
@@ -21,7 +21,7 @@ import ./matches {
 }
 import ./memos { Purpose, has_tables, keep_tables }
 import ./plans { Lookup, Plan, known_from, max_planned_slots, order_from }
-import ./queues { Queue, Serial, keep_indexes, only_gained_indexes }
+import ./queues { Queue, keep_indexes, only_gained_indexes }
 import ./rulebook { CompiledRule }
 import ./search { Frame, is_provided, is_waiting, looks_in_right_bucket }
 
@@ -56,8 +56,8 @@ pub type Arrivals {
   doors: List<Door>,
   fresh: List<Fresh> = [],
   pub readonly is_batch: Bool = false,
-  // Every match includes a message with this serial or a higher one.
-  pub readonly idle_at: Serial = 1,
+  // Every match includes a message that has come or been corrected since then.
+  pub readonly idle_at: Checkpoint = Checkpoint {},
   best_rows: List<Row> = [],
   pub readonly ranked: ProofOnly<List<CompiledRule>>,
 }
@@ -164,13 +164,13 @@ pub fn Arrivals.note_correction(
   edit self,
   ticket: Ticket,
   before: ProofOnly<Mailbox>,
-  after: Mailbox,
+  after: ProofOnly<Mailbox>,
 ) {
   proved require @keeps_up_with(before) and @has_rules(@ranked.size)
   proved require after.has_only_corrected(ticket, before) and after.has(ticket)
   claim @keeps_up_with(after) and @has_openings_of(old self)
 
-  @idle_at = min(@idle_at, after.queues[ticket.channel.number].serial(row_of(ticket)))
+  @fresh.retain(fresh => fresh.ticket != ticket)
   @add_fresh(ticket)
   proof @has_noted_correction(old self, ticket, before, after)
 }
@@ -181,10 +181,10 @@ inline fn Arrivals.add_fresh(edit self, ticket: Ticket) {
 }
 
 // For when no rule has a match.
-pub fn Arrivals.settle(edit self, next_serial: Serial) {
+pub fn Arrivals.settle(edit self, now: Checkpoint) {
   @fresh.clear()
   @is_batch = false
-  @idle_at = next_serial
+  @idle_at = now
 }
 
 // Returns the rank of the best rule that has a match, and puts its oldest in the frame. If a

@@ -253,35 +253,10 @@ pub fn Machine.correct(edit self, ticket: Ticket, fields: [Int]) -> Bool fails P
     return true
   }
 
-  for done, edit matcher in @matchers {
-    invariant are_alike(old @matchers, @matchers)
-    invariant every rank, each in @matchers {
-      if rank < done {
-        each.keeps_up_with(@mailbox)
-      } else {
-        identical(each, (old @matchers)[rank])
-      }
-    }
-
-    matcher.note_correction(
-      ticket,
-      @arrivals.idle_at,
-      proof_only(old @mailbox),
-      proof_only(@mailbox),
-    )
-  }
-
-  @arrivals.note_correction(ticket, proof_only(old @mailbox), @mailbox)
+  @arrivals.note_correction(ticket, proof_only(old @mailbox), proof_only(@mailbox))
   @agenda.wake_watchers(channel)
   proof {
-    @frame.memos.survive_correction(old @mailbox.queues, @mailbox.queues, channel, row_of(ticket))
-    @arrivals.stays_provided(
-      old @arrivals,
-      old @mailbox.queues,
-      @mailbox.queues,
-      @frame.memos.purposes,
-      @frame.memos.purposes,
-    )
+    need_no_telling_of_correction(old self, @arrivals, ticket, @mailbox)
     wakes_for_correction(old self, @agenda, ticket, @mailbox)
   }
 
@@ -463,7 +438,7 @@ fn Machine.next_match(edit self) -> Size? {
   claim identical(@mailbox, old @mailbox) and @frame.has_picked(result, @rules, @mailbox.queues)
 
   found = if @arrivals.is_batch { @next_in_batch() } else { @arrivals.find(@mailbox, edit @frame) }
-  if found is none { @arrivals.settle(@mailbox.next_serial) }
+  if found is none { @arrivals.settle(@mailbox.checkpoint()) }
   found
 }
 

@@ -24,6 +24,10 @@ pub type Ticket {
 
 pub Ticket is Equal
 
+// How far a mailbox had got. A message is *new* since then if it has this serial or a higher one,
+// or a higher revision.
+pub data Checkpoint { next_serial: Serial = 1, latest_revision: Revision = unrevised }
+
 pub type Mailbox {
   pub readonly labels: Labels,
   pub readonly queues: List<Queue>,
@@ -69,6 +73,10 @@ pub fn Mailbox.index_on(edit self, channel: Size, fields: [Size]) -> Size {
   claim only_gained_indexes(old @queues, @queues) and @next_serial == old @next_serial
 
   @queues[channel].index_on(fields)
+}
+
+pub inline fn Mailbox.checkpoint(self) -> Checkpoint {
+  Checkpoint { next_serial: @next_serial, latest_revision: @latest_revision }
 }
 
 pub fn Mailbox.ticket(self, channel: Channel, row: Row) -> Ticket {
@@ -167,6 +175,11 @@ pub spec fn Mailbox.content(self, ticket: Ticket) -> [Int] {
 pub spec fn Mailbox.age(self, ticket: Ticket) -> Serial {
   queue = @queues.get(ticket.channel.number) else return vacant
   queue.age(ticket.row)
+}
+
+pub spec fn Mailbox.has_reached(self, point: Checkpoint) -> Bool {
+  vacant < point.next_serial <= @next_serial
+    and unrevised <= point.latest_revision <= @latest_revision
 }
 
 pub spec fn Mailbox.changed_only(self, ticket: Ticket, before: Mailbox) -> Bool {

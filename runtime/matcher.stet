@@ -4,22 +4,22 @@
 // Call the message in a rule's first slot the *lead*, and the others its *partners*. The oldest
 // match is that of the oldest lead which has one, so leads are visited in order of age. A lead that
 // had no match can only get one from a partner that arrives later. So each new partner starts a
-// *sweep* through the visited leads that share its key. A correction could give any lead a
-// match, so then they're all visited again.
+// *sweep* through the visited leads that share its key. A corrected partner counts as a new
+// one, and a corrected lead starts a sweep that visits just itself.
 //
 // What makes this right: every lead that has a match is either unvisited, or ahead of a sweep.
 
 part proofs/matcher
 
 import ./buckets { Row }
-import ./mailbox { Mailbox, Ticket, row_of }
+import ./mailbox { Checkpoint, Mailbox, Ticket, row_of }
 import ./matches {
-  age_at, are_all_new, channel_of, content_at, has_match, has_new, has_queues, is_match,
-  is_oldest_match, old_matches_were_there, oldest_lead_wins, other_matches_were_there, waits_on,
+  age_at, are_all_new, channel_of, content_at, has_match, has_news, has_queues, is_match, is_news,
+  is_oldest_match, old_matches_were_there, oldest_lead_wins, other_matches_were_there, revision_at,
 }
 import ./memos { Purpose, has_tables }
 import ./plans { Plan, Step, order_from, root }
-import ./queues { Cursor, Handle, Queue, Serial, only_gained_indexes }
+import ./queues { Cursor, Handle, Queue, only_gained_indexes }
 import ./rulebook { CompiledRule }
 import ./search { Frame, is_listed, is_provided, is_waiting, looks_in_right_bucket }
 import ./semantics { item_at }
@@ -34,8 +34,9 @@ data Waker {
 
 data Sweep {
   cursor: Cursor,
-  waker: Size,
-  // The sweep can end once this partner has gone. It's none if the sweep stands for several.
+  // The slot of the message that started it.
+  slot: Size,
+  // The sweep can end once that message has gone. It's none if the sweep stands for several.
   cause: Handle?,
 }
 
@@ -43,8 +44,8 @@ pub type Matcher {
   plan: Plan,
   wakers: List<Waker>,
   unvisited: Cursor,
-  // Partners with this serial or a higher one haven't started their sweeps yet.
-  new_from: Serial = 1,
+  // Messages that have come or been corrected since then haven't started their sweeps yet.
+  seen: Checkpoint = Checkpoint {},
   sweeps: Heap<Sweep> = Heap(),
 }
   claim @plan.outline.is_whole() and @plan.outline.order.get(0) == 0
@@ -84,41 +85,27 @@ pub fn Matcher.new(rule: CompiledRule, first_table: Size, edit mailbox: Mailbox)
   Matcher { plan, wakers, unvisited }
 }
 
-// Counts the messages before this serial as searched, since there's no match among them.
-pub fn Matcher.skip_to(edit self, serial: Serial) {
+// Counts the messages as searched up to a point when the machine was idle.
+pub fn Matcher.skip_to(edit self, idle_at: Checkpoint) {
   claim every mailbox: Mailbox {
     if (old self).keeps_up_with(mailbox)
-        and 0 < serial <= mailbox.next_serial
-        and are_all_new(serial, @rule(), mailbox.queues) {
+        and mailbox.has_reached(idle_at)
+        and are_all_new(idle_at, @rule(), mailbox.queues) {
       @keeps_up_with(mailbox)
     }
   }
 
-  if serial <= @new_from { return }
-  @new_from = serial
+  if idle_at.next_serial <= @seen.next_serial and idle_at.latest_revision <= @seen.latest_revision {
+    return
+  }
+
+  @seen = idle_at
   @sweeps.clear()
-  @unvisited.from = serial
+  @unvisited.from = idle_at.next_serial
 }
 
-// For a waiting message that has new fields. Every match before that had a message from `idle_at`
-// on. That no longer holds, so a rule that doesn't wait on its channel has to make use of it now.
-pub fn Matcher.note_correction(
-  edit self,
-  ticket: Ticket,
-  idle_at: Serial,
-  before: ProofOnly<Mailbox>,
-  after: ProofOnly<Mailbox>,
-) {
-  proved require @keeps_up_with(before) and after.has_only_corrected(ticket, before)
-  proved require 0 < idle_at <= before.next_serial and are_all_new(idle_at, @rule(), before.queues)
-  claim @keeps_up_with(after) and @has_plans_of(old self)
-
-  if @plan.steps.any(step => step.lookup.channel == ticket.channel.number) {
-    @start_over()
-  } else {
-    @skip_to(idle_at)
-    proof @ignores_correction(ticket, before, after)
-  }
+inline fn Matcher.plan_from(self, slot: Size) -> read Plan {
+  if slot == 0 { @plan } else { @wakers[slot - 1].plan }
 }
 
 // Forgets which leads have been visited.
@@ -139,7 +126,7 @@ pub fn Matcher.find(edit self, mailbox: Mailbox, edit frame: Frame) -> Bool {
   }
 
   @start_sweeps(mailbox, edit frame)
-  @new_from = mailbox.next_serial
+  @seen = mailbox.checkpoint()
   frame.start_search()
 
   // Sweeps only cover visited leads, which are older than the rest.
@@ -158,7 +145,7 @@ inline fn Matcher.visit_the_rest(edit self, mailbox: Mailbox, edit frame: Frame)
   proved require @has_good_cursors(mailbox) and @misses_nothing(mailbox.queues, none)
   proved require @can_search(mailbox.queues, frame) and @sweeps.size == 0
   claim @has_good_cursors(mailbox) and @misses_nothing(mailbox.queues, none)
-  claim frame.follows(old frame, mailbox.queues) and @new_from == old @new_from
+  claim frame.follows(old frame, mailbox.queues) and @seen == old @seen
   claim if result {
     is_oldest_match(@rule(), mailbox.queues, frame.rows)
   } else {
@@ -199,76 +186,162 @@ fn Matcher.start_sweeps(edit self, mailbox: Mailbox, edit frame: Frame) {
   oldest_lead = (leads.bucket(@unvisited.index, @unvisited.key) else return).oldest
   if leads.serial(oldest_lead) >= @unvisited.from { return }
 
-  for number in 0..@wakers.size {
+  for slot in 1..=@wakers.size {
     // After so large a batch, it's cheaper to visit every lead again.
-    if not @wake(number, leads.size(), mailbox, edit frame) {
+    if not @wake(slot, leads.size(), mailbox, edit frame)
+        or not @wake_corrected(slot, leads.size(), mailbox, edit frame) {
       @start_over()
       return
     }
   }
+
+  @revisit_corrected(mailbox)
+
+  // So many pile up only if run after run stops short of them.
+  if @sweeps.size > 2 * leads.size() { @start_over() }
 }
 
 // Starts the sweeps of one slot's new partners. Gives up if that makes more than `limit` in all.
 inline fn Matcher.wake(
   edit self,
-  number: Size,
+  slot: Size,
   limit: Size,
   mailbox: Mailbox,
   edit frame: Frame,
 ) -> Bool {
   spec queues = mailbox.queues
 
-  proved require @has_good_cursors(mailbox) and @misses_only_new(number + 1, queues)
-  proved require @can_search(queues, frame) and number < @wakers.size
-  claim if result {
-    @has_good_cursors(mailbox) and @misses_only_new(number + 2, queues)
+  proved require @has_good_cursors(mailbox) and @can_search(queues, frame)
+  proved require 0 < slot <= @wakers.size
+  claim @has_only_added_sweeps(old self, mailbox) and frame.follows(old frame, queues)
+  claim every rows: List<Row> {
+    if result
+        and is_match(@rule(), queues, rows)
+        and age_at(@rule(), queues, rows, slot) >= @seen.next_serial {
+      @reaches(rows, queues)
+    }
   }
 
-  claim frame.follows(old frame, queues)
-
-  lookup = @wakers[number].plan.steps[0].lookup
+  lookup = @wakers[slot - 1].plan.steps[0].lookup
   partners = mailbox.queues[lookup.channel]
-  proof starts_in_right_bucket(@wakers[number].plan, queues)
+  proof starts_in_right_bucket(@wakers[slot - 1].plan, queues)
   var next = partners.bucket(lookup.index, lookup.constants)?.newest
-  while next is some(row) and partners.serial(row) >= @new_from {
-    invariant @has_good_cursors(mailbox) and frame.follows(old frame, queues)
+  while next is some(row) and partners.serial(row) >= @seen.next_serial {
+    invariant @has_only_added_sweeps(old self, mailbox) and frame.follows(old frame, queues)
     invariant if next is some(ahead) { partners.lists(lookup.index, lookup.constants, ahead) }
     invariant every rows: List<Row> {
-      if is_match(@rule(), queues, rows) and not @reaches(rows, queues) {
-        has_new(@new_from, number + 2, @rule(), queues, rows)
-          or (next is some(ahead)
-            and @new_from <= age_at(@rule(), queues, rows, number + 1) <= partners.age(ahead))
+      if is_match(@rule(), queues, rows)
+          and age_at(@rule(), queues, rows, slot) >= @seen.next_serial {
+        @reaches(rows, queues)
+          or (next is some(ahead) and age_at(@rule(), queues, rows, slot) <= partners.age(ahead))
       }
     }
 
     next = partners.older(lookup.index, row)
-    @add_sweep(@sweep_for(number, row, mailbox, edit frame) else continue)
+    @add_sweep(@sweep_for(slot, row, mailbox, edit frame) else continue)
     if @sweeps.size > limit { return false }
   }
 
   true
 }
 
+// The same, for its older partners that have been corrected.
+inline fn Matcher.wake_corrected(
+  edit self,
+  slot: Size,
+  limit: Size,
+  mailbox: Mailbox,
+  edit frame: Frame,
+) -> Bool {
+  spec queues = mailbox.queues
+
+  proved require @has_good_cursors(mailbox) and @can_search(queues, frame)
+  proved require 0 < slot <= @wakers.size and mailbox.has_reached(@seen)
+  claim @has_only_added_sweeps(old self, mailbox) and frame.follows(old frame, queues)
+  claim every rows: List<Row> {
+    if result and @has_corrected(slot, @seen.next_serial, rows, queues) { @reaches(rows, queues) }
+  }
+
+  lookup = @wakers[slot - 1].plan.steps[0].lookup
+  partners = mailbox.queues[lookup.channel]
+  if partners.latest_revision <= @seen.latest_revision { return true }
+  proof starts_in_right_bucket(@wakers[slot - 1].plan, queues)
+  corrected = partners.revised_since(
+    @seen.latest_revision,
+    lookup.index,
+    lookup.constants,
+    @seen.next_serial - 1,
+  )
+  for done, row in corrected {
+    invariant @has_only_added_sweeps(old self, mailbox) and frame.follows(old frame, queues)
+    invariant every rows: List<Row> {
+      if is_match(@rule(), queues, rows) and corrected[..done].has(rows[slot]) {
+        @reaches(rows, queues)
+      }
+    }
+
+    @add_sweep(@sweep_for(slot, row, mailbox, edit frame) else continue)
+    if @sweeps.size > limit { return false }
+  }
+
+  true
+}
+
+// Starts a sweep for each visited lead that has been corrected.
+inline fn Matcher.revisit_corrected(edit self, mailbox: Mailbox) {
+  spec queues = mailbox.queues
+
+  proved require @has_good_cursors(mailbox) and mailbox.has_reached(@seen)
+  proved require has_queues(@rule(), queues) and @has_indexes_in(queues)
+  claim @has_only_added_sweeps(old self, mailbox)
+  claim every rows: List<Row> {
+    if @has_corrected(0, @unvisited.from, rows, queues) { @reaches(rows, queues) }
+  }
+
+  leads = mailbox.queues[@plan.steps[0].lookup.channel]
+  if leads.latest_revision <= @seen.latest_revision { return }
+  proof starts_in_right_bucket(@plan, queues)
+  Cursor { index, key, from, .. } = @unvisited
+  corrected = leads.revised_since(@seen.latest_revision, index, key, from - 1)
+  for done, row in corrected {
+    invariant @has_only_added_sweeps(old self, mailbox)
+    invariant every rows: List<Row> {
+      if is_match(@rule(), queues, rows) and corrected[..done].has(rows[0]) {
+        @reaches(rows, queues)
+      }
+    }
+
+    cursor = Cursor {
+      index,
+      key,
+      from: leads.serial(row),
+      previous: leads.older(index, row) else row,
+    }
+
+    @add_sweep(Sweep { cursor, slot: 0, cause: leads.handle(row) })
+  }
+}
+
 // Returns none if the partner could suit no lead that's been visited.
 inline fn Matcher.sweep_for(
   self,
-  number: Size,
+  slot: Size,
   row: Row,
   mailbox: Mailbox,
   edit frame: Frame,
 ) -> Sweep? {
   spec queues = mailbox.queues
 
-  proved require @can_search(queues, frame) and number < @wakers.size
-  proved require is_waiting(@wakers[number].plan, 0, queues, row)
+  proved require @can_search(queues, frame) and 0 < slot <= @wakers.size
+  proved require is_waiting(@wakers[slot - 1].plan, 0, queues, row)
   claim frame.follows(old frame, queues) and if result is some(sweep) { @is_good(sweep, mailbox) }
   claim every rows: List<Row> {
-    if is_match(@rule(), queues, rows) and rows.get(number + 1) == row {
+    if is_match(@rule(), queues, rows) and rows.get(slot) == row {
       age_at(@rule(), queues, rows, 0) >= @unvisited.from or leads_to(result, rows, @rule(), queues)
     }
   }
 
-  plan = @wakers[number].plan
+  plan = @wakers[slot - 1].plan
   suits = frame.try_first(plan.steps[0], mailbox.queues, row)
   proof frame.tests_first(plan, queues)
   if not suits { return none }
@@ -277,7 +350,7 @@ inline fn Matcher.sweep_for(
   leads = mailbox.queues[lookup.channel]
   var cursor = Cursor { index: lookup.index, key: frame.key_for(lookup) }
   prove every rows: List<Row> {
-    if is_match(@rule(), queues, rows) and rows.get(number + 1) == row {
+    if is_match(@rule(), queues, rows) and rows.get(slot) == row {
       leads.lists(cursor.index, cursor.key, rows[0])
     }
   } by {
@@ -286,11 +359,11 @@ inline fn Matcher.sweep_for(
 
   cursor.from = leads.serial(try leads.seek(edit cursor))
   if cursor.from >= @unvisited.from { return none }
-  Sweep { cursor, waker: number, cause: mailbox.queues[plan.steps[0].lookup.channel].handle(row) }
+  Sweep { cursor, slot, cause: mailbox.queues[plan.steps[0].lookup.channel].handle(row) }
 }
 
 inline fn Matcher.add_sweep(edit self, take sweep: Sweep) {
-  claim @unvisited == old @unvisited and @new_from == old @new_from
+  claim @unvisited == old @unvisited and @seen == old @seen
   claim every other in @sweeps.items() { other == sweep or (old @sweeps).items().has(other) }
   claim @sweeps.items().has(sweep)
     and every other in (old @sweeps).items() { @sweeps.items().has(other) }
@@ -299,7 +372,7 @@ inline fn Matcher.add_sweep(edit self, take sweep: Sweep) {
 }
 
 inline fn Matcher.drop_first_sweep(edit self) {
-  claim @unvisited == old @unvisited and @new_from == old @new_from
+  claim @unvisited == old @unvisited and @seen == old @seen
   claim every other in @sweeps.items() { (old @sweeps).items().has(other) }
   claim every other in (old @sweeps).items() {
     other == (old @sweeps).items()[0] or @sweeps.items().has(other)
@@ -313,22 +386,22 @@ fn Matcher.next_sweep(edit self, mailbox: Mailbox) -> Sweep? {
   proved require @has_good_cursors(mailbox) and @misses_nothing(mailbox.queues, none)
   claim @has_good_cursors(mailbox) and @misses_nothing(mailbox.queues, result)
   claim if result is some(sweep) { @is_good(sweep, mailbox) } else { @sweeps.size == 0 }
-  claim @new_from == old @new_from
+  claim @seen == old @seen
 
   var chosen: Sweep? = none
   while @sweeps.peek() is some(top) {
     invariant @has_good_cursors(mailbox) and @misses_nothing(mailbox.queues, chosen)
-    invariant @new_from == old @new_from and if chosen is some(sweep) { @is_good(sweep, mailbox) }
+    invariant @seen == old @seen and if chosen is some(sweep) { @is_good(sweep, mailbox) }
 
-    if chosen is some(sweep) and not is_same_place(sweep.cursor, top.cursor) { break }
+    if chosen is some(sweep) and not can_merge(sweep, top) { break }
     has_cause = if top.cause is some(cause) {
-      mailbox.queues[@wakers[top.waker].plan.steps[0].lookup.channel].has(cause)
+      mailbox.queues[@plan_from(top.slot).steps[0].lookup.channel].has(cause)
     } else {
       true
     }
 
     if has_cause {
-      chosen = if chosen is none { top } else { Sweep { ..top, cause: none } }
+      chosen = if chosen is none or top.slot == 0 { top } else { Sweep { ..top, cause: none } }
     }
 
     @drop_first_sweep()
@@ -343,7 +416,7 @@ fn Matcher.resume(edit self, take sweep: Sweep, mailbox: Mailbox, edit frame: Fr
   proved require @has_good_cursors(mailbox) and @misses_nothing(mailbox.queues, sweep)
   proved require @is_good(sweep, mailbox) and @can_search(mailbox.queues, frame)
   claim @has_good_cursors(mailbox) and @misses_nothing(mailbox.queues, none)
-  claim frame.follows(old frame, mailbox.queues) and @new_from == old @new_from
+  claim frame.follows(old frame, mailbox.queues) and @seen == old @seen
   claim if result { is_oldest_match(@rule(), mailbox.queues, frame.rows) }
 
   leads = mailbox.queues[@plan.steps[0].lookup.channel]
@@ -367,7 +440,7 @@ fn Matcher.resume(edit self, take sweep: Sweep, mailbox: Mailbox, edit frame: Fr
       return is_found
     }
 
-    if is_first and @is_hopeless(sweep, mailbox, frame) { break }
+    if sweep.slot == 0 or (is_first and @is_hopeless(sweep, mailbox, frame)) { break }
     is_first = false
     next = leads.pass(edit sweep.cursor, row)
   }
@@ -379,7 +452,7 @@ fn Matcher.resume(edit self, take sweep: Sweep, mailbox: Mailbox, edit frame: Fr
 // frame.
 fn Matcher.is_hopeless(self, sweep: Sweep, mailbox: Mailbox, frame: Frame) -> Bool {
   proved require @is_good(sweep, mailbox) and @can_search(mailbox.queues, frame)
-  proved require @has_lead_of(sweep, mailbox.queues, frame)
+  proved require sweep.slot > 0 and @has_lead_of(sweep, mailbox.queues, frame)
   claim every rows: List<Row> {
     if result and is_match(@rule(), mailbox.queues, rows) {
       not leads_to(sweep, rows, @rule(), mailbox.queues)
@@ -388,19 +461,23 @@ fn Matcher.is_hopeless(self, sweep: Sweep, mailbox: Mailbox, frame: Frame) -> Bo
     @shares_keys(sweep, rows, mailbox, frame)
   }
 
-  @wakers[sweep.waker].common_steps.any(
+  @wakers[sweep.slot - 1].common_steps.any(
     at => not frame.has_bucket(@plan.steps[at].lookup, mailbox.queues)
   )
 }
 
 // A sweep's `from` is always the serial of a lead that was in its bucket, and a lead is in one
-// bucket of each index. So sweeps that are at the same place come out together.
+// bucket of each index. So sweeps that are at the same place usually come out together.
 fn is_before(a: Sweep, b: Sweep) -> Bool {
   (a.cursor.from, a.cursor.index) < (b.cursor.from, b.cursor.index)
 }
 
-fn is_same_place(a: Cursor, b: Cursor) -> Bool {
-  a.from == b.from and a.index == b.index and a.key == b.key
+// A lead's own sweep ends there, so it only merges with another for that lead.
+fn can_merge(a: Sweep, b: Sweep) -> Bool {
+  a.cursor.from == b.cursor.from
+    and a.cursor.index == b.cursor.index
+    and a.cursor.key == b.cursor.key
+    and if a.slot == 0 or b.slot == 0 { a.slot == b.slot and a.cause == b.cause } else { true }
 }
 
 // Whether a step's key reads none of the lead's fields but those that `lead` looks it up by.

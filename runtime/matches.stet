@@ -5,8 +5,8 @@
 part proofs/matches
 
 import ./buckets { Row }
-import ./mailbox { Mailbox }
-import ./queues { Queue, correct_one, follow, vacant }
+import ./mailbox { Checkpoint, Mailbox }
+import ./queues { Queue, correct_one, follow, unrevised, vacant }
 import ./rulebook { CompiledRule }
 import ./semantics { Messages }
 
@@ -84,14 +84,36 @@ pub spec fn has_new(
   any slot in first..rule.slots.size { age_at(rule, queues, rows, slot) >= serial }
 }
 
+// Whether some slot from `first` on has a message that has come or been corrected since then.
+pub spec fn has_news(
+  since: Checkpoint,
+  first: Int,
+  rule: CompiledRule,
+  queues: [Queue],
+  rows: [Row],
+) -> Bool {
+  any slot in first..rule.slots.size { is_news(since, slot, rule, queues, rows) }
+}
+
+pub spec fn is_news(
+  since: Checkpoint,
+  slot: Int,
+  rule: CompiledRule,
+  queues: [Queue],
+  rows: [Row],
+) -> Bool {
+  age_at(rule, queues, rows, slot) >= since.next_serial
+    or revision_at(rule, queues, rows, slot) > since.latest_revision
+}
+
 // Whether some slot has the message that's in this row of a channel.
 pub spec fn includes(channel: Int, row: Row, rule: CompiledRule, rows: [Row]) -> Bool {
   any slot in 0..rule.slots.size { channel_of(rule, slot) == channel and rows.get(slot) == row }
 }
 
-pub spec fn are_all_new(serial: Int, rule: CompiledRule, queues: [Queue]) -> Bool {
+pub spec fn are_all_new(since: Checkpoint, rule: CompiledRule, queues: [Queue]) -> Bool {
   every rows: List<Row> {
-    if is_match(rule, queues, rows) { has_new(serial, 0, rule, queues, rows) }
+    if is_match(rule, queues, rows) { has_news(since, 0, rule, queues, rows) }
   }
 }
 
@@ -99,6 +121,11 @@ pub spec fn are_all_new(serial: Int, rule: CompiledRule, queues: [Queue]) -> Boo
 pub spec fn age_at(rule: CompiledRule, queues: [Queue], rows: [Row], slot: Int) -> Int {
   queue = queues.get(channel_of(rule, slot)) else return vacant
   if rows.get(slot) is some(row) { queue.age(row) } else { vacant }
+}
+
+pub spec fn revision_at(rule: CompiledRule, queues: [Queue], rows: [Row], slot: Int) -> Int {
+  queue = queues.get(channel_of(rule, slot)) else return unrevised
+  if rows.get(slot) is some(row) { queue.revision(row) } else { unrevised }
 }
 
 pub spec fn content_at(rule: CompiledRule, queues: [Queue], rows: [Row], slot: Int) -> [Int] {

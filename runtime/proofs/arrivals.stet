@@ -4,7 +4,7 @@ part of arrivals
 
 // What has to hold between searches.
 pub spec fn Arrivals.keeps_up_with(self, mailbox: Mailbox) -> Bool {
-  0 < @idle_at <= mailbox.next_serial
+  mailbox.has_reached(@idle_at)
     and (every rule in @ranked { are_all_new(@idle_at, rule, mailbox.queues) })
     and are_watchful(@doors, mailbox.nonempty)
     and (@is_batch or offer_all(@fresh, @doors, @ranked, mailbox))
@@ -17,7 +17,7 @@ pub spec fn Arrivals.is_provided(self, queues: [Queue], purposes: [Purpose]) -> 
 pub spec fn Arrivals.has_rules(self, count: Int) -> Bool { has_openings(@doors, @ranked, count) }
 
 pub spec fn Arrivals.is_unused(self) -> Bool {
-  @idle_at == 1 and @fresh.size == 0 and every door in @doors {
+  @idle_at == Checkpoint {} and @fresh.size == 0 and every door in @doors {
     every at in 0..door.openings.size { door.awake.has(at) }
   }
 }
@@ -488,8 +488,11 @@ proof fn Arrivals.has_noted_correction(
   require earlier.keeps_up_with(before) and earlier.has_rules(@ranked.size)
   require after.has_only_corrected(ticket, before) and after.has(ticket)
   require identical(@doors, earlier.doors) and identical(@ranked, earlier.ranked)
-  require @idle_at == min(earlier.idle_at, after.age(ticket))
-  require @is_batch or (not earlier.is_batch and @fresh == earlier.fresh + [Fresh { ticket }])
+  require @idle_at == earlier.idle_at
+  require @is_batch
+    or (not earlier.is_batch
+      and @fresh.has(Fresh { ticket })
+      and every fresh in earlier.fresh { fresh.ticket == ticket or @fresh.has(fresh) })
 
   claim @keeps_up_with(after)
 

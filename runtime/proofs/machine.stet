@@ -76,6 +76,34 @@ proof fn need_no_telling(before: Machine, arrivals: Arrivals, mailbox: Mailbox) 
   before.frame.memos.stay_true(before.mailbox.queues, mailbox.queues, before.mailbox.next_serial)
 }
 
+// The same goes for a correction.
+proof fn need_no_telling_of_correction(
+  before: Machine,
+  arrivals: Arrivals,
+  ticket: Ticket,
+  mailbox: Mailbox,
+) {
+  spec purposes = before.frame.memos.purposes
+  spec queues = before.mailbox.queues
+
+  require mailbox.has_only_corrected(ticket, before.mailbox) and mailbox.has(ticket)
+  require arrivals.has_openings_of(before.arrivals) and identical(arrivals.ranked, before.rules)
+
+  claim arrivals.can_search(mailbox.queues, before.frame)
+  claim are_provided(before.matchers, before.rules, mailbox.queues, purposes)
+  claim every matcher in before.matchers { matcher.keeps_up_with(mailbox) } by {
+    matcher.survives_correction(ticket, before.mailbox, mailbox)
+  }
+
+  arrivals.stays_provided(before.arrivals, queues, mailbox.queues, purposes, purposes)
+  before.frame.memos.survive_correction(
+    queues,
+    mailbox.queues,
+    ticket.channel.number,
+    row_of(ticket),
+  )
+}
+
 proof fn wakes_in_time(before: Machine, agenda: Agenda, ticket: Ticket, mailbox: Mailbox) {
   require mailbox.has_only_gained(ticket, before.mailbox)
     and agenda.has_woken(ticket.channel.number, before.agenda)
@@ -105,10 +133,6 @@ proof fn wakes_for_correction(before: Machine, agenda: Agenda, ticket: Ticket, m
     matches_are_marked(rule, mailbox)
     prove waits_on(rule, channel) or has_match(rule, before.mailbox.queues)
   }
-}
-
-spec fn are_alike(before: [Matcher], after: [Matcher]) -> Bool {
-  after.size == before.size and every rank, matcher in after { matcher.has_plans_of(before[rank]) }
 }
 
 // Holding a message, or removing one, is no news to any search.

@@ -4,11 +4,9 @@ part of matcher
 
 pub spec fn Matcher.rule(self) -> CompiledRule { @plan.outline.rule }
 
-// Each match's lead is still to be visited, unless it has a partner that hasn't started its sweep.
+// Each match's lead is still to be visited, unless it has a message that hasn't started its sweep.
 pub spec fn Matcher.keeps_up_with(self, mailbox: Mailbox) -> Bool {
-  @new_from <= mailbox.next_serial
-    and @has_good_cursors(mailbox)
-    and @misses_only_new(1, mailbox.queues)
+  mailbox.has_reached(@seen) and @has_good_cursors(mailbox) and @misses_only_new(1, mailbox.queues)
 }
 
 pub spec fn Matcher.can_search(self, queues: [Queue], frame: Frame) -> Bool {
@@ -23,14 +21,10 @@ pub spec fn Matcher.has_indexes_in(self, queues: [Queue]) -> Bool {
   @plan.has_indexes_in(queues) and every waker in @wakers { waker.plan.has_indexes_in(queues) }
 }
 
-pub spec fn Matcher.has_plans_of(self, before: Matcher) -> Bool {
-  identical(@plan, before.plan) and identical(@wakers, before.wakers)
-}
-
 pub spec fn Matcher.uses_tables_from(self, first: Int) -> Bool { @plan.uses_tables_from(first) }
 
 pub spec fn Matcher.is_unused(self) -> Bool {
-  @new_from == 1 and @sweeps.size == 0 and @unvisited.from == 1
+  @seen == Checkpoint {} and @sweeps.size == 0 and @unvisited.from == 1
 }
 
 spec fn Waker.is_for(self, slot: Int, forward: Plan) -> Bool {
@@ -58,8 +52,12 @@ spec fn Matcher.can_use(self, cursor: Cursor, mailbox: Mailbox) -> Bool {
 
 spec fn Matcher.is_good(self, sweep: Sweep, mailbox: Mailbox) -> Bool {
   @can_use(sweep.cursor, mailbox)
-    and @wakers.get(sweep.waker) is some(waker)
-    and waker.plan.steps[1].lookup.index == sweep.cursor.index
+    and if sweep.slot == 0 {
+      sweep.cause is some(lead) and lead.serial <= sweep.cursor.from
+    } else {
+      @wakers.get(sweep.slot - 1) is some(waker)
+        and waker.plan.steps[1].lookup.index == sweep.cursor.index
+    }
 }
 
 spec fn is_at(cursor: Cursor, next: Row?, leads: Queue) -> Bool {
@@ -74,8 +72,7 @@ spec fn leads_to(held: Sweep?, rows: [Row], rule: CompiledRule, queues: [Queue])
   leads.lists(sweep.cursor.index, sweep.cursor.key, lead)
     and leads.age(lead) >= sweep.cursor.from
     and if sweep.cause is some(cause) {
-      rows.get(sweep.waker + 1) == cause.row
-        and age_at(rule, queues, rows, sweep.waker + 1) == cause.serial
+      rows.get(sweep.slot) == cause.row and age_at(rule, queues, rows, sweep.slot) == cause.serial
     }
 }
 
@@ -96,9 +93,26 @@ spec fn Matcher.misses_nothing(self, queues: [Queue], held: Sweep?) -> Bool {
 spec fn Matcher.misses_only_new(self, first_slot: Int, queues: [Queue]) -> Bool {
   every rows: List<Row> {
     if is_match(@rule(), queues, rows) {
-      @reaches(rows, queues) or has_new(@new_from, first_slot, @rule(), queues, rows)
+      @reaches(rows, queues)
+        or has_news(@seen, first_slot, @rule(), queues, rows)
+        or revision_at(@rule(), queues, rows, 0) > @seen.latest_revision
     }
   }
+}
+
+// Whether it's a match whose message in a slot has a serial below `end`, and has been corrected
+// since the matcher last looked.
+spec fn Matcher.has_corrected(self, slot: Int, end: Int, rows: [Row], queues: [Queue]) -> Bool {
+  is_match(@rule(), queues, rows)
+    and age_at(@rule(), queues, rows, slot) < end
+    and revision_at(@rule(), queues, rows, slot) > @seen.latest_revision
+}
+
+spec fn Matcher.has_only_added_sweeps(self, before: Matcher, mailbox: Mailbox) -> Bool {
+  @seen == before.seen
+    and @unvisited == before.unvisited
+    and @has_good_cursors(mailbox)
+    and every sweep in before.sweeps.items() { @sweeps.items().has(sweep) }
 }
 
 spec fn Matcher.has_lead_of(self, sweep: Sweep, queues: [Queue], frame: Frame) -> Bool {
@@ -129,18 +143,20 @@ pub proof fn Matcher.keeps_up(self, before: Mailbox, after: Mailbox) {
   old_matches_were_there(@rule(), before.queues, after.queues, before.next_serial)
 }
 
-// Nor does it matter what's corrected on a channel that the rule doesn't wait on.
-proof fn Matcher.ignores_correction(self, ticket: Ticket, before: Mailbox, after: Mailbox) {
-  spec channel = ticket.channel.number
-
-  require @keeps_up_with(before) and after.has_only_corrected(ticket, before)
-  require every step in @plan.steps { step.lookup.channel != channel }
-
+// Nor when one is corrected, since that gives it a new revision.
+pub proof fn Matcher.survives_correction(self, ticket: Ticket, before: Mailbox, after: Mailbox) {
+  require @keeps_up_with(before) and after.has_only_corrected(ticket, before) and after.has(ticket)
   claim @keeps_up_with(after)
 
-  prove not waits_on(@rule(), channel)
-  prove identical(after.queues[channel_of(@rule(), 0)], before.queues[channel_of(@rule(), 0)])
-  other_matches_were_there(@rule(), before.queues, after.queues, channel, row_of(ticket))
+  prove @has_good_cursors(after)
+
+  other_matches_were_there(
+    @rule(),
+    before.queues,
+    after.queues,
+    ticket.channel.number,
+    row_of(ticket),
+  )
 }
 
 proof fn starts_in_right_bucket(plan: Plan, queues: [Queue]) {
@@ -165,24 +181,25 @@ proof fn starts_in_right_bucket(plan: Plan, queues: [Queue]) {
 proof fn Matcher.shares_keys(self, sweep: Sweep, rows: [Row], mailbox: Mailbox, frame: Frame) {
   spec queues = mailbox.queues
 
-  require @is_good(sweep, mailbox)
+  require sweep.slot > 0
+    and @is_good(sweep, mailbox)
     and @can_search(queues, frame)
     and @has_lead_of(sweep, queues, frame)
   require is_match(@rule(), queues, rows) and leads_to(sweep, rows, @rule(), queues)
 
-  claim every at in @wakers[sweep.waker].common_steps {
+  claim every at in @wakers[sweep.slot - 1].common_steps {
     rows.get(@plan.outline.slot(at)) is some(row)
       and is_listed(@plan.steps[at], queues, frame.values, row)
   } by {
     values = [0] + content_at(@rule(), queues, rows, 0)
     looks_in_right_bucket(@plan, at, queues, values, rows)
     leads = queues[channel_of(@rule(), 0)]
-    prove leads.key_fields(sweep.cursor.index) == @wakers[sweep.waker].plan.steps[1].key_fields
+    prove leads.key_fields(sweep.cursor.index) == @wakers[sweep.slot - 1].plan.steps[1].key_fields
     prove every source in @plan.steps[at].lookup.sources {
       if source >= root { item_at(values, source) == item_at(frame.values, source) }
     } by {
-      prove has_one_key(@plan.steps[at], @wakers[sweep.waker].plan.steps[1])
-      prove @wakers[sweep.waker].plan.steps[1].key_fields.has(source - root)
+      prove has_one_key(@plan.steps[at], @wakers[sweep.slot - 1].plan.steps[1])
+      prove @wakers[sweep.slot - 1].plan.steps[1].key_fields.has(source - root)
       leads.shares_key_field(
         source - root,
         sweep.cursor.index,

@@ -14,6 +14,7 @@ pub proof fn old_matches_were_there(
     if is_match(rule, after, rows) and not has_new(horizon, 0, rule, after, rows) {
       is_match(rule, before, rows) and every slot in 0..rule.slots.size {
         age_at(rule, after, rows, slot) == age_at(rule, before, rows, slot)
+          and revision_at(rule, after, rows, slot) == revision_at(rule, before, rows, slot)
           and content_at(rule, after, rows, slot) == content_at(rule, before, rows, slot)
       }
     }
@@ -35,6 +36,7 @@ pub proof fn other_matches_were_there(
     if is_match(rule, after, rows) and not includes(channel, row, rule, rows) {
       is_match(rule, before, rows) and every slot in 0..rule.slots.size {
         age_at(rule, after, rows, slot) == age_at(rule, before, rows, slot)
+          and revision_at(rule, after, rows, slot) == revision_at(rule, before, rows, slot)
           and content_at(rule, after, rows, slot) == content_at(rule, before, rows, slot)
       }
     }
