@@ -255,8 +255,7 @@ fn keep_filled(
   edit frame: Frame,
 ) {
   places.retain(place => {
-    frame.load_first(queues[planned.steps[0].lookup.channel], answers.rows[place])
-    frame.rows[planned.steps[0].slot] = answers.rows[place]
+    frame.place_first(planned, queues, answers.rows[place])
     frame.start_search()
     is_filled = frame.fill_children(planned, 0, queues)
     if frame.has_given_up() {

@@ -14,8 +14,9 @@ part proofs/matcher
 import ./buckets { Row }
 import ./mailbox { Checkpoint, Mailbox, Ticket, row_of }
 import ./matches {
-  age_at, are_all_new, channel_of, content_at, has_match, has_news, has_queues, is_match, is_news,
-  is_oldest_match, old_matches_were_there, oldest_lead_wins, other_matches_were_there, revision_at,
+  age_at, are_all_new, channel_of, content_at, has_match, has_match_with, has_news, has_queues,
+  is_match, is_news, is_oldest_match, is_oldest_with, old_matches_were_there, oldest_lead_wins,
+  other_matches_were_there, revision_at,
 }
 import ./memos { Purpose, has_tables }
 import ./plans { Plan, Step, order_from, root }
@@ -130,11 +131,13 @@ pub fn Matcher.find(edit self, mailbox: Mailbox, edit frame: Frame) -> Bool {
   frame.start_search()
 
   // Sweeps only cover visited leads, which are older than the rest.
+  var turned_down: Row? = none
   while @next_sweep(mailbox) is some(sweep) {
     // Every lead that has a match is unvisited, or ahead of a sweep.
     invariant @has_good_cursors(mailbox) and @misses_nothing(mailbox.queues, none)
+    invariant @has_no_match(turned_down, mailbox.queues)
 
-    if @resume(sweep, mailbox, edit frame) { return true }
+    if @resume(sweep, edit turned_down, mailbox, edit frame) { return true }
     if frame.has_given_up() { return false }
   }
 
@@ -401,7 +404,11 @@ fn Matcher.next_sweep(edit self, mailbox: Mailbox) -> Sweep? {
     }
 
     if has_cause {
-      chosen = if chosen is none or top.slot == 0 { top } else { Sweep { ..top, cause: none } }
+      chosen = if chosen is none or chosen?.cause == top.cause {
+        top
+      } else {
+        Sweep { ..top, cause: none }
+      }
     }
 
     @drop_first_sweep()
@@ -412,10 +419,18 @@ fn Matcher.next_sweep(edit self, mailbox: Mailbox) -> Sweep? {
 
 // Visits a sweep's leads until one has a match, the search gives up or another sweep is at an older
 // one. In each case, the sweep goes back in the heap.
-fn Matcher.resume(edit self, take sweep: Sweep, mailbox: Mailbox, edit frame: Frame) -> Bool {
+fn Matcher.resume(
+  edit self,
+  take sweep: Sweep,
+  edit turned_down: Row?,
+  mailbox: Mailbox,
+  edit frame: Frame,
+) -> Bool {
   proved require @has_good_cursors(mailbox) and @misses_nothing(mailbox.queues, sweep)
   proved require @is_good(sweep, mailbox) and @can_search(mailbox.queues, frame)
+  proved require @has_no_match(turned_down, mailbox.queues)
   claim @has_good_cursors(mailbox) and @misses_nothing(mailbox.queues, none)
+  claim @has_no_match(turned_down, mailbox.queues)
   claim frame.follows(old frame, mailbox.queues) and @seen == old @seen
   claim if result { is_oldest_match(@rule(), mailbox.queues, frame.rows) }
 
@@ -424,12 +439,12 @@ fn Matcher.resume(edit self, take sweep: Sweep, mailbox: Mailbox, edit frame: Fr
   while next is some(row) and leads.serial(row) < @unvisited.from {
     invariant identical(self, old self) and frame.follows(old frame, mailbox.queues)
     invariant @is_good(sweep, mailbox) and is_at(sweep.cursor, next, leads)
-    invariant @misses_nothing(mailbox.queues, sweep)
+    invariant @misses_nothing(mailbox.queues, sweep) and @has_no_match(turned_down, mailbox.queues)
 
     sweep.cursor.from = leads.serial(row)
     prove @is_good(sweep, mailbox) and @misses_nothing(mailbox.queues, sweep)
     is_overtaken = @sweeps.peek() is some(other) and other.cursor.from < sweep.cursor.from
-    is_found = not is_overtaken and @visit(row, mailbox, edit frame)
+    is_found = not is_overtaken and @visit_for(sweep, row, edit turned_down, mailbox, edit frame)
     if is_overtaken or is_found or frame.has_given_up() {
       proof if is_found {
         heap_root_is_minimum(@sweeps.items(), is_before)
@@ -440,7 +455,7 @@ fn Matcher.resume(edit self, take sweep: Sweep, mailbox: Mailbox, edit frame: Fr
       return is_found
     }
 
-    if sweep.slot == 0 or (is_first and @is_hopeless(sweep, mailbox, frame)) { break }
+    if sweep.slot == 0 or (is_first and @is_hopeless(sweep, row, mailbox, edit frame)) { break }
     is_first = false
     next = leads.pass(edit sweep.cursor, row)
   }
@@ -448,11 +463,56 @@ fn Matcher.resume(edit self, take sweep: Sweep, mailbox: Mailbox, edit frame: Fr
   false
 }
 
-// Whether all of a sweep's leads need a key that no partner has. One of them has to be in the
-// frame.
-fn Matcher.is_hopeless(self, sweep: Sweep, mailbox: Mailbox, frame: Frame) -> Bool {
-  proved require @is_good(sweep, mailbox) and @can_search(mailbox.queues, frame)
-  proved require sweep.slot > 0 and @has_lead_of(sweep, mailbox.queues, frame)
+// Visits one of a sweep's leads, unless there's a quicker way to tell that it needn't. Sweeps reach
+// a lead one after another, so `turned_down` only keeps the last that had no match.
+inline fn Matcher.visit_for(
+  self,
+  sweep: Sweep,
+  row: Row,
+  edit turned_down: Row?,
+  mailbox: Mailbox,
+  edit frame: Frame,
+) -> Bool {
+  spec queues = mailbox.queues
+
+  proved require @is_good(sweep, mailbox) and @can_search(queues, frame)
+  proved require is_waiting(@plan, 0, queues, row) and @has_no_match(turned_down, queues)
+  claim frame.follows(old frame, queues) and @has_no_match(turned_down, queues)
+  claim if result {
+    frame.rows.get(0) == row and is_oldest_with(0, @rule(), queues, frame.rows)
+  }
+
+  claim every rows: List<Row> {
+    if not result
+        and not frame.has_given_up()
+        and is_match(@rule(), queues, rows)
+        and rows.get(0) == row {
+      not leads_to(sweep, rows, @rule(), queues)
+    }
+  }
+
+  if turned_down == row { return false }
+
+  // With no memo, a visit would scan all the lead's partners again for the sake of one.
+  if sweep.slot > 0
+      and sweep.cause is some(partner)
+      and @plan.steps[sweep.slot].memo is none
+      and frame.rules_out(@plan_from(sweep.slot), mailbox.queues, partner.row, row) {
+    return false
+  }
+
+  if @visit(row, mailbox, edit frame) { return true }
+  if not frame.has_given_up() { turned_down = row }
+  false
+}
+
+// Whether all of a sweep's leads need a key that no partner has, judging by one of them.
+fn Matcher.is_hopeless(self, sweep: Sweep, lead: Row, mailbox: Mailbox, edit frame: Frame) -> Bool {
+  proved require @is_good(sweep, mailbox) and @can_search(mailbox.queues, frame) and sweep.slot > 0
+  proved require mailbox.queues[channel_of(@rule(), 0)].lists(
+    sweep.cursor.index, sweep.cursor.key, lead,
+  )
+  claim frame.follows(old frame, mailbox.queues)
   claim every rows: List<Row> {
     if result and is_match(@rule(), mailbox.queues, rows) {
       not leads_to(sweep, rows, @rule(), mailbox.queues)
@@ -461,6 +521,7 @@ fn Matcher.is_hopeless(self, sweep: Sweep, mailbox: Mailbox, frame: Frame) -> Bo
     @shares_keys(sweep, rows, mailbox, frame)
   }
 
+  frame.place_first(@plan, mailbox.queues, lead)
   @wakers[sweep.slot - 1].common_steps.any(
     at => not frame.has_bucket(@plan.steps[at].lookup, mailbox.queues)
   )
@@ -472,12 +533,16 @@ fn is_before(a: Sweep, b: Sweep) -> Bool {
   (a.cursor.from, a.cursor.index) < (b.cursor.from, b.cursor.index)
 }
 
-// A lead's own sweep ends there, so it only merges with another for that lead.
+// Merging loses the cause. So a lead's own sweep stays apart, and so do those of one partner that
+// could fill several slots.
 fn can_merge(a: Sweep, b: Sweep) -> Bool {
-  a.cursor.from == b.cursor.from
-    and a.cursor.index == b.cursor.index
-    and a.cursor.key == b.cursor.key
-    and if a.slot == 0 or b.slot == 0 { a.slot == b.slot and a.cause == b.cause } else { true }
+  has_one_cause = a.cause is not none and a.cause == b.cause
+  is_same_place(a.cursor, b.cursor)
+    and if has_one_cause { a.slot == b.slot } else { a.slot > 0 and b.slot > 0 }
+}
+
+fn is_same_place(a: Cursor, b: Cursor) -> Bool {
+  a.from == b.from and a.index == b.index and a.key == b.key
 }
 
 // Whether a step's key reads none of the lead's fields but those that `lead` looks it up by.

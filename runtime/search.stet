@@ -131,6 +131,30 @@ pub fn Frame.try_first(edit self, step: Step, queues: [Queue], row: Row) -> Bool
   @meets_conditions(step, queues, row)
 }
 
+// Whether two messages can't fill a plan's first two steps together. It doesn't count as a try.
+pub fn Frame.rules_out(edit self, plan: Plan, queues: [Queue], first: Row, second: Row) -> Bool {
+  spec outline = plan.outline
+
+  proved require @is_ready(plan, 0, queues) and plan.steps.size == 2
+  claim @follows(old self, queues)
+  claim every rows: List<Row> {
+    if result and is_match(outline.rule, queues, rows) {
+      rows.get(outline.slot(0)) != first or rows.get(outline.slot(1)) != second
+    }
+  }
+
+  @place_first(plan, queues, first)
+  suits = @meets_conditions(plan.steps[1], queues, second)
+  @tries -= 1
+  not suits
+}
+
+// Puts a message in the slot of a plan's first step, without a test.
+pub inline fn Frame.place_first(edit self, plan: Plan, queues: [Queue], row: Row) {
+  @load_first(queues[plan.steps[0].lookup.channel], row)
+  @rows[plan.steps[0].slot] = row
+}
+
 pub inline fn Frame.load_first(edit self, queue: Queue, row: Row) { @load(root, queue, row) }
 
 inline fn Frame.load(edit self, first: Source, queue: Queue, row: Row) {

@@ -115,6 +115,10 @@ spec fn Matcher.has_only_added_sweeps(self, before: Matcher, mailbox: Mailbox) -
     and every sweep in before.sweeps.items() { @sweeps.items().has(sweep) }
 }
 
+spec fn Matcher.has_no_match(self, lead: Row?, queues: [Queue]) -> Bool {
+  if lead is some(row) { not has_match_with(0, row, @rule(), queues) }
+}
+
 spec fn Matcher.has_lead_of(self, sweep: Sweep, queues: [Queue], frame: Frame) -> Bool {
   leads = queues.get(channel_of(@rule(), 0)) else return false
   frame.rows.get(0) is some(lead)
