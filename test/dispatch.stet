@@ -97,6 +97,34 @@ fn completed_crews(scale: Size, has_special: Bool) {
   check_taken(depot.machine.run(), [[duties[3], drivers[routes + 3], drivers[2 * routes + 3]]])
 }
 
+fn one_at_a_time(scale: Size) {
+  var depot = Depot.new(2, none, has_special: true)
+  depot.fill(5000 * scale, 20 * scale)
+  for badge in 0..5000 * scale {
+    depot.shorten(badge)
+    check_taken(depot.machine.run(), [])
+  }
+}
+
+fn one_a_minute(scale: Size) {
+  var depot = Depot.new(2, advised_limit, has_special: true)
+  depot.fill(2000 * scale, 20 * scale)
+  for minute in 1..=200 {
+    depot.shorten(minute)
+    depot.dispatch(minute)
+  }
+}
+
+fn two_on_each_of_two_routes(scale: Size) {
+  routes = 20 * scale
+  var depot = Depot.new(2, advised_limit, has_special: true)
+  depot.fill(5000 * scale, routes)
+  for minute in 1..=200 {
+    for badge in [0, 1, routes, routes + 1] { depot.shorten(badge) }
+    depot.dispatch(minute)
+  }
+}
+
 fn main() {
   check_growth("crews, nine a minute", scale => nine_a_minute(2, 2000 * scale, 20 * scale))
   check_growth("singles, nine a minute", scale => nine_a_minute(1, 5000 * scale, 250 * scale))
@@ -106,4 +134,7 @@ fn main() {
   )
   check_growth("completed crews", scale => completed_crews(scale, has_special: false))
   check_growth("completed crews, and a special", scale => completed_crews(scale, has_special: true))
+  check_growth("a special, and a run after each", one_at_a_time)
+  check_growth("a special, and one a minute", one_a_minute)
+  check_growth("a special, and four a minute", two_on_each_of_two_routes)
 }
