@@ -481,6 +481,42 @@ test "in long queues, a search that gives up changes nothing that fires later" (
   }
 }
 
+test "a rule that waits on an empty channel changes no run, and costs none a try" (seed: u64) {
+  set_time_limit(120s)
+  var rng = random.new(seed), waiting = List<Ticket>()
+  drawn = draw_book(edit rng, [3, 3, 3], 3, 2)
+  var book = copy drawn.book
+  var idle = draw_pattern(edit rng, "idle", drawn.channels, slot_counts: [1, 5, 6, 9])
+  idle.wait_for(book.channel("empty", []))
+  _ = book.add(idle) catch :too_wide { return }
+
+  limit = pick(edit rng, [none, some(rng.below(80))])
+  var with_idle = Machine.new(book, max_tries: limit)
+  var without = Machine.new(drawn.book, max_tries: limit)
+  for _ in 0..100 {
+    for _ in 0..pick(edit rng, [0, 1, 1, 1, 2, 3, 9]) {
+      (channel, fields) = (pick(edit rng, drawn.channels), draw_fields(edit rng))
+      waiting.push(with_idle.post(channel, fields))
+      without.post(channel, fields)
+    }
+
+    waiting.retain(ticket => without.is_waiting(ticket))
+    for _ in 0..min(pick(edit rng, [0, 1, 2, 9]), waiting.size) {
+      (ticket, fields) = (pick(edit rng, waiting), draw_fields(edit rng))
+      expect with_idle.correct(ticket, fields) and without.correct(ticket, fields)
+    }
+
+    while waiting.size > 30 {
+      ticket = waiting.swap_remove(rng.below(waiting.size))
+      expect with_idle.withdraw(ticket) and without.withdraw(ticket)
+    }
+
+    report = without.run(20)
+    expect with_idle.run(20) == report and with_idle.frame.tries == without.frame.tries
+    for firing in report.firings { waiting.extend(firing.sent) }
+  }
+}
+
 fn machine_with(book: Rulebook, posts: [(Channel, List<Int>)], max_tries: Size?) -> Machine {
   var machine = Machine.new(book, max_tries: max_tries)
   for (channel, fields) in posts { machine.post(channel, fields) }
