@@ -6,7 +6,8 @@
 // offered too. A message that's corrected counts as one that has just come.
 //
 // The messages of a large batch would all find the same few partners, again and again. So a batch
-// is left to the matchers, until the machine is next idle.
+// is left to the matchers, until the machine is next idle. A large rule is always left to its
+// matcher, but only when its turn comes, so it makes no difference to the other rules.
 
 part proofs/arrivals
 
@@ -17,10 +18,11 @@ import ./mailbox { Checkpoint, Mailbox, Ticket, row_of }
 import ./matches {
   agree_before, age_is_transitive, are_all_new, channel_of, content_at, has_match, has_new,
   has_queues, includes, is_as_old, is_match, is_oldest_match, matches_are_marked,
-  old_matches_were_there, other_matches_were_there, spare_rows_are_ignored, waits_on,
+  none_better_matches, old_matches_were_there, other_matches_were_there, spare_rows_are_ignored,
+  waits_on,
 }
 import ./memos { Purpose, has_tables, keep_tables }
-import ./plans { Lookup, Plan, known_from, max_planned_slots, order_from }
+import ./plans { Lookup, Plan, is_large, known_from, order_from }
 import ./queues { Queue, keep_indexes, only_gained_indexes }
 import ./rulebook { CompiledRule }
 import ./search { Frame, is_provided, is_waiting, looks_in_right_bucket }
@@ -35,7 +37,7 @@ pub data Opening {
   needs: BitSet,
   // For each other slot, a bucket that its message has to be in, given just this slot's.
   gates: List<Lookup> = [],
-  // Fills this slot, and then the others in order. It's empty if the rule is too large.
+  // Fills this slot, and then the others in order. It's empty if the rule is large.
   plan: Plan,
 }
 
@@ -46,7 +48,6 @@ data Door {
   awake: BitSet = BitSet.new(),
   // The openings that this channel wakes, as a channel and a position.
   sleepers: List<(u32, u32)> = [],
-  has_large_rule: Bool = false,
 }
 
 // The openings before `next` have turned the message down. `rank` is that of the one at `next`.
@@ -63,7 +64,6 @@ pub type Arrivals {
 }
   claim is_in_rank_order(@doors)
   claim are_on_own_channels(@doors, @ranked)
-  claim every fresh in @fresh { has_plans(fresh, @doors) }
   claim every method { identical(@ranked, old @ranked) }
 
 pub fn Arrivals.new(ranked: ProofOnly<List<CompiledRule>>, channel_count: Size) -> Arrivals {
@@ -97,7 +97,6 @@ pub fn Arrivals.add_rule(
     opening = Opening.new(rank, slot, rule, first_table, purposes, edit mailbox)
     proof @stays_provided(self, queues, mailbox.queues, purposes, purposes)
     edit door = @doors[layout.channel.number]
-    if rule.slots.size > max_planned_slots { door.has_large_rule = true }
     door.awake.add(door.openings.size)
     door.openings.push(opening)
   }
@@ -114,11 +113,11 @@ fn Opening.new(
   proved require slot < rule.slots.size
   proved require has_queues(rule, mailbox.queues) and has_tables(purposes, rule, first_table)
   claim result.rank == rank and result.slot == slot
-  claim rule.slots.size > max_planned_slots or result.is_for(rule, mailbox.queues, purposes)
+  claim result.is_for(rule, mailbox.queues, purposes)
   claim only_gained_indexes(old mailbox.queues, mailbox.queues)
 
   needs = mask_of(rule)
-  if rule.slots.size > max_planned_slots {
+  if is_large(rule) {
     return Opening { rank, slot, needs, plan: mailbox.prepare(rule, []) }
   }
 
@@ -176,7 +175,7 @@ pub fn Arrivals.note_correction(
 }
 
 inline fn Arrivals.add_fresh(edit self, ticket: Ticket) {
-  if @fresh.size == max_fresh or @doors[ticket.channel.number].has_large_rule { @is_batch = true }
+  if @fresh.size == max_fresh { @is_batch = true }
   if not @is_batch { @fresh.push(Fresh { ticket }) }
 }
 
@@ -188,14 +187,25 @@ pub fn Arrivals.settle(edit self, now: Checkpoint) {
 }
 
 // Returns the rank of the best rule that has a match, and puts its oldest in the frame. If a
-// search gives up first, it returns that rule's rank.
-pub fn Arrivals.find(edit self, mailbox: Mailbox, edit frame: Frame) -> Size? {
+// search gives up first, or it comes to a large rule, it returns that rule's rank.
+pub fn Arrivals.find(
+  edit self,
+  ranked: [CompiledRule],
+  mailbox: Mailbox,
+  edit frame: Frame,
+) -> Size? {
   require not @is_batch
+  proved require identical(ranked, @ranked)
   claim none_wrongly_dismissed(old @doors, @doors, mailbox.nonempty)
   proved require @keeps_up_with(mailbox) and @can_search(mailbox.queues, frame)
   claim @keeps_up_with(mailbox) and @can_search(mailbox.queues, frame)
   claim frame.follows(old frame, mailbox.queues)
-  claim frame.has_picked(result, @ranked, mailbox.queues)
+  claim not @is_batch
+  claim if result is some(rank) and rank < ranked.size and is_large(ranked[rank]) {
+    none_better_matches(rank, @ranked, mailbox.queues)
+  } else {
+    frame.has_picked(result, @ranked, mailbox.queues)
+  }
 
   loop {
     invariant none_wrongly_dismissed(old @doors, @doors, mailbox.nonempty)
@@ -213,7 +223,21 @@ pub fn Arrivals.find(edit self, mailbox: Mailbox, edit frame: Frame) -> Size? {
     }
 
     rank = try picked
-    if @search(rank, mailbox, edit frame) or frame.has_given_up() { return rank }
+    if is_large(ranked[rank]) or @search(rank, mailbox, edit frame) or frame.has_given_up() {
+      return rank
+    }
+  }
+}
+
+// Moves the fresh messages past a large rule that has been found to have no match.
+pub fn Arrivals.pass(edit self, rank: Size, mailbox: ProofOnly<Mailbox>) {
+  proved require @keeps_up_with(mailbox)
+  proved require rank < @ranked.size and not has_match(@ranked[rank], mailbox.queues)
+  claim @keeps_up_with(mailbox) and identical(self, Arrivals { ..old self, fresh: @fresh })
+
+  for edit fresh in @fresh {
+    openings = @doors[fresh.ticket.channel.number].openings
+    while openings.get(fresh.next)?.rank == rank { fresh.next += 1 }
   }
 }
 
@@ -322,7 +346,7 @@ fn skip_closed(edit fresh: Fresh, edit doors: [Door], mailbox: Mailbox) -> Bool 
 inline fn Opening.admits(self, fields: [Int]) -> Bool {
   claim result == @may_admit(fields)
 
-  (@plan.steps[0].sieve else return true).passes_fixed(field => fields[field])
+  (@plan.steps.get(0)?.sieve else return true).passes_fixed(field => fields[field])
 }
 
 inline fn is_open(gate: Lookup, fields: [Int], queues: [Queue]) -> Bool {
@@ -337,7 +361,7 @@ fn Arrivals.search(edit self, rank: Size, mailbox: Mailbox, edit frame: Frame) -
   spec rule = (old @ranked)[rank]
   spec queues = mailbox.queues
 
-  proved require rank < @ranked.size and @can_search(queues, frame)
+  proved require rank < @ranked.size and not is_large(rule) and @can_search(queues, frame)
   proved require offer_all(@fresh, @doors, @ranked, mailbox)
   proved require every fresh in @fresh {
     mailbox.has(fresh.ticket)

@@ -12,10 +12,11 @@ import ./declarations { ActionKind, Channel, Declarations, Signature }
 import ./mailbox { Mailbox, Ticket, row_of }
 import ./matcher { Matcher }
 import ./matches {
-  has_match, has_queues, is_match, is_winner, matches_are_marked, messages_in, none_better_matches,
-  old_matches_were_there, other_matches_were_there, waits_on,
+  has_match, has_queues, is_match, is_oldest_match, is_winner, matches_are_marked, messages_in,
+  none_better_matches, old_matches_were_there, other_matches_were_there, waits_on,
 }
 import ./memos { Memos, Purpose, keep_tables }
+import ./plans { is_large }
 import ./questions { Questions }
 import ./queues { Queue, keep_indexes, only_gained_indexes }
 import ./rulebook { CompiledRule, RuleId, Rulebook, declarations_of, rules_of }
@@ -437,9 +438,22 @@ pub fn Report.actions(self) -> List<Action> {
 fn Machine.next_match(edit self) -> Size? {
   claim identical(@mailbox, old @mailbox) and @frame.has_picked(result, @rules, @mailbox.queues)
 
-  found = if @arrivals.is_batch { @next_in_batch() } else { @arrivals.find(@mailbox, edit @frame) }
+  found = if @arrivals.is_batch { @next_in_batch() } else { @next_after_a_few() }
   if found is none { @arrivals.settle(@mailbox.checkpoint()) }
   found
+}
+
+inline fn Machine.next_after_a_few(edit self) -> Size? {
+  proved require not @arrivals.is_batch
+  claim identical(@mailbox, old @mailbox) and @frame.has_picked(result, @rules, @mailbox.queues)
+
+  loop {
+    invariant not @arrivals.is_batch
+
+    rank = try @arrivals.find(@rules, @mailbox, edit @frame)
+    if not is_large(@rules[rank]) or @sweep(rank) or @frame.has_given_up() { return rank }
+    @arrivals.pass(rank, proof_only(@mailbox))
+  }
 }
 
 fn Machine.next_in_batch(edit self) -> Size? {
@@ -459,12 +473,26 @@ fn Machine.next_in_batch(edit self) -> Size? {
   while @agenda.next(@mailbox.nonempty) is some(rank) {
     // The agenda passes over no rule that has a match.
     prove every better in 0..rank { not has_match(@rules[better], @mailbox.queues) }
-    @matchers[rank].skip_to(@arrivals.idle_at)
-    if @matchers[rank].find(@mailbox, edit @frame) or @frame.has_given_up() { return rank }
+    if @sweep(rank) or @frame.has_given_up() { return rank }
     @agenda.put_to_sleep(rank)
   }
 
   none
+}
+
+// Has a rule's matcher put its oldest match in the frame. Returns false if it has none, or the
+// search gives up.
+inline fn Machine.sweep(edit self, rank: Size) -> Bool {
+  proved require rank < @rules.size
+  claim identical(self, Machine { ..old self, matchers: @matchers, frame: @frame })
+  claim if result {
+    is_oldest_match(@rules[rank], @mailbox.queues, @frame.rows)
+  } else {
+    @frame.has_given_up() or not has_match(@rules[rank], @mailbox.queues)
+  }
+
+  @matchers[rank].skip_to(@arrivals.idle_at)
+  @matchers[rank].find(@mailbox, edit @frame)
 }
 
 // The routine runs before any message is taken, so that a fault leaves nothing to undo.

@@ -74,6 +74,8 @@ pub inline fn known_from(fields: [Int], source: Source) -> Int {
 // them.
 pub const max_planned_slots = 6
 
+pub fn is_large(rule: CompiledRule) -> Bool { rule.slots.size > max_planned_slots }
+
 // One slot, and then the others in their own order.
 pub fn order_from(slot: Size, slot_count: Size) -> List<Size> {
   claim if slot < slot_count {

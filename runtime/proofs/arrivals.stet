@@ -95,8 +95,7 @@ spec fn are_provided(
 ) -> Bool {
   every door in doors {
     every opening in door.openings {
-      opening.rank < ranked.size
-        and (door.has_large_rule or opening.is_for(ranked[opening.rank], queues, purposes))
+      opening.rank < ranked.size and opening.is_for(ranked[opening.rank], queues, purposes)
     }
   }
 }
@@ -104,9 +103,13 @@ spec fn are_provided(
 spec fn Opening.is_for(self, rule: CompiledRule, queues: [Queue], purposes: [Purpose]) -> Bool {
   opaque
 
-  claim if result { is_plan_from(@slot, @plan, rule, queues, purposes) }
+  claim if result and not is_large(rule) { is_plan_from(@slot, @plan, rule, queues, purposes) }
 
-  is_plan_from(@slot, @plan, rule, queues, purposes)
+  (if is_large(rule) {
+    @plan.steps.size == 0
+  } else {
+    is_plan_from(@slot, @plan, rule, queues, purposes)
+  })
     and (every channel: Int { @needs.has(channel) == waits_on(rule, channel) })
     and every gate in @gates { is_gate(gate, @slot, rule, queues) }
 }
@@ -132,10 +135,6 @@ spec fn is_gate(gate: Lookup, slot: Size, rule: CompiledRule, queues: [Queue]) -
 
 spec fn is_pair(plan: Plan, slot: Size, rule: CompiledRule) -> Bool {
   identical(plan.outline.rule, rule) and plan.steps.size == 2 and plan.outline.slot(0) == slot
-}
-
-spec fn has_plans(fresh: Fresh, doors: [Door]) -> Bool {
-  doors.get(fresh.ticket.channel.number) is some(door) and not door.has_large_rule
 }
 
 // Whether the best match so far, if there is one, has just the rule's slots.
@@ -194,8 +193,7 @@ spec fn has_offered(
 
 spec fn have_same_openings(before: [Door], after: [Door]) -> Bool {
   after.size == before.size and every channel, door in before {
-    after[channel].has_large_rule == door.has_large_rule
-      and after[channel].openings.size == door.openings.size
+    after[channel].openings.size == door.openings.size
       and every at, opening in door.openings { asks_no_more(opening, after[channel].openings[at]) }
   }
 }
@@ -306,9 +304,7 @@ pub proof fn Arrivals.stays_provided(
   }
 
   prove every channel, door in @doors {
-    every at, opening in door.openings {
-      door.has_large_rule or opening.is_for(@ranked[opening.rank], queues, purposes)
-    }
+    every at, opening in door.openings { opening.is_for(@ranked[opening.rank], queues, purposes) }
   } by {
     opening.stays_for(
       before.doors[channel].openings[at],
@@ -358,7 +354,7 @@ proof fn Opening.lets_matches_in(
   claim every gate in @gates { has_partner(gate, fields, queues) }
 
   matches_are_marked(rule, mailbox)
-  looks_in_right_bucket(@plan, 0, queues, [0], rows)
+  if not is_large(rule) { looks_in_right_bucket(@plan, 0, queues, [0], rows) }
   prove every plan: Plan {
     if is_pair(plan, @slot, rule) and plan.has_indexes_in(queues) {
       has_partner(plan.steps[1].lookup, fields, queues)
