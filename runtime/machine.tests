@@ -483,6 +483,12 @@ test "in long queues, a search that gives up changes nothing that fires later" (
 
 test "a rule that waits on an empty channel changes no run, and costs none a try" (seed: u64) {
   set_time_limit(120s)
+  expect_no_cost_of_idle_rule(seed)
+}
+
+test "nor does it by giving the indexes other numbers" { expect_no_cost_of_idle_rule(458_751) }
+
+fn expect_no_cost_of_idle_rule(seed: u64) {
   var rng = random.new(seed), waiting = List<Ticket>()
   drawn = draw_book(edit rng, [3, 3, 3], 3, 2)
   var book = copy drawn.book

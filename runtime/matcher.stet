@@ -33,12 +33,16 @@ data Waker {
   common_steps: List<Size>,
 }
 
+// The message that started a sweep.
+data Cause { channel: u32, message: Handle }
+
 data Sweep {
   cursor: Cursor,
-  // The slot of the message that started it.
+  // It's 0 for a corrected lead's own sweep. Otherwise it's the first slot whose partners look up
+  // their leads in the cursor's index.
   slot: Size,
-  // The sweep can end once that message has gone. It's none if the sweep stands for several.
-  cause: Handle?,
+  // The sweep can end once this has gone. It's none if the sweep stands for several.
+  cause: Cause?,
 }
 
 pub type Matcher {
@@ -103,10 +107,6 @@ pub fn Matcher.skip_to(edit self, idle_at: Checkpoint) {
   @seen = idle_at
   @sweeps.clear()
   @unvisited.from = idle_at.next_serial
-}
-
-inline fn Matcher.plan_from(self, slot: Size) -> read Plan {
-  if slot == 0 { @plan } else { @wakers[slot - 1].plan }
 }
 
 // Forgets which leads have been visited.
@@ -301,7 +301,8 @@ inline fn Matcher.revisit_corrected(edit self, mailbox: Mailbox) {
     if @has_corrected(0, @unvisited.from, rows, queues) { @reaches(rows, queues) }
   }
 
-  leads = mailbox.queues[@plan.steps[0].lookup.channel]
+  channel = @plan.steps[0].lookup.channel
+  leads = mailbox.queues[channel]
   if leads.latest_revision <= @seen.latest_revision { return }
   proof starts_in_right_bucket(@plan, queues)
   Cursor { index, key, from, .. } = @unvisited
@@ -321,7 +322,7 @@ inline fn Matcher.revisit_corrected(edit self, mailbox: Mailbox) {
       previous: leads.older(index, row) else row,
     }
 
-    @add_sweep(Sweep { cursor, slot: 0, cause: leads.handle(row) })
+    @add_sweep(Sweep { cursor, slot: 0, cause: Cause { channel, message: leads.handle(row) } })
   }
 }
 
@@ -362,7 +363,14 @@ inline fn Matcher.sweep_for(
 
   cursor.from = leads.serial(try leads.seek(edit cursor))
   if cursor.from >= @unvisited.from { return none }
-  Sweep { cursor, slot, cause: mailbox.queues[plan.steps[0].lookup.channel].handle(row) }
+  first = @wakers.find_where(waker => waker.plan.steps[1].lookup.index == lookup.index)
+    else panic("this slot's does")
+  channel = plan.steps[0].lookup.channel
+  Sweep {
+    cursor,
+    slot: first + 1,
+    cause: Cause { channel, message: mailbox.queues[channel].handle(row) },
+  }
 }
 
 inline fn Matcher.add_sweep(edit self, take sweep: Sweep) {
@@ -398,7 +406,7 @@ fn Matcher.next_sweep(edit self, mailbox: Mailbox) -> Sweep? {
 
     if chosen is some(sweep) and not can_merge(sweep, top) { break }
     has_cause = if top.cause is some(cause) {
-      mailbox.queues[@plan_from(top.slot).steps[0].lookup.channel].has(cause)
+      mailbox.queues[cause.channel].has(cause.message)
     } else {
       true
     }
@@ -492,18 +500,52 @@ inline fn Matcher.visit_for(
   }
 
   if turned_down == row { return false }
-
-  // With no memo, a visit would scan all the lead's partners again for the sake of one.
   if sweep.slot > 0
       and sweep.cause is some(partner)
-      and @plan.steps[sweep.slot].memo is none
-      and frame.rules_out(@plan_from(sweep.slot), mailbox.queues, partner.row, row) {
+      and @rules_out(partner, row, mailbox.queues, edit frame) {
     return false
   }
 
   if @visit(row, mailbox, edit frame) { return true }
   if not frame.has_given_up() { turned_down = row }
   false
+}
+
+// Whether a partner is found to suit a lead in none of its slots. That saves scanning all the
+// others again for its sake. A slot that has memos needs no such test, and a visit keeps them up to
+// date.
+inline fn Matcher.rules_out(
+  self,
+  partner: Cause,
+  lead: Row,
+  queues: [Queue],
+  edit frame: Frame,
+) -> Bool {
+  proved require @can_search(queues, frame)
+  claim frame.follows(old frame, queues)
+  claim every rows: List<Row> {
+    if result and is_match(@rule(), queues, rows) and rows.get(0) == lead {
+      every slot in 1..@rule().slots.size { not is_in(partner, slot, rows, @rule(), queues) }
+    }
+  }
+
+  for done, waker in @wakers {
+    invariant frame.follows(old frame, queues)
+    invariant every rows: List<Row> {
+      if is_match(@rule(), queues, rows) and rows.get(0) == lead {
+        every slot in 1..=done { not is_in(partner, slot, rows, @rule(), queues) }
+      }
+    }
+
+    step = waker.plan.steps[0]
+    if step.lookup.channel != partner.channel { continue }
+    if @plan.steps[step.slot].memo is not none
+        or not frame.rules_out(waker.plan, queues, partner.message.row, lead) {
+      return false
+    }
+  }
+
+  true
 }
 
 // Whether all of a sweep's leads need a key that no partner has, judging by one of them.
@@ -529,20 +571,14 @@ fn Matcher.is_hopeless(self, sweep: Sweep, lead: Row, mailbox: Mailbox, edit fra
 
 // A sweep's `from` is always the serial of a lead that was in its bucket, and a lead is in one
 // bucket of each index. So sweeps that are at the same place usually come out together.
-fn is_before(a: Sweep, b: Sweep) -> Bool {
-  (a.cursor.from, a.cursor.index) < (b.cursor.from, b.cursor.index)
-}
+fn is_before(a: Sweep, b: Sweep) -> Bool { (a.cursor.from, a.slot) < (b.cursor.from, b.slot) }
 
-// Merging loses the cause. So a lead's own sweep stays apart, and so do those of one partner that
-// could fill several slots.
+// A lead's own sweep has to keep its cause.
 fn can_merge(a: Sweep, b: Sweep) -> Bool {
-  has_one_cause = a.cause is not none and a.cause == b.cause
-  is_same_place(a.cursor, b.cursor)
-    and if has_one_cause { a.slot == b.slot } else { a.slot > 0 and b.slot > 0 }
-}
-
-fn is_same_place(a: Cursor, b: Cursor) -> Bool {
-  a.from == b.from and a.index == b.index and a.key == b.key
+  a.cursor.from == b.cursor.from
+    and a.slot == b.slot
+    and a.cursor.key == b.cursor.key
+    and (a.slot > 0 or a.cause == b.cause)
 }
 
 // Whether a step's key reads none of the lead's fields but those that `lead` looks it up by.

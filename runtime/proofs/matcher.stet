@@ -53,7 +53,9 @@ spec fn Matcher.can_use(self, cursor: Cursor, mailbox: Mailbox) -> Bool {
 spec fn Matcher.is_good(self, sweep: Sweep, mailbox: Mailbox) -> Bool {
   @can_use(sweep.cursor, mailbox)
     and if sweep.slot == 0 {
-      sweep.cause is some(lead) and lead.serial <= sweep.cursor.from
+      sweep.cursor.index == @unvisited.index
+        and sweep.cause is some(lead)
+        and lead.message.serial <= sweep.cursor.from
     } else {
       @wakers.get(sweep.slot - 1) is some(waker)
         and waker.plan.steps[1].lookup.index == sweep.cursor.index
@@ -72,8 +74,18 @@ spec fn leads_to(held: Sweep?, rows: [Row], rule: CompiledRule, queues: [Queue])
   leads.lists(sweep.cursor.index, sweep.cursor.key, lead)
     and leads.age(lead) >= sweep.cursor.from
     and if sweep.cause is some(cause) {
-      rows.get(sweep.slot) == cause.row and age_at(rule, queues, rows, sweep.slot) == cause.serial
+      if sweep.slot == 0 {
+        is_in(cause, 0, rows, rule, queues)
+      } else {
+        any slot in 1..rule.slots.size { is_in(cause, slot, rows, rule, queues) }
+      }
     }
+}
+
+spec fn is_in(cause: Cause, slot: Int, rows: [Row], rule: CompiledRule, queues: [Queue]) -> Bool {
+  channel_of(rule, slot) == cause.channel
+    and rows.get(slot) == cause.message.row
+    and age_at(rule, queues, rows, slot) == cause.message.serial
 }
 
 spec fn Matcher.reaches(self, rows: [Row], queues: [Queue]) -> Bool {
