@@ -155,9 +155,10 @@ inline fn Matcher.visit_the_rest(edit self, mailbox: Mailbox, edit frame: Frame)
     frame.has_given_up() or not has_match(@rule(), mailbox.queues)
   }
 
-  leads = mailbox.queues[@plan.steps[0].lookup.channel]
+  channel = @plan.steps[0].lookup.channel
+  leads = mailbox.queues[channel]
   proof starts_in_right_bucket(@plan, mailbox.queues)
-  var next = leads.seek(edit @unvisited)
+  var next = leads.seek(edit @unvisited, edit frame.signposts[channel])
   while next is some(row) {
     invariant is_at(@unvisited, next, leads) and @unvisited.from <= mailbox.next_serial
     invariant @misses_nothing(mailbox.queues, none) and frame.follows(old frame, mailbox.queues)
@@ -361,7 +362,7 @@ inline fn Matcher.sweep_for(
     looks_in_right_bucket(plan, 1, queues, frame.values, rows)
   }
 
-  cursor.from = leads.serial(try leads.seek(edit cursor))
+  cursor.from = leads.serial(try leads.seek(edit cursor, edit frame.signposts[lookup.channel]))
   if cursor.from >= @unvisited.from { return none }
   first = @wakers.find_where(waker => waker.plan.steps[1].lookup.index == lookup.index)
     else panic("this slot's does")
@@ -442,8 +443,9 @@ fn Matcher.resume(
   claim frame.follows(old frame, mailbox.queues) and @seen == old @seen
   claim if result { is_oldest_match(@rule(), mailbox.queues, frame.rows) }
 
-  leads = mailbox.queues[@plan.steps[0].lookup.channel]
-  var next = leads.seek(edit sweep.cursor), is_first = true
+  channel = @plan.steps[0].lookup.channel
+  leads = mailbox.queues[channel]
+  var next = leads.seek(edit sweep.cursor, edit frame.signposts[channel]), is_first = true
   while next is some(row) and leads.serial(row) < @unvisited.from {
     invariant identical(self, old self) and frame.follows(old frame, mailbox.queues)
     invariant @is_good(sweep, mailbox) and is_at(sweep.cursor, next, leads)

@@ -6,8 +6,9 @@
 // that's held has its row already, but is in no index, so no search meets it. One whose key is
 // corrected has to find its place in another list, which takes a walk.
 
-part proofs/queues, revisions
+part proofs/queues, revisions, signposts
 
+import sorted { Entry, SortedMap }
 import ./buckets { Bucket, Key, Row, key_width, no_key }
 import ./indexes { Index, is_key_of, key_of }
 import ./semantics { item_at }
@@ -228,29 +229,33 @@ pub fn Queue.rows(self, index: Size, key: Key) -> List<Row> {
 }
 
 // Returns the message that the cursor is at, or none if it has passed them all.
-pub fn Queue.seek(self, edit cursor: Cursor) -> Row? {
+pub fn Queue.seek(self, edit cursor: Cursor, edit signposts: Signposts) -> Row? {
   claim cursor == Cursor { ..old cursor, previous: cursor.previous }
   claim @is_first(cursor.index, cursor.key, cursor.from, result)
 
-  if @serials.get(cursor.previous) is some(serial)
-      and vacant < serial < cursor.from
-      and key_of(@indexes[cursor.index].fields, @fields(cursor.previous)) == cursor.key {
+  if @is_behind(cursor.previous, cursor) {
     next = try @newer(cursor.index, cursor.previous)
     if @serials[next] >= cursor.from { return next }
   }
 
   oldest = (try @bucket(cursor.index, cursor.key)).oldest
   if @serials[oldest] >= cursor.from { return oldest }
-  cursor.previous = @last_before(cursor) else panic("the oldest is before it")
+  cursor.previous = @last_before(cursor, edit signposts) else panic("the oldest is before it")
   @newer(cursor.index, cursor.previous)
 }
 
 // Returns the oldest message with this key that's newer than `last`, which may have left.
-pub fn Queue.first_after(self, index: Size, key: Key, last: Handle) -> Row? {
+pub fn Queue.first_after(
+  self,
+  index: Size,
+  key: Key,
+  last: Handle,
+  edit signposts: Signposts,
+) -> Row? {
   claim @is_first(index, key, last.serial + 1, result)
 
   var cursor = Cursor { index, key, from: last.serial + 1, previous: last.row }
-  @seek(edit cursor)
+  @seek(edit cursor, edit signposts)
 }
 
 // Moves a cursor past the message that it's at, and returns the next.
@@ -266,17 +271,12 @@ pub fn Queue.pass(self, edit cursor: Cursor, row: Row) -> Row? {
   @newer(cursor.index, row)
 }
 
-fn Queue.last_before(self, cursor: Cursor) -> Row? {
-  claim @is_last(cursor.index, cursor.key, cursor.from, result)
-
-  @indexes[cursor.index].last_before(cursor.key, cursor.from, @serials)
-}
-
 pub fn Queue.find_index(self, fields: [Size]) -> Size? {
   @indexes.find_where(index => index.fields == fields)
 }
 
 // Returns the number of the index on these fields, and builds it if no rule has asked for it yet.
+// allow(slow-guard): there are at most two fields.
 pub fn Queue.index_on(edit self, fields: [Size]) -> Size {
   require fields.size <= key_width, fields.all(field => field < @width)
   claim @key_fields(result) == fields and @latest == old @latest

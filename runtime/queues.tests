@@ -1,3 +1,4 @@
+import random
 import ./indexes { key_of }
 
 test "a message that has left isn't mistaken for the one that reuses its row" {
@@ -40,7 +41,9 @@ test "the next message with a key is found after one that has left, or that has 
   index = queue.index_on([0])
   handles = List.filled_by(5, number => queue.push(number + 1, [number % 2]))
   queue.remove(handles[2])
-  expect handles.map(last => queue.first_after(index, [0, 0], last)) == [4, 4, 4, 4, none]
+  var signposts = Signposts.new()
+  expect handles.map(last => queue.first_after(index, [0, 0], last, edit signposts))
+    == [4, 4, 4, 4, none]
 }
 
 test "a message whose key is corrected keeps its age, at either end of a bucket or inside it" {
@@ -130,7 +133,7 @@ test "each bucket lists its messages in order, as filtering a plain list does" (
 type Move = push(Bit) | remove(u8) | correct(u8, Bit) | pass
 
 test "a cursor is at the oldest message with its key that it hasn't passed" (moves: List<Move>) {
-  var queue = Queue.new(1), model = List<Handle>(), passed = 0
+  var queue = Queue.new(1), model = List<Handle>(), passed = 0, signposts = Signposts.new()
   var cursor = Cursor { index: queue.index_on([0]), key: [0, 0] }
   for serial in 1..=8 { model.push(queue.push(serial, [Int(serial % 3 == 0)])) }
   for turn, move in moves {
@@ -144,11 +147,50 @@ test "a cursor is at the oldest message with its key that it hasn't passed" (mov
       }
       :pass => {
         ahead = model.filter(each => each.serial > passed and queue.fields(each.row) == [0])
-        expect queue.seek(edit cursor) == ahead.first()?.row
-        row = queue.seek(edit cursor) else continue
+        expect queue.seek(edit cursor, edit signposts) == ahead.first()?.row
+        row = queue.seek(edit cursor, edit signposts) else continue
         passed = queue.serial(row)
         expect queue.pass(edit cursor, row) == ahead.get(1)?.row
       }
     }
+  }
+}
+
+test "in long buckets, a place is found however out of date the signposts are" (seed: u64) {
+  set_time_limit(120s)
+  var rng = random.new(seed)
+  var queue = Queue.new(1)
+  var model = List<Handle>()
+  var signposts = Signposts.new()
+  index = queue.index_on([0])
+  for turn in 1..=1500 {
+    model.push(queue.push(turn, [rng.below(2)]))
+    if model.size > 400 { queue.remove(model.remove(rng.below(model.size))) }
+    queue.correct(model[rng.below(model.size)].row, [rng.below(2)], turn)
+
+    (key, from) = (rng.below(2), rng.below(turn + 2))
+    var cursor = Cursor { index, key: [key, 0], from }
+    expect queue.seek(edit cursor, edit signposts)
+      == model.first_where(each => each.serial >= from and queue.fields(each.row) == [key])?.row
+  }
+
+  expect signposts.rows.size > 0
+}
+
+test "signposts for keys that have gone don't pile up" {
+  var queue = Queue.new(1), signposts = Signposts.new()
+  index = queue.index_on([0])
+  for key in 0..200 {
+    handles = List.filled_by(200, at => queue.push(200 * key + at + 1, [key]))
+    var cursor = Cursor {
+      index,
+      key: [key, 0],
+      from: handles[100].serial,
+      previous: handles[100].row,
+    }
+
+    expect queue.seek(edit cursor, edit signposts) == handles[100].row
+    expect 0 < signposts.rows.size < handles.size
+    for handle in handles { queue.remove(handle) }
   }
 }

@@ -21,7 +21,7 @@ import ./memos {
 import ./outlines { Outline, with_row }
 import ./plans { Extras, Lookup, MemoTable, Plan, Step, is_in_group, root, stage_of }
 import ./programs { FieldInput, Program }
-import ./queues { Handle, Queue, vacant }
+import ./queues { Handle, Queue, Signposts, vacant }
 import ./rulebook { CompiledRule }
 import ./seating { can_seat_all, is_seating }
 import ./semantics { item_at }
@@ -42,6 +42,8 @@ pub data Frame {
   // Filters leave this empty.
   outbox: Outbox = Outbox {},
   memos: Memos = Memos.new(),
+  // By channel.
+  signposts: List<Signposts>,
   // Tests lower this, so that short queues have memos too.
   long_scan: Int = long_scan,
   // How many messages have been tried. Tests use it to measure work without a clock.
@@ -55,13 +57,21 @@ pub fn Frame.new(rules: [CompiledRule], max_tries: Size? = none) -> Frame {
   claim item_at(result.values, 0) == 0 and result.memos.is_blank()
   claim every rule in rules { rule.slots.size <= result.rows.size }
 
-  var fields = 0, slots = 0
+  var fields = 0, slots = 0, signposts = List<Signposts>()
   for rule in rules {
     fields = max(fields, rule.slots.sum(layout => layout.width))
     slots = max(slots, rule.slots.size)
+    for layout in rule.slots {
+      signposts.grow_to(Int(layout.channel.number) + 1, Signposts.new())
+    }
   }
 
-  Frame { values: List.filled(1 + fields, 0), rows: List.filled(slots, u32(0)), max_tries }
+  Frame {
+    values: List.filled(1 + fields, 0),
+    rows: List.filled(slots, u32(0)),
+    signposts,
+    max_tries,
+  }
 }
 
 // Gives the next search the whole of the limit.
@@ -601,7 +611,12 @@ fn Frame.resume(
   claim if is_ready { @has_filled(result, old self, plan, at, queues) }
 
   lookup = plan.steps[at].lookup
-  next = queues[lookup.channel].first_after(lookup.index, @key_for(lookup), last)
+  next = queues[lookup.channel].first_after(
+    lookup.index,
+    @key_for(lookup),
+    last,
+    edit @signposts[lookup.channel],
+  )
   proof if is_ready {
     @trusts_memo(last.serial, plan, at, queues)
     @skips_to(next, last.serial + 1, plan, at, queues)
