@@ -1,6 +1,8 @@
-// Corrects each of 2,000 waiting drivers with a run after each, and then 100,000 before one run.
+// Corrects each of 2,000 waiting drivers with a run after each, and then 100,000 drivers or buses
+// before one run.
 
 import joins { Channel, Machine, Report, Rule, Rulebook }
+import random
 import ./timing { check_growth }
 
 const driver_count = 2000
@@ -61,8 +63,37 @@ fn correct_all_at_once(count: Size) {
   depot.run_idly()
 }
 
+// Yesterday's buses left in random order, so today's are scattered in memory.
+fn check_buses(count: Size) {
+  var book = Rulebook.new(), rule = Rule.new("departure"), rng = random.new(1)
+  duties = book.channel("duty", ["number"])
+  buses = book.channel("bus", ["fleet", "checked"])
+  rule.wait_for(duties)
+  rule.only_if(rule.wait_for(buses).field("checked").equals(:constant(1)))
+  book.add(rule)
+
+  var machine = Machine.new(book), order = List.filled_by(count, fleet => fleet)
+  yesterday = List.filled_by(count, fleet => machine.post(buses, [fleet, 0]))
+  rng.shuffle(edit order)
+  for fleet in order {
+    if not machine.withdraw(yesterday[fleet]) { panic("a bus had gone") }
+  }
+
+  today = List.filled_by(count, fleet => machine.post(buses, [fleet, 0]))
+  rng.shuffle(edit order)
+  for fleet in order {
+    if not machine.correct(today[fleet], [fleet, 1]) { panic("a bus had gone") }
+  }
+
+  expected = [machine.post(duties, [1]), today[0], machine.post(duties, [2]), today[1]]
+  report = machine.run()
+  if report.stop != :idle { panic("the run wasn't idle") }
+  if report.firings.flat_map(firing => firing.taken) != expected { panic("the wrong buses left") }
+}
+
 fn main() {
   check("leaving earlier", n => [n, n % routes, 1000])
   check("changing routes", n => [n, (n + 1) % routes, 1000])
   check_growth("all at once", scale => correct_all_at_once(100_000 * scale))
+  check_growth("checking buses", scale => check_buses(100_000 * scale))
 }
