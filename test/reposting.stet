@@ -2,7 +2,7 @@
 // However they're spread, correcting has to take about as long.
 
 import joins { Channel, Machine, Rule, Rulebook, Ticket }
-import random
+import random { Rng }
 import ./timing { check_no_slower }
 
 const count = 40_000
@@ -10,7 +10,7 @@ const count = 40_000
 type Target = drivers | duties
 
 // What happens to each of the target's messages.
-type Change = worsened | improved | rerouted
+type Change = worsened | improved | rerouted | gathered
 
 data Load { target: Target, change: Change, route_size: Size, is_batch: Bool }
 
@@ -38,8 +38,16 @@ fn Depot.change(edit self, ticket: Ticket, fields: [Int]) {
   }
 }
 
+// Leaves the machine empty, with its free memory in random order.
+fn Depot.wear_in(edit self, edit rng: Rng) {
+  var tickets = List.filled_by(2 * count, n => @machine.post([@duties, @drivers][n % 2], [0, 0]))
+  rng.shuffle(edit tickets)
+  for ticket in tickets { _ = @machine.withdraw(ticket) }
+}
+
 fn play(load: Load, is_reposting: Bool) {
   var depot = Depot.new(is_reposting), order = List.filled_by(count, n => n), rng = random.new(1)
+  depot.wear_in(edit rng)
   drivers = order.map(n => depot.machine.post(depot.drivers, [n / load.route_size, 1100]))
   duties = order.map(n => depot.machine.post(depot.duties, [n / load.route_size, 1200]))
   depot.run()
@@ -50,6 +58,7 @@ fn play(load: Load, is_reposting: Bool) {
       :worsened => (n / load.route_size, -100)
       :improved => (n / load.route_size, 100)
       :rerouted => (n % (count / load.route_size), 0)
+      :gathered => (-1, 0)
     }
 
     match load.target {
