@@ -1,6 +1,6 @@
 // Threads the rows of a queue that share a key onto a doubly linked list, oldest first.
 
-import ./buckets { Bucket, Buckets, Key, Row, key_width, no_key }
+import ./buckets { Buckets, Key, Row, key_width, no_key }
 import ./queues { Serial, vacant }
 import ./semantics { item_at }
 
@@ -135,19 +135,23 @@ pub fn Index.unlink(edit self, row: Row, values: [Int]) {
   @serials = proof_only(@serials.with_item_at(row, vacant))
 }
 
-// Moves a row whose fields have changed to the bucket for its new key, in order of age.
-pub fn Index.relink(edit self, row: Row, serials: [Serial], was: [Int], values: [Int]) {
-  proved require serials == @serials and row < serials.size and serials[row] != vacant
+// Moves a row whose fields have changed to the bucket for its new key, just after `older`.
+pub fn Index.relink(edit self, row: Row, older: Row?, was: [Int], values: [Int]) {
+  proved require row < @serials.size and @serials[row] != vacant
   proved require is_key_of(@keys[row], @fields, was)
+  proved require every key: Key {
+    if is_key_of(key, @fields, values) { @is_last(key, @serials[row], older) }
+  }
+
   claim @fields == old @fields and @serials == old @serials
   claim @keys == (old @keys).with_item_at(row, @keys[row])
     and is_key_of(@keys[row], @fields, values)
 
   key = key_of(@fields, values)
   if key == key_of(@fields, was) { return }
-  older = @last_before(key, serials[row], serials)
+  serial: ProofOnly<Serial> = proof_only(@serials[row])
   @unlink(row, was)
-  @link_after(older, row, proof_only(serials[row]), key)
+  @link_after(older, row, serial, key)
 }
 
 // Puts a row just after `older`, or if that's none, at the oldest end of its bucket.
@@ -173,35 +177,6 @@ fn Index.link_after(edit self, older: Row?, row: Row, serial: ProofOnly<Serial>,
   @keys = proof_only(@keys.with_item_at(row, key))
 }
 
-// Returns the newest row with this key whose serial is below `end`. It walks in from both ends of
-// the bucket, since that's usually near one of them.
-pub fn Index.last_before(self, key: Key, end: Serial, serials: [Serial]) -> Row? {
-  proved require serials == @serials
-  claim @is_last(key, end, result)
-
-  var ends = try @buckets.get(key)
-  loop {
-    invariant @lists(key, ends.oldest) and @lists(key, ends.newest)
-    invariant every row in 0..serials.size {
-      if @lists(key, row) {
-        if serials[row] < end {
-          serials[row] <= serials[ends.newest]
-        } else {
-          serials[row] >= serials[ends.oldest]
-        }
-      }
-    }
-
-    if serials[ends.newest] < end { return ends.newest }
-    Link { older, newer } = @links[ends.oldest]
-    if serials[ends.oldest] >= end {
-      return if older == ends.oldest { none } else { older }
-    }
-
-    ends = Bucket { oldest: newer, newest: @links[ends.newest].older }
-  }
-}
-
 // The claims above are written in terms of these definitions.
 
 // The key that an index on these fields gives a message.
@@ -218,7 +193,7 @@ spec fn Index.lists(self, key: Key, row: Int) -> Bool {
 }
 
 // Whether `found` is the newest row with this key whose serial is below `end`.
-spec fn Index.is_last(self, key: Key, end: Int, found: Row?) -> Bool {
+pub spec fn Index.is_last(self, key: Key, end: Int, found: Row?) -> Bool {
   (if found is some(row) { @lists(key, row) and @serials[row] < end })
     and every other, serial in @serials {
       if @lists(key, other) and serial < end { found is some(row) and @serials[row] >= serial }

@@ -4,7 +4,7 @@
 // index threads the rows that share a key onto a doubly linked list, oldest first, so a message
 // joins or leaves each index in constant time and without an allocation of its own. A message
 // that's held has its row already, but is in no index, so no search meets it. One whose key is
-// corrected has to find its place in another list, which takes a walk.
+// corrected has to find its place in another list, which takes a short walk.
 
 part proofs/queues, revisions, signposts
 
@@ -50,6 +50,8 @@ pub type Queue {
   // For each index, one on the same fields that goes by those revisions.
   twins: List<Index>,
   pub readonly latest_revision: Revision = unrevised,
+  // For corrections. A search can't edit a queue, so it brings its own.
+  signposts: Signposts = Signposts.new(),
   // By row, the fields of its latest message.
   contents: ProofOnly<List<List<Int>>> = proof_only([]),
   // The highest serial that it has ever had.
@@ -371,13 +373,40 @@ pub fn Queue.correct(edit self, row: Row, fields: [Int], revision: Revision) {
 
   if @revision(row) != unrevised { @drop_revision(row) }
   if @serials[row] != vacant {
+    places = @places_for(row, fields)
     was = fields_at(@values, @width, row)
-    for edit index in @indexes { index.relink(row, @serials, was, fields) }
+    for at, edit index in @indexes { index.relink(row, places[at], was, fields) }
   }
 
   store(edit @values, @contents, row, fields)
   @contents = proof_only(@contents.with_item_at(row, fields))
   if @serials[row] != vacant { @add_revision(row, revision) }
+}
+
+// For each index, returns the message that a waiting one would come just after with these fields.
+fn Queue.places_for(edit self, row: Row, fields: [Int]) -> List<Row?> {
+  proved require @age(row) != vacant
+  claim identical(self, Queue { ..old self, signposts: @signposts })
+  claim result.size == @indexes.size and every at, index in @indexes {
+    every key: Key {
+      if is_key_of(key, index.fields, fields) { index.is_last(key, @age(row), result[at]) }
+    }
+  }
+
+  var signposts = replace(edit @signposts, Signposts.new()), places = List<Row?>()
+  for at, index in @indexes {
+    key = key_of(index.fields, fields)
+    places.push(
+      if key == key_of(index.fields, @fields(row)) {
+        @older(at, row)
+      } else {
+        @last_before(Cursor { index: at, key, from: @serials[row] }, edit signposts)
+      }
+    )
+  }
+
+  @signposts = signposts
+  places
 }
 
 pub fn Queue.remove(edit self, message: Handle) {
