@@ -107,7 +107,7 @@ pub fn Index.link(edit self, row: Row, serial: ProofOnly<Serial>, values: [Int])
   @keys = proof_only(@keys.with_item_at(row, key))
 }
 
-pub fn Index.unlink(edit self, row: Row, values: [Int]) {
+pub inline fn Index.unlink(edit self, row: Row, values: [Int]) {
   proved require row < @links.size and @serials[row] != vacant
   proved require is_key_of(@keys[row], @fields, values)
   claim @fields == old @fields and @keys == old @keys

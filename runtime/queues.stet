@@ -256,7 +256,11 @@ pub fn Queue.first_after(
 ) -> Row? {
   claim @is_first(index, key, last.serial + 1, result)
 
-  var cursor = Cursor { index, key, from: last.serial + 1, previous: last.row }
+  if @has(last) and key_of(@indexes[index].fields, @fields(last.row)) == key {
+    return @newer(index, last.row)
+  }
+
+  var cursor = Cursor { index, key, from: last.serial + 1 }
   @seek(edit cursor, edit signposts)
 }
 
