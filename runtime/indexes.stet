@@ -188,7 +188,7 @@ spec fn is_key_part(part: Int, field: Size?, values: [Int]) -> Bool {
   if field is some(offset) { item_at(values, offset) == part } else { part == 0 }
 }
 
-spec fn Index.lists(self, key: Key, row: Int) -> Bool {
+pub spec fn Index.lists(self, key: Key, row: Int) -> Bool {
   0 <= row < @serials.size and row < @keys.size and @serials[row] != vacant and @keys[row] == key
 }
 

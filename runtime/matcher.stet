@@ -190,7 +190,10 @@ fn Matcher.start_sweeps(edit self, mailbox: Mailbox, edit frame: Frame) {
   oldest_lead = (leads.bucket(@unvisited.index, @unvisited.key) else return).oldest
   if leads.serial(oldest_lead) >= @unvisited.from { return }
 
-  for slot in 1..=@wakers.size {
+  for slot in 1..@wakers.size + 1 {
+    invariant @has_only_added_sweeps(old self, mailbox) and frame.follows(old frame, mailbox.queues)
+    invariant @misses_only_new(slot, mailbox.queues)
+
     // After so large a batch, it's cheaper to visit every lead again.
     if not @wake(slot, leads.size(), mailbox, edit frame)
         or not @wake_corrected(slot, leads.size(), mailbox, edit frame) {

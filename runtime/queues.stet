@@ -299,14 +299,19 @@ pub fn Queue.index_on(edit self, fields: [Size]) -> Size {
 // Returns an index on these fields that has the same rows as one on none, in the same order.
 fn Queue.regroup(self, whole: Index, fields: [Size]) -> Index {
   proved require whole.fields.size == 0 and has_right_keys(whole, @contents)
-  proved require every row, serial in whole.serials { serial == vacant or @serials[row] != vacant }
+  proved require every row, serial in whole.serials {
+    serial == vacant or (serial > vacant and @serials[row] != vacant)
+  }
+
   claim result.fields == fields and result.serials == whole.serials
   claim has_right_keys(result, @contents)
 
+  prove every row, serial in whole.serials { serial == vacant or whole.keys[row] == no_key }
   var index = Index.new(fields, whole.links.size), next = whole.buckets.get(no_key)?.oldest
   while next is some(row) {
     invariant index.fields == fields and index.serials.size == whole.serials.size
     invariant has_right_keys(index, @contents)
+    invariant if next is some(ahead) { whole.lists(no_key, ahead) }
     invariant every other, serial in whole.serials {
       index.serials[other]
         == if next is some(ahead) and serial >= whole.serials[ahead] { vacant } else { serial }
@@ -399,14 +404,23 @@ fn Queue.places_for(edit self, row: Row, fields: [Int]) -> List<Row?> {
 
   var signposts = replace(edit @signposts, Signposts.new()), places = List<Row?>()
   for at, index in @indexes {
-    key = key_of(index.fields, fields)
-    places.push(
-      if key == key_of(index.fields, @fields(row)) {
-        @older(at, row)
-      } else {
-        @last_before(Cursor { index: at, key, from: @serials[row] }, edit signposts)
+    invariant places.size == at and every done, found in places {
+      every key: Key {
+        if is_key_of(key, @indexes[done].fields, fields) {
+          @indexes[done].is_last(key, @age(row), found)
+        }
       }
-    )
+    }
+
+    key = key_of(index.fields, fields)
+    place = if key == key_of(index.fields, @fields(row)) {
+      @older(at, row)
+    } else {
+      @last_before(Cursor { index: at, key, from: @serials[row] }, edit signposts)
+    }
+
+    proof @agrees_with_index(at, key, @age(row), place)
+    places.push(place)
   }
 
   @signposts = signposts

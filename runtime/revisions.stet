@@ -24,17 +24,33 @@ pub inline fn Queue.revision(self, row: Row) -> Revision {
 // and stops with the shorter of the two.
 pub fn Queue.revised_since(self, seen: Revision, index: Size, key: Key, last: Serial) -> List<Row> {
   claim every row: Row {
-    if seen >= unrevised {
-      result.has(row) == (@lists(index, key, row) and @age(row) <= last and @revision(row) > seen)
-    }
+    seen < unrevised or result.has(row) == @is_revised(row, seen, index, key, last)
   }
 
   claim @is_in_order(result)
 
   twin = @twins[index]
+  prove every row: Row {
+    twin.lists(key, row) == (@lists(index, key, row) and @revision(row) != unrevised)
+  }
+
   var by_age = List<Row>(), next_by_age = @bucket(index, key)?.oldest
   var by_revision = List<Row>(), next_by_revision = twin.buckets.get(key)?.newest
   while next_by_age is some(row) and @serials[row] <= last {
+    invariant if next_by_age is some(ahead) { @lists(index, key, ahead) }
+    invariant if next_by_revision is some(ahead) { twin.lists(key, ahead) }
+    invariant @is_in_order(by_age) and every other: Row {
+      by_age.has(other)
+        == (@is_revised(other, seen, index, key, last) and @age(other) < @age_or_end(next_by_age))
+    }
+
+    invariant every other: Row {
+      seen < unrevised
+        or by_revision.has(other)
+          == (@is_revised(other, seen, index, key, last)
+            and if next_by_revision is some(ahead) { @revision(other) > @revision(ahead) })
+    }
+
     if next_by_revision is some(revised) and @revisions[revised] > seen {
       if @serials[revised] <= last { by_revision.push(revised) }
       next_by_revision = twin.older(revised)
@@ -57,6 +73,10 @@ fn Queue.add_revision(edit self, row: Row, revision: Revision) {
 
   // Most machines correct little or nothing, so these only grow as far as they're needed.
   while @revisions.size <= row {
+    invariant @is_only_revised(row, old self)
+      and @revision(row) == unrevised
+      and @latest_revision == old @latest_revision
+
     @revisions.push(unrevised)
     for edit twin in @twins { twin.add_row() }
   }

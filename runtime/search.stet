@@ -155,6 +155,17 @@ pub fn Frame.rules_out(edit self, plan: Plan, queues: [Queue], first: Row, secon
 
   @place_first(plan, queues, first)
   suits = @meets_conditions(plan.steps[1], queues, second)
+  prove every rows: List<Row> {
+    if is_match(outline.rule, queues, rows)
+        and rows.get(outline.slot(0)) == first
+        and rows.get(outline.slot(1)) == second {
+      suits
+    }
+  } by {
+    can_try_steps(plan, 1, queues)
+    @passes_second_step(rows, plan, queues)
+  }
+
   @tries -= 1
   not suits
 }

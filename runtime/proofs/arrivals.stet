@@ -106,7 +106,7 @@ spec fn Opening.is_for(self, rule: CompiledRule, queues: [Queue], purposes: [Pur
   claim if result and not is_large(rule) { is_plan_from(@slot, @plan, rule, queues, purposes) }
 
   (if is_large(rule) {
-    @plan.steps.size == 0
+    @plan.steps.size == 0 and has_queues(rule, queues)
   } else {
     is_plan_from(@slot, @plan, rule, queues, purposes)
   })

@@ -69,6 +69,10 @@ pub spec fn Queue.is_unchanged(self, row: Row, before: Queue) -> Bool {
     and (@id_at(row) == vacant or @content(row) == before.content(row))
 }
 
+pub spec fn Queue.is_revised(self, row: Row, seen: Int, index: Int, key: Key, last: Int) -> Bool {
+  @lists(index, key, row) and @age(row) <= last and @revision(row) > seen
+}
+
 spec fn Queue.is_only_revised(self, row: Row, before: Queue) -> Bool {
   identical(self, Queue {
     ..before,
@@ -140,6 +144,13 @@ pub spec fn only_gained_indexes(before: [Queue], after: [Queue]) -> Bool {
       and queue.keeps_indexes_of(before[channel])
       and every row: Row { queue.is_unchanged(row, before[channel]) }
   }
+}
+
+proof fn Queue.agrees_with_index(self, index: Size, key: Key, end: Int, found: Row?) {
+  require index < @indexes.size and @is_last(index, key, end, found)
+  claim @indexes[index].is_last(key, end, found)
+
+  prove every row: Row { @lists(index, key, row) == @indexes[index].lists(key, row) }
 }
 
 pub proof fn Queue.shares_key_field(self, field: Size, index: Size, key: Key, a: Row, b: Row) {

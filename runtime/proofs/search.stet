@@ -280,6 +280,22 @@ pub proof fn Frame.tests_first(self, plan: Plan, queues: [Queue]) {
   }
 }
 
+// Two messages of a match suit each other, whatever is in the frame's other slots.
+proof fn Frame.passes_second_step(self, rows: [Row], plan: Plan, queues: [Queue]) {
+  spec outline = plan.outline
+
+  require plan.steps.size == 2 and has_queues(outline.rule, queues) and plan.has_indexes_in(queues)
+  require item_at(@values, 0) == 0 and has_loaded(plan, 0, queues, @values, @rows)
+  require is_match(outline.rule, queues, rows) and outline.agree_to(1, rows, @rows)
+
+  claim pass_tests(plan.steps[1], outline.rule, queues, @values, @rows)
+
+  outline.is_filled_by_match(queues, rows)
+  outline.only_ancestors_matter(1, queues, rows, @rows)
+  unfold outline.suits(1, queues, @rows)
+  tests_decide(plan, 1, queues, @values, @rows)
+}
+
 proof fn Frame.has_all_read_by(
   self,
   member: Size,
