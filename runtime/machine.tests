@@ -258,6 +258,19 @@ test "a run after corrections takes about as many tries as after withdrawing and
   }
 }
 
+test "moving a duty and many drivers to another key doesn't have the other duties searched again" {
+  var depot = new_depot()
+  _ = depot.post_stragglers(20)
+  duty = depot.machine.post(depot.duties, [1, 2300])
+  drivers = List.filled_by(50, _ => depot.machine.post(depot.drivers, [1, 900]))
+  expect depot.run() == 0
+
+  before = depot.tries()
+  expect depot.machine.correct(duty, [2, 2300])
+  for driver in drivers { expect depot.machine.correct(driver, [2, 900]) }
+  expect depot.run() == 0 and depot.tries() - before <= 2 * drivers.size + 1
+}
+
 fn Machine.tries_to_survey(self, channel: Channel) -> Int {
   answer(
     @questions[channel.number],

@@ -4,8 +4,8 @@
 // Call the message in a rule's first slot the *lead*, and the others its *partners*. The oldest
 // match is that of the oldest lead which has one, so leads are visited in order of age. A lead that
 // had no match can only get one from a partner that arrives later. So each new partner starts a
-// *sweep* through the visited leads that share its key. A corrected partner counts as a new
-// one, and a corrected lead starts a sweep that visits just itself.
+// *sweep* through the visited leads that share its key. A corrected partner counts as a new one,
+// and a corrected lead starts a sweep that visits just itself.
 //
 // What makes this right: every lead that has a match is either unvisited, or ahead of a sweep.
 
@@ -15,7 +15,7 @@ import ./buckets { Row }
 import ./mailbox { Checkpoint, Mailbox, Ticket, row_of }
 import ./matches {
   age_at, are_all_new, channel_of, content_at, has_match, has_match_with, has_news, has_queues,
-  is_match, is_news, is_oldest_match, is_oldest_with, old_matches_were_there, oldest_lead_wins,
+  is_match, is_oldest_match, is_oldest_with, old_matches_were_there, oldest_lead_wins,
   other_matches_were_there, revision_at,
 }
 import ./memos { Purpose, has_tables }
@@ -190,22 +190,47 @@ fn Matcher.start_sweeps(edit self, mailbox: Mailbox, edit frame: Frame) {
   oldest_lead = (leads.bucket(@unvisited.index, @unvisited.key) else return).oldest
   if leads.serial(oldest_lead) >= @unvisited.from { return }
 
+  limit = @sweeps.size + leads.size()
   for slot in 1..@wakers.size + 1 {
     invariant @has_only_added_sweeps(old self, mailbox) and frame.follows(old frame, mailbox.queues)
-    invariant @misses_only_new(slot, mailbox.queues)
+    invariant @reaches_new(slot, mailbox.queues)
 
     // After so large a batch, it's cheaper to visit every lead again.
-    if not @wake(slot, leads.size(), mailbox, edit frame)
-        or not @wake_corrected(slot, leads.size(), mailbox, edit frame) {
+    if not @wake(slot, limit, mailbox, edit frame) {
       @start_over()
       return
     }
   }
 
+  // Corrections have no such limit, or many on one key could hold up all the others.
+  for slot in 1..@wakers.size + 1 {
+    invariant @has_only_added_sweeps(old self, mailbox) and frame.follows(old frame, mailbox.queues)
+    invariant @reaches_new(@wakers.size + 1, mailbox.queues)
+    invariant every rows: List<Row> {
+      every done in 1..slot {
+        if @has_corrected(done, @seen.next_serial, rows, mailbox.queues) {
+          @reaches(rows, mailbox.queues)
+        }
+      }
+    }
+
+    @wake_corrected(slot, mailbox, edit frame)
+  }
+
   @revisit_corrected(mailbox)
 
-  // So many pile up only if run after run stops short of them.
-  if @sweeps.size > 2 * leads.size() { @start_over() }
+  // Each partner that's news to the matcher has either come or been corrected.
+  prove every rows: List<Row> {
+    if is_match(@rule(), mailbox.queues, rows)
+        and has_news(@seen, 1, @rule(), mailbox.queues, rows) {
+      @reaches(rows, mailbox.queues)
+    }
+  }
+
+  // A message needs at most one for each slot. More pile up if run after run stops short of them.
+  if @sweeps.size > 2 * @plan.steps.sum(step => mailbox.queues[step.lookup.channel].size()) {
+    @start_over()
+  }
 }
 
 // Starts the sweeps of one slot's new partners. Gives up if that makes more than `limit` in all.
@@ -252,26 +277,20 @@ inline fn Matcher.wake(
   true
 }
 
-// The same, for its older partners that have been corrected.
-inline fn Matcher.wake_corrected(
-  edit self,
-  slot: Size,
-  limit: Size,
-  mailbox: Mailbox,
-  edit frame: Frame,
-) -> Bool {
+// Starts the sweeps of one slot's older partners that have been corrected.
+inline fn Matcher.wake_corrected(edit self, slot: Size, mailbox: Mailbox, edit frame: Frame) {
   spec queues = mailbox.queues
 
   proved require @has_good_cursors(mailbox) and @can_search(queues, frame)
   proved require 0 < slot <= @wakers.size and mailbox.has_reached(@seen)
   claim @has_only_added_sweeps(old self, mailbox) and frame.follows(old frame, queues)
   claim every rows: List<Row> {
-    if result and @has_corrected(slot, @seen.next_serial, rows, queues) { @reaches(rows, queues) }
+    if @has_corrected(slot, @seen.next_serial, rows, queues) { @reaches(rows, queues) }
   }
 
   lookup = @wakers[slot - 1].plan.steps[0].lookup
   partners = mailbox.queues[lookup.channel]
-  if partners.latest_revision <= @seen.latest_revision { return true }
+  if partners.latest_revision <= @seen.latest_revision { return }
   proof starts_in_right_bucket(@wakers[slot - 1].plan, queues)
   corrected = partners.revised_since(
     @seen.latest_revision,
@@ -288,10 +307,7 @@ inline fn Matcher.wake_corrected(
     }
 
     @add_sweep(@sweep_for(slot, row, mailbox, edit frame) else continue)
-    if @sweeps.size > limit { return false }
   }
-
-  true
 }
 
 // Starts a sweep for each visited lead that has been corrected.

@@ -2,6 +2,7 @@ import random
 import ../tests/drawing { draw_fields, draw_pattern, pick }
 import ./mailbox { Ticket }
 import ./rulebook { Rulebook, declarations_of, rules_of }
+import ./rules { Rule }
 
 // The search from scratch is itself tested against trying every combination. It's quick enough for
 // queues in which many sweeps overlap, and a channel that's scarce for a while lets leads pile up.
@@ -42,5 +43,26 @@ test "a matcher finds what a search from scratch does, in long queues" (seed: u6
 
       waiting.retain(ticket => mailbox.has(ticket))
     }
+  }
+}
+
+test "sweeps don't pile up while search after search stops short of them" {
+  var book = Rulebook.new(), rule = Rule.new("pair")
+  (duties, drivers) = (book.channel("duty", ["key"]), book.channel("driver", ["key"]))
+  rule.only_if(rule.wait_for(duties).field("key").equals(rule.wait_for(drivers).field("key")))
+  book.add(rule)
+
+  compiled = rules_of(book)[0]
+  var mailbox = Mailbox.new(declarations_of(book)), frame = Frame.new([compiled])
+  var matcher = Matcher.new(compiled, frame.memos.add_tables(compiled), edit mailbox)
+  for key in 0..2 { _ = mailbox.post(duties, [key]) }
+  expect not matcher.find(mailbox, edit frame)
+
+  // The first duty's match is never taken, so no search gets as far as the second.
+  tickets = [0, 1].map(key => mailbox.post(drivers, [key]))
+  for _ in 0..100 {
+    mailbox.correct(tickets[1], [1])
+    expect matcher.find(mailbox, edit frame) and frame.rows == [0, 0]
+    expect matcher.sweeps.size <= 8
   }
 }

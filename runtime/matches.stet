@@ -92,18 +92,10 @@ pub spec fn has_news(
   queues: [Queue],
   rows: [Row],
 ) -> Bool {
-  any slot in first..rule.slots.size { is_news(since, slot, rule, queues, rows) }
-}
-
-pub spec fn is_news(
-  since: Checkpoint,
-  slot: Int,
-  rule: CompiledRule,
-  queues: [Queue],
-  rows: [Row],
-) -> Bool {
-  age_at(rule, queues, rows, slot) >= since.next_serial
-    or revision_at(rule, queues, rows, slot) > since.latest_revision
+  any slot in first..rule.slots.size {
+    age_at(rule, queues, rows, slot) >= since.next_serial
+      or revision_at(rule, queues, rows, slot) > since.latest_revision
+  }
 }
 
 // Whether some slot has the message that's in this row of a channel.

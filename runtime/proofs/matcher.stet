@@ -6,7 +6,7 @@ pub spec fn Matcher.rule(self) -> CompiledRule { @plan.outline.rule }
 
 // Each match's lead is still to be visited, unless it has a message that hasn't started its sweep.
 pub spec fn Matcher.keeps_up_with(self, mailbox: Mailbox) -> Bool {
-  mailbox.has_reached(@seen) and @has_good_cursors(mailbox) and @misses_only_new(1, mailbox.queues)
+  mailbox.has_reached(@seen) and @has_good_cursors(mailbox) and @misses_only_new(mailbox.queues)
 }
 
 pub spec fn Matcher.can_search(self, queues: [Queue], frame: Frame) -> Bool {
@@ -102,12 +102,24 @@ spec fn Matcher.misses_nothing(self, queues: [Queue], held: Sweep?) -> Bool {
   }
 }
 
-spec fn Matcher.misses_only_new(self, first_slot: Int, queues: [Queue]) -> Bool {
+spec fn Matcher.misses_only_new(self, queues: [Queue]) -> Bool {
   every rows: List<Row> {
     if is_match(@rule(), queues, rows) {
       @reaches(rows, queues)
-        or has_news(@seen, first_slot, @rule(), queues, rows)
+        or has_news(@seen, 1, @rule(), queues, rows)
         or revision_at(@rule(), queues, rows, 0) > @seen.latest_revision
+    }
+  }
+}
+
+// It reaches each match that has a new partner in a slot before `end`.
+spec fn Matcher.reaches_new(self, end: Int, queues: [Queue]) -> Bool {
+  every rows: List<Row> {
+    every slot in 1..end {
+      if is_match(@rule(), queues, rows)
+          and age_at(@rule(), queues, rows, slot) >= @seen.next_serial {
+        @reaches(rows, queues)
+      }
     }
   }
 }
