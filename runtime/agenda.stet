@@ -85,8 +85,6 @@ pub fn Agenda.next(edit self, nonempty: BitSet) -> Size? {
       if (old @awake).has(other) and nonempty.has_all(needs.mask) { other >= from }
     }
 
-    invariant if (old self).is_watchful(nonempty) { @is_watchful(nonempty) }
-
     if nonempty.has_all(@needs[rank].mask) { return rank }
     @dismiss(rank, nonempty)
     from = rank + 1

@@ -209,8 +209,6 @@ pub fn Arrivals.find(
 
   loop {
     invariant none_wrongly_dismissed(old @doors, @doors, mailbox.nonempty)
-    invariant not @is_batch and @keeps_up_with(mailbox) and @can_search(mailbox.queues, frame)
-    invariant frame.follows(old frame, mailbox.queues)
 
     spec before = self
     picked = @advance(mailbox)

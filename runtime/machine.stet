@@ -448,8 +448,6 @@ inline fn Machine.next_after_a_few(edit self) -> Size? {
   claim identical(@mailbox, old @mailbox) and @frame.has_picked(result, @rules, @mailbox.queues)
 
   loop {
-    invariant not @arrivals.is_batch
-
     rank = try @arrivals.find(@rules, @mailbox, edit @frame)
     if not is_large(@rules[rank]) or @sweep(rank) or @frame.has_given_up() { return rank }
     @arrivals.pass(rank, proof_only(@mailbox))

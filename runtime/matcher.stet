@@ -135,7 +135,6 @@ pub fn Matcher.find(edit self, mailbox: Mailbox, edit frame: Frame) -> Bool {
   while @next_sweep(mailbox) is some(sweep) {
     // Every lead that has a match is unvisited, or ahead of a sweep.
     invariant @has_good_cursors(mailbox) and @misses_nothing(mailbox.queues, none)
-    invariant @has_no_match(turned_down, mailbox.queues)
 
     if @resume(sweep, edit turned_down, mailbox, edit frame) { return true }
     if frame.has_given_up() { return false }
@@ -206,26 +205,13 @@ fn Matcher.start_sweeps(edit self, mailbox: Mailbox, edit frame: Frame) {
   for slot in 1..@wakers.size + 1 {
     invariant @has_only_added_sweeps(old self, mailbox) and frame.follows(old frame, mailbox.queues)
     invariant @reaches_new(@wakers.size + 1, mailbox.queues)
-    invariant every rows: List<Row> {
-      every done in 1..slot {
-        if @has_corrected(done, @seen.next_serial, rows, mailbox.queues) {
-          @reaches(rows, mailbox.queues)
-        }
-      }
-    }
+    invariant @reaches_corrected(slot, mailbox.queues)
 
     @wake_corrected(slot, mailbox, edit frame)
   }
 
   @revisit_corrected(mailbox)
-
-  // Each partner that's news to the matcher has either come or been corrected.
-  prove every rows: List<Row> {
-    if is_match(@rule(), mailbox.queues, rows)
-        and has_news(@seen, 1, @rule(), mailbox.queues, rows) {
-      @reaches(rows, mailbox.queues)
-    }
-  }
+  proof @reaches_all(old self, mailbox)
 
   // A message needs at most one for each slot. More pile up if run after run stops short of them.
   if @sweeps.size > 2 * @plan.steps.sum(step => mailbox.queues[step.lookup.channel].size()) {
@@ -551,7 +537,6 @@ inline fn Matcher.rules_out(
   }
 
   for done, waker in @wakers {
-    invariant frame.follows(old frame, queues)
     invariant every rows: List<Row> {
       if is_match(@rule(), queues, rows) and rows.get(0) == lead {
         every slot in 1..=done { not is_in(partner, slot, rows, @rule(), queues) }

@@ -171,17 +171,9 @@ pub proof fn Outline.fills_just_matches(self, queues: [Queue], rows: [Row]) {
   require @is_whole() and @is_filled(queues, rows)
   claim is_match(@rule, queues, rows)
 
-  prove every at in 0..@order.size {
-    passes_stage(@rule, @order, at, messages_in(@rule, queues, rows))
-  } by {
-    prove @suits(at, queues, rows)
-  }
-
   stages_ask_it_all(@rule, @order, messages_in(@rule, queues, rows))
   prove every slot in 0..@rule.slots.size {
     age_at(@rule, queues, rows, slot) != vacant and @is_free(position(slot, @order), rows)
-  } by {
-    prove @suits(position(slot, @order), queues, rows)
   }
 }
 

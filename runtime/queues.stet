@@ -309,8 +309,6 @@ fn Queue.regroup(self, whole: Index, fields: [Size]) -> Index {
   prove every row, serial in whole.serials { serial == vacant or whole.keys[row] == no_key }
   var index = Index.new(fields, whole.links.size), next = whole.buckets.get(no_key)?.oldest
   while next is some(row) {
-    invariant index.fields == fields and index.serials.size == whole.serials.size
-    invariant has_right_keys(index, @contents)
     invariant if next is some(ahead) { whole.lists(no_key, ahead) }
     invariant every other, serial in whole.serials {
       index.serials[other]

@@ -124,6 +124,15 @@ spec fn Matcher.reaches_new(self, end: Int, queues: [Queue]) -> Bool {
   }
 }
 
+// The same, for an older partner that has been corrected.
+spec fn Matcher.reaches_corrected(self, end: Int, queues: [Queue]) -> Bool {
+  every rows: List<Row> {
+    every slot in 1..end {
+      if @has_corrected(slot, @seen.next_serial, rows, queues) { @reaches(rows, queues) }
+    }
+  }
+}
+
 // Whether it's a match whose message in a slot has a serial below `end`, and has been corrected
 // since the matcher last looked.
 spec fn Matcher.has_corrected(self, slot: Int, end: Int, rows: [Row], queues: [Queue]) -> Bool {
@@ -185,6 +194,20 @@ pub proof fn Matcher.survives_correction(self, ticket: Ticket, before: Mailbox, 
     ticket.channel.number,
     row_of(ticket),
   )
+}
+
+// A match was reached before, or has a corrected lead, or a partner that's new or corrected.
+proof fn Matcher.reaches_all(self, before: Matcher, mailbox: Mailbox) {
+  spec queues = mailbox.queues
+
+  require identical(@plan, before.plan) and @has_only_added_sweeps(before, mailbox)
+  require before.misses_only_new(queues)
+  require @reaches_new(@wakers.size + 1, queues) and @reaches_corrected(@wakers.size + 1, queues)
+  require every rows: List<Row> {
+    if @has_corrected(0, @unvisited.from, rows, queues) { @reaches(rows, queues) }
+  }
+
+  claim @misses_nothing(queues, none)
 }
 
 proof fn starts_in_right_bucket(plan: Plan, queues: [Queue]) {

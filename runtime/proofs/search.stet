@@ -292,7 +292,6 @@ proof fn Frame.passes_second_step(self, rows: [Row], plan: Plan, queues: [Queue]
 
   outline.is_filled_by_match(queues, rows)
   outline.only_ancestors_matter(1, queues, rows, @rows)
-  unfold outline.suits(1, queues, @rows)
   tests_decide(plan, 1, queues, @values, @rows)
 }
 
