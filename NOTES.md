@@ -42,7 +42,9 @@ None.
     - The message keeps its ticket, its channel, its times and its place in the queue. One that's held stays held. Nothing fires, and the clock stays put.
     - From then on, the new values are its fields for every rule above, and in its expiry and overdue message.
 20. A correction that's refused, or gives false, changes nothing. It gives false if the ticket is foreign or its message has gone, whatever the values are. Otherwise, it's refused just for the wrong number of values.
-21. Corrections are quick with thousands of messages waiting.
+21. Corrections are quick with thousands of messages waiting, on a new machine or a used one. They don't hold up dispatch, run after run, where withdrawing and posting again would leave plenty of tries to spare.
+22. A rule that waits on an empty channel doesn't noticeably slow the other rules, or leave them undecided.
+23. Four times as many messages on four times as many keys don't take sixteen times as long, in whatever order they're posted or corrected.
 
 ## Other rules that a user would notice
 - What a message lacks is judged as if it alone were asking, so ten duties that one driver suits are all said to have a driver.
@@ -51,7 +53,7 @@ None.
 - A rule that could never take a message, because the message breaks one of its conditions by itself, isn't listed among that message's shortfalls.
 - A message's age counts from when it began to wait. One that a routine sends back is new, and joins the end of its queue. An overdue message is older than one that starts at the same moment.
 - A ticket's serial gives the order of posting or sending, and so isn't the age of a message that was held. Serials may have gaps once a message has started.
-- A run after a correction may need more tries than one after a post, since it may look again at messages that had no match. So with a limit on tries it may be undecided, even if the values are the same as before.
+- A correction counts as one even if the values are the same as before, so the next run looks at that message again.
 - A correction uses up no serial, so later tickets are the same as without it.
 - A start or an end may be any Int. A message whose start isn't before its end is accepted, and is held until it expires.
 - Messages whose ends had already come when they were posted or sent expire in that order, and not in the order of their ends.

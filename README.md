@@ -169,7 +169,7 @@ depart [2, 41, 310]
 run again at 730
 ```
 
-- **Starts.** Until the clock reaches its start, a message is *held*. No rule takes it, and asking what messages lack neither lists it nor counts it as a partner. You can still read its fields and withdraw it. When it starts, it joins the end of its queue, and keeps its ticket. If its start has already come, it waits at once.
+- **Starts.** Until the clock reaches its start, a message is *held*. No rule takes it, and asking what messages lack neither lists it nor counts it as a partner. You can still read its fields and withdraw it. When it starts, it joins the end of its queue, and keeps its ticket. If it has no start, or that has already come, it waits at once, from the clock's time, however far behind that is. So run to the present before you post.
 - **Ends.** When the clock reaches its end, a message *expires*, whether held or waiting, and is gone. One that's posted or sent when its end has already come is held, and a run expires it before anything more fires.
 - **Overdue channels.** After `book.set_overdue(channel, overdue)`, when a message on `channel` expires, a new one with the same fields and no times joins `overdue`. Rules can take it in the same run. The call fails, and changes nothing, if either channel is foreign (`:foreign_handle`), if they're the same (`:overdue_is_itself`) or differ in their number of fields (`:wrong_value_count`), or if the channel already has one (`:overdue_already_set`). Call it before `Machine.new`.
 - **Running to a time.** Whenever no rule has a match, `run_to` moves the clock to the next moment, if that's no later than the time given. At each moment, expiries come first, then starts, each in the order of posting or sending. Then rules fire. It ends `:idle`, with the clock at the time given. If it stops in any other way, the clock stays where it had got to, and a later run carries on. So nothing later starts or expires while a fault or an undecided search is in the way. A time before the clock's fails with `:before_clock`, and changes nothing.
@@ -178,27 +178,31 @@ run again at 730
 
 ### A limit on tries
 No search is quick for every rule. With `Machine.new(book, max_tries: 1_000_000)`, a search gives up if it needs more tries than that. With no limit, it never does.
-- A *try* is testing one waiting message for one slot, given the messages in the slots that were filled before it. Messages that a key or a bitmask rules out aren't tried, and the first look at a new partner may not count.
+- A *try* is testing one waiting message for one slot, given the messages in the slots that were filled before it. Messages that a key or a bitmask rules out aren't tried, and the first look at a new or corrected partner, alone or with each duty, may not count.
 - In a run, one *search* looks for one rule's next match, among all the waiting messages. Each rule gets the whole limit, and gets it again after each firing.
+- A run after corrections takes about as many tries as it would after withdrawing those messages and posting them again. A rule that waits on an empty channel costs the others none.
 - In a survey or `waiting`, one search finds out whether one message's partners can fill one more slot together, so a shortfall takes at most one for each slot. Whether a slot can be filled alone takes one pass through a queue, which is always finished.
 - If one of those searches gives up, `shortfall.is_unknown()` is true, and the other shortfalls are answered as usual. So that it doesn't read as lacking nothing, its `missing` has one stand-in, which prints as "unknown". That has no real slot or channel, so ask `is_unknown()` before you use them.
 
 A limit of 100,000 suits a depot. The large operator below never needs over 3,000, and a search gives up after about 3 ms, or longer if its conditions are long. Allow for at least a few tries for each message that can be waiting. A survey can give up once for each shortfall, so with a limit of 1,000,000, asking what a stuck convoy's duty lacks takes 30 ms, but asking about its 100 buses takes 14 s.
+
+A batch, which is over eight posts and corrections before a run, can need more. Under a rule for a crew of two, if a batch has two or more drivers on one route, each duty there tries all of that route's drivers again. So with 100 of each to a route, and none that suit, ten such routes are too many for a limit of 100,000. A later run carries on from where that one stopped, but if each minute brings such a batch, one run a minute never catches up. Run again at once, run after every few calls, or raise the limit.
 
 ### Labels
 Use a channel or an action only with the rulebook that declared it, and a ticket only with its own machine. To have a mix-up noticed, give each its own label, as in `Rulebook.new(label: 1)` and `Machine.new(book, label: 20270108)`. A label is any Int, and one that isn't given is 0.
 - A ticket is foreign if its machine's label differs, or its rulebook's does. It isn't waiting or held, has no fields, equals none of this machine's tickets, and withdrawing or correcting it gives false.
 - A channel or an action from a rulebook with another label is treated as one that this rulebook doesn't have. A rule that uses it fails with `:foreign_handle`, a post to it fails with `:foreign_channel`, and asking about it lists nothing.
 
-Where labels are equal, a mix-up may still go unnoticed. If neither machine has a label, a ticket from yesterday's can withdraw another message from today's.
+Where labels are equal, a mix-up may still go unnoticed. If neither machine has a label, a ticket from yesterday's can withdraw or correct another message from today's. A copy of a machine or a rulebook keeps its label.
 
 ## How it works, and how fast
-- A bitmask of the nonempty queues dismisses a rule that waits on an empty one. The rule then costs nothing until a message arrives there (runtime/agenda.stet).
+- A bitmask of the nonempty queues dismisses a rule that waits on an empty one. However many slots it has, the rule then costs nothing until a message arrives there, except that any keys which only it uses are still kept up to date (runtime/agenda.stet).
 - Equalities become lookups in keyed queues, on up to two fields of each slot (runtime/stages.stet, runtime/plans.stet).
 - Routines and other conditions are compiled to register bytecode (runtime/bytecode.stet). A search tests the commonest conditions directly: `has_bits`, and `below`, `above`, `at_most` or `at_least` between fields and constants, where a field may have a constant added or subtracted (runtime/sieves.stet).
-- After a few posts, the search starts from each new message, and skips a rule unless its other slots have messages with the right keys (runtime/arrivals.stet). After a batch, or for a rule with over six slots, it sweeps through the first slot's messages in order of age (runtime/matcher.stet). Either way, a duty remembers a long run of partners that it has turned down (runtime/memos.stet).
+- After a few posts, the search starts from each new message, and skips a rule unless its other slots have messages with the right keys (runtime/arrivals.stet). After a batch, it sweeps through the first slot's messages in order of age (runtime/matcher.stet). A rule with over six slots always does, which makes no difference to the other rules. Either way, a duty remembers a long run of partners that it has turned down (runtime/memos.stet).
 - A held message has its place in memory, but is in no index, so no search meets it (runtime/queues.stet). Starts and ends are kept in order, and the clock jumps from one to the next (runtime/timetable.stet).
-- A corrected message moves to its place in the bucket for its new key (runtime/indexes.stet), and the search starts from it as from a new one. If it comes in a batch, the rules that wait on its channel may sweep through all their first slot's messages again. A duty that had turned it down tries it again, and remembers the rest.
+- A corrected message moves to its place in the bucket for its new key (runtime/indexes.stet), and each search treats it as a new one, alone or in a batch. Each queue lists its corrected messages by key, so a duty that had turned one down tries just that one again, and remembers the rest (runtime/revisions.stet).
+- Finding a place in the middle of a bucket takes a walk, for a corrected message or for a search whose last message has left. A long walk leaves signposts, so later ones are short (runtime/signposts.stet).
 - A survey asks each distinct question once, however many rules share it, and for a whole bucket of messages at a time (runtime/questions.stet, runtime/answers.stet).
 
 All of these times are from one core of a shared machine, and vary by a third from run to run.
@@ -225,9 +229,19 @@ All of these times are from one core of a shared machine, and vary by a third fr
 
 Moving the clock far costs nothing in itself. Posting 100,000 duties that are held for ages, and then starting and expiring them all, takes 60 ms in one run or in 100,000 (test/timetable.stet). A run is no slower with a million messages held, though a survey of their channel takes 0.2 ms longer.
 
-Correcting each of 2,000 waiting drivers, with a run after each, takes 1 ms in all (test/corrections.stet). A correction that changes a key walks along the messages with the new one, which takes 3 µs among 10,000 of them and 0.13 ms among 500,000. It also looks at each rule, which takes 4 µs for 1,000 of them.
+Correcting each of 2,000 waiting drivers, with a run after each, takes 1 ms in all. Posting 100,000 drivers and as many duties, 30 of each to a route, and then correcting every driver before one run takes 0.15 s (test/corrections.stet). These are the average times for one correction, in random order, however many rules wait on empty channels:
 
-At worst, an arrival or a corrected message is tried against every waiting message that shares its key, and so is each message in a survey. That's if each partner has a channel of its own, and only has to suit the first slot. Two partners from one channel, such as a crew of two drivers, are scanned again for each duty. So for such a rule, a batch that has a correction in it can cost as much as searching from scratch.
+| Messages on the channel | It keeps its key | It joins the others under a new key |
+|-|-:|-:|
+| 10,000 | 0.2 µs | 0.5 µs |
+| 500,000, on a new machine | 0.5 µs | 1.4 µs |
+| 500,000, on a used one | 0.5 µs | 2.2 µs |
+
+The first walk into a long bucket has no signposts, and among 500,000 it takes 3 ms, or 17 ms on a used machine. Once a channel's messages have been corrected, its indexes can take twice the memory.
+
+The order of posting makes little difference to a run in which each key has few messages. Posting 250,000 in pairs and then running takes under 0.2 s, whichever of each pair comes first (test/orders.stet).
+
+At worst, an arrival or a corrected message is tried against every waiting message that shares its key, and so is each message in a survey. That's if each partner has a channel of its own, and only has to suit the first slot. Two partners from one channel, such as a crew of two drivers, are scanned again for each duty. So for such a rule, a batch with several new or corrected partners on one key can cost as much as searching that key from scratch. Under any rule, a batch that posts more partners than there are waiting duties, counting each once for each slot that it could fill, may have every duty searched again.
 
 Where partners also have to suit each other, as when the duty comes last, a search may try every combination of them, and only `max_tries` stops it. With a limit of 1,000,000, each of these runs is undecided in about 30 ms. With none, they take this long, and a survey can take longer:
 
@@ -249,7 +263,7 @@ These are proved for any rules and messages, after single posts and corrections 
 **Why a run stops**
 - A run that isn't undecided says `:idle` exactly when no rule has a complete match, and `:paused` exactly when it reaches `max_firings` with a match waiting. No run fires more times than that.
 - A run says `:faulted` only for the winning match, when a value that its routine would act on or send, or a start or an end, doesn't fit an Int. Such a match never fires, and its messages stay waiting.
-- A run says `:undecided` only if the machine has a limit on tries, and no rule that's better than the one it names has a match. Nothing promises that a later run gets further. With a limit, run after run may be undecided while a match waits, as can happen if corrections keep coming between them.
+- A run says `:undecided` only if the machine has a limit on tries, and no rule that's better than the one it names has a match. Nothing promises that a later run gets further. With a limit, run after run may be undecided while a match waits, as can happen if batches that need more tries than the limit keep coming between them.
 
 **Messages**
 - A post is accepted exactly when its channel exists and has the rulebook's label, and it has the right number of fields. The message then has those fields and times. A post that's refused changes nothing.
@@ -285,4 +299,7 @@ The proofs stop short of these. The tests compare random rules and the large ope
 - With no limit on tries, running to a time in one go or in many steps gives the same firings and expiries.
 - `book.add` refuses a rule that has a mistake, uses the time in a condition, has over 10,000 parts, or sends or acts with another label. It accepts the others. An accepted rule's arithmetic fits the registers.
 - `book.add`, `Machine.new`, `correct`, `run`, `run_to`, `survey` and `waiting` never crash, and a search always ends. Indexes and sums are still checked at run time, so a bug there would panic. The random rulebooks have channels with 0 to 8 fields, channels that no rule waits on, and sometimes no rules.
-- The bitmask, the keys and what a duty remembers save the tries that they're meant to, in a run and in a survey, even after corrections, and held messages cost a run no tries. Few tries need not mean little time: corrections are timed only among 2,000 drivers, and with 100,000 a run after them can take many seconds (REVIEWS.md).
+- The bitmask, the keys and what a duty remembers save the tries that they're meant to, in a run and in a survey, even after corrections, and held messages cost a run no tries.
+- A run after corrections takes at most twice the tries that it would after withdrawing and posting again, and 50 more, for drawn backlogs of duties, drivers and buses (runtime/machine.tests). Under the advised limit, dispatch goes on while drivers are corrected (test/dispatch.stet).
+- Adding a rule that waits on an empty channel changes no run's report or its tries, with or without a limit.
+- Few tries need not mean little time, so scripts time the built program. Correcting 40,000 messages takes under ten times as long as withdrawing and posting them (test/reposting.stet), and one run over 60,000 keys takes under ten times as long as over a few hundred at a time (test/splitting.stet).

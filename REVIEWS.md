@@ -101,3 +101,6 @@ It also happens where each slot has its own channel, so README.md's bound on the
 ### For the owner to decide
 5. **A message that's posted before the clock is brought up to date can depart in the past.** A duty runs from 300 until 310, and the last run was to 305. At 400, a driver signs in, and the caller posts that and calls `run_to(400)`. The duty departed with that driver at 305, and never expired. That follows the rules, but README.md doesn't tell a live caller to run to the present first, or to give `from:`. Should it?
 6. **Labels don't protect a copy.** After `trial = copy machine`, to try something out, driver 77 was posted to the copy and driver 42 to the original. Their tickets were equal, and withdrawing 77's from the original removed 42, though the machine had a label. Likewise, a channel declared on a copy of a rulebook was taken for the next one on the original, so a bus was listed as a spare driver. README.md warns of equal labels, but a copy can't be given another. Should it be possible?
+
+## Since then
+Bugs 1 to 4 and question 1 have been mended, and README.md gives the costs that remain. The owner settled questions 2 to 6 as the program stands.
