@@ -239,7 +239,7 @@ Correcting each of 2,000 waiting drivers, with a run after each, takes 1 ms in a
 
 The first walk into a long bucket has no signposts, and among 500,000 it takes 3 ms, or 17 ms on a used machine. Once a channel's messages have been corrected, its indexes can take twice the memory.
 
-The order of posting makes little difference to a run in which each key has few messages. Posting 250,000 in pairs and then running takes under 0.2 s, whichever of each pair comes first (test/orders.stet).
+The order of posting makes little difference to a run in which each key has few messages. Posting 250,000 in pairs and then running takes about 0.2 s, whichever of each pair comes first (test/orders.stet).
 
 At worst, an arrival or a corrected message is tried against every waiting message that shares its key, and so is each message in a survey. That's if each partner has a channel of its own, and only has to suit the first slot. Two partners from one channel, such as a crew of two drivers, are scanned again for each duty. So for such a rule, a batch with several new or corrected partners on one key can cost as much as searching that key from scratch. Under any rule, a batch that posts more partners than there are waiting duties, counting each once for each slot that it could fill, may have every duty searched again.
 

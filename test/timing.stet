@@ -3,6 +3,9 @@
 // Scripts run side by side, so one slow attempt may only be noise.
 const attempts = 3
 
+// Waiting for a core can add this much, so a shorter time says nothing about growth.
+const shortest = 10ms
+
 // A load has to take under two seconds. It's given a scale, and with four times the messages on
 // four times the keys, it mustn't take sixteen times as long.
 pub fn check_growth<E>(name: Str, load: fn(Size) fails E) fails E {
@@ -10,7 +13,7 @@ pub fn check_growth<E>(name: Str, load: fn(Size) fails E) fails E {
   for _ in 0..attempts {
     large = time(() => load(4))
     Console.print("{name}, four times as large: {large.ms()} ms")
-    if large < small * 16 { return }
+    if large < max(small, shortest) * 16 { return }
   }
 
   panic("four times the load took sixteen times as long")
