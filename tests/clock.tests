@@ -1,46 +1,8 @@
 // Messages that start and end, at a depot whose clock counts minutes.
 
-import joins { Channel, Condition, Expiry, Expr, Machine, Report, Rule, Rulebook }
-import ./views { read_survey }
-
-data Depot {
-  book: Rulebook,
-  duties: Channel,
-  late_duties: Channel,
-  drivers: Channel,
-  standbys: Channel,
-}
-
-fn new_depot(drivers_return: Bool = false) -> Depot {
-  var book = Rulebook.new()
-  duties = book.channel("duty", ["number", "ends"])
-  late_duties = book.channel("late duty", ["number", "ends"])
-  drivers = book.channel("driver", ["badge"])
-  standbys = book.channel("standby", ["badge"])
-  book.set_overdue(duties, late_duties)
-
-  var depart = pairing(edit book, "depart", 1, duties, drivers)
-  if drivers_return {
-    depart.send(
-      drivers,
-      [depart.slots[1].field("badge")],
-      from: depart.slots[0].field("ends").plus(:constant(30)),
-      until: Expr.now.plus(:constant(600)),
-    )
-  }
-
-  book.add(depart)
-  book.add(pairing(edit book, "cover", 0, late_duties, standbys))
-  Depot { book, duties, late_duties, drivers, standbys }
-}
-
-// Its action has the same name.
-fn pairing(edit book: Rulebook, name: Str, priority: Int, work: Channel, staff: Channel) -> Rule {
-  var rule = Rule.new(name, priority)
-  values = [rule.wait_for(work).field("number"), rule.wait_for(staff).field("badge"), :now]
-  rule.act(book.action(name, ["number", "badge", "time"]), values)
-  rule
-}
+import joins { Condition, Expiry, Expr, Machine, Report, Rule, Rulebook }
+import ./depots { standby_depot }
+import ./reading { lacks, nothing_fired }
 
 // Each firing's action, whose last value has to be the firing's time.
 fn actions(report: Report) -> List<Text> {
@@ -51,25 +13,18 @@ fn actions(report: Report) -> List<Text> {
   })
 }
 
-// Each waiting message's first field and what it lacks, which both ways of asking have to agree on.
-fn lacks(machine: Machine, channel: Channel) -> List<Text> {
-  listed = machine.waiting(channel)
-  expect read_survey(machine, channel) == listed
-  listed.map(each => "{each.fields[0]} lacks {each.shortfalls.flat_map(one => one.missing)}")
-}
-
 test "a duty that's posted overnight doesn't take the driver of an earlier one" {
-  depot = new_depot()
+  depot = standby_depot()
   var machine = Machine.new(depot.book)
   late = machine.post(depot.duties, [1, 800], from: 450, until: 460)
   early = machine.post(depot.duties, [2, 700], from: 310, until: 320)
   machine.post(depot.drivers, [41])
-  expect machine.run() == Report { firings: [], stop: :idle }
+  expect machine.run() == nothing_fired
   expect machine.now() == 0 and machine.next_moment() == 310
   expect [late, early].all(duty => machine.is_held(duty) and not machine.is_waiting(duty))
   expect machine.fields(late) == [1, 800]
   expect lacks(machine, depot.duties).is_empty()
-  expect lacks(machine, depot.drivers) == ["41 lacks [duty]"]
+  expect lacks(machine, depot.drivers) == ["[41] lacks [duty]"]
 
   report = machine.run_to(315)
   expect actions(report) == ["depart [2, 41, 310]"] and report.firings[0].taken[0] == early
@@ -77,7 +32,7 @@ test "a duty that's posted overnight doesn't take the driver of an earlier one" 
 }
 
 test "a standby covers a duty that's overdue, in one run or in many" {
-  depot = new_depot()
+  depot = standby_depot()
   var machine = Machine.new(depot.book)
   late = machine.post(depot.duties, [1, 800], from: 450, until: 460)
   machine.post(depot.duties, [2, 700], from: 310, until: 320)
@@ -85,7 +40,7 @@ test "a standby covers a duty that's overdue, in one run or in many" {
   _ = machine.run_to(315)
   standby = machine.post(depot.standbys, [90])
 
-  var report = Report { firings: [], stop: :idle }
+  var report = nothing_fired
   for time in each(500, 316)..=500 {
     step = machine.run_to(time)
     expect step.stop == :idle
@@ -102,18 +57,18 @@ test "a standby covers a duty that's overdue, in one run or in many" {
 }
 
 test "a driver whose shift ends as the duty starts doesn't take it" {
-  depot = new_depot()
+  depot = standby_depot()
   var machine = Machine.new(depot.book)
   driver = machine.post(depot.drivers, [41], until: 310)
   duty = machine.post(depot.duties, [1, 800], from: 310)
   report = machine.run_to(310)
   expect report.expiries == [Expiry { ticket: driver, fields: [41], time: 310 }]
   expect report.firings.is_empty() and machine.is_waiting(duty)
-  expect lacks(machine, depot.duties) == ["1 lacks [driver]"]
+  expect lacks(machine, depot.duties) == ["[1, 800] lacks [driver]"]
 }
 
 test "a driver who stays a minute longer takes it, and never expires" {
-  depot = new_depot()
+  depot = standby_depot()
   var machine = Machine.new(depot.book)
   machine.post(depot.drivers, [41], until: 311)
   machine.post(depot.duties, [1, 800], from: 310)
@@ -123,7 +78,7 @@ test "a driver who stays a minute longer takes it, and never expires" {
 }
 
 test "a duty's age counts from its start, and it keeps its ticket" {
-  depot = new_depot()
+  depot = standby_depot()
   var machine = Machine.new(depot.book)
   first = machine.post(depot.duties, [1, 800], from: 320)
   second = machine.post(depot.duties, [2, 800], from: 310)
@@ -131,7 +86,8 @@ test "a duty's age counts from its start, and it keeps its ticket" {
   fourth = machine.post(depot.duties, [4, 800])
   expect machine.withdraw(machine.post(depot.duties, [5, 800], from: 300, until: 305))
   expect machine.run_to(330).expiries.is_empty()
-  expect lacks(machine, depot.duties) == [4, 2, 3, 1].map(number => "{number} lacks [driver]")
+  expect lacks(machine, depot.duties)
+    == [4, 2, 3, 1].map(number => "[{number}, 800] lacks [driver]")
   expect machine.waiting(depot.duties).map(duty => duty.ticket) == [fourth, second, third, first]
 
   expect machine.withdraw(third)
@@ -141,7 +97,7 @@ test "a duty's age counts from its start, and it keeps its ticket" {
 }
 
 test "a driver comes back after a duty, unless the shift ends first" {
-  depot = new_depot(drivers_return: true)
+  depot = standby_depot(drivers_return: true)
   var machine = Machine.new(depot.book)
   machine.post(depot.drivers, [41])
   machine.post(depot.duties, [1, 500], from: 300)
@@ -155,7 +111,7 @@ test "a driver comes back after a duty, unless the shift ends first" {
 }
 
 test "a start that overflows is a fault, and stops the clock" {
-  depot = new_depot(drivers_return: true)
+  depot = standby_depot(drivers_return: true)
   var machine = Machine.new(depot.book)
   driver = machine.post(depot.drivers, [41])
   duty = machine.post(depot.duties, [1, 9223372036854775807], from: 300, until: 310)
@@ -166,7 +122,7 @@ test "a start that overflows is a fault, and stops the clock" {
 }
 
 test "an end that overflows is a fault too" {
-  depot = new_depot(drivers_return: true)
+  depot = standby_depot(drivers_return: true)
   var machine = Machine.new(depot.book)
   machine.post(depot.drivers, [41])
   room = each(599, 600)
@@ -175,7 +131,7 @@ test "an end that overflows is a fault too" {
 }
 
 test "a message that's sent after its end expires before anything more fires" {
-  var depot = new_depot(), rule = Rule.new("sign on", priority: 2)
+  var depot = standby_depot(), rule = Rule.new("sign on", priority: 2)
   rule.wait_for(depot.standbys)
   rule.send(depot.drivers, [:constant(41)], until: :now)
   depot.book.add(rule)
@@ -189,7 +145,7 @@ test "a message that's sent after its end expires before anything more fires" {
 }
 
 test "a timed send is checked as any other is, and its times count as parts" {
-  var depot = new_depot(), other = Rulebook.new(label: 1), rule = Rule.new("rule")
+  var depot = standby_depot(), other = Rulebook.new(label: 1), rule = Rule.new("rule")
   rule.wait_for(depot.duties)
   var foreign = copy rule, short = copy rule
   foreign.send(other.channel("duty", []), [], from: :now)
@@ -205,7 +161,7 @@ test "a timed send is checked as any other is, and its times count as parts" {
 }
 
 test "a paused run carries on, and a duty that's posted too late never departs" {
-  depot = new_depot()
+  depot = standby_depot()
   var machine = Machine.new(depot.book)
   machine.post(depot.duties, [1, 800], from: 300, until: 305)
   second = machine.post(depot.duties, [2, 800], from: 400, until: 405)
@@ -227,17 +183,18 @@ test "a paused run carries on, and a duty that's posted too late never departs" 
 }
 
 test "an overdue message is older than one that starts at that moment, and has no times" {
-  depot = new_depot()
+  depot = standby_depot()
   var machine = Machine.new(depot.book)
   machine.post(depot.late_duties, [1, 800], from: 300)
   machine.post(depot.duties, [2, 800], until: 300)
   _ = machine.run_to(300)
-  expect lacks(machine, depot.late_duties) == ["2 lacks [standby]", "1 lacks [standby]"]
+  expect lacks(machine, depot.late_duties)
+    == ["[2, 800] lacks [standby]", "[1, 800] lacks [standby]"]
   expect machine.next_moment() is none
 }
 
 test "a channel gets one overdue channel, which is another of this book's with as many fields" {
-  var depot = new_depot(), other = Rulebook.new(label: 1)
+  var depot = standby_depot(), other = Rulebook.new(label: 1)
   foreign = ["a", "b", "c", "d"].map(name => other.channel(name, ["badge"]))
   drivers = depot.drivers
   expect depot.book.set_overdue(drivers, drivers) fails :overdue_is_itself("driver")
@@ -262,7 +219,7 @@ test "a channel gets one overdue channel, which is another of this book's with a
 }
 
 test "a rule's conditions can't use the time, but its branches can" {
-  var depot = new_depot(), picky = Rule.new("picky"), branching = Rule.new("branching")
+  var depot = standby_depot(), picky = Rule.new("picky"), branching = Rule.new("branching")
   ends = picky.wait_for(depot.duties).field("ends")
   is_ahead = ends.above(:now)
   picky.only_if(
@@ -285,7 +242,7 @@ test "a rule's conditions can't use the time, but its branches can" {
 }
 
 test "in arithmetic, the time counts as any field does" {
-  var depot = new_depot(), square = Rule.new("square"), cube = Rule.new("cube")
+  var depot = standby_depot(), square = Rule.new("square"), cube = Rule.new("cube")
   square.wait_for(depot.duties)
   square.send(depot.standbys, [Expr.now.times(:now)])
   expect depot.book.add(square) succeeds
@@ -296,7 +253,7 @@ test "in arithmetic, the time counts as any field does" {
 }
 
 test "a run to a time before the clock's is refused, and changes nothing" {
-  depot = new_depot()
+  depot = standby_depot()
   var machine = Machine.new(depot.book)
   expect machine.run_to(-1) fails :before_clock(-1, 0)
   _ = machine.run_to(500)
@@ -309,7 +266,7 @@ test "a run to a time before the clock's is refused, and changes nothing" {
 }
 
 test "messages whose ends had already come expire in the order of posting" {
-  depot = new_depot()
+  depot = standby_depot()
   var machine = Machine.new(depot.book)
   _ = machine.run_to(500)
   tickets = [480, 500, Int.min_value()].map(end => machine.post(depot.drivers, [41], 900, end))
@@ -319,7 +276,7 @@ test "messages whose ends had already come expire in the order of posting" {
 }
 
 test "a duty that doesn't start before its end is held until it expires" {
-  depot = new_depot()
+  depot = standby_depot()
   var machine = Machine.new(depot.book)
   machine.post(depot.drivers, [41])
   duty = machine.post(depot.duties, [1, 800], from: each(300, 301), until: 300)
@@ -329,7 +286,7 @@ test "a duty that doesn't start before its end is held until it expires" {
 }
 
 test "an undecided run leaves the clock where it had got to" {
-  depot = new_depot()
+  depot = standby_depot()
   var machine = Machine.new(depot.book, max_tries: 0)
   machine.post(depot.drivers, [41])
   duty = machine.post(depot.duties, [1, 800], from: 300, until: 305)
@@ -338,7 +295,7 @@ test "an undecided run leaves the clock where it had got to" {
 }
 
 test "a held ticket from a machine with another label isn't held here" {
-  depot = new_depot()
+  depot = standby_depot()
   var machine = Machine.new(depot.book, label: 1), other = Machine.new(depot.book, label: 2)
   own = machine.post(depot.duties, [1, 800], from: 300)
   foreign = other.post(depot.duties, [1, 800], from: 300)

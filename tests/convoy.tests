@@ -1,9 +1,10 @@
 // A convoy that's a driver short, whose search would try every order of the buses.
 
 import joins { Action, ActionKind, Channel, Machine, Report, Rule, RuleId, Rulebook, Ticket }
-import ./views { read_survey }
+import ./reading { read_survey }
 
-data Depot {
+// A machine with all of the morning's messages posted.
+data Morning {
   machine: Machine,
   duties: Channel,
   drivers: Channel,
@@ -22,7 +23,7 @@ fn add_chore(edit book: Rulebook, name: Str, priority: Int, channel: Channel) ->
   kind
 }
 
-fn new_depot(bus_count: Size, max_tries: Size?) -> Depot {
+fn new_morning(bus_count: Size, max_tries: Size?) -> Morning {
   var book = Rulebook.new(), rule = Rule.new("convoy", priority: 1)
   duties = book.channel("duty", ["number"])
   buses = book.channel("bus", ["fleet", "type"])
@@ -48,63 +49,64 @@ fn new_depot(bus_count: Size, max_tries: Size?) -> Depot {
   for driver in [[41, 1], [42, 1], [43, 1], [44, 2]] { posted.push(machine.post(drivers, driver)) }
   posted.push(machine.post(dirty_buses, [701]))
   posted.push(machine.post(defects, [700]))
-  Depot { machine, duties, drivers, convoy, repair_700, wash_701, posted }
+  Morning { machine, duties, drivers, convoy, repair_700, wash_701, posted }
 }
 
 // With 100 buses, the run repairs one, and then can't tell whether there's a convoy.
-fn undecided_depot() -> Depot {
-  var depot = new_depot(100, 1_000_000)
-  report = depot.machine.run()
-  expect report.actions() == [depot.repair_700] and report.stop == :undecided(depot.convoy)
-  depot
+fn undecided_morning() -> Morning {
+  var morning = new_morning(100, 1_000_000)
+  report = morning.machine.run()
+  expect report.actions() == [morning.repair_700] and report.stop == :undecided(morning.convoy)
+  morning
 }
 
 test "a run names the rule that it can't decide, and no worse one fires in its place" {
-  var depot = undecided_depot()
-  expect depot.posted.filter(ticket => not depot.machine.is_waiting(ticket))
-    == depot.posted.last_items(1)
+  var morning = undecided_morning()
+  expect morning.posted.filter(ticket => not morning.machine.is_waiting(ticket))
+    == morning.posted.last_items(1)
 
   // It can't say that it has paused either, since there may be no match.
-  expect depot.machine.run(0) == Report { firings: [], stop: :undecided(depot.convoy) }
+  expect morning.machine.run(0) == Report { firings: [], stop: :undecided(morning.convoy) }
 }
 
 test "asking what the convoy's duty lacks says unknown, in both ways" {
-  depot = undecided_depot()
-  listed = depot.machine.waiting(depot.duties)
-  expect read_survey(depot.machine, depot.duties) == listed
+  morning = undecided_morning()
+  listed = morning.machine.waiting(morning.duties)
+  expect read_survey(morning.machine, morning.duties) == listed
   [shortfall] = listed[0].shortfalls else panic("one rule waits for a duty")
-  expect shortfall.rule == depot.convoy and shortfall.is_unknown()
+  expect shortfall.rule == morning.convoy and shortfall.is_unknown()
   expect shortfall.missing.map(missing => "{missing}") == ["unknown"]
 }
 
 test "once the convoy's duty is withdrawn, dispatch goes on" {
-  var depot = undecided_depot()
-  expect depot.machine.withdraw(depot.posted[0])
-  report = depot.machine.run()
-  expect report.actions() == [depot.wash_701] and report.stop == :idle
+  var morning = undecided_morning()
+  expect morning.machine.withdraw(morning.posted[0])
+  report = morning.machine.run()
+  expect report.actions() == [morning.wash_701] and report.stop == :idle
 }
 
 test "the convoy leaves when its fourth driver signs in" {
-  var depot = undecided_depot()
-  depot.posted.push(depot.machine.post(depot.drivers, [45, 1]))
+  var morning = undecided_morning()
+  morning.posted.push(morning.machine.post(morning.drivers, [45, 1]))
   numbers = Map.of(
-    depot.posted.filter(ticket => depot.machine.is_waiting(ticket)),
-    ticket => (ticket.serial, (depot.machine.fields(ticket) else panic("it's waiting"))[0]),
+    morning.posted.filter(ticket => morning.machine.is_waiting(ticket)),
+    ticket => (ticket.serial, (morning.machine.fields(ticket) else panic("it's waiting"))[0]),
   )
 
-  report = depot.machine.run()
-  expect report.firings.size == 2 and report.firings[0].rule == depot.convoy
+  report = morning.machine.run()
+  expect report.firings.size == 2 and report.firings[0].rule == morning.convoy
   expect report.firings[0].taken.map(ticket => numbers[ticket.serial])
     == [1, 501, 41, 502, 42, 503, 43, 504, 45]
-  expect report.firings[1].actions == [depot.wash_701] and report.stop == :idle
-  expect depot.machine.waiting(depot.drivers).map(driver => driver.fields[0]) == [44]
+  expect report.firings[1].actions == [morning.wash_701] and report.stop == :idle
+  expect morning.machine.waiting(morning.drivers).map(driver => driver.fields[0]) == [44]
 }
 
 test "with four buses, the limit makes no difference" {
-  var depot = new_depot(4, each(some(1_000_000), none))
-  report = depot.machine.run()
-  expect report.actions() == [depot.repair_700, depot.wash_701] and report.stop == :idle
-  expect depot.machine.waiting(depot.duties)[0].shortfalls[0].missing.map(each => each.slot) == [8]
+  var morning = new_morning(4, each(some(1_000_000), none))
+  report = morning.machine.run()
+  expect report.actions() == [morning.repair_700, morning.wash_701] and report.stop == :idle
+  expect morning.machine.waiting(morning.duties)[0].shortfalls[0].missing.map(each => each.slot)
+    == [8]
 }
 
 test "a search that gives up leaves other messages and other rules their answers" {

@@ -1,40 +1,11 @@
 // Messages that are corrected where they stand.
 
-import joins { Channel, Expiry, Machine, Report, Rule, Rulebook }
-import ./views { read_survey }
-
-data Depot { book: Rulebook, duties: Channel, late_duties: Channel, drivers: Channel }
-
-fn new_depot(label: Int = 0) -> Depot {
-  var book = Rulebook.new(label), rule = Rule.new("departure")
-  duties = book.channel("duty", ["number", "route", "ends"])
-  late_duties = book.channel("late duty", ["number", "route", "ends"])
-  drivers = book.channel("driver", ["badge", "route", "until"])
-  depart = book.action("depart", ["number", "badge", "until"])
-  book.set_overdue(duties, late_duties)
-
-  duty = rule.wait_for(duties)
-  driver = rule.wait_for(drivers)
-  rule.only_if(driver.field("route").equals(duty.field("route")))
-  rule.only_if(driver.field("until").at_least(duty.field("ends")))
-  rule.act(depart, [duty.field("number"), driver.field("badge"), driver.field("until")])
-  book.add(rule)
-  Depot { book, duties, late_duties, drivers }
-}
-
-fn values(report: Report) -> List<List<Int>> { report.actions().map(action => action.values) }
-
-// Each waiting message's fields and what it lacks, which both ways of asking have to agree on.
-fn lacks(machine: Machine, channel: Channel) -> List<Text> {
-  listed = machine.waiting(channel)
-  expect read_survey(machine, channel) == listed
-  listed.map(each => "{each.fields} lacks {each.shortfalls.flat_map(one => one.missing)}")
-}
-
-const nothing_fired = Report { firings: [], stop: :idle }
+import joins { Expiry, Machine, Rule, Rulebook }
+import ./depots { crew_depot }
+import ./reading { lacks, nothing_fired, values }
 
 test "a driver whose badge is corrected still goes out first" {
-  depot = new_depot()
+  depot = crew_depot()
   var machine = Machine.new(depot.book)
   tickets = [[14, 12, 1300], [42, 12, 1400], [43, 12, 1400]].map(
     fields => machine.post(depot.drivers, fields)
@@ -52,7 +23,7 @@ test "a driver whose badge is corrected still goes out first" {
 }
 
 test "a driver who now has to leave early isn't sent" {
-  depot = new_depot()
+  depot = crew_depot()
   var machine = Machine.new(depot.book)
   early = machine.post(depot.drivers, [41, 12, 1400])
   machine.post(depot.drivers, [42, 12, 1400])
@@ -62,7 +33,7 @@ test "a driver who now has to leave early isn't sent" {
 }
 
 test "a duty that's diverted lacks a driver for its new route" {
-  depot = new_depot()
+  depot = crew_depot()
   var machine = Machine.new(depot.book)
   duty = machine.post(depot.duties, [1, 12, 1200])
   expect lacks(machine, depot.duties) == ["[1, 12, 1200] lacks [driver with route 12]"]
@@ -71,7 +42,7 @@ test "a duty that's diverted lacks a driver for its new route" {
 }
 
 test "a duty keeps its times, and expires with its latest fields" {
-  depot = new_depot()
+  depot = crew_depot()
   var machine = Machine.new(depot.book)
   duty = machine.post(depot.duties, [1, 12, 1200], from: 300, until: 310)
   expect machine.correct(duty, [1, 35, 1250])
@@ -90,14 +61,14 @@ test "a duty keeps its times, and expires with its latest fields" {
 }
 
 test "a correction that's refused, or whose ticket is foreign or has gone, changes nothing" {
-  depot = new_depot()
+  depot = crew_depot()
   var machine = Machine.new(depot.book)
   driver = machine.post(depot.drivers, [41, 12, 1400])
   expect machine.correct(driver, [41, 12]) fails :wrong_field_count("driver", 3, 2)
   expect machine.fields(driver) == [41, 12, 1400]
 
   (label, book_label) = each((1, 0), (0, 1))
-  elsewhere = new_depot(book_label)
+  elsewhere = crew_depot(label: book_label)
   var other = Machine.new(elsewhere.book, label)
   foreign = other.post(elsewhere.drivers, [77, 12, 1400])
   expect not machine.correct(foreign, [78, 12, 1500]) and not machine.correct(foreign, [])
@@ -113,7 +84,7 @@ test "a correction that's refused, or whose ticket is foreign or has gone, chang
 }
 
 test "a correction that completes a match fires at the next run, alone or in a batch" {
-  depot = new_depot()
+  depot = crew_depot()
   var machine = Machine.new(depot.book)
   duty = machine.post(depot.duties, [1, 12, 1200])
   drivers = List.filled_by(50, badge => machine.post(depot.drivers, [badge, 12, 1100]))
@@ -133,7 +104,7 @@ test "a correction that completes a match fires at the next run, alone or in a b
 }
 
 test "a correction can undo the match that a run paused at" {
-  depot = new_depot()
+  depot = crew_depot()
   var machine = Machine.new(depot.book)
   machine.post(depot.duties, [1, 12, 1200])
   drivers = List.filled_by(each(1, 20), badge => machine.post(depot.drivers, [badge, 12, 1300]))

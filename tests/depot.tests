@@ -1,11 +1,11 @@
 // Mornings at a depot, through the package's public names.
 
-import joins { ActionKind, Channel, Fault, Machine, Report, Rule, Rulebook }
-
-data Depot { book: Rulebook, duties: Channel, drivers: Channel, buses: Channel, depart: ActionKind }
+import joins { Channel, Fault, Machine, Report, Rule, Rulebook }
+import ./depots { Depot }
+import ./reading { lacks, values }
 
 // A duty needs a driver who knows its route and can stay to its end, and a bus of its type.
-fn departure(depot: Depot, name: Str, priority: Int) -> Rule {
+fn departure(edit depot: Depot, name: Str, priority: Int) -> Rule {
   var rule = Rule.new(name, priority)
   duty = rule.wait_for(depot.duties)
   driver = rule.wait_for(depot.drivers)
@@ -13,25 +13,21 @@ fn departure(depot: Depot, name: Str, priority: Int) -> Rule {
   rule.only_if(driver.field("route").equals(duty.field("route")))
   rule.only_if(driver.field("until").at_least(duty.field("ends")))
   rule.only_if(bus.field("type").equals(duty.field("type")))
-  rule.act(depot.depart, [duty.field("number"), driver.field("badge"), bus.field("fleet")])
+  depart = depot.book.action(name, ["duty", "driver", "bus"])
+  rule.act(depart, [duty.field("number"), driver.field("badge"), bus.field("fleet")])
   rule
 }
 
-fn new_depot() -> Depot {
-  var book = Rulebook.new()
-  duties = book.channel("duty", ["number", "route", "type", "ends"])
-  drivers = book.channel("driver", ["badge", "route", "until"])
-  buses = book.channel("bus", ["fleet", "type"])
-  depart = book.action("depart", ["duty", "driver", "bus"])
-  var depot = Depot { book, duties, drivers, buses, depart }
-  depot.book.add(departure(depot, "departure", 0))
+fn bus_depot() -> Depot {
+  var depot =
+    Depot.new(["number", "route", "type", "ends"], ["badge", "route", "until"], ["fleet", "type"])
+  rule = departure(edit depot, "departure", 0)
+  depot.book.add(rule)
   depot
 }
 
-fn values(report: Report) -> List<List<Int>> { report.actions().map(action => action.values) }
-
 test "a departure waits for all three, in whatever order they turn up" {
-  depot = new_depot()
+  depot = bus_depot()
   var machine = Machine.new(depot.book)
   var arrivals: List<(Channel, List<Int>)> = [
     (depot.duties, [1, 7, 2, 900]),
@@ -49,7 +45,7 @@ test "a departure waits for all three, in whatever order they turn up" {
 }
 
 test "the oldest duty that can leave gets its oldest suitable driver and bus" {
-  depot = new_depot()
+  depot = bus_depot()
   var machine = Machine.new(depot.book)
   for bus in [[500, 1], [501, 2], [502, 2], [503, 2]] { machine.post(depot.buses, bus) }
   for driver in [[40, 7, 899], [41, 8, 900], [42, 7, 900], [43, 7, 999]] {
@@ -65,7 +61,7 @@ test "the oldest duty that can leave gets its oldest suitable driver and bus" {
 
 test "a higher priority wins the only bus, and a tie goes to the rule that was added first" {
   priority = each(Int.min_value(), 0, 1, Int.max_value())
-  var depot = new_depot(), school = departure(depot, "school", priority)
+  var depot = bus_depot(), school = departure(edit depot, "school", priority)
   school.only_if(school.slots[0].field("route").equals(:constant(9)))
   depot.book.add(school)
 
@@ -77,7 +73,7 @@ test "a higher priority wins the only bus, and a tie goes to the rule that was a
 }
 
 test "a driver who has signed out isn't sent, and one who has left can't sign out" {
-  depot = new_depot()
+  depot = bus_depot()
   var machine = Machine.new(depot.book)
   first = machine.post(depot.drivers, [40, 7, 900])
   expect machine.withdraw(first)
@@ -90,27 +86,24 @@ test "a driver who has signed out isn't sent, and one who has left can't sign ou
   expect not machine.withdraw(second)
 }
 
-fn lacks(machine: Machine, channel: Channel) -> List<Text> {
-  machine.waiting(channel).map(waiting => {
-    waiting.shortfalls.flat_map(each => each.missing.map(missing => "{missing}")).join(", ")
-  })
-}
-
 test "each waiting duty says what it still lacks" {
-  depot = new_depot()
+  depot = bus_depot()
   var machine = Machine.new(depot.book)
   for duty in [[1, 7, 2, 900], [2, 8, 1, 900], [3, 7, 2, 950]] { machine.post(depot.duties, duty) }
   machine.post(depot.drivers, [40, 7, 900])
   machine.post(depot.buses, [500, 1])
   expect machine.run().firings.is_empty()
-  expect lacks(machine, depot.duties)
-    == ["bus with type 2", "driver with route 8", "driver with route 7, bus with type 2"]
+  expect lacks(machine, depot.duties) == [
+    "[1, 7, 2, 900] lacks [bus with type 2]",
+    "[2, 8, 1, 900] lacks [driver with route 8]",
+    "[3, 7, 2, 950] lacks [driver with route 7, bus with type 2]",
+  ]
 
-  expect lacks(machine, depot.drivers) == ["bus"]
+  expect lacks(machine, depot.drivers) == ["[40, 7, 900] lacks [bus]"]
 }
 
 test "a post that doesn't fit its channel is refused" {
-  depot = new_depot()
+  depot = bus_depot()
   expect Machine.new(depot.book).post(depot.buses, [500]) fails :wrong_field_count("bus", 2, 1)
   expect Machine.new(Rulebook.new()).post(depot.buses, [500, 2]) fails :foreign_channel
 }
@@ -124,7 +117,7 @@ test "two slots on one channel need two messages" {
   var machine = Machine.new(book)
   first = machine.post(drivers, [])
   expect machine.run().firings.is_empty()
-  expect lacks(machine, drivers) == ["driver, driver"]  // It could fill either slot.
+  expect lacks(machine, drivers) == ["[] lacks [driver, driver]"]  // It could fill either slot.
   second = machine.post(drivers, [])
   expect machine.run().firings.map(firing => firing.taken) == [[first, second]]
 }
@@ -184,7 +177,7 @@ test "partners still have to suit each other when a slot before them is missing"
   machine.post(duty.channel, [0, 0, 5])
   machine.post(driver.channel, [0, 2, 0])
   machine.post(bus.channel, [0, 3, 5])
-  expect lacks(machine, duty.channel) == ["trainer, bus with depot 5"]
+  expect lacks(machine, duty.channel) == ["[0, 0, 5] lacks [trainer, bus with depot 5]"]
   machine.post(bus.channel, [0, 2, 5])
-  expect lacks(machine, duty.channel) == ["trainer"]
+  expect lacks(machine, duty.channel) == ["[0, 0, 5] lacks [trainer]"]
 }

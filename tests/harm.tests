@@ -5,7 +5,7 @@ import joins { Machine, Report, Rule, Rulebook, Ticket }
 import random
 import ./drawing { draw_book, draw_fields, draw_moment, draw_widths, pick }
 import ./meaning { effects_of }
-import ./views { read_survey }
+import ./reading { read_survey }
 
 data Posted { ticket: Ticket, route: Int, time: Int, uses: Int = 0 }
 

@@ -3,7 +3,7 @@
 import joins { Channel, Machine, Rule, Rulebook, Statement, Ticket }
 import random
 import ./drawing { draw_book, draw_fields, pick }
-import ./views { read_survey }
+import ./reading { read_survey }
 
 test "yesterday's ticket doesn't sign out today's driver" {
   var book = Rulebook.new()

@@ -9,7 +9,7 @@ import ./drawing { draw_book, draw_edge, draw_fields, draw_moment, draw_shaped, 
 import ./lettered { Lettered, draw_real_fields, in_letters }
 import ./partial { expected_shortfalls }
 import ./meaning { Effect, Message, effects_of, field_names, fits_ints, oldest_match }
-import ./views { read_survey }
+import ./reading { read_survey }
 
 type Model {
   rules: List<Rule>,

@@ -1,7 +1,7 @@
 // A depot whose rules are only partly written, so that some channels have no rule waiting on them.
 
 import joins { Action, ActionKind, Channel, Machine, Report, Rule, Rulebook, Waiting }
-import ./views { read_survey }
+import ./reading { nothing_fired, read_survey }
 
 data Yard {
   book: Rulebook,
@@ -38,8 +38,6 @@ fn expect_listed(machine: Machine, channel: Channel, expected: [List<Int>]) {
   expect listed.all(message => message.shortfalls.is_empty())
   expect read_survey(machine, channel) == listed
 }
-
-const nothing_fired = Report { firings: [], stop: :idle }
 
 test "a message that's sent where no rule waits stays until it's withdrawn" {
   yard = new_yard()
