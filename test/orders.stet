@@ -1,11 +1,12 @@
 // One run over many messages is quick, in whatever order they were posted.
 
 import joins { Machine, Rule, Rulebook, Ticket }
+import ./reports { check_idle, check_taken }
 import ./timing { check_growth }
 
 // The junior of each pair comes first, and every third has no senior.
 fn pairs(count: Size) {
-  var book = Rulebook.new(), rule = Rule.new("pair"), expected = List<Ticket>()
+  var book = Rulebook.new(), rule = Rule.new("pair"), expected = List<List<Ticket>>()
   drivers = book.channel("driver", ["duty", "grade"])
   (first, second) = (rule.wait_for(drivers), rule.wait_for(drivers))
   rule.only_if(first.field("duty").equals(second.field("duty")))
@@ -15,12 +16,10 @@ fn pairs(count: Size) {
   var machine = Machine.new(book)
   for duty in 0..count {
     junior = machine.post(drivers, [duty, 1])
-    if duty % 3 != 0 { expected.extend([machine.post(drivers, [duty, 2]), junior]) }
+    if duty % 3 != 0 { expected.push([machine.post(drivers, [duty, 2]), junior]) }
   }
 
-  report = machine.run()
-  if report.stop != :idle { panic("the run wasn't idle") }
-  if report.firings.flat_map(firing => firing.taken) != expected { panic("the wrong pairs left") }
+  check_taken(machine.run(), expected)
 }
 
 // The second leg of each journey comes first, and every third has no driver.
@@ -43,7 +42,7 @@ fn journeys(count: Size) {
   }
 
   report = machine.run()
-  if report.stop != :idle { panic("the run wasn't idle") }
+  check_idle(report)
   if report.firings.map(firing => firing.taken[0]) != expected { panic("the wrong duties left") }
 }
 

@@ -1,8 +1,10 @@
 // Makes the same changes to a large depot by correcting, and by withdrawing and posting again.
 // However they're spread, correcting has to take about as long.
 
-import joins { Channel, Machine, Rule, Rulebook, Ticket }
+import joins { Machine, Ticket }
 import random { Rng }
+import ../tests/depots { Depot, crew_depot }
+import ./reports { check_idle }
 import ./timing { check_no_slower }
 
 const count = 40_000
@@ -14,43 +16,31 @@ type Change = worsened | improved | rerouted | gathered
 
 data Load { target: Target, change: Change, route_size: Size, is_batch: Bool }
 
-data Depot { machine: Machine, duties: Channel, drivers: Channel, is_reposting: Bool }
-
-fn Depot.new(is_reposting: Bool) -> Depot {
-  var book = Rulebook.new(), rule = Rule.new("departure")
-  duty = rule.wait_for(book.channel("duty", ["route", "ends"]))
-  driver = rule.wait_for(book.channel("driver", ["route", "until"]))
-  rule.only_if(driver.field("route").equals(duty.field("route")))
-  rule.only_if(driver.field("until").at_least(duty.field("ends")))
-  book.add(rule)
-  Depot { machine: Machine.new(book), duties: duty.channel, drivers: driver.channel, is_reposting }
-}
-
-fn Depot.run(edit self) {
-  if @machine.run().stop != :idle { panic("a run wasn't idle") }
-}
-
-fn Depot.change(edit self, ticket: Ticket, fields: [Int]) {
-  if not @is_reposting {
-    _ = @machine.correct(ticket, fields)
-  } else if @machine.withdraw(ticket) {
-    @machine.post(ticket.channel, fields)
+fn change(edit machine: Machine, ticket: Ticket, fields: [Int], is_reposting: Bool) {
+  if not is_reposting {
+    _ = machine.correct(ticket, fields)
+  } else if machine.withdraw(ticket) {
+    machine.post(ticket.channel, fields)
   }
 }
 
-// Leaves the machine empty, with its free memory in random order.
-fn Depot.wear_in(edit self, edit rng: Rng) {
-  var tickets = List.filled_by(2 * count, n => @machine.post([@duties, @drivers][n % 2], [0, 0]))
+// Returns a machine that's empty, with its free memory in random order.
+fn used_machine(depot: Depot, edit rng: Rng) -> Machine {
+  var machine = Machine.new(depot.book)
+  channels = [depot.duties, depot.drivers]
+  var tickets = List.filled_by(2 * count, n => machine.post(channels[n % 2], [n, 0, 0]))
   rng.shuffle(edit tickets)
-  for ticket in tickets { _ = @machine.withdraw(ticket) }
+  for ticket in tickets { _ = machine.withdraw(ticket) }
+  machine
 }
 
 fn play(load: Load, is_reposting: Bool) {
-  var depot = Depot.new(is_reposting), order = List.filled_by(count, n => n), rng = random.new(1)
-  depot.wear_in(edit rng)
-  drivers = order.map(n => depot.machine.post(depot.drivers, [n / load.route_size, 1100]))
-  duties = order.map(n => depot.machine.post(depot.duties, [n / load.route_size, 1200]))
-  depot.run()
+  depot = crew_depot()
+  var order = List.filled_by(count, n => n), rng = random.new(1)
+  var machine = used_machine(depot, edit rng)
+  drivers = order.map(n => machine.post(depot.drivers, [n, n / load.route_size, 1100]))
+  duties = order.map(n => machine.post(depot.duties, [n, n / load.route_size, 1200]))
+  check_idle(machine.run())
 
   rng.shuffle(edit order)
   for n in order {
@@ -62,32 +52,32 @@ fn play(load: Load, is_reposting: Bool) {
     }
 
     match load.target {
-      :drivers => depot.change(drivers[n], [route, 1100 + gain])
-      :duties => depot.change(duties[n], [route, 1200 - gain])
+      :drivers => change(edit machine, drivers[n], [n, route, 1100 + gain], is_reposting)
+      :duties => change(edit machine, duties[n], [n, route, 1200 - gain], is_reposting)
     }
 
-    if not load.is_batch { depot.run() }
+    if not load.is_batch { check_idle(machine.run()) }
   }
 
   // This batch has every duty searched again.
-  for n in 0..count by load.route_size {
-    depot.machine.post(depot.drivers, [n / load.route_size, 0])
-  }
+  for n in 0..count by load.route_size { machine.post(depot.drivers, [n, n / load.route_size, 0]) }
 
-  depot.run()
+  check_idle(machine.run())
 }
 
 // The duties, which are all on one route, have turned down just a few of its drivers.
 fn play_latecomers(is_reposting: Bool) {
-  var depot = Depot.new(is_reposting)
-  for _ in 0..30 { depot.machine.post(depot.drivers, [0, 1100]) }
-  for _ in 0..count { depot.machine.post(depot.duties, [0, 1200]) }
-  depot.run()
-  for _ in 0..count {
-    depot.change(depot.machine.post(depot.drivers, [0, 1100]), [0, 1200])
+  depot = crew_depot()
+  var machine = Machine.new(depot.book)
+  for n in 0..30 { machine.post(depot.drivers, [n, 0, 1100]) }
+  for n in 0..count { machine.post(depot.duties, [n, 0, 1200]) }
+  check_idle(machine.run())
+  for n in 0..count {
+    driver = machine.post(depot.drivers, [n, 0, 1100])
+    change(edit machine, driver, [n, 0, 1200], is_reposting)
   }
 
-  depot.run()
+  check_idle(machine.run())
 }
 
 fn check(load: Load) {

@@ -4,6 +4,7 @@
 
 import joins { Channel, Machine, Rule, Rulebook }
 import random { Rng }
+import ./reports { check_idle }
 import ./timing { check_no_slower }
 
 const key_count = 60_000
@@ -49,7 +50,7 @@ fn play(load: Load, keys_at_once: Size) {
       }
     }
 
-    if machine.run().stop != :idle { panic("a run wasn't idle") }
+    check_idle(machine.run())
   }
 }
 

@@ -1,44 +1,23 @@
 // Runs 100,000 duties that are each held for ages, and then expire unanswered.
 
-import joins { Channel, Expiry, Machine, Rule, Rulebook }
+import joins { Expiry, Machine }
+import ../tests/depots { standby_depot }
+import ./timing { check_time }
 
 const count = 100_000
 const gap = 1_000_000_000
 
-data Depot { machine: Machine, duties: Channel, late_duties: Channel }
-
-fn new_depot() -> Depot {
-  var book = Rulebook.new()
-  duties = book.channel("duty", ["number", "ends"])
-  late_duties = book.channel("late duty", ["number", "ends"])
-  book.set_overdue(duties, late_duties)
-  for (name, priority, work, staff) in [
-    ("depart", 1, duties, book.channel("driver", ["badge"])),
-    ("cover", 0, late_duties, book.channel("standby", ["badge"])),
-  ] {
-    var rule = Rule.new(name, priority)
-    values = [rule.wait_for(work).field("number"), rule.wait_for(staff).field("badge"), :now]
-    rule.act(book.action(name, ["number", "badge", "time"]), values)
-    book.add(rule)
-  }
-
-  Depot { machine: Machine.new(book), duties, late_duties }
-}
-
 // Posts the duties, latest first, and then runs to each of these times.
-fn check(name: Str, times: [Int]) {
-  start = Clock.monotonic()
-  var depot = new_depot(), expiries = List<Expiry>()
+fn expire_all(times: [Int]) {
+  depot = standby_depot()
+  var machine = Machine.new(depot.book), expiries = List<Expiry>()
   for n in reverse 1..=count {
-    depot.machine.post(depot.duties, [n, 0], from: n * gap, until: n * gap + 1)
+    machine.post(depot.duties, [n, 0], from: n * gap, until: n * gap + 1)
   }
 
-  for time in times { expiries.append(depot.machine.run_to(time).expiries) }
-  elapsed = Clock.monotonic() - start
-  Console.print("{name}: {elapsed.ms()} ms")
-  if elapsed >= 2s { panic("it took two seconds or more") }
+  for time in times { expiries.append(machine.run_to(time).expiries) }
 
-  late = depot.machine.waiting(depot.late_duties)
+  late = machine.waiting(depot.late_duties)
   if expiries.size != count or late.size != count { panic("not every duty expired") }
   for at, expiry in expiries {
     n = at + 1
@@ -50,6 +29,6 @@ fn check(name: Str, times: [Int]) {
 }
 
 fn main() {
-  check("one run", [Int.max_value()])
-  check("a run to each end", List.filled_by(count, at => (at + 1) * gap + 1))
+  check_time("one run", () => expire_all([Int.max_value()]))
+  check_time("a run to each end", () => expire_all(List.filled_by(count, at => (at + 1) * gap + 1)))
 }

@@ -6,8 +6,16 @@ const attempts = 3
 // Waiting for a core can add this much, so a shorter time says nothing about growth.
 const shortest = 10ms
 
-// A load has to take under two seconds. It's given a scale, and with four times the messages on
-// four times the keys, it mustn't take sixteen times as long.
+// A load has to take under two seconds. Returns how long it took.
+pub fn check_time<E>(name: Str, load: fn() fails E) -> ignorable Duration fails E {
+  elapsed = time(load)
+  Console.print("{name}: {elapsed.ms()} ms")
+  if elapsed >= 2s { panic("it took two seconds or more") }
+  elapsed
+}
+
+// The same, for a load that's given a scale. With four times the messages on four times the keys,
+// it mustn't take sixteen times as long.
 pub fn check_growth<E>(name: Str, load: fn(Size) fails E) fails E {
   small = check_time(name, () => load(1))
   for _ in 0..attempts {
@@ -28,13 +36,6 @@ pub fn check_no_slower<E>(name: Str, load: fn() fails E, than: fn() fails E) fai
   }
 
   panic("it took ten times as long")
-}
-
-fn check_time<E>(name: Str, load: fn() fails E) -> Duration fails E {
-  elapsed = time(load)
-  Console.print("{name}: {elapsed.ms()} ms")
-  if elapsed >= 2s { panic("it took two seconds or more") }
-  elapsed
 }
 
 fn time<E>(load: fn() fails E) -> Duration fails E {
