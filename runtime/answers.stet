@@ -4,7 +4,7 @@ import ./buckets { Row, no_key }
 import ./memos { Memos }
 import ./plans { Plan, Step, draft, known_from, plan }
 import ./questions { Group, Mark, Partner, Questions, with_memos }
-import ./queues { Queue, by_arrival, vacant }
+import ./queues { Queue, whole_index, vacant }
 import ./rulebook { CompiledRule }
 import ./search { Frame }
 import ./sieves { Limits, Sieve }
@@ -53,7 +53,7 @@ pub fn answer(
   claim every row: Row { result.rows.has(row) == (queues[channel].age(row) != vacant) }
 
   own = queues[channel]
-  rows = own.rows(by_arrival, no_key)
+  rows = own.rows(whole_index, no_key)
   var places = List.filled(own.row_count(), u32(0))
   for place, row in rows { places[row] = u32(place) }
   marks = List.filled(rows.size * questions.mark_count, false)

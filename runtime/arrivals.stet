@@ -479,7 +479,7 @@ fn is_older(rows: [Row], others: [Row], plan: Plan, queues: [Queue]) -> Bool {
     if rows[slot] == other { continue }
     step = plan.steps.first_where(each => each.slot == slot) else panic("the plan fills every slot")
     queue = queues[step.lookup.channel]
-    return queue.serial(rows[slot]) < queue.serial(other)
+    return queue.age_of(rows[slot]) < queue.age_of(other)
   }
 
   false

@@ -127,7 +127,7 @@ pub type Machine {
   // `run_to` moves it.
   claim every method except [correct] { @mailbox.follows(old @mailbox) }
   claim every method except [correct] { only_new_messages_came(old @mailbox, @mailbox) }
-  claim every method { @timetable.follows(old @timetable, old @mailbox.next_serial) }
+  claim every method { @timetable.follows(old @timetable, old @mailbox.next_stamp) }
   claim every method except [run_to, proceed, move_clock] { @now() == old @now() }
 
 // Starts a machine with no messages. It keeps a copy of the book's rules as they are now. It
@@ -213,7 +213,7 @@ pub inline fn Machine.post(
     == (channel.label == @known.label
       and @known.channels.get(channel.number)?.fields.size == fields.size)
   claim if fails { identical(self, old self) }
-  claim if succeeds { result.serial == old @mailbox.next_serial }
+  claim if succeeds { result.serial == old @mailbox.next_stamp }
   claim if succeeds {
     result.channel == channel and @mailbox.content(result) == fields
   }
@@ -243,7 +243,7 @@ pub fn Machine.correct(edit self, ticket: Ticket, fields: [Int]) -> Bool fails P
   claim @is_waiting(ticket) == (old self).is_waiting(ticket)
     and @is_held(ticket) == (old self).is_held(ticket)
     and @mailbox.age(ticket) == (old @mailbox).age(ticket)
-  claim @mailbox.labels == old @mailbox.labels and @mailbox.next_serial == old @mailbox.next_serial
+  claim @mailbox.labels == old @mailbox.labels and @mailbox.next_stamp == old @mailbox.next_stamp
 
   if not @mailbox.keeps(ticket) { return false }
   channel = ticket.channel.number
@@ -349,7 +349,7 @@ fn Machine.proceed(edit self, time: Int, max_firings: Size?) -> Report {
     invariant is_record_of(firings, expiries, old self, self) and @now() <= time
     invariant if max_firings is some(limit) { firings.size <= limit }
     invariant has_passed_no_end(old self, self)
-    invariant @timetable.follows(old @timetable, old @mailbox.next_serial)
+    invariant @timetable.follows(old @timetable, old @mailbox.next_stamp)
 
     spec then = self
     if @timetable.due() is some(entry) {
@@ -534,7 +534,7 @@ fn Machine.fire(edit self, rank: Size) -> Firing fails Fault {
 
   claim if succeeds {
     result.time == @now() and every ticket in result.sent {
-      @mailbox.keeps(ticket) and ticket.serial >= old @mailbox.next_serial
+      @mailbox.keeps(ticket) and ticket.serial >= old @mailbox.next_stamp
     }
   }
 
@@ -618,7 +618,7 @@ fn Machine.expire(edit self, ticket: Ticket) -> Expiry {
   claim result.fields == (old @mailbox).content(ticket)
   claim result.overdue?.channel == @known.overdue.get(ticket.channel)
   claim if result.overdue is some(overdue) {
-    overdue.serial == old @mailbox.next_serial
+    overdue.serial == old @mailbox.next_stamp
       and @is_waiting(overdue)
       and @mailbox.content(overdue) == result.fields
       and @timetable.times_of(overdue) == Times {}
@@ -642,7 +642,7 @@ fn Machine.expire(edit self, ticket: Ticket) -> Expiry {
 fn Machine.start(edit self, entry: Entry) {
   proved require @timetable.is_due(entry) and entry.alarm.is_start
   claim @mailbox.changed_only(entry.ticket, old @mailbox) and (old self).is_held(entry.ticket)
-  claim @is_waiting(entry.ticket) and @mailbox.age(entry.ticket) == old @mailbox.next_serial
+  claim @is_waiting(entry.ticket) and @mailbox.age(entry.ticket) == old @mailbox.next_stamp
 
   @agenda.wake_watchers(entry.ticket.channel.number)
   @mailbox.start(entry.ticket)
@@ -657,7 +657,7 @@ fn Machine.start(edit self, entry: Entry) {
 // Adds a message that may have times.
 fn Machine.admit(edit self, channel: Channel, fields: [Int], times: Times) -> Ticket {
   claim result.channel == channel and @mailbox.content(result) == fields
-  claim result.serial == old @mailbox.next_serial
+  claim result.serial == old @mailbox.next_stamp
   claim @has_admitted(result, times, old self)
 
   ticket = if times.include(@now()) {
@@ -675,7 +675,7 @@ fn Machine.admit(edit self, channel: Channel, fields: [Int], times: Times) -> Ti
 // Adds a message that waits at once.
 fn Machine.deliver(edit self, channel: Channel, fields: [Int]) -> Ticket {
   claim result.channel == channel and @mailbox.content(result) == fields
-  claim result.serial == old @mailbox.next_serial
+  claim result.serial == old @mailbox.next_stamp
   claim @has_admitted(result, Times {}, old self)
 
   @agenda.wake_watchers(channel.number)
@@ -763,7 +763,7 @@ spec fn Machine.has_admitted(self, ticket: Ticket, times: Times, before: Machine
   @mailbox.changed_only(ticket, before.mailbox)
     and @timetable.times_of(ticket) == times
     and if times.include(@now()) {
-      @is_waiting(ticket) and @mailbox.age(ticket) == before.mailbox.next_serial
+      @is_waiting(ticket) and @mailbox.age(ticket) == before.mailbox.next_stamp
     } else {
       @is_held(ticket)
     }
@@ -822,7 +822,7 @@ spec fn has_won(
 
   any then: Mailbox {
     wins(firing.rule, firing.taken, after.rules, then, firing.time, is_fault: false)
-      and then.next_serial <= after.mailbox.next_serial
+      and then.next_stamp <= after.mailbox.next_stamp
       and after.timetable.is_kept_by(then, firing.time)
       and any count in 0..=expiries.size { is_left_by(earlier, expiries[..count], before, then) }
   }
@@ -884,14 +884,14 @@ spec fn all_differ(tickets: [Ticket]) -> Bool {
 
 // Whether a message was posted, and has since been taken or withdrawn, or has expired.
 spec fn is_gone(mailbox: Mailbox, ticket: Ticket) -> Bool {
-  ticket.serial < mailbox.next_serial and not mailbox.keeps(ticket)
+  ticket.serial < mailbox.next_stamp and not mailbox.keeps(ticket)
 }
 
 // If this holds across a change, a message that had gone is still gone, and one that's still there
 // has its fields. If it was waiting, it has kept its place.
 spec fn only_new_messages_came(before: Mailbox, after: Mailbox) -> Bool {
-  after.next_serial >= before.next_serial and every ticket: Ticket {
-    if after.keeps(ticket) and ticket.serial < before.next_serial {
+  after.next_stamp >= before.next_stamp and every ticket: Ticket {
+    if after.keeps(ticket) and ticket.serial < before.next_stamp {
       before.keeps(ticket)
         and after.content(ticket) == before.content(ticket)
         and if before.has(ticket) { after.age(ticket) == before.age(ticket) }

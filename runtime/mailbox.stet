@@ -5,7 +5,7 @@ import ./buckets { Row }
 import ./declarations { Channel, Declarations }
 import ./plans { Plan, plan }
 import ./queues {
-  Handle, Queue, Revision, Serial, correct_one, follow, only_gained_indexes, unrevised, vacant,
+  Age, Queue, Revision, Serial, Stamp, correct_one, follow, only_gained_indexes, unrevised, vacant,
 }
 import ./rulebook { CompiledRule }
 
@@ -24,23 +24,23 @@ pub type Ticket {
 
 pub Ticket is Equal
 
-// How far a mailbox had got. A message is *new* since then if it has this serial or a higher one,
-// or a higher revision.
-pub data Checkpoint { next_serial: Serial = 1, latest_revision: Revision = unrevised }
+// How far a mailbox had got. A message that has begun to wait since then has at least this age, and
+// one that has been corrected has a higher revision.
+pub data Checkpoint { next_age: Age = 1, latest_revision: Revision = unrevised }
 
 pub type Mailbox {
   pub readonly labels: Labels,
   pub readonly queues: List<Queue>,
   pub readonly nonempty: BitSet = BitSet.new(),
-  // The serial for the next message that's posted or starts.
-  pub readonly next_serial: Serial = 1,
+  // Each post, send and start uses up one stamp.
+  pub readonly next_stamp: Stamp = 1,
   pub readonly latest_revision: Revision = unrevised,
 }
   claim every ticket: Ticket {
-    if @keeps(ticket) { ticket.serial < @next_serial }
+    if @keeps(ticket) { ticket.serial < @next_stamp }
   }
   claim every method { @labels == old @labels }
-  claim @next_serial > vacant and every queue in @queues { queue.latest < @next_serial }
+  claim @next_stamp > vacant and every queue in @queues { queue.latest_age < @next_stamp }
   claim @latest_revision >= unrevised
     and every queue in @queues { queue.latest_revision <= @latest_revision }
   // A channel that has a waiting message is marked nonempty.
@@ -54,7 +54,7 @@ pub fn Mailbox.new(known: Declarations, label: Int = 0) -> Mailbox {
   claim result.labels == Labels { machine: label, book: known.label }
   claim every ticket: Ticket { not result.keeps(ticket) }
   claim result.queues.size == known.channels.size and every channel, queue in result.queues {
-    queue.width == known.channels[channel].fields.size and queue.latest == vacant
+    queue.width == known.channels[channel].fields.size and queue.latest_age == vacant
   }
 
   queues = known.channels.map(channel => Queue.new(channel.fields.size))
@@ -64,23 +64,23 @@ pub fn Mailbox.new(known: Declarations, label: Int = 0) -> Mailbox {
 // Plans a search, and builds the indexes that it needs.
 pub fn Mailbox.prepare(edit self, rule: CompiledRule, order: [Size]) -> Plan {
   claim result.is_for(rule, order) and result.has_no_memos() and result.has_indexes_in(@queues)
-  claim only_gained_indexes(old @queues, @queues) and @next_serial == old @next_serial
+  claim only_gained_indexes(old @queues, @queues) and @next_stamp == old @next_stamp
 
   plan(rule, order, edit @queues)
 }
 
 pub fn Mailbox.index_on(edit self, channel: Size, fields: [Size]) -> Size {
-  claim only_gained_indexes(old @queues, @queues) and @next_serial == old @next_serial
+  claim only_gained_indexes(old @queues, @queues) and @next_stamp == old @next_stamp
 
   @queues[channel].index_on(fields)
 }
 
 pub inline fn Mailbox.checkpoint(self) -> Checkpoint {
-  Checkpoint { next_serial: @next_serial, latest_revision: @latest_revision }
+  Checkpoint { next_age: @next_stamp, latest_revision: @latest_revision }
 }
 
 pub fn Mailbox.ticket(self, channel: Channel, row: Row) -> Ticket {
-  Ticket { channel, row, serial: @queues[channel.number].id(row), label: @labels.machine }
+  Ticket { channel, row, serial: @queues[channel.number].serial_of(row), label: @labels.machine }
 }
 
 // Whether a message is held or waiting.
@@ -93,7 +93,7 @@ pub fn Mailbox.keeps(self, ticket: Ticket) -> Bool {
 
 // Whether a message is waiting.
 pub fn Mailbox.has(self, ticket: Ticket) -> Bool {
-  @keeps(ticket) and @queues[ticket.channel.number].serial(ticket.row) != vacant
+  @keeps(ticket) and @queues[ticket.channel.number].age_of(ticket.row) != vacant
 }
 
 pub fn Mailbox.is_held(self, ticket: Ticket) -> Bool { @keeps(ticket) and not @has(ticket) }
@@ -106,13 +106,14 @@ pub fn Mailbox.fields(self, ticket: Ticket) -> [Int]? {
 
 pub fn Mailbox.post(edit self, channel: Channel, fields: [Int]) -> Ticket {
   require channel.label == @labels.book
-  claim result.channel == channel and result.serial == old @next_serial
-  claim @next_serial == old @next_serial + 1
+  claim result.channel == channel and result.serial == old @next_stamp
+  claim @next_stamp == old @next_stamp + 1
   claim @changed_only(result, old self) and @age(result) == result.serial
   claim @has_only_gained(result, old self) and @content(result) == fields
 
-  Handle { row, serial } = @queues[channel.number].push(@next_serial, fields)
-  @next_serial += 1
+  serial = @next_stamp
+  row = @queues[channel.number].push(serial, fields).row
+  @next_stamp += 1
   @nonempty.add(channel.number)
   Ticket { channel, row, serial, label: @labels.machine }
 }
@@ -120,24 +121,24 @@ pub fn Mailbox.post(edit self, channel: Channel, fields: [Int]) -> Ticket {
 // Adds a message that doesn't wait yet.
 pub fn Mailbox.hold(edit self, channel: Channel, fields: [Int]) -> Ticket {
   require channel.label == @labels.book
-  claim result.channel == channel and result.serial == old @next_serial
-  claim @next_serial == old @next_serial + 1
+  claim result.channel == channel and result.serial == old @next_stamp
+  claim @next_stamp == old @next_stamp + 1
   claim @changed_only(result, old self) and @is_held(result)
   claim @has_only_lost(old self) and @content(result) == fields
 
-  row = @queues[channel.number].hold(@next_serial, fields)
-  @next_serial += 1
+  row = @queues[channel.number].hold(@next_stamp, fields)
+  @next_stamp += 1
   @ticket(channel, row)
 }
 
 // Has a held message wait, behind all the others.
 pub fn Mailbox.start(edit self, ticket: Ticket) {
   proved require @is_held(ticket)
-  claim @changed_only(ticket, old self) and @age(ticket) == old @next_serial
+  claim @changed_only(ticket, old self) and @age(ticket) == old @next_stamp
   claim @has_only_gained(ticket, old self) and @content(ticket) == (old self).content(ticket)
 
-  @queues[ticket.channel.number].start(ticket.row, @next_serial)
-  @next_serial += 1
+  @queues[ticket.channel.number].start(ticket.row, @next_stamp)
+  @next_stamp += 1
   @nonempty.add(ticket.channel.number)
 }
 
@@ -151,13 +152,13 @@ pub fn Mailbox.correct(edit self, ticket: Ticket, fields: [Int]) {
 
 pub fn Mailbox.remove(edit self, ticket: Ticket) {
   proved require @keeps(ticket)
-  claim @next_serial == old @next_serial
+  claim @next_stamp == old @next_stamp
   claim @changed_only(ticket, old self) and not @keeps(ticket)
   claim @has_only_lost(old self)
 
   edit queue = @queues[ticket.channel.number]
   message = queue.handle(ticket.row)
-  if message.serial == vacant { queue.vacate(ticket.row) } else { queue.remove(message) }
+  if message.age == vacant { queue.vacate(ticket.row) } else { queue.remove(message) }
   if queue.size() == 0 { @nonempty.remove(ticket.channel.number) }
 }
 
@@ -172,14 +173,13 @@ pub spec fn Mailbox.content(self, ticket: Ticket) -> [Int] {
 }
 
 // A waiting message's place in the order in which they all began to wait.
-pub spec fn Mailbox.age(self, ticket: Ticket) -> Serial {
+pub spec fn Mailbox.age(self, ticket: Ticket) -> Age {
   queue = @queues.get(ticket.channel.number) else return vacant
   queue.age(ticket.row)
 }
 
 pub spec fn Mailbox.has_reached(self, point: Checkpoint) -> Bool {
-  vacant < point.next_serial <= @next_serial
-    and unrevised <= point.latest_revision <= @latest_revision
+  vacant < point.next_age <= @next_stamp and unrevised <= point.latest_revision <= @latest_revision
 }
 
 pub spec fn Mailbox.changed_only(self, ticket: Ticket, before: Mailbox) -> Bool {
@@ -196,16 +196,16 @@ pub spec fn Mailbox.changed_only(self, ticket: Ticket, before: Mailbox) -> Bool 
 // since, or is as it was.
 pub spec fn Mailbox.follows(self, before: Mailbox) -> Bool {
   @labels == before.labels
-    and @next_serial >= before.next_serial
+    and @next_stamp >= before.next_stamp
     and @latest_revision >= before.latest_revision
-    and follow(before.queues, @queues, before.next_serial)
+    and follow(before.queues, @queues, before.next_stamp)
 }
 
 // No message has begun to wait.
 pub spec fn Mailbox.has_only_lost(self, before: Mailbox) -> Bool {
   @follows(before)
     and before.nonempty.has_all(@nonempty)
-    and every queue in @queues { queue.latest < before.next_serial }
+    and every queue in @queues { queue.latest_age < before.next_stamp }
 }
 
 // Nothing has changed but one message's fields.
@@ -226,7 +226,7 @@ pub spec fn Mailbox.has_only_gained(self, ticket: Ticket, before: Mailbox) -> Bo
     })
     and every channel, queue in @queues {
       every row: Row {
-        if queue.age(row) >= before.next_serial {
+        if queue.age(row) >= before.next_stamp {
           channel == ticket.channel.number and row == ticket.row
         }
       }

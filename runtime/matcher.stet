@@ -68,7 +68,7 @@ pub fn Matcher.new(rule: CompiledRule, first_table: Size, edit mailbox: Mailbox)
   claim identical(result.rule(), rule) and result.is_unused()
   claim result.uses_tables_from(first_table) and result.has_indexes_in(mailbox.queues)
   claim only_gained_indexes(old mailbox.queues, mailbox.queues)
-    and mailbox.next_serial == old mailbox.next_serial
+    and mailbox.next_stamp == old mailbox.next_stamp
 
   var plan = mailbox.prepare(rule, order_from(0, rule.slots.size))
   plan.add_memos(rule, first_table)
@@ -100,13 +100,13 @@ pub fn Matcher.skip_to(edit self, idle_at: Checkpoint) {
     }
   }
 
-  if idle_at.next_serial <= @seen.next_serial and idle_at.latest_revision <= @seen.latest_revision {
+  if idle_at.next_age <= @seen.next_age and idle_at.latest_revision <= @seen.latest_revision {
     return
   }
 
   @seen = idle_at
   @sweeps.clear()
-  @unvisited.from = idle_at.next_serial
+  @unvisited.from = idle_at.next_age
 }
 
 // Forgets which leads have been visited.
@@ -159,7 +159,7 @@ inline fn Matcher.visit_the_rest(edit self, mailbox: Mailbox, edit frame: Frame)
   proof starts_in_right_bucket(@plan, mailbox.queues)
   var next = leads.seek(edit @unvisited, edit frame.signposts[channel])
   while next is some(row) {
-    invariant is_at(@unvisited, next, leads) and @unvisited.from <= mailbox.next_serial
+    invariant is_at(@unvisited, next, leads) and @unvisited.from <= mailbox.next_stamp
     invariant @misses_nothing(mailbox.queues, none) and frame.follows(old frame, mailbox.queues)
 
     if @visit(row, mailbox, edit frame) {
@@ -187,7 +187,7 @@ fn Matcher.start_sweeps(edit self, mailbox: Mailbox, edit frame: Frame) {
   proof starts_in_right_bucket(@plan, mailbox.queues)
   leads = mailbox.queues[@plan.steps[0].lookup.channel]
   oldest_lead = (leads.bucket(@unvisited.index, @unvisited.key) else return).oldest
-  if leads.serial(oldest_lead) >= @unvisited.from { return }
+  if leads.age_of(oldest_lead) >= @unvisited.from { return }
 
   limit = @sweeps.size + leads.size()
   for slot in 1..@wakers.size + 1 {
@@ -235,7 +235,7 @@ inline fn Matcher.wake(
   claim every rows: List<Row> {
     if result
         and is_match(@rule(), queues, rows)
-        and age_at(@rule(), queues, rows, slot) >= @seen.next_serial {
+        and age_at(@rule(), queues, rows, slot) >= @seen.next_age {
       @reaches(rows, queues)
     }
   }
@@ -244,12 +244,11 @@ inline fn Matcher.wake(
   partners = mailbox.queues[lookup.channel]
   proof starts_in_right_bucket(@wakers[slot - 1].plan, queues)
   var next = partners.bucket(lookup.index, lookup.constants)?.newest
-  while next is some(row) and partners.serial(row) >= @seen.next_serial {
+  while next is some(row) and partners.age_of(row) >= @seen.next_age {
     invariant @has_only_added_sweeps(old self, mailbox) and frame.follows(old frame, queues)
     invariant if next is some(ahead) { partners.lists(lookup.index, lookup.constants, ahead) }
     invariant every rows: List<Row> {
-      if is_match(@rule(), queues, rows)
-          and age_at(@rule(), queues, rows, slot) >= @seen.next_serial {
+      if is_match(@rule(), queues, rows) and age_at(@rule(), queues, rows, slot) >= @seen.next_age {
         @reaches(rows, queues)
           or (next is some(ahead) and age_at(@rule(), queues, rows, slot) <= partners.age(ahead))
       }
@@ -271,7 +270,7 @@ inline fn Matcher.wake_corrected(edit self, slot: Size, mailbox: Mailbox, edit f
   proved require 0 < slot <= @wakers.size and mailbox.has_reached(@seen)
   claim @has_only_added_sweeps(old self, mailbox) and frame.follows(old frame, queues)
   claim every rows: List<Row> {
-    if @has_corrected(slot, @seen.next_serial, rows, queues) { @reaches(rows, queues) }
+    if @has_corrected(slot, @seen.next_age, rows, queues) { @reaches(rows, queues) }
   }
 
   lookup = @wakers[slot - 1].plan.steps[0].lookup
@@ -282,7 +281,7 @@ inline fn Matcher.wake_corrected(edit self, slot: Size, mailbox: Mailbox, edit f
     @seen.latest_revision,
     lookup.index,
     lookup.constants,
-    @seen.next_serial - 1,
+    @seen.next_age - 1,
   )
   for done, row in corrected {
     invariant @has_only_added_sweeps(old self, mailbox) and frame.follows(old frame, queues)
@@ -324,7 +323,7 @@ inline fn Matcher.revisit_corrected(edit self, mailbox: Mailbox) {
     cursor = Cursor {
       index,
       key,
-      from: leads.serial(row),
+      from: leads.age_of(row),
       previous: leads.older(index, row) else row,
     }
 
@@ -367,7 +366,7 @@ inline fn Matcher.sweep_for(
     looks_in_right_bucket(plan, 1, queues, frame.values, rows)
   }
 
-  cursor.from = leads.serial(try leads.seek(edit cursor, edit frame.signposts[lookup.channel]))
+  cursor.from = leads.age_of(try leads.seek(edit cursor, edit frame.signposts[lookup.channel]))
   if cursor.from >= @unvisited.from { return none }
   first = @wakers.find_where(waker => waker.plan.steps[1].lookup.index == lookup.index)
     else panic("this slot's does")
@@ -451,12 +450,12 @@ fn Matcher.resume(
   channel = @plan.steps[0].lookup.channel
   leads = mailbox.queues[channel]
   var next = leads.seek(edit sweep.cursor, edit frame.signposts[channel]), is_first = true
-  while next is some(row) and leads.serial(row) < @unvisited.from {
+  while next is some(row) and leads.age_of(row) < @unvisited.from {
     invariant identical(self, old self) and frame.follows(old frame, mailbox.queues)
     invariant @is_good(sweep, mailbox) and is_at(sweep.cursor, next, leads)
     invariant @misses_nothing(mailbox.queues, sweep) and @has_no_match(turned_down, mailbox.queues)
 
-    sweep.cursor.from = leads.serial(row)
+    sweep.cursor.from = leads.age_of(row)
     prove @is_good(sweep, mailbox) and @misses_nothing(mailbox.queues, sweep)
     is_overtaken = @sweeps.peek() is some(other) and other.cursor.from < sweep.cursor.from
     is_found = not is_overtaken and @visit_for(sweep, row, edit turned_down, mailbox, edit frame)
@@ -575,7 +574,7 @@ fn Matcher.is_hopeless(self, sweep: Sweep, lead: Row, mailbox: Mailbox, edit fra
   )
 }
 
-// A sweep's `from` is always the serial of a lead that was in its bucket, and a lead is in one
+// A sweep's `from` is always the age of a lead that was in its bucket, and a lead is in one
 // bucket of each index. So sweeps that are at the same place usually come out together.
 fn is_before(a: Sweep, b: Sweep) -> Bool { (a.cursor.from, a.slot) < (b.cursor.from, b.slot) }
 

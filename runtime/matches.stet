@@ -73,15 +73,15 @@ pub spec fn none_better_matches(rank: Size, ranked: [CompiledRule], queues: [Que
   rank < ranked.size and every better in 0..rank { not has_match(ranked[better], queues) }
 }
 
-// Whether some slot from `first` on has a message with this serial or a higher one.
+// Whether some slot from `first` on has a message with this age or a higher one.
 pub spec fn has_new(
-  serial: Int,
+  age: Int,
   first: Int,
   rule: CompiledRule,
   queues: [Queue],
   rows: [Row],
 ) -> Bool {
-  any slot in first..rule.slots.size { age_at(rule, queues, rows, slot) >= serial }
+  any slot in first..rule.slots.size { age_at(rule, queues, rows, slot) >= age }
 }
 
 // Whether some slot from `first` on has a message that has come or been corrected since then.
@@ -93,7 +93,7 @@ pub spec fn has_news(
   rows: [Row],
 ) -> Bool {
   any slot in first..rule.slots.size {
-    age_at(rule, queues, rows, slot) >= since.next_serial
+    age_at(rule, queues, rows, slot) >= since.next_age
       or revision_at(rule, queues, rows, slot) > since.latest_revision
   }
 }
@@ -109,7 +109,7 @@ pub spec fn are_all_new(since: Checkpoint, rule: CompiledRule, queues: [Queue]) 
   }
 }
 
-// The serial of a slot's message, or `vacant` if it has none that's waiting.
+// The age of a slot's message, or `vacant` if it has none that's waiting.
 pub spec fn age_at(rule: CompiledRule, queues: [Queue], rows: [Row], slot: Int) -> Int {
   queue = queues.get(channel_of(rule, slot)) else return vacant
   if rows.get(slot) is some(row) { queue.age(row) } else { vacant }

@@ -11,18 +11,18 @@ import ./matches { age_at, channel_of, messages_in, share_a_channel }
 import ./outlines { Outline, with_row }
 import ./plans { MemoTable }
 import ./programs { Term }
-import ./queues { Handle, Queue, Revision, Serial, correct_one, follow, unrevised, vacant }
+import ./queues { Handle, Queue, Revision, Age, correct_one, follow, unrevised, vacant }
 import ./rulebook { CompiledRule }
 import ./semantics { Messages }
 import ./stages { anchor, is_due, only_meets_lead, passes_stage, position }
 
 // Comes before every message.
-pub const no_message = Handle { row: 0, serial: vacant }
+pub const no_message = Handle { row: 0, age: vacant }
 
-// The lead with this serial and revision has turned down every message up to and including `last`,
+// The lead with this age and revision has turned down every message up to and including `last`,
 // as they were when their queue's latest revision was `seen`.
 pub data Memo {
-  lead: Serial = vacant,
+  lead: Age = vacant,
   lead_revision: Revision = unrevised,
   last: Handle = no_message,
   seen: Revision = unrevised,
@@ -70,12 +70,12 @@ pub fn Memos.add_tables(edit self, rule: CompiledRule) -> Size {
 pub inline fn Memos.get(self, table: MemoTable, queues: [Queue], lead: Row) -> Memo? {
   claim if result is some(memo) and @are_true(queues) and @purpose_of(table) is some(purpose) {
     queues[table.lead_channel].age(lead) == vacant
-      or has_turned_down_but(memo.seen, purpose, queues, lead, memo.last.serial)
+      or has_turned_down_but(memo.seen, purpose, queues, lead, memo.last.age)
   }
 
   memo = try @tables[table.number].memos.get(lead)
   leads = queues[table.lead_channel]
-  if memo.lead == leads.serial(lead) and memo.lead_revision == leads.revision(lead) {
+  if memo.lead == leads.age_of(lead) and memo.lead_revision == leads.revision(lead) {
     memo
   } else {
     none
@@ -86,7 +86,7 @@ pub fn Memos.set(edit self, table: MemoTable, queues: [Queue], lead: Row, last: 
   claim identical(@purposes, old @purposes)
   claim if (old self).are_true(queues) and @purpose_of(table) is some(purpose) {
     @are_true(queues)
-      or (last is some(handle) and not has_turned_down(purpose, queues, lead, handle.serial))
+      or (last is some(handle) and not has_turned_down(purpose, queues, lead, handle.age))
   }
 
   edit own = @tables[table.number]
@@ -94,7 +94,7 @@ pub fn Memos.set(edit self, table: MemoTable, queues: [Queue], lead: Row, last: 
   leads = queues[table.lead_channel]
   own.memos[lead] = if last is some(handle) {
     Memo {
-      lead: leads.serial(lead),
+      lead: leads.age_of(lead),
       lead_revision: leads.revision(lead),
       last: handle,
       seen: queues[own.channel].latest_revision,

@@ -1,4 +1,4 @@
-import ./queues { by_arrival }
+import ./queues { whole_index }
 import ./rulebook { Rulebook, rules_of }
 import ./rules { Condition, Rule, Slot }
 
@@ -26,7 +26,7 @@ test "partners that only have to suit the first message are looked up apart from
 test "a partner that has to suit another partner is its child" {
   steps = plan_of(slots => [slots[2].field("a").below(slots[1].field("a"))])
   expect steps.map(step => step.children) == [[1], [2], []]
-  expect steps.all(step => step.lookup.index == by_arrival)
+  expect steps.all(step => step.lookup.index == whole_index)
 }
 
 test "a constant that doesn't fit in the key is checked instead" {

@@ -14,33 +14,39 @@ import ./indexes { Index, is_key_of, key_of }
 import ./semantics { item_at }
 
 // Every queue has this index. It has no fields, so it lists all the messages under `no_key`.
-pub const by_arrival = 0
+pub const whole_index = 0
 
-// A message's place in the order of arrival, over all channels. The first is 1.
-pub type Serial = Int
+// A number from the one counter that all of a machine's queues share. The first is 1.
+pub type Stamp = Int
 
-// The serial of a row that has no waiting message, and the id of one that has no message at all.
-pub const vacant: Serial = 0
+// The stamp that a message got when it was posted or sent. Its ticket has this.
+pub type Serial = Stamp
 
-// Refers to one message. The serial tells it from later messages that reuse its row.
-pub data Handle { row: Row, serial: Serial }
+// The stamp that a message got when it began to wait, which is later than its serial if it was
+// held. As with a year of birth, the older message has the lower one.
+pub type Age = Stamp
+
+// The age of a row that has no waiting message, and the serial of one that has no message at all.
+pub const vacant: Stamp = 0
+
+// Refers to one waiting message. The age tells it from later messages that reuse its row.
+pub data Handle { row: Row, age: Age }
 
 // A place in a bucket, which stays good while messages come, go and are corrected. It's at the
-// oldest message whose serial is at least `from`.
+// oldest message whose age is at least `from`.
 pub data Cursor {
   index: Size,
   key: Key,
-  from: Serial = 1,
+  from: Age = 1,
   // The row where the message just before that place was last seen. It's checked before it's used.
   previous: Row = 0,
 }
 
 pub type Queue {
   pub readonly width: Size,
+  // These two go by row.
+  ages: List<Age> = [],
   serials: List<Serial> = [],
-  // By row, the serial that its message was posted with. A held one gets a later serial when it
-  // starts, and keeps this.
-  ids: List<Serial> = [],
   waiting_count: Size = 0,
   values: List<Int> = [],
   vacant_rows: List<Row> = [],
@@ -54,44 +60,44 @@ pub type Queue {
   signposts: Signposts = Signposts.new(),
   // By row, the fields of its latest message.
   contents: ProofOnly<List<List<Int>>> = proof_only([]),
-  // The highest serial that it has ever had.
-  pub readonly latest: ProofOnly<Serial> = proof_only(vacant),
+  // The highest age that it has ever had.
+  pub readonly latest_age: ProofOnly<Age> = proof_only(vacant),
 }
-  claim @contents.size == @serials.size and @values.size == @serials.size * @width
+  claim @contents.size == @ages.size and @values.size == @ages.size * @width
   claim holds_contents(@values, @width, @contents)
   // Each index has just the waiting messages, each under its own key.
-  claim @indexes.size > 0 and @indexes[by_arrival].fields.size == 0
-  claim every index in @indexes {
-    index.serials == @serials and has_right_keys(index, @contents)
-  }
-  claim @serials.size <= 1 << 32 and @latest >= vacant
-  claim every serial in @serials { vacant <= serial <= @latest }
+  claim @indexes.size > 0 and @indexes[whole_index].fields.size == 0
+  claim every index in @indexes { index.ordinals == @ages and has_right_keys(index, @contents) }
+  claim @ages.size <= 1 << 32 and @latest_age >= vacant
+  claim every age in @ages { vacant <= age <= @latest_age }
   claim every index in @indexes {
     index.fields.size <= key_width and every field in index.fields { field < @width }
   }
-  claim @waiting_count == @serials.count(serial => serial != vacant)
-  claim @ids.size == @serials.size
-    and every row, serial in @serials { serial == vacant or @ids[row] != vacant }
+  claim @waiting_count == @ages.count(age => age != vacant)
+  claim @serials.size == @ages.size
+    and every row, age in @ages { age == vacant or @serials[row] != vacant }
   // Each twin has just the waiting messages that have been corrected, each under its own key.
-  claim @twins.size == @indexes.size and @revisions.size <= @serials.size
+  claim @twins.size == @indexes.size and @revisions.size <= @ages.size
   claim every at, twin in @twins {
     twin.fields == @indexes[at].fields
-      and twin.serials == @revisions
+      and twin.ordinals == @revisions
       and has_right_keys(twin, @contents)
   }
   claim @latest_revision >= unrevised and every row, revision in @revisions {
-    revision == unrevised or (unrevised < revision <= @latest_revision and @serials[row] != vacant)
+    revision == unrevised or (unrevised < revision <= @latest_revision and @ages[row] != vacant)
   }
   // A row that's handed out is really vacant.
-  claim every row in @vacant_rows { row < @ids.size and @ids[row] == vacant }
+  claim every row in @vacant_rows { row < @serials.size and @serials[row] == vacant }
   claim every i in 0..@vacant_rows.size {
     every j in 0..i { @vacant_rows[i] != @vacant_rows[j] }
   }
 
 pub fn Queue.new(width: Size) -> Queue {
   claim every message: Handle { not result.has(message) }
-  claim every row: Row { result.id_at(row) == vacant }
-  claim result.width == width and result.latest == vacant and result.latest_revision == unrevised
+  claim every row: Row { result.serial(row) == vacant }
+  claim result.width == width
+    and result.latest_age == vacant
+    and result.latest_revision == unrevised
 
   Queue { width, indexes: [Index.new([], 0)], twins: [Index.new([], 0)] }
 }
@@ -106,23 +112,25 @@ pub fn Queue.size(self) -> Size {
 }
 
 // Every row is below this.
-pub fn Queue.row_count(self) -> Size { @serials.size }
+pub fn Queue.row_count(self) -> Size { @ages.size }
 
 pub fn Queue.has(self, message: Handle) -> Bool {
-  message.serial != vacant and @serials.get(message.row) == message.serial
+  message.age != vacant and @ages.get(message.row) == message.age
 }
 
-pub fn Queue.serial(self, row: Row) -> Serial { @serials[row] }
+pub fn Queue.age_of(self, row: Row) -> Age { @ages[row] }
 
-pub fn Queue.id(self, row: Row) -> Serial { @ids[row] }
+pub fn Queue.serial_of(self, row: Row) -> Serial { @serials[row] }
 
-// Whether the message with this id is in a row, held or waiting.
-pub fn Queue.keeps(self, row: Row, id: Serial) -> Bool { id != vacant and @ids.get(row) == id }
+// Whether the message with this serial is in a row, held or waiting.
+pub fn Queue.keeps(self, row: Row, serial: Serial) -> Bool {
+  serial != vacant and @serials.get(row) == serial
+}
 
-pub fn Queue.handle(self, row: Row) -> Handle { Handle { row, serial: @serials[row] } }
+pub fn Queue.handle(self, row: Row) -> Handle { Handle { row, age: @ages[row] } }
 
 pub fn Queue.fields(self, row: Row) -> [Int] {
-  claim if @id_at(row) != vacant { result == @content(row) }
+  claim if @serial(row) != vacant { result == @content(row) }
   claim result.size == @width
 
   fields_at(@values, @width, row)
@@ -237,11 +245,11 @@ pub fn Queue.seek(self, edit cursor: Cursor, edit signposts: Signposts) -> Row? 
 
   if @is_behind(cursor.previous, cursor) {
     next = try @newer(cursor.index, cursor.previous)
-    if @serials[next] >= cursor.from { return next }
+    if @ages[next] >= cursor.from { return next }
   }
 
   oldest = (try @bucket(cursor.index, cursor.key)).oldest
-  if @serials[oldest] >= cursor.from { return oldest }
+  if @ages[oldest] >= cursor.from { return oldest }
   cursor.previous = @last_before(cursor, edit signposts) else panic("the oldest is before it")
   @newer(cursor.index, cursor.previous)
 }
@@ -254,13 +262,13 @@ pub fn Queue.first_after(
   last: Handle,
   edit signposts: Signposts,
 ) -> Row? {
-  claim @is_first(index, key, last.serial + 1, result)
+  claim @is_first(index, key, last.age + 1, result)
 
   if @has(last) and key_of(@indexes[index].fields, @fields(last.row)) == key {
     return @newer(index, last.row)
   }
 
-  var cursor = Cursor { index, key, from: last.serial + 1 }
+  var cursor = Cursor { index, key, from: last.age + 1 }
   @seek(edit cursor, edit signposts)
 }
 
@@ -273,7 +281,7 @@ pub fn Queue.pass(self, edit cursor: Cursor, row: Row) -> Row? {
   }
 
   cursor.previous = row
-  cursor.from = @serials[row] + 1
+  cursor.from = @ages[row] + 1
   @newer(cursor.index, row)
 }
 
@@ -285,12 +293,12 @@ pub fn Queue.find_index(self, fields: [Size]) -> Size? {
 // allow(slow-guard): there are at most two fields.
 pub fn Queue.index_on(edit self, fields: [Size]) -> Size {
   require fields.size <= key_width, fields.all(field => field < @width)
-  claim @key_fields(result) == fields and @latest == old @latest
+  claim @key_fields(result) == fields and @latest_age == old @latest_age
   claim @width == old @width and @keeps_indexes_of(old self)
   claim every row: Row { @is_unchanged(row, old self) }
 
   if @find_index(fields) is some(known) { return known }
-  (index, twin) = (@regroup(@indexes[by_arrival], fields), @regroup(@twins[by_arrival], fields))
+  (index, twin) = (@regroup(@indexes[whole_index], fields), @regroup(@twins[whole_index], fields))
   @indexes.push(index)
   @twins.push(twin)
   @indexes.size - 1
@@ -299,87 +307,88 @@ pub fn Queue.index_on(edit self, fields: [Size]) -> Size {
 // Returns an index on these fields that has the same rows as one on none, in the same order.
 fn Queue.regroup(self, whole: Index, fields: [Size]) -> Index {
   proved require whole.fields.size == 0 and has_right_keys(whole, @contents)
-  proved require every row, serial in whole.serials {
-    serial == vacant or (serial > vacant and @serials[row] != vacant)
+  proved require every row, ordinal in whole.ordinals {
+    ordinal == vacant or (ordinal > vacant and @ages[row] != vacant)
   }
 
-  claim result.fields == fields and result.serials == whole.serials
+  claim result.fields == fields and result.ordinals == whole.ordinals
   claim has_right_keys(result, @contents)
 
-  prove every row, serial in whole.serials { serial == vacant or whole.keys[row] == no_key }
+  prove every row, ordinal in whole.ordinals { ordinal == vacant or whole.keys[row] == no_key }
   var index = Index.new(fields, whole.links.size), next = whole.buckets.get(no_key)?.oldest
   while next is some(row) {
     invariant if next is some(ahead) { whole.lists(no_key, ahead) }
-    invariant every other, serial in whole.serials {
-      index.serials[other]
-        == if next is some(ahead) and serial >= whole.serials[ahead] { vacant } else { serial }
+    invariant every other, ordinal in whole.ordinals {
+      index.ordinals[other]
+        == if next is some(ahead) and ordinal >= whole.ordinals[ahead] { vacant } else { ordinal }
     }
 
-    index.link(row, proof_only(whole.serials[row]), @fields(row))
+    index.link(row, proof_only(whole.ordinals[row]), @fields(row))
     next = whole.newer(row)
   }
 
   index
 }
 
-// Adds a message, whose serial has to be higher than any before it.
-pub fn Queue.push(edit self, serial: Serial, fields: [Int]) -> Handle {
-  require serial > vacant, fields.size == @width
-  proved require serial > @latest
-  claim @latest == serial
+// Adds a message that waits at once. The stamp is both its serial and its age, and has to be higher
+// than any before it.
+pub fn Queue.push(edit self, stamp: Stamp, fields: [Int]) -> Handle {
+  require stamp > vacant, fields.size == @width
+  proved require stamp > @latest_age
+  claim @latest_age == stamp
   claim @width == old @width and @keeps_indexes_of(old self)
-  claim (old self).id_at(result.row) == vacant and @id_at(result.row) == serial
-  claim @age(result.row) == serial and @content(result.row) == fields
+  claim (old self).serial(result.row) == vacant and @serial(result.row) == stamp
+  claim @age(result.row) == stamp and @content(result.row) == fields
   claim every row: Row { row == result.row or @is_unchanged(row, old self) }
-  claim result.serial == serial
+  claim result.age == stamp
   claim every message: Handle {
     @has(message) == ((old self).has(message) or message == result)
   }
 
-  row = @hold(serial, fields)
-  @start(row, serial)
-  Handle { row, serial }
+  row = @hold(stamp, fields)
+  @start(row, stamp)
+  Handle { row, age: stamp }
 }
 
 // Gives a message a row, where it doesn't wait until `start`.
-pub inline fn Queue.hold(edit self, id: Serial, fields: [Int]) -> Row {
-  require id > vacant, fields.size == @width
-  claim @width == old @width and @keeps_indexes_of(old self) and @latest == old @latest
-  claim (old self).id_at(result) == vacant
-  claim @id_at(result) == id and @age(result) == vacant and @content(result) == fields
+pub inline fn Queue.hold(edit self, serial: Serial, fields: [Int]) -> Row {
+  require serial > vacant, fields.size == @width
+  claim @width == old @width and @keeps_indexes_of(old self) and @latest_age == old @latest_age
+  claim (old self).serial(result) == vacant
+  claim @serial(result) == serial and @age(result) == vacant and @content(result) == fields
   claim every row: Row { row == result or @is_unchanged(row, old self) }
 
   row = @vacant_rows.pop() else { @add_row() }
-  @ids[row] = id
+  @serials[row] = serial
   store(edit @values, @contents, row, fields)
   @contents = proof_only(@contents.with_item_at(row, fields))
   row
 }
 
 // Puts a held message at the end of the queue.
-pub inline fn Queue.start(edit self, row: Row, serial: Serial) {
-  proved require @id_at(row) != vacant and @age(row) == vacant and serial > @latest
-  claim @width == old @width and @keeps_indexes_of(old self) and @latest == serial
-  claim @age(row) == serial
-  claim @id_at(row) == (old self).id_at(row) and @content(row) == (old self).content(row)
+pub inline fn Queue.start(edit self, row: Row, age: Age) {
+  proved require @serial(row) != vacant and @age(row) == vacant and age > @latest_age
+  claim @width == old @width and @keeps_indexes_of(old self) and @latest_age == age
+  claim @age(row) == age
+  claim @serial(row) == (old self).serial(row) and @content(row) == (old self).content(row)
   claim every other: Row { other == row or @is_unchanged(other, old self) }
 
   fields = fields_at(@values, @width, row)
-  for edit index in @indexes { index.link(row, proof_only(serial), fields) }
-  @serials[row] = serial
-  @latest = proof_only(serial)
+  for edit index in @indexes { index.link(row, proof_only(age), fields) }
+  @ages[row] = age
+  @latest_age = proof_only(age)
   @waiting_count += 1
 }
 
-// Gives a held or waiting message new fields. It keeps its serial, and so its place in each index.
+// Gives a held or waiting message new fields. It keeps its age, and so its place in each index.
 pub fn Queue.correct(edit self, row: Row, fields: [Int], revision: Revision) {
   require fields.size == @width
-  proved require @id_at(row) != vacant and revision > @latest_revision
+  proved require @serial(row) != vacant and revision > @latest_revision
   claim @is_corrected(row, old self) and @content(row) == fields
   claim @latest_revision == if @age(row) == vacant { old @latest_revision } else { revision }
 
   if @revision(row) != unrevised { @drop_revision(row) }
-  if @serials[row] != vacant {
+  if @ages[row] != vacant {
     places = @places_for(row, fields)
     was = fields_at(@values, @width, row)
     for at, edit index in @indexes { index.relink(row, places[at], was, fields) }
@@ -387,7 +396,7 @@ pub fn Queue.correct(edit self, row: Row, fields: [Int], revision: Revision) {
 
   store(edit @values, @contents, row, fields)
   @contents = proof_only(@contents.with_item_at(row, fields))
-  if @serials[row] != vacant { @add_revision(row, revision) }
+  if @ages[row] != vacant { @add_revision(row, revision) }
 }
 
 // For each index, returns the message that a waiting one would come just after with these fields.
@@ -414,7 +423,7 @@ fn Queue.places_for(edit self, row: Row, fields: [Int]) -> List<Row?> {
     place = if key == key_of(index.fields, @fields(row)) {
       @older(at, row)
     } else {
-      @last_before(Cursor { index: at, key, from: @serials[row] }, edit signposts)
+      @last_before(Cursor { index: at, key, from: @ages[row] }, edit signposts)
     }
 
     proof @agrees_with_index(at, key, @age(row), place)
@@ -430,33 +439,33 @@ pub fn Queue.remove(edit self, message: Handle) {
   require @has(message)
   proved require @has(message)
   claim @width == old @width and @keeps_indexes_of(old self)
-  claim @id_at(message.row) == vacant and @latest == old @latest
+  claim @serial(message.row) == vacant and @latest_age == old @latest_age
   claim every row: Row { row == message.row or @is_unchanged(row, old self) }
   claim every other: Handle { @has(other) == ((old self).has(other) and other != message) }
 
   if @revision(message.row) != unrevised { @drop_revision(message.row) }
   fields = fields_at(@values, @width, message.row)
   for edit index in @indexes { index.unlink(message.row, fields) }
-  @serials[message.row] = vacant
+  @ages[message.row] = vacant
   @waiting_count -= 1
   @vacate(message.row)
 }
 
 // Frees the row of a message that isn't waiting.
 pub inline fn Queue.vacate(edit self, row: Row) {
-  proved require @id_at(row) != vacant and @age(row) == vacant
+  proved require @serial(row) != vacant and @age(row) == vacant
   claim @width == old @width and @keeps_indexes_of(old self)
-  claim @id_at(row) == vacant and @latest == old @latest
+  claim @serial(row) == vacant and @latest_age == old @latest_age
   claim every other: Row { other == row or @is_unchanged(other, old self) }
 
-  @ids[row] = vacant
+  @serials[row] = vacant
   @vacant_rows.push(row)
 }
 
 fn Queue.add_row(edit self) -> Row {
-  row = u32.of(@serials.size) else panic("2^32 messages are on one channel")
+  row = u32.of(@ages.size) else panic("2^32 messages are on one channel")
+  @ages.push(vacant)
   @serials.push(vacant)
-  @ids.push(vacant)
   @values.grow_by(@width, 0)
   @contents = proof_only(@contents + [@values[@values.size - @width..]])
   for edit index in @indexes { index.add_row() }

@@ -26,13 +26,13 @@ test "a held message has a row, but is in no index until it starts" {
 test "a steady turnover of keys needs no more memory" {
   var queue = Queue.new(1)
   index = queue.index_on([0])
-  for serial in 1..1000 { queue.remove(queue.push(serial, [serial])) }
-  expect queue.serials.size == 1 and queue.oldest_rows(index).is_empty()
+  for stamp in 1..1000 { queue.remove(queue.push(stamp, [stamp])) }
+  expect queue.ages.size == 1 and queue.oldest_rows(index).is_empty()
 }
 
 test "an index is built once" {
   var queue = Queue.new(2)
-  expect queue.index_on([]) == by_arrival
+  expect queue.index_on([]) == whole_index
   expect queue.index_on([1]) == 1 and queue.index_on([0, 1]) == 2 and queue.index_on([1]) == 1
 }
 
@@ -49,11 +49,11 @@ test "the next message with a key is found after one that has left, or that has 
 test "a message whose key is corrected keeps its age, at either end of a bucket or inside it" {
   var queue = Queue.new(1)
   index = queue.index_on([0])
-  for serial in 1..=5 { _ = queue.push(serial, [7]) }
+  for stamp in 1..=5 { _ = queue.push(stamp, [7]) }
   for done, row in [u32(1), 3, 2, 0, 4] {
     queue.correct(row, [8], done + 1)
     for key in [7, 8] {
-      rows = queue.rows(by_arrival, no_key).filter(each => queue.fields(each) == [key])
+      rows = queue.rows(whole_index, no_key).filter(each => queue.fields(each) == [key])
       expect queue.rows(index, [key, 0]) == rows
       expect rows_backward(queue, index, [key, 0]) == rows.reversed()
     }
@@ -119,10 +119,10 @@ test "each bucket lists its messages in order, as filtering a plain list does" (
         key = key_of(index.fields, message.fields)
         expect queue.rows(number, key) == rows
         expect rows_backward(queue, number, key) == rows.reversed()
-        for (seen, last) in [(unrevised, message.handle.serial), (message.revision, turn)] {
+        for (seen, last) in [(unrevised, message.handle.age), (message.revision, turn)] {
           expect queue.revised_since(seen, number, key, last)
             == alike
-              .filter(other => other.revision > seen and other.handle.serial <= last)
+              .filter(other => other.revision > seen and other.handle.age <= last)
               .map(other => other.handle.row)
         }
       }
@@ -135,7 +135,7 @@ type Move = push(Bit) | remove(u8) | correct(u8, Bit) | pass
 test "a cursor is at the oldest message with its key that it hasn't passed" (moves: List<Move>) {
   var queue = Queue.new(1), model = List<Handle>(), passed = 0, signposts = Signposts.new()
   var cursor = Cursor { index: queue.index_on([0]), key: [0, 0] }
-  for serial in 1..=8 { model.push(queue.push(serial, [Int(serial % 3 == 0)])) }
+  for stamp in 1..=8 { model.push(queue.push(stamp, [Int(stamp % 3 == 0)])) }
   for turn, move in moves {
     match move {
       :push(key) => model.push(queue.push(turn + 9, [key]))
@@ -146,10 +146,10 @@ test "a cursor is at the oldest message with its key that it hasn't passed" (mov
         queue.correct(model[Int(pick) % model.size].row, [key], turn + 1)
       }
       :pass => {
-        ahead = model.filter(each => each.serial > passed and queue.fields(each.row) == [0])
+        ahead = model.filter(each => each.age > passed and queue.fields(each.row) == [0])
         expect queue.seek(edit cursor, edit signposts) == ahead.first()?.row
         row = queue.seek(edit cursor, edit signposts) else continue
-        passed = queue.serial(row)
+        passed = queue.age_of(row)
         expect queue.pass(edit cursor, row) == ahead.get(1)?.row
       }
     }
@@ -171,7 +171,7 @@ test "in long buckets, a place is found however out of date the signposts are" (
     (key, from) = (rng.below(2), rng.below(turn + 2))
     var cursor = Cursor { index, key: [key, 0], from }
     expect queue.seek(edit cursor, edit signposts)
-      == model.first_where(each => each.serial >= from and queue.fields(each.row) == [key])?.row
+      == model.first_where(each => each.age >= from and queue.fields(each.row) == [key])?.row
   }
 
   expect signposts.rows.size > 0
@@ -182,12 +182,7 @@ test "signposts for keys that have gone don't pile up" {
   index = queue.index_on([0])
   for key in 0..200 {
     handles = List.filled_by(200, at => queue.push(200 * key + at + 1, [key]))
-    var cursor = Cursor {
-      index,
-      key: [key, 0],
-      from: handles[100].serial,
-      previous: handles[100].row,
-    }
+    var cursor = Cursor { index, key: [key, 0], from: handles[100].age, previous: handles[100].row }
 
     expect queue.seek(edit cursor, edit signposts) == handles[100].row
     expect 0 < signposts.rows.size < handles.size

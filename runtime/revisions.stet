@@ -17,12 +17,12 @@ pub inline fn Queue.revision(self, row: Row) -> Revision {
   @revisions.get(row) else unrevised
 }
 
-// Returns the messages with this key and a serial up to `last` that have been corrected since a
+// Returns the messages with this key and an age up to `last` that have been corrected since a
 // revision, oldest first.
 //
 // It walks through the messages that are old enough and those that were corrected, side by side,
 // and stops with the shorter of the two.
-pub fn Queue.revised_since(self, seen: Revision, index: Size, key: Key, last: Serial) -> List<Row> {
+pub fn Queue.revised_since(self, seen: Revision, index: Size, key: Key, last: Age) -> List<Row> {
   claim every row: Row {
     seen < unrevised or result.has(row) == @is_revised(row, seen, index, key, last)
   }
@@ -36,7 +36,7 @@ pub fn Queue.revised_since(self, seen: Revision, index: Size, key: Key, last: Se
 
   var by_age = List<Row>(), next_by_age = @bucket(index, key)?.oldest
   var by_revision = List<Row>(), next_by_revision = twin.buckets.get(key)?.newest
-  while next_by_age is some(row) and @serials[row] <= last {
+  while next_by_age is some(row) and @ages[row] <= last {
     invariant if next_by_age is some(ahead) { @lists(index, key, ahead) }
     invariant if next_by_revision is some(ahead) { twin.lists(key, ahead) }
     invariant @is_in_order(by_age) and every other: Row {
@@ -52,10 +52,10 @@ pub fn Queue.revised_since(self, seen: Revision, index: Size, key: Key, last: Se
     }
 
     if next_by_revision is some(revised) and @revisions[revised] > seen {
-      if @serials[revised] <= last { by_revision.push(revised) }
+      if @ages[revised] <= last { by_revision.push(revised) }
       next_by_revision = twin.older(revised)
     } else {
-      by_revision.sort_by(each => @serials[each])
+      by_revision.sort_by(each => @ages[each])
       return by_revision
     }
 

@@ -547,7 +547,7 @@ fn Frame.reconsider(
 ) -> Handle? {
   spec is_ready = (old self).is_ready(plan, at, queues)
     and plan.steps[at].memo == table
-    and is_remembered_but(memo.seen, plan, at, queues, old @rows, memo.last.serial)
+    and is_remembered_but(memo.seen, plan, at, queues, old @rows, memo.last.age)
 
   claim if is_ready {
     @follows(old self, queues) and @keeps_above(at, old self, plan.outline)
@@ -555,7 +555,7 @@ fn Frame.reconsider(
 
   claim if is_ready {
     if result is some(end) {
-      is_remembered(plan, at, queues, @rows, end.serial)
+      is_remembered(plan, at, queues, @rows, end.age)
     } else {
       @has_given_up()
     }
@@ -563,7 +563,7 @@ fn Frame.reconsider(
 
   step = plan.steps[at]
   queue = queues[step.lookup.channel]
-  rows = queue.revised_since(memo.seen, step.lookup.index, @key_for(step.lookup), memo.last.serial)
+  rows = queue.revised_since(memo.seen, step.lookup.index, @key_for(step.lookup), memo.last.age)
   found = @first_to_pass(step, queues, rows)
   if @has_given_up() { return none }
 
@@ -575,7 +575,7 @@ fn Frame.reconsider(
 
   proof if is_ready {
     can_try_steps(plan, at, queues)
-    (old self).revises_memo(memo.seen, rows, found, memo.last.serial, last.serial, plan, at, queues)
+    (old self).revises_memo(memo.seen, rows, found, memo.last.age, last.age, plan, at, queues)
     @stays_ready(old self, plan, at, queues)
   }
 
@@ -617,7 +617,7 @@ fn Frame.resume(
 ) -> Bool {
   spec is_ready = (old self).is_ready(plan, at, queues)
     and plan.steps[at].memo == table
-    and is_remembered(plan, at, queues, old @rows, last.serial)
+    and is_remembered(plan, at, queues, old @rows, last.age)
 
   claim if is_ready { @has_filled(result, old self, plan, at, queues) }
 
@@ -629,8 +629,8 @@ fn Frame.resume(
     edit @signposts[lookup.channel],
   )
   proof if is_ready {
-    @trusts_memo(last.serial, plan, at, queues)
-    @skips_to(next, last.serial + 1, plan, at, queues)
+    @trusts_memo(last.age, plan, at, queues)
+    @skips_to(next, last.age + 1, plan, at, queues)
   }
 
   found = @advance(plan, at, queues, next else return false)

@@ -24,7 +24,7 @@ test "a search finds the combination that trying them all finds first" (seed: u6
     expected = oldest_match(rule, waiting)
     expect frame.fill(planned, 0, queues) == (expected is not none)
     if expected is some(messages) {
-      expect planned.steps.map(step => queues[step.lookup.channel].serial(frame.rows[step.slot]))
+      expect planned.steps.map(step => queues[step.lookup.channel].age_of(frame.rows[step.slot]))
         == messages.map(message => message.serial)
     }
   }

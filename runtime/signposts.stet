@@ -1,4 +1,4 @@
-// Finds the place of a serial in a bucket, which a linked list can only do by walking.
+// Finds the place of an age in a bucket, which a linked list can only do by walking.
 //
 // A long walk leaves signposts along its way, and later ones start from the nearest. Nothing keeps
 // them up to date as messages leave or are corrected, so they cost those calls nothing. Each is
@@ -9,8 +9,8 @@ part of queues
 // How many steps a walk takes for each signpost that it leaves.
 const signpost_spacing = 32
 
-// For one queue. Each row goes by an index, the two parts of its key there, and its serial.
-pub type Signposts { rows: SortedMap<(Size, Int, Int, Serial), Row> = SortedMap.new() }
+// For one queue. Each row goes by an index, the two parts of its key there, and its age.
+pub type Signposts { rows: SortedMap<(Size, Int, Int, Age), Row> = SortedMap.new() }
 
 pub fn Signposts.new() -> Signposts { Signposts {} }
 
@@ -20,12 +20,12 @@ fn Queue.last_before(self, cursor: Cursor, edit signposts: Signposts) -> Row? {
   claim @is_last(cursor.index, cursor.key, cursor.from, result)
 
   ends = try @bucket(cursor.index, cursor.key)
-  if @serials[ends.oldest] >= cursor.from { return none }
-  if @serials[ends.newest] < cursor.from { return ends.newest }
+  if @ages[ends.oldest] >= cursor.from { return none }
+  if @ages[ends.newest] < cursor.from { return ends.newest }
   var low = @nearest_signpost(cursor, edit signposts) else ends.oldest
   var high = ends.newest
   var steps = 0
-  while @serials[high] >= cursor.from {
+  while @ages[high] >= cursor.from {
     invariant @lists(cursor.index, cursor.key, low) and @age(low) < cursor.from
     invariant @lists(cursor.index, cursor.key, high) and every row: Row {
       if @lists(cursor.index, cursor.key, row) and @age(row) < cursor.from {
@@ -34,7 +34,7 @@ fn Queue.last_before(self, cursor: Cursor, edit signposts: Signposts) -> Row? {
     }
 
     next = @newer(cursor.index, low) else panic("high is newer")
-    if @serials[next] >= cursor.from { return low }
+    if @ages[next] >= cursor.from { return low }
     low = next
     high = @older(cursor.index, high) else panic("low is older")
     steps += 1
@@ -50,8 +50,8 @@ inline fn Queue.is_behind(self, row: Row, cursor: Cursor) -> Bool {
     @lists(cursor.index, cursor.key, row) and @age(row) < cursor.from
   }
 
-  @serials.get(row) is some(serial)
-    and vacant < serial < cursor.from
+  @ages.get(row) is some(age)
+    and vacant < age < cursor.from
     and key_of(@indexes[cursor.index].fields, @fields(row)) == cursor.key
 }
 
@@ -64,20 +64,20 @@ fn Queue.nearest_signpost(self, cursor: Cursor, edit signposts: Signposts) -> Ro
   loop {
     var nearest_first = signposts.rows.iter().greater_than(start).less_than(end).descending()
     Entry { key, value: row } = copy (try nearest_first.next())
-    if @is_behind(row, cursor) and @serials[row] == key.3 { return row }
+    if @is_behind(row, cursor) and @ages[row] == key.3 { return row }
     _ = signposts.rows.remove(key)
   }
 }
 
 fn Queue.leave_signpost(self, row: Row, cursor: Cursor, edit signposts: Signposts) {
   // This is several times as many as the queue could need, so most must be out of date.
-  if signposts.rows.size > 8 * @serials.size * @indexes.size / signpost_spacing {
+  if signposts.rows.size > 8 * @ages.size * @indexes.size / signpost_spacing {
     signposts.rows.clear()
   }
 
-  _ = signposts.rows.put(signpost_key(cursor, @serials[row]), row)
+  _ = signposts.rows.put(signpost_key(cursor, @ages[row]), row)
 }
 
-fn signpost_key(cursor: Cursor, serial: Serial) -> (Size, Int, Int, Serial) {
-  (cursor.index, cursor.key[0], cursor.key[1], serial)
+fn signpost_key(cursor: Cursor, age: Age) -> (Size, Int, Int, Age) {
+  (cursor.index, cursor.key[0], cursor.key[1], age)
 }

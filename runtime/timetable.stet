@@ -163,7 +163,7 @@ pub spec fn Timetable.has_none_due(self) -> Bool {
 pub spec fn Timetable.is_for(self, mailbox: Mailbox) -> Bool {
   (every _, entry in @entries { mailbox.keeps(entry.ticket) })
     and (every serial: Serial {
-      if serial >= mailbox.next_serial { @given.get(serial) is none }
+      if serial >= mailbox.next_stamp { @given.get(serial) is none }
     })
     and every ticket: Ticket {
       if mailbox.keeps(ticket) {

@@ -417,21 +417,21 @@ proof fn Arrivals.has_advanced(self, before: Arrivals, picked: Size?, mailbox: M
 proof fn Arrivals.keeps_old_matches(self, before: Mailbox, after: Mailbox) {
   require @keeps_up_with(before) and after.follows(before)
   claim every rule in @ranked { are_all_new(@idle_at, rule, after.queues) } by {
-    old_matches_were_there(rule, before.queues, after.queues, before.next_serial)
+    old_matches_were_there(rule, before.queues, after.queues, before.next_stamp)
   }
 
   claim every rank, rule in @ranked {
     every rows: List<Row> {
       if not @is_batch
           and is_match(rule, after.queues, rows)
-          and not has_new(before.next_serial, 0, rule, after.queues, rows) {
+          and not has_new(before.next_stamp, 0, rule, after.queues, rows) {
         any each in @fresh {
           after.has(each.ticket) and will_offer(each, openings_for(each, @doors), rank, rows)
         }
       }
     }
   } by {
-    old_matches_were_there(rule, before.queues, after.queues, before.next_serial)
+    old_matches_were_there(rule, before.queues, after.queues, before.next_stamp)
   }
 }
 
@@ -465,7 +465,7 @@ proof fn Arrivals.has_noted(
   prove are_watchful(@doors, after.nonempty)
   prove every rank, rule in @ranked {
     every rows: List<Row> {
-      if has_new(before.next_serial, 0, rule, after.queues, rows) {
+      if has_new(before.next_stamp, 0, rule, after.queues, rows) {
         will_offer(Fresh { ticket }, openings_for(Fresh { ticket }, @doors), rank, rows)
       }
     }

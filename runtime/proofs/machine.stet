@@ -39,7 +39,7 @@ spec fn is_alert(agenda: Agenda, ranked: [CompiledRule], mailbox: Mailbox) -> Bo
 }
 
 proof fn starts_idle(rules: [CompiledRule], mailbox: Mailbox) {
-  require every queue in mailbox.queues { queue.latest == 0 }
+  require every queue in mailbox.queues { queue.latest_age == 0 }
   claim every rule in rules {
     every rows: List<Row> { not is_match(rule, mailbox.queues, rows) }
   }
@@ -73,7 +73,7 @@ proof fn need_no_telling(before: Machine, arrivals: Arrivals, mailbox: Mailbox) 
   arrivals.stays_provided(
     before.arrivals, before.mailbox.queues, mailbox.queues, purposes, purposes,
   )
-  before.frame.memos.stay_true(before.mailbox.queues, mailbox.queues, before.mailbox.next_serial)
+  before.frame.memos.stay_true(before.mailbox.queues, mailbox.queues, before.mailbox.next_stamp)
 }
 
 // The same goes for a correction.
@@ -112,7 +112,7 @@ proof fn wakes_in_time(before: Machine, agenda: Agenda, ticket: Ticket, mailbox:
   prove every rank, rule in before.rules {
     if has_match(rule, mailbox.queues) { agenda.is_awake(rank) }
   } by {
-    old_matches_were_there(rule, before.mailbox.queues, mailbox.queues, before.mailbox.next_serial)
+    old_matches_were_there(rule, before.mailbox.queues, mailbox.queues, before.mailbox.next_stamp)
     matches_are_marked(rule, mailbox)
     prove waits_on(rule, ticket.channel.number)
   }
@@ -148,7 +148,7 @@ proof fn makes_no_match(before: Machine, mailbox: Mailbox) {
   prove every rule in before.rules {
     if has_match(rule, mailbox.queues) { has_match(rule, before.mailbox.queues) }
   } by {
-    old_matches_were_there(rule, before.mailbox.queues, mailbox.queues, before.mailbox.next_serial)
+    old_matches_were_there(rule, before.mailbox.queues, mailbox.queues, before.mailbox.next_stamp)
   }
 }
 
@@ -158,7 +158,7 @@ spec fn Machine.follows(self, before: Machine) -> Bool {
     and identical(@known, before.known)
     and @mailbox.follows(before.mailbox)
     and only_new_messages_came(before.mailbox, @mailbox)
-    and @timetable.follows(before.timetable, before.mailbox.next_serial)
+    and @timetable.follows(before.timetable, before.mailbox.next_stamp)
 }
 
 // If the clock has moved, it has stopped at the end of each message that was there from the first.
@@ -216,7 +216,7 @@ proof fn adds_an_expiry(
   require then.timetable.times_of(expiry.ticket).are_over(then.now())
   require expiry.fields == then.mailbox.content(expiry.ticket)
   require expiry.overdue?.channel == then.known.overdue.get(expiry.ticket.channel)
-  require if expiry.overdue is some(overdue) { overdue.serial >= then.mailbox.next_serial }
+  require if expiry.overdue is some(overdue) { overdue.serial >= then.mailbox.next_stamp }
   require every ticket: Ticket {
     after.mailbox.keeps(ticket)
       == ((then.mailbox.keeps(ticket) and ticket != expiry.ticket) or expiry.overdue == ticket)
@@ -256,7 +256,7 @@ proof fn adds_a_firing(
   require firing.time == then.now() and then.now() >= before.now()
   require wins(firing.rule, firing.taken, then.rules, then.mailbox, firing.time, is_fault: false)
   require is_whole(firing, then.rules) and every ticket in firing.taken { then.is_waiting(ticket) }
-  require every ticket in firing.sent { ticket.serial >= then.mailbox.next_serial }
+  require every ticket in firing.sent { ticket.serial >= then.mailbox.next_stamp }
   require every ticket: Ticket {
     after.mailbox.keeps(ticket)
       == ((then.mailbox.keeps(ticket) or firing.sent.has(ticket)) and not firing.taken.has(ticket))

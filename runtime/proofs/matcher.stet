@@ -45,7 +45,7 @@ spec fn Matcher.has_good_cursors(self, mailbox: Mailbox) -> Bool {
 }
 
 spec fn Matcher.can_use(self, cursor: Cursor, mailbox: Mailbox) -> Bool {
-  cursor.from <= mailbox.next_serial
+  cursor.from <= mailbox.next_stamp
     and mailbox.queues.get(channel_of(@rule(), 0)) is some(leads)
     and leads.key_fields(cursor.index) is not none
 }
@@ -55,7 +55,7 @@ spec fn Matcher.is_good(self, sweep: Sweep, mailbox: Mailbox) -> Bool {
     and if sweep.slot == 0 {
       sweep.cursor.index == @unvisited.index
         and sweep.cause is some(lead)
-        and lead.message.serial <= sweep.cursor.from
+        and lead.message.age <= sweep.cursor.from
     } else {
       @wakers.get(sweep.slot - 1) is some(waker)
         and waker.plan.steps[1].lookup.index == sweep.cursor.index
@@ -85,7 +85,7 @@ spec fn leads_to(held: Sweep?, rows: [Row], rule: CompiledRule, queues: [Queue])
 spec fn is_in(cause: Cause, slot: Int, rows: [Row], rule: CompiledRule, queues: [Queue]) -> Bool {
   channel_of(rule, slot) == cause.channel
     and rows.get(slot) == cause.message.row
-    and age_at(rule, queues, rows, slot) == cause.message.serial
+    and age_at(rule, queues, rows, slot) == cause.message.age
 }
 
 spec fn Matcher.reaches(self, rows: [Row], queues: [Queue]) -> Bool {
@@ -116,8 +116,7 @@ spec fn Matcher.misses_only_new(self, queues: [Queue]) -> Bool {
 spec fn Matcher.reaches_new(self, end: Int, queues: [Queue]) -> Bool {
   every rows: List<Row> {
     every slot in 1..end {
-      if is_match(@rule(), queues, rows)
-          and age_at(@rule(), queues, rows, slot) >= @seen.next_serial {
+      if is_match(@rule(), queues, rows) and age_at(@rule(), queues, rows, slot) >= @seen.next_age {
         @reaches(rows, queues)
       }
     }
@@ -128,12 +127,12 @@ spec fn Matcher.reaches_new(self, end: Int, queues: [Queue]) -> Bool {
 spec fn Matcher.reaches_corrected(self, end: Int, queues: [Queue]) -> Bool {
   every rows: List<Row> {
     every slot in 1..end {
-      if @has_corrected(slot, @seen.next_serial, rows, queues) { @reaches(rows, queues) }
+      if @has_corrected(slot, @seen.next_age, rows, queues) { @reaches(rows, queues) }
     }
   }
 }
 
-// Whether it's a match whose message in a slot has a serial below `end`, and has been corrected
+// Whether it's a match whose message in a slot has an age below `end`, and has been corrected
 // since the matcher last looked.
 spec fn Matcher.has_corrected(self, slot: Int, end: Int, rows: [Row], queues: [Queue]) -> Bool {
   is_match(@rule(), queues, rows)
@@ -177,7 +176,7 @@ pub proof fn Matcher.keeps_up(self, before: Mailbox, after: Mailbox) {
 
   prove @has_good_cursors(after)
 
-  old_matches_were_there(@rule(), before.queues, after.queues, before.next_serial)
+  old_matches_were_there(@rule(), before.queues, after.queues, before.next_stamp)
 }
 
 // Nor when one is corrected, since that gives it a new revision.

@@ -39,19 +39,19 @@ spec fn Table.is_true(self, purpose: Purpose, queues: [Queue]) -> Bool {
   every lead: Row {
     if @memos.get(lead) is some(memo) and memo.lead != vacant {
       queues.get(channel_of(purpose.rule, 0)) is some(leads)
-        and memo.lead <= leads.latest
+        and memo.lead <= leads.latest_age
         and memo.lead_revision <= leads.latest_revision
         and if leads.age(lead) == memo.lead and leads.revision(lead) == memo.lead_revision {
-          has_turned_down_but(memo.seen, purpose, queues, lead, memo.last.serial)
+          has_turned_down_but(memo.seen, purpose, queues, lead, memo.last.age)
         }
     }
   }
 }
 
-// No message up to this serial can join the lead, and none with such a serial is still to come.
+// No message up to this age can join the lead, and none with such an age is still to come.
 pub spec fn has_turned_down(purpose: Purpose, queues: [Queue], lead: Row, last: Int) -> Bool {
   queues.get(channel_of(purpose.rule, purpose.slot)) is some(queue)
-    and last <= queue.latest
+    and last <= queue.latest_age
     and every row: Row {
       if vacant < queue.age(row) <= last {
         not could_join(purpose.rule, purpose.slot, queues, lead, row)
@@ -68,7 +68,7 @@ pub spec fn has_turned_down_but(
   last: Int,
 ) -> Bool {
   queues.get(channel_of(purpose.rule, purpose.slot)) is some(queue)
-    and last <= queue.latest
+    and last <= queue.latest_age
     and unrevised <= seen <= queue.latest_revision
     and every row: Row {
       if vacant < queue.age(row) <= last

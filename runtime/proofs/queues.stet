@@ -2,22 +2,22 @@
 
 part of queues
 
-// The serial of a row's waiting message, or `vacant`.
-pub spec fn Queue.age(self, row: Row) -> Serial {
-  claim vacant <= result <= @latest
+// The age of a row's waiting message, or `vacant`.
+pub spec fn Queue.age(self, row: Row) -> Age {
+  claim vacant <= result <= @latest_age
+
+  @ages.get(row) else vacant
+}
+
+pub spec fn Queue.serial(self, row: Row) -> Serial {
+  claim if result == vacant { @age(row) == vacant }
 
   @serials.get(row) else vacant
 }
 
-pub spec fn Queue.id_at(self, row: Row) -> Serial {
-  claim if result == vacant { @age(row) == vacant }
-
-  @ids.get(row) else vacant
-}
-
 // Where a search stopped. If it found nothing, that's past every message.
 pub spec fn Queue.age_or_end(self, found: Row?) -> Int {
-  if found is some(row) { @age(row) } else { @latest + 1 }
+  if found is some(row) { @age(row) } else { @latest_age + 1 }
 }
 
 // The fields of a row's message.
@@ -32,7 +32,7 @@ pub spec fn Queue.lists(self, index: Int, key: Key, row: Row) -> Bool {
     and is_key_of(key, fields, @content(row))
 }
 
-// Whether `found` is the oldest message with this key whose serial is at least `from`.
+// Whether `found` is the oldest message with this key whose age is at least `from`.
 pub spec fn Queue.is_first(self, index: Int, key: Key, from: Int, found: Row?) -> Bool {
   (if found is some(row) { @lists(index, key, row) and @age(row) >= from }) and every other: Row {
     if @lists(index, key, other) and @age(other) >= from {
@@ -41,7 +41,7 @@ pub spec fn Queue.is_first(self, index: Int, key: Key, from: Int, found: Row?) -
   }
 }
 
-// Whether `found` is the newest message with this key whose serial is below `end`.
+// Whether `found` is the newest message with this key whose age is below `end`.
 pub spec fn Queue.is_last(self, index: Int, key: Key, end: Int, found: Row?) -> Bool {
   (if found is some(row) { @lists(index, key, row) and @age(row) < end }) and every other: Row {
     if @lists(index, key, other) and @age(other) < end {
@@ -64,9 +64,9 @@ pub spec fn Queue.is_in_order(self, rows: [Row]) -> Bool {
 
 pub spec fn Queue.is_unchanged(self, row: Row, before: Queue) -> Bool {
   @age(row) == before.age(row)
-    and @id_at(row) == before.id_at(row)
+    and @serial(row) == before.serial(row)
     and @revision(row) == before.revision(row)
-    and (@id_at(row) == vacant or @content(row) == before.content(row))
+    and (@serial(row) == vacant or @content(row) == before.content(row))
 }
 
 pub spec fn Queue.is_revised(self, row: Row, seen: Int, index: Int, key: Key, last: Int) -> Bool {
@@ -85,10 +85,10 @@ spec fn Queue.is_only_revised(self, row: Row, before: Queue) -> Bool {
 // Nothing has changed but the fields in one row. If that's waiting, it has a new revision.
 pub spec fn Queue.is_corrected(self, row: Row, before: Queue) -> Bool {
   @width == before.width
-    and @latest == before.latest
+    and @latest_age == before.latest_age
     and @keeps_indexes_of(before)
     and @age(row) == before.age(row)
-    and @id_at(row) == before.id_at(row)
+    and @serial(row) == before.serial(row)
     and (if @age(row) == vacant {
       @latest_revision == before.latest_revision
     } else {
@@ -97,11 +97,11 @@ pub spec fn Queue.is_corrected(self, row: Row, before: Queue) -> Bool {
     and every other: Row { other == row or @is_unchanged(other, before) }
 }
 
-// Whether this could be a later state of `before`, if each message since then has had a serial of
+// Whether this could be a later state of `before`, if each message since then has had an age of
 // at least `horizon`.
 pub spec fn Queue.follows(self, before: Queue, horizon: Int) -> Bool {
   @width == before.width
-    and @latest >= before.latest
+    and @latest_age >= before.latest_age
     and @latest_revision == before.latest_revision
     and @keeps_indexes_of(before)
     and every row: Row {
@@ -116,7 +116,7 @@ pub spec fn Queue.keeps_indexes_of(self, before: Queue) -> Bool {
 
 pub spec fn follow(before: [Queue], after: [Queue], horizon: Int) -> Bool {
   after.size == before.size and every channel, queue in before {
-    queue.latest < horizon and after[channel].follows(queue, horizon)
+    queue.latest_age < horizon and after[channel].follows(queue, horizon)
   }
 }
 
@@ -139,7 +139,7 @@ pub spec fn keep_indexes(before: [Queue], after: [Queue]) -> Bool {
 pub spec fn only_gained_indexes(before: [Queue], after: [Queue]) -> Bool {
   after.size == before.size and every channel, queue in after {
     queue.width == before[channel].width
-      and queue.latest == before[channel].latest
+      and queue.latest_age == before[channel].latest_age
       and queue.latest_revision == before[channel].latest_revision
       and queue.keeps_indexes_of(before[channel])
       and every row: Row { queue.is_unchanged(row, before[channel]) }
@@ -163,17 +163,17 @@ pub proof fn Queue.counts_all(self, rows: [Row]) {
   require rows.all_distinct(row => row) and every row in rows { @age(row) != vacant }
   claim rows.size <= @count()
 
-  are_counted(rows, @serials)
+  are_counted(rows, @ages)
 }
 
-proof fn are_counted(rows: [Row], serials: [Serial]) {
+proof fn are_counted(rows: [Row], ages: [Age]) {
   require rows.all_distinct(row => row)
-  require every row in rows { row < serials.size and serials[row] != vacant }
+  require every row in rows { row < ages.size and ages[row] != vacant }
   decreases rows.size
-  claim rows.size <= serials.count(serial => serial != vacant)
+  claim rows.size <= ages.count(age => age != vacant)
 
   if rows.last() is some(last) {
-    are_counted(rows[..rows.size - 1], serials.with_item_at(last, vacant))
+    are_counted(rows[..rows.size - 1], ages.with_item_at(last, vacant))
   }
 }
 
@@ -188,7 +188,7 @@ spec fn holds_contents(values: [Int], width: Size, contents: [List<Int>]) -> Boo
 }
 
 spec fn has_right_keys(index: Index, contents: [List<Int>]) -> Bool {
-  index.serials.size <= contents.size and every row, serial in index.serials {
-    serial == vacant or is_key_of(index.keys[row], index.fields, contents[row])
+  index.ordinals.size <= contents.size and every row, ordinal in index.ordinals {
+    ordinal == vacant or is_key_of(index.keys[row], index.fields, contents[row])
   }
 }
