@@ -16,7 +16,7 @@ import ./agenda { mask_of }
 import ./buckets { Row }
 import ./mailbox { Checkpoint, Mailbox, Ticket, row_of }
 import ./matches {
-  agree_before, age_is_transitive, are_all_new, channel_of, content_at, has_match, has_new,
+  agree_before, age_is_transitive, are_all_recent, channel_of, content_at, has_match, has_newcomer,
   has_queues, includes, is_as_old, is_match, is_oldest_match, matches_are_marked,
   none_better_matches, old_matches_were_there, other_matches_were_there, spare_rows_are_ignored,
   waits_on,
@@ -166,7 +166,7 @@ pub fn Arrivals.note_correction(
   after: ProofOnly<Mailbox>,
 ) {
   proved require @keeps_up_with(before) and @has_rules(@ranked.size)
-  proved require after.has_only_corrected(ticket, before) and after.has(ticket)
+  proved require after.has_only_corrected(ticket, before) and after.is_waiting(ticket)
   claim @keeps_up_with(after) and @has_openings_of(old self)
 
   @fresh.retain(fresh => fresh.ticket != ticket)
@@ -250,7 +250,7 @@ fn Arrivals.advance(edit self, mailbox: Mailbox) -> Size? {
   }
 
   claim every fresh in @fresh {
-    mailbox.has(fresh.ticket) and result is some(rank) and rank <= fresh.rank
+    mailbox.is_waiting(fresh.ticket) and result is some(rank) and rank <= fresh.rank
   }
 
   claim @has_openings_of(old self) and @is_batch == old @is_batch and @idle_at == old @idle_at
@@ -273,7 +273,7 @@ fn Arrivals.advance(edit self, mailbox: Mailbox) -> Size? {
     }
 
     invariant every done in at..@fresh.size {
-      mailbox.has(@fresh[done].ticket) and best is some(rank) and rank <= @fresh[done].rank
+      mailbox.is_waiting(@fresh[done].ticket) and best is some(rank) and rank <= @fresh[done].rank
     }
 
     invariant have_same_openings(old @doors, @doors)
@@ -282,7 +282,7 @@ fn Arrivals.advance(edit self, mailbox: Mailbox) -> Size? {
     }
 
     edit fresh = @fresh[at]
-    if mailbox.has(fresh.ticket) and skip_closed(edit fresh, edit @doors, mailbox) {
+    if mailbox.is_waiting(fresh.ticket) and skip_closed(edit fresh, edit @doors, mailbox) {
       best = min(fresh.rank, best else fresh.rank)
     } else {
       @fresh.swap_remove(at)
@@ -362,7 +362,7 @@ fn Arrivals.search(edit self, rank: Size, mailbox: Mailbox, edit frame: Frame) -
   proved require rank < @ranked.size and not is_large(rule) and @can_search(queues, frame)
   proved require offer_all(@fresh, @doors, @ranked, mailbox)
   proved require every fresh in @fresh {
-    mailbox.has(fresh.ticket)
+    mailbox.is_waiting(fresh.ticket)
       and rank <= fresh.rank
       and is_at_ready_opening(fresh, @doors, mailbox.nonempty)
   }

@@ -136,7 +136,7 @@ pub type Machine {
 pub fn Machine.new(book: Rulebook, label: Int = 0, max_tries: Size? = none) -> Machine {
   claim is_permutation(result.rules, rules_of(book))
     and identical(result.known, declarations_of(book))
-  claim result.now() == 0 and every ticket: Ticket { not result.mailbox.keeps(ticket) }
+  claim result.now() == 0 and every ticket: Ticket { not result.mailbox.is_held_or_waiting(ticket) }
   claim result.mailbox.labels.machine == label and result.frame.max_tries == max_tries
 
   known = declarations_of(book)
@@ -245,7 +245,7 @@ pub fn Machine.correct(edit self, ticket: Ticket, fields: [Int]) -> Bool fails P
     and @mailbox.age(ticket) == (old @mailbox).age(ticket)
   claim @mailbox.labels == old @mailbox.labels and @mailbox.next_stamp == old @mailbox.next_stamp
 
-  if not @mailbox.keeps(ticket) { return false }
+  if not @mailbox.is_held_or_waiting(ticket) { return false }
   channel = ticket.channel.number
   check_count(fields, @known.channels[channel])
   @mailbox.correct(ticket, fields)
@@ -274,9 +274,9 @@ inline fn check_count(fields: [Int], signature: Signature) fails PostError {
 // waiting.
 pub fn Machine.withdraw(edit self, ticket: Ticket) -> Bool {
   claim result == ((old self).is_waiting(ticket) or (old self).is_held(ticket))
-  claim not @mailbox.keeps(ticket) and @mailbox.changed_only(ticket, old @mailbox)
+  claim not @mailbox.is_held_or_waiting(ticket) and @mailbox.changed_only(ticket, old @mailbox)
 
-  if not @mailbox.keeps(ticket) { return false }
+  if not @mailbox.is_held_or_waiting(ticket) { return false }
   @discard(ticket)
   true
 }
@@ -287,7 +287,7 @@ pub fn Machine.is_waiting(self, ticket: Ticket) -> Bool {
     ticket.label == @mailbox.labels.machine and ticket.channel.label == @known.label
   }
 
-  @mailbox.has(ticket)
+  @mailbox.is_waiting(ticket)
 }
 
 // Whether a message is still to start, or came after its end and is still to expire.
@@ -512,7 +512,9 @@ fn Machine.fire(edit self, rank: Size) -> Firing fails Fault {
 
   claim if succeeds {
     every ticket: Ticket {
-      if @mailbox.keeps(ticket) { (old @mailbox).keeps(ticket) or result.sent.has(ticket) }
+      if @mailbox.is_held_or_waiting(ticket) {
+        (old @mailbox).is_held_or_waiting(ticket) or result.sent.has(ticket)
+      }
     }
   }
 
@@ -528,20 +530,23 @@ fn Machine.fire(edit self, rank: Size) -> Firing fails Fault {
 
   claim if succeeds {
     every ticket: Ticket {
-      if (old @mailbox).keeps(ticket) { @mailbox.keeps(ticket) == not result.taken.has(ticket) }
+      if (old @mailbox).is_held_or_waiting(ticket) {
+        @mailbox.is_held_or_waiting(ticket) == not result.taken.has(ticket)
+      }
     }
   }
 
   claim if succeeds {
     result.time == @now() and every ticket in result.sent {
-      @mailbox.keeps(ticket) and ticket.serial >= old @mailbox.next_stamp
+      @mailbox.is_held_or_waiting(ticket) and ticket.serial >= old @mailbox.next_stamp
     }
   }
 
   taken = @run_routine(rank)
   for done, ticket in taken {
     invariant every other: Ticket {
-      @mailbox.keeps(other) == ((old @mailbox).keeps(other) and not taken[..done].has(other))
+      @mailbox.is_held_or_waiting(other)
+        == ((old @mailbox).is_held_or_waiting(other) and not taken[..done].has(other))
     }
 
     @discard(ticket)
@@ -606,14 +611,14 @@ fn Machine.move_clock(edit self, limit: Int) {
 
   // It passes no message's end.
   claim every ticket: Ticket {
-    if @mailbox.keeps(ticket) { not @timetable.times_of(ticket).are_over(@now() - 1) }
+    if @mailbox.is_held_or_waiting(ticket) { not @timetable.times_of(ticket).are_over(@now() - 1) }
   }
 
   @timetable.advance(limit)
 }
 
 fn Machine.expire(edit self, ticket: Ticket) -> Expiry {
-  proved require @mailbox.keeps(ticket)
+  proved require @mailbox.is_held_or_waiting(ticket)
   claim result.ticket == ticket and result.time == @now()
   claim result.fields == (old @mailbox).content(ticket)
   claim result.overdue?.channel == @known.overdue.get(ticket.channel)
@@ -625,8 +630,8 @@ fn Machine.expire(edit self, ticket: Ticket) -> Expiry {
   }
 
   claim every other: Ticket {
-    @mailbox.keeps(other)
-      == (((old @mailbox).keeps(other) and other != ticket) or result.overdue == other)
+    @mailbox.is_held_or_waiting(other)
+      == (((old @mailbox).is_held_or_waiting(other) and other != ticket) or result.overdue == other)
   }
 
   fields = copy (@fields(ticket) else panic("a message that has gone has no alarm"))
@@ -690,8 +695,8 @@ fn Machine.deliver(edit self, channel: Channel, fields: [Int]) -> Ticket {
 }
 
 inline fn Machine.discard(edit self, ticket: Ticket) {
-  proved require @mailbox.keeps(ticket)
-  claim not @mailbox.keeps(ticket) and @mailbox.changed_only(ticket, old @mailbox)
+  proved require @mailbox.is_held_or_waiting(ticket)
+  claim not @mailbox.is_held_or_waiting(ticket) and @mailbox.changed_only(ticket, old @mailbox)
 
   @mailbox.remove(ticket)
   @timetable.cancel(ticket)
@@ -845,7 +850,7 @@ spec fn each_was_due(expiries: [Expiry], before: Machine, after: Machine) -> Boo
     after.timetable.times_of(expiry.ticket).end is some(end)
       and max(end, before.now()) <= expiry.time <= after.now()
       and expiry.overdue?.channel == after.known.overdue.get(expiry.ticket.channel)
-      and if before.mailbox.keeps(expiry.ticket) {
+      and if before.mailbox.is_held_or_waiting(expiry.ticket) {
         expiry.time == max(end, before.now())
           and expiry.fields == before.mailbox.content(expiry.ticket)
       }
@@ -855,8 +860,8 @@ spec fn each_was_due(expiries: [Expiry], before: Machine, after: Machine) -> Boo
 // What's held or waiting is just what was before or was sent, less what was taken or has expired.
 spec fn is_left_by(firings: [Firing], expiries: [Expiry], before: Mailbox, after: Mailbox) -> Bool {
   after.follows(before) and only_new_messages_came(before, after) and every ticket: Ticket {
-    after.keeps(ticket)
-      == ((before.keeps(ticket) or was_sent(ticket, firings, expiries))
+    after.is_held_or_waiting(ticket)
+      == ((before.is_held_or_waiting(ticket) or was_sent(ticket, firings, expiries))
         and not was_used(ticket, firings, expiries))
   }
 }
@@ -867,8 +872,9 @@ spec fn are_tickets_of(
   rule: CompiledRule,
   mailbox: Mailbox,
 ) -> Bool {
-  has_one_per_slot(rule, tickets)
-    and every slot, ticket in tickets { mailbox.has(ticket) and rows.get(slot) == row_of(ticket) }
+  has_one_per_slot(rule, tickets) and every slot, ticket in tickets {
+    mailbox.is_waiting(ticket) and rows.get(slot) == row_of(ticket)
+  }
 }
 
 spec fn has_one_per_slot(rule: CompiledRule, tickets: [Ticket]) -> Bool {
@@ -884,17 +890,17 @@ spec fn all_differ(tickets: [Ticket]) -> Bool {
 
 // Whether a message was posted, and has since been taken or withdrawn, or has expired.
 spec fn is_gone(mailbox: Mailbox, ticket: Ticket) -> Bool {
-  ticket.serial < mailbox.next_stamp and not mailbox.keeps(ticket)
+  ticket.serial < mailbox.next_stamp and not mailbox.is_held_or_waiting(ticket)
 }
 
 // If this holds across a change, a message that had gone is still gone, and one that's still there
 // has its fields. If it was waiting, it has kept its place.
 spec fn only_new_messages_came(before: Mailbox, after: Mailbox) -> Bool {
   after.next_stamp >= before.next_stamp and every ticket: Ticket {
-    if after.keeps(ticket) and ticket.serial < before.next_stamp {
-      before.keeps(ticket)
+    if after.is_held_or_waiting(ticket) and ticket.serial < before.next_stamp {
+      before.is_held_or_waiting(ticket)
         and after.content(ticket) == before.content(ticket)
-        and if before.has(ticket) { after.age(ticket) == before.age(ticket) }
+        and if before.is_waiting(ticket) { after.age(ticket) == before.age(ticket) }
     }
   }
 }
@@ -925,8 +931,8 @@ spec fn none_used_twice(
 // it was taken or expired.
 spec fn none_lost(before: Mailbox, firings: [Firing], expiries: [Expiry], after: Mailbox) -> Bool {
   every ticket: Ticket {
-    if before.keeps(ticket) or was_sent(ticket, firings, expiries) {
-      after.keeps(ticket) or was_used(ticket, firings, expiries)
+    if before.is_held_or_waiting(ticket) or was_sent(ticket, firings, expiries) {
+      after.is_held_or_waiting(ticket) or was_used(ticket, firings, expiries)
     }
   }
 }

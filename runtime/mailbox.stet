@@ -37,7 +37,7 @@ pub type Mailbox {
   pub readonly latest_revision: Revision = unrevised,
 }
   claim every ticket: Ticket {
-    if @keeps(ticket) { ticket.serial < @next_stamp }
+    if @is_held_or_waiting(ticket) { ticket.serial < @next_stamp }
   }
   claim every method { @labels == old @labels }
   claim @next_stamp > vacant and every queue in @queues { queue.latest_age < @next_stamp }
@@ -52,7 +52,7 @@ pub type Mailbox {
 
 pub fn Mailbox.new(known: Declarations, label: Int = 0) -> Mailbox {
   claim result.labels == Labels { machine: label, book: known.label }
-  claim every ticket: Ticket { not result.keeps(ticket) }
+  claim every ticket: Ticket { not result.is_held_or_waiting(ticket) }
   claim result.queues.size == known.channels.size and every channel, queue in result.queues {
     queue.width == known.channels[channel].fields.size and queue.latest_age == vacant
   }
@@ -83,25 +83,25 @@ pub fn Mailbox.ticket(self, channel: Channel, row: Row) -> Ticket {
   Ticket { channel, row, serial: @queues[channel.number].serial_of(row), label: @labels.machine }
 }
 
-// Whether a message is held or waiting.
-pub fn Mailbox.keeps(self, ticket: Ticket) -> Bool {
+pub fn Mailbox.is_held_or_waiting(self, ticket: Ticket) -> Bool {
   ticket.label == @labels.machine
     and ticket.channel.label == @labels.book
     and @queues.get(ticket.channel.number) is some(queue)
-    and queue.keeps(ticket.row, ticket.serial)
+    and queue.is_held_or_waiting(ticket.row, ticket.serial)
 }
 
-// Whether a message is waiting.
-pub fn Mailbox.has(self, ticket: Ticket) -> Bool {
-  @keeps(ticket) and @queues[ticket.channel.number].age_of(ticket.row) != vacant
+pub fn Mailbox.is_waiting(self, ticket: Ticket) -> Bool {
+  @is_held_or_waiting(ticket) and @queues[ticket.channel.number].age_of(ticket.row) != vacant
 }
 
-pub fn Mailbox.is_held(self, ticket: Ticket) -> Bool { @keeps(ticket) and not @has(ticket) }
+pub fn Mailbox.is_held(self, ticket: Ticket) -> Bool {
+  @is_held_or_waiting(ticket) and not @is_waiting(ticket)
+}
 
 pub fn Mailbox.fields(self, ticket: Ticket) -> [Int]? {
-  claim if @keeps(ticket) { result == @content(ticket) } else { result is none }
+  claim if @is_held_or_waiting(ticket) { result == @content(ticket) } else { result is none }
 
-  if @keeps(ticket) { @queues[ticket.channel.number].fields(ticket.row) } else { none }
+  if @is_held_or_waiting(ticket) { @queues[ticket.channel.number].fields(ticket.row) } else { none }
 }
 
 pub fn Mailbox.post(edit self, channel: Channel, fields: [Int]) -> Ticket {
@@ -143,7 +143,7 @@ pub fn Mailbox.start(edit self, ticket: Ticket) {
 }
 
 pub fn Mailbox.correct(edit self, ticket: Ticket, fields: [Int]) {
-  proved require @keeps(ticket)
+  proved require @is_held_or_waiting(ticket)
   claim @has_only_corrected(ticket, old self) and @content(ticket) == fields
 
   @latest_revision += 1
@@ -151,9 +151,9 @@ pub fn Mailbox.correct(edit self, ticket: Ticket, fields: [Int]) {
 }
 
 pub fn Mailbox.remove(edit self, ticket: Ticket) {
-  proved require @keeps(ticket)
+  proved require @is_held_or_waiting(ticket)
   claim @next_stamp == old @next_stamp
-  claim @changed_only(ticket, old self) and not @keeps(ticket)
+  claim @changed_only(ticket, old self) and not @is_held_or_waiting(ticket)
   claim @has_only_lost(old self)
 
   edit queue = @queues[ticket.channel.number]
@@ -185,8 +185,8 @@ pub spec fn Mailbox.has_reached(self, point: Checkpoint) -> Bool {
 pub spec fn Mailbox.changed_only(self, ticket: Ticket, before: Mailbox) -> Bool {
   every other: Ticket {
     other == ticket
-      or (@keeps(other) == before.keeps(other)
-        and if @keeps(other) {
+      or (@is_held_or_waiting(other) == before.is_held_or_waiting(other)
+        and if @is_held_or_waiting(other) {
           @age(other) == before.age(other) and @content(other) == before.content(other)
         })
   }
@@ -212,7 +212,7 @@ pub spec fn Mailbox.has_only_lost(self, before: Mailbox) -> Bool {
 pub spec fn Mailbox.has_only_corrected(self, ticket: Ticket, before: Mailbox) -> Bool {
   identical(self, Mailbox { ..before, queues: @queues, latest_revision: @latest_revision })
     and @latest_revision > before.latest_revision
-    and (if @has(ticket) {
+    and (if @is_waiting(ticket) {
       @queues[ticket.channel.number].revision(ticket.row) == @latest_revision
     })
     and correct_one(before.queues, @queues, ticket.channel.number, ticket.row)
@@ -220,7 +220,7 @@ pub spec fn Mailbox.has_only_corrected(self, ticket: Ticket, before: Mailbox) ->
 
 pub spec fn Mailbox.has_only_gained(self, ticket: Ticket, before: Mailbox) -> Bool {
   @follows(before)
-    and @has(ticket)
+    and @is_waiting(ticket)
     and (every channel: Int {
       @nonempty.has(channel) == (before.nonempty.has(channel) or channel == ticket.channel.number)
     })

@@ -14,9 +14,9 @@ part proofs/matcher
 import ./buckets { Row }
 import ./mailbox { Checkpoint, Mailbox, Ticket, row_of }
 import ./matches {
-  age_at, are_all_new, channel_of, content_at, has_match, has_match_with, has_news, has_queues,
-  is_match, is_oldest_match, is_oldest_with, old_matches_were_there, oldest_lead_wins,
-  other_matches_were_there, revision_at,
+  age_at, are_all_recent, channel_of, content_at, has_match, has_match_with,
+  has_newcomer_or_correction, has_queues, is_match, is_oldest_match, is_oldest_with,
+  old_matches_were_there, oldest_lead_wins, other_matches_were_there, revision_at,
 }
 import ./memos { Purpose, has_tables }
 import ./plans { Plan, Step, order_from, root }
@@ -95,7 +95,7 @@ pub fn Matcher.skip_to(edit self, idle_at: Checkpoint) {
   claim every mailbox: Mailbox {
     if (old self).keeps_up_with(mailbox)
         and mailbox.has_reached(idle_at)
-        and are_all_new(idle_at, @rule(), mailbox.queues) {
+        and are_all_recent(idle_at, @rule(), mailbox.queues) {
       @keeps_up_with(mailbox)
     }
   }
@@ -411,7 +411,7 @@ fn Matcher.next_sweep(edit self, mailbox: Mailbox) -> Sweep? {
 
     if chosen is some(sweep) and not can_merge(sweep, top) { break }
     has_cause = if top.cause is some(cause) {
-      mailbox.queues[cause.channel].has(cause.message)
+      mailbox.queues[cause.channel].is_waiting(cause.message)
     } else {
       true
     }

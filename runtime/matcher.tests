@@ -41,7 +41,7 @@ test "a matcher finds what a search from scratch does, in long queues" (seed: u6
         mailbox.remove(mailbox.ticket(layout.channel, frame.rows[slot]))
       }
 
-      waiting.retain(ticket => mailbox.has(ticket))
+      waiting.retain(ticket => mailbox.is_waiting(ticket))
     }
   }
 }

@@ -73,19 +73,19 @@ pub spec fn none_better_matches(rank: Size, ranked: [CompiledRule], queues: [Que
   rank < ranked.size and every better in 0..rank { not has_match(ranked[better], queues) }
 }
 
-// Whether some slot from `first` on has a message with this age or a higher one.
-pub spec fn has_new(
-  age: Int,
+// Whether some slot from `first` on has a message that began to wait at this stamp or a later one.
+pub spec fn has_newcomer(
+  stamp: Int,
   first: Int,
   rule: CompiledRule,
   queues: [Queue],
   rows: [Row],
 ) -> Bool {
-  any slot in first..rule.slots.size { age_at(rule, queues, rows, slot) >= age }
+  any slot in first..rule.slots.size { age_at(rule, queues, rows, slot) >= stamp }
 }
 
 // Whether some slot from `first` on has a message that has come or been corrected since then.
-pub spec fn has_news(
+pub spec fn has_newcomer_or_correction(
   since: Checkpoint,
   first: Int,
   rule: CompiledRule,
@@ -98,15 +98,16 @@ pub spec fn has_news(
   }
 }
 
+// Whether every match has such a message.
+pub spec fn are_all_recent(since: Checkpoint, rule: CompiledRule, queues: [Queue]) -> Bool {
+  every rows: List<Row> {
+    if is_match(rule, queues, rows) { has_newcomer_or_correction(since, 0, rule, queues, rows) }
+  }
+}
+
 // Whether some slot has the message that's in this row of a channel.
 pub spec fn includes(channel: Int, row: Row, rule: CompiledRule, rows: [Row]) -> Bool {
   any slot in 0..rule.slots.size { channel_of(rule, slot) == channel and rows.get(slot) == row }
-}
-
-pub spec fn are_all_new(since: Checkpoint, rule: CompiledRule, queues: [Queue]) -> Bool {
-  every rows: List<Row> {
-    if is_match(rule, queues, rows) { has_news(since, 0, rule, queues, rows) }
-  }
 }
 
 // The age of a slot's message, or `vacant` if it has none that's waiting.

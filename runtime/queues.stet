@@ -93,7 +93,7 @@ pub type Queue {
   }
 
 pub fn Queue.new(width: Size) -> Queue {
-  claim every message: Handle { not result.has(message) }
+  claim every message: Handle { not result.is_waiting(message) }
   claim every row: Row { result.serial(row) == vacant }
   claim result.width == width
     and result.latest_age == vacant
@@ -114,7 +114,7 @@ pub fn Queue.size(self) -> Size {
 // Every row is below this.
 pub fn Queue.row_count(self) -> Size { @ages.size }
 
-pub fn Queue.has(self, message: Handle) -> Bool {
+pub fn Queue.is_waiting(self, message: Handle) -> Bool {
   message.age != vacant and @ages.get(message.row) == message.age
 }
 
@@ -122,8 +122,8 @@ pub fn Queue.age_of(self, row: Row) -> Age { @ages[row] }
 
 pub fn Queue.serial_of(self, row: Row) -> Serial { @serials[row] }
 
-// Whether the message with this serial is in a row, held or waiting.
-pub fn Queue.keeps(self, row: Row, serial: Serial) -> Bool {
+// A held message has no age yet, and so no handle.
+pub fn Queue.is_held_or_waiting(self, row: Row, serial: Serial) -> Bool {
   serial != vacant and @serials.get(row) == serial
 }
 
@@ -264,7 +264,7 @@ pub fn Queue.first_after(
 ) -> Row? {
   claim @is_first(index, key, last.age + 1, result)
 
-  if @has(last) and key_of(@indexes[index].fields, @fields(last.row)) == key {
+  if @is_waiting(last) and key_of(@indexes[index].fields, @fields(last.row)) == key {
     return @newer(index, last.row)
   }
 
@@ -342,7 +342,7 @@ pub fn Queue.push(edit self, stamp: Stamp, fields: [Int]) -> Handle {
   claim every row: Row { row == result.row or @is_unchanged(row, old self) }
   claim result.age == stamp
   claim every message: Handle {
-    @has(message) == ((old self).has(message) or message == result)
+    @is_waiting(message) == ((old self).is_waiting(message) or message == result)
   }
 
   row = @hold(stamp, fields)
@@ -436,12 +436,14 @@ fn Queue.places_for(edit self, row: Row, fields: [Int]) -> List<Row?> {
 
 pub fn Queue.remove(edit self, message: Handle) {
   // This is checked as it runs, and each caller has to prove that it passes.
-  require @has(message)
-  proved require @has(message)
+  require @is_waiting(message)
+  proved require @is_waiting(message)
   claim @width == old @width and @keeps_indexes_of(old self)
   claim @serial(message.row) == vacant and @latest_age == old @latest_age
   claim every row: Row { row == message.row or @is_unchanged(row, old self) }
-  claim every other: Handle { @has(other) == ((old self).has(other) and other != message) }
+  claim every other: Handle {
+    @is_waiting(other) == ((old self).is_waiting(other) and other != message)
+  }
 
   if @revision(message.row) != unrevised { @drop_revision(message.row) }
   fields = fields_at(@values, @width, message.row)

@@ -7,7 +7,7 @@ test "a message that has left isn't mistaken for the one that reuses its row" {
   queue.remove(first)
   second = queue.push(2, [7])
   expect second.row == first.row
-  expect queue.has(second) and not queue.has(first)
+  expect queue.is_waiting(second) and not queue.is_waiting(first)
 }
 
 test "a held message has a row, but is in no index until it starts" {
@@ -16,11 +16,11 @@ test "a held message has a row, but is in no index until it starts" {
   index = queue.index_on([0])
   other = queue.push(2, [7])
   expect queue.size() == 1 and queue.rows(index, [7, 0]) == [other.row]
-  expect queue.keeps(held, 1) and queue.fields(held) == [7]
+  expect queue.is_held_or_waiting(held, 1) and queue.fields(held) == [7]
 
   queue.start(held, 3)
   expect queue.size() == 2 and queue.rows(index, [7, 0]) == [other.row, held]
-  expect queue.keeps(held, 1)
+  expect queue.is_held_or_waiting(held, 1)
 }
 
 test "a steady turnover of keys needs no more memory" {
@@ -107,7 +107,7 @@ test "each bucket lists its messages in order, as filtering a plain list does" (
 
     expect queue.size() == model.size
     expect model.all(
-      each => queue.has(each.handle) and queue.fields(each.handle.row) == each.fields
+      each => queue.is_waiting(each.handle) and queue.fields(each.handle.row) == each.fields
     )
     for number, index in queue.indexes {
       for message in model {

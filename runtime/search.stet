@@ -239,7 +239,9 @@ fn Frame.meets_extras(edit self, step: Step, extras: Extras, queues: [Queue]) ->
   true
 }
 
-fn Frame.is_held(self, row: Row, slots: [Size]) -> Bool { slots.any(slot => @rows[slot] == row) }
+fn Frame.fills_one_of(self, row: Row, slots: [Size]) -> Bool {
+  slots.any(slot => @rows[slot] == row)
+}
 
 // Runs bytecode on the messages that are in the slots.
 pub fn Frame.run(edit self, program: Program, queues: [Queue], now: Int = 0) -> Ending {
@@ -491,7 +493,7 @@ pub inline fn Frame.scan(edit self, step: Step, queues: [Queue], from: Row) -> R
     @rows[step.slot] = row
     prove @rows == with_row(old @rows, step.slot, row)
     extras = step.extras else return row
-    if not @is_held(row, extras.rivals) and @meets_extras(step, extras, queues) { return row }
+    if not @fills_one_of(row, extras.rivals) and @meets_extras(step, extras, queues) { return row }
     row = try queue.newer(step.lookup.index, row)
   }
 }
@@ -754,7 +756,7 @@ fn Frame.choices_for(
       rival != step.slot and @rows.get(rival) == (old @rows).get(rival)
     }
 
-    if not @is_held(row, rivals) {
+    if not @fills_one_of(row, rivals) {
       if @meets_conditions(step, queues, row) { rows.push(row) }
       prove @rows == with_row(old @rows, step.slot, row)
     }

@@ -29,7 +29,7 @@ pub fn can_seat_all(choices: [List<Row>]) -> Bool {
 }
 
 // Finds a message for a slot, even if the slot that holds it then has to find another.
-// allow(may-not-terminate): each level asks for a message that's held, and none is asked for twice.
+// allow(may-not-terminate): each level asks for a seated message, and none is asked for twice.
 fn seat(
   slot: Size,
   choices: [List<Row>],
@@ -106,7 +106,7 @@ spec fn has_asked_for(slot: Size, choices: [List<Row>], asked: Set<Row>) -> Bool
   slot < choices.size and every row in choices[slot] { asked.has(row) }
 }
 
-// Each message that was newly asked for is held by a slot that has asked for all its own choices.
+// Each message that was newly asked for is in a slot that has asked for all its own choices.
 spec fn are_stuck(
   holders: Map<Row, Size>,
   choices: [List<Row>],

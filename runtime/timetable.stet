@@ -136,9 +136,9 @@ pub spec fn Timetable.times_of(self, ticket: Ticket) -> Times {
 // have reached their start are waiting. One with no start has been waiting since it came.
 pub spec fn Timetable.is_kept_by(self, mailbox: Mailbox, time: Int) -> Bool {
   every ticket: Ticket {
-    if mailbox.keeps(ticket) {
+    if mailbox.is_held_or_waiting(ticket) {
       not @times_of(ticket).are_over(time)
-        and mailbox.has(ticket) == @times_of(ticket).have_begun(time)
+        and mailbox.is_waiting(ticket) == @times_of(ticket).have_begun(time)
         and if @times_of(ticket).start is none { mailbox.age(ticket) == ticket.serial }
     }
   }
@@ -161,14 +161,14 @@ pub spec fn Timetable.has_none_due(self) -> Bool {
 
 // Each of these messages has the alarm that it needs, and there are no others.
 pub spec fn Timetable.is_for(self, mailbox: Mailbox) -> Bool {
-  (every _, entry in @entries { mailbox.keeps(entry.ticket) })
+  (every _, entry in @entries { mailbox.is_held_or_waiting(entry.ticket) })
     and (every serial: Serial {
       if serial >= mailbox.next_stamp { @given.get(serial) is none }
     })
     and every ticket: Ticket {
-      if mailbox.keeps(ticket) {
-        @tracks(ticket, mailbox.has(ticket))
-          and if mailbox.has(ticket) and @times_of(ticket).start is none {
+      if mailbox.is_held_or_waiting(ticket) {
+        @tracks(ticket, mailbox.is_waiting(ticket))
+          and if mailbox.is_waiting(ticket) and @times_of(ticket).start is none {
             mailbox.age(ticket) == ticket.serial
           }
       }

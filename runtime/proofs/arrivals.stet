@@ -5,7 +5,7 @@ part of arrivals
 // What has to hold between searches.
 pub spec fn Arrivals.keeps_up_with(self, mailbox: Mailbox) -> Bool {
   mailbox.has_reached(@idle_at)
-    and (every rule in @ranked { are_all_new(@idle_at, rule, mailbox.queues) })
+    and (every rule in @ranked { are_all_recent(@idle_at, rule, mailbox.queues) })
     and are_watchful(@doors, mailbox.nonempty)
     and (@is_batch or offer_all(@fresh, @doors, @ranked, mailbox))
 }
@@ -39,7 +39,8 @@ spec fn offer_all(fresh: [Fresh], doors: [Door], ranked: [CompiledRule], mailbox
     every rows: List<Row> {
       if is_match(rule, mailbox.queues, rows) {
         any each in fresh {
-          mailbox.has(each.ticket) and will_offer(each, openings_for(each, doors), rank, rows)
+          mailbox.is_waiting(each.ticket)
+            and will_offer(each, openings_for(each, doors), rank, rows)
         }
       }
     }
@@ -253,7 +254,7 @@ spec fn is_at_ready_opening(fresh: Fresh, doors: [Door], nonempty: BitSet) -> Bo
 spec fn is_owed(fresh: Fresh, at: Int, doors: [Door], mailbox: Mailbox) -> Bool {
   opening = openings_for(fresh, doors).get(at) else return false
   fields = mailbox.content(fresh.ticket)
-  mailbox.has(fresh.ticket)
+  mailbox.is_waiting(fresh.ticket)
     and is_ready(fresh, at, doors, mailbox.nonempty)
     and opening.may_admit(fields)
     and every gate in opening.gates { has_partner(gate, fields, mailbox.queues) }
@@ -372,7 +373,7 @@ proof fn Arrivals.owes_each_match(self, mailbox: Mailbox, purposes: [Purpose]) {
   prove every fresh in @fresh {
     every at, opening in openings_for(fresh, @doors) {
       every rows: List<Row> {
-        if mailbox.has(fresh.ticket)
+        if mailbox.is_waiting(fresh.ticket)
             and at >= fresh.next
             and rows.get(opening.slot) == row_of(fresh.ticket)
             and is_match(@ranked[opening.rank], mailbox.queues, rows) {
@@ -416,7 +417,7 @@ proof fn Arrivals.has_advanced(self, before: Arrivals, picked: Size?, mailbox: M
 // A match that has no new message is still offered, and still has one from since the last idle run.
 proof fn Arrivals.keeps_old_matches(self, before: Mailbox, after: Mailbox) {
   require @keeps_up_with(before) and after.follows(before)
-  claim every rule in @ranked { are_all_new(@idle_at, rule, after.queues) } by {
+  claim every rule in @ranked { are_all_recent(@idle_at, rule, after.queues) } by {
     old_matches_were_there(rule, before.queues, after.queues, before.next_stamp)
   }
 
@@ -424,9 +425,9 @@ proof fn Arrivals.keeps_old_matches(self, before: Mailbox, after: Mailbox) {
     every rows: List<Row> {
       if not @is_batch
           and is_match(rule, after.queues, rows)
-          and not has_new(before.next_stamp, 0, rule, after.queues, rows) {
+          and not has_newcomer(before.next_stamp, 0, rule, after.queues, rows) {
         any each in @fresh {
-          after.has(each.ticket) and will_offer(each, openings_for(each, @doors), rank, rows)
+          after.is_waiting(each.ticket) and will_offer(each, openings_for(each, @doors), rank, rows)
         }
       }
     }
@@ -465,7 +466,7 @@ proof fn Arrivals.has_noted(
   prove are_watchful(@doors, after.nonempty)
   prove every rank, rule in @ranked {
     every rows: List<Row> {
-      if has_new(before.next_stamp, 0, rule, after.queues, rows) {
+      if has_newcomer(before.next_stamp, 0, rule, after.queues, rows) {
         will_offer(Fresh { ticket }, openings_for(Fresh { ticket }, @doors), rank, rows)
       }
     }
@@ -482,7 +483,7 @@ proof fn Arrivals.has_noted_correction(
   spec channel = ticket.channel.number
 
   require earlier.keeps_up_with(before) and earlier.has_rules(@ranked.size)
-  require after.has_only_corrected(ticket, before) and after.has(ticket)
+  require after.has_only_corrected(ticket, before) and after.is_waiting(ticket)
   require identical(@doors, earlier.doors) and identical(@ranked, earlier.ranked)
   require @idle_at == earlier.idle_at
   require @is_batch
@@ -492,7 +493,7 @@ proof fn Arrivals.has_noted_correction(
 
   claim @keeps_up_with(after)
 
-  prove every rule in @ranked { are_all_new(@idle_at, rule, after.queues) } by {
+  prove every rule in @ranked { are_all_recent(@idle_at, rule, after.queues) } by {
     other_matches_were_there(rule, before.queues, after.queues, channel, row_of(ticket))
   }
 
@@ -514,5 +515,5 @@ proof fn Arrivals.has_noted_correction(
     other_matches_were_there(rule, before.queues, after.queues, channel, row_of(ticket))
   }
 
-  prove every other: Ticket { after.has(other) == before.has(other) }
+  prove every other: Ticket { after.is_waiting(other) == before.is_waiting(other) }
 }

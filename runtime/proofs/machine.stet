@@ -86,7 +86,7 @@ proof fn need_no_telling_of_correction(
   spec purposes = before.frame.memos.purposes
   spec queues = before.mailbox.queues
 
-  require mailbox.has_only_corrected(ticket, before.mailbox) and mailbox.has(ticket)
+  require mailbox.has_only_corrected(ticket, before.mailbox) and mailbox.is_waiting(ticket)
   require arrivals.has_openings_of(before.arrivals) and identical(arrivals.ranked, before.rules)
 
   claim arrivals.can_search(mailbox.queues, before.frame)
@@ -164,7 +164,9 @@ spec fn Machine.follows(self, before: Machine) -> Bool {
 // If the clock has moved, it has stopped at the end of each message that was there from the first.
 spec fn has_passed_no_end(before: Machine, after: Machine) -> Bool {
   every ticket: Ticket {
-    if after.now() > before.now() and before.mailbox.keeps(ticket) and after.mailbox.keeps(ticket) {
+    if after.now() > before.now()
+        and before.mailbox.is_held_or_waiting(ticket)
+        and after.mailbox.is_held_or_waiting(ticket) {
       not after.timetable.times_of(ticket).are_over(after.now() - 1)
     }
   }
@@ -193,7 +195,10 @@ proof fn adds_nothing(
   after: Machine,
 ) {
   require is_record_of(firings, expiries, before, then) and after.follows(then)
-  require every ticket: Ticket { after.mailbox.keeps(ticket) == then.mailbox.keeps(ticket) }
+  require every ticket: Ticket {
+    after.mailbox.is_held_or_waiting(ticket) == then.mailbox.is_held_or_waiting(ticket)
+  }
+
   claim is_record_of(firings, expiries, before, after)
 
   unfold is_record_of(firings, expiries, before, then)
@@ -212,14 +217,15 @@ proof fn adds_an_expiry(
 
   require is_record_of(firings, expiries, before, then) and after.follows(then)
   require then.now() >= before.now() and has_passed_no_end(before, then)
-  require then.mailbox.keeps(expiry.ticket) and expiry.time == then.now()
+  require then.mailbox.is_held_or_waiting(expiry.ticket) and expiry.time == then.now()
   require then.timetable.times_of(expiry.ticket).are_over(then.now())
   require expiry.fields == then.mailbox.content(expiry.ticket)
   require expiry.overdue?.channel == then.known.overdue.get(expiry.ticket.channel)
   require if expiry.overdue is some(overdue) { overdue.serial >= then.mailbox.next_stamp }
   require every ticket: Ticket {
-    after.mailbox.keeps(ticket)
-      == ((then.mailbox.keeps(ticket) and ticket != expiry.ticket) or expiry.overdue == ticket)
+    after.mailbox.is_held_or_waiting(ticket)
+      == ((then.mailbox.is_held_or_waiting(ticket) and ticket != expiry.ticket)
+        or expiry.overdue == ticket)
   }
 
   claim is_record_of(firings, more, before, after)
@@ -258,8 +264,9 @@ proof fn adds_a_firing(
   require is_whole(firing, then.rules) and every ticket in firing.taken { then.is_waiting(ticket) }
   require every ticket in firing.sent { ticket.serial >= then.mailbox.next_stamp }
   require every ticket: Ticket {
-    after.mailbox.keeps(ticket)
-      == ((then.mailbox.keeps(ticket) or firing.sent.has(ticket)) and not firing.taken.has(ticket))
+    after.mailbox.is_held_or_waiting(ticket)
+      == ((then.mailbox.is_held_or_waiting(ticket) or firing.sent.has(ticket))
+        and not firing.taken.has(ticket))
   }
 
   claim is_record_of(more, expiries, before, after)

@@ -67,8 +67,8 @@ spec fn is_at(cursor: Cursor, next: Row?, leads: Queue) -> Bool {
 }
 
 // Whether a match's lead is ahead of a sweep, which won't end while the match is waiting.
-spec fn leads_to(held: Sweep?, rows: [Row], rule: CompiledRule, queues: [Queue]) -> Bool {
-  sweep = held else return false
+spec fn leads_to(in_hand: Sweep?, rows: [Row], rule: CompiledRule, queues: [Queue]) -> Bool {
+  sweep = in_hand else return false
   leads = queues.get(channel_of(rule, 0)) else return false
   lead = rows.get(0) else return false
   leads.lists(sweep.cursor.index, sweep.cursor.key, lead)
@@ -93,11 +93,11 @@ spec fn Matcher.reaches(self, rows: [Row], queues: [Queue]) -> Bool {
     or any sweep in @sweeps.items() { leads_to(sweep, rows, @rule(), queues) }
 }
 
-// `held` is a sweep that's out of the heap for now.
-spec fn Matcher.misses_nothing(self, queues: [Queue], held: Sweep?) -> Bool {
+// `in_hand` is a sweep that's out of the heap for now.
+spec fn Matcher.misses_nothing(self, queues: [Queue], in_hand: Sweep?) -> Bool {
   every rows: List<Row> {
     if is_match(@rule(), queues, rows) {
-      @reaches(rows, queues) or leads_to(held, rows, @rule(), queues)
+      @reaches(rows, queues) or leads_to(in_hand, rows, @rule(), queues)
     }
   }
 }
@@ -106,7 +106,7 @@ spec fn Matcher.misses_only_new(self, queues: [Queue]) -> Bool {
   every rows: List<Row> {
     if is_match(@rule(), queues, rows) {
       @reaches(rows, queues)
-        or has_news(@seen, 1, @rule(), queues, rows)
+        or has_newcomer_or_correction(@seen, 1, @rule(), queues, rows)
         or revision_at(@rule(), queues, rows, 0) > @seen.latest_revision
     }
   }
@@ -181,7 +181,9 @@ pub proof fn Matcher.keeps_up(self, before: Mailbox, after: Mailbox) {
 
 // Nor when one is corrected, since that gives it a new revision.
 pub proof fn Matcher.survives_correction(self, ticket: Ticket, before: Mailbox, after: Mailbox) {
-  require @keeps_up_with(before) and after.has_only_corrected(ticket, before) and after.has(ticket)
+  require @keeps_up_with(before)
+    and after.has_only_corrected(ticket, before)
+    and after.is_waiting(ticket)
   claim @keeps_up_with(after)
 
   prove @has_good_cursors(after)

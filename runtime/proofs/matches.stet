@@ -11,7 +11,7 @@ pub proof fn old_matches_were_there(
 ) {
   require follow(before, after, horizon)
   claim every rows: List<Row> {
-    if is_match(rule, after, rows) and not has_new(horizon, 0, rule, after, rows) {
+    if is_match(rule, after, rows) and not has_newcomer(horizon, 0, rule, after, rows) {
       is_match(rule, before, rows) and every slot in 0..rule.slots.size {
         age_at(rule, after, rows, slot) == age_at(rule, before, rows, slot)
           and revision_at(rule, after, rows, slot) == revision_at(rule, before, rows, slot)
