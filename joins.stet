@@ -8,6 +8,7 @@ pub module
 import ./runtime/declarations
 import ./runtime/machine
 import ./runtime/mailbox
+import ./runtime/reports
 import ./runtime/rulebook
 import ./runtime/rules
 import ./runtime/shortfalls
@@ -30,14 +31,14 @@ pub type BuildError = declarations.BuildError
 // Running them.
 pub type Machine = machine.Machine
 pub type Ticket = mailbox.Ticket
-pub type PostError = machine.PostError
-pub type RunError = machine.RunError
-pub type Report = machine.Report
-pub type Firing = machine.Firing
-pub type Expiry = machine.Expiry
-pub type Action = machine.Action
-pub type Stop = machine.Stop
-pub type Fault = machine.Fault
+pub type PostError = reports.PostError
+pub type RunError = reports.RunError
+pub type Report = reports.Report
+pub type Firing = reports.Firing
+pub type Expiry = reports.Expiry
+pub type Action = reports.Action
+pub type Stop = reports.Stop
+pub type Fault = reports.Fault
 
 // Asking what's still needed.
 pub type Survey = surveys.Survey
