@@ -25,7 +25,8 @@ import ./memos { Purpose, has_tables, keep_tables }
 import ./plans { Lookup, Plan, is_large, known_from, order_from }
 import ./queues { Queue, keep_indexes, only_gained_indexes }
 import ./rulebook { CompiledRule }
-import ./search { Frame, is_provided, is_waiting, looks_in_right_bucket }
+import ./search { Choice, Frame, is_provided, is_waiting, looks_in_right_bucket }
+import ./sieves { Sieve }
 
 const max_fresh = 8
 
@@ -35,10 +36,10 @@ pub data Opening {
   slot: Size,
   // The channels that the rule waits on.
   needs: BitSet,
+  // Quick tests that can save a search. The sieve has conditions on this slot alone.
+  sieve: Sieve? = none,
   // For each other slot, a bucket that its message has to be in, given just this slot's.
   gates: List<Lookup> = [],
-  // Fills this slot, and then the others in order. It's empty if the rule is large.
-  plan: Plan,
 }
 
 // The openings on one channel, by rank and then by slot.
@@ -53,8 +54,16 @@ data Door {
 // The openings before `next` have turned the message down. `rank` is that of the one at `next`.
 data Fresh { ticket: Ticket, next: Size = 0, rank: Size = 0 }
 
+pub type Finding =
+  | chosen(Choice)
+  // It's this large rule's turn, and no better rule has a match.
+  | unsearched(Size)
+
 pub type Arrivals {
   doors: List<Door>,
+  // By rank and then by slot, a plan that fills that slot and then the others in order. A large
+  // rule has none.
+  plans: List<List<Plan>?> = [],
   fresh: List<Fresh> = [],
   pub readonly is_batch: Bool = false,
   // Every match includes a message that has come or been corrected since then.
@@ -87,42 +96,70 @@ pub fn Arrivals.add_rule(
   claim @is_unused() and @has_rules(rank + 1) and @is_provided(mailbox.queues, purposes)
   claim only_gained_indexes(old mailbox.queues, mailbox.queues)
 
+  spec start = mailbox.queues
+  plans = plans_from_each_slot(rule, first_table, purposes, edit mailbox)
+  proof @stays_provided(self, start, mailbox.queues, purposes, purposes)
   for slot, layout in rule.slots {
     invariant @is_unused() and @has_rules(rank) and @is_provided(mailbox.queues, purposes)
     invariant every done in 0..slot { has_opening(@doors, channel_of(rule, done), rank, done) }
     invariant @has_only_ranks_below(rank + 1)
       and only_gained_indexes(old mailbox.queues, mailbox.queues)
+    invariant are_plans_of(rule, plans, mailbox.queues, purposes)
 
     spec queues = mailbox.queues
-    opening = Opening.new(rank, slot, rule, first_table, purposes, edit mailbox)
+    opening = if plans is some(by_slot) {
+      Opening.with_tests(rank, slot, rule, by_slot[slot], edit mailbox)
+    } else {
+      Opening { rank, slot, needs: mask_of(rule) }
+    }
+
     proof @stays_provided(self, queues, mailbox.queues, purposes, purposes)
     edit door = @doors[layout.channel.number]
     door.awake.add(door.openings.size)
     door.openings.push(opening)
   }
+
+  @plans.push(plans)
 }
 
-fn Opening.new(
-  rank: Size,
-  slot: Size,
+fn plans_from_each_slot(
   rule: CompiledRule,
   first_table: Size,
   purposes: ProofOnly<List<Purpose>>,
   edit mailbox: Mailbox,
-) -> Opening {
-  proved require slot < rule.slots.size
+) -> List<Plan>? {
   proved require has_queues(rule, mailbox.queues) and has_tables(purposes, rule, first_table)
-  claim result.rank == rank and result.slot == slot
-  claim result.is_for(rule, mailbox.queues, purposes)
+  claim are_plans_of(rule, result, mailbox.queues, purposes)
   claim only_gained_indexes(old mailbox.queues, mailbox.queues)
 
-  needs = mask_of(rule)
-  if is_large(rule) {
-    return Opening { rank, slot, needs, plan: mailbox.prepare(rule, []) }
+  if is_large(rule) { return none }
+  var plans = List<Plan>()
+  for slot in 0..rule.slots.size {
+    invariant only_gained_indexes(old mailbox.queues, mailbox.queues) and plans.size == slot
+    invariant every done, plan in plans { is_plan_from(done, plan, rule, mailbox.queues, purposes) }
+
+    var plan = mailbox.prepare(rule, order_from(slot, rule.slots.size))
+    plan.add_memos(rule, first_table)
+    plans.push(plan)
   }
 
-  var plan = mailbox.prepare(rule, order_from(slot, rule.slots.size)), gates = List<Lookup>()
-  plan.add_memos(rule, first_table)
+  plans
+}
+
+// `plan` starts from the slot.
+fn Opening.with_tests(
+  rank: Size,
+  slot: Size,
+  rule: CompiledRule,
+  plan: Plan,
+  edit mailbox: Mailbox,
+) -> Opening {
+  proved require slot < rule.slots.size and has_queues(rule, mailbox.queues)
+  proved require starts_from(slot, plan, rule) and plan.has_indexes_in(mailbox.queues)
+  claim result.rank == rank and result.slot == slot and result.is_for(rule, mailbox.queues)
+  claim only_gained_indexes(old mailbox.queues, mailbox.queues)
+
+  var gates = List<Lookup>()
   for other in 0..rule.slots.size {
     invariant only_gained_indexes(old mailbox.queues, mailbox.queues)
       and plan.has_indexes_in(mailbox.queues)
@@ -133,7 +170,7 @@ fn Opening.new(
     if not gate.key_fields.is_empty() { gates.push(gate.lookup) }
   }
 
-  Opening { rank, slot, needs, gates, plan }
+  Opening { rank, slot, needs: mask_of(rule), sieve: plan.steps[0].sieve, gates }
 }
 
 // `before` and `after` are the mailbox without the message and with it.
@@ -186,26 +223,15 @@ pub fn Arrivals.settle(edit self, now: Checkpoint) {
   @idle_at = now
 }
 
-// Returns the rank of the best rule that has a match, and puts its oldest in the frame. If a
-// search gives up first, or it comes to a large rule, it returns that rule's rank.
-pub fn Arrivals.find(
-  edit self,
-  ranked: [CompiledRule],
-  mailbox: Mailbox,
-  edit frame: Frame,
-) -> Size? {
+// Searches the rules in order, until it can choose one or comes to a large one.
+pub fn Arrivals.find(edit self, mailbox: Mailbox, edit frame: Frame) -> Finding {
   require not @is_batch
-  proved require identical(ranked, @ranked)
   claim none_wrongly_dismissed(old @doors, @doors, mailbox.nonempty)
   proved require @keeps_up_with(mailbox) and @can_search(mailbox.queues, frame)
   claim @keeps_up_with(mailbox) and @can_search(mailbox.queues, frame)
   claim frame.follows(old frame, mailbox.queues)
   claim not @is_batch
-  claim if result is some(rank) and rank < ranked.size and is_large(ranked[rank]) {
-    none_better_matches(rank, @ranked, mailbox.queues)
-  } else {
-    frame.has_picked(result, @ranked, mailbox.queues)
-  }
+  claim is_right(result, frame, @ranked, mailbox.queues)
 
   loop {
     invariant none_wrongly_dismissed(old @doors, @doors, mailbox.nonempty)
@@ -220,10 +246,8 @@ pub fn Arrivals.find(
       )
     }
 
-    rank = try picked
-    if is_large(ranked[rank]) or @search(rank, mailbox, edit frame) or frame.has_given_up() {
-      return rank
-    }
+    rank = picked else return :chosen(:no_match)
+    if @search(rank, mailbox, edit frame) is some(finding) { return finding }
   }
 }
 
@@ -344,7 +368,7 @@ fn skip_closed(edit fresh: Fresh, edit doors: [Door], mailbox: Mailbox) -> Bool 
 inline fn Opening.admits(self, fields: [Int]) -> Bool {
   claim result == @may_admit(fields)
 
-  (@plan.steps.get(0)?.sieve else return true).passes_fixed(field => fields[field])
+  (@sieve else return true).passes_fixed(field => fields[field])
 }
 
 inline fn is_open(gate: Lookup, fields: [Int], queues: [Queue]) -> Bool {
@@ -355,11 +379,12 @@ inline fn is_open(gate: Lookup, fields: [Int], queues: [Queue]) -> Bool {
 }
 
 // Offers one rule's slots to the fresh messages that have reached it, and keeps the oldest match.
-fn Arrivals.search(edit self, rank: Size, mailbox: Mailbox, edit frame: Frame) -> Bool {
+// Returns none if they have none.
+fn Arrivals.search(edit self, rank: Size, mailbox: Mailbox, edit frame: Frame) -> Finding? {
   spec rule = (old @ranked)[rank]
   spec queues = mailbox.queues
 
-  proved require rank < @ranked.size and not is_large(rule) and @can_search(queues, frame)
+  proved require none_better_matches(rank, @ranked, queues) and @can_search(queues, frame)
   proved require offer_all(@fresh, @doors, @ranked, mailbox)
   proved require every fresh in @fresh {
     mailbox.is_waiting(fresh.ticket)
@@ -369,8 +394,9 @@ fn Arrivals.search(edit self, rank: Size, mailbox: Mailbox, edit frame: Frame) -
 
   claim identical(self, Arrivals { ..old self, fresh: @fresh, best_rows: @best_rows })
   claim offer_all(@fresh, @doors, @ranked, mailbox) and frame.follows(old frame, queues)
-  claim if result { is_oldest_match(rule, queues, frame.rows) }
+  claim if result is some(finding) { is_right(finding, frame, @ranked, queues) }
 
+  plans = @plans[rank] else return :unsearched(rank)
   @best_rows.clear()
   frame.start_search()
   for at in 0..@fresh.size {
@@ -389,6 +415,7 @@ fn Arrivals.search(edit self, rank: Size, mailbox: Mailbox, edit frame: Frame) -
     offer(
       edit fresh,
       openings,
+      plans,
       edit @best_rows,
       proof_only(@ranked[rank]),
       mailbox.queues,
@@ -396,18 +423,20 @@ fn Arrivals.search(edit self, rank: Size, mailbox: Mailbox, edit frame: Frame) -
     )
 
     // Even if a match was found, this message could be in an older one.
-    if frame.has_given_up() { return false }
+    if frame.has_given_up() { return :chosen(:gave_up(rank)) }
   }
 
+  if @best_rows.is_empty() { return none }
   for slot, row in @best_rows { frame.rows[slot] = row }
-  proof if @best_rows.size > 0 { spare_rows_are_ignored(rule, queues, @best_rows, frame.rows) }
-  not @best_rows.is_empty()
+  proof spare_rows_are_ignored(rule, queues, @best_rows, frame.rows)
+  :chosen(:matched(rank))
 }
 
 // Offers a message to the openings of the rule that it has reached.
 inline fn offer(
   edit fresh: Fresh,
   openings: [Opening],
+  plans: [Plan],
   edit best: List<Row>,
   rule: ProofOnly<CompiledRule>,
   queues: [Queue],
@@ -419,8 +448,9 @@ inline fn offer(
   proved require are_in_order(openings) and openings.get(fresh.next)?.rank == fresh.rank
   proved require every opening in openings {
     if opening.rank == fresh.rank {
-      is_plan_from(opening.slot, opening.plan, rule, queues, frame.memos.purposes)
-        and is_waiting(opening.plan, 0, queues, row_of(fresh.ticket))
+      plans.get(opening.slot) is some(plan)
+        and is_plan_from(opening.slot, plan, rule, queues, frame.memos.purposes)
+        and is_waiting(plan, 0, queues, row_of(fresh.ticket))
     }
   }
 
@@ -432,8 +462,9 @@ inline fn offer(
   while openings.get(at) is some(opening) and opening.rank == fresh.rank {
     invariant frame.follows(old frame, queues) and is_no_worse(best, old best, rule, queues)
 
-    if frame.find_with(opening.plan, queues, row_of(fresh.ticket)) {
-      keep_older(edit best, frame.rows, opening.plan, queues)
+    plan = plans[opening.slot]
+    if frame.find_with(plan, queues, row_of(fresh.ticket)) {
+      keep_older(edit best, frame.rows, plan, queues)
     } else if frame.has_given_up() {
       return
     } else if at == fresh.next {

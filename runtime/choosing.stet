@@ -5,29 +5,31 @@
 
 part of machine
 
-// Returns the rank of the best rule that has a match, which is then in its frame. If a search
-// gives up first, it returns that rule's rank.
-fn Machine.next_match(edit self) -> Size? {
-  claim identical(@mailbox, old @mailbox) and @frame.has_picked(result, @rules, @mailbox.queues)
+fn Machine.choose(edit self) -> Choice {
+  claim identical(@mailbox, old @mailbox) and @frame.bears_out(result, @rules, @mailbox.queues)
 
-  found = if @arrivals.is_batch { @next_in_batch() } else { @next_after_a_few() }
-  if found is none { @arrivals.settle(@mailbox.checkpoint()) }
-  found
+  choice = if @arrivals.is_batch { @choose_in_batch() } else { @choose_after_a_few() }
+  if choice is :no_match { @arrivals.settle(@mailbox.checkpoint()) }
+  choice
 }
 
-inline fn Machine.next_after_a_few(edit self) -> Size? {
+inline fn Machine.choose_after_a_few(edit self) -> Choice {
   proved require not @arrivals.is_batch
-  claim identical(@mailbox, old @mailbox) and @frame.has_picked(result, @rules, @mailbox.queues)
+  claim identical(@mailbox, old @mailbox) and @frame.bears_out(result, @rules, @mailbox.queues)
 
   loop {
-    rank = try @arrivals.find(@rules, @mailbox, edit @frame)
-    if not is_large(@rules[rank]) or @sweep(rank) or @frame.has_given_up() { return rank }
-    @arrivals.pass(rank, proof_only(@mailbox))
+    match @arrivals.find(@mailbox, edit @frame) {
+      :chosen(choice) => return choice
+      :unsearched(rank) => {
+        if @ask_matcher(rank) is some(choice) { return choice }
+        @arrivals.pass(rank, proof_only(@mailbox))
+      }
+    }
   }
 }
 
-fn Machine.next_in_batch(edit self) -> Size? {
-  claim identical(@mailbox, old @mailbox) and @frame.has_picked(result, @rules, @mailbox.queues)
+fn Machine.choose_in_batch(edit self) -> Choice {
+  claim identical(@mailbox, old @mailbox) and @frame.bears_out(result, @rules, @mailbox.queues)
 
   prove every rule in @rules {
     every channel: Int {
@@ -43,24 +45,24 @@ fn Machine.next_in_batch(edit self) -> Size? {
   while @agenda.next(@mailbox.nonempty) is some(rank) {
     // The agenda passes over no rule that has a match.
     prove every better in 0..rank { not has_match(@rules[better], @mailbox.queues) }
-    if @sweep(rank) or @frame.has_given_up() { return rank }
+    if @ask_matcher(rank) is some(choice) { return choice }
     @agenda.put_to_sleep(rank)
   }
 
-  none
+  :no_match
 }
 
-// Has a rule's matcher put its oldest match in the frame. Returns false if it has none, or the
-// search gives up.
-inline fn Machine.sweep(edit self, rank: Size) -> Bool {
-  proved require rank < @rules.size
+// Has a rule's matcher search for its oldest match. Returns none if it's found to have none.
+inline fn Machine.ask_matcher(edit self, rank: Size) -> Choice? {
+  proved require none_better_matches(rank, @rules, @mailbox.queues)
   claim identical(self, Machine { ..old self, matchers: @matchers, frame: @frame })
-  claim if result {
-    is_oldest_match(@rules[rank], @mailbox.queues, @frame.rows)
+  claim if result is some(choice) {
+    @frame.bears_out(choice, @rules, @mailbox.queues)
   } else {
-    @frame.has_given_up() or not has_match(@rules[rank], @mailbox.queues)
+    not has_match(@rules[rank], @mailbox.queues)
   }
 
   @matchers[rank].skip_to(@arrivals.idle_at)
-  @matchers[rank].find(@mailbox, edit @frame)
+  if @matchers[rank].find(@mailbox, edit @frame) { return :matched(rank) }
+  if @frame.has_given_up() { :gave_up(rank) } else { none }
 }

@@ -19,12 +19,11 @@ import ./matches {
   none_better_matches, old_matches_were_there, other_matches_were_there, waits_on,
 }
 import ./memos { Memos, Purpose, keep_tables }
-import ./plans { is_large }
 import ./questions { Questions }
 import ./queues { Queue, keep_indexes, only_gained_indexes }
 import ./reports { Action, Expiry, Fault, Firing, PostError, Report, RunError, Stop }
 import ./rulebook { CompiledRule, RuleId, Rulebook, declarations_of, rules_of }
-import ./search { Frame }
+import ./search { Choice, Frame }
 import ./shortfalls { Waiting, explain }
 import ./surveys { Survey, new_survey }
 import ./timetable { Entry, Times, Timetable }

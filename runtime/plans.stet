@@ -72,7 +72,7 @@ pub inline fn known_from(fields: [Int], source: Source) -> Int {
 
 // A plan from every slot takes space that's quadratic in the slots, so a larger rule doesn't keep
 // them.
-pub const max_planned_slots = 6
+const max_planned_slots = 6
 
 pub fn is_large(rule: CompiledRule) -> Bool { rule.slots.size > max_planned_slots }
 

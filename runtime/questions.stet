@@ -5,7 +5,7 @@
 
 import ./declarations { Channel, no_channel }
 import ./mailbox { Mailbox }
-import ./plans { Plan, Step, draft, max_planned_slots, order_from, root }
+import ./plans { Plan, Step, draft, is_large, order_from, root }
 import ./queues { only_gained_indexes }
 import ./rulebook { CompiledRule, RuleId }
 import ./sizes { max_slots }
@@ -105,7 +105,7 @@ pub fn Questions.add_role(
       group.order.push(order[place])
       group.alone.push(replace(edit needs[place - 1].mark, mark))
       group.together.push(mark)
-      if group.order.size > 2 and order.size <= max_planned_slots {
+      if group.order.size > 2 and not is_large(rule) {
         group.plans.push(with_memos(mailbox.prepare(rule, group.order), rule, group.order))
       }
     }
@@ -161,7 +161,7 @@ fn renumbered(take step: Step, own_slot: Size) -> Step {
 
 // Returns the sets of two or more places in `order` that can't be filled apart from each other.
 fn linked_places(rule: CompiledRule, order: [Size]) -> List<List<Size>> {
-  if order.size > max_planned_slots { return [List.filled_by(order.size - 1, at => at + 1)] }
+  if is_large(rule) { return [List.filled_by(order.size - 1, at => at + 1)] }
   steps = draft(rule, order).steps
   steps[0].children.filter_map(child => {
     var places: List<Size> = [child]

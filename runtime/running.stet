@@ -28,18 +28,18 @@ fn Machine.proceed(edit self, time: Int, max_firings: Size?) -> Report {
     }
 
     prove @timetable.is_kept_by(@mailbox, @now())
-    found = @next_match()
+    choice = @choose()
     proof adds_nothing(firings, expiries, old self, then, self)
     spec ready = self
-    rank = found else {
-      if @now() == time { return Report { firings, expiries, stop: :idle } }
-      @move_clock(time)
-      proof adds_nothing(firings, expiries, old self, ready, self)
-      continue
-    }
-
-    if @frame.has_given_up() {
-      return Report { firings, expiries, stop: :undecided(@rules[rank].id) }
+    rank = match choice {
+      :matched(best) => best
+      :gave_up(stuck) => return Report { firings, expiries, stop: :undecided(@rules[stuck].id) }
+      :no_match => {
+        if @now() == time { return Report { firings, expiries, stop: :idle } }
+        @move_clock(time)
+        proof adds_nothing(firings, expiries, old self, ready, self)
+        continue
+      }
     }
 
     if max_firings == firings.size { return Report { firings, expiries, stop: :paused } }

@@ -32,6 +32,14 @@ import ./trees { branch_to }
 // It's cheaper to repeat a shorter scan than to remember it.
 const long_scan = 24
 
+// What the search for the next match to fire came to. A rule goes by its rank.
+pub type Choice =
+  | no_match
+  // This is the best rule that has a match, and its oldest is in the frame.
+  | matched(Size)
+  // This rule's search gave up, and no better rule has a match.
+  | gave_up(Size)
+
 // The messages that are in a rule's slots so far. One frame serves all of a machine's rules.
 pub data Frame {
   // A zero, and then the fields of each step's message.

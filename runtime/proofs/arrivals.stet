@@ -11,10 +11,14 @@ pub spec fn Arrivals.keeps_up_with(self, mailbox: Mailbox) -> Bool {
 }
 
 pub spec fn Arrivals.is_provided(self, queues: [Queue], purposes: [Purpose]) -> Bool {
-  are_provided(@doors, @ranked, queues, purposes)
+  are_provided(@doors, @ranked, queues) and every rank, plans in @plans {
+    rank < @ranked.size and are_plans_of(@ranked[rank], plans, queues, purposes)
+  }
 }
 
-pub spec fn Arrivals.has_rules(self, count: Int) -> Bool { has_openings(@doors, @ranked, count) }
+pub spec fn Arrivals.has_rules(self, count: Int) -> Bool {
+  @plans.size == count and has_openings(@doors, @ranked, count)
+}
 
 pub spec fn Arrivals.is_unused(self) -> Bool {
   @idle_at == Checkpoint {} and @fresh.size == 0 and every door in @doors {
@@ -30,7 +34,19 @@ pub spec fn Arrivals.can_search(self, queues: [Queue], frame: Frame) -> Bool {
 }
 
 pub spec fn Arrivals.has_openings_of(self, before: Arrivals) -> Bool {
-  have_same_openings(before.doors, @doors)
+  have_same_openings(before.doors, @doors) and identical(@plans, before.plans)
+}
+
+pub spec fn is_right(
+  finding: Finding,
+  frame: Frame,
+  ranked: [CompiledRule],
+  queues: [Queue],
+) -> Bool {
+  match finding {
+    :chosen(choice) => frame.bears_out(choice, ranked, queues)
+    :unsearched(rank) => none_better_matches(rank, ranked, queues) and is_large(ranked[rank])
+  }
 }
 
 // Each match has a fresh message that's still to be offered to its slot.
@@ -88,31 +104,32 @@ spec fn are_on_own_channels(doors: [Door], ranked: [CompiledRule]) -> Bool {
   }
 }
 
-spec fn are_provided(
-  doors: [Door],
-  ranked: [CompiledRule],
-  queues: [Queue],
-  purposes: [Purpose],
-) -> Bool {
+spec fn are_provided(doors: [Door], ranked: [CompiledRule], queues: [Queue]) -> Bool {
   every door in doors {
     every opening in door.openings {
-      opening.rank < ranked.size and opening.is_for(ranked[opening.rank], queues, purposes)
+      opening.rank < ranked.size and opening.is_for(ranked[opening.rank], queues)
     }
   }
 }
 
-spec fn Opening.is_for(self, rule: CompiledRule, queues: [Queue], purposes: [Purpose]) -> Bool {
+spec fn Opening.is_for(self, rule: CompiledRule, queues: [Queue]) -> Bool {
   opaque
 
-  claim if result and not is_large(rule) { is_plan_from(@slot, @plan, rule, queues, purposes) }
-
-  (if is_large(rule) {
-    @plan.steps.size == 0 and has_queues(rule, queues)
-  } else {
-    is_plan_from(@slot, @plan, rule, queues, purposes)
-  })
+  has_queues(rule, queues)
     and (every channel: Int { @needs.has(channel) == waits_on(rule, channel) })
+    and (if @sieve is some(sieve) { is_first_sieve(sieve, @slot, rule, queues) })
     and every gate in @gates { is_gate(gate, @slot, rule, queues) }
+}
+
+spec fn are_plans_of(
+  rule: CompiledRule,
+  plans: List<Plan>?,
+  queues: [Queue],
+  purposes: [Purpose],
+) -> Bool {
+  by_slot = plans else return is_large(rule)
+  by_slot.size == rule.slots.size
+    and every slot, plan in by_slot { is_plan_from(slot, plan, rule, queues, purposes) }
 }
 
 spec fn is_plan_from(
@@ -128,6 +145,12 @@ spec fn is_plan_from(
     and is_provided(plan, queues, purposes)
 }
 
+spec fn is_first_sieve(sieve: Sieve, slot: Size, rule: CompiledRule, queues: [Queue]) -> Bool {
+  any plan: Plan {
+    starts_from(slot, plan, rule) and plan.has_indexes_in(queues) and plan.steps[0].sieve == sieve
+  }
+}
+
 spec fn is_gate(gate: Lookup, slot: Size, rule: CompiledRule, queues: [Queue]) -> Bool {
   any plan: Plan {
     is_pair(plan, slot, rule) and plan.has_indexes_in(queues) and plan.steps[1].lookup == gate
@@ -135,7 +158,11 @@ spec fn is_gate(gate: Lookup, slot: Size, rule: CompiledRule, queues: [Queue]) -
 }
 
 spec fn is_pair(plan: Plan, slot: Size, rule: CompiledRule) -> Bool {
-  identical(plan.outline.rule, rule) and plan.steps.size == 2 and plan.outline.slot(0) == slot
+  starts_from(slot, plan, rule) and plan.steps.size == 2
+}
+
+spec fn starts_from(slot: Size, plan: Plan, rule: CompiledRule) -> Bool {
+  identical(plan.outline.rule, rule) and plan.steps.size > 0 and plan.outline.slot(0) == slot
 }
 
 // Whether the best match so far, if there is one, has just the rule's slots.
@@ -279,7 +306,7 @@ spec fn none_passed_over(
 }
 
 spec fn Opening.may_admit(self, fields: [Int]) -> Bool {
-  if @plan.steps.get(0)?.sieve is some(sieve) { sieve.is_within_fixed(fields) }
+  if @sieve is some(sieve) { sieve.is_within_fixed(fields) }
 }
 
 spec fn has_partner(gate: Lookup, fields: [Int], queues: [Queue]) -> Bool {
@@ -305,16 +332,9 @@ pub proof fn Arrivals.stays_provided(
   }
 
   prove every channel, door in @doors {
-    every at, opening in door.openings { opening.is_for(@ranked[opening.rank], queues, purposes) }
+    every at, opening in door.openings { opening.is_for(@ranked[opening.rank], queues) }
   } by {
-    opening.stays_for(
-      before.doors[channel].openings[at],
-      @ranked[opening.rank],
-      old_queues,
-      queues,
-      old_purposes,
-      purposes,
-    )
+    opening.stays_for(before.doors[channel].openings[at], @ranked[opening.rank], old_queues, queues)
   }
 }
 
@@ -324,12 +344,10 @@ proof fn Opening.stays_for(
   rule: CompiledRule,
   old_queues: [Queue],
   queues: [Queue],
-  old_purposes: [Purpose],
-  purposes: [Purpose],
 ) {
-  require before.is_for(rule, old_queues, old_purposes) and asks_no_more(before, self)
-  require keep_indexes(old_queues, queues) and keep_tables(old_purposes, purposes)
-  claim @is_for(rule, queues, purposes)
+  require before.is_for(rule, old_queues) and asks_no_more(before, self)
+  require keep_indexes(old_queues, queues)
+  claim @is_for(rule, queues)
 
   prove every plan: Plan {
     if plan.has_indexes_in(old_queues) { plan.has_indexes_in(queues) }
@@ -337,25 +355,26 @@ proof fn Opening.stays_for(
 }
 
 // The bitmask and the quick tests turn down no message that has a match.
-proof fn Opening.lets_matches_in(
-  self,
-  rule: CompiledRule,
-  rows: [Row],
-  mailbox: Mailbox,
-  purposes: [Purpose],
-) {
+proof fn Opening.lets_matches_in(self, rule: CompiledRule, rows: [Row], mailbox: Mailbox) {
   spec queues = mailbox.queues
   spec fields = content_at(rule, queues, rows, @slot)
 
-  require @is_for(rule, queues, purposes)
-    and is_match(rule, queues, rows)
-    and has_match(rule, queues)
+  require @is_for(rule, queues) and is_match(rule, queues, rows) and has_match(rule, queues)
 
   claim mailbox.nonempty.has_all(@needs) and @may_admit(fields)
   claim every gate in @gates { has_partner(gate, fields, queues) }
 
   matches_are_marked(rule, mailbox)
-  if not is_large(rule) { looks_in_right_bucket(@plan, 0, queues, [0], rows) }
+  prove every plan: Plan {
+    if starts_from(@slot, plan, rule)
+        and plan.has_indexes_in(queues)
+        and plan.steps[0].sieve is some(sieve) {
+      sieve.is_within_fixed(fields)
+    }
+  } by {
+    looks_in_right_bucket(plan, 0, queues, [0], rows)
+  }
+
   prove every plan: Plan {
     if is_pair(plan, @slot, rule) and plan.has_indexes_in(queues) {
       has_partner(plan.steps[1].lookup, fields, queues)
@@ -382,7 +401,7 @@ proof fn Arrivals.owes_each_match(self, mailbox: Mailbox, purposes: [Purpose]) {
       }
     }
   } by {
-    opening.lets_matches_in(@ranked[opening.rank], rows, mailbox, purposes)
+    opening.lets_matches_in(@ranked[opening.rank], rows, mailbox)
   }
 }
 

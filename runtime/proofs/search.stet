@@ -14,11 +14,11 @@ pub spec fn Frame.follows(self, before: Frame, queues: [Queue]) -> Bool {
 }
 
 // The rule that was picked wins, or else its search gave up. Either way, no better one has a match.
-pub spec fn Frame.has_picked(self, picked: Size?, ranked: [CompiledRule], queues: [Queue]) -> Bool {
-  if picked is some(rank) and @has_given_up() {
-    none_better_matches(rank, ranked, queues)
-  } else {
-    is_winner(picked, @rows, ranked, queues)
+pub spec fn Frame.bears_out(self, choice: Choice, ranked: [CompiledRule], queues: [Queue]) -> Bool {
+  match choice {
+    :no_match => is_winner(none, @rows, ranked, queues)
+    :matched(rank) => is_winner(rank, @rows, ranked, queues)
+    :gave_up(rank) => @has_given_up() and none_better_matches(rank, ranked, queues)
   }
 }
 
