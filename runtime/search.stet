@@ -149,7 +149,10 @@ pub fn Frame.try_first(edit self, step: Step, queues: [Queue], row: Row) -> Bool
   @meets_conditions(step, queues, row)
 }
 
-// Whether two messages can't fill a plan's first two steps together. It doesn't count as a try.
+// Whether two messages can't fill a plan's first two steps together.
+//
+// This is a first look, to see if a search is worth starting, and that search would try the same
+// pair. So it isn't counted as a try, and the shortcut can never be what makes a search give up.
 pub fn Frame.rules_out(edit self, plan: Plan, queues: [Queue], first: Row, second: Row) -> Bool {
   spec outline = plan.outline
 
@@ -162,7 +165,7 @@ pub fn Frame.rules_out(edit self, plan: Plan, queues: [Queue], first: Row, secon
   }
 
   @place_first(plan, queues, first)
-  suits = @meets_conditions(plan.steps[1], queues, second)
+  suits = @put_and_test(plan.steps[1], queues, second)
   prove every rows: List<Row> {
     if is_match(outline.rule, queues, rows)
         and rows.get(outline.slot(0)) == first
@@ -174,7 +177,6 @@ pub fn Frame.rules_out(edit self, plan: Plan, queues: [Queue], first: Row, secon
     @passes_second_step(rows, plan, queues)
   }
 
-  @tries -= 1
   not suits
 }
 
@@ -195,7 +197,14 @@ inline fn Frame.load(edit self, first: Source, queue: Queue, row: Row) {
   @values[first..first + fields.size].copy_from(fields)
 }
 
+// Tries a message for a step.
 fn Frame.meets_conditions(edit self, step: Step, queues: [Queue], row: Row) -> Bool {
+  @tries += 1
+  @put_and_test(step, queues, row)
+}
+
+// The same, without counting a try.
+inline fn Frame.put_and_test(edit self, step: Step, queues: [Queue], row: Row) -> Bool {
   claim @is_like(old self)
     and step.slot < @rows.size
     and @rows == with_row(old @rows, step.slot, row)
@@ -205,7 +214,6 @@ fn Frame.meets_conditions(edit self, step: Step, queues: [Queue], row: Row) -> B
     }
   }
 
-  @tries += 1
   @rows[step.slot] = row
   if step.sieve is some(sieve)
       and not sieve.passes_one(@values, queues[step.lookup.channel].fields(row)) {
