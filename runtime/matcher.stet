@@ -20,7 +20,7 @@ import ./matches {
 }
 import ./memos { Purpose, has_tables }
 import ./plans { Plan, Step, order_from, root }
-import ./queues { Cursor, Handle, Queue, only_gained_indexes }
+import ./queues { Age, Cursor, Handle, Queue, only_gained_indexes, unrevised }
 import ./rulebook { CompiledRule }
 import ./search { Frame, is_listed, is_provided, is_waiting, looks_in_right_bucket }
 import ./semantics { item_at }
@@ -33,20 +33,26 @@ data Waker {
   common_steps: List<Size>,
 }
 
-// The message that started a sweep.
-data Cause { channel: u32, message: Handle }
+// The visited leads that a sweep is for.
+type Scope =
+  // One that has been corrected.
+  | lead(Handle)
+  // All those in the cursor's bucket. This is the number of the first waker that looks in its
+  // index.
+  | bucket(Size)
+
+data Partner { channel: u32, message: Handle }
 
 data Sweep {
   cursor: Cursor,
-  // It's 0 for a corrected lead's own sweep. Otherwise it's the first slot whose partners look up
-  // their leads in the cursor's index.
-  slot: Size,
-  // The sweep can end once this has gone. It's none if the sweep stands for several.
-  cause: Cause?,
+  scope: Scope,
+  // If just one partner started the sweep, it only has to find the matches that include this.
+  partner: Partner? = none,
 }
 
 pub type Matcher {
   plan: Plan,
+  // One for each slot after the first.
   wakers: List<Waker>,
   unvisited: Cursor,
   // Messages that have come or been corrected since then haven't started their sweeps yet.
@@ -126,7 +132,7 @@ pub fn Matcher.find(edit self, mailbox: Mailbox, edit frame: Frame) -> Bool {
     frame.has_given_up() or not has_match(@rule(), mailbox.queues)
   }
 
-  @start_sweeps(mailbox, edit frame)
+  if not @start_sweeps(mailbox, edit frame) { @start_over() }
   @seen = mailbox.checkpoint()
   frame.start_search()
 
@@ -179,58 +185,47 @@ fn Matcher.visit(self, row: Row, mailbox: Mailbox, edit frame: Frame) -> Bool {
   frame.find_with(@plan, mailbox.queues, row)
 }
 
-fn Matcher.start_sweeps(edit self, mailbox: Mailbox, edit frame: Frame) {
+// Starts the sweeps of the messages that have come or been corrected since it last looked. Returns
+// false if there are so many that it's cheaper to visit every lead again.
+fn Matcher.start_sweeps(edit self, mailbox: Mailbox, edit frame: Frame) -> Bool {
   proved require @keeps_up_with(mailbox) and @can_search(mailbox.queues, frame)
-  claim @has_good_cursors(mailbox) and @misses_nothing(mailbox.queues, none)
+  claim @has_good_cursors(mailbox) and if result { @misses_nothing(mailbox.queues, none) }
   claim frame.follows(old frame, mailbox.queues)
 
   proof starts_in_right_bucket(@plan, mailbox.queues)
   leads = mailbox.queues[@plan.steps[0].lookup.channel]
-  oldest_lead = (leads.bucket(@unvisited.index, @unvisited.key) else return).oldest
-  if leads.age_of(oldest_lead) >= @unvisited.from { return }
+  oldest_lead = (leads.bucket(@unvisited.index, @unvisited.key) else return true).oldest
+  if leads.age_of(oldest_lead) >= @unvisited.from { return true }
 
   limit = @sweeps.size + leads.size()
-  for slot in 1..@wakers.size + 1 {
+  for number in 0..@wakers.size {
     invariant @has_only_added_sweeps(old self, mailbox) and frame.follows(old frame, mailbox.queues)
-    invariant @reaches_new(slot, mailbox.queues)
+    invariant @reaches_new(number + 1, mailbox.queues)
 
-    // After so large a batch, it's cheaper to visit every lead again.
-    if not @wake(slot, limit, mailbox, edit frame) {
-      @start_over()
-      return
-    }
+    if not @wake(number, limit, mailbox, edit frame) { return false }
   }
 
   // Corrections have no such limit, or many on one key could hold up all the others.
-  for slot in 1..@wakers.size + 1 {
-    invariant @has_only_added_sweeps(old self, mailbox) and frame.follows(old frame, mailbox.queues)
-    invariant @reaches_new(@wakers.size + 1, mailbox.queues)
-    invariant @reaches_corrected(slot, mailbox.queues)
-
-    @wake_corrected(slot, mailbox, edit frame)
-  }
-
-  @revisit_corrected(mailbox)
+  @wake_corrected(mailbox, edit frame)
   proof @reaches_all(old self, mailbox)
 
   // A message needs at most one for each slot. More pile up if run after run stops short of them.
-  if @sweeps.size > 2 * @plan.steps.sum(step => mailbox.queues[step.lookup.channel].size()) {
-    @start_over()
-  }
+  @sweeps.size <= 2 * @plan.steps.sum(step => mailbox.queues[step.lookup.channel].size())
 }
 
-// Starts the sweeps of one slot's new partners. Gives up if that makes more than `limit` in all.
+// Starts the sweeps of one waker's new partners. Gives up if that makes more than `limit` in all.
 inline fn Matcher.wake(
   edit self,
-  slot: Size,
+  number: Size,
   limit: Size,
   mailbox: Mailbox,
   edit frame: Frame,
 ) -> Bool {
   spec queues = mailbox.queues
+  spec slot = number + 1
 
   proved require @has_good_cursors(mailbox) and @can_search(queues, frame)
-  proved require 0 < slot <= @wakers.size
+  proved require number < @wakers.size
   claim @has_only_added_sweeps(old self, mailbox) and frame.follows(old frame, queues)
   claim every rows: List<Row> {
     if result
@@ -240,9 +235,9 @@ inline fn Matcher.wake(
     }
   }
 
-  lookup = @wakers[slot - 1].plan.steps[0].lookup
+  lookup = @wakers[number].plan.steps[0].lookup
   partners = mailbox.queues[lookup.channel]
-  proof starts_in_right_bucket(@wakers[slot - 1].plan, queues)
+  proof starts_in_right_bucket(@wakers[number].plan, queues)
   var next = partners.bucket(lookup.index, lookup.constants)?.newest
   while next is some(row) and partners.age_of(row) >= @seen.next_age {
     invariant @has_only_added_sweeps(old self, mailbox) and frame.follows(old frame, queues)
@@ -255,94 +250,89 @@ inline fn Matcher.wake(
     }
 
     next = partners.older(lookup.index, row)
-    @add_sweep(@sweep_for(slot, row, mailbox, edit frame) else continue)
+    @add_sweep(@sweep_for(number, row, mailbox, edit frame) else continue)
     if @sweeps.size > limit { return false }
   }
 
   true
 }
 
-// Starts the sweeps of one slot's older partners that have been corrected.
-inline fn Matcher.wake_corrected(edit self, slot: Size, mailbox: Mailbox, edit frame: Frame) {
+// Starts the sweeps of the older partners and the visited leads that have been corrected.
+inline fn Matcher.wake_corrected(edit self, mailbox: Mailbox, edit frame: Frame) {
   spec queues = mailbox.queues
 
   proved require @has_good_cursors(mailbox) and @can_search(queues, frame)
-  proved require 0 < slot <= @wakers.size and mailbox.has_reached(@seen)
+  proved require mailbox.has_reached(@seen)
   claim @has_only_added_sweeps(old self, mailbox) and frame.follows(old frame, queues)
-  claim every rows: List<Row> {
-    if @has_corrected(slot, @seen.next_age, rows, queues) { @reaches(rows, queues) }
-  }
-
-  lookup = @wakers[slot - 1].plan.steps[0].lookup
-  partners = mailbox.queues[lookup.channel]
-  if partners.latest_revision <= @seen.latest_revision { return }
-  proof starts_in_right_bucket(@wakers[slot - 1].plan, queues)
-  corrected = partners.revised_since(
-    @seen.latest_revision,
-    lookup.index,
-    lookup.constants,
-    @seen.next_age - 1,
-  )
-  for done, row in corrected {
-    invariant @has_only_added_sweeps(old self, mailbox) and frame.follows(old frame, queues)
-    invariant every rows: List<Row> {
-      if is_match(@rule(), queues, rows) and corrected[..done].has(rows[slot]) {
-        @reaches(rows, queues)
-      }
-    }
-
-    @add_sweep(@sweep_for(slot, row, mailbox, edit frame) else continue)
-  }
-}
-
-// Starts a sweep for each visited lead that has been corrected.
-inline fn Matcher.revisit_corrected(edit self, mailbox: Mailbox) {
-  spec queues = mailbox.queues
-
-  proved require @has_good_cursors(mailbox) and mailbox.has_reached(@seen)
-  proved require has_queues(@rule(), queues) and @has_indexes_in(queues)
-  claim @has_only_added_sweeps(old self, mailbox)
+  claim @reaches_corrected(@wakers.size + 1, queues)
   claim every rows: List<Row> {
     if @has_corrected(0, @unvisited.from, rows, queues) { @reaches(rows, queues) }
   }
 
-  channel = @plan.steps[0].lookup.channel
-  leads = mailbox.queues[channel]
-  if leads.latest_revision <= @seen.latest_revision { return }
-  proof starts_in_right_bucket(@plan, queues)
-  Cursor { index, key, from, .. } = @unvisited
-  corrected = leads.revised_since(@seen.latest_revision, index, key, from - 1)
-  for done, row in corrected {
-    invariant @has_only_added_sweeps(old self, mailbox)
-    invariant every rows: List<Row> {
-      if is_match(@rule(), queues, rows) and corrected[..done].has(rows[0]) {
-        @reaches(rows, queues)
-      }
-    }
+  for number in 0..@wakers.size {
+    invariant @has_only_added_sweeps(old self, mailbox) and frame.follows(old frame, queues)
+    invariant @reaches_corrected(number + 1, queues)
 
-    cursor = Cursor {
-      index,
-      key,
-      from: leads.age_of(row),
-      previous: leads.older(index, row) else row,
-    }
+    partners = @corrected(@wakers[number].plan, @seen.next_age, mailbox.queues)
+    for done, row in partners {
+      invariant @has_only_added_sweeps(old self, mailbox) and frame.follows(old frame, queues)
+      invariant @reaches_corrected(number + 1, queues)
+      invariant @reaches_each(partners[..done], number + 1, queues)
 
-    @add_sweep(Sweep { cursor, slot: 0, cause: Cause { channel, message: leads.handle(row) } })
+      @add_sweep(@sweep_for(number, row, mailbox, edit frame) else continue)
+    }
   }
+
+  leads = @corrected(@plan, @unvisited.from, mailbox.queues)
+  for done, row in leads {
+    invariant @has_only_added_sweeps(old self, mailbox)
+    invariant @reaches_corrected(@wakers.size + 1, queues)
+    invariant @reaches_each(leads[..done], 0, queues)
+
+    @add_sweep(@own_sweep(row, mailbox.queues))
+  }
+}
+
+// Returns the messages for a plan's first step that are older than `end`, and have been corrected
+// since the matcher last looked.
+inline fn Matcher.corrected(self, plan: Plan, end: Age, queues: [Queue]) -> List<Row> {
+  spec slot = plan.outline.slot(0)
+
+  proved require identical(plan.outline.rule, @rule()) and plan.steps.size > 0
+  proved require has_queues(@rule(), queues) and plan.has_indexes_in(queues)
+  proved require @seen.latest_revision >= unrevised
+  claim every row in result { is_waiting(plan, 0, queues, row) }
+  claim every rows: List<Row> {
+    if @has_corrected(slot, end, rows, queues) { rows.get(slot) is some(row) and result.has(row) }
+  }
+
+  lookup = plan.steps[0].lookup
+  queue = queues[lookup.channel]
+  if queue.latest_revision <= @seen.latest_revision { return [] }
+  proof starts_in_right_bucket(plan, queues)
+  queue.revised_since(@seen.latest_revision, lookup.index, lookup.constants, end - 1)
+}
+
+inline fn Matcher.own_sweep(self, lead: Row, queues: [Queue]) -> Sweep {
+  leads = queues[@plan.steps[0].lookup.channel]
+  previous = leads.older(@unvisited.index, lead) else lead
+  cursor = Cursor { ..@unvisited, from: leads.age_of(lead), previous }
+  Sweep { cursor, scope: :lead(leads.handle(lead)) }
 }
 
 // Returns none if the partner could suit no lead that's been visited.
 inline fn Matcher.sweep_for(
   self,
-  slot: Size,
+  number: Size,
   row: Row,
   mailbox: Mailbox,
   edit frame: Frame,
 ) -> Sweep? {
   spec queues = mailbox.queues
+  spec slot = number + 1
 
-  proved require @can_search(queues, frame) and 0 < slot <= @wakers.size
-  proved require is_waiting(@wakers[slot - 1].plan, 0, queues, row)
+  proved require @can_search(queues, frame) and number < @wakers.size
+  proved require is_waiting(@wakers[number].plan, 0, queues, row)
   claim frame.follows(old frame, queues) and if result is some(sweep) { @is_good(sweep, mailbox) }
   claim every rows: List<Row> {
     if is_match(@rule(), queues, rows) and rows.get(slot) == row {
@@ -350,7 +340,7 @@ inline fn Matcher.sweep_for(
     }
   }
 
-  plan = @wakers[slot - 1].plan
+  plan = @wakers[number].plan
   suits = frame.try_first(plan.steps[0], mailbox.queues, row)
   proof frame.tests_first(plan, queues)
   if not suits { return none }
@@ -369,12 +359,12 @@ inline fn Matcher.sweep_for(
   cursor.from = leads.age_of(try leads.seek(edit cursor, edit frame.signposts[lookup.channel]))
   if cursor.from >= @unvisited.from { return none }
   first = @wakers.find_where(waker => waker.plan.steps[1].lookup.index == lookup.index)
-    else panic("this slot's does")
+    else panic("this one does")
   channel = plan.steps[0].lookup.channel
   Sweep {
     cursor,
-    slot: first + 1,
-    cause: Cause { channel, message: mailbox.queues[channel].handle(row) },
+    scope: :bucket(first),
+    partner: Partner { channel, message: mailbox.queues[channel].handle(row) },
   }
 }
 
@@ -410,17 +400,11 @@ fn Matcher.next_sweep(edit self, mailbox: Mailbox) -> Sweep? {
     invariant @seen == old @seen and if chosen is some(sweep) { @is_good(sweep, mailbox) }
 
     if chosen is some(sweep) and not can_merge(sweep, top) { break }
-    has_cause = if top.cause is some(cause) {
-      mailbox.queues[cause.channel].is_waiting(cause.message)
-    } else {
-      true
-    }
-
-    if has_cause {
-      chosen = if chosen is none or chosen?.cause == top.cause {
+    if @is_needed(top, mailbox.queues) {
+      chosen = if chosen is none or chosen?.partner == top.partner {
         top
       } else {
-        Sweep { ..top, cause: none }
+        Sweep { ..top, partner: none }
       }
     }
 
@@ -428,6 +412,17 @@ fn Matcher.next_sweep(edit self, mailbox: Mailbox) -> Sweep? {
   }
 
   chosen
+}
+
+// A sweep can be dropped once the message that started it has gone.
+inline fn Matcher.is_needed(self, sweep: Sweep, queues: [Queue]) -> Bool {
+  match sweep.scope {
+    :lead(lead) => queues[@plan.steps[0].lookup.channel].is_waiting(lead)
+    :bucket(_) => {
+      partner = sweep.partner else return true
+      queues[partner.channel].is_waiting(partner.message)
+    }
+  }
 }
 
 // Visits a sweep's leads until one has a match, the search gives up or another sweep is at an older
@@ -469,7 +464,12 @@ fn Matcher.resume(
       return is_found
     }
 
-    if sweep.slot == 0 or (is_first and @is_hopeless(sweep, row, mailbox, edit frame)) { break }
+    is_done = match sweep.scope {
+      :lead(_) => true
+      :bucket(waker) => is_first and @is_hopeless(sweep, waker, row, mailbox, edit frame)
+    }
+
+    if is_done { break }
     is_first = false
     next = leads.pass(edit sweep.cursor, row)
   }
@@ -506,9 +506,7 @@ inline fn Matcher.visit_for(
   }
 
   if turned_down == row { return false }
-  if sweep.slot > 0
-      and sweep.cause is some(partner)
-      and @rules_out(partner, row, mailbox.queues, edit frame) {
+  if sweep.partner is some(partner) and @rules_out(partner, row, mailbox.queues, edit frame) {
     return false
   }
 
@@ -522,7 +520,7 @@ inline fn Matcher.visit_for(
 // date.
 inline fn Matcher.rules_out(
   self,
-  partner: Cause,
+  partner: Partner,
   lead: Row,
   queues: [Queue],
   edit frame: Frame,
@@ -554,8 +552,17 @@ inline fn Matcher.rules_out(
 }
 
 // Whether all of a sweep's leads need a key that no partner has, judging by one of them.
-fn Matcher.is_hopeless(self, sweep: Sweep, lead: Row, mailbox: Mailbox, edit frame: Frame) -> Bool {
-  proved require @is_good(sweep, mailbox) and @can_search(mailbox.queues, frame) and sweep.slot > 0
+fn Matcher.is_hopeless(
+  self,
+  sweep: Sweep,
+  waker: Size,
+  lead: Row,
+  mailbox: Mailbox,
+  edit frame: Frame,
+) -> Bool {
+  proved require @is_good(sweep, mailbox)
+    and @can_search(mailbox.queues, frame)
+    and sweep.scope == :bucket(waker)
   proved require mailbox.queues[channel_of(@rule(), 0)].lists(
     sweep.cursor.index, sweep.cursor.key, lead,
   )
@@ -565,25 +572,32 @@ fn Matcher.is_hopeless(self, sweep: Sweep, lead: Row, mailbox: Mailbox, edit fra
       not leads_to(sweep, rows, @rule(), mailbox.queues)
     }
   } by {
-    @shares_keys(sweep, rows, mailbox, frame)
+    @shares_keys(sweep, waker, rows, mailbox, frame)
   }
 
   frame.place_first(@plan, mailbox.queues, lead)
-  @wakers[sweep.slot - 1].common_steps.any(
+  @wakers[waker].common_steps.any(
     at => not frame.has_bucket(@plan.steps[at].lookup, mailbox.queues)
   )
 }
 
 // A sweep's `from` is always the age of a lead that was in its bucket, and a lead is in one
 // bucket of each index. So sweeps that are at the same place usually come out together.
-fn is_before(a: Sweep, b: Sweep) -> Bool { (a.cursor.from, a.slot) < (b.cursor.from, b.slot) }
+fn is_before(a: Sweep, b: Sweep) -> Bool {
+  (a.cursor.from, a.scope.order()) < (b.cursor.from, b.scope.order())
+}
 
-// A lead's own sweep has to keep its cause.
+// This goes by the rule's own slots, and not by the numbers of their indexes. Those depend on the
+// other rules, which mustn't change how many tries this one takes.
+fn Scope.order(self) -> Int {
+  match self {
+    :lead(_) => -1
+    :bucket(waker) => waker
+  }
+}
+
 fn can_merge(a: Sweep, b: Sweep) -> Bool {
-  a.cursor.from == b.cursor.from
-    and a.slot == b.slot
-    and a.cursor.key == b.cursor.key
-    and (a.slot > 0 or a.cause == b.cause)
+  a.cursor.from == b.cursor.from and a.cursor.key == b.cursor.key and a.scope == b.scope
 }
 
 // Whether a step's key reads none of the lead's fields but those that `lead` looks it up by.

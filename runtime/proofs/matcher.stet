@@ -51,15 +51,11 @@ spec fn Matcher.can_use(self, cursor: Cursor, mailbox: Mailbox) -> Bool {
 }
 
 spec fn Matcher.is_good(self, sweep: Sweep, mailbox: Mailbox) -> Bool {
-  @can_use(sweep.cursor, mailbox)
-    and if sweep.slot == 0 {
-      sweep.cursor.index == @unvisited.index
-        and sweep.cause is some(lead)
-        and lead.message.age <= sweep.cursor.from
-    } else {
-      @wakers.get(sweep.slot - 1) is some(waker)
-        and waker.plan.steps[1].lookup.index == sweep.cursor.index
-    }
+  @can_use(sweep.cursor, mailbox) and match sweep.scope {
+    :lead(lead) => sweep.cursor.index == @unvisited.index and lead.age <= sweep.cursor.from
+    :bucket(number) =>
+      @wakers.get(number) is some(waker) and waker.plan.steps[1].lookup.index == sweep.cursor.index
+  }
 }
 
 spec fn is_at(cursor: Cursor, next: Row?, leads: Queue) -> Bool {
@@ -73,19 +69,22 @@ spec fn leads_to(in_hand: Sweep?, rows: [Row], rule: CompiledRule, queues: [Queu
   lead = rows.get(0) else return false
   leads.lists(sweep.cursor.index, sweep.cursor.key, lead)
     and leads.age(lead) >= sweep.cursor.from
-    and if sweep.cause is some(cause) {
-      if sweep.slot == 0 {
-        is_in(cause, 0, rows, rule, queues)
-      } else {
-        any slot in 1..rule.slots.size { is_in(cause, slot, rows, rule, queues) }
-      }
+    and (if sweep.scope is :lead(only) { only == Handle { row: lead, age: leads.age(lead) } })
+    and if sweep.partner is some(partner) {
+      any slot in 1..rule.slots.size { is_in(partner, slot, rows, rule, queues) }
     }
 }
 
-spec fn is_in(cause: Cause, slot: Int, rows: [Row], rule: CompiledRule, queues: [Queue]) -> Bool {
-  channel_of(rule, slot) == cause.channel
-    and rows.get(slot) == cause.message.row
-    and age_at(rule, queues, rows, slot) == cause.message.age
+spec fn is_in(
+  partner: Partner,
+  slot: Int,
+  rows: [Row],
+  rule: CompiledRule,
+  queues: [Queue],
+) -> Bool {
+  channel_of(rule, slot) == partner.channel
+    and rows.get(slot) == partner.message.row
+    and age_at(rule, queues, rows, slot) == partner.message.age
 }
 
 spec fn Matcher.reaches(self, rows: [Row], queues: [Queue]) -> Bool {
@@ -108,6 +107,15 @@ spec fn Matcher.misses_only_new(self, queues: [Queue]) -> Bool {
       @reaches(rows, queues)
         or has_newcomer_or_correction(@seen, 1, @rule(), queues, rows)
         or revision_at(@rule(), queues, rows, 0) > @seen.latest_revision
+    }
+  }
+}
+
+// It reaches each match that has one of these messages in a slot.
+spec fn Matcher.reaches_each(self, messages: [Row], slot: Int, queues: [Queue]) -> Bool {
+  every rows: List<Row> {
+    if is_match(@rule(), queues, rows) and rows.get(slot) is some(row) and messages.has(row) {
+      @reaches(rows, queues)
     }
   }
 }
@@ -230,28 +238,35 @@ proof fn starts_in_right_bucket(plan: Plan, queues: [Queue]) {
 }
 
 // If one of a sweep's leads has a match, each common step has a bucket for the lead in the frame.
-proof fn Matcher.shares_keys(self, sweep: Sweep, rows: [Row], mailbox: Mailbox, frame: Frame) {
+proof fn Matcher.shares_keys(
+  self,
+  sweep: Sweep,
+  waker: Size,
+  rows: [Row],
+  mailbox: Mailbox,
+  frame: Frame,
+) {
   spec queues = mailbox.queues
 
-  require sweep.slot > 0
+  require sweep.scope == :bucket(waker)
     and @is_good(sweep, mailbox)
     and @can_search(queues, frame)
     and @has_lead_of(sweep, queues, frame)
   require is_match(@rule(), queues, rows) and leads_to(sweep, rows, @rule(), queues)
 
-  claim every at in @wakers[sweep.slot - 1].common_steps {
+  claim every at in @wakers[waker].common_steps {
     rows.get(@plan.outline.slot(at)) is some(row)
       and is_listed(@plan.steps[at], queues, frame.values, row)
   } by {
     values = [0] + content_at(@rule(), queues, rows, 0)
     looks_in_right_bucket(@plan, at, queues, values, rows)
     leads = queues[channel_of(@rule(), 0)]
-    prove leads.key_fields(sweep.cursor.index) == @wakers[sweep.slot - 1].plan.steps[1].key_fields
+    prove leads.key_fields(sweep.cursor.index) == @wakers[waker].plan.steps[1].key_fields
     prove every source in @plan.steps[at].lookup.sources {
       if source >= root { item_at(values, source) == item_at(frame.values, source) }
     } by {
-      prove has_one_key(@plan.steps[at], @wakers[sweep.slot - 1].plan.steps[1])
-      prove @wakers[sweep.slot - 1].plan.steps[1].key_fields.has(source - root)
+      prove has_one_key(@plan.steps[at], @wakers[waker].plan.steps[1])
+      prove @wakers[waker].plan.steps[1].key_fields.has(source - root)
       leads.shares_key_field(
         source - root,
         sweep.cursor.index,
