@@ -224,7 +224,7 @@ pub fn Arrivals.settle(edit self, now: Checkpoint) {
 }
 
 // Searches the rules in order, until it can choose one or comes to a large one.
-pub fn Arrivals.find(edit self, mailbox: Mailbox, edit frame: Frame) -> Finding {
+pub inline fn Arrivals.find(edit self, mailbox: Mailbox, edit frame: Frame) -> Finding {
   require not @is_batch
   claim none_wrongly_dismissed(old @doors, @doors, mailbox.nonempty)
   proved require @keeps_up_with(mailbox) and @can_search(mailbox.queues, frame)

@@ -269,6 +269,7 @@ inline fn Matcher.wake_corrected(edit self, mailbox: Mailbox, edit frame: Frame)
     if @has_corrected(0, @unvisited.from, rows, queues) { @reaches(rows, queues) }
   }
 
+  if mailbox.latest_revision == @seen.latest_revision { return }
   for number in 0..@wakers.size {
     invariant @has_only_added_sweeps(old self, mailbox) and frame.follows(old frame, queues)
     invariant @reaches_corrected(number + 1, queues)
@@ -427,7 +428,7 @@ inline fn Matcher.is_needed(self, sweep: Sweep, queues: [Queue]) -> Bool {
 
 // Visits a sweep's leads until one has a match, the search gives up or another sweep is at an older
 // one. In each case, the sweep goes back in the heap.
-fn Matcher.resume(
+inline fn Matcher.resume(
   edit self,
   take sweep: Sweep,
   edit turned_down: Row?,
