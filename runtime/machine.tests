@@ -1,17 +1,20 @@
 // These count the messages that a machine tries, to catch a search that has become quadratic.
 
 import random { Rng }
+import ../tests/depots { Depot }
 import ../tests/drawing { draw_book, draw_field, draw_fields, draw_pattern, pick }
+import ../tests/traffic { Traffic, make_calls }
 import ./mailbox { row_of }
 import ./rules { Expr, Rule }
 
-data Depot { machine: Machine, duties: Channel, drivers: Channel, buses: Channel }
+const key_and_time: List<Text> = ["key", "time"]
 
-// Each message has a key and a time. The driver's time can't be less than the duty's.
-fn new_depot(drivers_return: Bool = false) -> Depot {
-  var book = Rulebook.new(), rule = Rule.new("departure")
-  channels = ["duty", "driver", "bus"].map(name => book.channel(name, ["key", "time"]))
-  [duty, driver, bus] = channels.map(channel => rule.wait_for(channel)) else panic("there are 3")
+// The driver's time can't be less than the duty's.
+fn keyed_depot(drivers_return: Bool = false) -> Depot {
+  var depot = Depot.new(key_and_time, key_and_time, key_and_time), rule = Rule.new("departure")
+  duty = rule.wait_for(depot.duties)
+  driver = rule.wait_for(depot.drivers)
+  bus = rule.wait_for(depot.buses)
   rule.only_if(driver.field("key").equals(duty.field("key")))
   rule.only_if(bus.field("key").equals(duty.field("key")))
   rule.only_if(driver.field("time").at_least(duty.field("time")))
@@ -19,36 +22,33 @@ fn new_depot(drivers_return: Bool = false) -> Depot {
     rule.send(driver.channel, [driver.field("key"), driver.field("time")])
   }
 
-  book.add(rule)
-  Depot {
-    machine: Machine.new(book),
-    duties: duty.channel,
-    drivers: driver.channel,
-    buses: bus.channel,
-  }
+  depot.book.add(rule)
+  depot
 }
 
-fn Depot.run(edit self) -> Size { @machine.run().firings.size }
+// Runs, and returns the number of firings.
+fn dispatch(edit machine: Machine) -> Size { machine.run().firings.size }
 
-fn Depot.tries(self) -> Int { @machine.frame.tries }
+fn tries(machine: Machine) -> Int { machine.frame.tries }
 
 // With these waiting, the bitmask doesn't dismiss the rule.
-fn Depot.post_misfits(edit self) {
-  @machine.post(@drivers, [-1, 0])
-  @machine.post(@buses, [-2, 0])
+fn post_misfits(edit machine: Machine, depot: Depot) {
+  machine.post(depot.drivers, [-1, 0])
+  machine.post(depot.buses, [-2, 0])
 }
 
 const many = 1000
 
 test "a rule with an empty channel is dismissed without trying a message" {
-  var depot = new_depot()
+  depot = keyed_depot()
+  var machine = Machine.new(depot.book)
   for _ in 0..many {
-    depot.machine.post(depot.duties, [0, 0])
-    depot.machine.post(depot.drivers, [0, 0])
-    expect depot.run() == 0
+    machine.post(depot.duties, [0, 0])
+    machine.post(depot.drivers, [0, 0])
+    expect dispatch(edit machine) == 0
   }
 
-  expect depot.tries() == 0
+  expect tries(machine) == 0
 }
 
 test "a rule is dismissed again once one of its channels has emptied" {
@@ -65,107 +65,113 @@ test "a rule is dismissed again once one of its channels has emptied" {
 }
 
 test "a held message isn't tried, and a backlog isn't searched again at each moment" {
-  var depot = new_depot()
-  depot.post_misfits()
-  for _ in 0..many { depot.machine.post(depot.duties, [1, 0]) }
+  depot = keyed_depot()
+  var machine = Machine.new(depot.book)
+  post_misfits(edit machine, depot)
+  for _ in 0..many { machine.post(depot.duties, [1, 0]) }
   for number in 1..=many {
     for channel in [depot.duties, depot.drivers, depot.buses] {
-      depot.machine.post(channel, [0, 0], from: number)
+      machine.post(channel, [0, 0], from: number)
     }
   }
 
-  expect depot.run() == 0 and depot.tries() <= many
-  expect depot.machine.run_to(many).firings.size == many and depot.tries() <= 10 * many
+  expect dispatch(edit machine) == 0 and tries(machine) <= many
+  expect machine.run_to(many).firings.size == many and tries(machine) <= 10 * many
 }
 
 test "a backlog of duties isn't searched again for each arrival" {
   key_count = each(1, 10, many)
   batch = each(1, 5, many)
-  var depot = new_depot(), fired = 0
-  depot.post_misfits()
-  for number in 0..many { depot.machine.post(depot.duties, [number % key_count, 0]) }
-  expect depot.run() == 0
+  depot = keyed_depot()
+  var machine = Machine.new(depot.book), fired = 0
+  post_misfits(edit machine, depot)
+  for number in 0..many { machine.post(depot.duties, [number % key_count, 0]) }
+  expect dispatch(edit machine) == 0
 
   for first in 0..many by batch {
     for channel in [depot.drivers, depot.buses] {
       for number in first..first + batch {
-        depot.machine.post(channel, [(many - 1 - number) % key_count, 0])
+        machine.post(channel, [(many - 1 - number) % key_count, 0])
       }
 
-      fired += depot.run()
+      fired += dispatch(edit machine)
     }
   }
 
-  expect fired == many and depot.tries() <= 10 * many
+  expect fired == many and tries(machine) <= 10 * many
 }
 
 test "drivers who keep coming back don't pile up sweeps" {
-  var depot = new_depot(drivers_return: true)
-  depot.post_misfits()
-  for _ in 0..many { depot.machine.post(depot.duties, [0, 0]) }
-  expect depot.run() == 0
+  depot = keyed_depot(drivers_return: true)
+  var machine = Machine.new(depot.book)
+  post_misfits(edit machine, depot)
+  for _ in 0..many { machine.post(depot.duties, [0, 0]) }
+  expect dispatch(edit machine) == 0
 
-  for _ in 0..100 { depot.machine.post(depot.drivers, [0, 0]) }
-  for _ in 0..many / 2 { depot.machine.post(depot.buses, [0, 0]) }
-  expect depot.run() == many / 2 and depot.tries() <= 10 * many
+  for _ in 0..100 { machine.post(depot.drivers, [0, 0]) }
+  for _ in 0..many / 2 { machine.post(depot.buses, [0, 0]) }
+  expect dispatch(edit machine) == many / 2 and tries(machine) <= 10 * many
 }
 
 test "a duty doesn't try the same unsuitable drivers again" {
-  var depot = new_depot()
+  depot = keyed_depot()
+  var machine = Machine.new(depot.book)
   for _ in 0..50 {
-    depot.machine.post(depot.duties, [0, 2300])
-    depot.machine.post(depot.drivers, [0, 900])
+    machine.post(depot.duties, [0, 2300])
+    machine.post(depot.drivers, [0, 900])
   }
 
-  depot.machine.post(depot.buses, [0, 0])
-  expect depot.run() == 0
-  before = depot.tries()
-  depot.machine.post(depot.drivers, [0, 1000])
-  expect depot.run() == 0 and depot.tries() - before <= 2 * 50 + 1
+  machine.post(depot.buses, [0, 0])
+  expect dispatch(edit machine) == 0
+  before = tries(machine)
+  machine.post(depot.drivers, [0, 1000])
+  expect dispatch(edit machine) == 0 and tries(machine) - before <= 2 * 50 + 1
 
-  depot.machine.post(depot.drivers, [0, 2300])
-  expect depot.run() == 1
+  machine.post(depot.drivers, [0, 2300])
+  expect dispatch(edit machine) == 1
 }
 
 // No driver suits any duty, and each duty remembers that. Returns the drivers.
-fn Depot.post_stragglers(edit self, count: Size) -> List<Ticket> {
-  drivers = List.filled_by(count, _ => @machine.post(@drivers, [0, 900]))
-  for _ in 0..count { @machine.post(@duties, [0, 2300]) }
-  @machine.post(@buses, [0, 0])
-  expect @run() == 0
+fn post_stragglers(edit machine: Machine, depot: Depot, count: Size) -> List<Ticket> {
+  drivers = List.filled_by(count, _ => machine.post(depot.drivers, [0, 900]))
+  for _ in 0..count { machine.post(depot.duties, [0, 2300]) }
+  machine.post(depot.buses, [0, 0])
+  expect dispatch(edit machine) == 0
   drivers
 }
 
 test "after a correction, a duty tries just that driver again, and just once" {
   count = 100
-  var depot = new_depot()
-  drivers = depot.post_stragglers(count)
+  depot = keyed_depot()
+  var machine = Machine.new(depot.book)
+  drivers = post_stragglers(edit machine, depot, count)
   for driver in drivers[..3] {
-    before = depot.tries()
-    for _ in 0..each(1, 20) { expect depot.machine.correct(driver, [0, 1000]) }
-    depot.machine.post(depot.buses, [0, 0])
-    expect depot.run() == 0 and depot.tries() - before <= 5 * count
+    before = tries(machine)
+    for _ in 0..each(1, 20) { expect machine.correct(driver, [0, 1000]) }
+    machine.post(depot.buses, [0, 0])
+    expect dispatch(edit machine) == 0 and tries(machine) - before <= 5 * count
   }
 }
 
 test "a driver who's corrected and leaves costs the other duties no second scan" {
   count = 100
-  var depot = new_depot()
-  drivers = depot.post_stragglers(count)
-  before = depot.tries()
-  expect depot.machine.correct(drivers[0], [0, 2300]) and depot.run() == 1
-  depot.machine.post(depot.buses, [0, 0])
-  expect depot.run() == 0 and depot.tries() - before <= 2 * count
+  depot = keyed_depot()
+  var machine = Machine.new(depot.book)
+  drivers = post_stragglers(edit machine, depot, count)
+  before = tries(machine)
+  expect machine.correct(drivers[0], [0, 2300]) and dispatch(edit machine) == 1
+  machine.post(depot.buses, [0, 0])
+  expect dispatch(edit machine) == 0 and tries(machine) - before <= 2 * count
 }
 
 test "a duty takes the oldest of the corrected drivers, however many corrections it has missed" {
-  var depot = new_depot()
-  drivers = depot.post_stragglers(50)
-  for _ in 0..each(0, 47, 48, 49, 200) { expect depot.machine.correct(drivers[5], [0, 1000]) }
-  for at in [30, 0, 49] { expect depot.machine.correct(drivers[at], [0, 2300]) }
-  for _ in 0..10 { depot.machine.post(depot.buses, [0, 0]) }
-  expect depot.machine.run().firings.map(firing => firing.taken[1])
-    == [0, 30, 49].map(at => drivers[at])
+  depot = keyed_depot()
+  var machine = Machine.new(depot.book)
+  drivers = post_stragglers(edit machine, depot, 50)
+  for _ in 0..each(0, 47, 48, 49, 200) { expect machine.correct(drivers[5], [0, 1000]) }
+  for at in [30, 0, 49] { expect machine.correct(drivers[at], [0, 2300]) }
+  for _ in 0..10 { machine.post(depot.buses, [0, 0]) }
+  expect machine.run().firings.map(firing => firing.taken[1]) == [0, 30, 49].map(at => drivers[at])
 }
 
 test "a correction on a channel that a rule doesn't wait on costs it no tries" {
@@ -190,38 +196,34 @@ test "a correction on a channel that a rule doesn't wait on costs it no tries" {
 
 // A duty needs some drivers who have its key, and perhaps a bus, which may have to as well.
 fn draw_depot(edit rng: Rng) -> Depot {
-  var book = Rulebook.new(), rule = Rule.new("departure")
-  [duties, drivers, buses] =
-    ["duty", "driver", "bus"].map(name => book.channel(name, ["key", "time"])) else panic("3")
-  duty = rule.wait_for(duties)
-  for channel in List.filled(pick(edit rng, [1, 1, 2, 6]), drivers)
-      + List.filled(rng.below(2), buses) {
+  var depot = Depot.new(key_and_time, key_and_time, key_and_time), rule = Rule.new("departure")
+  duty = rule.wait_for(depot.duties)
+  for channel in List.filled(pick(edit rng, [1, 1, 2, 6]), depot.drivers)
+      + List.filled(rng.below(2), depot.buses) {
     partner = rule.wait_for(channel)
-    if channel == drivers or rng.below(2) == 0 {
+    if channel == depot.drivers or rng.below(2) == 0 {
       rule.only_if(partner.field("key").equals(duty.field("key")))
     }
 
     rule.only_if(partner.field("time").at_least(duty.field("time")))
   }
 
-  book.add(rule)
-  var machine = Machine.new(book)
-  machine.frame.long_scan = pick(edit rng, [1, machine.frame.long_scan])
-  Depot { machine, duties, drivers, buses }
+  depot.book.add(rule)
+  depot
 }
 
 // No driver suits any of these duties, but a bus may.
-fn Depot.draw_straggler(self, channel: Channel, key_count: Size, edit rng: Rng) -> List<Int> {
-  time = if channel == @drivers { 900 } else { 2300 }
+fn draw_straggler(edit rng: Rng, depot: Depot, channel: Channel, key_count: Size) -> List<Int> {
+  time = if channel == depot.drivers { 900 } else { 2300 }
   [rng.below(key_count), time + rng.below(3)]
 }
 
 // Runs after posting one of each kind that suit each other, and returns the run's tries.
-fn Depot.tries_to_dispatch(edit self) -> Int {
-  before = @tries()
-  for layout in copy @machine.rules[0].slots { @machine.post(layout.channel, [-1, 2400]) }
-  expect @run() == 1
-  @tries() - before
+fn tries_to_dispatch(edit machine: Machine) -> Int {
+  before = tries(machine)
+  for layout in copy machine.rules[0].slots { machine.post(layout.channel, [-1, 2400]) }
+  expect dispatch(edit machine) == 1
+  tries(machine) - before
 }
 
 // So any limit that leaves plenty to spare when messages are posted again will do for corrections.
@@ -229,46 +231,48 @@ test "a run after corrections takes about as many tries as after withdrawing and
   seed: u64,
 ) {
   set_time_limit(120s)
-  var rng = random.new(seed), correcting = draw_depot(edit rng), corrected = List<Ticket>()
+  var rng = random.new(seed)
+  depot = draw_depot(edit rng)
+  var correcting = Machine.new(depot.book), corrected = List<Ticket>()
+  correcting.frame.long_scan = pick(edit rng, [1, correcting.frame.long_scan])
   key_count = pick(edit rng, [1, 4, 20])
-  channels = [correcting.duties, correcting.drivers, correcting.buses]
+  channels = [depot.duties, depot.drivers, depot.buses]
   for _ in 0..300 {
     channel = pick(edit rng, channels)
-    corrected.push(
-      correcting.machine.post(channel, correcting.draw_straggler(channel, key_count, edit rng))
-    )
+    corrected.push(correcting.post(channel, draw_straggler(edit rng, depot, channel, key_count)))
   }
 
-  expect correcting.run() == 0
+  expect dispatch(edit correcting) == 0
   var reposting = copy correcting, reposted = copy corrected
   for _ in 0..60 {
     var changes = Map<Size, List<Int>>()
     for _ in 0..pick(edit rng, [0, 1, 1, 2, 9, 30]) {
       at = rng.below(pick(edit rng, [3, corrected.size]))
-      changes[at] = correcting.draw_straggler(corrected[at].channel, key_count, edit rng)
-      expect correcting.machine.correct(corrected[at], changes[at])
+      changes[at] = draw_straggler(edit rng, depot, corrected[at].channel, key_count)
+      expect correcting.correct(corrected[at], changes[at])
     }
 
     for at, fields in changes {
-      expect reposting.machine.withdraw(reposted[at])
-      reposted[at] = reposting.machine.post(reposted[at].channel, fields)
+      expect reposting.withdraw(reposted[at])
+      reposted[at] = reposting.post(reposted[at].channel, fields)
     }
 
-    expect correcting.tries_to_dispatch() <= 2 * reposting.tries_to_dispatch() + 50
+    expect tries_to_dispatch(edit correcting) <= 2 * tries_to_dispatch(edit reposting) + 50
   }
 }
 
 test "moving a duty and many drivers to another key doesn't have the other duties searched again" {
-  var depot = new_depot()
-  _ = depot.post_stragglers(20)
-  duty = depot.machine.post(depot.duties, [1, 2300])
-  drivers = List.filled_by(50, _ => depot.machine.post(depot.drivers, [1, 900]))
-  expect depot.run() == 0
+  depot = keyed_depot()
+  var machine = Machine.new(depot.book)
+  _ = post_stragglers(edit machine, depot, 20)
+  duty = machine.post(depot.duties, [1, 2300])
+  drivers = List.filled_by(50, _ => machine.post(depot.drivers, [1, 900]))
+  expect dispatch(edit machine) == 0
 
-  before = depot.tries()
-  expect depot.machine.correct(duty, [2, 2300])
-  for driver in drivers { expect depot.machine.correct(driver, [2, 900]) }
-  expect depot.run() == 0 and depot.tries() - before <= 2 * drivers.size + 1
+  before = tries(machine)
+  expect machine.correct(duty, [2, 2300])
+  for driver in drivers { expect machine.correct(driver, [2, 900]) }
+  expect dispatch(edit machine) == 0 and tries(machine) - before <= 2 * drivers.size + 1
 }
 
 fn Machine.tries_to_survey(self, channel: Channel) -> Int {
@@ -340,7 +344,7 @@ fn tries_with_partners(seed: u64, count: Size) -> List<Int> {
 test "if partners only have to suit the first slot, no survey or run is cubic" (seed: u64) {
   set_time_limit(120s)
   fewer = tries_with_partners(seed, 25)
-  for at, tries in tries_with_partners(seed, 50) { expect tries <= 5 * fewer[at] }
+  for at, more in tries_with_partners(seed, 50) { expect more <= 5 * fewer[at] }
 }
 
 test "a convoy that's one bus short doesn't try every order of the others" {
@@ -382,7 +386,7 @@ test "corrections, alone or in batches, find what a search from scratch does" (s
 }
 
 fn expect_plain_firings(seed: u64, correction_counts: [Int]) {
-  var rng = random.new(seed), book = Rulebook.new(), waiting = List<Ticket>()
+  var rng = random.new(seed), book = Rulebook.new()
   channels = ["w", "x", "y", "z"].map(name => book.channel(name, ["a", "b", "c"]))
   for number in 0..=rng.below(3) {
     _ = book.add(draw_pattern(edit rng, "rule {number}", channels)) catch :too_wide { continue }
@@ -394,26 +398,16 @@ fn expect_plain_firings(seed: u64, correction_counts: [Int]) {
     book.add(large)
   }
 
-  var machine = Machine.new(book), plain = Frame.new(machine.rules), busy = copy channels
-  machine.frame.long_scan = pick(edit rng, [1, 3, machine.frame.long_scan])
+  var machine = Machine.new(book), plain = Frame.new(machine.rules)
+  machine.frame.long_scan = pick(edit rng, [1, 3, plain.long_scan])
   plans = machine.rules.map(
     rule => machine.mailbox.prepare(rule, List.filled_by(rule.slots.size, slot => slot))
   )
-  for turn in 0..200 {
-    if turn % 20 == 0 { busy = channels.map(_ => pick(edit rng, channels)) }
-    for _ in 0..pick(edit rng, [1, 1, 1, 1, 2, 3, 8, 9, 20]) {
-      waiting.push(machine.post(pick(edit rng, busy), draw_fields(edit rng)))
-    }
 
-    waiting.retain(ticket => machine.is_waiting(ticket))
-    while waiting.size > 20 + rng.below(60) {
-      expect machine.withdraw(waiting.swap_remove(rng.below(waiting.size)))
-    }
-
-    for _ in 0..pick(edit rng, correction_counts) {
-      expect machine.correct(pick(edit rng, waiting), draw_fields(edit rng))
-    }
-
+  post_counts = [1, 1, 1, 1, 2, 3, 8, 9, 20]
+  var traffic = Traffic { channels, post_counts, correction_counts, crowd: (20, 79) }
+  for _ in 0..200 {
+    traffic.play_turn(edit machine, edit rng)
     for _ in 0..pick(edit rng, [1, 2, 100, 100, 100]) {
       rank = plans.find_where(plan => plain.fill(plan, 0, machine.mailbox.queues)) else {
         expect machine.run() == Report { firings: [], stop: :idle }
@@ -455,36 +449,23 @@ test "a search gives up just if it needs more tries than the limit, and goes no 
 // The limit changes from run to run, so a match that one search lost would be missed by the next.
 test "in long queues, a search that gives up changes nothing that fires later" (seed: u64) {
   set_time_limit(120s)
-  correction_count = each(0, 2)
-  var rng = random.new(seed), waiting = List<Ticket>()
+  var rng = random.new(seed)
   drawn = draw_book(edit rng, [3, 3, 3, 3], 4, 3)
-  var machine = Machine.new(drawn.book), free = Machine.new(drawn.book), busy = copy drawn.channels
+  var machine = Machine.new(drawn.book), free = Machine.new(drawn.book)
   machine.frame.long_scan = pick(edit rng, [1, 3, machine.frame.long_scan])
-  for turn in 0..200 {
-    if turn % 20 == 0 { busy = busy.map(_ => pick(edit rng, drawn.channels)) }
-    for _ in 0..pick(edit rng, [0, 1, 1, 1, 2, 3, 8, 9, 20]) {
-      channel = pick(edit rng, busy)
-      fields = draw_fields(edit rng)
-      waiting.push(machine.post(channel, fields))
-      free.post(channel, fields)
-    }
+  var traffic = Traffic {
+    channels: drawn.channels,
+    post_counts: [0, 1, 1, 1, 2, 3, 8, 9, 20],
+    correction_counts: [each(0, 2)],
+    crowd: (20, 59),
+  }
 
-    waiting.retain(ticket => machine.is_waiting(ticket))
-    while waiting.size > 20 + rng.below(40) {
-      ticket = waiting.swap_remove(rng.below(waiting.size))
-      expect machine.withdraw(ticket) and free.withdraw(ticket)
-    }
-
-    for _ in 0..min(correction_count, waiting.size) {
-      ticket = pick(edit rng, waiting)
-      fields = draw_fields(edit rng)
-      expect machine.correct(ticket, fields) and free.correct(ticket, fields)
-    }
-
+  for _ in 0..200 {
+    make_calls(traffic.play_turn(edit machine, edit rng), edit free)
     machine.frame.last_try = Int.max_value()
     machine.frame.max_tries = pick(edit rng, [none, some(rng.below(8)), some(rng.below(80))])
     report = machine.run(20)
-    for firing in report.firings { waiting.extend(firing.sent) }
+    traffic.note_sends(report)
     if report.stop is :undecided(_) {
       expect machine.frame.max_tries is not none
       expect report.firings == free.run(report.firings.size).firings
@@ -496,13 +477,7 @@ test "in long queues, a search that gives up changes nothing that fires later" (
 
 test "a rule that waits on an empty channel changes no run, and costs none a try" (seed: u64) {
   set_time_limit(120s)
-  expect_no_cost_of_idle_rule(seed)
-}
-
-test "nor does it by giving the indexes other numbers" { expect_no_cost_of_idle_rule(458_751) }
-
-fn expect_no_cost_of_idle_rule(seed: u64) {
-  var rng = random.new(seed), waiting = List<Ticket>()
+  var rng = random.new(seed)
   drawn = draw_book(edit rng, [3, 3, 3], 3, 2)
   var book = copy drawn.book
   var idle = draw_pattern(edit rng, "idle", drawn.channels, slot_counts: [1, 5, 6, 9])
@@ -512,28 +487,63 @@ fn expect_no_cost_of_idle_rule(seed: u64) {
   limit = pick(edit rng, [none, some(rng.below(80))])
   var with_idle = Machine.new(book, max_tries: limit)
   var without = Machine.new(drawn.book, max_tries: limit)
+  var traffic = Traffic {
+    channels: drawn.channels,
+    post_counts: [0, 1, 1, 1, 2, 3, 9],
+    correction_counts: [0, 1, 2, 9],
+    crowd: (30, 30),
+    is_lopsided: false,
+  }
+
   for _ in 0..100 {
-    for _ in 0..pick(edit rng, [0, 1, 1, 1, 2, 3, 9]) {
-      (channel, fields) = (pick(edit rng, drawn.channels), draw_fields(edit rng))
-      waiting.push(with_idle.post(channel, fields))
-      without.post(channel, fields)
-    }
-
-    waiting.retain(ticket => without.is_waiting(ticket))
-    for _ in 0..min(pick(edit rng, [0, 1, 2, 9]), waiting.size) {
-      (ticket, fields) = (pick(edit rng, waiting), draw_fields(edit rng))
-      expect with_idle.correct(ticket, fields) and without.correct(ticket, fields)
-    }
-
-    while waiting.size > 30 {
-      ticket = waiting.swap_remove(rng.below(waiting.size))
-      expect with_idle.withdraw(ticket) and without.withdraw(ticket)
-    }
-
+    make_calls(traffic.play_turn(edit without, edit rng), edit with_idle)
     report = without.run(20)
     expect with_idle.run(20) == report and with_idle.frame.tries == without.frame.tries
-    for firing in report.firings { waiting.extend(firing.sent) }
+    traffic.note_sends(report)
   }
+}
+
+// The crew's two drivers look up their duties in different indexes, by route and by garage.
+fn crew_machine(has_idle_rule: Bool) -> (Machine, Depot) {
+  fields: List<Text> = ["route", "garage", "time"]
+  var depot = Depot.new(fields, fields)
+  var crew = Rule.new("crew")
+  var idle = Rule.new("idle", priority: 1)
+  duty = crew.wait_for(depot.duties)
+  for key in ["route", "garage"] {
+    driver = crew.wait_for(depot.drivers)
+    crew.only_if(driver.field(key).equals(duty.field(key)))
+    crew.only_if(driver.field("time").at_least(duty.field("time")))
+  }
+
+  depot.book.add(crew)
+
+  // This is planned first, so it gets the index by garage built before the one by route.
+  garage = idle.wait_for(depot.duties).field("garage")
+  idle.only_if(idle.wait_for(depot.specials).field("number").equals(garage))
+  if has_idle_rule { depot.book.add(idle) }
+  (Machine.new(depot.book), depot)
+}
+
+// If sweeps that are at one duty went in the order of their indexes, this would take 15 tries with
+// the idle rule, and 19 without.
+test "a rule that waits on an empty channel changes no run's tries by renumbering the indexes" {
+  outcomes = [false, true].map(has_idle_rule => {
+    var (machine, depot) = crew_machine(has_idle_rule)
+    for ends in [900, 1200, 1200] { machine.post(depot.duties, [12, 1, ends]) }
+    for drivers in [[[12, 1, 900]], [[12, 2, 900], [12, 1, 1200]]] {
+      for driver in drivers { machine.post(depot.drivers, driver) }
+
+      // No rule waits for a standby, but these make the posts a batch.
+      for _ in 0..20 { machine.post(depot.standbys, [0, 0, 0]) }
+      expect machine.arrivals.is_batch and machine.run().stop == :idle
+    }
+
+    (machine.mailbox.queues[depot.duties.number].find_index([0]), machine.frame.tries)
+  })
+
+  [(index, count), (index_with_idle, count_with_idle)] = outcomes else panic("there are 2")
+  expect index != index_with_idle and count == count_with_idle
 }
 
 fn machine_with(book: Rulebook, posts: [(Channel, List<Int>)], max_tries: Size?) -> Machine {
