@@ -54,6 +54,7 @@ data Door {
 // The openings before `next` have turned the message down. `rank` is that of the one at `next`.
 data Fresh { ticket: Ticket, next: Size = 0, rank: Size = 0 }
 
+// What offering the fresh messages came to.
 pub type Finding =
   | chosen(Choice)
   // It's this large rule's turn, and no better rule has a match.
