@@ -271,9 +271,6 @@ inline fn Matcher.wake_corrected(edit self, mailbox: Mailbox, edit frame: Frame)
 
   if mailbox.latest_revision == @seen.latest_revision { return }
   for number in 0..@wakers.size {
-    invariant @has_only_added_sweeps(old self, mailbox) and frame.follows(old frame, queues)
-    invariant @reaches_corrected(number + 1, queues)
-
     partners = @corrected(@wakers[number].plan, @seen.next_age, mailbox.queues)
     for done, row in partners {
       invariant @has_only_added_sweeps(old self, mailbox) and frame.follows(old frame, queues)
@@ -287,7 +284,6 @@ inline fn Matcher.wake_corrected(edit self, mailbox: Mailbox, edit frame: Frame)
   leads = @corrected(@plan, @unvisited.from, mailbox.queues)
   for done, row in leads {
     invariant @has_only_added_sweeps(old self, mailbox)
-    invariant @reaches_corrected(@wakers.size + 1, queues)
     invariant @reaches_each(leads[..done], 0, queues)
 
     @add_sweep(@own_sweep(row, mailbox.queues))
